@@ -1,0 +1,77 @@
+// What the responses showed about one promise, and the verdict that follows from it.
+
+// Why a response said nothing about a promise. `label` follows a count, and `phrase` a place.
+pub table Gap | label: Str        | phrase: Str {
+  absent      | "absent"          | "is absent"
+  null        | "null"            | "is null"
+  empty       | "empty"           | "is empty"
+  wrong_type  | "of another type" | "is of another type"
+}
+
+// What one look at one place in a response showed.
+pub type Finding = held | violated(place: Text, problem: Text) | passed_over(place: Text, gap: Gap)
+
+pub data Violation { request: Text, place: Text, problem: Text }
+
+// How often a gap came up, and where it first did.
+pub data Sighting { request: Text, place: Text, count: Int }
+
+pub type Verdict = kept | broken | untested
+
+pub type Evidence {
+  pub readonly witness: Text? = none,  // the first request whose response bore the promise out
+  pub readonly held_count: Int = 0,
+  pub readonly violations: List<Violation> = [],
+  pub readonly gaps: Map<Gap, Sighting> = Map(),
+}
+
+pub fn Evidence.new() -> Evidence {
+  claim result.verdict() == :untested
+
+  Evidence {}
+}
+
+pub fn Evidence.verdict(self) -> Verdict {
+  if not @violations.is_empty() { :broken } else if @witness is none { :untested } else { :kept }
+}
+
+// Adds one finding from the response to `request`. Nothing else changes the evidence.
+pub fn Evidence.record(edit self, request: Str, finding: Finding) {
+  // One violation breaks a promise for good, and nothing else does.
+  claim (@verdict() == :broken) == ((old self).verdict() == :broken or finding is :violated(_, _))
+
+  // A promise stays untested for exactly as long as it's only passed over.
+  claim (@verdict() == :untested)
+    == ((old self).verdict() == :untested and finding is :passed_over(_, _))
+
+  // Each violation is kept with its request and its place, and none is lost or made up.
+  claim match finding {
+    :violated(place, problem) =>
+      @violations == old @violations + [Violation { request, place, problem }]
+    :held | :passed_over(_, _) => @violations == old @violations
+  }
+
+  // The request that's given for a kept promise is one in which it held.
+  claim @witness == old @witness or (finding is :held and @witness == request)
+
+  match finding {
+    :held => {
+      if @witness is none { @witness = request }
+      @held_count += 1
+    }
+    :violated(place, problem) => @violations.push(Violation { request, place, problem })
+    :passed_over(place, gap) => {
+      edit sighting = @gaps.get_or_insert_by(gap, () => Sighting { request, place, count: 0 })
+      sighting.count += 1
+    }
+  }
+}
+
+pub fn Evidence.record_all(edit self, request: Str, findings: [Finding]) {
+  claim (@verdict() == :broken)
+    == ((old self).verdict() == :broken or findings.any(each => each is :violated(_, _)))
+  claim (@verdict() == :untested)
+    == ((old self).verdict() == :untested and findings.all(each => each is :passed_over(_, _)))
+
+  for finding in findings { @record(request, finding) }
+}
