@@ -1,0 +1,59 @@
+// What stands at a place in a body, and how a report words it.
+import json { Tree }
+import ./evidence { Finding }
+import ./selector { Spot }
+
+pub type Presence = absent | null | empty | filled
+
+pub fn presence(value: read Tree?) -> Presence {
+  claim (result == :absent) == (value is none)
+  claim (result == :null) == (value is some(:null))
+  claim (result == :empty)
+    == (value is some(:text(text)) and text.size == 0
+      or value is some(:list(items)) and items.size == 0
+      or value is some(:object(fields)) and fields.names.size == 0)
+
+  is_empty = match value else return :absent {
+    :null => return :null
+    :bool(_) | :number(_) => false
+    :text(text) => text.is_empty()
+    :list(items) => items.is_empty()
+    :object(fields) => fields.names.is_empty()
+  }
+
+  if is_empty { :empty } else { :filled }
+}
+
+// The finding for a place that doesn't hold what a promise needs in order to be tried.
+pub fn pass_over(spot: Spot) -> Finding {
+  claim result is :passed_over(place, _) and place == spot.place
+
+  :passed_over(spot.place, match presence(spot.value) {
+    :absent => :absent
+    :null => :null
+    :empty => :empty
+    :filled => :wrong_type
+  })
+}
+
+// Returns words that can follow "is".
+pub fn describe(value: read Tree?) -> Text {
+  found = value else return "absent"
+  match found {
+    :null => "null"
+    :bool(truth) => "{truth}"
+    :number(number) => "the number {shortened(number.source, shown => shown)}"
+    :text("") => "an empty text"
+    :text(text) => "the text {shortened(text, shown => json.quote(shown))}"
+    :list([]) => "an empty list"
+    :list(items) => "a list of {items.size.with_noun("item", "items")}"
+    :object(fields) => if fields.names.is_empty() { "an empty object" } else { "an object" }
+  }
+}
+
+const max_shown_bytes = 100
+
+fn shortened(text: Str, show: fn(Str) -> Text) -> Text {
+  if text.size <= max_shown_bytes { return show(text) }
+  "{show(text.first_bytes(max_shown_bytes))}... ({text.size} bytes)"
+}
