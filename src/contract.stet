@@ -1,0 +1,20 @@
+// A contract, as the parser hands it on: routes, and what each one promises.
+import ./expectation { Expectation }
+import ./selector { Selector }
+
+pub data Contract { routes: List<Route> }
+
+pub type Status = Int where 200 <= it <= 599
+
+pub data Route {
+  name: Text,
+  path: Text,
+  status: Status = 200,
+
+  // The body's promises: one for the body itself, and one for each field and list item within it.
+  shape: List<ValueRule> = [],
+}
+
+pub data ValueRule { selector: Selector, expectation: Expectation }
+
+pub fn ValueRule.text(self) -> Text { "{@selector.text_from("$")} is {@expectation.text()}" }

@@ -1,0 +1,61 @@
+// Reads a contract's text. README.md describes the language.
+import scan { ParseError, Scanner }
+import ../contract { Contract, Route, Status }
+import ./shapes { Shapes }
+import ./tokens { keyword }
+
+pub fn parse(text: Str) -> Contract fails ParseError {
+  var input = scan.new(text, scan.Comments { line: "#" })
+  parse_contract(edit input) catch TooDeep(_) { fail input.error("this is nested too deeply") }
+}
+
+fn parse_contract(edit input: Scanner) -> Contract {
+  var known_shapes = Map<Text, shapes.Shape>(), routes = List<Route>()
+  while input.skip_to_token() is not none {
+    if keyword(edit input, "shape") {
+      shapes.parse_definition(edit input, edit known_shapes)
+    } else if keyword(edit input, "route") {
+      start = tokens.mark(edit input)
+      route = parse_route(edit input, known_shapes)
+      if routes.any(other => other.name == route.name) {
+        fail input.error_at(start, "there's already a route called {route.name}")
+      }
+
+      routes.push(route)
+    } else {
+      fail input.error("expected `shape` or `route`")
+    }
+  }
+
+  // An empty contract would pass whatever the service did.
+  if routes.is_empty() { fail input.error("the contract has no routes") }
+  Contract { routes }
+}
+
+fn parse_route(edit input: Scanner, known_shapes: Shapes) -> Route {
+  name = tokens.name(edit input, "the route's name")
+  if not keyword(edit input, "GET") {
+    fail input.error("expected `GET`, since checking only reads")
+  }
+
+  var route = Route { name, path: parse_path(edit input) }
+  input.expect_token("\{")
+  if keyword(edit input, "status") { route.status = parse_status(edit input) }
+  if keyword(edit input, "body") { route.shape = shapes.parse_type(edit input, known_shapes) }
+  input.expect_token("\}")
+  route
+}
+
+fn parse_path(edit input: Scanner) -> Text {
+  start = tokens.mark(edit input)
+  path = input.eat_chars_while(c => not c.is_space())
+  if not path.starts_with("/") { fail input.error_at(start, "a path starts with /") }
+  path
+}
+
+fn parse_status(edit input: Scanner) -> Status {
+  start = tokens.mark(edit input)
+  word = tokens.name(edit input, "a status")
+  if word.to_int() is some(number) and Status.of(number) is some(status) { return status }
+  fail input.error_at(start, "a status is from 200 to 599")
+}

@@ -1,0 +1,53 @@
+fn shape_of(text: Str) -> List<Text> { parse(text).routes[0].shape.map(rule => rule.text()) }
+
+fn mistake(text: Str) -> Text {
+  _ = parse(text) catch e { return "{e.line}:{e.column}: {e.message}" }
+  "none"
+}
+
+test "a body's type becomes one promise for each value in it" {
+  text = `
+    shape Name = nonempty text  # shapes can be reused
+    shape Author = { name: Name, "e-mail": optional nullable Name }
+    route authors GET /authors?sort=name {
+      body {
+        items: nonempty list of nullable Author
+        optional: one of "a" | "b \"#\\"
+      }
+    }
+    `
+  expect shape_of(text) == [
+    "$ is object",
+    "$.items is nonempty list",
+    "$.items[*] is nullable object",
+    "$.items[*].name is nonempty text",
+    `$.items[*]["e-mail"] is optional nullable nonempty text`,
+    `$.optional is one of "a" | "b \"#\\"`,
+  ]
+}
+
+test "a route promises 200 unless it says otherwise" {
+  routes = parse(`route a GET /a {} route b GET /b { status 404 }`).routes
+  expect routes.map(route => Int(route.status)) == [200, 404]
+}
+
+test "a mistake in a route is reported with its line and column" {
+  expect mistake("# nothing\n") == "2:1: the contract has no routes"
+  expect mistake("rout") == "1:1: expected `shape` or `route`"
+  expect mistake(`route a POST /a {}`) == "1:9: expected `GET`, since checking only reads"
+  expect mistake(`route a GET http://b/ {}`) == "1:13: a path starts with /"
+  expect mistake(`route a GET /a { status 99 }`) == "1:25: a status is from 200 to 599"
+  expect mistake(`route a GET /a {} route a GET /b {}`) == "1:25: there's already a route called a"
+}
+
+test "a mistake in a shape is reported with its line and column" {
+  expect mistake("shape a = int") == "1:7: a shape's name starts with a capital"
+  expect mistake("shape A = int\nshape A = int") == "2:7: there's already a shape called A"
+  expect mistake("shape A = list of A") == "1:19: A isn't a type, or a shape that's defined above"
+  expect mistake(`shape A = { a: int, a: int }`) == "1:21: this field is listed twice"
+  expect mistake("shape A = list of optional int")
+    == "1:19: `optional` goes first, and only in a field's type"
+  expect mistake(`shape A = one of "a`) == "1:18: this text has no closing quote"
+  expect mistake(`shape A = one of "\q"`) == "1:18: this text isn't written as JSON writes one"
+  expect mistake("shape A = " + "list of ".repeat(2000)).ends_with("this is nested too deeply")
+}
