@@ -1,0 +1,76 @@
+// What came back for one request.
+import json { Tree }
+import scan
+import ./selector
+
+// `status` is none if not even that arrived.
+pub data Reply { status: u16?, body: Body }
+
+pub type Body =
+  | json(Tree)
+  | malformed(place: Text, problem: Text)  // the service is at fault
+  | missing(reason: Text)  // it couldn't be had, which says nothing about any promise
+
+const max_depth = 10_000  // the most that the library reads
+
+// `may_be_cut` says that only the connection's closing marked the body's end.
+pub fn parse_body(bytes: [u8], may_be_cut: Bool = false) -> Body {
+  document = json.parse_with(bytes, json.Options { max_depth, allow_duplicates: true }) catch e {
+    if e.cause != :not_json { return :missing("the body {e.reason}") }
+
+    offset = e.offset else bytes.find_invalid_utf8() else panic("a syntax error has an offset")
+    if may_be_cut and is_unfinished_token(bytes[offset..]) {
+      return :missing("the connection closed before the body's JSON ended")
+    }
+
+    return :malformed(position(bytes, offset), syntax_problem(bytes, offset))
+  }
+
+  // Clients differ on which of the two values they take, so neither can be trusted.
+  if document.root().has_duplicate_names() and find_repeat(document.root()) is some(steps) {
+    return :malformed("${steps}", "is in its object twice")
+  }
+
+  :json(document.tree() catch e { return :missing("the body {e.reason}") })
+}
+
+// Whether the bytes could be the start of a number, a word such as `true`, or one character.
+fn is_unfinished_token(rest: [u8]) -> Bool {
+  rest.trim_partial_char().all(c => c is 'a'..='z' | '0'..='9' | 'E' | '+' | '-' | '.')
+}
+
+fn position(bytes: [u8], offset: Size) -> Text {
+  before = bytes[..offset].utf8_lossy()
+  at = scan.position(before, before.size)
+  "line {at.line}, column {at.column} of the body"
+}
+
+fn syntax_problem(bytes: [u8], offset: Size) -> Text {
+  if bytes.is_empty() { return "is its end, so it's empty" }
+  if offset == bytes.size { return "is its end, and the JSON is unfinished" }
+  if bytes.decode_char(offset) is none { return "isn't UTF-8" }
+  "isn't JSON: {json.quote(bytes[offset..].first_items(20).trim_partial_char().utf8_lossy())}"
+}
+
+// Returns the way from `node` to the first name that an object repeats, such as "[0].id".
+fn find_repeat(node: json.Node) -> Text? {
+  if node.as_list() is some(items) {
+    var index = 0
+    for item in items {
+      if find_repeat(item) is some(rest) { return selector.item_place("", index) + rest }
+      index += 1
+    }
+  }
+
+  var names = Set<Text>()
+  for member in try node.as_object() {
+    if names.has(member.name) { return selector.field_place("", member.name) }
+    if find_repeat(member.value) is some(rest) {
+      return selector.field_place("", member.name) + rest
+    }
+
+    names.add(member.name)
+  }
+
+  none
+}
