@@ -1,0 +1,99 @@
+// Holds each of a contract's promises against all of the answers.
+import ./contract { Contract, Route }
+import ./evidence { Evidence, Finding, Verdict }
+import ./exchange { Exchange }
+import ./selector { Spot }
+
+pub data Promise { text: Text, evidence: Evidence }
+
+pub data Section { title: Text, request_count: Size, promises: List<Promise> }
+
+pub data Unanswered { request: Text, reason: Text }
+
+pub data Assessment { sections: List<Section>, unanswered: List<Unanswered> }
+
+// `answers` has each route's exchanges, in the contract's order.
+pub fn assess(contract: Contract, answers: [List<Exchange>]) -> Assessment {
+  var sections = List<Section>(), unanswered = List<Unanswered>()
+  for index, route in contract.routes {
+    exchanges = answers[index]
+    sections.push(Section {
+      title: "{route.name}: GET {route.path}",
+      request_count: exchanges.size,
+      promises: own_promises(route, exchanges),
+    })
+
+    for exchange in exchanges {
+      if exchange.reply.body is :missing(reason) {
+        unanswered.push(Unanswered { request: exchange.request(), reason })
+      }
+    }
+  }
+
+  Assessment { sections, unanswered }
+}
+
+// The promises that each answer keeps or breaks by itself.
+fn own_promises(route: Route, exchanges: [Exchange]) -> List<Promise> {
+  var promises: List<Promise> = [
+    of_answers("the status is {route.status}", exchanges, each => [each.judge_status(route)]),
+  ]
+  if route.shape.is_empty() { return promises }
+
+  promises.push(of_answers("the body is JSON", exchanges, each => [each.judge_syntax(route)]))
+  for rule in route.shape {
+    promises.push(of_bodies(rule.text(), route, exchanges, (_, body) => {
+      rule.selector.select(body).map(spot => rule.expectation.judge(spot))
+    }))
+  }
+
+  promises
+}
+
+fn of_answers(
+  take text: Text,
+  exchanges: [Exchange],
+  check: fn(Exchange) -> List<Finding>,
+) -> Promise {
+  var evidence = Evidence()
+  for exchange in exchanges { evidence.record_all(exchange.request(), check(exchange)) }
+  Promise { text, evidence }
+}
+
+fn of_bodies(
+  take text: Text,
+  route: Route,
+  exchanges: [Exchange],
+  check: fn(Exchange, Spot) -> List<Finding>,
+) -> Promise {
+  of_answers(text, exchanges, exchange => match exchange.body(route) {
+    :usable(body) => check(exchange, selector.root(body))
+    :unusable(gap) => [:passed_over("the body", gap)]
+  })
+}
+
+pub fn Assessment.count(self, verdict: Verdict) -> Int {
+  @sections.sum(section => section.promises.count(each => each.evidence.verdict() == verdict))
+}
+
+pub fn Assessment.has(self, verdict: Verdict) -> Bool {
+  @sections.any(section => section.promises.any(each => each.evidence.verdict() == verdict))
+}
+
+pub fn Assessment.exit_code(self, is_strict: Bool) -> u8 {
+  // A run passes just when no violation was seen and every request was answered.
+  claim (result == 0)
+    == (@unanswered.is_empty() and every section in @sections {
+      every promise in section.promises {
+        promise.evidence.violations.is_empty()
+          and (promise.evidence.witness is not none or not is_strict)
+      }
+    })
+
+  claim (result == 1) == any section in @sections {
+    any promise in section.promises { not promise.evidence.violations.is_empty() }
+  }
+
+  if @has(:broken) { return 1 }
+  if not @unanswered.is_empty() or (is_strict and @has(:untested)) { 3 } else { 0 }
+}

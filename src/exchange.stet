@@ -1,0 +1,49 @@
+// One request and its reply, and the two promises that come before any look inside the body.
+import json { Tree }
+import ./contract { Route }
+import ./evidence { Finding, Gap }
+import ./reply { Reply }
+
+pub data Exchange { address: Text, reply: Reply }
+
+pub fn Exchange.request(self) -> Text { "GET {@address}" }
+
+pub fn Exchange.judge_status(self, route: Route) -> Finding {
+  claim (result is :held) == (@reply.status is some(status) and status == route.status)
+  claim (result is :violated(_, _)) == (@reply.status is some(status) and status != route.status)
+
+  status = @reply.status else return :passed_over("the answer", :no_answer)
+  if status == route.status { :held } else { :violated("the status", "is {status}") }
+}
+
+pub fn Exchange.judge_syntax(self, route: Route) -> Finding {
+  if @has_promised_status(route) and @reply.body is :malformed(place, problem) {
+    return :violated(place, problem)
+  }
+
+  match @body(route) {
+    :usable(_) => :held
+    :unusable(gap) => :passed_over("the body", gap)
+  }
+}
+
+pub type Usable = usable(read Tree) | unusable(Gap)
+
+// An error's body isn't the one that the contract describes, so it's no evidence either way.
+pub fn Exchange.body(self, route: Route) -> Usable {
+  from self
+  claim (result is :usable(_))
+    == (@reply.status is some(status) and status == route.status and @reply.body is :json(_))
+
+  if @reply.status is none { return :unusable(:no_answer) }
+  if not @has_promised_status(route) { return :unusable(:wrong_status) }
+  match @reply.body {
+    :json(tree) => :usable(tree)
+    :malformed(_, _) => :unusable(:not_json)
+    :missing(_) => :unusable(:no_answer)
+  }
+}
+
+fn Exchange.has_promised_status(self, route: Route) -> Bool {
+  @reply.status is some(status) and status == route.status
+}
