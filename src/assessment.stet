@@ -47,6 +47,10 @@ fn own_promises(route: Route, exchanges: [Exchange]) -> List<Promise> {
     }))
   }
 
+  for rule in route.sorts {
+    promises.push(of_bodies(rule.text(), route, exchanges, (_, body) => rule.check(body)))
+  }
+
   promises
 }
 

@@ -1,5 +1,6 @@
 // A contract, as the parser hands it on: routes, and what each one promises.
 import ./expectation { Expectation }
+import ./ordering { SortRule }
 import ./selector { Selector }
 
 pub data Contract { routes: List<Route> }
@@ -13,6 +14,7 @@ pub data Route {
 
   // The body's promises: one for the body itself, and one for each field and list item within it.
   shape: List<ValueRule> = [],
+  sorts: List<SortRule> = [],
 }
 
 pub data ValueRule { selector: Selector, expectation: Expectation }

@@ -1,14 +1,17 @@
 // What the responses showed about one promise, and the verdict that follows from it.
 
 // Why a response said nothing about a promise. `label` follows a count, and `phrase` a place.
-pub table Gap  | label: Str              | phrase: Str {
-  absent       | "absent"                | "is absent"
-  null         | "null"                  | "is null"
-  empty        | "empty"                 | "is empty"
-  wrong_type   | "of another type"       | "is of another type"
-  no_answer    | "unanswered"            | "didn't arrive"
-  wrong_status | "with the wrong status" | "came with the wrong status"
-  not_json     | "not JSON"              | "isn't JSON"
+pub table Gap  | label: Str                | phrase: Str {
+  absent       | "absent"                  | "is absent"
+  null         | "null"                    | "is null"
+  empty        | "empty"                   | "is empty"
+  wrong_type   | "of another type"         | "is of another type"
+  lone         | "with nothing to compare" | "has no other item to compare with"
+  tie          | "tied"                    | "ties with the item before it"
+  no_boundary  | "not next to a null"      | "isn't where nulls and other values meet"
+  no_answer    | "unanswered"              | "didn't arrive"
+  wrong_status | "with the wrong status"   | "came with the wrong status"
+  not_json     | "not JSON"                | "isn't JSON"
 }
 
 // What one look at one place in a response showed.

@@ -1,7 +1,7 @@
 // What stands at a place in a body, and how a report words it.
 import json { Tree }
 import ./evidence { Finding }
-import ./selector { Spot }
+import ./selector { Selector, Spot }
 
 pub type Presence = absent | null | empty | filled
 
@@ -34,6 +34,20 @@ pub fn pass_over(spot: Spot) -> Finding {
     :empty => :empty
     :filled => :wrong_type
   })
+}
+
+// Whether both places are absent, or both are null.
+pub fn lack_alike(first: Spot, second: Spot) -> Bool {
+  presence(first.value) is :absent | :null and presence(first.value) == presence(second.value)
+}
+
+// Runs a check that compares a list's items, and says so if it had nothing to compare.
+pub fn check_items(list: Spot, check: fn([Spot]) -> List<Finding>) -> List<Finding> {
+  items = Selector { steps: [:each_item] }.select(list)
+  if not items[0].is_reached { return [pass_over(list)] }
+
+  findings = check(items)
+  if findings.is_empty() { [:passed_over(items[0].place, :lone)] } else { findings }
 }
 
 // Returns words that can follow "is".

@@ -1,6 +1,7 @@
 // Reads a contract's text. README.md describes the language.
 import scan { ParseError, Scanner }
 import ../contract { Contract, Route, Status }
+import ./lists
 import ./shapes { Shapes }
 import ./tokens { keyword }
 
@@ -42,7 +43,14 @@ fn parse_route(edit input: Scanner, known_shapes: Shapes) -> Route {
   input.expect_token("\{")
   if keyword(edit input, "status") { route.status = parse_status(edit input) }
   if keyword(edit input, "body") { route.shape = shapes.parse_type(edit input, known_shapes) }
-  input.expect_token("\}")
+  while not input.eat_token("\}") {
+    if keyword(edit input, "sorted") {
+      route.sorts.append(lists.parse_sorted(edit input, route.shape))
+    } else {
+      fail input.error("expected `sorted` or `\}`")
+    }
+  }
+
   route
 }
 

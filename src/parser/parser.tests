@@ -51,3 +51,31 @@ test "a mistake in a shape is reported with its line and column" {
   expect mistake(`shape A = one of "\q"`) == "1:18: this text isn't written as JSON writes one"
   expect mistake("shape A = " + "list of ".repeat(2000)).ends_with("this is nested too deeply")
 }
+
+const listing = `route a GET /a { body { n: int, items: list of { id: int, "a b": nullable text, tags: list of text } } `
+
+// Returns the message for these lines at the end of a route, or "none".
+fn mistake_in_listing(lines: Str) -> Text { mistake("{listing}{lines} \}").cut(' ').1 else "none" }
+
+test "each sort key is a promise of its own, and so is where its nulls go" {
+  route = parse(
+    listing + `sorted $.items by @["a b"] ignoring case nulls last, @.id descending }`
+  ).routes[0]
+  expect route.sorts.map(rule => rule.text()) == [
+    `$.items is sorted by @["a b"] ignoring case`,
+    `$.items has nulls last in @["a b"]`,
+    `$.items is sorted by @.id descending, where @["a b"] ties`,
+  ]
+}
+
+test "a sort has to fit the body's type" {
+  expect mistake_in_listing("sorted $.items[*].tags by @") == "none"
+  expect mistake_in_listing("sorted $.item by @.id") == "$.item isn't in the body's type"
+  expect mistake_in_listing("sorted $.items by @.di") == "$.items[*].di isn't in the body's type"
+  expect mistake_in_listing("sorted $.n by @") == "this isn't a list"
+  expect mistake_in_listing("sorted $.items by @.tags") == "this type has no order"
+  expect mistake_in_listing("sorted $.items by @.tags[*]")
+    == "this has to be one value, so it can't have [*]"
+  expect mistake_in_listing("sorted $.items by @.id ignoring case") == "only text has a case"
+  expect mistake_in_listing("sorted $.items by @.id nulls last") == "this key isn't nullable"
+}

@@ -1,0 +1,99 @@
+import ./helpers { steps, tree }
+
+fn key(name: Str, scale: Scale) -> SortKey { SortKey { selector: steps([name]), scale } }
+
+fn findings(rule: SortRule, body: Str) -> List<Finding> { rule.check(selector.root(tree(body))) }
+
+fn verdict(rule: SortRule, body: Str) -> evidence.Verdict {
+  var seen = evidence.Evidence()
+  seen.record_all("GET /", findings(rule, body))
+  seen.verdict()
+}
+
+fn by_item(scale: Scale) -> SortRule {
+  SortRule { list: steps([]), key: SortKey { selector: steps([]), scale } }
+}
+
+test "disorder is reported at the later item, even across a null" {
+  expect findings(by_item(:number), "[2, null, 1]") == [
+    :passed_over("$[1]", :null),
+    :violated("$[2]", "is the number 1, after the number 2 at $[0]"),
+  ]
+}
+
+test "a list that would fit either direction doesn't exercise a sort" {
+  expect findings(by_item(:number), "[]") == [:passed_over("$", :empty)]
+  expect findings(by_item(:number), "[1]") == [:passed_over("$[0]", :lone)]
+  expect findings(by_item(:number), "[1, 1.0]") == [:passed_over("$[1]", :tie)]
+  expect verdict(by_item(:number), each("null", `[1, "2"]`, "[1, 1e99999999999999999]"))
+    == :untested
+}
+
+test "each type is compared in its own way" {
+  expect verdict(by_item(:number), "[-1, 9, 1e1, 9007199254740992, 9007199254740993]") == :kept
+  expect verdict(by_item(:number), "[9007199254740993, 9007199254740992]") == :broken
+  expect verdict(by_item(:text), `["", "10", "9", "B", "a"]`) == :kept
+  expect verdict(by_item(:text_ignoring_case), `["a", "B", "é", "Ê"]`) == :kept
+  expect verdict(by_item(:truth), "[true, false]") == :broken
+  expect verdict(by_item(:instant), `["2024-01-01T12:00:00+09:00", "2024-01-01T04:00:00Z"]`)
+    == :kept
+}
+
+test "a later key is only exercised by a tie, and absent doesn't tie with null" {
+  rule = SortRule { list: steps([]), earlier_keys: [key("a", :number)], key: key("b", :number) }
+  expect verdict(rule, `[{"a": 1, "b": 1}, {"a": 2, "b": 2}]`) == :untested
+  expect verdict(rule, `[{"a": 1, "b": 9}, {"a": 2, "b": 1}, {"a": 2, "b": 2}]`) == :kept
+  expect verdict(rule, `[{"a": null, "b": 2}, {"a": null, "b": 1}]`) == :broken
+  expect verdict(rule, `[{"a": null, "b": 2}, {"b": 1}]`) == :untested
+}
+
+type Small = Int where 0 <= it <= 3
+type Cell = absent | null | number(Small)
+
+fn list_of(cells: [Cell]) -> Text {
+  items = cells.map(cell => match cell {
+    :absent => `{}`
+    :null => `{"a": null}`
+    :number(n) => "\{\"a\": {n}\}"
+  })
+
+  "[{items.join(",")}]"
+}
+
+// The model looks at every pair, where the code only looks at neighbors.
+fn model(cells: [Cell], belongs_before: fn(Cell, Cell) -> Bool) -> evidence.Verdict {
+  var verdict_so_far: evidence.Verdict = :untested
+  for later in 0..cells.size {
+    for earlier in 0..later {
+      if belongs_before(cells[later], cells[earlier]) { return :broken }
+      if belongs_before(cells[earlier], cells[later]) { verdict_so_far = :kept }
+    }
+  }
+
+  verdict_so_far
+}
+
+test "a sort's verdict matches a model" (cells: List<Cell>, is_descending: Bool) {
+  rule = SortRule { list: steps([]), key: SortKey { ..key("a", :number), is_descending } }
+  expect verdict(rule, list_of(cells)) == model(
+    cells,
+    (x, y) => x is :number(a) and y is :number(b) and if is_descending { a > b } else { a < b },
+  )
+}
+
+test "the verdict on where nulls go matches a model" (
+  cells: List<Cell>,
+  is_descending: Bool,
+  end: End,
+) {
+  rule = SortRule {
+    list: steps([]),
+    key: SortKey { ..key("a", :number), is_descending },
+    aspect: :nulls(end),
+  }
+
+  expect verdict(rule, list_of(cells)) == model(cells, (x, y) => match end {
+    :first => x is :null and y is :number(_)
+    :last => x is :number(_) and y is :null
+  })
+}

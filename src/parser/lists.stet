@@ -1,0 +1,64 @@
+// Reads the promises about a list as a whole.
+import scan { Scanner }
+import ../contract { ValueRule }
+import ../expectation { Kind }
+import ../ordering { End, Scale, SortKey, SortRule }
+import ../selector { Selector }
+import ./selectors { Written }
+import ./tokens { keyword }
+
+// Reads what follows the word `sorted`.
+pub fn parse_sorted(edit input: Scanner, shape: [ValueRule]) -> List<SortRule> {
+  list = require_list(input, selectors.parse(edit input, "$"), shape)
+  tokens.expect_keyword(edit input, "by")
+
+  var rules = List<SortRule>(), earlier_keys = List<SortKey>()
+  loop {
+    written = selectors.parse_single(edit input, "@")
+    expectation = written.look_up(input, shape, list.then(:each_item))
+    var scale =
+      scale_of(expectation.kind) else fail input.error_at(written.offset, "this type has no order")
+
+    is_descending = not keyword(edit input, "ascending") and keyword(edit input, "descending")
+    if keyword(edit input, "ignoring") {
+      tokens.expect_keyword(edit input, "case")
+      if scale != :text { fail input.error_at(written.offset, "only text has a case") }
+      scale = :text_ignoring_case
+    }
+
+    key = SortKey { selector: written.selector, scale, is_descending }
+    rules.push(SortRule { list, earlier_keys, key })
+    if keyword(edit input, "nulls") {
+      if not expectation.is_nullable {
+        fail input.error_at(written.offset, "this key isn't nullable")
+      }
+
+      rules.push(SortRule { list, earlier_keys, key, aspect: :nulls(parse_end(edit input)) })
+    }
+
+    earlier_keys.push(key)
+    if not input.eat_token(",") { return rules }
+  }
+}
+
+fn parse_end(edit input: Scanner) -> End {
+  if keyword(edit input, "first") { return :first }
+  if keyword(edit input, "last") { return :last }
+  fail input.error("expected `first` or `last`")
+}
+
+table scale_of(kind: Kind) -> Scale? {
+  :basic(:text) or :basic(:date) or :basic(:uuid) or :one_of(_) => :text
+  :basic(:int) or :basic(:number)  => :number
+  :basic(:timestamp)               => :instant
+  :basic(:bool)                    => :truth
+  :basic(:any) or :list or :object => none
+}
+
+fn require_list(input: Scanner, written: Written, shape: [ValueRule]) -> Selector {
+  if written.look_up(input, shape).kind != :list {
+    fail input.error_at(written.offset, "this isn't a list")
+  }
+
+  written.selector
+}
