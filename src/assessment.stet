@@ -47,8 +47,12 @@ fn own_promises(route: Route, exchanges: [Exchange]) -> List<Promise> {
     }))
   }
 
-  for rule in route.sorts {
-    promises.push(of_bodies(rule.text(), route, exchanges, (_, body) => rule.check(body)))
+  for list_rule in route.list_rules {
+    promises.push(match list_rule {
+      :sorted(rule) => of_bodies(rule.text(), route, exchanges, (_, body) => rule.check(body))
+      :unique(rule) => of_bodies(rule.text(), route, exchanges, (_, body) => rule.check(body))
+      :count(rule) => of_bodies(rule.text(), route, exchanges, (_, body) => [rule.check(body)])
+    })
   }
 
   promises

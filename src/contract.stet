@@ -1,4 +1,5 @@
 // A contract, as the parser hands it on: routes, and what each one promises.
+import ./counting { CountRule, UniqueRule }
 import ./expectation { Expectation }
 import ./ordering { SortRule }
 import ./selector { Selector }
@@ -14,9 +15,11 @@ pub data Route {
 
   // The body's promises: one for the body itself, and one for each field and list item within it.
   shape: List<ValueRule> = [],
-  sorts: List<SortRule> = [],
+  list_rules: List<ListRule> = [],
 }
 
 pub data ValueRule { selector: Selector, expectation: Expectation }
 
 pub fn ValueRule.text(self) -> Text { "{@selector.text_from("$")} is {@expectation.text()}" }
+
+pub type ListRule = sorted(SortRule) | unique(UniqueRule) | count(CountRule)

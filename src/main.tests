@@ -117,3 +117,23 @@ test "a check that can't start exits with 2, and calls nothing" {
     expect Peers.requests.is_empty()
   })
 }
+
+test "a list's order, duplicates and total are reported" {
+  contract = `
+    route books GET /books {
+      body { items: list of { id: int }, total: int }
+      sorted $.items by @.id descending
+      unique $.items by @.id
+      count $.items = $.total
+    }
+    `
+  Peers.serve("/books", `{"items": [{"id": 2}, {"id": 1}, {"id": 1}], "total": 3}`)
+  with_contract(contract, () => {
+    expect check().stdout.lines()[8..12] == [
+      "  kept      $.items is sorted by @.id descending  (GET /books; 1 checked, 1 tied)",
+      "  broken    $.items is unique by @.id",
+      "            GET /books: $.items[2].id is the number 1, and so is $.items[1].id",
+      "  kept      $.total counts $.items  (GET /books; 1 checked)",
+    ]
+  })
+}

@@ -36,6 +36,13 @@ pub fn pass_over(spot: Spot) -> Finding {
   })
 }
 
+// Returns a text that two values share just when they're equal, however their numbers are spelled
+// or their fields ordered. It's none if the place has no value, or a null.
+pub fn identity(spot: Spot) -> Text? {
+  if not spot.is_reached or spot.value is some(:null) { return none }
+  json.normalize((try spot.value).json()) catch e { panic("a body's JSON can be read again: {e}") }
+}
+
 // Whether both places are absent, or both are null.
 pub fn lack_alike(first: Spot, second: Spot) -> Bool {
   presence(first.value) is :absent | :null and presence(first.value) == presence(second.value)

@@ -1,6 +1,7 @@
 // Reads the promises about a list as a whole.
 import scan { Scanner }
 import ../contract { ValueRule }
+import ../counting { CountRule, UniqueRule }
 import ../expectation { Kind }
 import ../ordering { End, Scale, SortKey, SortRule }
 import ../selector { Selector }
@@ -53,6 +54,27 @@ table scale_of(kind: Kind) -> Scale? {
   :basic(:timestamp)               => :instant
   :basic(:bool)                    => :truth
   :basic(:any) or :list or :object => none
+}
+
+// Reads what follows the word `unique`.
+pub fn parse_unique(edit input: Scanner, shape: [ValueRule]) -> UniqueRule {
+  list = require_list(input, selectors.parse(edit input, "$"), shape)
+  tokens.expect_keyword(edit input, "by")
+  key = selectors.parse_single(edit input, "@")
+  _ = key.look_up(input, shape, list.then(:each_item))
+  UniqueRule { list, key: key.selector }
+}
+
+// Reads what follows the word `count`.
+pub fn parse_count(edit input: Scanner, shape: [ValueRule]) -> CountRule {
+  list = require_list(input, selectors.parse_single(edit input, "$"), shape)
+  input.expect_token("=")
+  total = selectors.parse_single(edit input, "$")
+  if total.look_up(input, shape).kind is not :basic(:int | :number) {
+    fail input.error_at(total.offset, "this isn't a number")
+  }
+
+  CountRule { list, total: total.selector }
 }
 
 fn require_list(input: Scanner, written: Written, shape: [ValueRule]) -> Selector {

@@ -45,9 +45,15 @@ fn parse_route(edit input: Scanner, known_shapes: Shapes) -> Route {
   if keyword(edit input, "body") { route.shape = shapes.parse_type(edit input, known_shapes) }
   while not input.eat_token("\}") {
     if keyword(edit input, "sorted") {
-      route.sorts.append(lists.parse_sorted(edit input, route.shape))
+      for rule in lists.parse_sorted(edit input, route.shape) {
+        route.list_rules.push(:sorted(rule))
+      }
+    } else if keyword(edit input, "unique") {
+      route.list_rules.push(:unique(lists.parse_unique(edit input, route.shape)))
+    } else if keyword(edit input, "count") {
+      route.list_rules.push(:count(lists.parse_count(edit input, route.shape)))
     } else {
-      fail input.error("expected `sorted` or `\}`")
+      fail input.error("expected `sorted`, `unique`, `count` or `\}`")
     }
   }
 

@@ -61,11 +61,12 @@ test "each sort key is a promise of its own, and so is where its nulls go" {
   route = parse(
     listing + `sorted $.items by @["a b"] ignoring case nulls last, @.id descending }`
   ).routes[0]
-  expect route.sorts.map(rule => rule.text()) == [
-    `$.items is sorted by @["a b"] ignoring case`,
-    `$.items has nulls last in @["a b"]`,
-    `$.items is sorted by @.id descending, where @["a b"] ties`,
-  ]
+  expect route.list_rules.filter_map(each => if each is :sorted(rule) { rule.text() } else { none })
+    == [
+      `$.items is sorted by @["a b"] ignoring case`,
+      `$.items has nulls last in @["a b"]`,
+      `$.items is sorted by @.id descending, where @["a b"] ties`,
+    ]
 }
 
 test "a sort has to fit the body's type" {
@@ -78,4 +79,11 @@ test "a sort has to fit the body's type" {
     == "this has to be one value, so it can't have [*]"
   expect mistake_in_listing("sorted $.items by @.id ignoring case") == "only text has a case"
   expect mistake_in_listing("sorted $.items by @.id nulls last") == "this key isn't nullable"
+}
+
+test "unique and count have to fit the body's type" {
+  expect mistake_in_listing("unique $.items by @.id  count $.items = $.n") == "none"
+  expect mistake_in_listing("unique $.items by @.n") == "$.items[*].n isn't in the body's type"
+  expect mistake_in_listing("count $.n = $.items") == "this isn't a list"
+  expect mistake_in_listing("count $.items = $.items") == "this isn't a number"
 }
