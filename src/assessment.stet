@@ -18,7 +18,7 @@ pub fn assess(contract: Contract, answers: [List<Exchange>]) -> Assessment {
   for index, route in contract.routes {
     exchanges = answers[index]
     sections.push(Section {
-      title: "{route.name}: GET {route.path}",
+      title: "{route.name}: GET {route.path.text}",
       request_count: exchanges.size,
       promises: own_promises(route, exchanges),
     })

@@ -1,4 +1,5 @@
 // A contract, as the parser hands it on: routes, and what each one promises.
+import ./address { Template }
 import ./counting { CountRule, UniqueRule }
 import ./expectation { Expectation }
 import ./ordering { SortRule }
@@ -10,7 +11,7 @@ pub type Status = Int where 200 <= it <= 599
 
 pub data Route {
   name: Text,
-  path: Text,
+  path: Template,
   status: Status = 200,
 
   // The body's promises: one for the body itself, and one for each field and list item within it.

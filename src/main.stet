@@ -44,9 +44,9 @@ fn run(options: Options) -> u8 {
   // The report says which calls failed, so the client needn't log them too.
   answers = with Http = client.new_pool(quiet: true) {
     contract.routes.map(route => {
-      path = Url.inside("/", route.path)
-        else fail Failure { message: "{route.path} can't be called" }
-      List.filled(1, Exchange { address: route.path, reply: target.get(path) })
+      if not route.path.parameters().is_empty() { return List<Exchange>() }
+      path = route.path.fill(Map()) else panic("the parser checks a fixed path")
+      List.filled(1, Exchange { address: Str(path), reply: target.get(path) })
     })
   }
 

@@ -1,5 +1,6 @@
 // Reads a contract's text. README.md describes the language.
 import scan { ParseError, Scanner }
+import ../address { Template }
 import ../contract { Contract, Route, Status }
 import ./lists
 import ./shapes { Shapes }
@@ -60,11 +61,10 @@ fn parse_route(edit input: Scanner, known_shapes: Shapes) -> Route {
   route
 }
 
-fn parse_path(edit input: Scanner) -> Text {
+fn parse_path(edit input: Scanner) -> Template {
   start = tokens.mark(edit input)
   path = input.eat_chars_while(c => not c.is_space())
-  if not path.starts_with("/") { fail input.error_at(start, "a path starts with /") }
-  path
+  address.parse(path) catch mistake { fail input.error_at(start, mistake.message) }
 }
 
 fn parse_status(edit input: Scanner) -> Status {

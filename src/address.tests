@@ -1,0 +1,30 @@
+fn filled(template: Str, id: Str) -> Text? {
+  parse(template).fill(Map.of_pairs([("id", id)])).map(path => Str(path))
+}
+
+test "an identifier is percent-encoded, in the path and in the query" {
+  expect filled(`/books/{id}.json?also={id}&x=1`, "a/b?&# é%")
+    == "/books/a%2Fb%3F%26%23%20%C3%A9%25.json?also=a%2Fb%3F%26%23%20%C3%A9%25&x=1"
+}
+
+test "an identifier that would name another place is refused" {
+  expect filled(`/books/{id}/reviews`, each("", ".", "..", "../admin", `..\admin`, "..;x")) is none
+}
+
+test "any identifier arrives as itself, in its own part of the path" (id: Text) {
+  path = filled(`/books/{id}/reviews`, id) else {
+    expect id.is_empty() or id.contains(".")
+    return
+  }
+
+  ["", "books", sent, "reviews"] = path.split('/').list() else panic("the path changed its shape")
+  expect not sent.has('?') and not sent.has('#')
+  expect sent.percent_decode() == id.bytes
+}
+
+test "a template has to be a plain path" {
+  expect parse(each("", "books", "//other.example/")) fails :not_absolute
+  expect parse(each("/a#b", "/é", `/a}`)) fails :bad_character
+  expect parse(each(`/{id`, `/{}`, `/{a-b}`)) fails :bad_parameter
+  expect parse("/a/../b") fails :dot_segment
+}
