@@ -2,6 +2,7 @@
 import ./address { Template }
 import ./counting { CountRule, UniqueRule }
 import ./expectation { Expectation }
+import ./link { Link }
 import ./ordering { SortRule }
 import ./selector { Selector }
 
@@ -17,6 +18,7 @@ pub data Route {
   // The body's promises: one for the body itself, and one for each field and list item within it.
   shape: List<ValueRule> = [],
   list_rules: List<ListRule> = [],
+  links: List<Link> = [],
 }
 
 pub data ValueRule { selector: Selector, expectation: Expectation }

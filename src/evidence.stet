@@ -9,6 +9,7 @@ pub table Gap  | label: Str                | phrase: Str {
   lone         | "with nothing to compare" | "has no other item to compare with"
   tie          | "tied"                    | "ties with the item before it"
   no_boundary  | "not next to a null"      | "isn't where nulls and other values meet"
+  unsendable   | "not safe to send"        | "can't be sent, since it would name another path"
   no_answer    | "unanswered"              | "didn't arrive"
   wrong_status | "with the wrong status"   | "came with the wrong status"
   not_json     | "not JSON"                | "isn't JSON"

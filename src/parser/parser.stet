@@ -2,6 +2,7 @@
 import scan { ParseError, Scanner }
 import ../address { Template }
 import ../contract { Contract, Route, Status }
+import ./links { Draft }
 import ./lists
 import ./shapes { Shapes }
 import ./tokens { keyword }
@@ -13,17 +14,19 @@ pub fn parse(text: Str) -> Contract fails ParseError {
 
 fn parse_contract(edit input: Scanner) -> Contract {
   var known_shapes = Map<Text, shapes.Shape>(), routes = List<Route>()
+  var drafts = List<List<Draft>>()  // each route's links
   while input.skip_to_token() is not none {
     if keyword(edit input, "shape") {
       shapes.parse_definition(edit input, edit known_shapes)
     } else if keyword(edit input, "route") {
       start = tokens.mark(edit input)
-      route = parse_route(edit input, known_shapes)
+      (route, its_drafts) = parse_route(edit input, known_shapes)
       if routes.any(other => other.name == route.name) {
         fail input.error_at(start, "there's already a route called {route.name}")
       }
 
       routes.push(route)
+      drafts.push(its_drafts)
     } else {
       fail input.error("expected `shape` or `route`")
     }
@@ -31,16 +34,22 @@ fn parse_contract(edit input: Scanner) -> Contract {
 
   // An empty contract would pass whatever the service did.
   if routes.is_empty() { fail input.error("the contract has no routes") }
+
+  for index, its_drafts in drafts {
+    resolved = its_drafts.map(draft => draft.resolve(input, routes))
+    routes[index].links = resolved
+  }
+
   Contract { routes }
 }
 
-fn parse_route(edit input: Scanner, known_shapes: Shapes) -> Route {
+fn parse_route(edit input: Scanner, known_shapes: Shapes) -> (Route, List<Draft>) {
   name = tokens.name(edit input, "the route's name")
   if not keyword(edit input, "GET") {
     fail input.error("expected `GET`, since checking only reads")
   }
 
-  var route = Route { name, path: parse_path(edit input) }
+  var route = Route { name, path: parse_path(edit input) }, drafts = List<Draft>()
   input.expect_token("\{")
   if keyword(edit input, "status") { route.status = parse_status(edit input) }
   if keyword(edit input, "body") { route.shape = shapes.parse_type(edit input, known_shapes) }
@@ -53,12 +62,14 @@ fn parse_route(edit input: Scanner, known_shapes: Shapes) -> Route {
       route.list_rules.push(:unique(lists.parse_unique(edit input, route.shape)))
     } else if keyword(edit input, "count") {
       route.list_rules.push(:count(lists.parse_count(edit input, route.shape)))
+    } else if keyword(edit input, "link") {
+      drafts.push(links.parse(edit input, route))
     } else {
-      fail input.error("expected `sorted`, `unique`, `count` or `\}`")
+      fail input.error("expected `sorted`, `unique`, `count`, `link` or `\}`")
     }
   }
 
-  route
+  (route, drafts)
 }
 
 fn parse_path(edit input: Scanner) -> Template {

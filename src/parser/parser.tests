@@ -87,3 +87,20 @@ test "unique and count have to fit the body's type" {
   expect mistake_in_listing("count $.n = $.items") == "this isn't a list"
   expect mistake_in_listing("count $.items = $.items") == "this isn't a number"
 }
+
+// Returns the message for this link from the listing, which comes before the route that it names.
+fn mistake_in_link(link: Str) -> Text {
+  mistake_in_listing("link {link} " + `} route b GET /b/{id} { body { id: int, ids: list of int }`)
+}
+
+test "a link has to give its target just the identifiers that it needs" {
+  expect mistake_in_link("$.items[*] to b(id: @.id)") == "none"
+  expect mistake_in_link("$.items[*].tags[*] to b(id: @)") == "none"
+  expect mistake_in_link("$ to c(id: @.n)") == "there's no route called c"
+  expect mistake_in_link("$ to b") == "b needs a value for id"
+  expect mistake_in_link("$ to b(id: @.n, x: @.n)") == "b has no parameter called x"
+  expect mistake_in_link("$ to b(id: @.n, id: @.n)") == "id is given twice"
+  expect mistake_in_link(`$ to b(id: {id})`) == "a has no parameter called id"
+  expect mistake_in_link("$ to b(id: @.id)") == "$.id isn't in the body's type"
+  expect mistake_in_link("$ to b(id: @.items)") == "an identifier has to be a text or a number"
+}

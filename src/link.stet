@@ -1,0 +1,73 @@
+// A link between two routes, and how it harvests identifiers from an answer.
+import ./address { Arguments, Template }
+import ./evidence { Finding }
+import ./selector { Selector, Spot }
+import ./values
+
+// Each of the `items` in one route's body stands for a resource at the `target` route.
+pub data Link {
+  items: Selector,
+  target: Size,                // a position among the contract's routes
+  sources: Map<Text, Source>,  // for each of the target's parameters
+}
+
+// An identifier is in the item, or is one that the item's own request was made with.
+pub type Source = field(Selector) | parameter(Text)
+
+pub data Call { path: Url, arguments: Arguments }
+
+// `place` is where the identifier is, or the item if it has several.
+pub data Lead { item: Spot, place: Text, call: Call }
+
+pub type Harvest = lead(Lead) | nothing(Finding)
+
+// `arguments` are those of the request that `body` answers.
+pub fn Link.harvest(self, target: Template, arguments: Arguments, body: Spot) -> List<Harvest> {
+  from body
+
+  var harvests = List<Harvest>()
+  for item in take @items.select(body) { harvests.push(@harvest_item(target, arguments, item)) }
+  harvests
+}
+
+fn Link.harvest_item(self, target: Template, own_arguments: Arguments, take item: Spot) -> Harvest {
+  from item
+
+  if not item.is_reached or values.presence(item.value) is :absent | :null {
+    return :nothing(values.pass_over(item))
+  }
+
+  var arguments = Map<Text, Text>(), places = List<Text>()
+  for name, source in @sources {
+    match source {
+      :parameter(own_name) => arguments[name] =
+        own_arguments.get(own_name) else panic("the parser checks a link's parameters")
+      :field(field) => {
+        spot = field.select_one(item)
+        arguments[name] = identifier(spot) else return :nothing(values.pass_over(spot))
+        places.push(spot.place)
+      }
+    }
+  }
+
+  place: Text = if places is [only] { only } else { item.place }
+  path = target.fill(arguments) else return :nothing(:passed_over(place, :unsendable))
+  :lead(Lead { item, place, call: Call { path, arguments } })
+}
+
+// A number is sent as it was written, so a long one isn't rounded.
+fn identifier(spot: Spot) -> Text? {
+  // Nothing is ever put in the place of an identifier that's absent, null or empty.
+  claim if result is some(found) {
+    spot.is_reached
+      and (spot.value is some(:text(text)) and found == text and text.size > 0
+        or spot.value is some(:number(number)) and found == number.source)
+  }
+
+  if not spot.is_reached { return none }
+  match try spot.value {
+    :text(text) if not text.is_empty() => text
+    :number(number) => number.source
+    else => none
+  }
+}
