@@ -1,24 +1,30 @@
 // Holds each of a contract's promises against all of the answers.
 import ./contract { Contract, Route }
+import ./crawl { Crawl }
 import ./evidence { Evidence, Finding, Verdict }
 import ./exchange { Exchange }
 import ./selector { Spot }
 
 pub data Promise { text: Text, evidence: Evidence }
 
-pub data Section { title: Text, request_count: Size, promises: List<Promise> }
+pub data Section { title: Text, is_reachable: Bool, request_count: Size, promises: List<Promise> }
 
 pub data Unanswered { request: Text, reason: Text }
 
 pub data Assessment { sections: List<Section>, unanswered: List<Unanswered> }
 
-// `answers` has each route's exchanges, in the contract's order.
-pub fn assess(contract: Contract, answers: [List<Exchange>]) -> Assessment {
+// The sections are in the calling order, and then come the routes that no link reaches.
+pub fn assess(contract: Contract, crawl: Crawl) -> Assessment {
+  var order = crawl.order
+  for index, _ in contract.routes { order.push_unique(index) }
+
   var sections = List<Section>(), unanswered = List<Unanswered>()
-  for index, route in contract.routes {
-    exchanges = answers[index]
+  for index in order {
+    route = contract.routes[index]
+    exchanges = crawl.exchanges[index]
     sections.push(Section {
       title: "{route.name}: GET {route.path.text}",
+      is_reachable: crawl.order.has(index),
       request_count: exchanges.size,
       promises: own_promises(route, exchanges),
     })

@@ -1,10 +1,11 @@
 // One request and its reply, and the two promises that come before any look inside the body.
 import json { Tree }
+import ./address { Arguments }
 import ./contract { Route }
 import ./evidence { Finding, Gap }
 import ./reply { Reply }
 
-pub data Exchange { address: Text, reply: Reply }
+pub data Exchange { address: Text, arguments: Arguments, reply: Reply }
 
 pub fn Exchange.request(self) -> Text { "GET {@address}" }
 

@@ -7,7 +7,7 @@ import io
 import settings
 import system
 import ./assessment
-import ./exchange { Exchange }
+import ./crawl
 import ./parser/parser
 import ./report
 import ./service
@@ -17,6 +17,7 @@ import ./service
 data Options {
   contract: cli.File,
   url: cli.Setting,
+  sample: Sample?,         // make at most N requests to each route
   timeout: Timeout = 10s,  // how long to wait for each answer
   strict: Bool,            // fail if a promise is untested
   all: Bool,               // list every violation, and not just each promise's first five
@@ -24,6 +25,7 @@ data Options {
 
 Options is cli.Cli { contract as "CONTRACT", url as "URL" }
 
+type Sample = Int where it >= 1
 type Timeout = Duration where it > 0s, "has to be more than 0s"
 
 // The check couldn't be made or reported.
@@ -43,11 +45,7 @@ fn run(options: Options) -> u8 {
 
   // The report says which calls failed, so the client needn't log them too.
   answers = with Http = client.new_pool(quiet: true) {
-    contract.routes.map(route => {
-      if not route.path.parameters().is_empty() { return List<Exchange>() }
-      path = route.path.fill(Map()) else panic("the parser checks a fixed path")
-      List.filled(1, Exchange { address: Str(path), reply: target.get(path) })
-    })
+    crawl.run(contract, options.sample, path => target.get(path))
   }
 
   result = assessment.assess(contract, answers)

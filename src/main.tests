@@ -137,3 +137,25 @@ test "a list's order, duplicates and total are reported" {
     ]
   })
 }
+
+test "routes are reported in their calling order, and one that wasn't called says why" {
+  contract = `
+    route orphan GET /orphans/{id} {}
+    route review GET /reviews/{id} {}
+    route book GET /books/{id} { body list of int  link $[*] to review(id: @) }
+    route books GET /books { body list of int  link $[*] to book(id: @) }
+    `
+  Peers.serve("/books", "[1, 2]")
+  Peers.serve("/books/1", "[]")
+  Peers.serve("/books/2", "[]")
+  with_contract(contract, () => {
+    run = check()
+    expect run.stdout.lines().filter(line => line.contains(": GET ")) == [
+      "books: GET /books (1 request)",
+      `book: GET /books/{id} (2 requests)`,
+      `review: GET /reviews/{id} (not called, as no identifier was found for it)`,
+      `orphan: GET /orphans/{id} (not called, as no chain of links leads to it)`,
+    ]
+    expect run.stdout.contains("leads to it)\n  untested  the status is 200\n")
+  })
+}

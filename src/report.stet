@@ -1,6 +1,6 @@
 // Words an assessment for a person.
 import printf
-import ./assessment { Assessment, Promise }
+import ./assessment { Assessment, Promise, Section }
 import ./evidence { Evidence }
 
 const brief_violation_count = 5
@@ -9,7 +9,7 @@ const indent = "            "
 pub fn text(assessment: Assessment, shows_all: Bool) -> Text {
   var lines = List<Text>()
   for section in assessment.sections {
-    lines.push("{section.title} ({section.request_count.with_noun("request", "requests")})")
+    lines.push("{section.title} ({coverage(section)})")
     for promise in section.promises { lines.append(promise_lines(promise, shows_all)) }
     lines.push("")
   }
@@ -24,6 +24,12 @@ pub fn text(assessment: Assessment, shows_all: Bool) -> Text {
 
   // Much of this is the service's text, which mustn't be able to forge a line or drive a terminal.
   lines.map(line => "{printf.replace_control_chars(line)}\n").join("")
+}
+
+fn coverage(section: Section) -> Text {
+  if not section.is_reachable { return "not called, as no chain of links leads to it" }
+  if section.request_count == 0 { return "not called, as no identifier was found for it" }
+  section.request_count.with_noun("request", "requests")
 }
 
 fn promise_lines(promise: Promise, shows_all: Bool) -> List<Text> {

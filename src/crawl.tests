@@ -1,0 +1,68 @@
+import ./parser/parser
+
+// Returns the paths that are called, in order. One that isn't in `pages` gets a 404 with a body
+// that would lead further, if it were believed.
+fn called(contract: Str, pages: Map<Text, Text>, sample: Int? = none) -> List<Text> {
+  var paths = List<Text>()
+  _ = run(parser.parse(contract), sample, path => {
+    paths.push(Str(path))
+    body = pages.get(Str(path)) else return Reply { status: 404, body: reply.parse_body("[99]") }
+    Reply { status: 200, body: reply.parse_body(body) }
+  })
+
+  paths
+}
+
+const friends = `
+  route friends GET /people/{id} {
+    body list of int
+    link $[*] to friends(id: @)
+  }
+  route people GET /people {
+    body list of int
+    link $[*] to friends(id: @)
+  }
+  `
+
+test "a link back to an earlier route is followed too" {
+  contract = `
+    route books GET /books { body list of int  link $[*] to book(id: @) }
+    route book GET /books/{id} { body { by: text }  link $.by to author(name: @) }
+    route author GET /authors/{name} { body list of int  link $[*] to book(id: @) }
+    `
+  pages = Map<Text, Text>.of_pairs([
+    ("/books", "[1]"),
+    ("/books/1", `{"by": "ann"}`),
+    ("/authors/ann", "[1, 2]"),
+    ("/books/2", `{"by": "bo"}`),
+  ])
+  expect called(contract, pages)
+    == ["/books", "/books/1", "/authors/ann", "/books/2", "/authors/bo"]
+}
+
+test "a sample counts different addresses" {
+  expect called(friends, Map.of_pairs([("/people", "[1, 1, 2, 3]")]), sample: 2)
+    == ["/people", "/people/1", "/people/2"]
+}
+
+type Person = Int where 0 <= it <= 5
+
+test "just the addresses that answers lead to are called, each once" (
+  listed: List<Person>,
+  friends_of: Map<Person, List<Person>>,
+) {
+  var pages = Map<Text, Text>()
+  pages["/people"] = "{listed}"
+  for person, others in friends_of { pages["/people/{person}"] = "{others}" }
+
+  var reached = Set.of(listed)
+  for _ in 0..6 {
+    for person, others in friends_of {
+      if reached.has(person) { reached.extend(others) }
+    }
+  }
+
+  paths = called(friends, pages)
+  expect paths[0] == "/people"
+  expect paths[1..].sorted() == reached.map(person => "/people/{person}").sorted()
+}
