@@ -1,11 +1,10 @@
 // Holds each of a contract's promises against all of the answers.
 import ./contract { Contract, Route }
 import ./crawl { Crawl }
-import ./evidence { Evidence, Finding, Verdict }
+import ./cross_check
+import ./evidence { Evidence, Finding, Promise, Verdict }
 import ./exchange { Exchange }
 import ./selector { Spot }
-
-pub data Promise { text: Text, evidence: Evidence }
 
 pub data Section { title: Text, is_reachable: Bool, request_count: Size, promises: List<Promise> }
 
@@ -26,7 +25,7 @@ pub fn assess(contract: Contract, crawl: Crawl) -> Assessment {
       title: "{route.name}: GET {route.path.text}",
       is_reachable: crawl.order.has(index),
       request_count: exchanges.size,
-      promises: own_promises(route, exchanges),
+      promises: own_promises(route, exchanges) + cross_check.promises(contract, crawl, index),
     })
 
     for exchange in exchanges {

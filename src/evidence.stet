@@ -10,6 +10,7 @@ pub table Gap  | label: Str                | phrase: Str {
   tie          | "tied"                    | "ties with the item before it"
   no_boundary  | "not next to a null"      | "isn't where nulls and other values meet"
   unsendable   | "not safe to send"        | "can't be sent, since it would name another path"
+  not_sampled  | "not sampled"             | "leads to a request that --sample left out"
   no_answer    | "unanswered"              | "didn't arrive"
   wrong_status | "with the wrong status"   | "came with the wrong status"
   not_json     | "not JSON"                | "isn't JSON"
@@ -31,6 +32,8 @@ pub type Evidence {
   pub readonly violations: List<Violation> = [],
   pub readonly gaps: Map<Gap, Sighting> = Map(),
 }
+
+pub data Promise { text: Text, evidence: Evidence }
 
 pub fn Evidence.new() -> Evidence {
   claim result.verdict() == :untested

@@ -21,6 +21,16 @@ pub data Lead { item: Spot, place: Text, call: Call }
 
 pub type Harvest = lead(Lead) | nothing(Finding)
 
+pub fn Link.text(self, target_name: Str) -> Text {
+  sources = @sources.map((name, source) => match source {
+    :field(field) => "{name}: {field.text_from("@")}"
+    :parameter(own_name) => "{name}: \{{own_name}\}"
+  })
+
+  list = if sources.is_empty() { "" } else { "({sources.join(", ")})" }
+  "{@items.text_from("$")} links to {target_name}{list}"
+}
+
 // `arguments` are those of the request that `body` answers.
 pub fn Link.harvest(self, target: Template, arguments: Arguments, body: Spot) -> List<Harvest> {
   from body

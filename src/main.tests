@@ -159,3 +159,47 @@ test "routes are reported in their calling order, and one that wasn't called say
     expect run.stdout.contains("leads to it)\n  untested  the status is 200\n")
   })
 }
+
+const linked = `
+  route books GET /books {
+    body list of { id: nullable text }
+    link $[*] to book(id: @.id)
+  }
+  route book GET /books/{id} {}
+  `
+
+test "an identifier that leads nowhere breaks its link, at the identifier's place" {
+  Peers.serve("/books", `[{"id": "a"}, {"id": "gone"}]`)
+  Peers.serve("/books/a", "")
+  with_contract(linked, () => {
+    expect check().stdout.lines()[6..8] == [
+      "  broken    $[*] links to book(id: @.id)",
+      "            GET /books: $[1].id leads to GET /books/gone, whose status is 404",
+    ]
+  })
+}
+
+test "a kept link shows both requests, and counts what it didn't follow" {
+  Peers.serve("/books", `[{"id": "a/b ?"}, {"id": null}, {"id": ""}, {"id": ".."}, {"id": "c"}]`)
+  Peers.serve("/books/a/b ?", "")
+  with_contract(linked, () => {
+    expect check("--sample 1").stdout.lines()[6]
+      == "  kept      $[*] links to book(id: @.id)  (GET /books and GET /books/a%2Fb%20%3F; "
+        + "1 checked, 1 null, 1 empty, 1 not safe to send, 1 not sampled)"
+    expect Peers.requests.map(request => request.route)
+      == [["GET", "books"], ["GET", "books", "a/b ?"]]
+  })
+}
+
+test "a link whose target doesn't answer is untested" {
+  Peers.serve("/books", `[{"id": "a"}]`)
+  with_contract(linked, () => {
+    set_peer_behavior("shop", Behavior { path: "/books/a", response: :drop })
+    run = check()
+    expect run.exit_code == 3
+    expect run.stdout.lines()[6..8] == [
+      "  untested  $[*] links to book(id: @.id)",
+      "            GET /books: the answer to GET /books/a didn't arrive",
+    ]
+  })
+}

@@ -1,7 +1,7 @@
 // Words an assessment for a person.
 import printf
-import ./assessment { Assessment, Promise, Section }
-import ./evidence { Evidence }
+import ./assessment { Assessment, Section }
+import ./evidence { Evidence, Promise }
 
 const brief_violation_count = 5
 const indent = "            "
