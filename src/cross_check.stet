@@ -1,4 +1,5 @@
 // The promises that take two answers to check: one with an item, and the one that it links to.
+import ./agreement { Agreement }
 import ./contract { Contract, Route }
 import ./crawl { Crawl }
 import ./evidence { Evidence, Finding, Promise }
@@ -22,6 +23,13 @@ pub fn promises(contract: Contract, crawl: Crawl, index: Size) -> List<Promise> 
         judge_arrival(lead, target.route, answer),
       ]),
     })
+
+    for agreement in link.agreements {
+      all.push(Promise {
+        text: agreement.text(link.items, target.route.name),
+        evidence: gather_agreement(agreement, link, source, target),
+      })
+    }
   }
 
   all
@@ -34,6 +42,26 @@ fn judge_arrival(lead: Lead, target: Route, answer: Exchange) -> Finding {
       :violated(lead.place, "leads to {answer.request()}, whose status {problem}")
     :passed_over(_, gap) => :passed_over("the answer to {answer.request()}", gap)
   }
+}
+
+fn gather_agreement(agreement: Agreement, link: Link, source: Side, target: Side) -> Evidence {
+  var candidates_at = Map<Text, Set<Text>>()
+  gather(link, source, target, (lead, answer) => {
+    request = answer.request()
+    body = match answer.body(target.route) {
+      :usable(tree) => selector.root(tree)
+      :unusable(gap) => return [:passed_over("the body of {request}", gap)]
+    }
+
+    match agreement.relation {
+      :equal => agreement.check_equal(lead.item, request, body)
+      :among => {
+        edit candidates =
+          candidates_at.get_or_insert_by(answer.address, () => agreement.candidates(body))
+        [agreement.check_among(lead.item, request, candidates)]
+      }
+    }
+  })
 }
 
 // Calls `check` with each of the link's leads, and the answer that it led to.

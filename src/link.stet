@@ -1,5 +1,6 @@
 // A link between two routes, and how it harvests identifiers from an answer.
 import ./address { Arguments, Template }
+import ./agreement { Agreement }
 import ./evidence { Finding }
 import ./selector { Selector, Spot }
 import ./values
@@ -9,6 +10,7 @@ pub data Link {
   items: Selector,
   target: Size,                // a position among the contract's routes
   sources: Map<Text, Source>,  // for each of the target's parameters
+  agreements: List<Agreement> = [],
 }
 
 // An identifier is in the item, or is one that the item's own request was made with.

@@ -203,3 +203,30 @@ test "a link whose target doesn't answer is untested" {
     ]
   })
 }
+
+test "answers are checked against each other, each against its own" {
+  contract = `
+    route books GET /books {
+      body list of { id: int, shelf: text }
+      link $[*] to book(id: @.id) { @.shelf = book.shelf }
+      link $[*] to shelf(name: @.shelf) { @.id in shelf[*] }
+    }
+    route book GET /books/{id} { body { shelf: nullable text } }
+    route shelf GET /shelves/{name} { body list of int }
+    `
+  Peers.serve("/books", `[{"id": 1, "shelf": "a"}, {"id": 2, "shelf": "b"}]`)
+  Peers.serve("/books/1", `{"shelf": "a"}`)
+  Peers.serve("/books/2", `{"shelf": null}`)
+  Peers.serve("/shelves/a", "[1, 2]")
+  Peers.serve("/shelves/b", "[]")
+  with_contract(contract, () => {
+    expect check().stdout.lines()[7..13] == [
+      "  kept      $[*] links to book(id: @.id)  (GET /books and GET /books/1; 2 checked)",
+      "  broken    $[*].shelf agrees with book.shelf",
+      `            GET /books: $[1].shelf is the text "b", but in GET /books/2, $.shelf is null`,
+      "  kept      $[*] links to shelf(name: @.shelf)  (GET /books and GET /shelves/a; 2 checked)",
+      "  broken    $[*].id is among shelf[*]",
+      "            GET /books: $[1].id is the number 2, but in GET /shelves/b, no $[*] is",
+    ]
+  })
+}

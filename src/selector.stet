@@ -29,6 +29,12 @@ pub fn Selector.then(self, take step: Step) -> Selector { Selector { steps: @ste
 
 pub fn Selector.picks_many(self) -> Bool { @steps.has(:each_item) }
 
+// Returns the steps as far as the last [*], and the ones after it.
+pub fn Selector.split_after_lists(self) -> (Selector, Selector) {
+  end = @steps.find_last_where(step => step is :each_item).map(at => at + 1) else 0
+  (Selector { steps: @steps[..end] }, Selector { steps: @steps[end..] })
+}
+
 // Writes the selector as a contract does, after a `start` such as "$".
 pub fn Selector.text_from(self, start: Str) -> Text {
   var text: Text = start

@@ -37,10 +37,15 @@ pub fn pass_over(spot: Spot) -> Finding {
 }
 
 // Returns a text that two values share just when they're equal, however their numbers are spelled
-// or their fields ordered. It's none if the place has no value, or a null.
+// or their fields ordered.
+pub fn canonical(value: Tree) -> Text {
+  json.normalize(value.json()) catch e { panic("a body's JSON can be read again: {e}") }
+}
+
+// Returns the canonical text of the value at a place, or none if it has no value or a null.
 pub fn identity(spot: Spot) -> Text? {
   if not spot.is_reached or spot.value is some(:null) { return none }
-  json.normalize((try spot.value).json()) catch e { panic("a body's JSON can be read again: {e}") }
+  canonical(try spot.value)
 }
 
 // Whether both places are absent, or both are null.

@@ -1,13 +1,22 @@
 // Reads links. A link may name a route that's further down, so it's first read as a draft, and is
 // resolved once every route is known.
 import scan { Scanner }
+import ../agreement { Agreement, Relation }
 import ../contract { Route }
 import ../link { Link, Source }
 import ../selector { Selector }
-import ./selectors
+import ./selectors { Written }
 import ./tokens
 
-pub type Draft { items: Selector, target: Text, target_offset: Size, sources: Map<Text, Source> }
+pub type Draft {
+  items: Selector,
+  target: Text,
+  target_offset: Size,
+  sources: Map<Text, Source>,
+  agreements: List<DraftAgreement>,
+}
+
+type DraftAgreement { here: Selector, relation: Relation, there: Written }
 
 // Reads what follows the word `link` in `route`.
 pub fn parse(edit input: Scanner, route: Route) -> Draft {
@@ -17,7 +26,25 @@ pub fn parse(edit input: Scanner, route: Route) -> Draft {
   target_offset = tokens.mark(edit input)
   target = tokens.name(edit input, "a route's name")
   sources = parse_sources(edit input, route, items.selector)
-  Draft { items: items.selector, target, target_offset, sources }
+
+  var agreements = List<DraftAgreement>()
+  if input.eat_token("\{") {
+    while not input.eat_token("\}") {
+      here = selectors.parse_single(edit input, "@")
+      _ = here.look_up(input, route.shape, items.selector)
+      relation = parse_relation(edit input)
+      there = selectors.parse(edit input, target)
+      agreements.push(DraftAgreement { here: here.selector, relation, there })
+    }
+  }
+
+  Draft { items: items.selector, target, target_offset, sources, agreements }
+}
+
+fn parse_relation(edit input: Scanner) -> Relation {
+  if input.eat_token("=") { return :equal }
+  if tokens.keyword(edit input, "in") { return :among }
+  fail input.error("expected `=` or `in`")
 }
 
 fn parse_sources(edit input: Scanner, route: Route, items: Selector) -> Map<Text, Source> {
@@ -73,5 +100,15 @@ pub fn Draft.resolve(self, input: Scanner, routes: [Route]) -> Link {
     }
   }
 
-  Link { items: @items, target, sources: @sources }
+  agreements = @agreements.map(draft => draft.resolve(input, routes[target]))
+  Link { items: @items, target, sources: @sources, agreements }
+}
+
+fn DraftAgreement.resolve(self, input: Scanner, target: Route) -> Agreement {
+  _ = @there.look_up(input, target.shape)
+  if @relation == :among and not @there.selector.picks_many() {
+    fail input.error_at(@there.offset, "`in` looks among a list's items, so this needs a [*]")
+  }
+
+  Agreement { here: @here, relation: @relation, there: @there.selector }
 }

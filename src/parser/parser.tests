@@ -104,3 +104,13 @@ test "a link has to give its target just the identifiers that it needs" {
   expect mistake_in_link("$ to b(id: @.id)") == "$.id isn't in the body's type"
   expect mistake_in_link("$ to b(id: @.items)") == "an identifier has to be a text or a number"
 }
+
+test "an agreement has to fit both bodies' types" {
+  link = "$.items[*] to b(id: @.id) "
+  expect mistake_in_link(link + `{ @.id = b.id  @.id in b.ids[*]  @ = b }`) == "none"
+  expect mistake_in_link(link + `{ @.n = b.id }`) == "$.items[*].n isn't in the body's type"
+  expect mistake_in_link(link + `{ @.id = b.n }`) == "$.n isn't in the body's type"
+  expect mistake_in_link(link + `{ @.id < b.id }`) == "expected `=` or `in`"
+  expect mistake_in_link(link + `{ @.id in b.ids }`)
+    == "`in` looks among a list's items, so this needs a [*]"
+}
