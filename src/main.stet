@@ -6,11 +6,16 @@ import client
 import io
 import settings
 import system
+import web
 import ./assessment
 import ./crawl
 import ./parser/parser
 import ./report
 import ./service
+
+// Checking only reads, and a redirect can't lead it anywhere else.
+claim before web.Client.send(_, _, call) { call.method == "GET" and call.max_redirects == 0 }
+claim never uses web.Http except [web.Client.send]
 
 // Checks a running service against a contract. If SERVICE_TOKEN is set, it's sent as a bearer
 // token.

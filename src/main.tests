@@ -230,3 +230,18 @@ test "answers are checked against each other, each against its own" {
     ]
   })
 }
+
+test "a redirect breaks the status promise, and isn't followed" {
+  Peers.serve("/elsewhere", "[]")
+  with_contract(books, () => {
+    moved = Behavior {
+      path: "/books",
+      response: :status(302),
+      headers: [("location", "/elsewhere")],
+    }
+
+    set_peer_behavior("shop", moved)
+    expect check().stdout.contains("GET /books: the status is 302\n")
+    expect not Peers.requests.any(request => request.route.has("elsewhere"))
+  })
+}
