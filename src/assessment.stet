@@ -29,7 +29,7 @@ pub fn assess(contract: Contract, crawl: Crawl) -> Assessment {
     })
 
     for exchange in exchanges {
-      if exchange.reply.body is :missing(reason) {
+      if exchange.shortfall(route) is some(reason) {
         unanswered.push(Unanswered { request: exchange.request(), reason })
       }
     }

@@ -45,6 +45,12 @@ pub fn Exchange.body(self, route: Route) -> Usable {
   }
 }
 
+// Says why, if a part of the answer that the route's promises are about couldn't be had.
+pub fn Exchange.shortfall(self, route: Route) -> Text? {
+  is_needed = @reply.status is none or (@has_promised_status(route) and not route.shape.is_empty())
+  if is_needed and @reply.body is :missing(reason) { reason } else { none }
+}
+
 fn Exchange.has_promised_status(self, route: Route) -> Bool {
   @reply.status is some(status) and status == route.status
 }

@@ -245,3 +245,12 @@ test "a redirect breaks the status promise, and isn't followed" {
     expect not Peers.requests.any(request => request.route.has("elsewhere"))
   })
 }
+
+test "a body that couldn't be read only matters if something is promised of it" {
+  Peers.serve("/books", "[".repeat(10_001) + "]".repeat(10_001))
+  with_contract(books, () => {
+    expect check().exit_code == 3
+    scenarios.write_file("shop.contract", `route books GET /books {}`)
+    expect check().exit_code == 0
+  })
+}

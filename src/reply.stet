@@ -36,7 +36,9 @@ pub fn parse_body(bytes: [u8], may_be_cut: Bool = false) -> Body {
 
 // Whether the bytes could be the start of a number, a word such as `true`, or one character.
 fn is_unfinished_token(rest: [u8]) -> Bool {
-  rest.trim_partial_char().all(c => c is 'a'..='z' | '0'..='9' | 'E' | '+' | '-' | '.')
+  token = rest.trim_partial_char()
+  ["true", "false", "null"].any(word => word.bytes.starts_with(token))
+    or token.all(c => c is '0'..='9' | 'e' | 'E' | '+' | '-' | '.')
 }
 
 fn position(bytes: [u8], offset: Size) -> Text {

@@ -23,7 +23,7 @@ test "a repeated name is faulted where it is" {
 test "a body that may have been cut off isn't held against the service" {
   whole = `{"a": [true, null, -1.5e3, "é\u00e9\n"]}`
   expect parse_body(whole.bytes[..each(0..whole.size)], may_be_cut: true) is :missing(_)
-  expect parse_body("<html>", may_be_cut: true) is :malformed(_, _)
+  expect parse_body(each("<html>", "ok"), may_be_cut: true) is :malformed(_, _)
 }
 
 test "a body that's too deep to read isn't held against the service" {
