@@ -20,7 +20,7 @@ test "nulls and absent keys aren't duplicates, but empty texts are" {
 }
 
 test "one item doesn't show that a list is unique" {
-  expect unique_ids(`[{"id": 1}]`) == [:passed_over("$[0]", :lone)]
+  expect unique_ids(`[{"id": 1}]`) == [:passed_over("$", :lone)]
 }
 
 test "a total is compared with its list" {

@@ -6,7 +6,8 @@ pub table Gap  | label: Str                | phrase: Str {
   null         | "null"                    | "is null"
   empty        | "empty"                   | "is empty"
   wrong_type   | "of another type"         | "is of another type"
-  lone         | "with nothing to compare" | "has no other item to compare with"
+  lone         | "with nothing to compare" | "has fewer than two items"
+  no_tie       | "with no ties"            | "has no tie for this key to break"
   tie          | "tied"                    | "ties with the item before it"
   no_boundary  | "not next to a null"      | "isn't where nulls and other values meet"
   unsendable   | "not safe to send"        | "can't be sent, since it would name another path"

@@ -114,6 +114,8 @@ test "a check that can't start exits with 2, and calls nothing" {
     scenarios.write_file("shop.contract", books)
     expect run_command("shop.contract ftp://shop").exit_code == 2
     expect check("--timeout 0s").exit_code == 2
+    expect run_command("SERVICE_TOKEN=placeholder shop.contract http://shop.example").stderr
+      == "contract-check: SERVICE_TOKEN has to be the token alone, and URL https or on this machine\n"
     expect Peers.requests.is_empty()
   })
 }

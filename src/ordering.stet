@@ -45,7 +45,10 @@ pub fn SortRule.text(self) -> Text {
 }
 
 pub fn SortRule.check(self, body: Spot) -> List<Finding> {
-  @list.select(body).flat_map(list => values.check_items(list, items => @check_items(items)))
+  @list.select(body).flat_map(list => {
+    findings = values.check_items(list, items => @check_items(items))
+    if findings.is_empty() { [:passed_over(list.place, :no_tie)] } else { findings }
+  })
 }
 
 fn SortRule.check_items(self, items: [Spot]) -> List<Finding> {

@@ -23,7 +23,7 @@ test "disorder is reported at the later item, even across a null" {
 
 test "a list that would fit either direction doesn't exercise a sort" {
   expect findings(by_item(:number), "[]") == [:passed_over("$", :empty)]
-  expect findings(by_item(:number), "[1]") == [:passed_over("$[0]", :lone)]
+  expect findings(by_item(:number), "[1]") == [:passed_over("$", :lone)]
   expect findings(by_item(:number), "[1, 1.0]") == [:passed_over("$[1]", :tie)]
   expect verdict(by_item(:number), each("null", `[1, "2"]`, "[1, 1e99999999999999999]"))
     == :untested
@@ -41,7 +41,7 @@ test "each type is compared in its own way" {
 
 test "a later key is only exercised by a tie, and absent doesn't tie with null" {
   rule = SortRule { list: steps([]), earlier_keys: [key("a", :number)], key: key("b", :number) }
-  expect verdict(rule, `[{"a": 1, "b": 1}, {"a": 2, "b": 2}]`) == :untested
+  expect findings(rule, `[{"a": 1, "b": 1}, {"a": 2, "b": 2}]`) == [:passed_over("$", :no_tie)]
   expect verdict(rule, `[{"a": 1, "b": 9}, {"a": 2, "b": 1}, {"a": 2, "b": 2}]`) == :kept
   expect verdict(rule, `[{"a": null, "b": 2}, {"a": null, "b": 1}]`) == :broken
   expect verdict(rule, `[{"a": null, "b": 2}, {"b": 1}]`) == :untested

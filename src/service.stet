@@ -1,4 +1,5 @@
 // The service that's being checked. This is the only module that calls it.
+import error
 import json
 import settings
 import web
@@ -10,7 +11,9 @@ const too_many_requests: u16 = 429
 
 pub fn at(url: Url, timeout: Duration) -> Service {
   auth: web.Auth? = if settings.has("SERVICE_TOKEN") {
-    web.bearer_from_env("SERVICE_TOKEN", url)
+    web.bearer_from_env("SERVICE_TOKEN", url) catch _ {
+      fail error.other("SERVICE_TOKEN has to be the token alone, and URL https or on this machine")
+    }
   } else {
     none
   }

@@ -53,13 +53,12 @@ pub fn lack_alike(first: Spot, second: Spot) -> Bool {
   presence(first.value) is :absent | :null and presence(first.value) == presence(second.value)
 }
 
-// Runs a check that compares a list's items, and says so if it had nothing to compare.
+// Runs a check that compares a list's items, unless there are too few to compare.
 pub fn check_items(list: Spot, check: fn([Spot]) -> List<Finding>) -> List<Finding> {
   items = Selector { steps: [:each_item] }.select(list)
   if not items[0].is_reached { return [pass_over(list)] }
 
-  findings = check(items)
-  if findings.is_empty() { [:passed_over(items[0].place, :lone)] } else { findings }
+  if items.size == 1 { [:passed_over(list.place, :lone)] } else { check(items) }
 }
 
 // Returns words that can follow "is".
