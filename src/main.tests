@@ -256,3 +256,21 @@ test "a body that couldn't be read only matters if something is promised of it" 
     expect check().exit_code == 0
   })
 }
+
+test "however the network fails, a promise about a sound body is never broken" {
+  Peers.serve("/books", `[{"id": "a"}, {"id": "b"}]`)
+  Peers.serve("/books/a", "")
+  Peers.serve("/books/b", "")
+  with_contract(linked, () => {
+    set_peer("shop", :flaky(30))
+    run = simulate(only: [], () => check())
+    lines = run.stdout.lines()
+    for at, line in lines {
+      if line.starts_with("  broken") { expect lines[at + 1].ends_with("status is 500") }
+    }
+
+    is_whole = run.stdout.ends_with("7 kept, 0 broken, 0 untested (3 requests)\n")
+      and not run.stdout.contains("unanswered")
+    expect (run.exit_code == 0) == is_whole
+  })
+}

@@ -1,0 +1,113 @@
+// Tries the whole check, apart from HTTP, on a service that's sound but for one planted fault.
+import json { Tree }
+import ./helpers { tree }
+import ./parser/parser
+import ./reply { Reply }
+
+const contract_text = `
+  shape Book = { id: int, title: nonempty text, tags: nonempty list of nonempty text }
+  route books GET /books {
+    body { items: nonempty list of Book, total: int }
+    sorted $.items by @.title descending
+    unique $.items by @.id
+    count $.items = $.total
+    link $.items[*] to book(id: @.id) { @ = book }
+  }
+  route book GET /books/{id} { body Book }
+  `
+
+fn sound_pages() -> Map<Text, Tree> {
+  first = `{"id": 1, "title": "b", "tags": ["x", "y"]}`
+  second = `{"id": 2, "title": "a", "tags": ["z"]}`
+  Map.of_pairs([
+    ("/books", tree("\{\"items\": [{first}, {second}], \"total\": 2\}")),
+    ("/books/1", tree(first)),
+    ("/books/2", tree(second)),
+  ])
+}
+
+fn assess_pages(pages: Map<Text, Tree>) -> Assessment {
+  parsed = parser.parse(contract_text)
+  assess(parsed, crawl.run(parsed, none, path => {
+    body = pages.get(Str(path)) else return Reply { status: 404, body: :json(:null) }
+    Reply { status: 200, body: :json(body) }
+  }))
+}
+
+fn violations(result: Assessment) -> List<evidence.Violation> {
+  result.sections.flat_map(section => section.promises.flat_map(each => each.evidence.violations))
+}
+
+table Field    | address: Str | way: Str        | place: Str {
+  total        | "/books"     | "total"         | "$.total"
+  items        | "/books"     | "items"         | "$.items"
+  listed_id    | "/books"     | "items/1/id"    | "$.items[1].id"
+  listed_title | "/books"     | "items/0/title" | "$.items[0].title"
+  listed_tags  | "/books"     | "items/1/tags"  | "$.items[1].tags"
+  detail_id    | "/books/1"   | "id"            | "$.id"
+  detail_title | "/books/2"   | "title"         | "$.title"
+}
+
+table Fault  | value: Str? | words: Str {
+  absent     | none        | "is absent"
+  null       | "null"      | "is null"
+  empty_text | `""`        | "is an empty text"
+  empty_list | "[]"        | "is an empty list"
+  wrong_type | "true"      | "is true"
+}
+
+test "a sound service keeps every promise" {
+  result = assess_pages(sound_pages())
+  expect result.count(:kept) == 22 and result.exit_code(is_strict: true) == 0
+}
+
+test "a fault in any field is named by its request, its place and its kind" {
+  (field, fault) = (each(Field.all), each(Fault.all))
+  var pages = sound_pages()
+  edit page = try pages.get(field.address)
+  way = field.way.split('/').list()
+  if fault.value is some(value) {
+    expect page.put_at(way, tree(value))
+  } else {
+    expect page.remove_at(way) is not none
+  }
+
+  result = assess_pages(pages)
+  expect result.exit_code(is_strict: false) == 1
+  expect violations(result).has(evidence.Violation {
+    request: "GET {field.address}",
+    place: field.place,
+    problem: fault.words,
+  })
+}
+
+test "any change to a detail is noticed" (value: json.Sample, is_new_field: Bool) {
+  var pages = sound_pages()
+  edit page = try pages.get("/books/1")
+  expect page.put(if is_new_field { "extra" } else { "title" }, value.tree())
+
+  is_changed = is_new_field or value != :text("b")
+  expect assess_pages(pages).has(:broken) == is_changed
+}
+
+test "whatever is answered, each promise is still reported" (
+  listing: json.Sample,
+  detail: json.Sample,
+) {
+  var pages = sound_pages()
+  if each(true, false) { pages["/books"] = listing.tree() }
+  pages["/books/1"] = detail.tree()
+  expect assess_pages(pages).sections.sum(section => section.promises.size) == 22
+}
+
+test "a damaged contract is refused, or else can be checked" (position: u16, byte: u8?) {
+  var damaged = copy contract_text.bytes
+  at = Int(position) % damaged.size
+  if byte is some(other) { damaged[at] = other } else { _ = damaged.remove(at) }
+
+  parsed = parser.parse(damaged.utf8_lossy()) catch _ { return }
+  pages = sound_pages()
+  _ = assess(parsed, crawl.run(parsed, none, path => {
+    Reply { status: 200, body: :json(pages.get(Str(path)) else :null) }
+  }))
+}
