@@ -39,7 +39,12 @@ fn promise_lines(promise: Promise, shows_all: Bool) -> List<Text> {
     :kept => return ["{heading}  ({support(evidence)})"]
     :broken => violation_lines(evidence, shows_all)
     :untested => evidence.gaps.map((gap, first) => {
-      others = if first.count > 1 { " (and {first.count - 1} more like it)" } else { "" }
+      others = if first.count > 1 {
+        " (and {(first.count - 1).with_commas()} more like it)"
+      } else {
+        ""
+      }
+
       "{first.request}: {first.place} {gap.phrase}{others}"
     })
   }
@@ -49,8 +54,8 @@ fn promise_lines(promise: Promise, shows_all: Bool) -> List<Text> {
 
 fn support(evidence: Evidence) -> Text {
   witness = evidence.witness else panic("a kept promise has a witness")
-  gaps = evidence.gaps.map((gap, first) => ", {first.count} {gap.label}")
-  "{witness}; {evidence.held_count} checked{gaps.join("")}"
+  gaps = evidence.gaps.map((gap, first) => ", {first.count.with_commas()} {gap.label}")
+  "{witness}; {evidence.held_count.with_commas()} checked{gaps.join("")}"
 }
 
 fn violation_lines(evidence: Evidence, shows_all: Bool) -> List<Text> {
@@ -58,14 +63,15 @@ fn violation_lines(evidence: Evidence, shows_all: Bool) -> List<Text> {
   shown = evidence.violations.first_items(if shows_all { total } else { brief_violation_count })
   var lines = shown.map(each => "{each.request}: {each.place} {each.problem}")
   if shown.size < total {
-    lines.push("and {total - shown.size} more, which --all lists")
+    lines.push("and {(total - shown.size).with_commas()} more, which --all lists")
   }
 
   lines
 }
 
 fn summary(assessment: Assessment) -> Text {
-  counts = evidence.Verdict.all.map(verdict => "{assessment.count(verdict)} {verdict.name}")
+  counts =
+    evidence.Verdict.all.map(verdict => "{assessment.count(verdict).with_commas()} {verdict.name}")
   request_count = assessment.sections.sum(section => section.request_count)
   "{counts.join(", ")} ({request_count.with_noun("request", "requests")})"
 }

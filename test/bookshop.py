@@ -1,0 +1,47 @@
+#!/usr/bin/env python3
+# Runs the built program, $PROGRAM, against the example's service over a real socket.
+import os
+import pathlib
+import subprocess
+import sys
+import threading
+import time
+
+example = pathlib.Path(__file__).resolve().parent.parent / "example"
+sys.path.insert(0, str(example))
+import bookshop
+
+answers = {}
+server = bookshop.server(int(os.environ["PORT"]), answers)
+threading.Thread(target=server.serve_forever, daemon=True).start()
+
+
+def check(pages, exit_code, summary):
+    answers.clear()
+    answers.update(pages)
+    started = time.monotonic()
+    command = [os.environ["PROGRAM"], example / "bookshop.contract", os.environ["URL"]]
+    run = subprocess.run(command, capture_output=True, text=True, timeout=300)
+    print(f"{summary} took {time.monotonic() - started:.1f} s")
+    assert (run.returncode, run.stderr) == (exit_code, ""), run
+    assert run.stdout.endswith(summary + "\n"), run.stdout
+    return run.stdout
+
+
+check(bookshop.pages(), 0, "31 kept, 0 broken, 3 untested (7 requests)")
+
+report = check(bookshop.pages(drifted=True), 1, "28 kept, 3 broken, 3 untested (7 requests)")
+assert "$.items[1].published is null, but in GET /books/3, $.published is absent\n" in report
+
+# A large service: one author wrote every book, and only the last detail is wrong.
+count = int(os.environ.get("BOOK_COUNT", 20_000))
+books = [
+    {"id": n + 1, "title": f"{n // 2:07}", "subtitle": "", "published": "2000-01-01", "author_id": "a"}
+    for n in range(count)
+]
+pages = {f"/books/{book['id']}": book for book in books}
+pages["/books"] = {"items": books, "total": count}
+pages["/authors/a"] = {"name": "A", "book_ids": [book["id"] for book in books]}
+pages[f"/books/{count}"] = {**books[-1], "subtitle": "x"}
+report = check(pages, 1, f"33 kept, 1 broken, 0 untested ({count + 3:,} requests)")
+assert f"$.items[{count - 1}].subtitle is an empty text, but in GET /books/{count}, " in report
