@@ -274,3 +274,12 @@ test "however the network fails, a promise about a sound body is never broken" {
     expect (run.exit_code == 0) == is_whole
   })
 }
+
+test "routes are below the URL's own path, and its query is sent but not printed" {
+  Peers.serve("/v2/books", "[]")
+  with_contract(books, () => {
+    run = run_command("shop.contract '{peer_address("shop")}/v2?key=placeholder'")
+    expect run.exit_code == 0 and not run.stdout.contains("placeholder")
+    expect Peers.requests[0].query.get("key") == "placeholder"
+  })
+}

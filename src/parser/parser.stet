@@ -7,8 +7,10 @@ import ./lists
 import ./shapes { Shapes }
 import ./tokens { keyword }
 
+const byte_order_mark = "\u{feff}"
+
 pub fn parse(text: Str) -> Contract fails ParseError {
-  var input = scan.new(text, scan.Comments { line: "#" })
+  var input = scan.new(text.trim_prefix(byte_order_mark), scan.Comments { line: "#" })
   parse_contract(edit input) catch TooDeep(_) { fail input.error("this is nested too deeply") }
 }
 

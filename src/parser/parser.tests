@@ -114,3 +114,7 @@ test "an agreement has to fit both bodies' types" {
   expect mistake_in_link(link + `{ @.id in b.ids }`)
     == "`in` looks among a list's items, so this needs a [*]"
 }
+
+test "a contract that was saved on Windows is read" {
+  expect shape_of("\u{feff}route a GET /a \{\r\n\tbody int\r\n\}\r\n") == ["$ is int"]
+}
