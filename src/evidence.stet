@@ -83,6 +83,12 @@ pub fn Evidence.record_all(edit self, request: Str, findings: [Finding]) {
     == ((old self).verdict() == :broken or findings.any(each => each is :violated(_, _)))
   claim (@verdict() == :untested)
     == ((old self).verdict() == :untested and findings.all(each => each is :passed_over(_, _)))
+  claim every violation in old @violations { @violations.has(violation) }
+  claim every finding in findings {
+    if finding is :violated(place, problem) {
+      @violations.has(Violation { request, place, problem })
+    }
+  }
 
   for finding in findings { @record(request, finding) }
 }
