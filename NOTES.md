@@ -13,3 +13,27 @@
 4. Every violation names its request, and the exact place in the response.
 5. Every route that real identifiers lead to is called, and no identifier is made up.
 6. Checking only reads, and nothing that the service sends can steer a request to another place.
+
+## Other rules
+- Only a real value exercises a promise: a field that was always absent or null is untested, even
+  where that's allowed. So is an agreement between two nulls, and a sort that only saw ties.
+- A promise that held somewhere and was broken nowhere is kept, even if other items were passed
+  over. Its line counts those.
+- An object may have fields that the contract doesn't list, though `=` compares them too.
+- An `int` is written without a point or an exponent, at any size. A `date` is YYYY-MM-DD, and a
+  `timestamp` is RFC 3339, with its T and a whole offset.
+- Numbers compare by exact value, and never equal a text. Texts sort by their bytes. Timestamps sort
+  by their instant, but have to be spelled alike to agree.
+- A sort or a `unique` steps over items whose key is absent or null, apart from `nulls first|last`.
+- In an agreement, a field of a null or absent object counts as null or absent. Only the first
+  difference between two values is reported.
+- Each answer is checked by itself, so `sorted`, `unique`, `count` and `in` don't span pages.
+- Each route is called once for each address, one request at a time. Data that changes between two
+  requests shows as a broken link or agreement.
+- An identifier that would name another path, such as `..`, isn't sent.
+- A timeout, a lost connection or a 429 is tried up to three times, and then counts as unanswered.
+  Any other status is an answer, a redirect included.
+- A body that repeats a name in an object breaks "the body is JSON". Its content type isn't checked.
+  Half of a surrogate pair is read as U+FFFD.
+- A body over 1 GiB or 10,000 levels deep can't be read, and counts as unanswered.
+- A shape can't contain itself, and a type can nest 1,000 deep. Use `any` for the rest of a tree.
