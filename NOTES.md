@@ -27,6 +27,8 @@
 - A sort or a `unique` steps over items whose key is absent or null, apart from `nulls first|last`.
 - In an agreement, a field of a null or absent object counts as null or absent. Only the first
   difference between two values is reported.
+- A list that's absent, null or empty breaks an `in`. The line names the first place of each kind
+  that had no value to compare.
 - Each answer is checked by itself, so `sorted`, `unique`, `count` and `in` don't span pages.
 - Each route is called once for each address, one request at a time. Data that changes between two
   requests shows as a broken link or agreement.

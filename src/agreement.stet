@@ -2,7 +2,7 @@
 import json { Tree }
 import ./evidence { Finding }
 import ./selector { Selector, Spot }
-import ./values { describe }
+import ./values { Presence, describe }
 
 pub table Relation | phrase: Str {
   equal            | "agrees with"
@@ -75,16 +75,33 @@ fn first_difference(ours: read Tree?, theirs: read Tree?) -> Difference? {
   none
 }
 
-// The values that `check_among` looks in. Many items may link to one answer, so it's made once.
-pub fn Agreement.candidates(self, body: Spot) -> Set<Text> {
-  Set.of(@there.select(body).filter_map(spot => values.identity(spot)))
+// What `check_among` looks in. Many items may link to one answer, so it's made once.
+pub type Candidates {
+  identities: Set<Text> = Set(),
+  lacks: Map<Presence, Text> = Map(),  // of the places with no value, the first of each kind
 }
 
-pub fn Agreement.check_among(self, item: Spot, request: Str, candidates: Set<Text>) -> Finding {
+pub fn Agreement.candidates(self, body: Spot) -> Candidates {
+  var found = Candidates {}
+  for spot in @there.select(body) {
+    if values.identity(spot) is some(identity) {
+      found.identities.add(identity)
+    } else if not found.lacks.has(values.presence(spot.value)) {
+      found.lacks[values.presence(spot.value)] = "{spot.place} is {describe(spot.value)}"
+    }
+  }
+
+  found
+}
+
+pub fn Agreement.check_among(self, item: Spot, request: Str, candidates: Candidates) -> Finding {
   here = @here.select_one(item)
-  if candidates.has(values.identity(here) else return values.pass_over(here)) { return :held }
+  identity = values.identity(here) else return values.pass_over(here)
+  if candidates.identities.has(identity) { return :held }
+
+  lacks = if candidates.lacks.is_empty() { "" } else { " ({candidates.lacks.values().join(", ")})" }
   :violated(
     here.place,
-    "is {describe(here.value)}, but in {request}, no {@there.text_from("$")} is",
+    "is {describe(here.value)}, but in {request}, no {@there.text_from("$")} is{lacks}",
   )
 }

@@ -8,8 +8,8 @@ fn equal(here: [Str], item: Str, there: [Str], body: Str) -> List<Finding> {
   )
 }
 
-fn among(item: Str, body: Str) -> Finding {
-  agreement = Agreement { here: steps([]), relation: :among, there: steps(["*", "id"]) }
+fn among(item: Str, body: Str, there: [Str] = ["*", "id"]) -> Finding {
+  agreement = Agreement { here: steps([]), relation: :among, there: steps(there) }
   agreement.check_among(
     selector.root(tree(item)),
     "GET /b",
@@ -71,9 +71,27 @@ test "every item of a list has to agree, and no items show nothing" {
 
 test "a value has to be among the other answer's" {
   expect among("2", `[{"id": 1}, {"id": 2.0}]`) == :held
-  expect among("2", each(`[{"id": "2"}]`, "[]", "null"))
+  expect among("2", `[{"id": "2"}]`)
     == :violated("$", "is the number 2, but in GET /b, no $[*].id is")
   expect among("null", `[{"id": null}]`) == :passed_over("$", :null)
+}
+
+test "a list that's absent, null or empty has no match, and each is told apart" {
+  (body, words) = states[each(0..states.size)]
+  expect among("2", body, ["x", "*"])
+    == :violated("$", "is the number 2, but in GET /b, no $.x[*] is ($.x is {words})")
+
+  (whole_body, whole_words) = each(("[]", "an empty list"), ("null", "null"))
+  expect among("2", whole_body)
+    == :violated("$", "is the number 2, but in GET /b, no $[*].id is ($ is {whole_words})")
+}
+
+test "a value that's among none names the first place of each kind that had no value" {
+  body = `[{"l": [1]}, {"l": null}, {}, {"l": []}, {}, {"l": [null]}]`
+  lacks = "$[1].l is null, $[2].l is absent, $[3].l is an empty list"
+  expect among("2", body, ["*", "l", "*"])
+    == :violated("$", "is the number 2, but in GET /b, no $[*].l[*] is ({lacks})")
+  expect among("1", body, ["*", "l", "*"]) == :held
 }
 
 test "two values disagree just when the library says that they differ" (

@@ -1,5 +1,5 @@
 // The promises that take two answers to check: one with an item, and the one that it links to.
-import ./agreement { Agreement }
+import ./agreement { Agreement, Candidates }
 import ./contract { Contract, Route }
 import ./crawl { Crawl }
 import ./evidence { Evidence, Finding, Promise }
@@ -45,7 +45,7 @@ fn judge_arrival(lead: Lead, target: Route, answer: Exchange) -> Finding {
 }
 
 fn gather_agreement(agreement: Agreement, link: Link, source: Side, target: Side) -> Evidence {
-  var candidates_at = Map<Text, Set<Text>>()
+  var candidates_at = Map<Text, Candidates>()
   gather(link, source, target, (lead, answer) => {
     request = answer.request()
     body = match answer.body(target.route) {

@@ -228,7 +228,7 @@ test "answers are checked against each other, each against its own" {
       `            GET /books: $[1].shelf is the text "b", but in GET /books/2, $.shelf is null`,
       "  kept      $[*] links to shelf(name: @.shelf)  (GET /books and GET /shelves/a; 2 checked)",
       "  broken    $[*].id is among shelf[*]",
-      "            GET /books: $[1].id is the number 2, but in GET /shelves/b, no $[*] is",
+      "            GET /books: $[1].id is the number 2, but in GET /shelves/b, no $[*] is ($ is an empty list)",
     ]
   })
 }
