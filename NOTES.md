@@ -25,6 +25,8 @@
 - Numbers compare by exact value, and never equal a text. Texts sort by their bytes. Timestamps sort
   by their instant, but have to be spelled alike to agree.
 - A sort or a `unique` steps over items whose key is absent or null, apart from `nulls first|last`.
+- A later sort key is checked between all items that tie on the earlier ones, even if they aren't
+  neighbors. There a null ties with a null, and an absent key with an absent one.
 - In an agreement, a field of a null or absent object counts as null or absent. Only the first
   difference between two values is reported.
 - A list that's absent, null or empty breaks an `in`. The line names the first place of each kind

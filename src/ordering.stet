@@ -5,7 +5,7 @@ import unicode
 import ./evidence { Finding }
 import ./expectation
 import ./selector { Selector, Spot }
-import ./values
+import ./values { describe }
 
 pub type Scale = text | text_ignoring_case | number | instant | truth
 
@@ -52,30 +52,29 @@ pub fn SortRule.check(self, body: Spot) -> List<Finding> {
 }
 
 fn SortRule.check_items(self, items: [Spot]) -> List<Finding> {
-  var findings = List<Finding>()
-  var previous: (Spot, Rank)? = none
-  for at, item in items {
-    if at > 0 and not @earlier_keys.all(key => key.ties(items[at - 1], item)) { previous = none }
+  keys = items.map(item => @key.selector.select_one(item))
+  ranks = keys.map(key => @rank(key))
 
-    // An item that can't be ranked is stepped over, so it doesn't hide disorder around it.
-    spot = @key.selector.select_one(item)
-    rank = @rank(spot) else {
-      findings.push(values.pass_over(spot))
+  // Each item is compared with the latest one that it ties with on the earlier keys. Those between
+  // them are stepped over, so that one with a null or absent key doesn't hide disorder around it.
+  var findings = List<Finding>(), latest = Map<List<Tie>, Size>()
+  for at, key in keys {
+    rank = ranks[at] else {
+      findings.push(values.pass_over(key))
       continue
     }
 
-    if previous is some((before, before_rank)) {
-      findings.push(match compare(before_rank, rank) * @direction() {
-        -1 => :held
-        0 => :passed_over(spot.place, if @aspect is :values { :tie } else { :no_boundary })
-        else => :violated(
-          spot.place,
-          "is {values.describe(spot.value)}, after {values.describe(before.value)} at {before.place}",
-        )
-      })
-    }
-
-    previous = (spot, rank)
+    ties = @ties(items[at]) else continue
+    before = latest.put(ties, at) else continue
+    before_rank = ranks[before] else panic("only a ranked item is remembered")
+    findings.push(match compare(before_rank, rank) * @direction() {
+      -1 => :held
+      0 => :passed_over(key.place, if @aspect is :values { :tie } else { :no_boundary })
+      else => :violated(
+        key.place,
+        "is {describe(key.value)}, after {describe(keys[before].value)} at {keys[before].place}",
+      )
+    })
   }
 
   findings
@@ -111,12 +110,26 @@ fn SortKey.rank(self, spot: Spot) -> Rank? {
   }
 }
 
-// A null ties with a null, and an absent key with an absent one, but not with each other.
-fn SortKey.ties(self, first_item: Spot, second_item: Spot) -> Bool {
-  first = @selector.select_one(first_item)
-  second = @selector.select_one(second_item)
-  if @rank(first) is some(a) and @rank(second) is some(b) { return compare(a, b) == 0 }
-  values.lack_alike(first, second)
+// What two items share when they tie on a key. A null ties with a null, and an absent key with an
+// absent one, but not with each other.
+type Tie = absent | null | text(Text) | number(Text) | instant((Int, Int)) | truth(Bool)
+
+// Returns none if an earlier key is of the wrong type, since that ties with nothing.
+fn SortRule.ties(self, item: Spot) -> List<Tie>? {
+  var ties = List<Tie>()
+  for key in @earlier_keys { ties.push(try key.tie(key.selector.select_one(item))) }
+  ties
+}
+
+fn SortKey.tie(self, spot: Spot) -> Tie? {
+  if spot.value is none { return :absent }
+  if spot.value is some(:null) { return :null }
+  match try @rank(spot) {
+    :text(text) => :text(text)
+    :number(number) => :number(values.canonical(:number(number)))
+    :instant(instant) => :instant(instant.to_parts())
+    :truth(truth) => :truth(truth)
+  }
 }
 
 // Returns -1, 0 or 1.

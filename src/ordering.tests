@@ -47,21 +47,55 @@ test "a later key is only exercised by a tie, and absent doesn't tie with null" 
   expect verdict(rule, `[{"a": null, "b": 2}, {"b": 1}]`) == :untested
 }
 
+test "an item with no earlier key doesn't hide disorder in a later one" {
+  rule = SortRule { list: steps([]), earlier_keys: [key("a", :number)], key: key("b", :number) }
+  between = each(`{"b": 0}`, `{"a": null, "b": 0}`, `{"a": "1", "b": 0}`)
+  expect findings(rule, `[{"a": 1, "b": 2}, ` + between + `, {"a": 1, "b": 1}]`)
+    == [:violated("$[2].b", "is the number 1, after the number 2 at $[0].b")]
+}
+
+test "earlier keys tie by their value, and not by their spelling" {
+  (scale, first, same, other) = each(
+    (Scale.number, "1", "10e-1", "2"),
+    (Scale.text, `"a"`, `"\u0061"`, `"A"`),
+    (Scale.text_ignoring_case, `"é"`, `"É"`, `"e"`),
+    (Scale.truth, "false", "false", "true"),
+    (
+      Scale.instant,
+      `"2024-01-01T03:00:00Z"`,
+      `"2024-01-01T12:00:00.0+09:00"`,
+      `"2024-01-01T03:00:00.000000001Z"`,
+    ),
+  )
+
+  rule = SortRule { list: steps([]), earlier_keys: [key("a", scale)], key: key("b", :number) }
+  start = "[\{\"a\": {first}, \"b\": 2\}, \{\"b\": 1, \"a\": "
+  expect verdict(rule, "{start}{same}\}]") == :broken
+  expect verdict(rule, "{start}{other}\}]") == :untested
+}
+
 type Small = Int where 0 <= it <= 3
 type Cell = absent | null | number(Small)
 
-fn list_of(cells: [Cell]) -> Text {
-  items = cells.map(cell => match cell {
-    :absent => `{}`
-    :null => `{"a": null}`
-    :number(n) => "\{\"a\": {n}\}"
-  })
+// Makes an object that has these cells as its fields a, b and c.
+fn object_of(cells: [Cell]) -> Text {
+  var fields = List<Text>()
+  for at, cell in cells {
+    name = ["a", "b", "c"][at]
+    match cell {
+      :absent => {}
+      :null => fields.push("\"{name}\": null")
+      :number(n) => fields.push("\"{name}\": {n}")
+    }
+  }
 
-  "[{items.join(",")}]"
+  "\{{fields.join(",")}\}"
 }
 
+fn list_of(cells: [Cell]) -> Text { "[{cells.map(cell => object_of([cell])).join(",")}]" }
+
 // The model looks at every pair, where the code only looks at neighbors.
-fn model(cells: [Cell], belongs_before: fn(Cell, Cell) -> Bool) -> evidence.Verdict {
+fn model<T>(cells: [T], belongs_before: fn(T, T) -> Bool) -> evidence.Verdict {
   var verdict_so_far: evidence.Verdict = :untested
   for later in 0..cells.size {
     for earlier in 0..later {
@@ -96,4 +130,14 @@ test "the verdict on where nulls go matches a model" (
     :first => x is :null and y is :number(_)
     :last => x is :number(_) and y is :null
   })
+}
+
+test "a tie-break's verdict matches a model" (rows: List<(Cell, Cell, Cell)>) {
+  earlier_keys: List<SortKey> = [key("a", :number), key("b", :number)]
+  rule = SortRule { list: steps([]), earlier_keys, key: key("c", :number) }
+  body = "[{rows.map(((a, b, c)) => object_of([a, b, c])).join(",")}]"
+  expect verdict(rule, body) == model(
+    rows,
+    (x, y) => x.0 == y.0 and x.1 == y.1 and x.2 is :number(a) and y.2 is :number(b) and a < b,
+  )
 }
