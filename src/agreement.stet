@@ -44,7 +44,7 @@ fn is_obstructed(spot: Spot) -> Bool {
 }
 
 fn pass_over_in(request: Str, spot: Spot) -> Finding {
-  values.pass_over(Spot { ..spot, place: "{spot.place} in {request}" })
+  :passed_over("{spot.place} in {request}", values.gap(spot))
 }
 
 // The way down to where two values differ, such as ".tags[1]", and words for what each has there.

@@ -1,29 +1,87 @@
 // Selectors, such as `$.items[*].id`, and the places in a JSON body that they pick out.
 import json { Tree }
 
+part proofs/selector
+
 pub type Step = field(Text) | each_item
 
 pub data Selector { steps: List<Step> = [] }
 
+// One step of a place, where a selector's [*] has become a position.
+pub type Turn = field(Text) | item(Size)
+
 // One place in a body, such as `$.items[2].id`. Its value is none if the field is absent.
-pub data Spot {
-  place: Text,
-  value: read Tree?,
+pub type Spot {
+  pub readonly place: Text,
+  pub readonly value: read Tree?,
   // False if the selector couldn't go on from here, as from a null or from a list with no items.
-  is_reached: Bool = true,
+  pub readonly is_reached: Bool = true,
+  pub readonly body: ProofOnly<Tree>,
+  pub readonly way: ProofOnly<List<Turn>>,
+}
+  // Following the place in the body leads to the value.
+  claim @place == "$".bytes + written(@way)
+  claim identical(@value, value_at(@body, @way))
+
+// What the way leads to, or none if that is absent.
+pub spec fn value_at(start: Tree, way: [Turn]) -> Tree? {
+  turn = way.last() else return start
+  inside(try value_at(start, way[..way.size - 1]), turn)
+}
+
+pub spec fn inside(parent: Tree, turn: Turn) -> Tree? {
+  match turn {
+    :field(name) => parent.get(name)
+    :item(at) => if parent is :list(items) and at < items.size { items[at] } else { none }
+  }
+}
+
+// How a report writes a way, such as `.items[2]["first name"]`.
+pub spec fn written(way: [Turn]) -> [u8] { way.flat_map(turn => written_turn(turn)) }
+
+// A place can only be read in one way, whatever names the service gives its fields.
+pub proof fn places_are_unambiguous(first: [Turn], second: [Turn]) {
+  claim (written(first) == written(second)) == (first == second)
+
+  if written(first) == written(second) { same_way(first, second) }
+}
+
+pub spec fn written_turn(turn: Turn) -> [u8] {
+  match turn {
+    :field(name) => if is_plain(name) {
+      ['.'] + name.bytes
+    } else {
+      ['['] + json.quoted(name) + [']']
+    }
+    :item(at) => ['['] + signed_decimal(at) + [']']
+  }
+}
+
+spec fn is_plain(name: [u8]) -> Bool {
+  name.size > 0 and every c in name { c is 'a'..='z' | 'A'..='Z' | '0'..='9' | '_' }
 }
 
 // The characters of a field's name that can be written without quotes.
 pub const name_chars = ascii_set_where(c => c is 'a'..='z' | 'A'..='Z' | '0'..='9' | '_')
 
 pub fn field_place(parent: Str, name: Str) -> Text {
-  is_plain = not name.is_empty() and name.bytes.all(c => name_chars.has(c))
-  if is_plain { "{parent}.{name}" } else { "{parent}[{json.quote(name)}]" }
+  claim result == parent.bytes + written_turn(:field(name))
+
+  needs_no_quotes = not name.is_empty() and name.bytes.all(c => name_chars.has(c))
+  if needs_no_quotes { "{parent}.{name}" } else { "{parent}[{json.quote(name)}]" }
 }
 
-pub fn item_place(parent: Str, index: Int) -> Text { "{parent}[{index}]" }
+pub fn item_place(parent: Str, index: Size) -> Text {
+  claim result == parent.bytes + written_turn(:item(index))
 
-pub fn root(body: Tree) -> Spot { Spot { place: "$", value: body } }
+  "{parent}[{index}]"
+}
+
+pub fn root(body: Tree) -> Spot {
+  claim identical(result.body, body) and result.way.size == 0 and result.is_reached
+
+  Spot { place: "$", value: body, body: proof_only(body), way: proof_only([]) }
+}
 
 pub fn Selector.then(self, take step: Step) -> Selector { Selector { steps: @steps + [step] } }
 
@@ -48,15 +106,48 @@ pub fn Selector.text_from(self, start: Str) -> Text {
   text
 }
 
+// Whether the steps, taken from `start`, pick out the place that `way` leads to.
+pub spec fn picks(steps: [Step], start: Spot, way: [Turn]) -> Bool {
+  step = steps.last() else return start.is_reached and way == start.way
+  turn = way.last() else return false
+  parent = way[..way.size - 1]
+  picks(steps[..steps.size - 1], start, parent) and allows(step, value_at(start.body, parent), turn)
+}
+
+spec fn allows(step: Step, parent: Tree?, turn: Turn) -> Bool {
+  match step {
+    :field(name) => parent is some(:object(_)) and turn is :field(taken) and taken == name
+    :each_item => parent is some(:list(items)) and turn is :item(at) and at < items.size
+  }
+}
+
 // Returns where each branch of the selector ends, in the body's order. There's always at least one.
 pub fn Selector.select(self, start: Spot) -> List<Spot> {
   from start
+  claim result.size > 0
+  claim every spot in result { identical(spot.body, start.body) }
+
+  // The places that are reached are just those that the selector describes.
+  claim every spot in result { not spot.is_reached or picks(@steps, start, spot.way) }
+  claim every way: List<Turn> {
+    if picks(@steps, start, way) { result.any(spot => spot.is_reached and spot.way == way) }
+  }
 
   var spots: List<Spot> = [start]
-  for step in @steps {
-    var next = List<Spot>()
-    for spot in take spots { next.append(spot.follow(step)) }
-    spots = next
+  for done, step in @steps {
+    invariant spots.size > 0
+    invariant every spot in spots { identical(spot.body, start.body) }
+    invariant every spot in spots {
+      not spot.is_reached or picks(@steps[..done], start, spot.way)
+    }
+
+    invariant every way: List<Turn> {
+      if picks(@steps[..done], start, way) {
+        spots.any(spot => spot.is_reached and spot.way == way)
+      }
+    }
+
+    spots = follow_all(spots, step)
   }
 
   spots
@@ -65,26 +156,87 @@ pub fn Selector.select(self, start: Spot) -> List<Spot> {
 pub fn Selector.select_one(self, start: Spot) -> Spot {
   from start
   require not @picks_many()
+  claim identical(result.body, start.body)
+  claim not result.is_reached or picks(@steps, start, result.way)
 
   @select(start)[0]
 }
 
+// Whether the step leads from `parent` to the place that `way` leads to.
+spec fn leads_on(parent: Spot, step: Step, way: [Turn]) -> Bool {
+  parent.is_reached
+    and way.size > 0
+    and way[..way.size - 1] == parent.way
+    and allows(step, parent.value, way[way.size - 1])
+}
+
+fn follow_all(take spots: List<Spot>, step: Step) -> List<Spot> {
+  from spots
+  claim result.size >= spots.size
+  claim every next in result {
+    spots.any(
+      spot => identical(next.body, spot.body)
+        and (not next.is_reached or leads_on(spot, step, next.way))
+    )
+  }
+
+  claim every spot in spots {
+    every way: List<Turn> {
+      if leads_on(spot, step, way) { result.any(next => next.is_reached and next.way == way) }
+    }
+  }
+
+  var next = List<Spot>()
+  for spot in take spots { next.append(spot.follow(step)) }
+  next
+}
+
 fn Spot.follow(take self, step: Step) -> List<Spot> {
   from self
+  claim result.size > 0
+  claim every next in result {
+    identical(next.body, @body) and (not next.is_reached or leads_on(self, step, next.way))
+  }
+
+  claim every way: List<Turn> {
+    if leads_on(self, step, way) { result.any(next => next.is_reached and next.way == way) }
+  }
 
   if @is_reached and @value is some(value) {
     match step {
       :field(name) => if value is :object(_) {
-        return [Spot { place: field_place(@place, name), value: value.get(name) }]
+        return [
+          Spot {
+            place: field_place(@place, name),
+            value: value.get(name),
+            body: @body,
+            way: proof_only(@way + [:field(name)]),
+          },
+        ]
       }
       :each_item => if value is :list(items) and not items.is_empty() {
-        return List.filled_by(items.size, at => Spot {
+        spots = List.filled_by(items.size, at => Spot {
           place: item_place(@place, at),
           value: items[at],
+          body: @body,
+          way: @way_to_item(at),
         })
+
+        prove every way: List<Turn> {
+          if leads_on(self, step, way) {
+            way[way.size - 1] is :item(at)
+              and at < spots.size
+              and spots[at].is_reached
+              and spots[at].way == way
+          }
+        }
+
+        return spots
       }
     }
   }
 
   [Spot { ..self, is_reached: false }]
 }
+
+fn Spot.way_to_item(self, at: Size) -> ProofOnly<List<Turn>> { proof_only(@way + [:item(at)]) }

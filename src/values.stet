@@ -1,6 +1,6 @@
 // What stands at a place in a body, and how a report words it.
 import json { Tree }
-import ./evidence { Finding }
+import ./evidence { Finding, Gap }
 import ./selector { Selector, Spot }
 
 pub type Presence = absent | null | empty | filled
@@ -28,12 +28,16 @@ pub fn presence(value: read Tree?) -> Presence {
 pub fn pass_over(spot: Spot) -> Finding {
   claim result is :passed_over(place, _) and place == spot.place
 
-  :passed_over(spot.place, match presence(spot.value) {
+  :passed_over(spot.place, gap(spot))
+}
+
+pub fn gap(spot: Spot) -> Gap {
+  match presence(spot.value) {
     :absent => :absent
     :null => :null
     :empty => :empty
     :filled => :wrong_type
-  })
+  }
 }
 
 // Returns a text that two values share just when they're equal, however their numbers are spelled
