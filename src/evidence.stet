@@ -17,6 +17,13 @@ pub table Gap  | label: Str                | phrase: Str {
   not_json     | "not JSON"                | "isn't JSON"
 }
 
+// A report never has the same words for two gaps.
+claim every first: Gap {
+  every second: Gap {
+    first == second or first.label != second.label and first.phrase != second.phrase
+  }
+}
+
 // What one look at one place in a response showed.
 pub type Finding = held | violated(place: Text, problem: Text) | passed_over(place: Text, gap: Gap)
 

@@ -50,7 +50,8 @@ pub fn Expectation.judge(self, spot: Spot) -> Finding {
   }
 
   // A violation is at the place that was looked at, and is never a missing parent's fault.
-  claim if result is :violated(place, _) { spot.is_reached and place == spot.place }
+  claim if result is :violated(_, _) { spot.is_reached and values.blames(result, spot) }
+  claim if result is :passed_over(_, _) { result == values.pass_over(spot) }
 
   if not spot.is_reached { return values.pass_over(spot) }
   match spot.value {
@@ -61,7 +62,7 @@ pub fn Expectation.judge(self, spot: Spot) -> Finding {
     }
   }
 
-  :violated(spot.place, "is {values.describe(spot.value)}")
+  values.fault(spot)
 }
 
 fn Kind.accepts(self, value: Tree) -> Bool {

@@ -26,18 +26,36 @@ pub fn presence(value: read Tree?) -> Presence {
 
 // The finding for a place that doesn't hold what a promise needs in order to be tried.
 pub fn pass_over(spot: Spot) -> Finding {
-  claim result is :passed_over(place, _) and place == spot.place
+  claim result is :passed_over(place, why) and place == spot.place and why == gap(spot)
 
   :passed_over(spot.place, gap(spot))
 }
 
 pub fn gap(spot: Spot) -> Gap {
+  claim (result == :absent) == (spot.value is none)
+  claim (result == :null) == (spot.value is some(:null))
+  claim (result == :empty) == (presence(spot.value) == :empty)
+
   match presence(spot.value) {
     :absent => :absent
     :null => :null
     :empty => :empty
     :filled => :wrong_type
   }
+}
+
+// The finding that the value at a place breaks a promise. `reason` goes on from what it is.
+pub fn fault(spot: Spot, reason: Str = "") -> Finding {
+  claim blames(result, spot)
+
+  :violated(spot.place, "is {describe(spot.value)}{reason}")
+}
+
+// Whether the finding is a violation at this place, which begins by saying what's there.
+pub spec fn blames(finding: Finding, spot: Spot) -> Bool {
+  finding is :violated(place, problem)
+    and place == spot.place
+    and ("is ".bytes + describe(spot.value).bytes).is_prefix_of(problem.bytes)
 }
 
 // Returns a text that two values share just when they're equal, however their numbers are spelled
@@ -67,6 +85,13 @@ pub fn check_items(list: Spot, check: fn([Spot]) -> List<Finding>) -> List<Findi
 
 // Returns words that can follow "is".
 pub fn describe(value: read Tree?) -> Text {
+  // Absent, null and each empty value have words of their own, which no other value can get.
+  claim (result == "absent") == (value is none)
+  claim (result == "null") == (value is some(:null))
+  claim (result == "an empty text") == (value is some(:text(text)) and text.size == 0)
+  claim (result == "an empty list") == (value is some(:list(items)) and items.size == 0)
+  claim (result == "an empty object") == (value is some(:object(fields)) and fields.names.size == 0)
+
   found = value else return "absent"
   match found {
     :null => "null"
