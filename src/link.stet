@@ -55,7 +55,7 @@ fn Link.harvest_item(self, target: Template, own_arguments: Arguments, take item
       :parameter(own_name) => arguments[name] =
         own_arguments.get(own_name) else panic("the parser checks a link's parameters")
       :field(field) => {
-        spot = field.select_one(item)
+        spot = field.select_one(copy item)
         arguments[name] = identifier(spot) else return :nothing(values.pass_over(spot))
         places.push(spot.place)
       }

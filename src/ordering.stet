@@ -117,7 +117,7 @@ type Tie = absent | null | text(Text) | number(Text) | instant((Int, Int)) | tru
 // Returns none if an earlier key is of the wrong type, since that ties with nothing.
 fn SortRule.ties(self, item: Spot) -> List<Tie>? {
   var ties = List<Tie>()
-  for key in @earlier_keys { ties.push(try key.tie(key.selector.select_one(item))) }
+  for key in @earlier_keys { ties.push(try key.tie(key.selector.select_one(copy item))) }
   ties
 }
 

@@ -122,9 +122,9 @@ spec fn allows(step: Step, parent: Tree?, turn: Turn) -> Bool {
 }
 
 // Returns where each branch of the selector ends, in the body's order. There's always at least one.
-pub fn Selector.select(self, start: Spot) -> List<Spot> {
+pub fn Selector.select(self, take start: Spot) -> List<Spot> {
   from start
-  claim result.size > 0
+  claim result.size > 0 and (@picks_many() or result.size == 1)
   claim every spot in result { identical(spot.body, start.body) }
 
   // The places that are reached are just those that the selector describes.
@@ -135,14 +135,14 @@ pub fn Selector.select(self, start: Spot) -> List<Spot> {
 
   var spots: List<Spot> = [start]
   for done, step in @steps {
-    invariant spots.size > 0
-    invariant every spot in spots { identical(spot.body, start.body) }
+    invariant spots.size > 0 and (@steps[..done].has(:each_item) or spots.size == 1)
+    invariant every spot in spots { identical(spot.body, (old start).body) }
     invariant every spot in spots {
-      not spot.is_reached or picks(@steps[..done], start, spot.way)
+      not spot.is_reached or picks(@steps[..done], old start, spot.way)
     }
 
     invariant every way: List<Turn> {
-      if picks(@steps[..done], start, way) {
+      if picks(@steps[..done], old start, way) {
         spots.any(spot => spot.is_reached and spot.way == way)
       }
     }
@@ -153,13 +153,25 @@ pub fn Selector.select(self, start: Spot) -> List<Spot> {
   spots
 }
 
-pub fn Selector.select_one(self, start: Spot) -> Spot {
+pub fn Selector.select_one(self, take start: Spot) -> Spot {
   from start
   require not @picks_many()
   claim identical(result.body, start.body)
-  claim not result.is_reached or picks(@steps, start, result.way)
+  claim every way: List<Turn> {
+    picks(@steps, start, way) == (result.is_reached and result.way == way)
+  }
 
   @select(start)[0]
+}
+
+pub fn Selector.select_each(self, take starts: List<Spot>) -> List<Spot> {
+  from starts
+  claim result.size == starts.size
+  claim every at, spot in result { identical(spot, @select_one(starts[at])) }
+
+  var spots = List<Spot>()
+  for start in take starts { spots.push(@select_one(start)) }
+  spots
 }
 
 // Whether the step leads from `parent` to the place that `way` leads to.
@@ -172,7 +184,7 @@ spec fn leads_on(parent: Spot, step: Step, way: [Turn]) -> Bool {
 
 fn follow_all(take spots: List<Spot>, step: Step) -> List<Spot> {
   from spots
-  claim result.size >= spots.size
+  claim result.size >= spots.size and (step is :each_item or result.size == spots.size)
   claim every next in result {
     spots.any(
       spot => identical(next.body, spot.body)
@@ -193,7 +205,7 @@ fn follow_all(take spots: List<Spot>, step: Step) -> List<Spot> {
 
 fn Spot.follow(take self, step: Step) -> List<Spot> {
   from self
-  claim result.size > 0
+  claim result.size > 0 and (step is :each_item or result.size == 1)
   claim every next in result {
     identical(next.body, @body) and (not next.is_reached or leads_on(self, step, next.way))
   }
@@ -215,15 +227,10 @@ fn Spot.follow(take self, step: Step) -> List<Spot> {
         ]
       }
       :each_item => if value is :list(items) and not items.is_empty() {
-        spots = List.filled_by(items.size, at => Spot {
-          place: item_place(@place, at),
-          value: items[at],
-          body: @body,
-          way: @way_to_item(at),
-        })
-
+        spec list = self
+        spots = @items()
         prove every way: List<Turn> {
-          if leads_on(self, step, way) {
+          if leads_on(list, step, way) {
             way[way.size - 1] is :item(at)
               and at < spots.size
               and spots[at].is_reached
@@ -237,6 +244,23 @@ fn Spot.follow(take self, step: Step) -> List<Spot> {
   }
 
   [Spot { ..self, is_reached: false }]
+}
+
+// Returns a list's items. Any other value has none.
+pub fn Spot.items(take self) -> List<Spot> {
+  from self
+  claim result.size == if @is_reached and @value is some(:list(items)) { items.size } else { 0 }
+  claim every at, item in result {
+    item.is_reached and identical(item.body, @body) and item.way == @way + [:item(at)]
+  }
+
+  (true, some(:list(items))) = (@is_reached, @value) else return []
+  List.filled_by(items.size, at => Spot {
+    place: item_place(@place, at),
+    value: items[at],
+    body: @body,
+    way: @way_to_item(at),
+  })
 }
 
 fn Spot.way_to_item(self, at: Size) -> ProofOnly<List<Turn>> { proof_only(@way + [:item(at)]) }

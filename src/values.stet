@@ -1,7 +1,7 @@
 // What stands at a place in a body, and how a report words it.
 import json { Tree }
 import ./evidence { Finding, Gap }
-import ./selector { Selector, Spot }
+import ./selector { Spot }
 
 pub type Presence = absent | null | empty | filled
 
@@ -64,8 +64,16 @@ pub fn canonical(value: Tree) -> Text {
   json.normalize(value.json()) catch e { panic("a body's JSON can be read again: {e}") }
 }
 
+// Whether a real value is there: one that's neither absent nor null.
+pub spec fn has_value(spot: Spot) -> Bool {
+  spot.is_reached and spot.value is some(value) and value is not :null
+}
+
 // Returns the canonical text of the value at a place, or none if it has no value or a null.
 pub fn identity(spot: Spot) -> Text? {
+  claim (result is not none) == has_value(spot)
+  claim if spot.value is some(value) and result is some(text) { text == canonical(value) }
+
   if not spot.is_reached or spot.value is some(:null) { return none }
   canonical(try spot.value)
 }
@@ -75,12 +83,24 @@ pub fn lack_alike(first: Spot, second: Spot) -> Bool {
   presence(first.value) is :absent | :null and presence(first.value) == presence(second.value)
 }
 
+// The finding for a list that doesn't have two items to compare.
+pub fn too_few_items(list: Spot) -> Finding? {
+  Spot { value: some(:list(items)), is_reached: true, .. } = list else return pass_over(list)
+  match items.size {
+    0 => pass_over(list)
+    1 => :passed_over(list.place, :lone)
+    else => none
+  }
+}
+
 // Runs a check that compares a list's items, unless there are too few to compare.
 pub fn check_items(list: Spot, check: fn([Spot]) -> List<Finding>) -> List<Finding> {
-  items = Selector { steps: [:each_item] }.select(list)
-  if not items[0].is_reached { return [pass_over(list)] }
-
-  if items.size == 1 { [:passed_over(list.place, :lone)] } else { check(items) }
+  items = list.items()
+  match items.size {
+    0 => [pass_over(list)]
+    1 => [:passed_over(list.place, :lone)]
+    else => check(items)
+  }
 }
 
 // Returns words that can follow "is".
