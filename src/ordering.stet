@@ -5,7 +5,7 @@ import unicode
 import ./evidence { Finding }
 import ./expectation
 import ./selector { Selector, Spot }
-import ./values { describe }
+import ./values { blames, describe }
 
 pub type Scale = text | text_ignoring_case | number | instant | truth
 
@@ -45,20 +45,132 @@ pub fn SortRule.text(self) -> Text {
 }
 
 pub fn SortRule.check(self, body: Spot) -> List<Finding> {
+  // It only holds where two items of one list tie on the earlier keys, and differ the right way.
+  claim if result.has(:held) {
+    any list in @list.select(body) { @is_borne_out(list.items(), @keys(list)) }
+  }
+
+  // Every item that belongs before its neighbor is reported at its key, and nothing else is.
+  claim every list in @list.select(body) {
+    every at, key in @keys(list) {
+      if @is_misplaced(list.items(), @keys(list), at) {
+        result.any(finding => blames(finding, key))
+      }
+    }
+  }
+
+  claim every finding in result {
+    if finding is :violated(_, _) {
+      any list in @list.select(body) {
+        any at, key in @keys(list) {
+          @is_misplaced(list.items(), @keys(list), at) and blames(finding, key)
+        }
+      }
+    }
+  }
+
   @list.select(body).flat_map(list => {
-    findings = values.check_items(list, items => @check_items(items))
+    if values.too_few_items(list) is some(finding) { return [finding] }
+    findings = @check_items(list.items(), @keys(list))
     if findings.is_empty() { [:passed_over(list.place, :no_tie)] } else { findings }
   })
 }
 
-fn SortRule.check_items(self, items: [Spot]) -> List<Finding> {
-  keys = items.map(item => @key.selector.select_one(item))
+fn SortRule.keys(self, list: Spot) -> List<Spot> {
+  from list
+
+  @key.selector.select_each(list.items())
+}
+
+spec fn SortRule.is_borne_out(self, items: [Spot], keys: [Spot]) -> Bool {
+  any at in 0..keys.size {
+    any before in 0..at {
+      @are_neighbors(items, keys, before, at) and @fit(keys[before], keys[at]) == :in_order
+    }
+  }
+}
+
+spec fn SortRule.is_misplaced(self, items: [Spot], keys: [Spot], at: Int) -> Bool {
+  any before in 0..at {
+    @are_neighbors(items, keys, before, at) and @fit(keys[before], keys[at]) == :out_of_order
+  }
+}
+
+// Whether two items tie on the earlier keys, and no item between them that can be ranked does.
+spec fn SortRule.are_neighbors(self, items: [Spot], keys: [Spot], before: Int, at: Int) -> Bool {
+  0 <= before < at < items.size
+    and items.size == keys.size
+    and @ties(items[at]) is some(ties)
+    and @ties(items[before]) == ties
+    and every between in before + 1..at {
+      @rank(keys[between]) is none or @ties(items[between]) != ties
+    }
+}
+
+type Fit = in_order | out_of_order | neither
+
+// What the rule says of one key that comes before another.
+spec fn SortRule.fit(self, first: Spot, second: Spot) -> Fit {
+  (is_rising, is_falling) = match @aspect {
+    :values => match (@key.rank(first), @key.rank(second)) {
+      (some(:text(a)), some(:text(b))) => (a < b, b < a)
+      (some(:number(a)), some(:number(b))) =>
+        (a.compare(b) is some(sign) and sign < 0, a.compare(b) is some(sign) and sign > 0)
+      (some(:instant(a)), some(:instant(b))) => (a < b, b < a)
+      (some(:truth(a)), some(:truth(b))) => (not a and b, a and not b)
+      else => (false, false)
+    }
+    :nulls(_) => (
+      @key.rank(first) is not none and second.value is some(:null),
+      first.value is some(:null) and @key.rank(second) is not none,
+    )
+  }
+
+  should_rise = if @aspect is :nulls(end) { end == :last } else { not @key.is_descending }
+  if not is_rising and not is_falling { return :neither }
+  if is_rising == should_rise { :in_order } else { :out_of_order }
+}
+
+fn SortRule.check_items(self, items: [Spot], keys: [Spot]) -> List<Finding> {
+  require items.size == keys.size
+  claim if result.has(:held) { @is_borne_out(items, keys) }
+  claim every at, key in keys {
+    if @is_misplaced(items, keys, at) { result.any(finding => blames(finding, key)) }
+  }
+
+  claim every finding in result {
+    if finding is :violated(_, _) {
+      any at, key in keys { @is_misplaced(items, keys, at) and blames(finding, key) }
+    }
+  }
+
   ranks = keys.map(key => @rank(key))
 
   // Each item is compared with the latest one that it ties with on the earlier keys. Those between
   // them are stepped over, so that one with a null or absent key doesn't hide disorder around it.
   var findings = List<Finding>(), latest = Map<List<Tie>, Size>()
   for at, key in keys {
+    invariant every ties, i in latest {
+      i < at and ranks[i] is not none and @ties(items[i]) == ties
+    }
+
+    invariant every i in 0..at {
+      if ranks[i] is not none and @ties(items[i]) is some(ties) {
+        latest.get(ties) is some(last) and i <= last
+      }
+    }
+
+    invariant if findings.has(:held) { @is_borne_out(items, keys) }
+    invariant every i in 0..at {
+      if @is_misplaced(items, keys, i) { findings.any(finding => blames(finding, keys[i])) }
+    }
+
+    invariant every finding in findings {
+      if finding is :violated(_, _) {
+        any i in 0..at { @is_misplaced(items, keys, i) and blames(finding, keys[i]) }
+      }
+    }
+
     rank = ranks[at] else {
       findings.push(values.pass_over(key))
       continue
@@ -66,18 +178,33 @@ fn SortRule.check_items(self, items: [Spot]) -> List<Finding> {
 
     ties = @ties(items[at]) else continue
     before = latest.put(ties, at) else continue
+    prove @are_neighbors(items, keys, before, at)
     before_rank = ranks[before] else panic("only a ranked item is remembered")
-    findings.push(match compare(before_rank, rank) * @direction() {
-      -1 => :held
-      0 => :passed_over(key.place, if @aspect is :values { :tie } else { :no_boundary })
-      else => :violated(
-        key.place,
-        "is {describe(key.value)}, after {describe(keys[before].value)} at {keys[before].place}",
-      )
-    })
+    findings.push(@judge_pair(keys[before], before_rank, key, rank))
   }
 
   findings
+}
+
+fn SortRule.judge_pair(
+  self,
+  first: Spot,
+  first_rank: Rank,
+  second: Spot,
+  second_rank: Rank,
+) -> Finding {
+  proved require @rank(first) == first_rank and @rank(second) == second_rank
+  claim match @fit(first, second) {
+    :in_order => result is :held
+    :out_of_order => blames(result, second)
+    :neither => result is :passed_over(_, _)
+  }
+
+  match compare(first_rank, second_rank).sign() * @direction() {
+    -1 => :held
+    0 => :passed_over(second.place, if @aspect is :values { :tie } else { :no_boundary })
+    else => values.fault(second, ", after {describe(first.value)} at {first.place}")
+  }
 }
 
 // Where the nulls go is checked as a sort by whether the key is null.
@@ -97,6 +224,9 @@ fn SortRule.direction(self) -> Int {
 type Rank = text(Text) | number(json.Number) | instant(time.Timestamp) | truth(Bool)
 
 fn SortKey.rank(self, spot: Spot) -> Rank? {
+  // Nothing stands in for a key that's absent or null.
+  claim result is none or values.has_value(spot)
+
   if not spot.is_reached { return none }
   match (@scale, try spot.value) {
     (:text, :text(text)) => :text(text)
@@ -122,6 +252,9 @@ fn SortRule.ties(self, item: Spot) -> List<Tie>? {
 }
 
 fn SortKey.tie(self, spot: Spot) -> Tie? {
+  claim (result == :absent) == (spot.value is none)
+  claim (result == :null) == (spot.value is some(:null))
+
   if spot.value is none { return :absent }
   if spot.value is some(:null) { return :null }
   match try @rank(spot) {

@@ -93,16 +93,6 @@ pub fn too_few_items(list: Spot) -> Finding? {
   }
 }
 
-// Runs a check that compares a list's items, unless there are too few to compare.
-pub fn check_items(list: Spot, check: fn([Spot]) -> List<Finding>) -> List<Finding> {
-  items = list.items()
-  match items.size {
-    0 => [pass_over(list)]
-    1 => [:passed_over(list.place, :lone)]
-    else => check(items)
-  }
-}
-
 // Returns words that can follow "is".
 pub fn describe(value: read Tree?) -> Text {
   // Absent, null and each empty value have words of their own, which no other value can get.
