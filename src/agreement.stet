@@ -1,8 +1,8 @@
 // The promise that an item agrees with the answer that it links to.
 import json { Tree }
 import ./evidence { Finding }
-import ./selector { Selector, Spot }
-import ./values { Presence, describe }
+import ./selector { Selector, Spot, Turn, inside, value_at }
+import ./values { Presence, blames, describe, has_value }
 
 pub table Relation | phrase: Str {
   equal            | "agrees with"
@@ -19,6 +19,31 @@ pub fn Agreement.text(self, items: Selector, target_name: Str) -> Text {
 // Checks that the item's value equals every value that's selected in `body`, which answers
 // `request`.
 pub fn Agreement.check_equal(self, item: Spot, request: Str, body: Spot) -> List<Finding> {
+  // Every finding is a fair one about the item's value and one of the other answer's.
+  claim every finding in result {
+    finding is :passed_over(_, _) or any holder in @there.split_after_lists().0.select(body) {
+      holder.is_reached
+        and is_fair(
+          finding,
+          @here.select_one(item),
+          request,
+          @there.split_after_lists().1.select_one(holder),
+        )
+    }
+  }
+
+  // None of the other answer's values is left out.
+  claim every holder in @there.split_after_lists().0.select(body) {
+    not holder.is_reached or any finding in result {
+      is_fair(
+        finding,
+        @here.select_one(item),
+        request,
+        @there.split_after_lists().1.select_one(holder),
+      )
+    }
+  }
+
   here = @here.select_one(item)
   if is_obstructed(here) { return [values.pass_over(here)] }
 
@@ -30,12 +55,60 @@ pub fn Agreement.check_equal(self, item: Spot, request: Str, body: Spot) -> List
   })
 }
 
+// Whether the finding is the right one for two places that should agree.
+pub spec fn is_fair(finding: Finding, here: Spot, request: Str, there: Spot) -> Bool {
+  is_in_the_way = not here.is_reached and here.value is some(ours) and ours is not :null
+    or not there.is_reached and there.value is some(theirs) and theirs is not :null
+  both_lack = (here.value, there.value) is (none, none) | (some(:null), some(:null))
+  match finding {
+    :held => has_value(here) and has_value(there) and are_equal(here.value, there.value)
+    :passed_over(_, _) => is_in_the_way or both_lack
+    :violated(_, _) => not is_in_the_way and any way: List<Turn> {
+      names_difference(finding, here.along(way), request, there.along(way))
+    }
+  }
+}
+
+// Two values are equal if they're alike wherever one looks inside them.
+spec fn are_equal(ours: Tree?, theirs: Tree?) -> Bool {
+  every way: List<Turn> { are_alike(value_at(ours, way), value_at(theirs, way)) }
+}
+
+// Whether two values are the same, apart from what's inside them. So absent is only like absent,
+// null like null, and an empty value like another of its own type.
+spec fn are_alike(ours: Tree?, theirs: Tree?) -> Bool {
+  match (ours, theirs) {
+    (none, none) | (some(:null), some(:null)) => true
+    (some(:list(_)), some(:list(_))) | (some(:object(_)), some(:object(_))) => true
+    (some(:bool(a)), some(:bool(b))) => a == b
+    (some(:text(a)), some(:text(b))) => a == b
+    (some(:number(a)), some(:number(b))) => values.is_same_number(a, b)
+    else => false
+  }
+}
+
+// Whether the two places differ, and the finding names both and says what each has.
+spec fn names_difference(finding: Finding, ours: Spot, request: Str, theirs: Spot) -> Bool {
+  not are_alike(ours.value, theirs.value)
+    and blames(finding, ours)
+    and finding is :violated(_, problem)
+    and problem.ends_with("{request}, {theirs.place} is {describe(theirs.value)}")
+}
+
 fn compare(here: Spot, request: Str, there: Spot) -> Finding {
+  proved require not is_obstructed(here)
+  claim is_fair(result, here, request, there)
+
   if is_obstructed(there) { return pass_over_in(request, there) }
   if values.lack_alike(here, there) { return values.pass_over(here) }
 
-  Difference { way, ours, theirs } = first_difference(here.value, there.value) else return :held
-  :violated(here.place + way, "is {ours}, but in {request}, {there.place}{way} is {theirs}")
+  way = first_difference(here.value, there.value) else {
+    prove are_alike(value_at(here.value, []), value_at(there.value, []))
+    return :held
+  }
+
+  theirs = there.along(way)
+  values.fault(here.along(way), ", but in {request}, {theirs.place} is {describe(theirs.value)}")
 }
 
 // Whether a value of the wrong type is in the way. The body's type reports that.
@@ -47,33 +120,81 @@ fn pass_over_in(request: Str, spot: Spot) -> Finding {
   :passed_over("{spot.place} in {request}", values.gap(spot))
 }
 
-// The way down to where two values differ, such as ".tags[1]", and words for what each has there.
-type Difference { way: Text, ours: Text, theirs: Text }
+// Returns the way down to the first place where two values differ.
+fn first_difference(ours: read Tree?, theirs: read Tree?) -> List<Turn>? {
+  claim match result {
+    none => are_equal(ours, theirs)
+    some(way) => not are_alike(value_at(ours, way), value_at(theirs, way))
+  }
 
-fn first_difference(ours: read Tree?, theirs: read Tree?) -> Difference? {
-  (some(our_tree), some(their_tree)) = (ours, theirs)
-    else return Difference { way: "", ours: describe(ours), theirs: describe(theirs) }
+  (some(our_tree), some(their_tree)) = (ours, theirs) else {
+    proof equal_by_parts(ours, theirs)
+    return if ours is none and theirs is none { none } else { [] }
+  }
 
   match (our_tree, their_tree) {
     (:object(our_fields), :object(their_fields)) => {
-      for name in our_fields.names + their_fields.names.filter(name => our_tree.get(name) is none) {
-        found = first_difference(our_tree.get(name), their_tree.get(name)) else continue
-        return Difference { ..found, way: selector.field_place("", name) + found.way }
+      names = our_fields.names + their_fields.names.filter(name => our_tree.get(name) is none)
+      for done, name in names {
+        invariant every i in 0..done { are_equal(our_tree.get(names[i]), their_tree.get(names[i])) }
+
+        way = first_difference(our_tree.get(name), their_tree.get(name)) else continue
+        proof selector.ways_join(ours, [:field(name)], way)
+        proof selector.ways_join(theirs, [:field(name)], way)
+        return [Turn.field(name)] + way
+      }
+
+      prove every name: Text {
+        names.has(name) or our_tree.get(name) is none and their_tree.get(name) is none
       }
     }
     (:list(our_items), :list(their_items)) => {
       for at in 0..max(our_items.size, their_items.size) {
-        found = first_difference(our_items.get(at), their_items.get(at)) else continue
-        return Difference { ..found, way: selector.item_place("", at) + found.way }
+        invariant every i in 0..at { are_equal(our_items.get(i), their_items.get(i)) }
+
+        way = first_difference(our_items.get(at), their_items.get(at)) else continue
+        proof selector.ways_join(ours, [:item(at)], way)
+        proof selector.ways_join(theirs, [:item(at)], way)
+        return [Turn.item(at)] + way
       }
     }
-    else => if values.canonical(our_tree) != values.canonical(their_tree) {
-      return Difference { way: "", ours: describe(ours), theirs: describe(theirs) }
-    }
+    (:null, :null) => {}
+    (:bool(a), :bool(b)) if a == b => {}
+    (:text(a), :text(b)) if a == b => {}
+    (:number(a), :number(b)) if values.is_same_number(a, b) => {}
+    else => return []
   }
 
+  proof equal_by_parts(ours, theirs)
   none
 }
+
+proof fn equal_by_parts(ours: Tree?, theirs: Tree?) {
+  claim if are_alike(ours, theirs)
+      and (every turn: Turn {
+        inside(ours, turn) is none and inside(theirs, turn) is none
+          or are_equal(inside(ours, turn), inside(theirs, turn))
+      }) {
+    are_equal(ours, theirs)
+  }
+
+  if are_alike(ours, theirs)
+      and (every turn: Turn {
+        inside(ours, turn) is none and inside(theirs, turn) is none
+          or are_equal(inside(ours, turn), inside(theirs, turn))
+      }) {
+    prove every way: List<Turn> { are_alike(value_at(ours, way), value_at(theirs, way)) } by {
+      if way.size > 0 {
+        prove way == [way[0]] + way[1..]
+        selector.ways_join(ours, [way[0]], way[1..])
+        selector.ways_join(theirs, [way[0]], way[1..])
+        nothing_is_inside_absent(way[1..])
+      }
+    }
+  }
+}
+
+proof fn nothing_is_inside_absent(way: [Turn]) { claim value_at(none, way) is none }
 
 // What `check_among` looks in. Many items may link to one answer, so it's made once.
 pub type Candidates {

@@ -24,16 +24,20 @@ pub type Spot {
   claim identical(@value, value_at(@body, @way))
 
 // What the way leads to, or none if that is absent.
-pub spec fn value_at(start: Tree, way: [Turn]) -> Tree? {
+pub spec fn value_at(start: Tree?, way: [Turn]) -> Tree? {
   turn = way.last() else return start
-  inside(try value_at(start, way[..way.size - 1]), turn)
+  inside(value_at(start, way[..way.size - 1]), turn)
 }
 
-pub spec fn inside(parent: Tree, turn: Turn) -> Tree? {
+pub spec fn inside(parent: Tree?, turn: Turn) -> Tree? {
   match turn {
-    :field(name) => parent.get(name)
-    :item(at) => if parent is :list(items) and at < items.size { items[at] } else { none }
+    :field(name) => (try parent).get(name)
+    :item(at) => if parent is some(:list(items)) and at < items.size { items[at] } else { none }
   }
+}
+
+pub proof fn ways_join(start: Tree?, first: [Turn], second: [Turn]) {
+  claim identical(value_at(start, first + second), value_at(value_at(start, first), second))
 }
 
 // How a report writes a way, such as `.items[2]["first name"]`.
@@ -89,6 +93,8 @@ pub fn Selector.picks_many(self) -> Bool { @steps.has(:each_item) }
 
 // Returns the steps as far as the last [*], and the ones after it.
 pub fn Selector.split_after_lists(self) -> (Selector, Selector) {
+  claim result.0.steps + result.1.steps == @steps and not result.1.picks_many()
+
   end = @steps.find_last_where(step => step is :each_item).map(at => at + 1) else 0
   (Selector { steps: @steps[..end] }, Selector { steps: @steps[end..] })
 }
@@ -261,6 +267,33 @@ pub fn Spot.items(take self) -> List<Spot> {
     body: @body,
     way: @way_to_item(at),
   })
+}
+
+// Returns the place that's further down by this way, which may be absent.
+pub fn Spot.along(take self, way: [Turn]) -> Spot {
+  from self
+  claim identical(result.body, @body) and result.way == @way + way
+  claim identical(result.value, value_at(@value, way)) by { ways_join(@body, @way, way) }
+
+  var spot = self
+  for done, turn in way {
+    invariant identical(spot.body, (old self).body) and spot.way == (old self).way + way[..done]
+
+    place = match turn {
+      :field(name) => field_place(spot.place, name)
+      :item(at) => item_place(spot.place, at)
+    }
+
+    value: read Tree? = match (turn, spot.value) {
+      (:field(name), some(parent)) => parent.get(name)
+      (:item(at), some(:list(items))) => items.get(at)
+      else => none
+    }
+
+    spot = Spot { place, value, body: spot.body, way: proof_only(spot.way + [turn]) }
+  }
+
+  spot
 }
 
 fn Spot.way_to_item(self, at: Size) -> ProofOnly<List<Turn>> { proof_only(@way + [:item(at)]) }

@@ -64,6 +64,10 @@ pub fn canonical(value: Tree) -> Text {
   json.normalize(value.json()) catch e { panic("a body's JSON can be read again: {e}") }
 }
 
+pub fn is_same_number(a: json.Number, b: json.Number) -> Bool {
+  a.source == b.source or canonical(:number(a)) == canonical(:number(b))
+}
+
 // Whether a real value is there: one that's neither absent nor null.
 pub spec fn has_value(spot: Spot) -> Bool {
   spot.is_reached and spot.value is some(value) and value is not :null
