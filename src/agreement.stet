@@ -2,7 +2,7 @@
 import json { Tree }
 import ./evidence { Finding }
 import ./selector { Selector, Spot, Turn, inside, value_at }
-import ./values { Presence, blames, describe, has_value }
+import ./values { Presence, blames, describe, has_value, identity, presence }
 
 pub table Relation | phrase: Str {
   equal            | "agrees with"
@@ -113,7 +113,7 @@ fn compare(here: Spot, request: Str, there: Spot) -> Finding {
 
 // Whether a value of the wrong type is in the way. The body's type reports that.
 fn is_obstructed(spot: Spot) -> Bool {
-  not spot.is_reached and values.presence(spot.value) is :empty | :filled
+  not spot.is_reached and presence(spot.value) is :empty | :filled
 }
 
 fn pass_over_in(request: Str, spot: Spot) -> Finding {
@@ -202,13 +202,34 @@ pub type Candidates {
   lacks: Map<Presence, Text> = Map(),  // of the places with no value, the first of each kind
 }
 
+// Whether the candidates were made from just these places.
+pub spec fn Candidates.are_from(self, spots: [Spot]) -> Bool {
+  (every text: Text {
+    @identities.has(text) == spots.any(spot => identity(spot) == text)
+  })
+    and (every spot in spots { has_value(spot) or @lacks.has(presence(spot.value)) })
+    and (every kind, words in @lacks { spots.any(spot => tells_of_lack(words, kind, spot)) })
+}
+
+// Whether the words name a place that has no value, of this kind, and say what it has instead.
+spec fn tells_of_lack(words: Str, kind: Presence, spot: Spot) -> Bool {
+  not has_value(spot)
+    and presence(spot.value) == kind
+    and words == "{spot.place} is {describe(spot.value)}"
+}
+
 pub fn Agreement.candidates(self, body: Spot) -> Candidates {
+  claim result.are_from(@there.select(body))
+
   var found = Candidates {}
-  for spot in @there.select(body) {
-    if values.identity(spot) is some(identity) {
-      found.identities.add(identity)
-    } else if not found.lacks.has(values.presence(spot.value)) {
-      found.lacks[values.presence(spot.value)] = "{spot.place} is {describe(spot.value)}"
+  spots = @there.select(body)
+  for done, spot in spots {
+    invariant found.are_from(spots[..done])
+
+    if identity(spot) is some(text) {
+      found.identities.add(text)
+    } else if not found.lacks.has(presence(spot.value)) {
+      found.lacks[presence(spot.value)] = "{spot.place} is {describe(spot.value)}"
     }
   }
 
@@ -216,13 +237,34 @@ pub fn Agreement.candidates(self, body: Spot) -> Candidates {
 }
 
 pub fn Agreement.check_among(self, item: Spot, request: Str, candidates: Candidates) -> Finding {
-  here = @here.select_one(item)
-  identity = values.identity(here) else return values.pass_over(here)
-  if candidates.identities.has(identity) { return :held }
+  claim every spots: List<Spot> {
+    if candidates.are_from(spots) { is_fair_among(result, @here.select_one(item), spots) }
+  }
 
-  lacks = if candidates.lacks.is_empty() { "" } else { " ({candidates.lacks.values().join(", ")})" }
-  :violated(
-    here.place,
-    "is {describe(here.value)}, but in {request}, no {@there.text_from("$")} is{lacks}",
-  )
+  here = @here.select_one(item)
+  if candidates.identities.has(identity(here) else return values.pass_over(here)) { return :held }
+
+  var reason = ", but in {request}, no {@there.text_from("$")} is"
+  if not candidates.lacks.is_empty() { reason.add(" ({candidates.lacks.values().join(", ")})") }
+  values.fault(here, reason)
+}
+
+// Whether the finding is the right one for a value that should be at one of these places.
+pub spec fn is_fair_among(finding: Finding, here: Spot, spots: [Spot]) -> Bool {
+  is_matched = spots.any(spot => has_value(spot) and identity(spot) == identity(here))
+  match finding {
+    :held => has_value(here) and is_matched
+    :passed_over(_, _) => not has_value(here)
+    :violated(_, problem) => has_value(here)
+      and not is_matched
+      and blames(finding, here)
+      // Each kind of lack there is told of, so that an absent, a null and an empty list read
+      // differently.
+      and every spot in spots {
+        has_value(spot) or any words: Text {
+          problem.contains(words)
+            and spots.any(first => tells_of_lack(words, presence(spot.value), first))
+        }
+      }
+  }
 }
