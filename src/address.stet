@@ -11,6 +11,7 @@ pub type Arguments = Map<Text, Text>
 pub table Mistake | message: Str {
   not_absolute    | "a path starts with one /"
   bad_character   | "this path has a character that has to be percent-encoded"
+  open_escape     | "a % has to have its two digits before a parameter starts"
   bad_parameter   | "a parameter is a name in braces, such as \{id\}"
   dot_segment     | "a path can't have . or .. as a part"
 }
@@ -29,6 +30,9 @@ pub fn parse(text: Str) -> Template fails Mistake {
 
     (name, some(after_name)) = (after_brace else break).cut('}') else fail Mistake.bad_parameter
     if name.is_empty() or not name.bytes.all(c => name_chars.has(c)) { fail Mistake.bad_parameter }
+
+    // An identifier that finished the escape could spell any character, such as a slash.
+    if literal.bytes.last_items(2).has('%') { fail Mistake.open_escape }
     pieces.push(:parameter(name))
     rest = after_name
   }
@@ -47,8 +51,30 @@ pub fn Template.parameters(self) -> List<Text> {
 
 // Returns none if an identifier would make the path name something else, as "" or ".." would.
 pub fn Template.fill(self, arguments: Arguments) -> Url? {
+  // The address is the contract's own text, with each identifier percent-encoded in its place.
+  claim if result is some(address) { address == spelled(@pieces, arguments) }
+
+  // No identifier can add or drop a separator, such as / ? # & or =, or name another host.
+  claim if result is some(address) {
+    separators(Str(address)) == separators(spelled(@pieces, Map()))
+      and Str(address).starts_with("/")
+      and not Str(address).starts_with("//")
+  }
+
+  // It's refused just if an identifier is empty, or the library finds a part such as `..` in it.
+  claim every path: Text {
+    if path == spelled(@pieces, arguments) {
+      (result is none)
+        == (below_root(path) is none
+          or @pieces.any(piece => piece is :parameter(name) and arguments.get(name) == ""))
+    }
+  }
+
   var path = ""
-  for piece in @pieces {
+  for done, piece in @pieces {
+    invariant path == spelled(@pieces[..done], arguments)
+    invariant separators(path) == separators(spelled(@pieces[..done], Map()))
+
     match piece {
       :literal(text) => path.add(text)
       :parameter(name) => {
@@ -59,5 +85,18 @@ pub fn Template.fill(self, arguments: Arguments) -> Url? {
     }
   }
 
-  Url.inside("/", path)
+  below_root(path)
+}
+
+fn below_root(path: Str) -> Url? { Url.inside("/", path) }
+
+spec fn spelled(pieces: [Piece], arguments: Arguments) -> [u8] {
+  pieces.flat_map(piece => match piece {
+    :literal(text) => text.bytes
+    :parameter(name) => (arguments.get(name) else "").bytes.url_coded()
+  })
+}
+
+spec fn separators(address: [u8]) -> [u8] {
+  address.filter(c => c is not 'a'..='z' | 'A'..='Z' | '0'..='9' | '-' | '.' | '_' | '~' | '%')
 }

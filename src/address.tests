@@ -28,3 +28,8 @@ test "a template has to be a plain path" {
   expect parse(each(`/{id`, `/{}`, `/{a-b}`)) fails :bad_parameter
   expect parse("/a/../b") fails :dot_segment
 }
+
+test "an identifier can't finish an escape that the template began" {
+  expect parse(each(`/a%{id}`, `/a%2{id}`, `/a?like=%{id}%`)) fails :open_escape
+  expect filled(`/a%25{id}`, "2F") == "/a%252F"
+}
