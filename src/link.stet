@@ -37,13 +37,67 @@ pub fn Link.text(self, target_name: Str) -> Text {
 pub fn Link.harvest(self, target: Template, arguments: Arguments, body: Spot) -> List<Harvest> {
   from body
 
+  // Each item has its own outcome, and none is left out.
+  claim result.size == @items.select(body).size
+  claim every at, harvest in result {
+    identical(harvest, @harvest_item(target, arguments, @items.select(body)[at]))
+  }
+
   var harvests = List<Harvest>()
   for item in take @items.select(body) { harvests.push(@harvest_item(target, arguments, item)) }
   harvests
 }
 
+// The identifier that a source has for this item.
+spec fn Source.supplies(self, own_arguments: Arguments, item: Spot) -> Text? {
+  match self {
+    :parameter(name) => own_arguments.get(name)
+    :field(field) => identifier_at(field, item)
+  }
+}
+
+// Whether these are just the identifiers that the link's sources have for this item.
+spec fn Link.are_supplied(
+  self,
+  arguments: Arguments,
+  own_arguments: Arguments,
+  item: Spot,
+) -> Bool {
+  (every name, _ in arguments { @sources.has(name) }) and every name, source in @sources {
+    arguments.get(name) is some(found) and source.supplies(own_arguments, item) == found
+  }
+}
+
+fn identifier_at(field: Selector, item: Spot) -> Text? { identifier(field.select_one(item)) }
+
 fn Link.harvest_item(self, target: Template, own_arguments: Arguments, take item: Spot) -> Harvest {
   from item
+
+  // A lead's address is the target's path, filled with identifiers from this very item or from the
+  // request that it came in.
+  claim if result is :lead(lead) {
+    values.has_value(item)
+      and identical(lead.item, item)
+      and @are_supplied(lead.call.arguments, own_arguments, item)
+      and target.fill(lead.call.arguments) == lead.call.path
+  }
+
+  claim if result is :lead(lead) {
+    lead.place == item.place or any _, source in @sources {
+      source is :field(field) and lead.place == field.select_one(item).place
+    }
+  }
+
+  // An item only leads nowhere if it lacks an identifier, or has one that can't be sent. That
+  // neither bears the link out nor breaks it.
+  claim if result is :nothing(finding) {
+    finding is :passed_over(_, _)
+      and (not values.has_value(item)
+        or (any _, source in @sources { source.supplies(own_arguments, item) is none })
+        or any arguments: Arguments {
+          @are_supplied(arguments, own_arguments, item) and target.fill(arguments) is none
+        })
+  }
 
   if not item.is_reached or values.presence(item.value) is :absent | :null {
     return :nothing(values.pass_over(item))
@@ -51,6 +105,12 @@ fn Link.harvest_item(self, target: Template, own_arguments: Arguments, take item
 
   var arguments = Map<Text, Text>(), places = List<Text>()
   for name, source in @sources {
+    invariant every key, _ in arguments { @sources.has(key) }
+    invariant every key, each in @sources {
+      _rest.has(key)
+        or arguments.get(key) is some(found) and each.supplies(own_arguments, item) == found
+    }
+
     match source {
       :parameter(own_name) => arguments[name] =
         own_arguments.get(own_name) else panic("the parser checks a link's parameters")
@@ -74,6 +134,12 @@ fn identifier(spot: Spot) -> Text? {
     spot.is_reached
       and (spot.value is some(:text(text)) and found == text and text.size > 0
         or spot.value is some(:number(number)) and found == number.source)
+  }
+
+  // And no real one is passed over.
+  claim if spot.is_reached
+      and (spot.value is some(:number(_)) or spot.value is some(:text(text)) and text.size > 0) {
+    result is not none
   }
 
   if not spot.is_reached { return none }

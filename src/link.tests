@@ -38,3 +38,10 @@ test "several identifiers come from the same item, and from its own request" {
   expect harvested(`/{s}/{a}/{b}`, sources, `[{"a": 1, "b": 2}, {"a": 3}, {"a": 5, "b": 6}]`)
     == ["$[0] -> /north/1/2", "$[1].b absent", "$[2] -> /north/5/6"]
 }
+
+test "a link is worded as the contract has it" {
+  sources: List<(Text, Source)> = [("s", :parameter("shop")), ("a", :field(steps(["a"])))]
+  link = Link { items: steps(["*"]), target: 0, sources: Map.of_pairs(sources) }
+  expect link.text("b") == `$[*] links to b(s: {shop}, a: @.a)`
+  expect Link { ..link, sources: Map() }.text("b") == "$[*] links to b"
+}
