@@ -90,6 +90,11 @@ pub fn Template.fill(self, arguments: Arguments) -> Url? {
 
 fn below_root(path: Str) -> Url? { Url.inside("/", path) }
 
+// Whether the template has no parameters, and is this address.
+pub spec fn Template.is_just(self, address: Str) -> Bool {
+  @pieces.all(piece => piece is :literal(_)) and address == spelled(@pieces, Map())
+}
+
 spec fn spelled(pieces: [Piece], arguments: Arguments) -> [u8] {
   pieces.flat_map(piece => match piece {
     :literal(text) => text.bytes

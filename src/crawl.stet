@@ -3,71 +3,188 @@ import ./contract { Contract, Route }
 import ./exchange { Exchange }
 import ./link { Call }
 import ./plan
+import ./queues { Offer, Queues, is_among }
 import ./reply { Reply }
 import ./selector
+
+part proofs/crawl
 
 pub data Crawl {
   order: List<Size>,                // the routes that links can reach, in their calling order
   exchanges: List<List<Exchange>>,  // for each route, as the contract lists them
 }
 
-// One route's calls. Each address is only queued once, which is what ends a cycle of links.
-type Queue { addresses: Set<Text> = Set(), waiting: Deque<Call> = Deque() }
-
-fn Queue.offer(edit self, call: Call, sample: Int?) {
-  address = Str(call.path)
-  if @addresses.has(address) or (sample is some(most) and @addresses.size >= most) { return }
-  @addresses.add(address)
-  @waiting.push_back(call)
-}
-
 // `sample` is the most requests that one route may get.
 pub fn run(contract: Contract, sample: Int?, get: fn(Url) -> Reply) -> Crawl {
-  routes = contract.routes
-  order = plan.calling_order(routes.map(route => plan.Stop {
+  claim result.exchanges.size == contract.routes.size
+
+  // Each request is to a fixed route, or to where the answer to an earlier one leads.
+  claim before visit(target, call, _) {
+    is_fixed(target, call, contract) or any visit(source, _, _) returned earlier {
+      is_among(target, call, leads(contract, source, earlier) else [])
+    }
+  }
+
+  // No answer is made up, or filed under another route.
+  claim were_visited(result.exchanges)
+
+  // Without a sample, every fixed route is called, and so is every address that an answer leads to.
+  claim if sample is none {
+    every index, route in contract.routes {
+      needs_identifiers(route) or result.exchanges[index].size > 0
+    }
+  }
+
+  claim if sample is none { follows_every_lead(contract, result.exchanges) }
+
+  // No route is called twice with one address, or more often than the sample allows.
+  claim every answers in result.exchanges {
+    answers.all_distinct(each => each.address)
+      and (sample is none or sample is some(most) and answers.size <= max(most, 0))
+  }
+
+  order = plan.calling_order(contract.routes.map(route => plan.Stop {
     needs_identifiers: needs_identifiers(route),
     targets: route.links.map(link => link.target),
   }))
 
-  var queues = List.filled(routes.size, Queue {})
-  for index, route in routes {
-    if needs_identifiers(route) { continue }
-    path = route.path.fill(Map()) else panic("the parser checks a fixed path")
-    queues[index].offer(Call { path, arguments: Map() }, sample)
-  }
+  first_calls = starts(contract)
+  var pending = Queues(contract.routes.size, sample)
+  var exchanges = List.filled(contract.routes.size, List<Exchange>())
+  pending.offer_all(first_calls)
 
   // A link back to an earlier route can turn up new identifiers, which takes another round.
-  var exchanges = List.filled(routes.size, List<Exchange>())
-  while queues.any(queue => not queue.waiting.is_empty()) {
-    for index in order {
-      while queues[index].waiting.pop_front() is some(call) {
-        exchange = Exchange {
-          address: Str(call.path),
-          arguments: call.arguments,
-          reply: get(call.path),
-        }
+  while not pending.are_empty() {
+    invariant pending.sample == sample
+      and is_on_track(contract, first_calls, pending.offered, exchanges)
+    invariant have_addresses(exchanges, pending.taken()) and were_visited(exchanges)
 
-        follow_links(
-          routes,
-          routes[index],
-          exchange,
-          (target, next) => queues[target].offer(next, sample),
+    for index in order {
+      invariant pending.sample == sample
+        and is_on_track(contract, first_calls, pending.offered, exchanges)
+      invariant have_addresses(exchanges, pending.taken()) and were_visited(exchanges)
+
+      loop {
+        invariant pending.sample == sample
+          and is_on_track(contract, first_calls, pending.offered, exchanges)
+        invariant have_addresses(exchanges, pending.taken()) and were_visited(exchanges)
+
+        call = pending.next(index) else break
+        exchange = visit(index, call, get)
+        offers = leads(contract, index, exchange) else []
+        proof stays_on_track(
+          contract, first_calls, pending.offered, exchanges, index, exchange, offers,
         )
+        pending.offer_all(offers)
         exchanges[index].push(exchange)
       }
     }
   }
 
+  proof queues.each_is_taken_once(pending)
+  proof if sample is none {
+    prove every offer in pending.offered { is_answered(offer, exchanges) }
+    is_finished(contract, first_calls, pending.offered, exchanges)
+  }
+
   Crawl { order, exchanges }
+}
+
+// Every request is made here. `_target` says which route it's for, so that claims can ask.
+fn visit(_target: Size, call: Call, get: fn(Url) -> Reply) -> Exchange {
+  claim result.address == call.path and identical(result.arguments, call.arguments)
+
+  Exchange { address: Str(call.path), arguments: call.arguments, reply: get(call.path) }
 }
 
 fn needs_identifiers(route: Route) -> Bool { not route.path.parameters().is_empty() }
 
-fn follow_links(routes: [Route], route: Route, exchange: Exchange, offer: fn(Size, Call)) {
-  :usable(body) = exchange.body(route) else return
-  for link in route.links {
-    for harvest in link.harvest(routes[link.target].path, exchange.arguments, selector.root(body)) {
-      if harvest is :lead(lead) { offer(link.target, lead.call) }
+// The calls to the routes that need no identifiers.
+fn starts(contract: Contract) -> List<Offer> {
+  claim every index, route in contract.routes {
+    needs_identifiers(route) or result.any(offer => offer.target == index)
+  }
+
+  claim every offer in result { is_fixed(offer.target, offer.call, contract) }
+
+  var offers = List<Offer>()
+  for target, route in contract.routes {
+    if needs_identifiers(route) { continue }
+    path = route.path.fill(Map()) else panic("the parser checks a fixed path")
+    offers.push(Offer { target, call: Call { path, arguments: Map() } })
+  }
+
+  offers
+}
+
+// The calls that an answer from the route at `source` leads to, or none if its body isn't usable.
+fn leads(contract: Contract, source: Size, exchange: Exchange) -> List<Offer>? {
+  // They're just those that its links harvest.
+  claim every offer in (result else []) {
+    exchange.body(contract.routes[source]) is :usable(body)
+      and any link in contract.routes[source].links {
+        link.target == offer.target
+          and any harvest in link.harvest(
+            contract.routes[link.target].path,
+            exchange.arguments,
+            selector.root(body),
+          ) {
+            harvest is :lead(lead) and identical(lead.call, offer.call)
+          }
+      }
+  }
+
+  claim if exchange.body(contract.routes[source]) is :usable(body) {
+    every link in contract.routes[source].links {
+      every harvest in link.harvest(
+        contract.routes[link.target].path,
+        exchange.arguments,
+        selector.root(body),
+      ) {
+        if harvest is :lead(lead) { is_among(link.target, lead.call, result else []) }
+      }
+    }
+  }
+
+  :usable(body) = exchange.body(contract.routes[source]) else return none
+
+  var offers = List<Offer>()
+  for link in contract.routes[source].links {
+    for harvest in take link.harvest(
+      contract.routes[link.target].path,
+      exchange.arguments,
+      selector.root(body),
+    ) {
+      if take harvest is :lead(lead) { offers.push(Offer { target: link.target, call: lead.call }) }
+    }
+  }
+
+  offers
+}
+
+spec fn were_visited(exchanges: [List<Exchange>]) -> Bool {
+  every index, answers in exchanges {
+    every exchange in answers {
+      any visit(target, _, _) returned made { target == index and identical(made, exchange) }
+    }
+  }
+}
+
+spec fn is_answered(offer: Offer, exchanges: [List<Exchange>]) -> Bool {
+  offer.target < exchanges.size
+    and exchanges[offer.target].any(each => each.address == offer.call.path)
+}
+
+spec fn is_fixed(target: Size, call: Call, contract: Contract) -> Bool {
+  target < contract.routes.size
+    and call.arguments.is_empty()
+    and contract.routes[target].path.is_just(Str(call.path))
+}
+
+spec fn follows_every_lead(contract: Contract, exchanges: [List<Exchange>]) -> Bool {
+  every source, answers in exchanges {
+    every exchange in answers {
+      every offer in (leads(contract, source, exchange) else []) { is_answered(offer, exchanges) }
     }
   }
 }

@@ -66,3 +66,18 @@ test "just the addresses that answers lead to are called, each once" (
   expect paths[0] == "/people"
   expect paths[1..].sorted() == reached.map(person => "/people/{person}").sorted()
 }
+
+test "a route's own identifier is passed on to the routes below it" {
+  contract = `
+    route shops GET /shops { body list of text  link $[*] to shop(name: @) }
+    route shop GET /shops/{name} { body list of int  link $[*] to book(id: @, shop: {name}) }
+    route book GET /shops/{shop}/books/{id} {}
+    `
+  pages = Map<Text, Text>.of_pairs([
+    ("/shops", `["a b", "c"]`),
+    ("/shops/a%20b", "[1]"),
+    ("/shops/c", "[1, 2]"),
+  ])
+  expect called(contract, pages)[3..]
+    == ["/shops/a%20b/books/1", "/shops/c/books/1", "/shops/c/books/2"]
+}

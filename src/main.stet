@@ -17,6 +17,9 @@ import ./service
 claim before web.Client.send(_, _, call) { call.method == "GET" and call.max_redirects == 0 }
 claim never uses web.Http except [web.Client.send]
 
+// Each request is one of the crawl's visits, which is where its address is accounted for.
+claim before web.Client.send(_, _, _) inside crawl.visit { web.Client.send never called }
+
 // Checks a running service against a contract. If SERVICE_TOKEN is set, it's sent as a bearer
 // token.
 data Options {

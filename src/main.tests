@@ -1,4 +1,5 @@
 // These tests run the real main against a fake service, on a simulated network and clock.
+import json
 import server/scenarios {
   Behavior, CommandResult, FakeResponse, PeerRequest, Peers, peer_address, run_command, set_peer,
   set_peer_behavior,
@@ -282,4 +283,36 @@ test "routes are below the URL's own path, and its query is sent but not printed
     expect run.exit_code == 0 and not run.stdout.contains("placeholder")
     expect Peers.requests[0].query.get("key") == "placeholder"
   })
+}
+
+const nested = `
+  route books GET /books { body list of text  link $[*] to reviews(id: @) }
+  route reviews GET /books/{id}/reviews?by={id}&page=1 {}
+  `
+
+// Lists one identifier, and returns the requests that it led to.
+fn requests_for(id: Str) -> List<PeerRequest> {
+  Peers.serve("/books", "[{json.quote(id)}]")
+  with_contract(nested, () => { _ = check() })
+  Peers.requests[1..]
+}
+
+test "an identifier that looks like more of an address arrives as itself" {
+  id = each(
+    "//other.example/",
+    "http://other.example",
+    "a?b#c",
+    "1&page=2",
+    "%2F",
+    "a\r\nb: c",
+    "é",
+  )
+  [request] = requests_for(id) else panic("there should be just one request")
+  expect request.route == ["GET", "books", id, "reviews"]
+  expect request.query == Map<Text, Text>.of_pairs([("by", id), ("page", "1")])
+}
+
+test "an identifier that a server could read as a way up is never sent" {
+  expect requests_for(each(".", "..", "a/../b", `..\a`, "..;", "%2e%2e", "..%2Fa", "\u{0}"))
+    .is_empty()
 }

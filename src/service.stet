@@ -25,6 +25,8 @@ pub fn at(url: Url, timeout: Duration) -> Service {
 }
 
 pub fn Service.get(self, path: Url) -> Reply {
+  claim before web.Client.send(_, sent, _) { sent == path }
+
   result = @api.send(path, web.Request { max_body: json.max_size, decompress: true })
   if result.status() == too_many_requests {
     return Reply { status: none, body: :missing("the service asked for fewer requests (429)") }

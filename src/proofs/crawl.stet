@@ -1,0 +1,75 @@
+// What stays true while the crawl goes on, and why it has followed every lead when it ends.
+part of crawl
+
+spec fn is_led_to(
+  target: Int,
+  call: Call,
+  contract: Contract,
+  exchanges: [List<Exchange>],
+) -> Bool {
+  any source, answers in exchanges {
+    any exchange in answers {
+      is_among(target, call, leads(contract, source, exchange) else [])
+    }
+  }
+}
+
+// Whether the calls that were offered are just the first ones, and those that the answers lead to.
+spec fn is_on_track(
+  contract: Contract,
+  first_calls: [Offer],
+  offered: [Offer],
+  exchanges: [List<Exchange>],
+) -> Bool {
+  opaque
+  (every offer in offered {
+    is_among(offer.target, offer.call, first_calls)
+      or is_led_to(offer.target, offer.call, contract, exchanges)
+  })
+    and (every offer in first_calls { is_among(offer.target, offer.call, offered) })
+    and every source, answers in exchanges {
+      every exchange in answers {
+        every offer in (leads(contract, source, exchange) else []) {
+          is_among(offer.target, offer.call, offered)
+        }
+      }
+    }
+}
+
+spec fn have_addresses(exchanges: [List<Exchange>], addresses: [List<Text>]) -> Bool {
+  exchanges.size == addresses.size and every index, answers in exchanges {
+    answers.size == addresses[index].size
+      and every at, exchange in answers { exchange.address == addresses[index][at] }
+  }
+}
+
+proof fn stays_on_track(
+  contract: Contract,
+  first_calls: [Offer],
+  offered: [Offer],
+  exchanges: [List<Exchange>],
+  index: Size,
+  exchange: Exchange,
+  offers: [Offer],
+) {
+  require index < exchanges.size and is_on_track(contract, first_calls, offered, exchanges)
+  require identical(offers, leads(contract, index, exchange) else [])
+  claim is_on_track(
+    contract,
+    first_calls,
+    offered + offers,
+    exchanges.with_item_at(index, exchanges[index] + [exchange]),
+  )
+}
+
+proof fn is_finished(
+  contract: Contract,
+  first_calls: [Offer],
+  offered: [Offer],
+  exchanges: [List<Exchange>],
+) {
+  require is_on_track(contract, first_calls, offered, exchanges)
+  require every offer in offered { is_answered(offer, exchanges) }
+  claim follows_every_lead(contract, exchanges)
+  claim every offer in first_calls { is_answered(offer, exchanges) }
+}

@@ -1,0 +1,135 @@
+// The calls that each route still has to get.
+import ./link { Call }
+
+// A call that's due to the route at `target`.
+pub data Offer { target: Size, call: Call }
+
+// One route's calls. Each address is only queued once, which is what ends a cycle of links.
+type Queue {
+  addresses: Set<Text> = Set(),
+  waiting: Deque<Call> = Deque(),
+  taken: ProofOnly<List<Text>> = proof_only([]),
+}
+  // The addresses are those that were taken, and then those that are waiting.
+  claim @addresses.size == @taken.size + @waiting.size
+  claim every at, address in @taken { @addresses.items()[at].key == address }
+  claim every at, call in @waiting.items() { @addresses.items()[@taken.size + at].key == call.path }
+
+pub type Queues {
+  pub readonly sample: Int?,  // the most calls that one route may get
+  queues: List<Queue>,
+  pub readonly offered: ProofOnly<List<Offer>> = proof_only([]),
+}
+  claim every target, queue in @queues {
+    every call in queue.waiting.items() { is_among(target, call, @offered) }
+  }
+  claim every offer in @offered {
+    offer.target < @queues.size
+      and (@sample is not none or @queues[offer.target].addresses.has(Str(offer.call.path)))
+  }
+  claim if @sample is some(most) {
+    every queue in @queues { queue.addresses.size <= max(most, 0) }
+  }
+
+pub spec fn is_among(target: Int, call: Call, offers: [Offer]) -> Bool {
+  offers.any(offer => offer.target == target and identical(offer.call, call))
+}
+
+// For each route, the addresses that `next` has returned.
+pub spec fn Queues.taken(self) -> [List<Text>] {
+  claim result.size == @queues.size
+  claim every at, queue in @queues { result[at] == queue.taken }
+
+  @queues.map(queue => queue.taken)
+}
+
+pub fn Queues.new(route_count: Size, sample: Int?) -> Queues {
+  claim result.sample == sample and result.offered.size == 0
+  claim result.taken().size == route_count and result.taken().all(each => each.size == 0)
+
+  Queues { sample, queues: List.filled(route_count, Queue {}) }
+}
+
+pub fn Queues.offer_all(edit self, offers: [Offer]) {
+  claim identical(@offered, old @offered + offers)
+  claim @sample == old @sample and @taken() == (old self).taken()
+
+  for done, offer in offers {
+    invariant identical(@offered, old @offered + offers[..done])
+    invariant @sample == old @sample and @taken() == (old self).taken()
+
+    @offer(offer)
+  }
+}
+
+fn Queues.offer(edit self, offer: Offer) {
+  claim identical(@offered, old @offered + [offer])
+  claim @sample == old @sample and @taken() == (old self).taken()
+
+  @queues[offer.target].offer(offer.call, @sample)
+  @offered = proof_only(@offered + [offer])
+}
+
+fn Queue.offer(edit self, call: Call, sample: Int?) {
+  claim @taken == old @taken
+  claim every address: Text {
+    if (old @addresses).has(address) { @addresses.has(address) }
+  }
+
+  claim match sample {
+    none => @addresses.has(Str(call.path))
+    some(most) => @addresses.size <= max(most, old @addresses.size)
+  }
+
+  claim identical(@waiting.items(), old @waiting.items())
+    or identical(@waiting.items(), old @waiting.items() + [call])
+
+  address = Str(call.path)
+  if @addresses.has(address) or (sample is some(most) and @addresses.size >= most) { return }
+  @addresses.add(address)
+  @waiting.push_back(call)
+}
+
+// Takes the next call to the route at `target`.
+pub fn Queues.next(edit self, target: Size) -> Call? {
+  claim identical(@offered, old @offered) and @sample == old @sample
+  claim match result {
+    none => @taken() == (old self).taken()
+    some(call) => is_among(target, call, @offered)
+      and target < @taken().size
+      and @taken()
+        == (old self).taken().with_item_at(target, (old self).taken()[target] + [Str(call.path)])
+  }
+
+  @queues[target].next()
+}
+
+fn Queue.next(edit self) -> Call? {
+  claim identical(@addresses, old @addresses)
+  claim match result {
+    none => @taken == old @taken and @waiting.size == 0
+    some(call) => @taken == old @taken + [Str(call.path)]
+      and identical([call] + @waiting.items(), old @waiting.items())
+  }
+
+  call = try @waiting.pop_front()
+  @taken = proof_only(@taken + [Str(call.path)])
+  call
+}
+
+pub fn Queues.are_empty(self) -> Bool {
+  // Without a sample, every call that was offered has then been taken.
+  claim if result and @sample is none {
+    every offer in @offered { @taken()[offer.target].has(Str(offer.call.path)) }
+  }
+
+  @queues.all(queue => queue.waiting.is_empty())
+}
+
+// No address is taken twice, and no route gets more than the sample.
+pub proof fn each_is_taken_once(queues: Queues) {
+  claim every addresses in queues.taken() {
+    addresses.all_distinct(each => each)
+      and (if queues.sample is some(most) { addresses.size <= max(most, 0) } else { true })
+  }
+}
