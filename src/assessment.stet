@@ -1,10 +1,9 @@
 // Holds each of a contract's promises against all of the answers.
-import ./contract { Contract, Route }
+import ./contract { Contract }
 import ./crawl { Crawl }
 import ./cross_check
-import ./evidence { Evidence, Finding, Promise, Verdict }
-import ./exchange { Exchange }
-import ./selector { Spot }
+import ./evidence { Promise, Verdict }
+import ./own_check
 
 pub data Section { title: Text, is_reachable: Bool, request_count: Size, promises: List<Promise> }
 
@@ -25,7 +24,7 @@ pub fn assess(contract: Contract, crawl: Crawl) -> Assessment {
       title: "{route.name}: GET {route.path.text}",
       is_reachable: crawl.order.has(index),
       request_count: exchanges.size,
-      promises: own_promises(route, exchanges) + cross_check.promises(contract, crawl, index),
+      promises: own_check.promises(route, exchanges) + cross_check.promises(contract, crawl, index),
     })
 
     for exchange in exchanges {
@@ -36,53 +35,6 @@ pub fn assess(contract: Contract, crawl: Crawl) -> Assessment {
   }
 
   Assessment { sections, unanswered }
-}
-
-// The promises that each answer keeps or breaks by itself.
-fn own_promises(route: Route, exchanges: [Exchange]) -> List<Promise> {
-  var promises: List<Promise> = [
-    of_answers("the status is {route.status}", exchanges, each => [each.judge_status(route)]),
-  ]
-  if route.shape.is_empty() { return promises }
-
-  promises.push(of_answers("the body is JSON", exchanges, each => [each.judge_syntax(route)]))
-  for rule in route.shape {
-    promises.push(of_bodies(rule.text(), route, exchanges, (_, body) => {
-      rule.selector.select(body).map(spot => rule.expectation.judge(spot))
-    }))
-  }
-
-  for list_rule in route.list_rules {
-    promises.push(match list_rule {
-      :sorted(rule) => of_bodies(rule.text(), route, exchanges, (_, body) => rule.check(body))
-      :unique(rule) => of_bodies(rule.text(), route, exchanges, (_, body) => rule.check(body))
-      :count(rule) => of_bodies(rule.text(), route, exchanges, (_, body) => [rule.check(body)])
-    })
-  }
-
-  promises
-}
-
-fn of_answers(
-  take text: Text,
-  exchanges: [Exchange],
-  check: fn(Exchange) -> List<Finding>,
-) -> Promise {
-  var evidence = Evidence()
-  for exchange in exchanges { evidence.record_all(exchange.request(), check(exchange)) }
-  Promise { text, evidence }
-}
-
-fn of_bodies(
-  take text: Text,
-  route: Route,
-  exchanges: [Exchange],
-  check: fn(Exchange, Spot) -> List<Finding>,
-) -> Promise {
-  of_answers(text, exchanges, exchange => match exchange.body(route) {
-    :usable(body) => check(exchange, selector.root(body))
-    :unusable(gap) => [:passed_over("the body", gap)]
-  })
 }
 
 pub fn Assessment.count(self, verdict: Verdict) -> Int {

@@ -27,6 +27,9 @@ claim every first: Gap {
 // What one look at one place in a response showed.
 pub type Finding = held | violated(place: Text, problem: Text) | passed_over(place: Text, gap: Gap)
 
+// A finding, and the request whose response it's about.
+pub data Look { request: Text, finding: Finding }
+
 pub data Violation { request: Text, place: Text, problem: Text }
 
 // How often a gap came up, and where it first did.
@@ -39,12 +42,32 @@ pub type Evidence {
   pub readonly held_count: Int = 0,
   pub readonly violations: List<Violation> = [],
   pub readonly gaps: Map<Gap, Sighting> = Map(),
+  pub readonly looks: ProofOnly<List<Look>> = proof_only([]),  // all that was recorded
 }
+  // The witness is a request in which the promise held, and there is one if it ever did.
+  claim match @witness {
+    some(request) => @looks.has(Look { request, finding: :held })
+    none => @looks.all(look => look.finding is not :held)
+  }
+
+  // The violations are just those that were found, each with its own request.
+  claim every each: Violation {
+    @violations.has(each)
+      == @looks.has(Look { request: each.request, finding: :violated(each.place, each.problem) })
+  }
+
+  // A gap is shown at a place where it came up, and none is left out.
+  claim every gap, first in @gaps {
+    @looks.has(Look { request: first.request, finding: :passed_over(first.place, gap) })
+  }
+  claim every look in @looks {
+    if look.finding is :passed_over(_, gap) { @gaps.has(gap) }
+  }
 
 pub data Promise { text: Text, evidence: Evidence }
 
 pub fn Evidence.new() -> Evidence {
-  claim result.verdict() == :untested
+  claim result.verdict() == :untested and result.looks.size == 0
 
   Evidence {}
 }
@@ -55,6 +78,8 @@ pub fn Evidence.verdict(self) -> Verdict {
 
 // Adds one finding from the response to `request`. Nothing else changes the evidence.
 pub fn Evidence.record(edit self, request: Str, finding: Finding) {
+  claim @looks == old @looks + [Look { request, finding }]
+
   // One violation breaks a promise for good, and nothing else does.
   claim (@verdict() == :broken) == ((old self).verdict() == :broken or finding is :violated(_, _))
 
@@ -83,9 +108,16 @@ pub fn Evidence.record(edit self, request: Str, finding: Finding) {
       sighting.count += 1
     }
   }
+
+  @looks = proof_only(@looks + [Look { request, finding }])
 }
 
 pub fn Evidence.record_all(edit self, request: Str, findings: [Finding]) {
+  claim every look: Look {
+    @looks.has(look)
+      == ((old @looks).has(look) or look.request == request and findings.has(look.finding))
+  }
+
   claim (@verdict() == :broken)
     == ((old self).verdict() == :broken or findings.any(each => each is :violated(_, _)))
   claim (@verdict() == :untested)

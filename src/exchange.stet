@@ -18,6 +18,13 @@ pub fn Exchange.judge_status(self, route: Route) -> Finding {
 }
 
 pub fn Exchange.judge_syntax(self, route: Route) -> Finding {
+  claim (result is :held) == (@reply.status == route.status and @reply.body is :json(_))
+  claim (result is :violated(_, _))
+    == (@reply.status == route.status and @reply.body is :malformed(_, _))
+  claim if result is :violated(place, problem) {
+    @reply.body is :malformed(at, words) and at == place and words == problem
+  }
+
   if @has_promised_status(route) and @reply.body is :malformed(place, problem) {
     return :violated(place, problem)
   }
@@ -35,6 +42,7 @@ pub fn Exchange.body(self, route: Route) -> Usable {
   from self
   claim (result is :usable(_))
     == (@reply.status is some(status) and status == route.status and @reply.body is :json(_))
+  claim if result is :usable(tree) { @reply.body is :json(sent) and identical(tree, sent) }
 
   if @reply.status is none { return :unusable(:no_answer) }
   if not @has_promised_status(route) { return :unusable(:wrong_status) }

@@ -316,3 +316,15 @@ test "an identifier that a server could read as a way up is never sent" {
   expect requests_for(each(".", "..", "a/../b", `..\a`, "..;", "%2e%2e", "..%2Fa", "\u{0}"))
     .is_empty()
 }
+
+test "a body that isn't JSON breaks that promise alone, at its line and column" {
+  Peers.serve("/books", "[\n <")
+  with_contract(books, () => {
+    run = check()
+    expect run.exit_code == 1 and run.stdout.ends_with("1 kept, 1 broken, 4 untested (1 request)\n")
+    expect run.stdout.lines()[2..4] == [
+      "  broken    the body is JSON",
+      `            GET /books: line 2, column 2 of the body isn't JSON: "<"`,
+    ]
+  })
+}

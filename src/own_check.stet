@@ -1,0 +1,99 @@
+// The promises that each answer keeps or breaks by itself.
+import ./contract { ListRule, Route, ValueRule }
+import ./evidence { Evidence, Finding, Look, Promise }
+import ./exchange { Exchange }
+import ./selector
+
+// One such promise. Its words and its findings both come from this, so they can't be mismatched.
+type Question = status | syntax | value(ValueRule) | list(ListRule)
+
+pub fn promises(route: Route, exchanges: [Exchange]) -> List<Promise> {
+  claim result.size == questions(route).size
+  claim every at, promise in result { is_about(promise, questions(route)[at], route, exchanges) }
+
+  questions(route).map(question => gather(question, route, exchanges))
+}
+
+fn questions(route: Route) -> List<Question> {
+  // They're just the promises that the contract makes of this route.
+  claim every question: Question {
+    result.has(question) == match question {
+      :status => true
+      :syntax => route.shape.size > 0
+      :value(rule) => route.shape.has(rule)
+      :list(rule) => route.shape.size > 0 and route.list_rules.has(rule)
+    }
+  }
+
+  if route.shape.is_empty() { return [:status] }
+
+  var all: List<Question> = [:status, :syntax]
+  for rule in route.shape { all.push(:value(rule)) }
+  for rule in route.list_rules { all.push(:list(rule)) }
+  all
+}
+
+// Whether the promise has this question's words, and rests on all of its findings and no others.
+spec fn is_about(
+  promise: Promise,
+  question: Question,
+  route: Route,
+  exchanges: [Exchange],
+) -> Bool {
+  promise.text == question.text(route) and every look: Look {
+    promise.evidence.looks.has(look) == exchanges.any(
+      exchange => look.request == exchange.request()
+        and question.findings(route, exchange).has(look.finding)
+    )
+  }
+}
+
+fn gather(question: Question, route: Route, exchanges: [Exchange]) -> Promise {
+  claim is_about(result, question, route, exchanges)
+
+  var evidence = Evidence()
+  for exchange in exchanges {
+    evidence.record_all(exchange.request(), question.findings(route, exchange))
+  }
+
+  Promise { text: question.text(route), evidence }
+}
+
+fn Question.text(self, route: Route) -> Text {
+  match self {
+    :status => "the status is {route.status}"
+    :syntax => "the body is JSON"
+    :value(rule) => rule.text()
+    :list(:sorted(rule)) => rule.text()
+    :list(:unique(rule)) => rule.text()
+    :list(:count(rule)) => rule.text()
+  }
+}
+
+fn Question.findings(self, route: Route, exchange: Exchange) -> List<Finding> {
+  // Nothing about a body holds unless there was a usable one.
+  claim if result.has(:held) and self is not :status { exchange.body(route) is :usable(_) }
+
+  // Each rule is tried on this answer's own body, and a type at every place that it describes.
+  claim if exchange.body(route) is :usable(tree) {
+    match self {
+      :status | :syntax => result == [:held]
+      :value(rule) => result
+        == rule.selector.select(selector.root(tree)).map(spot => rule.expectation.judge(spot))
+      :list(:sorted(rule)) => result == rule.check(selector.root(tree))
+      :list(:unique(rule)) => result == rule.check(selector.root(tree))
+      :list(:count(rule)) => result == [rule.check(selector.root(tree))]
+    }
+  }
+
+  match (self, exchange.body(route)) {
+    (:status, _) => [exchange.judge_status(route)]
+    (:syntax, _) => [exchange.judge_syntax(route)]
+    (_, :unusable(gap)) => [:passed_over("the body", gap)]
+    (:value(rule), :usable(tree)) =>
+      rule.selector.select(selector.root(tree)).map(spot => rule.expectation.judge(spot))
+    (:list(:sorted(rule)), :usable(tree)) => rule.check(selector.root(tree))
+    (:list(:unique(rule)), :usable(tree)) => rule.check(selector.root(tree))
+    (:list(:count(rule)), :usable(tree)) => [rule.check(selector.root(tree))]
+  }
+}
