@@ -2,37 +2,217 @@
 import ./agreement { Agreement, Candidates }
 import ./contract { Contract, Route }
 import ./crawl { Crawl }
-import ./evidence { Evidence, Finding, Promise }
+import ./evidence { Evidence, Finding, Look, Promise }
 import ./exchange { Exchange }
-import ./link { Lead, Link }
+import ./link { Harvest, Lead, Link }
 import ./selector
 
-// A route, and the answers that it gave.
-data Side { route: read Route, exchanges: [Exchange] }
+// One of a link's promises. Its words and its findings both come from this.
+type Question = arrival | agreement(Agreement)
 
 // Returns the promises that the links of the route at `index` make.
 pub fn promises(contract: Contract, crawl: Crawl, index: Size) -> List<Promise> {
-  source = Side { route: contract.routes[index], exchanges: crawl.exchanges[index] }
+  // There's one for each link and each of its agreements, and no other.
+  claim every link in contract.routes[index].links {
+    every question in questions(link) {
+      result.any(
+        promise => is_about(
+          promise,
+          Trial.of(question, link, contract, crawl),
+          contract.routes[index],
+          crawl.exchanges[index],
+        )
+      )
+    }
+  }
+
+  claim every promise in result {
+    any link in contract.routes[index].links {
+      any question in questions(link) {
+        is_about(
+          promise,
+          Trial.of(question, link, contract, crawl),
+          contract.routes[index],
+          crawl.exchanges[index],
+        )
+      }
+    }
+  }
 
   var all = List<Promise>()
-  for link in source.route.links {
-    target = Side { route: contract.routes[link.target], exchanges: crawl.exchanges[link.target] }
-    all.push(Promise {
-      text: link.text(target.route.name),
-      evidence: gather(link, source, target, (lead, answer) => [
-        judge_arrival(lead, target.route, answer),
-      ]),
-    })
-
-    for agreement in link.agreements {
-      all.push(Promise {
-        text: agreement.text(link.items, target.route.name),
-        evidence: gather_agreement(agreement, link, source, target),
-      })
+  for link in contract.routes[index].links {
+    for question in questions(link) {
+      trial = Trial.of(question, link, contract, crawl)
+      all.push(trial.gather(contract.routes[index], crawl.exchanges[index]))
     }
   }
 
   all
+}
+
+fn questions(link: Link) -> List<Question> {
+  claim every question: Question {
+    result.has(question)
+      == (question is :arrival or question is :agreement(each) and link.agreements.has(each))
+  }
+
+  [Question.arrival] + link.agreements.map(each => Question.agreement(each))
+}
+
+// A question, and the answers of the route that its link leads to.
+type Trial {
+  question: Question,
+  link: read Link,
+  target: read Route,
+  answers: [Exchange],
+  positions: Map<Text, Size>,     // of the answers, by their addresses
+  candidates: List<Candidates?>,  // for each answer, since many items may link to one
+}
+  claim every address, at in @positions { at < @answers.size and @answers[at].address == address }
+  claim every answer in @answers { @positions.has(answer.address) }
+  claim @candidates.size == @answers.size
+
+fn Trial.of(take question: Question, link: Link, contract: Contract, crawl: Crawl) -> Trial {
+  claim result.question == question and identical(result.link, link)
+  claim identical(result.target, contract.routes[link.target])
+    and identical(result.answers, crawl.exchanges[link.target])
+  claim every at, answer in result.answers {
+    identical(result.candidates[at], question.candidates(result.target, answer))
+  }
+
+  (target, answers) = (contract.routes[link.target], crawl.exchanges[link.target])
+  var positions = Map<Text, Size>()
+  for at, answer in answers { positions[answer.address] = at }
+
+  candidates = answers.map(answer => question.candidates(target, answer))
+  Trial { question, link, target, answers, positions, candidates }
+}
+
+fn Question.candidates(self, target: Route, answer: Exchange) -> Candidates? {
+  claim if self is :agreement(agreement)
+      and agreement.relation == :among
+      and answer.body(target) is :usable(body) {
+    result is some(found) and found.are_from(agreement.there.select(selector.root(body)))
+  }
+
+  :agreement(agreement) = self else return none
+  :usable(body) = answer.body(target) else return none
+  if agreement.relation == :among { agreement.candidates(selector.root(body)) } else { none }
+}
+
+fn Trial.text(self) -> Text {
+  match @question {
+    :arrival => @link.text(@target.name)
+    :agreement(agreement) => agreement.text(@link.items, @target.name)
+  }
+}
+
+// Whether the promise has this trial's words, and rests on all of its findings and no others.
+spec fn is_about(promise: Promise, trial: Trial, source: Route, exchanges: [Exchange]) -> Bool {
+  promise.text == trial.text() and every look: Look {
+    promise.evidence.looks.has(look)
+      == exchanges.any(exchange => trial.looks(source, exchange).has(look))
+  }
+}
+
+fn Trial.gather(self, source: Route, exchanges: [Exchange]) -> Promise {
+  claim is_about(result, self, source, exchanges)
+
+  var evidence = Evidence()
+  for exchange in exchanges {
+    for look in @looks(source, exchange) { evidence.record(look.request, look.finding) }
+  }
+
+  Promise { text: @text(), evidence }
+}
+
+// What one answer of the link's own route shows.
+fn Trial.looks(self, source: Route, exchange: Exchange) -> List<Look> {
+  claim match exchange.body(source) {
+    :usable(body) => every look: Look {
+      result.has(look) == @link.harvest(@target.path, exchange.arguments, selector.root(body))
+        .any(harvest => @follow(exchange.request(), harvest).has(look))
+    }
+    :unusable(_) => result.all(look => look.finding is :passed_over(_, _))
+  }
+
+  request = exchange.request()
+  match exchange.body(source) {
+    :usable(body) => @link.harvest(@target.path, exchange.arguments, selector.root(body))
+      .flat_map(harvest => @follow(request, harvest))
+    :unusable(gap) => [Look { request, finding: :passed_over("the body", gap) }]
+  }
+}
+
+// What one item of the answer to `request` shows.
+fn Trial.follow(self, request: Str, harvest: Harvest) -> List<Look> {
+  // An item is judged against the answer at its own address, and is passed over if there's none.
+  claim match harvest {
+    :nothing(finding) => result == [Look { request, finding }]
+    :lead(lead) => if @answers.any(answer => answer.address == lead.call.path) {
+      any at, answer in @answers {
+        answer.address == lead.call.path and result.map(look => look.finding) == @judge(lead, at)
+      }
+    } else {
+      result.all(look => look.finding is :passed_over(_, :not_sampled))
+    }
+  }
+
+  // A violation's place is in the item's own answer, so that's the request that it names.
+  claim every look in result { look.finding is :held or look.request == request }
+
+  lead = match harvest {
+    :lead(found) => found
+    :nothing(finding) => return [Look { request, finding }]
+  }
+
+  at = @positions.get(Str(lead.call.path))
+    else return [Look { request, finding: :passed_over(lead.place, :not_sampled) }]
+  @judge(lead, at).map(finding => Look {
+    request: if finding is :held { "{request} and {@answers[at].request()}" } else { request },
+    finding,
+  })
+}
+
+fn Trial.judge(self, lead: Lead, at: Size) -> List<Finding> {
+  // A link holds just if the answer has its route's status, and breaks just if it has another.
+  claim if @question is :arrival {
+    result is [finding] and match @answers[at].reply.status {
+      none => finding is :passed_over(_, _)
+      some(status) => if status == @target.status {
+        finding is :held
+      } else {
+        finding is :violated(place, _) and place == lead.place
+      }
+    }
+  }
+
+  // An agreement compares the item with that answer's body, and only if that's usable.
+  claim if @question is :agreement(agreement) {
+    match (@answers[at].body(@target), agreement.relation) {
+      (:unusable(_), _) => result is [:passed_over(_, _)]
+      (:usable(body), :equal) =>
+        result == agreement.check_equal(lead.item, @answers[at].request(), selector.root(body))
+      (:usable(_), :among) => @candidates[at] is some(candidates)
+        and result == [agreement.check_among(lead.item, @answers[at].request(), candidates)]
+    }
+  }
+
+  answer = @answers[at]
+  :agreement(agreement) = @question else return [judge_arrival(lead, @target, answer)]
+  request = answer.request()
+  body = match answer.body(@target) {
+    :usable(tree) => tree
+    :unusable(gap) => return [:passed_over("the body of {request}", gap)]
+  }
+
+  match agreement.relation {
+    :equal => agreement.check_equal(lead.item, request, selector.root(body))
+    :among => {
+      candidates = @candidates[at] else panic("each usable answer has its candidates")
+      [agreement.check_among(lead.item, request, candidates)]
+    }
+  }
 }
 
 fn judge_arrival(lead: Lead, target: Route, answer: Exchange) -> Finding {
@@ -42,67 +222,4 @@ fn judge_arrival(lead: Lead, target: Route, answer: Exchange) -> Finding {
       :violated(lead.place, "leads to {answer.request()}, whose status {problem}")
     :passed_over(_, gap) => :passed_over("the answer to {answer.request()}", gap)
   }
-}
-
-fn gather_agreement(agreement: Agreement, link: Link, source: Side, target: Side) -> Evidence {
-  var candidates_at = Map<Text, Candidates>()
-  gather(link, source, target, (lead, answer) => {
-    request = answer.request()
-    body = match answer.body(target.route) {
-      :usable(tree) => selector.root(tree)
-      :unusable(gap) => return [:passed_over("the body of {request}", gap)]
-    }
-
-    match agreement.relation {
-      :equal => agreement.check_equal(lead.item, request, body)
-      :among => {
-        edit candidates =
-          candidates_at.get_or_insert_by(answer.address, () => agreement.candidates(body))
-        [agreement.check_among(lead.item, request, candidates)]
-      }
-    }
-  })
-}
-
-// Calls `check` with each of the link's leads, and the answer that it led to.
-fn gather(
-  link: Link,
-  source: Side,
-  target: Side,
-  check: fn(Lead, Exchange) -> List<Finding>,
-) -> Evidence {
-  var positions = Map<Text, Size>()
-  for at, answer in target.exchanges { positions[answer.address] = at }
-
-  var evidence = Evidence()
-  for exchange in source.exchanges {
-    request = exchange.request()
-    body = match exchange.body(source.route) {
-      :usable(tree) => selector.root(tree)
-      :unusable(gap) => {
-        evidence.record(request, :passed_over("the body", gap))
-        continue
-      }
-    }
-
-    for harvest in link.harvest(target.route.path, exchange.arguments, body) {
-      match harvest {
-        :nothing(finding) => evidence.record(request, finding)
-        :lead(lead) => if positions.get(Str(lead.call.path)) is some(at) {
-          answer = target.exchanges[at]
-          for finding in check(lead, answer) {
-            // Any other finding has a place in the first answer, and names the second by itself.
-            evidence.record(
-              if finding is :held { "{request} and {answer.request()}" } else { request },
-              finding,
-            )
-          }
-        } else {
-          evidence.record(request, :passed_over(lead.place, :not_sampled))
-        }
-      }
-    }
-  }
-
-  evidence
 }

@@ -55,6 +55,10 @@ pub fn Exchange.body(self, route: Route) -> Usable {
 
 // Says why, if a part of the answer that the route's promises are about couldn't be had.
 pub fn Exchange.shortfall(self, route: Route) -> Text? {
+  claim (result is not none)
+    == (@reply.body is :missing(_)
+      and (@reply.status is none or @reply.status == route.status and route.shape.size > 0))
+
   is_needed = @reply.status is none or (@has_promised_status(route) and not route.shape.is_empty())
   if is_needed and @reply.body is :missing(reason) { reason } else { none }
 }

@@ -328,3 +328,21 @@ test "a body that isn't JSON breaks that promise alone, at its line and column" 
     ]
   })
 }
+
+test "an agreement with an answer that can't be used is untested" {
+  contract = `
+    route books GET /books { body list of int  link $[*] to book(id: @) { @ = book[*]  @ in book[*] } }
+    route book GET /books/{id} { body list of int }
+    `
+  Peers.serve("/books", "[1, 2]")
+  Peers.serve("/books/1", "[1")
+  gaps: List<Str> = [
+    "            GET /books: the body of GET /books/1 isn't JSON",
+    "            GET /books: the body of GET /books/2 came with the wrong status",
+  ]
+  with_contract(contract, () => {
+    lines = check().stdout.lines()
+    expect lines[7] == "  untested  $[*] agrees with book[*]" and lines[8..10] == gaps
+    expect lines[10] == "  untested  $[*] is among book[*]" and lines[11..13] == gaps
+  })
+}

@@ -26,6 +26,7 @@ pub fn at(url: Url, timeout: Duration) -> Service {
 
 pub fn Service.get(self, path: Url) -> Reply {
   claim before web.Client.send(_, sent, _) { sent == path }
+  claim if result.status is none { result.body is :missing(_) }
 
   result = @api.send(path, web.Request { max_body: json.max_size, decompress: true })
   if result.status() == too_many_requests {
