@@ -38,6 +38,7 @@
 - A path can't have a parameter inside a percent escape, as `/a%{id}` does. Write `%25` for a `%`.
 - A timeout, a lost connection or a 429 is tried up to three times, and then counts as unanswered.
   Any other status is an answer, a redirect included.
+- A character that could drive a terminal is shown as a JSON escape, such as `\u202e`.
 - A body that repeats a name in an object breaks "the body is JSON". Its content type isn't checked.
   Half of a surrogate pair is read as U+FFFD.
 - A body over 1 GiB or 10,000 levels deep can't be read, and counts as unanswered.

@@ -73,6 +73,15 @@ pub fn Evidence.new() -> Evidence {
 }
 
 pub fn Evidence.verdict(self) -> Verdict {
+  claim (result == :broken) == @looks.any(look => look.finding is :violated(_, _))
+  claim (result == :untested) == @looks.all(look => look.finding is :passed_over(_, _))
+
+  prove every look in @looks {
+    if look.finding is :violated(place, problem) {
+      @violations.has(Violation { request: look.request, place, problem })
+    }
+  }
+
   if not @violations.is_empty() { :broken } else if @witness is none { :untested } else { :kept }
 }
 

@@ -95,7 +95,15 @@ test "many violations are cut short unless all are asked for" {
 test "the service's text can't drive the terminal or forge a line" {
   Peers.serve("/books", `["\u001b[2J\n  kept \u009b\u202e"]`)
   with_contract(books, () => {
-    expect check().stdout.contains(`$[0] is the text "\u001b[2J\n  kept ��"`)
+    expect check().stdout.contains(`$[0] is the text "\u001b[2J\n  kept \u009b\u202e"`)
+  })
+}
+
+test "a name that isn't safe to print is still given exactly" {
+  name = each(`\u007f`, `\u202d`, `\u202e`, `\udbff\ude80`)
+  Peers.serve("/books", `{"` + name + `": 1, "` + name + `": 2}`)
+  with_contract(books, () => {
+    expect check().stdout.contains("GET /books: $[\"{name}\"] is in its object twice\n")
   })
 }
 

@@ -1,5 +1,4 @@
 // Words an assessment for a person.
-import printf
 import ./assessment { Assessment, Section }
 import ./evidence { Evidence, Promise }
 
@@ -7,6 +6,17 @@ const brief_violation_count = 5
 const indent = "            "
 
 pub fn text(assessment: Assessment, shows_all: Bool) -> Text {
+  all_lines(assessment, shows_all).map(line => "{escaped(line)}\n").join("")
+}
+
+fn all_lines(assessment: Assessment, shows_all: Bool) -> List<Text> {
+  // No promise's lines are left out.
+  claim every section in assessment.sections {
+    every promise in section.promises {
+      every line in promise_lines(promise, shows_all) { result.has(line) }
+    }
+  }
+
   var lines = List<Text>()
   for section in assessment.sections {
     lines.push("{section.title} ({coverage(section)})")
@@ -21,9 +31,27 @@ pub fn text(assessment: Assessment, shows_all: Bool) -> Text {
   }
 
   lines.push(summary(assessment))
+  lines
+}
 
-  // Much of this is the service's text, which mustn't be able to forge a line or drive a terminal.
-  lines.map(line => "{printf.replace_control_chars(line)}\n").join("")
+// Much of a line is the service's text, which mustn't be able to forge a line or drive a terminal.
+// Its names and values are in JSON's quotes, where an escape still says exactly what they were.
+fn escaped(line: Str) -> Text {
+  claim every byte in result.bytes { byte >= ' ' }
+  claim result == line or line.chars.remaining().any(c => c.is_unsafe_to_print())
+
+  if not line.chars.any(c => c.is_unsafe_to_print()) { return line }
+
+  var shown = ""
+  for c in line.chars {
+    if c.is_unsafe_to_print() {
+      for unit in "{c}".to_utf16() { shown.add("\\u{Int(unit).hex(4)}") }
+    } else {
+      shown.push_char(c)
+    }
+  }
+
+  shown
 }
 
 fn coverage(section: Section) -> Text {
@@ -33,6 +61,22 @@ fn coverage(section: Section) -> Text {
 }
 
 fn promise_lines(promise: Promise, shows_all: Bool) -> List<Text> {
+  // The mark is "kept" just if the promise held somewhere and was broken nowhere.
+  claim result.size > 0
+    and if promise.evidence.looks.any(look => look.finding is :violated(_, _)) {
+      result[0] == "  broken    {promise.text}"
+    } else if promise.evidence.witness is some(request) {
+      result[0].starts_with("  kept      {promise.text}  ({request}; ")
+    } else {
+      result[0] == "  untested  {promise.text}"
+    }
+
+  // The first five violations, or all of them, each get a line with their request and their place.
+  claim every at, each in promise.evidence.violations {
+    not (shows_all or at < 5)
+      or result.get(at + 1) == "{indent}{each.request}: {each.place} {each.problem}"
+  }
+
   evidence = promise.evidence
   heading = "  {evidence.verdict().name.pad_end(10)}{promise.text}"
   details = match evidence.verdict() {
