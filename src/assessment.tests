@@ -3,6 +3,7 @@ import json { Tree }
 import ./helpers { tree }
 import ./parser/parser
 import ./reply { Reply }
+import ./values
 
 const contract_text = `
   shape Book = { id: int, title: nonempty text, tags: nonempty list of nonempty text }
@@ -110,4 +111,59 @@ test "a damaged contract is refused, or else can be checked" (position: u16, byt
   _ = assess(parsed, crawl.run(parsed, none, path => {
     Reply { status: 200, body: :json(pages.get(Str(path)) else :null) }
   }))
+}
+
+// Follows a place as a reader of the report would, without the selector module's help.
+fn follow(place: Str, body: Tree) -> Tree? {
+  var rest = place.strip_prefix("$") else panic("a place starts with $")
+  var value: Tree? = body
+  while not rest.is_empty() {
+    parent = value else panic("only a place's last step may be absent")
+    if rest.starts_with(".") {
+      end = rest[1..].find_in(ascii_set(".[")).map(at => at + 1) else rest.size
+      (value, rest) = (copy parent.get(rest[1..end]), rest[end..])
+    } else if rest.starts_with(`["`) {
+      var end = 2
+      while rest[end] != '"' {
+        end += if rest[end] == '\\' { 2 } else { 1 }
+      }
+
+      name = json.unquote(rest[1..=end]) else panic("a name is quoted as in JSON")
+      (value, rest) = (copy parent.get(name), rest[end + 2..])
+    } else {
+      (digits, some(after)) = rest[1..].cut(']') else panic("a position ends with ]")
+      :list(items) = parent else panic("only a list has positions")
+      (value, rest) = (copy items.get(digits.to_int() else panic("a position is a number")), after)
+    }
+  }
+
+  value
+}
+
+test "every violation's place leads, in its request's body, to what it says is there" (
+  in_listing: json.Sample,
+  in_detail: json.Sample,
+  name: Text,
+) {
+  var pages = sound_pages()
+  field = each("id", "title", "tags", name)
+  edit listing = try pages.get("/books")
+  expect listing.put_at(["items", "1", field], in_listing.tree())
+  edit detail = try pages.get("/books/2")
+  expect detail.put(field, in_detail.tree())
+
+  for violation in violations(assess_pages(pages)) {
+    body = pages.get(violation.request.trim_prefix("GET "))
+    if violation.place == "the status" {
+      expect body is none
+      continue
+    }
+
+    value = follow(violation.place, body else panic("a 404's body is no evidence"))
+    if violation.problem.starts_with("leads to ") {
+      expect value == in_listing.tree()
+    } else {
+      expect violation.problem.starts_with("is {values.describe(value)}")
+    }
+  }
 }

@@ -34,3 +34,15 @@ test "a null or absent list isn't an empty one, and a null total isn't 0" {
   expect counted(`{"total": 0}`) == :passed_over("$.items", :absent)
   expect counted(`{"items": [], "total": null}`) == :passed_over("$.total", :null)
 }
+
+test "keys that differ only by an absent, null or empty part aren't duplicates" {
+  keys = [`{}`, `{"x": null}`, `{"x": ""}`, `{"x": []}`, `{"x": {}}`, `{"x": "null"}`, "[]", `""`]
+  body = "[{keys.map(key => "\{\"id\": {key}\}").join(",")}]"
+  expect unique_ids(body) == List.filled(keys.size - 1, Finding.held)
+}
+
+test "a key only repeats within its own list" {
+  rule = UniqueRule { list: steps(["*"]), key: steps([]) }
+  expect rule.check(selector.root(tree("[[1, 2], [2, 1], [1]]")))
+    == [:held, :held, :passed_over("$[2]", :lone)]
+}

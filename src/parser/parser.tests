@@ -1,3 +1,5 @@
+import ../ordering
+
 fn shape_of(text: Str) -> List<Text> { parse(text).routes[0].shape.map(rule => rule.text()) }
 
 fn mistake(text: Str) -> Text {
@@ -117,4 +119,31 @@ test "an agreement has to fit both bodies' types" {
 
 test "a contract that was saved on Windows is read" {
   expect shape_of("\u{feff}route a GET /a \{\r\n\tbody int\r\n\}\r\n") == ["$ is int"]
+}
+
+test "a key is sorted on its own type's scale, and in the way that's written" {
+  (type_name, scale) = each(
+    ("text", ordering.Scale.text),
+    ("date", ordering.Scale.text),
+    ("uuid", ordering.Scale.text),
+    (`one of "b" | "a"`, ordering.Scale.text),
+    ("int", ordering.Scale.number),
+    ("number", ordering.Scale.number),
+    ("timestamp", ordering.Scale.instant),
+    ("bool", ordering.Scale.truth),
+  )
+
+  (direction, end) = (each("", "ascending", "descending"), each(ordering.End.all))
+  lines = "body list of nullable {type_name}  sorted $ by @ {direction} nulls {end.name}"
+  [:sorted(by_value), :sorted(by_nulls)] = parse(
+    "route a GET /a \{ {lines} \}"
+  ).routes[0].list_rules else panic("there should be two sort rules")
+  expect by_value.key.scale == scale and by_value.key.is_descending == (direction == "descending")
+  expect by_value.aspect == :values and by_nulls.aspect == :nulls(end)
+}
+
+test "optional, nullable and nonempty each set their own flag, on their own value" {
+  words = each("", "optional ") + each("", "nullable ") + each("", "nonempty ")
+  expect shape_of("route a GET /a \{ body \{ x: {words}list of text \} \}")
+    == ["$ is object", "$.x is {words}list", "$.x[*] is text"]
 }
