@@ -185,16 +185,12 @@ proof fn equal_by_parts(ours: Tree?, theirs: Tree?) {
       }) {
     prove every way: List<Turn> { are_alike(value_at(ours, way), value_at(theirs, way)) } by {
       if way.size > 0 {
-        prove way == [way[0]] + way[1..]
         selector.ways_join(ours, [way[0]], way[1..])
         selector.ways_join(theirs, [way[0]], way[1..])
-        nothing_is_inside_absent(way[1..])
       }
     }
   }
 }
-
-proof fn nothing_is_inside_absent(way: [Turn]) { claim value_at(none, way) is none }
 
 // What `check_among` looks in. Many items may link to one answer, so it's made once.
 pub type Candidates {

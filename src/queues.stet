@@ -54,12 +54,7 @@ pub fn Queues.offer_all(edit self, offers: [Offer]) {
   claim identical(@offered, old @offered + offers)
   claim @sample == old @sample and @taken() == (old self).taken()
 
-  for done, offer in offers {
-    invariant identical(@offered, old @offered + offers[..done])
-    invariant @sample == old @sample and @taken() == (old self).taken()
-
-    @offer(offer)
-  }
+  for offer in offers { @offer(offer) }
 }
 
 fn Queues.offer(edit self, offer: Offer) {

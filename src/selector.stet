@@ -140,21 +140,7 @@ pub fn Selector.select(self, take start: Spot) -> List<Spot> {
   }
 
   var spots: List<Spot> = [start]
-  for done, step in @steps {
-    invariant spots.size > 0 and (@steps[..done].has(:each_item) or spots.size == 1)
-    invariant every spot in spots { identical(spot.body, (old start).body) }
-    invariant every spot in spots {
-      not spot.is_reached or picks(@steps[..done], old start, spot.way)
-    }
-
-    invariant every way: List<Turn> {
-      if picks(@steps[..done], old start, way) {
-        spots.any(spot => spot.is_reached and spot.way == way)
-      }
-    }
-
-    spots = follow_all(spots, step)
-  }
+  for step in @steps { spots = follow_all(spots, step) }
 
   spots
 }
@@ -273,12 +259,10 @@ pub fn Spot.items(take self) -> List<Spot> {
 pub fn Spot.along(take self, way: [Turn]) -> Spot {
   from self
   claim identical(result.body, @body) and result.way == @way + way
-  claim identical(result.value, value_at(@value, way)) by { ways_join(@body, @way, way) }
+  claim identical(result.value, value_at(@value, way))
 
   var spot = self
-  for done, turn in way {
-    invariant identical(spot.body, (old self).body) and spot.way == (old self).way + way[..done]
-
+  for turn in way {
     place = match turn {
       :field(name) => field_place(spot.place, name)
       :item(at) => item_place(spot.place, at)

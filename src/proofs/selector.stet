@@ -29,18 +29,22 @@ proof fn same_turn(a: Turn, after_a: [u8], b: Turn, after_b: [u8]) {
   require written_turn(a) + after_a == written_turn(b) + after_b
   claim a == b and after_a == after_b
 
+  // Both turns are of one kind, since they open alike.
   opening(a, after_a)
   opening(b, after_b)
   if a is :field(x) and b is :field(y) {
     if is_plain(x) {
+      // A plain name runs up to the next turn.
       same_word(x, after_a, y, after_b)
     } else {
+      // A quoted name reads back as itself, whatever it holds.
       json.quote_round_trip(['['], x, [']'] + after_a)
       json.quote_round_trip(['['], y, [']'] + after_b)
       prove ['['] + json.quoted(x) + ([']'] + after_a) == ['['] + json.quoted(y) + ([']'] + after_b)
     }
   }
 
+  // A position runs up to its bracket, and different ones have different digits.
   if a is :item(i) and b is :item(j) {
     prove (written_turn(a) + after_a)[1..] == signed_decimal(i) + ([']'] + after_a)
     prove (written_turn(b) + after_b)[1..] == signed_decimal(j) + ([']'] + after_b)
