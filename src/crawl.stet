@@ -25,6 +25,10 @@ pub fn run(contract: Contract, sample: Int?, get: fn(Url) -> Reply) -> Crawl {
     }
   }
 
+  claim before visit(_, call, _) {
+    last Queues.next returned some(taken) and taken.path == call.path
+  }
+
   // No answer is made up, or filed under another route.
   claim were_visited(result.exchanges)
 

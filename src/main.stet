@@ -10,6 +10,7 @@ import web
 import ./assessment
 import ./crawl
 import ./parser/parser
+import ./queues
 import ./report
 import ./service
 
@@ -17,8 +18,13 @@ import ./service
 claim before web.Client.send(_, _, call) { call.method == "GET" and call.max_redirects == 0 }
 claim never uses web.Http except [web.Client.send]
 
-// Each request is one of the crawl's visits, which is where its address is accounted for.
+// Each request is one of the crawl's visits, and is sent to the address that the visit is for. The
+// crawl's own claims say which addresses those are.
 claim before web.Client.send(_, _, _) inside crawl.visit { web.Client.send never called }
+
+claim before web.Client.send(_, path, _) {
+  last queues.Queues.next returned some(call) and call.path == path
+}
 
 // Checks a running service against a contract. If SERVICE_TOKEN is set, it's sent as a bearer
 // token.
