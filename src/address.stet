@@ -46,6 +46,8 @@ pub fn parse(text: Str) -> Template fails Mistake {
 }
 
 pub fn Template.parameters(self) -> List<Text> {
+  claim result.is_empty() == @pieces.all(piece => piece is :literal(_))
+
   @pieces.filter_map(piece => if piece is :parameter(name) { name } else { none })
 }
 

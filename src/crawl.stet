@@ -35,7 +35,7 @@ pub fn run(contract: Contract, sample: Int?, get: fn(Url) -> Reply) -> Crawl {
   // Without a sample, every fixed route is called, and so is every address that an answer leads to.
   claim if sample is none {
     every index, route in contract.routes {
-      needs_identifiers(route) or result.exchanges[index].size > 0
+      not route.path.parameters().is_empty() or result.exchanges[index].size > 0
     }
   }
 

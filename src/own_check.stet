@@ -71,8 +71,12 @@ fn Question.text(self, route: Route) -> Text {
 }
 
 fn Question.findings(self, route: Route, exchange: Exchange) -> List<Finding> {
-  // Nothing about a body holds unless there was a usable one.
-  claim if result.has(:held) and self is not :status { exchange.body(route) is :usable(_) }
+  // Every answer's status and syntax are judged, but the rest takes a usable body.
+  claim match self {
+    :status => result == [exchange.judge_status(route)]
+    :syntax => result == [exchange.judge_syntax(route)]
+    :value(_) | :list(_) => exchange.body(route) is :usable(_) or result is [:passed_over(_, _)]
+  }
 
   // Each rule is tried on this answer's own body, and a type at every place that it describes.
   claim if exchange.body(route) is :usable(tree) {
