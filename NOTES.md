@@ -5,6 +5,8 @@
   untested. The run still exits with 3, so that an outage never looks like a pass.
 - Should an untested promise fail a run? Here it does only with `--strict`, since a healthy service
   may have no data for an optional field.
+- Should an identifier with a slash be sent? Here it is, as `%2F`, since real ones have them. But a
+  server that decodes a path before it routes it would take `1/export` for another of its routes.
 
 ## Rules that must always hold
 1. A promise that no response exercised is never marked as kept.
@@ -27,14 +29,15 @@
 - A sort or a `unique` steps over items whose key is absent or null, apart from `nulls first|last`.
 - A later sort key is checked between all items that tie on the earlier ones, even if they aren't
   neighbors. There a null ties with a null, and an absent key with an absent one.
-- In an agreement, a field of a null or absent object counts as null or absent. Only the first
-  difference between two values is reported.
+- In an agreement or a sort, a field of a null or absent object counts as null or absent. Only the
+  first difference between two values is reported.
 - A list that's absent, null or empty breaks an `in`. The line names the first place of each kind
   that had no value to compare.
 - Each answer is checked by itself, so `sorted`, `unique`, `count` and `in` don't span pages.
 - Each route is called once for each address, one request at a time. Data that changes between two
   requests shows as a broken link or agreement.
-- An identifier that would name another path, such as `..`, isn't sent.
+- An identifier that would name another path, such as `..`, isn't sent. Nor is one that a server
+  might decode into that, such as `%2e%2e`, which counts as an unanswered request.
 - A path can't have a parameter inside a percent escape, as `/a%{id}` does. Write `%25` for a `%`.
 - A timeout, a lost connection or a 429 is tried up to three times, and then counts as unanswered.
   Any other status is an answer, a redirect included.

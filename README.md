@@ -95,21 +95,62 @@ NOTES.md has the finer rules.
 
 ## How sure it is
 
-Proved:
-- A promise's verdict follows from what was found: it's broken just if there was a violation, and
-  untested just if nothing bore it out or broke it. No violation loses its request or its place.
-- A value only bears out its type if it's present and not null. Absent is allowed by `optional`
-  alone and null by `nullable` alone, and `nonempty` refuses every empty value.
-- A body is only usable as evidence if it's JSON and came with the promised status.
-- Given the verdicts and the list of unanswered requests, the exit code is 0 or 1 just when the
-  table says.
+The proofs start from a contract and bodies that have been read, and end at the report's lines.
+Those about results cover calls that return, so they don't rule out a panic or an endless crawl.
+
+**Kept, broken or untested**
+- A promise is marked broken just if it had a violation, and untested just if nothing bore it out
+  or broke it. Each promise rests on its own findings, on all of them, and on no other's.
+- A body is only evidence if it's JSON and came with the promised status.
+- A value only bears out its type if it's present and not null. Which values fit a type, such as
+  `date`, is only tested.
+- A sort only holds where two items tie on the earlier keys and differ the right way. An item is
+  reported just if it belongs before the last ranked one that it ties with. That this finds all
+  disorder in a list is only tested, as is how values rank and tie, such as by instant or without
+  case.
+- `unique` only holds where a list has two different keys, and reports just the repeats. `count` is
+  judged just when it has both a list and a number. `in` holds just if a real value has a match.
+  `=` holds only for two real values that are alike all the way down, and is broken only where they
+  differ. Whether two numbers are equal, or two whole values for `unique` and `in`, is left to the
+  JSON library, and only tested.
+- A link holds just if the answer at the item's own address has its route's status, and its
+  agreements are judged against that answer.
+- Given the verdicts, the exit code is 0 just when the table says, and likewise 1.
+
+**Absent, null and empty**
+- Absent is allowed by `optional` alone and null by `nullable` alone, and `nonempty` refuses every
+  empty value.
+- `=` never takes one of the three for another, at any depth. `count` doesn't take an absent or
+  null list for an empty one. A broken `in` names a place for each of the three that left it
+  without a value to compare.
+- A violation has different words for absent, null, `""`, `[]` and `{}`, and no other value gets
+  them. Where a place is passed over, absent, null and empty have different words too.
+
+**Places**
+- Following a place in its body leads to the value that was judged, and a written place can only be
+  read in one way. A selector reaches just the places that it describes. Where it stops short, as at
+  a null, is only tested.
+- A violation of a type, a sort, a `unique`, a `count` or an agreement is at the offending value's
+  place, and says what's there. A broken `=` does so for both answers. A broken link is at its item
+  or one of the item's identifiers.
+- Each violation that's shown has a line with its request and its place. The place of a fault in
+  the JSON itself is only tested.
+
+**Requests**
+- Every request is a GET that follows no redirect. It's to a fixed route, or to an address that a
+  link took from an earlier answer.
+- Without `--sample`, every fixed route is called, and so is every address that an answer leads to.
+  No route is called twice with one address, retries aside, or more often than `--sample` allows.
+- An identifier is a number or a text that isn't empty, from the item itself or its own request. An
+  item only leads nowhere if it lacks one, or the address is refused.
+- An address is the contract's path with each identifier percent-encoded, so none can add a `/`,
+  `?`, `#`, `&` or `=`. Refusing `..` and the like is left to the library, and only tested.
 - The calling order leaves out no route that links can reach, and puts each one that needs an
   identifier after a route that links to it.
-- A value is only taken as an identifier if it's a number or a text that isn't empty.
-- Every request is a GET that follows no redirect.
 
-Only tested: reading the contract, finding places in a body, which values fit each type, sorts,
-duplicates, counts, agreements, following links, encoding identifiers, passing each finding to the
-right promise, listing the unanswered requests, and the report's text.
+Also only tested: reading the contract, turning each HTTP response into the status and body that are
+judged, retries, how the command joins the steps and passes its options on, the wording of titles
+and promises, the report's counts, its lines on what was passed over or unanswered, and escaping
+and printing its lines.
 
 Checked at run time: it reads no file but the contract, and connects only to URL's host.
