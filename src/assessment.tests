@@ -27,8 +27,8 @@ fn sound_pages() -> Map<Text, Tree> {
   ])
 }
 
-fn assess_pages(pages: Map<Text, Tree>) -> Assessment {
-  parsed = parser.parse(contract_text)
+fn assess_pages(pages: Map<Text, Tree>, text: Str = contract_text) -> Assessment {
+  parsed = parser.parse(text)
   assess(parsed, crawl.run(parsed, none, path => {
     body = pages.get(Str(path)) else return Reply { status: 404, body: :json(:null) }
     Reply { status: 200, body: :json(body) }
@@ -166,4 +166,25 @@ test "every violation's place leads, in its request's body, to what it says is t
       expect violation.problem.starts_with("is {values.describe(value)}")
     }
   }
+}
+
+// How many findings the promise rests on. Each takes time, and a violation takes memory too.
+fn finding_count(promise: Promise) -> Int {
+  seen = promise.evidence
+  seen.held_count + seen.violations.size + seen.gaps.values().sum(gap => gap.count)
+}
+
+const shelved = `
+  route books GET /books {
+    body list of { shelf: text }
+    link $[*] to shelf(name: @.shelf) { @.shelf = shelf[*].shelf }
+  }
+  route shelf GET /shelves/{name} { body list of { shelf: text } }
+  `
+
+test "books that share a shelf aren't each compared with every book on it" {
+  books = Tree.list(List.filled(100, tree(`{"shelf": "a"}`)))
+  result = assess_pages(Map.of_pairs([("/books", books), ("/shelves/a", books)]), shelved)
+  agreement = try result.sections[0].promises.last()
+  expect agreement.evidence.verdict() == :kept and finding_count(agreement) <= 200
 }
