@@ -188,3 +188,89 @@ test "books that share a shelf aren't each compared with every book on it" {
   agreement = try result.sections[0].promises.last()
   expect agreement.evidence.verdict() == :kept and finding_count(agreement) <= 200
 }
+
+// Has each kind of promise, with many items and many answers that link to one list.
+const everything = `
+  shape Listing = { items: list of { id: int, x: optional nullable int }, total: int }
+  route books GET /books {
+    body Listing
+    sorted $.items by @.x nulls last, @.id
+    unique $.items by @.x
+    count $.items = $.total
+    link $.items[*] to shelf { @.x = shelf.items[*].x  @.x in shelf.items[*].x  @ = shelf }
+    link $.items[*] to book(id: @.id) { @.x = book.x }
+  }
+  route book GET /books/{id} {
+    body { x: optional nullable int }
+    link $ to shelf { @.x = shelf.items[*].x  @.x in shelf.items[*].x }
+  }
+  route shelf GET /shelf { body Listing }
+  `
+
+type Cell = absent | null | one | two | own_id | not_an_object
+
+fn Cell.book(self, id: Int) -> Tree {
+  x = match self {
+    :absent => return tree("\{\"id\": {id}\}")
+    :not_an_object => return :bool(true)
+    :null => "null"
+    :one => "1"
+    :two => "2.0"
+    :own_id => "{id}"
+  }
+
+  tree("\{\"id\": {id}, \"x\": {x}\}")
+}
+
+// A service for `everything`, with these books in its listing and these on its shelf.
+fn pages_of(listed: [Cell], on_shelf: [Cell]) -> Map<Text, Tree> {
+  var pages = Map<Text, Tree>()
+  for id, cell in listed { pages["/books/{id}"] = cell.book(id) }
+  for (address, cells) in [("/books", listed), ("/shelf", on_shelf)] {
+    items = Tree.list(List.filled_by(cells.size, id => cells[id].book(id)))
+    pages[address] = tree("\{\"items\": {items.json()}, \"total\": {cells.size}\}")
+  }
+
+  pages
+}
+
+test "no promise's findings outgrow the answers, sound or not" (
+  listed: [Cell; 3],
+  on_shelf: [Cell; 3],
+) {
+  count = 15
+  pages = pages_of(
+    List.filled_by(count, at => listed[at % 3]),
+    List.filled_by(count, at => on_shelf[at % 3]),
+  )
+
+  for section in assess_pages(pages, everything).sections {
+    for promise in section.promises { expect finding_count(promise) <= 3 * count }
+  }
+}
+
+// The model looks at every pair of books.
+test "an agreement with each item of a list matches a model" (
+  listed: List<Cell>,
+  on_shelf: List<Cell>,
+) {
+  var is_borne_out = false, disagreeing = Set<Text>()
+  for id, cell in listed {
+    for other_id, other in on_shelf {
+      if cell == :not_an_object or other == :not_an_object { continue }
+
+      (book, other_book) = (cell.book(id), other.book(other_id))
+      (ours, theirs) = (book.get("x"), other_book.get("x"))
+      if ours.map(x => json.normalize(x.json())) != theirs.map(x => json.normalize(x.json())) {
+        disagreeing.add("$.items[{id}].x")
+      } else if cell is not :absent | :null {
+        is_borne_out = true
+      }
+    }
+  }
+
+  promises = assess_pages(pages_of(listed, on_shelf), everything).sections[0].promises
+  seen = (try promises.first_where(each => each.text.ends_with("with shelf.items[*].x"))).evidence
+  expect Set.of(seen.violations.map(each => each.place)) == disagreeing
+  expect (seen.verdict() == :kept) == (is_borne_out and disagreeing.is_empty())
+}
