@@ -31,6 +31,9 @@
   neighbors. There a null ties with a null, and an absent key with an absent one.
 - In an agreement or a sort, a field of a null or absent object counts as null or absent. Only the
   first difference between two values is reported.
+- With `[*]` on the right of a `=`, the first item that links to an answer is compared with every
+  value there. Later items get the same verdict from at most two: the first, and the first that
+  differs from it. So a report doesn't list, or count, every pair.
 - A list that's absent, null or empty breaks an `in`. The line names the first place of each kind
   that had no value to compare.
 - Each answer is checked by itself, so `sorted`, `unique`, `count` and `in` don't span pages.

@@ -16,43 +16,105 @@ pub fn Agreement.text(self, items: Selector, target_name: Str) -> Text {
   "{@here.text_from(items.text_from("$"))} {@relation.phrase} {@there.text_from(target_name)}"
 }
 
-// Checks that the item's value equals every value that's selected in `body`, which answers
+// The places in `body` that each hold a value for `=`: the items of the last list on its right, or
+// else the body itself.
+pub fn Agreement.holders(self, take body: Spot) -> List<Spot> {
+  from body
+
+  @there.split_after_lists().0.select(body)
+}
+
+fn Agreement.value_in(self, take holder: Spot) -> Spot {
+  from holder
+
+  @there.split_after_lists().1.select_one(holder)
+}
+
+// A list that's missing has no items to disagree, but an item that lacks the field does.
+fn Agreement.is_comparable(self, holder: Spot) -> Bool {
+  holder.is_reached and not is_obstructed(@value_in(holder))
+}
+
+// Checks that the item's value equals the one in each of the holders, which are in the answer to
 // `request`.
-pub fn Agreement.check_equal(self, item: Spot, request: Str, body: Spot) -> List<Finding> {
-  // Every finding is a fair one about the item's value and one of the other answer's.
-  claim every finding in result {
-    finding is :passed_over(_, _) or any holder in @there.split_after_lists().0.select(body) {
-      holder.is_reached
-        and is_fair(
-          finding,
-          @here.select_one(item),
-          request,
-          @there.split_after_lists().1.select_one(holder),
-        )
+pub fn Agreement.check_equal(self, item: Spot, request: Str, holders: [Spot]) -> List<Finding> {
+  // None of the holders is left out.
+  claim every holder in holders {
+    not holder.is_reached or any finding in result {
+      is_fair(finding, @here.select_one(item), request, @value_in(holder))
     }
   }
 
-  // None of the other answer's values is left out.
-  claim every holder in @there.split_after_lists().0.select(body) {
-    not holder.is_reached or any finding in result {
-      is_fair(
-        finding,
-        @here.select_one(item),
-        request,
-        @there.split_after_lists().1.select_one(holder),
-      )
-    }
+  claim @is_fair_to_all(result, item, request, holders)
+  claim every all: List<Spot> {
+    if @can_stand_in(holders, all) { @is_fair_to_all(result, item, request, all) }
   }
 
   here = @here.select_one(item)
   if is_obstructed(here) { return [values.pass_over(here)] }
 
-  // A list that's missing has no items to disagree, but an item that lacks the field does.
-  (holders, field) = @there.split_after_lists()
-  holders.select(body).map(holder => {
+  holders.map(holder => {
     if not holder.is_reached { return pass_over_in(request, holder) }
-    compare(here, request, field.select_one(holder))
+    compare(here, request, @value_in(holder))
   })
+}
+
+// Whether each finding is a fair one about one of the holders, and together they miss nothing: if
+// any value differs there's a violation, and if a real one is equal the item isn't passed over.
+pub spec fn Agreement.is_fair_to_all(
+  self,
+  findings: [Finding],
+  item: Spot,
+  request: Str,
+  holders: [Spot],
+) -> Bool {
+  here = @here.select_one(item)
+  (every finding in findings {
+    finding is :passed_over(_, _) or any holder in holders {
+      holder.is_reached and is_fair(finding, here, request, @value_in(holder))
+    }
+  })
+    and every holder in holders {
+      if @is_comparable(holder) and not is_obstructed(here) {
+        if are_equal(here.value, @value_in(holder).value) {
+          not has_value(here) or findings.any(finding => finding is not :passed_over(_, _))
+        } else {
+          findings.any(finding => finding is :violated(_, _))
+        }
+      }
+    }
+}
+
+// Returns one or two holders that give any item the same verdict as all of them would: the first,
+// and the first that differs from it. No value can equal both.
+pub fn Agreement.stand_ins(self, take body: Spot) -> List<Spot> {
+  from body
+  claim 1 <= result.size <= 2 and @can_stand_in(result, @holders(body))
+
+  all = @holders(body)
+  first = all.first_where(holder => @is_comparable(holder)) else return [all[0]]
+  first_value = @value_in(first).value
+  other = all.first_where(
+    holder => @is_comparable(holder)
+      and first_difference(first_value, @value_in(holder).value) is not none
+  ) else return [first]
+
+  [first, other]
+}
+
+// Whether these are some of the holders, and a value that equals theirs equals every holder's.
+pub spec fn Agreement.can_stand_in(self, few: [Spot], all: [Spot]) -> Bool {
+  (every holder in few { all.any(each => identical(each, holder)) })
+    and (all.any(each => @is_comparable(each)) == few.any(each => @is_comparable(each)))
+    and every value: Tree? {
+      if @all_equal(few, value) { @all_equal(all, value) }
+    }
+}
+
+spec fn Agreement.all_equal(self, holders: [Spot], value: Tree?) -> Bool {
+  every holder in holders {
+    not @is_comparable(holder) or are_equal(value, @value_in(holder).value)
+  }
 }
 
 // Whether the finding is the right one for two places that should agree.

@@ -1,10 +1,11 @@
 import ./helpers { steps, tree }
 
 fn equal(here: [Str], item: Str, there: [Str], body: Str) -> List<Finding> {
-  Agreement { here: steps(here), relation: :equal, there: steps(there) }.check_equal(
+  agreement = Agreement { here: steps(here), relation: :equal, there: steps(there) }
+  agreement.check_equal(
     selector.root(tree(item)),
     "GET /b",
-    selector.root(tree(body)),
+    agreement.holders(selector.root(tree(body))),
   )
 }
 

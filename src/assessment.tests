@@ -274,3 +274,19 @@ test "an agreement with each item of a list matches a model" (
   expect Set.of(seen.violations.map(each => each.place)) == disagreeing
   expect (seen.verdict() == :kept) == (is_borne_out and disagreeing.is_empty())
 }
+
+test "every book that disagrees is named, on either side of the link" {
+  pages = Map<Text, Tree>.of_pairs([
+    ("/books", tree(`[{"shelf": "b"}, {"shelf": "a"}, {"shelf": "a"}]`)),
+    ("/shelves/a", tree(`[{"shelf": "a"}, {"shelf": "x"}, {"shelf": "x"}, {"shelf": "y"}]`)),
+    ("/shelves/b", tree(`[{"shelf": "b"}]`)),
+  ])
+
+  start = `.shelf is the text "a", but in GET /shelves/a, `
+  expect violations(assess_pages(pages, shelved)).map(each => "{each.place} {each.problem}") == [
+    "$[1]{start}$[1].shelf is the text \"x\"",
+    "$[1]{start}$[2].shelf is the text \"x\"",
+    "$[1]{start}$[3].shelf is the text \"y\"",
+    "$[2]{start}$[1].shelf is the text \"x\"",
+  ]
+}

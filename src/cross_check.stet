@@ -5,7 +5,7 @@ import ./crawl { Crawl }
 import ./evidence { Evidence, Finding, Look, Promise }
 import ./exchange { Exchange }
 import ./link { Harvest, Lead, Link }
-import ./selector
+import ./selector { Spot }
 
 // One of a link's promises. Its words and its findings both come from this.
 type Question = arrival | agreement(Agreement)
@@ -18,7 +18,7 @@ pub fn promises(contract: Contract, crawl: Crawl, index: Size) -> List<Promise> 
       result.any(
         promise => is_about(
           promise,
-          Trial.of(question, link, contract, crawl),
+          Trial.of(question, link, contract, crawl, index),
           contract.routes[index],
           crawl.exchanges[index],
         )
@@ -31,7 +31,7 @@ pub fn promises(contract: Contract, crawl: Crawl, index: Size) -> List<Promise> 
       any question in questions(link) {
         is_about(
           promise,
-          Trial.of(question, link, contract, crawl),
+          Trial.of(question, link, contract, crawl, index),
           contract.routes[index],
           crawl.exchanges[index],
         )
@@ -42,7 +42,7 @@ pub fn promises(contract: Contract, crawl: Crawl, index: Size) -> List<Promise> 
   var all = List<Promise>()
   for link in contract.routes[index].links {
     for question in questions(link) {
-      trial = Trial.of(question, link, contract, crawl)
+      trial = Trial.of(question, link, contract, crawl, index)
       all.push(trial.gather(contract.routes[index], crawl.exchanges[index]))
     }
   }
@@ -65,19 +65,33 @@ type Trial {
   link: read Link,
   target: read Route,
   answers: [Exchange],
-  positions: Map<Text, Size>,     // of the answers, by their addresses
-  candidates: List<Candidates?>,  // for each answer, since many items may link to one
+  positions: Map<Text, Size>,  // of the answers, by their addresses
+
+  // Many items may link to one answer, so what they're compared with is found once for each.
+  candidates: List<Candidates?>,
+  stand_ins: List<List<Spot>>,
+
+  // The request and the place of the first item that links to each answer. So that every value that
+  // differs there is named, a `=` compares that item with all of them, and not with the stand-ins.
+  first_items: Set<(Text, Text)>,
 }
   claim every address, at in @positions { at < @answers.size and @answers[at].address == address }
   claim every answer in @answers { @positions.has(answer.address) }
-  claim @candidates.size == @answers.size
+  claim @candidates.size == @answers.size and @stand_ins.size == @answers.size
 
-fn Trial.of(take question: Question, link: Link, contract: Contract, crawl: Crawl) -> Trial {
+fn Trial.of(
+  take question: Question,
+  link: Link,
+  contract: Contract,
+  crawl: Crawl,
+  index: Size,
+) -> Trial {
   claim result.question == question and identical(result.link, link)
   claim identical(result.target, contract.routes[link.target])
     and identical(result.answers, crawl.exchanges[link.target])
   claim every at, answer in result.answers {
     identical(result.candidates[at], question.candidates(result.target, answer))
+      and identical(result.stand_ins[at], question.stand_ins(result.target, answer))
   }
 
   (target, answers) = (contract.routes[link.target], crawl.exchanges[link.target])
@@ -85,7 +99,48 @@ fn Trial.of(take question: Question, link: Link, contract: Contract, crawl: Craw
   for at, answer in answers { positions[answer.address] = at }
 
   candidates = answers.map(answer => question.candidates(target, answer))
-  Trial { question, link, target, answers, positions, candidates }
+  stand_ins = answers.map(answer => question.stand_ins(target, answer))
+  first_items = if question is :agreement(Agreement { relation: :equal, there, .. })
+      and there.picks_many() {
+    find_first_items(link, target, contract.routes[index], crawl.exchanges[index])
+  } else {
+    Set<(Text, Text)>()
+  }
+
+  Trial { question, link, target, answers, positions, candidates, stand_ins, first_items }
+}
+
+fn find_first_items(
+  link: Link,
+  target: Route,
+  source: Route,
+  exchanges: [Exchange],
+) -> Set<(Text, Text)> {
+  var items = Set<(Text, Text)>(), addresses = Set<Text>()
+  for exchange in exchanges {
+    :usable(body) = exchange.body(source) else continue
+    for harvest in link.harvest(target.path, exchange.arguments, selector.root(body)) {
+      :lead(lead) = harvest else continue
+      if addresses.has(Str(lead.call.path)) { continue }
+      addresses.add(Str(lead.call.path))
+      items.add((exchange.request(), lead.item.place))
+    }
+  }
+
+  items
+}
+
+fn Question.stand_ins(self, target: Route, answer: Exchange) -> List<Spot> {
+  from answer
+  claim if self is :agreement(agreement)
+      and agreement.relation == :equal
+      and answer.body(target) is :usable(body) {
+    agreement.can_stand_in(result, agreement.holders(selector.root(body)))
+  }
+
+  :agreement(agreement) = self else return []
+  :usable(body) = answer.body(target) else return []
+  if agreement.relation == :equal { agreement.stand_ins(selector.root(body)) } else { [] }
 }
 
 fn Question.candidates(self, target: Route, answer: Exchange) -> Candidates? {
@@ -151,7 +206,8 @@ fn Trial.follow(self, request: Str, harvest: Harvest) -> List<Look> {
     :nothing(finding) => result == [Look { request, finding }]
     :lead(lead) => if @answers.any(answer => answer.address == lead.call.path) {
       any at, answer in @answers {
-        answer.address == lead.call.path and result.map(look => look.finding) == @judge(lead, at)
+        answer.address == lead.call.path
+          and result.map(look => look.finding) == @judge(request, lead, at)
       }
     } else {
       result.all(look => look.finding is :passed_over(_, :not_sampled))
@@ -168,13 +224,14 @@ fn Trial.follow(self, request: Str, harvest: Harvest) -> List<Look> {
 
   at = @positions.get(Str(lead.call.path))
     else return [Look { request, finding: :passed_over(lead.place, :not_sampled) }]
-  @judge(lead, at).map(finding => Look {
+  @judge(request, lead, at).map(finding => Look {
     request: if finding is :held { "{request} and {@answers[at].request()}" } else { request },
     finding,
   })
 }
 
-fn Trial.judge(self, lead: Lead, at: Size) -> List<Finding> {
+// Judges an item of the answer to `own_request` against the answer that it leads to.
+fn Trial.judge(self, own_request: Str, lead: Lead, at: Size) -> List<Finding> {
   // A link holds just if the answer has its route's status, and breaks just if it has another.
   claim if @question is :arrival {
     result is [finding] and match @answers[at].reply.status {
@@ -191,8 +248,15 @@ fn Trial.judge(self, lead: Lead, at: Size) -> List<Finding> {
   claim if @question is :agreement(agreement) {
     match (@answers[at].body(@target), agreement.relation) {
       (:unusable(_), _) => result is [:passed_over(_, _)]
-      (:usable(body), :equal) =>
-        result == agreement.check_equal(lead.item, @answers[at].request(), selector.root(body))
+      (:usable(body), :equal) => if @first_items.has((own_request, lead.item.place)) {
+        result == agreement.check_equal(
+          lead.item,
+          @answers[at].request(),
+          agreement.holders(selector.root(body)),
+        )
+      } else {
+        result == agreement.check_equal(lead.item, @answers[at].request(), @stand_ins[at])
+      }
       (:usable(_), :among) => @candidates[at] is some(candidates)
         and result == [agreement.check_among(lead.item, @answers[at].request(), candidates)]
     }
@@ -207,7 +271,9 @@ fn Trial.judge(self, lead: Lead, at: Size) -> List<Finding> {
   }
 
   match agreement.relation {
-    :equal => agreement.check_equal(lead.item, request, selector.root(body))
+    :equal if @first_items.has((own_request, lead.item.place)) =>
+      agreement.check_equal(lead.item, request, agreement.holders(selector.root(body)))
+    :equal => agreement.check_equal(lead.item, request, @stand_ins[at])
     :among => {
       candidates = @candidates[at] else panic("each usable answer has its candidates")
       [agreement.check_among(lead.item, request, candidates)]

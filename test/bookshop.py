@@ -16,11 +16,11 @@ server = bookshop.server(int(os.environ["PORT"]), answers)
 threading.Thread(target=server.serve_forever, daemon=True).start()
 
 
-def check(pages, exit_code, summary):
+def check(pages, exit_code, summary, contract=example / "bookshop.contract"):
     answers.clear()
     answers.update(pages)
     started = time.monotonic()
-    command = [os.environ["PROGRAM"], example / "bookshop.contract", os.environ["URL"]]
+    command = [os.environ["PROGRAM"], contract, os.environ["URL"]]
     run = subprocess.run(command, capture_output=True, text=True, timeout=300)
     print(f"{summary} took {time.monotonic() - started:.1f} s")
     assert (run.returncode, run.stderr) == (exit_code, ""), run
@@ -45,3 +45,17 @@ pages["/authors/a"] = {"name": "A", "book_ids": [book["id"] for book in books]}
 pages[f"/books/{count}"] = {**books[-1], "subtitle": "x"}
 report = check(pages, 1, f"33 kept, 1 broken, 0 untested ({count + 3:,} requests)")
 assert f"$.items[{count - 1}].subtitle is an empty text, but in GET /books/{count}, " in report
+
+# Each of those books has to agree with each one in its author's listing, sound or not.
+by_author = pathlib.Path("by_author.contract")
+by_author.write_text("""
+    route books GET /books {
+      body list of { author_id: text }
+      link $[*] to by_author(id: @.author_id) { @.author_id = by_author[*].author_id }
+    }
+    route by_author GET /books?author={id} { body list of { author_id: text } }
+    """)
+pages = {"/books": books, "/books?author=a": books}
+check(pages, 0, "12 kept, 0 broken, 0 untested (2 requests)", by_author)
+pages["/books?author=a"] = [{"author_id": str(n)} for n in range(count)]
+check(pages, 1, "11 kept, 1 broken, 0 untested (2 requests)", by_author)
