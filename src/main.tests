@@ -354,3 +354,20 @@ test "an agreement with an answer that can't be used is untested" {
     expect lines[10] == "  untested  $[*] is among book[*]" and lines[11..13] == gaps
   })
 }
+
+test "half of a surrogate pair isn't taken for another character" {
+  contract = `
+    route books GET /books { body list of text  link $[*] to book(id: @) { @ = book } }
+    route book GET /books/{id} { body text }
+    `
+  Peers.serve("/books", `["a\ud83d"]`)
+  Peers.serve("/books/a\u{fffd}", `"a\ud83e"`)
+  with_contract(contract, () => {
+    run = check()
+    expect Peers.requests.size == 1 and run.exit_code == 1
+    expect run.stdout.lines()[2..4] == [
+      "  broken    the body is JSON",
+      `            GET /books: line 1, column 4 of the body is \ud83d, half of a surrogate pair`,
+    ]
+  })
+}
