@@ -33,3 +33,32 @@ test "a body that's too deep to read isn't held against the service" {
 test "any JSON is read as it was written" (sample: json.Sample) {
   expect parse_body(sample.tree().json()) == :json(sample.tree())
 }
+
+// A piece of a JSON text, and the UTF-16 units that it stands for.
+table Piece    | written: Str | units: List<u16> {
+  letter       | "u"          | [0x75]
+  digits       | "d83d"       | [0x64, 0x38, 0x33, 0x64]
+  backslash    | `\\`         | [0x5c]
+  quote        | `\"`         | [0x22]
+  high         | `\ud83d`     | [0xd83d]
+  last_high    | `\uDBFF`     | [0xdbff]
+  low          | `\udc00`     | [0xdc00]
+  last_low     | `\uDFFF`     | [0xdfff]
+  below_halves | `\ud7ff`     | [0xd7ff]
+  above_halves | `\ue000`     | [0xe000]
+  replacement  | `\ufffd`     | [0xfffd]
+}
+
+test "a text or a name is read as just what was sent, or else its body isn't used" (
+  pieces: List<Piece>,
+) {
+  written = "\"{pieces.map(piece => piece.written).join("")}\""
+  is_name = each(true, false)
+  body = if is_name { "\{{written}: 1\}" } else { written }
+  match parse_body(body) {
+    :json(:text(text)) => expect text.to_utf16() == pieces.flat_map(piece => piece.units)
+    :json(:object(fields)) =>
+      expect fields.names[0].to_utf16() == pieces.flat_map(piece => piece.units)
+    other => expect other is :malformed(_, _) and json.has_lone_surrogate(body)
+  }
+}
