@@ -45,7 +45,7 @@
 - A timeout, a lost connection or a 429 is tried up to three times, and then counts as unanswered.
   Any other status is an answer, a redirect included.
 - A character that could drive a terminal is shown as a JSON escape, such as `\u202e`.
-- A body that repeats a name in an object breaks "the body is JSON". Its content type isn't checked.
-  Half of a surrogate pair is read as U+FFFD.
+- A body that repeats a name in an object, or has half of a surrogate pair, breaks "the body is
+  JSON", and is no evidence for anything else. Its content type isn't checked.
 - A body over 1 GiB or 10,000 levels deep can't be read, and counts as unanswered.
 - A shape can't contain itself, and a type can nest 1,000 deep. Use `any` for the rest of a tree.

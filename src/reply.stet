@@ -26,6 +26,12 @@ pub fn parse_body(bytes: [u8], may_be_cut: Bool = false) -> Body {
     return :malformed(position(bytes, offset), syntax_problem(bytes, offset))
   }
 
+  // The library would read it as U+FFFD, which isn't what was sent. Some clients refuse it.
+  if find_half_pair(bytes) is some(offset) {
+    escape = bytes[offset..offset + unit_escape_size].utf8_lossy()
+    return :malformed(position(bytes, offset), "is {escape}, half of a surrogate pair")
+  }
+
   // Clients differ on which of the two values they take, so neither can be trusted.
   if document.root().has_duplicate_names() and find_repeat(document.root()) is some(steps) {
     return :malformed("${steps}", "is in its object twice")
@@ -52,6 +58,28 @@ fn syntax_problem(bytes: [u8], offset: Size) -> Text {
   if offset == bytes.size { return "is its end, and the JSON is unfinished" }
   if bytes.decode_char(offset) is none { return "isn't UTF-8" }
   "isn't JSON: {json.quote(bytes[offset..].first_items(20).trim_partial_char().utf8_lossy())}"
+}
+
+const unit_escape_size = 6  // of an escape such as \u00e9
+
+// Returns where valid JSON first has an escape for half of a surrogate pair without its other half.
+fn find_half_pair(bytes: [u8]) -> Size? {
+  var at = 0
+  loop {
+    at += try bytes[at..].find('\\')
+    match escaped_unit(bytes, at) {
+      some(0xd800..=0xdbff)
+        if escaped_unit(bytes, at + unit_escape_size) is some(0xdc00..=0xdfff) =>
+          at += 2 * unit_escape_size
+      some(0xd800..=0xdfff) => return at
+      else => at += 2
+    }
+  }
+}
+
+fn escaped_unit(bytes: [u8], at: Int) -> Int? {
+  escape = try bytes.slice(at, at + unit_escape_size)
+  (try escape.strip_prefix(`\u`)).parse_digits(16)
 }
 
 // Returns the way from `node` to the first name that an object repeats, such as "[0].id".
