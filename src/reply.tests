@@ -62,3 +62,9 @@ test "a text or a name is read as just what was sent, or else its body isn't use
     other => expect other is :malformed(_, _) and json.has_lone_surrogate(body)
   }
 }
+
+test "a body that no ending could mend isn't taken for one that was cut off" {
+  expect parse_body(`{"a":1}null`, may_be_cut: true)
+    == :malformed("line 1, column 8 of the body", `isn't JSON: "null"`)
+  expect parse_body(each("[1,2]1", "1.2.3", "2024-01-01"), may_be_cut: true) is :malformed(_, _)
+}
