@@ -68,3 +68,33 @@ test "a body that no ending could mend isn't taken for one that was cut off" {
     == :malformed("line 1, column 8 of the body", `isn't JSON: "null"`)
   expect parse_body(each("[1,2]1", "1.2.3", "2024-01-01"), may_be_cut: true) is :malformed(_, _)
 }
+
+type Scrap = open | close | comma | space | quote | zero | one | minus | point | e | nul | half_char
+
+table written(scrap: Scrap) -> List<u8> {
+  :open      => ['[']
+  :close     => [']']
+  :comma     => [',']
+  :space     => [' ']
+  :quote     => ['"']
+  :zero      => ['0']
+  :one       => ['1']
+  :minus     => ['-']
+  :point     => ['.']
+  :e         => ['e']
+  :nul       => ['n', 'u', 'l']
+  :half_char => [0xc3]
+}
+
+// Whether the bytes are the start of some JSON. This finishes a token, and then closes each list.
+fn can_be_finished(bytes: [u8]) -> Bool {
+  endings: List<List<u8>> = [[], ['0'], ['l'], ['"'], [0xa9, '"']]
+  endings.any(ending => any depth in 0..=bytes.count(c => c == '[') {
+    parse_body(concat([bytes, ending, "]".repeat(depth)])) is :json(_)
+  })
+}
+
+test "a body may have been cut off just if some ending makes it JSON" (scraps: [Scrap; 5]) {
+  bytes = scraps[..each(0..=5)].flat_map(scrap => written(scrap))
+  expect (parse_body(bytes, may_be_cut: true) is :malformed(_, _)) == not can_be_finished(bytes)
+}
