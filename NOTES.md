@@ -47,5 +47,7 @@
 - A character that could drive a terminal is shown as a JSON escape, such as `\u202e`.
 - A body that repeats a name in an object, or has half of a surrogate pair, breaks "the body is
   JSON", and is no evidence for anything else. Its content type isn't checked.
+- If only the connection's closing ends a body, and it's the start of some JSON, it may have been
+  cut off, and counts as unanswered. An empty one does too.
 - A body over 1 GiB or 10,000 levels deep can't be read, and counts as unanswered.
 - A shape can't contain itself, and a type can nest 1,000 deep. Use `any` for the rest of a tree.

@@ -11,15 +11,18 @@ pub type Body =
   | malformed(place: Text, problem: Text)  // the service is at fault
   | missing(reason: Text)  // it couldn't be had, which says nothing about any promise
 
-const max_depth = 10_000  // the most that the library reads
+// That depth is the most that the library reads.
+const options = json.Options { max_depth: 10_000, allow_duplicates: true }
+
+const byte_order_mark = "\u{feff}"
 
 // `may_be_cut` says that only the connection's closing marked the body's end.
 pub fn parse_body(bytes: [u8], may_be_cut: Bool = false) -> Body {
-  document = json.parse_with(bytes, json.Options { max_depth, allow_duplicates: true }) catch e {
+  document = json.parse_with(bytes, options) catch e {
     if e.cause != :not_json { return :missing("the body {e.reason}") }
 
     offset = e.offset else bytes.find_invalid_utf8() else panic("a syntax error has an offset")
-    if may_be_cut and is_unfinished_token(bytes[offset..]) {
+    if may_be_cut and is_unfinished(bytes, offset) {
       return :missing("the connection closed before the body's JSON ended")
     }
 
@@ -40,11 +43,24 @@ pub fn parse_body(bytes: [u8], may_be_cut: Bool = false) -> Body {
   :json(document.tree() catch e { return :missing("the body {e.reason}") })
 }
 
-// Whether the bytes could be the start of a number, a word such as `true`, or one character.
-fn is_unfinished_token(rest: [u8]) -> Bool {
-  token = rest.trim_partial_char()
-  ["true", "false", "null"].any(word => word.bytes.starts_with(token))
-    or token.all(c => c is '0'..='9' | 'e' | 'E' | '+' | '-' | '.')
+// Whether the bytes, which go wrong at `offset`, are the start of some JSON. The library faults a
+// character, a word or a number that's cut short at its start, so this finishes it and asks again.
+fn is_unfinished(bytes: [u8], offset: Size) -> Bool {
+  if offset == bytes.size or byte_order_mark.bytes.starts_with(bytes) { return true }
+
+  whole_chars = bytes.trim_partial_char()
+  rest = bytes[offset..]
+  longer = if whole_chars.size < bytes.size {
+    concat([whole_chars, "é"])
+  } else if ["true", "false", "null"].first_where(each => each.bytes.starts_with(rest))
+      is some(word) {
+    concat([bytes[..offset], word])
+  } else {
+    concat([bytes, "0"])
+  }
+
+  _ = json.parse_with(longer, options) catch e { return e.offset == longer.size }
+  true
 }
 
 fn position(bytes: [u8], offset: Size) -> Text {

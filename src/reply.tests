@@ -21,7 +21,8 @@ test "a repeated name is faulted where it is" {
 }
 
 test "a body that may have been cut off isn't held against the service" {
-  whole = `{"a": [true, null, -1.5e3, "é\u00e9\n"]}`
+  whole =
+    each("", "\u{feff}") + `{"a": [true, false, null, -1.5e3, 0E+1, "é😀\u00e9\n\ud83d\ude00"]}`
   expect parse_body(whole.bytes[..each(0..whole.size)], may_be_cut: true) is :missing(_)
   expect parse_body(each("<html>", "ok"), may_be_cut: true) is :malformed(_, _)
 }
