@@ -12,7 +12,9 @@ test "a byte that isn't UTF-8 is faulted where it is" {
 }
 
 test "a byte-order mark doesn't move a fault" {
-  expect parse_body(concat([[0xef, 0xbb, 0xbf], "[1,x]"])) is :malformed(_, `isn't JSON: "x]"`)
+  body = each("[1,x]", "[\nx]", "[1,", `"\ud83d"`)
+  expect parse_body(concat([[0xef, 0xbb, 0xbf], body])) == parse_body(body)
+  expect parse_body("[1,x]") == :malformed("line 1, column 4 of the body", `isn't JSON: "x]"`)
 }
 
 test "a repeated name is faulted where it is" {
