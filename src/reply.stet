@@ -64,7 +64,7 @@ fn is_unfinished(bytes: [u8], offset: Size) -> Bool {
 }
 
 fn position(bytes: [u8], offset: Size) -> Text {
-  before = bytes[..offset].utf8_lossy()
+  before = (bytes[..offset].strip_prefix(byte_order_mark) else bytes[..offset]).utf8_lossy()
   at = scan.position(before, before.size)
   "line {at.line}, column {at.column} of the body"
 }
