@@ -57,3 +57,10 @@ test "a choice has to be one that's listed" {
   expect judge_x(state, `{"x": "Live"}`) == :violated("$.x", `is the text "Live"`)
   expect state.text() == `nullable one of "draft" | "live"`
 }
+
+test "a timestamp at either end of the calendar may have any offset" {
+  expect is_a(
+    :timestamp,
+    each(`"9999-12-31T23:59:59.9999999-05:00"`, `"0000-01-01T00:00:00+01:00"`),
+  )
+}

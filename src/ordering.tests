@@ -141,3 +141,13 @@ test "a tie-break's verdict matches a model" (rows: List<(Cell, Cell, Cell)>) {
     (x, y) => x.0 == y.0 and x.1 == y.1 and x.2 is :number(a) and y.2 is :number(b) and a < b,
   )
 }
+
+test "instants that are very close, or in a leap second, keep their order" {
+  (early, late) = each(
+    ("2024-01-01T00:00:00.0000000001Z", "2024-01-01T00:00:00.0000000009Z"),
+    ("2016-12-31T23:59:60.5Z", "2017-01-01T00:00:00Z"),
+  )
+
+  expect verdict(by_item(:instant), "[\"{early}\", \"{late}\"]") == :kept
+  expect verdict(by_item(:instant), "[\"{late}\", \"{early}\"]") == :broken
+}
