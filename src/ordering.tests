@@ -151,3 +151,36 @@ test "instants that are very close, or in a leap second, keep their order" {
   expect verdict(by_item(:instant), "[\"{early}\", \"{late}\"]") == :kept
   expect verdict(by_item(:instant), "[\"{late}\", \"{early}\"]") == :broken
 }
+
+type Fraction = Int where 0 <= it <= 99
+
+// A timestamp that's built from its parts, on a day where the calendar has an edge.
+data Stamp { day: Day, is_late: Bool, tenths_of_nanos: Fraction, offset: time.Offset }
+
+table Day      | date: Str {
+  first        | "0000-01-01"
+  before_epoch | "1969-12-31"
+  epoch        | "1970-01-01"
+  leap_day     | "2400-02-29"
+  end_of_era   | "2399-12-31"
+  start_of_era | "2400-01-01"
+  last         | "9999-12-31"
+}
+
+fn Stamp.json(self) -> Text {
+  clock = if @is_late { "23:59:59" } else { "00:00:00" }
+  zone = "{(@offset.abs() / 60).zero_pad(2)}:{(@offset.abs() % 60).zero_pad(2)}"
+  "\"{@day.date}T{clock}.{@tenths_of_nanos.zero_pad(10)}{if @offset < 0 { "-" } else { "+" }}{zone}\""
+}
+
+fn Stamp.instant(self) -> (Int, Int) {
+  date = time.Date.parse(@day.date) else panic("the table's dates are real")
+  clock = if @is_late { 86_399 } else { 0 }
+  (date.day_number() * 86_400 + clock - @offset * 60, @tenths_of_nanos)
+}
+
+test "any two timestamps sort by their instants" (first: Stamp, other: Stamp) {
+  second = each(other, Stamp { ..first, tenths_of_nanos: other.tenths_of_nanos })
+  expect verdict(by_item(:instant), "[{first.json()}, {second.json()}]")
+    == model([first, second], (a, b) => a.instant() < b.instant())
+}
