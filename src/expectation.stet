@@ -4,6 +4,7 @@ import time
 import uuid
 import ./evidence { Finding }
 import ./selector { Spot }
+import ./timestamp
 import ./values { presence }
 
 // The types that a contract names by one word.
@@ -81,7 +82,7 @@ fn Basic.accepts(self, value: Tree) -> Bool {
     :number => value is :number(_)
     :bool => value is :bool(_)
     :date => value is :text(text) and time.Date.parse(text) is not none
-    :timestamp => value is :text(text) and parse_timestamp(text) is not none
+    :timestamp => value is :text(text) and timestamp.parse(text) is not none
     :uuid => value is :text(text) and uuid.parse(text) is not none
     :any => true
   }
@@ -89,11 +90,3 @@ fn Basic.accepts(self, value: Tree) -> Bool {
 
 // This goes by how the number is written, since many clients can't read 1.0 into an integer.
 fn is_whole(number: json.Number) -> Bool { number.source.bytes.all(c => c.is_digit() or c == '-') }
-
-// The library also takes a space for the T, and offsets such as +02, which many clients don't.
-pub fn parse_timestamp(text: Str) -> time.Timestamp? {
-  [.., sign, _, _, colon, _, last] = text.bytes else return none
-  has_offset = last is 'Z' | 'z' or (sign is '+' | '-' and colon == ':')
-  if text.has(' ') or not has_offset { return none }
-  time.Timestamp.parse(text) catch _ { none }
-}

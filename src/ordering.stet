@@ -1,10 +1,9 @@
 // The promise that a list is in order.
 import json
-import time
 import unicode
 import ./evidence { Finding }
-import ./expectation
 import ./selector { Selector, Spot }
+import ./timestamp { Instant }
 import ./values { blames, describe }
 
 pub type Scale = text | text_ignoring_case | number | instant | truth
@@ -221,7 +220,7 @@ fn SortRule.direction(self) -> Int {
   }
 }
 
-type Rank = text(Text) | number(json.Number) | instant(time.Timestamp) | truth(Bool)
+type Rank = text(Text) | number(json.Number) | instant(Instant) | truth(Bool)
 
 fn SortKey.rank(self, spot: Spot) -> Rank? {
   // Nothing stands in for a key that's absent or null.
@@ -231,7 +230,7 @@ fn SortKey.rank(self, spot: Spot) -> Rank? {
   match (@scale, try spot.value) {
     (:text, :text(text)) => :text(text)
     (:text_ignoring_case, :text(text)) => :text(unicode.lower(text))
-    (:instant, :text(text)) => :instant(try expectation.parse_timestamp(text))
+    (:instant, :text(text)) => :instant(try timestamp.parse(text))
     (:truth, :bool(truth)) => :truth(truth)
 
     // The library can't compare a number whose exponent has over 15 digits.
@@ -242,7 +241,7 @@ fn SortKey.rank(self, spot: Spot) -> Rank? {
 
 // What two items share when they tie on a key. A null ties with a null, and an absent key with an
 // absent one, but not with each other.
-type Tie = absent | null | text(Text) | number(Text) | instant((Int, Int)) | truth(Bool)
+type Tie = absent | null | text(Text) | number(Text) | instant(Instant) | truth(Bool)
 
 // Returns none if an earlier key is of the wrong type, since that ties with nothing.
 fn SortRule.ties(self, item: Spot) -> List<Tie>? {
@@ -260,7 +259,7 @@ fn SortKey.tie(self, spot: Spot) -> Tie? {
   match try @rank(spot) {
     :text(text) => :text(text)
     :number(number) => :number(values.canonical(:number(number)))
-    :instant(instant) => :instant(instant.to_parts())
+    :instant(instant) => :instant(instant)
     :truth(truth) => :truth(truth)
   }
 }

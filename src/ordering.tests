@@ -1,3 +1,4 @@
+import time
 import ./helpers { steps, tree }
 
 fn key(name: Str, scale: Scale) -> SortKey { SortKey { selector: steps([name]), scale } }
