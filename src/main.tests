@@ -371,3 +371,13 @@ test "half of a surrogate pair isn't taken for another character" {
     ]
   })
 }
+
+test "an identifier that the client won't send isn't counted as a request" {
+  Peers.serve("/books", "[\{\"id\": {json.quote(each("%2e%2e", "a\u{0}"))}\}, \{\"id\": \"a\"\}]")
+  Peers.serve("/books/a", "")
+  with_contract(linked, () => {
+    run = check("--sample 1")
+    expect run.stdout.lines()[6].ends_with("GET /books/a; 1 checked, 1 not safe to send)")
+    expect run.exit_code == 0
+  })
+}
