@@ -1,3 +1,4 @@
+import ./address
 import ./helpers { tree }
 
 // Returns the reply to one call, and how many requests it took.
@@ -21,4 +22,29 @@ test "being asked to slow down isn't an answer" {
 test "a status still counts when its body breaks off" {
   expect call(List.filled(3, :truncated(500, :ended_early))).0
     is Reply { status: some(500), body: :missing(_) }
+}
+
+type Part = dot | percent | escaped_dot | slash | backslash | semicolon | nul | overlong | letter
+
+table written(part: Part) -> Str {
+  :dot         => "."
+  :percent     => "%"
+  :escaped_dot => "%2e"
+  :slash       => "/"
+  :backslash   => `\`
+  :semicolon   => ";"
+  :nul         => "\u{0}"
+  :overlong    => "%c0"
+  :letter      => "a"
+}
+
+test "every address that a path can be filled to is one that's sent" (parts: [Part; 4]) {
+  id = parts[..each(1..=4)].map(part => written(part)).join("")
+  template = address.parse(each(`/{id}`, `/a/{id}/b`, `/a/.{id}`, `/a?q={id}`))
+  path = template.fill(Map.of_pairs([("id", id)])) else return
+
+  var http = web.FakeHttp { replies: [web.reply(200)] }
+  service = Service { api: web.Client { site: web.site("https://shop.example") } }
+  reply = with Http = edit http { service.get(path) }
+  expect reply.status == 200
 }
