@@ -40,7 +40,7 @@
 - Each route is called once for each address, one request at a time. Data that changes between two
   requests shows as a broken link or agreement.
 - An identifier that would name another path, such as `..`, isn't sent. Nor is one that a server
-  might decode into that, such as `%2e%2e`, which counts as an unanswered request.
+  might decode into that or into a NUL, such as `%2e%2e`. Both are passed over as not safe to send.
 - A path can't have a parameter inside a percent escape, as `/a%{id}` does. Write `%25` for a `%`.
 - A timeout, a lost connection or a 429 is tried up to three times, and then counts as unanswered.
   Any other status is an answer, a redirect included.

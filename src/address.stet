@@ -1,4 +1,5 @@
 // A route's path, such as /books/{id}, and how identifiers are put into it.
+import web
 import ./selector { name_chars }
 
 type Piece = literal(Text) | parameter(Text)
@@ -13,7 +14,7 @@ pub table Mistake | message: Str {
   bad_character   | "this path has a character that has to be percent-encoded"
   open_escape     | "a % has to have its two digits before a parameter starts"
   bad_parameter   | "a parameter is a name in braces, such as \{id\}"
-  dot_segment     | "a path can't have . or .. as a part"
+  dot_segment     | "a path can't have a NUL, or . or .. as a part, even in escapes"
 }
 
 const literal_chars =
@@ -90,7 +91,18 @@ pub fn Template.fill(self, arguments: Arguments) -> Url? {
   below_root(path)
 }
 
-fn below_root(path: Str) -> Url? { Url.inside("/", path) }
+fn below_root(path: Str) -> Url? {
+  if path.cut('?').0.split('/').any(is_unsafe_part) { none } else { Url.inside("/", path) }
+}
+
+// The HTTP client won't send what a server might decode, even twice, into `..` or a NUL. Those are
+// the names that `path_safe` replaces. But it also replaces some that can be sent: an empty one,
+// and one with its own mark or with another control character.
+fn is_unsafe_part(part: Str) -> Bool {
+  decoded = part.percent_decode() else return false
+  plain = decoded.bytes.map(c => if c is 1..=31 | 127 | '~' { u8('-') } else { c }).utf8_lossy()
+  plain.split('/').any(name => not name.is_empty() and web.path_safe(name) != name)
+}
 
 // Whether the template has no parameters, and is this address.
 pub spec fn Template.is_just(self, address: Str) -> Bool {

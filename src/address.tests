@@ -11,9 +11,15 @@ test "an identifier that would name another place is refused" {
   expect filled(`/books/{id}/reviews`, each("", ".", "..", "../admin", `..\admin`, "..;x")) is none
 }
 
+test "an identifier that only looks odd is sent" {
+  id = each("100%", "a%2520b", "~~a", "a\tb", "https://example.com/a", "...")
+  expect filled(`/books/{id}`, id) == "/books/{id.percent_encode()}"
+}
+
 test "any identifier arrives as itself, in its own part of the path" (id: Text) {
   path = filled(`/books/{id}/reviews`, id) else {
-    expect id.is_empty() or id.contains(".")
+    // service.tests says just which of these are refused.
+    expect id.is_empty() or id.contains(".") or id.contains("%") or id.contains("\u{0}")
     return
   }
 
@@ -26,7 +32,7 @@ test "a template has to be a plain path" {
   expect parse(each("", "books", "//other.example/")) fails :not_absolute
   expect parse(each("/a#b", "/é", `/a}`)) fails :bad_character
   expect parse(each(`/{id`, `/{}`, `/{a-b}`)) fails :bad_parameter
-  expect parse("/a/../b") fails :dot_segment
+  expect parse(each("/a/../b", "/a/%252e%252e", "/a%00")) fails :dot_segment
 }
 
 test "an identifier can't finish an escape that the template began" {

@@ -24,27 +24,53 @@ test "a status still counts when its body breaks off" {
     is Reply { status: some(500), body: :missing(_) }
 }
 
-type Part = dot | percent | escaped_dot | slash | backslash | semicolon | nul | overlong | letter
+type Part =
+  | dot
+  | percent
+  | escaped_dot
+  | escaped_percent
+  | digits
+  | slash
+  | escaped_slash
+  | backslash
+  | semicolon
+  | nul
+  | overlong
+  | letter
+  | tab
+  | high_control
+  | tildes
 
 table written(part: Part) -> Str {
-  :dot         => "."
-  :percent     => "%"
-  :escaped_dot => "%2e"
-  :slash       => "/"
-  :backslash   => `\`
-  :semicolon   => ";"
-  :nul         => "\u{0}"
-  :overlong    => "%c0"
-  :letter      => "a"
+  :dot             => "."
+  :percent         => "%"
+  :escaped_dot     => "%2e"
+  :escaped_percent => "%25"
+  :digits          => "2E"
+  :slash           => "/"
+  :escaped_slash   => "%2f"
+  :backslash       => `\`
+  :semicolon       => ";"
+  :nul             => "\u{0}"
+  :overlong        => "%c0"
+  :letter          => "a"
+  :tab             => "\t"
+  :high_control    => "\u{85}"
+  :tildes          => "~~"
 }
 
-test "every address that a path can be filled to is one that's sent" (parts: [Part; 4]) {
-  id = parts[..each(1..=4)].map(part => written(part)).join("")
-  template = address.parse(each(`/{id}`, `/a/{id}/b`, `/a/.{id}`, `/a?q={id}`))
-  path = template.fill(Map.of_pairs([("id", id)])) else return
-
+fn is_sent(path: Url) -> Bool {
   var http = web.FakeHttp { replies: [web.reply(200)] }
   service = Service { api: web.Client { site: web.site("https://shop.example") } }
-  reply = with Http = edit http { service.get(path) }
-  expect reply.status == 200
+  with Http = edit http { service.get(path).status == 200 }
+}
+
+test "a path can be filled just if the client sends the address" (parts: [Part; 4]) {
+  id = parts[..each(1..=4)].map(part => written(part)).join("")
+  template = each(`/{id}`, `/a/{id}/b`, `/a/.{id}`, `/a?q={id}`)
+  if address.parse(template).fill(Map.of_pairs([("id", id)])) is some(path) {
+    expect is_sent(path)
+  } else if Url.inside("/", template.replace(`{id}`, id.percent_encode())) is some(path) {
+    expect not is_sent(path)
+  }
 }
