@@ -147,3 +147,8 @@ test "optional, nullable and nonempty each set their own flag, on their own valu
   expect shape_of("route a GET /a \{ body \{ x: {words}list of text \} \}")
     == ["$ is object", "$.x is {words}list", "$.x[*] is text"]
 }
+
+test "429 can't be promised, since it's never taken for an answer" {
+  expect mistake(`route a GET /a { status 429 }`)
+    == "1:25: a status is from 200 to 599, but not 429, which means to try again"
+}
