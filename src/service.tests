@@ -1,4 +1,5 @@
 import ./address
+import ./contract { Status }
 import ./helpers { tree }
 
 // Returns the reply to one call, and how many requests it took.
@@ -73,4 +74,9 @@ test "a path can be filled just if the client sends the address" (parts: [Part; 
   } else if Url.inside("/", template.replace(`{id}`, id.percent_encode())) is some(path) {
     expect not is_sent(path)
   }
+}
+
+test "any status that a contract can promise is an answer" {
+  status = Status.of(each(100..=999)) else return
+  expect call(List.filled(3, web.reply(u16(status)))).0.status == u16(status)
 }
