@@ -43,7 +43,7 @@
   might decode into that or into a NUL, such as `%2e%2e`. Both are passed over as not safe to send.
 - A path can't have a parameter inside a percent escape, as `/a%{id}` does. Write `%25` for a `%`.
 - A timeout, a lost connection or a 429 is tried up to three times, and then counts as unanswered.
-  Any other status is an answer, a redirect included.
+  So 429 can't be promised. Any other status is an answer, a redirect included.
 - A character that could drive a terminal is shown as a JSON escape, such as `\u202e`.
 - A body that repeats a name in an object, or has half of a surrogate pair, breaks "the body is
   JSON", and is no evidence for anything else. Its content type isn't checked.

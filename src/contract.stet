@@ -8,7 +8,8 @@ import ./selector { Selector }
 
 pub data Contract { routes: List<Route> }
 
-pub type Status = Int where 200 <= it <= 599
+// A 429 only asks for the request to be made again, so it's never an answer.
+pub type Status = Int where 200 <= it <= 599 and it != 429
 
 pub data Route {
   name: Text,

@@ -84,5 +84,5 @@ fn parse_status(edit input: Scanner) -> Status {
   start = tokens.mark(edit input)
   word = tokens.name(edit input, "a status")
   if word.to_int() is some(number) and Status.of(number) is some(status) { return status }
-  fail input.error_at(start, "a status is from 200 to 599")
+  fail input.error_at(start, "a status is from 200 to 599, but not 429, which means to try again")
 }

@@ -38,7 +38,8 @@ test "a mistake in a route is reported with its line and column" {
   expect mistake("rout") == "1:1: expected `shape` or `route`"
   expect mistake(`route a POST /a {}`) == "1:9: expected `GET`, since checking only reads"
   expect mistake(`route a GET http://b/ {}`) == "1:13: a path starts with one /"
-  expect mistake(`route a GET /a { status 99 }`) == "1:25: a status is from 200 to 599"
+  expect mistake(`route a GET /a { status 99 }`)
+    == "1:25: a status is from 200 to 599, but not 429, which means to try again"
   expect mistake(`route a GET /a {} route a GET /b {}`) == "1:25: there's already a route called a"
 }
 
