@@ -153,3 +153,8 @@ test "429 can't be promised, since it's never taken for an answer" {
   expect mistake(`route a GET /a { status 429 }`)
     == "1:25: a status is from 200 to 599, but not 429, which means to try again"
 }
+
+test "a key of a nullable object can say where its nulls go" {
+  body = `body list of { author: nullable { name: text } }`
+  expect mistake("route a GET /a \{ {body} sorted $ by @.author.name nulls last \}") == "none"
+}
