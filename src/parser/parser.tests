@@ -158,3 +158,16 @@ test "a key of a nullable object can say where its nulls go" {
   body = `body list of { author: nullable { name: text } }`
   expect mistake("route a GET /a \{ {body} sorted $ by @.author.name nulls last \}") == "none"
 }
+
+test "`nulls` is allowed just where the type lets a null stand for the key" {
+  (list, item, parent, key, other) = (
+    each("", "nullable"),
+    each("", "nullable"),
+    each("", "nullable"),
+    each("", "nullable"),
+    each("", "nullable"),
+  )
+  body = "{list} list of {item} \{ a: optional {parent} \{ b: {key} int, c: {other} int \} \}"
+  expect (mistake("route r GET /r \{ body {body} sorted $ by @.a.b nulls first \}") == "none")
+    == [item, parent, key].has("nullable")
+}
