@@ -185,3 +185,15 @@ test "any two timestamps sort by their instants" (first: Stamp, other: Stamp) {
   expect verdict(by_item(:instant), "[{first.json()}, {second.json()}]")
     == model([first, second], (a, b) => a.instant() < b.instant())
 }
+
+test "a null object goes where its key's nulls do" {
+  rule = SortRule {
+    list: steps([]),
+    key: SortKey { selector: steps(["a", "b"]), scale: :number },
+    aspect: :nulls(:last),
+  }
+
+  expect verdict(rule, `[{"a": {"b": 1}}, {"a": null}, null]`) == :kept
+  expect findings(rule, `[{"a": null}, {"a": {"b": 1}}]`)
+    == [:violated("$[1].a.b", "is the number 1, after null at $[0].a")]
+}

@@ -30,7 +30,7 @@ pub fn parse_sorted(edit input: Scanner, shape: [ValueRule]) -> List<SortRule> {
     key = SortKey { selector: written.selector, scale, is_descending }
     rules.push(SortRule { list, earlier_keys, key })
     if keyword(edit input, "nulls") {
-      if not expectation.is_nullable {
+      if not can_be_null(written.selector, list.then(:each_item), shape) {
         fail input.error_at(written.offset, "this key isn't nullable")
       }
 
@@ -39,6 +39,14 @@ pub fn parse_sorted(edit input: Scanner, shape: [ValueRule]) -> List<SortRule> {
 
     earlier_keys.push(key)
     if not input.eat_token(",") { return rules }
+  }
+}
+
+// A field of a null object counts as null, so this looks at each value from the item to its key.
+fn can_be_null(key: Selector, item: Selector, shape: [ValueRule]) -> Bool {
+  whole = item.steps + key.steps
+  any depth in item.steps.size..=whole.size {
+    shape.any(rule => rule.expectation.is_nullable and rule.selector.steps == whole[..depth])
   }
 }
 
