@@ -7,6 +7,21 @@
   may have no data for an optional field.
 - Should an identifier with a slash be sent? Here it is, as `%2F`, since real ones have them. But a
   server that decodes a path before it routes it would take `1/export` for another of its routes.
+- Should an answer that breaks off be tried again? Here it is, if its status is a 2xx or a redirect,
+  and only the last try is judged. So a cut-off 302 and then a good 200 keep "the status is 200",
+  which is an exception to rule 2. Not retrying would fail more runs on a poor network.
+- Should a run stop when the service does? Here it goes on to every identifier. One that hangs takes
+  three timeouts each. A 429 that asks for a long wait, such as a minute, isn't waited for, and the
+  other requests follow with no pause. It could stop instead, and leave the rest untested.
+- Should half of a surrogate pair, as from a title that's cut in an emoji, spoil a whole body? Here
+  it does, even in a field that the contract doesn't list, since it can't be read exactly. It could
+  count as unanswered instead of broken.
+- Does a null or absent list break a `count` of 5, or a `=` with `[*]`? Here it's passed over, so
+  only its type can object. It does break an `in`.
+- Is a value that's compared with itself exercised? Here it is, so if an item links to the answer
+  that it's in, `@.title = book.title` is kept.
+- Should texts sort by a language's rules? Here they sort by their bytes, so a service that puts
+  "é" before "f" breaks `sorted`, even ignoring case.
 
 ## Rules that must always hold
 1. A promise that no response exercised is never marked as kept.
@@ -26,6 +41,8 @@
   `timestamp` is RFC 3339, with its T and a whole offset.
 - Numbers compare by exact value, and never equal a text. Texts sort by their bytes. Timestamps sort
   by their instant, but have to be spelled alike to agree.
+- A number whose exponent has over 15 digits never matches a `count`, and a sort steps over it as
+  "of another type".
 - A sort or a `unique` steps over items whose key is absent or null, apart from `nulls first|last`.
 - A later sort key is checked between all items that tie on the earlier ones, even if they aren't
   neighbors. There a null ties with a null, and an absent key with an absent one.
@@ -39,6 +56,7 @@
 - Each answer is checked by itself, so `sorted`, `unique`, `count` and `in` don't span pages.
 - Each route is called once for each address, one request at a time. Data that changes between two
   requests shows as a broken link or agreement.
+- If two sets of identifiers spell one address, as in `/{a}-{b}`, only the first is passed on.
 - An identifier that would name another path, such as `..`, isn't sent. Nor is one that a server
   might decode into that or into a NUL, such as `%2e%2e`. Both are passed over as not safe to send.
 - A path can't have a parameter inside a percent escape, as `/a%{id}` does. Write `%25` for a `%`.
@@ -50,4 +68,5 @@
 - If only the connection's closing ends a body, and it's the start of some JSON, it may have been
   cut off, and counts as unanswered. An empty one does too.
 - A body over 1 GiB or 10,000 levels deep can't be read, and counts as unanswered.
+- Every body stays in memory until the report. A list of digits takes about 75 times its size.
 - A shape can't contain itself, and a type can nest 1,000 deep. Use `any` for the rest of a tree.

@@ -111,8 +111,11 @@ Those about results cover calls that return, so they don't rule out a panic or a
 - `unique` only holds where a list has two different keys, and reports just the repeats. `count` is
   judged just when it has both a list and a number. `in` holds just if a real value has a match.
   `=` holds only for two real values that are alike all the way down, and is broken only where they
-  differ. Whether two numbers are equal, or two whole values for `unique` and `in`, is left to the
-  JSON library, and only tested.
+  differ. An item that differs from any value on the right is reported. That each of those values is
+  named too is only tested.
+- Whether two numbers are equal, or two whole values for `unique` and `in`, is left to the JSON
+  library, and only tested. So is that a sound type, sort or `unique` is kept, and not left
+  untested.
 - A link holds just if the answer at the item's own address has its route's status, and its
   agreements are judged against that answer.
 - Given the verdicts, the exit code is 0 just when the table says, and likewise 1.
@@ -144,13 +147,13 @@ Those about results cover calls that return, so they don't rule out a panic or a
 - An identifier is a number or a text that isn't empty, from the item itself or its own request. An
   item only leads nowhere if it lacks one, or the address is refused.
 - An address is the contract's path with each identifier percent-encoded, so none can add a `/`,
-  `?`, `#`, `&` or `=`. Refusing `..` and the like is left to the library, and only tested.
+  `?`, `#`, `&` or `=`. Which addresses are refused, such as one with `..`, is only tested.
 - The calling order leaves out no route that links can reach, and puts each one that needs an
   identifier after a route that links to it.
 
 Also only tested: reading the contract, turning each HTTP response into the status and body that are
-judged, retries, how the command joins the steps and passes its options on, the wording of titles
-and promises, the report's counts, its lines on what was passed over or unanswered, and escaping
-and printing its lines.
+judged, retries (only the last try is judged), how the command joins the steps and passes its
+options on, the wording of titles and promises, the report's counts, its lines on what was passed
+over or unanswered, and escaping and printing its lines.
 
 Checked at run time: it reads no file but the contract, and connects only to URL's host.
