@@ -7,20 +7,33 @@ import server/scenarios {
 
 with scenarios
 
-// Answers each path in `pages` with its body, and any other with 404.
-shared type FakeService { pages: Map<Text, Text> = Map(), requests: List<PeerRequest> = [] }
+// Answers each path in `pages` with its body, and any other with 404. A path's first tries get its
+// `upsets` instead.
+shared type FakeService {
+  pages: Map<Text, Text> = Map(),
+  upsets: Map<Text, List<FakeResponse>> = Map(),
+  requests: List<PeerRequest> = [],
+}
+
+fn path_of(request: PeerRequest) -> Text { "/" + request.route[1..].join("/") }
 
 FakeService is Peers {
   fn respond(edit self, request: PeerRequest) -> FakeResponse {
     expect request.route[0] == "GET"  // Checking only reads.
 
     @requests.push(request)
-    body = @pages.get("/" + request.route[1..].join("/")) else return FakeResponse { status: 404 }
+    if edit @upsets.get(path_of(request)) is some(left) and not left.is_empty() {
+      return left.remove(0)
+    }
+
+    body = @pages.get(path_of(request)) else return FakeResponse { status: 404 }
     FakeResponse { body }
   }
 }
 
 fn FakeService.serve(edit self, path: Str, body: Str) { @pages[path] = body }
+
+fn FakeService.upset(edit self, path: Str, responses: [FakeResponse]) { @upsets[path] = responses }
 
 with Peers = FakeService {}
 
@@ -379,5 +392,84 @@ test "an identifier that the client won't send isn't counted as a request" {
     run = check("--sample 1")
     expect run.stdout.lines()[6].ends_with("GET /books/a; 1 checked, 1 not safe to send)")
     expect run.exit_code == 0
+  })
+}
+
+const twenty = `
+  route all GET /all {
+    body list of { id: int }
+    link $[*] to one(id: @.id)
+    link $[*] to notes(id: @.id)
+  }
+  route one GET /one/{id} { body { id: int } }
+  route notes GET /notes/{id} { }
+  `
+
+// Serves good answers for `twenty`, with the ids from 1 to `count`.
+fn serve_ids(count: Int = 20) {
+  items = List.filled_by(count, at => "\{\"id\": {at + 1}\}")
+  Peers.serve("/all", "[{items.join(", ")}]")
+  for at, item in items {
+    Peers.serve("/one/{at + 1}", item)
+    Peers.serve("/notes/{at + 1}", "")
+  }
+}
+
+fn slow_down(retry_after: Str) -> FakeResponse {
+  FakeResponse { status: 429, headers: [("retry-after", retry_after)] }
+}
+
+// The requests that the report lists as unanswered.
+fn unanswered(run: CommandResult) -> List<Text> {
+  run.stdout.lines().filter_map(line => Text((try line.strip_prefix("  GET ")).cut(':').0))
+}
+
+test "a wait that's asked for holds back every request, even after a third try" {
+  seconds = each(1, 60, 120)
+  serve_ids()
+  Peers.upset("/one/3", List.filled(3, slow_down("{seconds}")))
+  with_contract(twenty, () => {
+    run = check()
+    requests = Peers.requests
+    expect requests[3..7].map(path_of) == ["/one/3", "/one/3", "/one/3", "/one/4"]
+    for at in 3..6 { expect requests[at + 1].at - requests[at].at >= 1s * seconds }
+    expect run.stdout.ends_with("(41 requests)\n") and unanswered(run) == ["/one/3"]
+    expect run.exit_code == 3
+  })
+}
+
+test "a wait of over two minutes ends the run, and the report says what was left out" {
+  serve_ids()
+  Peers.upset("/one/3", [slow_down(each("121", "9".repeat(30), "Fri, 31 Dec 9999 23:59:59 GMT"))])
+  with_contract(twenty, () => {
+    run = check()
+    expect Peers.requests.map(path_of) == ["/all", "/one/1", "/one/2", "/one/3"]
+    expect Clock.now() - Peers.requests[3].at < 50ms and run.exit_code == 3
+    expect run.stdout.lines()[6..] == [
+      "  kept      $[*] links to one(id: @.id)  (GET /all and GET /one/1; "
+        + "2 checked, 1 unanswered, 17 not sent)",
+      "  untested  $[*] links to notes(id: @.id)",
+      "            GET /all: the answer to GET /notes/1 is missing, as the request was not sent "
+        + "(and 19 more like it)",
+      "",
+      `one: GET /one/{id} (3 requests)`,
+      "  kept      the status is 200  (GET /one/1; 2 checked, 1 unanswered, 17 not sent)",
+      "  kept      the body is JSON  (GET /one/1; 2 checked, 1 unanswered, 17 not sent)",
+      "  kept      $ is object  (GET /one/1; 2 checked, 1 unanswered, 17 not sent)",
+      "  kept      $.id is int  (GET /one/1; 2 checked, 1 unanswered, 17 not sent)",
+      "",
+      `notes: GET /notes/{id} (0 requests)`,
+      "  untested  the status is 200",
+      "            GET /notes/1: the answer is missing, as the request was not sent "
+        + "(and 19 more like it)",
+      "",
+      "No whole answer came for:",
+      "  GET /one/3: the service asked for fewer requests (429)",
+      "",
+      "one: 17 addresses left out, as the service asked for a wait of over 120 seconds",
+      "notes: 20 addresses left out, as the service asked for a wait of over 120 seconds",
+      "",
+      "10 kept, 0 broken, 2 untested (4 requests)",
+    ]
   })
 }
