@@ -1,5 +1,6 @@
 // These tests run the real main against a fake service, on a simulated network and clock.
 import json
+import time
 import server/scenarios {
   Behavior, CommandResult, FakeResponse, PeerRequest, Peers, peer_address, run_command, set_peer,
   set_peer_behavior,
@@ -471,5 +472,66 @@ test "a wait of over two minutes ends the run, and the report says what was left
       "",
       "10 kept, 0 broken, 2 untested (4 requests)",
     ]
+  })
+}
+
+table Wait | seconds: Int {
+  no_time  | 0
+  second   | 1
+  minute   | 60
+  longest  | 120
+  too_long | 121
+}
+
+// How a service that's struggling takes one try.
+type Try = good | lost | error | bare_429 | unreadable_429 | seconds(Wait) | date(Wait)
+
+// The service's clock is decades behind ours.
+const service_now = Moment.from_seconds(784_111_777)
+
+fn Try.response(self) -> FakeResponse {
+  match self {
+    :good => FakeResponse { body: `{"id": 1}` }
+    :lost => FakeResponse { status: 0 }
+    :error => FakeResponse { status: 503, headers: [("retry-after", "121")] }
+    :bare_429 => FakeResponse { status: 429 }
+    :unreadable_429 => slow_down("soon")
+    :seconds(wait) => slow_down("{wait.seconds}")
+    :date(wait) => FakeResponse {
+      status: 429,
+      headers: [
+        ("date", time.format_http(service_now)),
+        ("retry-after", time.format_http(service_now + 1s * wait.seconds)),
+      ],
+    }
+  }
+}
+
+test "whatever each try gets, the next goes out when the service allows, and no sooner" (
+  tries: [[Try; 3]; 4],
+) {
+  paths: List<Text> = ["/one/1", "/one/2", "/notes/1", "/notes/2"]
+  serve_ids(2)
+  for at, path in paths { Peers.upset(path, tries[at].map(each => each.response())) }
+  with_contract(twenty, () => {
+    run = check()
+    requests = Peers.requests[1..]
+    for at, request in requests {
+      earlier_tries = requests[..at].count(each => path_of(each) == path_of(request))
+      own_tries = tries[paths.find(path_of(request)) else panic("no other path is listed")]
+      asked = match own_tries[earlier_tries] {
+        :seconds(wait) | :date(wait) => 1s * wait.seconds
+        else => 0s
+      }
+
+      if asked > 120s {
+        expect at == requests.size - 1 and run.exit_code != 0
+        return
+      }
+
+      if requests.get(at + 1) is some(next) { expect asked <= next.at - request.at < asked + 1s }
+    }
+
+    expect Set.of(requests.map(path_of)) == Set.of(paths)
   })
 }
