@@ -3,9 +3,20 @@ import ./contract { Contract }
 import ./crawl { Crawl }
 import ./cross_check
 import ./evidence { Promise, Verdict }
+import ./exchange { Cause }
 import ./own_check
 
-pub data Section { title: Text, is_reachable: Bool, request_count: Size, promises: List<Promise> }
+pub data Section {
+  name: Text,
+  title: Text,
+  is_reachable: Bool,
+  request_count: Size,
+  left_out: LeftOut?,
+  promises: List<Promise>,
+}
+
+// A route's addresses that the run gave up on. They all share the first one's cause.
+pub data LeftOut { count: Size, cause: Cause }
 
 pub data Unanswered { request: Text, reason: Text }
 
@@ -28,6 +39,10 @@ pub fn assess(contract: Contract, crawl: Crawl) -> Assessment {
   claim result.unanswered.is_empty() == every index, route in contract.routes {
     crawl.exchanges[index].all(exchange => exchange.shortfall(route) is none)
   }
+
+  // And a section tells of addresses that were left out just if there are any.
+  claim result.sections.all(each => each.left_out is none)
+    == every answers in crawl.exchanges { answers.all(exchange => exchange.outcome is :sent(_)) }
 
   var order = crawl.order
   for index, _ in contract.routes {
@@ -67,12 +82,30 @@ fn section(contract: Contract, crawl: Crawl, index: Size) -> Section {
       + cross_check.promises(contract, crawl, index),
   )
 
+  // An address is counted either as a request or as left out.
+  claim result.request_count == crawl.exchanges[index].count(each => each.outcome is :sent(_))
+  claim match result.left_out {
+    none => crawl.exchanges[index].all(each => each.outcome is :sent(_))
+    some(left_out) => left_out.count == crawl.exchanges[index].size - result.request_count
+      and crawl.exchanges[index].any(each => each.outcome == :left_out(left_out.cause))
+  }
+
   route = contract.routes[index]
   exchanges = crawl.exchanges[index]
+  request_count = exchanges.count(each => each.outcome is :sent(_))
+  left_out: LeftOut? = if exchanges.first_where(each => each.outcome is :left_out(_)) is some(first)
+      and first.outcome is :left_out(cause) {
+    LeftOut { count: exchanges.size - request_count, cause }
+  } else {
+    none
+  }
+
   Section {
+    name: route.name,
     title: "{route.name}: GET {route.path.text}",
     is_reachable: crawl.order.has(index),
-    request_count: exchanges.size,
+    request_count,
+    left_out,
     promises: own_check.promises(route, exchanges) + cross_check.promises(contract, crawl, index),
   }
 }
@@ -86,10 +119,10 @@ pub fn Assessment.has(self, verdict: Verdict) -> Bool {
 }
 
 pub fn Assessment.exit_code(self, is_strict: Bool) -> u8 {
-  // A run passes just when no violation was seen and every request was answered.
+  // A run passes just when no violation was seen, and every address was requested and answered.
   claim (result == 0)
     == (@unanswered.is_empty() and every section in @sections {
-      every promise in section.promises {
+      section.left_out is none and every promise in section.promises {
         promise.evidence.violations.is_empty()
           and (promise.evidence.witness is not none or not is_strict)
       }
@@ -100,5 +133,7 @@ pub fn Assessment.exit_code(self, is_strict: Bool) -> u8 {
   }
 
   if @has(:broken) { return 1 }
-  if not @unanswered.is_empty() or (is_strict and @has(:untested)) { 3 } else { 0 }
+
+  is_whole = @unanswered.is_empty() and @sections.all(section => section.left_out is none)
+  if not is_whole or (is_strict and @has(:untested)) { 3 } else { 0 }
 }

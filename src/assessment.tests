@@ -290,3 +290,16 @@ test "every book that disagrees is named, on either side of the link" {
     "$[2]{start}$[1].shelf is the text \"x\"",
   ]
 }
+
+test "a run that left an address out doesn't pass, though all that it sent was answered" {
+  (parsed, pages) = (parser.parse(contract_text), sound_pages())
+  result = assess(parsed, crawl.run(parsed, none, path => {
+    if Str(path) == "/books/2" { return none }
+    Reply { status: 200, body: :json(try pages.get(Str(path))) }
+  }))
+
+  expect result.count(:kept) == 22 and result.unanswered.is_empty()
+  expect result.sections.map(each => (each.request_count, each.left_out))
+    == [(1, none), (1, some(LeftOut { count: 1, cause: :long_wait }))]
+  expect result.exit_code(is_strict: false) == 3
+}

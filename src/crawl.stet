@@ -1,6 +1,6 @@
 // Calls every route that identifiers can be found for, and keeps the answers.
 import ./contract { Contract, Route }
-import ./exchange { Exchange }
+import ./exchange { Exchange, Outcome }
 import ./link { Call }
 import ./plan
 import ./queues { Offer, Queues, is_among }
@@ -14,8 +14,9 @@ pub data Crawl {
   exchanges: List<List<Exchange>>,  // for each route, as the contract lists them
 }
 
-// `sample` is the most requests that one route may get.
-pub fn run(contract: Contract, sample: Int?, get: fn(Url) -> Reply) -> Crawl {
+// `sample` is the most requests that one route may get. `get` returns none, and sends nothing, once
+// the service has asked for too long a wait.
+pub fn run(contract: Contract, sample: Int?, get: fn(Url) -> Reply?) -> Crawl {
   claim result.exchanges.size == contract.routes.size
 
   // Each request is to a fixed route, or to where the answer to an earlier one leads.
@@ -32,7 +33,8 @@ pub fn run(contract: Contract, sample: Int?, get: fn(Url) -> Reply) -> Crawl {
   // No answer is made up, or filed under another route.
   claim were_visited(result.exchanges)
 
-  // Without a sample, every fixed route is called, and so is every address that an answer leads to.
+  // Without a sample, every fixed route is visited, and so is every address that an answer leads
+  // to.
   claim if sample is none {
     every index, route in contract.routes {
       not route.path.parameters().is_empty() or result.exchanges[index].size > 0
@@ -95,10 +97,16 @@ pub fn run(contract: Contract, sample: Int?, get: fn(Url) -> Reply) -> Crawl {
 }
 
 // Every request is made here. `_target` says which route it's for, so that claims can ask.
-fn visit(_target: Size, call: Call, get: fn(Url) -> Reply) -> Exchange {
+fn visit(_target: Size, call: Call, get: fn(Url) -> Reply?) -> Exchange {
   claim result.address == call.path and identical(result.arguments, call.arguments)
 
-  Exchange { address: Str(call.path), arguments: call.arguments, reply: get(call.path) }
+  outcome: Outcome = if get(call.path) is some(reply) {
+    :sent(reply)
+  } else {
+    :left_out(:long_wait)
+  }
+
+  Exchange { address: Str(call.path), arguments: call.arguments, outcome }
 }
 
 fn needs_identifiers(route: Route) -> Bool { not route.path.parameters().is_empty() }

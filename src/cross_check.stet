@@ -234,7 +234,7 @@ fn Trial.follow(self, request: Str, harvest: Harvest) -> List<Look> {
 fn Trial.judge(self, own_request: Str, lead: Lead, at: Size) -> List<Finding> {
   // A link holds just if the answer has its route's status, and breaks just if it has another.
   claim if @question is :arrival {
-    result is [finding] and match @answers[at].reply.status {
+    result is [finding] and match @answers[at].status() {
       none => finding is :passed_over(_, _)
       some(status) => if status == @target.status {
         finding is :held

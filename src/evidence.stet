@@ -12,6 +12,7 @@ pub table Gap  | label: Str                | phrase: Str {
   no_boundary  | "not next to a null"      | "isn't where nulls and other values meet"
   unsendable   | "not safe to send"        | "can't be sent, since it would name another path"
   not_sampled  | "not sampled"             | "leads to a request that --sample left out"
+  not_sent     | "not sent"                | "is missing, as the request was not sent"
   no_answer    | "unanswered"              | "didn't arrive"
   wrong_status | "with the wrong status"   | "came with the wrong status"
   not_json     | "not JSON"                | "isn't JSON"

@@ -1,31 +1,52 @@
-// One request and its reply, and the two promises that come before any look inside the body.
+// One address and what came of it, and the two promises that come before any look inside the body.
 import json { Tree }
 import ./address { Arguments }
 import ./contract { Route }
 import ./evidence { Finding, Gap }
 import ./reply { Reply }
 
-pub data Exchange { address: Text, arguments: Arguments, reply: Reply }
+// Why the run gave up on an address.
+pub table Cause | reason: Str {
+  long_wait     | "the service asked for a wait of over 120 seconds"
+}
+
+pub type Outcome = sent(Reply) | left_out(Cause)
+
+pub data Exchange { address: Text, arguments: Arguments, outcome: Outcome }
 
 pub fn Exchange.request(self) -> Text { "GET {@address}" }
 
-pub fn Exchange.judge_status(self, route: Route) -> Finding {
-  claim (result is :held) == (@reply.status is some(status) and status == route.status)
-  claim (result is :violated(_, _)) == (@reply.status is some(status) and status != route.status)
+pub fn Exchange.status(self) -> u16? {
+  if @outcome is :sent(reply) { reply.status } else { none }
+}
 
-  status = @reply.status else return :passed_over("the answer", :no_answer)
+pub fn Exchange.judge_status(self, route: Route) -> Finding {
+  claim (result is :held) == (@status() is some(status) and status == route.status)
+  claim (result is :violated(_, _)) == (@status() is some(status) and status != route.status)
+  claim (result is :passed_over(_, :not_sent)) == (@outcome is :left_out(_))
+
+  :sent(reply) = @outcome else return :passed_over("the answer", :not_sent)
+  status = reply.status else return :passed_over("the answer", :no_answer)
   if status == route.status { :held } else { :violated("the status", "is {status}") }
 }
 
 pub fn Exchange.judge_syntax(self, route: Route) -> Finding {
-  claim (result is :held) == (@reply.status == route.status and @reply.body is :json(_))
+  claim (result is :held)
+    == (@outcome is :sent(reply) and reply.status == route.status and reply.body is :json(_))
   claim (result is :violated(_, _))
-    == (@reply.status == route.status and @reply.body is :malformed(_, _))
+    == (@outcome is :sent(reply)
+      and reply.status == route.status
+      and reply.body is :malformed(_, _))
   claim if result is :violated(place, problem) {
-    @reply.body is :malformed(at, words) and at == place and words == problem
+    @outcome is :sent(reply)
+      and reply.body is :malformed(at, words)
+      and at == place
+      and words == problem
   }
 
-  if @has_promised_status(route) and @reply.body is :malformed(place, problem) {
+  if @has_promised_status(route)
+      and @outcome is :sent(reply)
+      and reply.body is :malformed(place, problem) {
     return :violated(place, problem)
   }
 
@@ -41,28 +62,39 @@ pub type Usable = usable(read Tree) | unusable(Gap)
 pub fn Exchange.body(self, route: Route) -> Usable {
   from self
   claim (result is :usable(_))
-    == (@reply.status is some(status) and status == route.status and @reply.body is :json(_))
-  claim if result is :usable(tree) { @reply.body is :json(sent) and identical(tree, sent) }
+    == (@outcome is :sent(reply)
+      and reply.status is some(status)
+      and status == route.status
+      and reply.body is :json(_))
+  claim if result is :usable(tree) {
+    @outcome is :sent(reply) and reply.body is :json(sent) and identical(tree, sent)
+  }
 
-  if @reply.status is none { return :unusable(:no_answer) }
+  claim (result is :unusable(:not_sent)) == (@outcome is :left_out(_))
+
+  :sent(reply) = @outcome else return :unusable(:not_sent)
+  if reply.status is none { return :unusable(:no_answer) }
   if not @has_promised_status(route) { return :unusable(:wrong_status) }
-  match @reply.body {
+  match reply.body {
     :json(tree) => :usable(tree)
     :malformed(_, _) => :unusable(:not_json)
     :missing(_) => :unusable(:no_answer)
   }
 }
 
-// Says why, if a part of the answer that the route's promises are about couldn't be had.
+// Says why, if a request was sent, and a part of its answer that the route's promises are about
+// couldn't be had.
 pub fn Exchange.shortfall(self, route: Route) -> Text? {
   claim (result is not none)
-    == (@reply.body is :missing(_)
-      and (@reply.status is none or @reply.status == route.status and route.shape.size > 0))
+    == (@outcome is :sent(reply)
+      and reply.body is :missing(_)
+      and (reply.status is none or reply.status == route.status and route.shape.size > 0))
 
-  is_needed = @reply.status is none or (@has_promised_status(route) and not route.shape.is_empty())
-  if is_needed and @reply.body is :missing(reason) { reason } else { none }
+  :sent(reply) = @outcome else return none
+  is_needed = reply.status is none or (@has_promised_status(route) and not route.shape.is_empty())
+  if is_needed and reply.body is :missing(reason) { reason } else { none }
 }
 
 fn Exchange.has_promised_status(self, route: Route) -> Bool {
-  @reply.status is some(status) and status == route.status
+  @status() is some(status) and status == route.status
 }
