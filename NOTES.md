@@ -11,8 +11,7 @@
   and only the last try is judged. So a cut-off 302 and then a good 200 keep "the status is 200",
   which is an exception to rule 2. Not retrying would fail more runs on a poor network.
 - Should a run stop when the service does? Here it goes on to every identifier. One that hangs takes
-  three timeouts each. A 429 that asks for a long wait, such as a minute, isn't waited for, and the
-  other requests follow with no pause. It could stop instead, and leave the rest untested.
+  three timeouts each. It could stop instead, and leave the rest untested.
 - Should half of a surrogate pair, as from a title that's cut in an emoji, spoil a whole body? Here
   it does, even in a field that the contract doesn't list, since it can't be read exactly. It could
   count as unanswered instead of broken.
@@ -28,8 +27,11 @@
 2. A promise that any response broke is marked as broken, and the run doesn't pass.
 3. An absent field, a null and an empty value are always told apart.
 4. Every violation names its request, and the exact place in the response.
-5. Every route that real identifiers lead to is called, and no identifier is made up.
+5. Every route that real identifiers lead to is called, and no identifier is made up. The only
+   exceptions are `--sample` and too long a wait.
 6. Checking only reads, and nothing that the service sends can steer a request to another place.
+7. No request goes out while the service has asked for a wait.
+8. A run that gave up on any address never exits with 0.
 
 ## Other rules
 - Only a real value exercises a promise: a field that was always absent or null is untested, even
@@ -62,6 +64,11 @@
 - A path can't have a parameter inside a percent escape, as `/a%{id}` does. Write `%25` for a `%`.
 - A timeout, a lost connection or a 429 is tried up to three times, and then counts as unanswered.
   So 429 can't be promised. Any other status is an answer, a redirect included.
+- A date in `Retry-After` is measured from the response's own `Date`, if it has one, since the two
+  clocks may differ. Of several waits in one response, the longest counts. Only a 429 can ask for one.
+- A 429 whose headers are cut off or over 256 KiB, or whose gzip is damaged, has no usable
+  `Retry-After`, since the HTTP client doesn't pass it on.
+- An address that's left out uses up a place in `--sample`. Those beyond it are "not sampled".
 - A character that could drive a terminal is shown as a JSON escape, such as `\u202e`.
 - A body that repeats a name in an object, or has half of a surrogate pair, breaks "the body is
   JSON", and is no evidence for anything else. Its content type isn't checked.

@@ -34,12 +34,16 @@ Part of the report:
 
 If `SERVICE_TOKEN` is set, it's sent as a bearer token, over https or to this machine.
 
+After a 429 with `Retry-After`, no request goes to any route until that time has passed. If that's
+over 120 seconds, nothing more is sent. Each route's addresses that were left out get one line in
+the report, and promises pass over them as "not sent".
+
 | Exit code | |
 |-|-|
-| 0 | Nothing is broken, and every request was answered |
+| 0 | Nothing is broken, and every address was requested and answered |
 | 1 | A promise is broken |
 | 2 | The contract or the command line is wrong, or the report couldn't be written |
-| 3 | Nothing is broken, but a request wasn't answered, or with `--strict` a promise is untested |
+| 3 | Nothing is broken, but a request wasn't answered, an address was left out, or with `--strict` a promise is untested |
 
 ## Writing a contract
 

@@ -18,9 +18,10 @@ import ./service
 claim before web.Client.send(_, _, call) { call.method == "GET" and call.max_redirects == 0 }
 claim never uses web.Http except [web.Client.send]
 
-// Each request is one of the crawl's visits, and is sent to the address that the visit is for. The
-// crawl's own claims say which addresses those are.
-claim before web.Client.send(_, _, _) inside crawl.visit { web.Client.send never called }
+// Each request is one of the crawl's visits, and is tried at most three times, at the address that
+// the visit is for. The crawl's own claims say which addresses those are.
+claim before service.Service.get(_, _) inside crawl.visit { service.Service.get never called }
+claim before web.Client.send(_, _, _) inside service.Service.get { web.Client.send.calls.size < 3 }
 
 claim before web.Client.send(_, path, _) {
   last queues.Queues.next returned some(call) and call.path == path
@@ -53,7 +54,7 @@ fn run(options: Options) -> u8 {
 
   url = settings.parse_url(options.url.setting())
     else fail Failure { message: "URL has to be an http or https address" }
-  target = service.at(url, options.timeout) catch e {
+  var target = service.at(url, options.timeout) catch e {
     fail Failure { message: e.operator_message() }
   }
 

@@ -1,13 +1,20 @@
 // The service that's being checked. This is the only module that calls it.
+import backoff
 import error
 import json
 import settings
+import tasks
+import time
 import web
 import ./reply { Reply }
 
-pub type Service { api: web.Client }
+pub type Service { api: web.Client, pause: Pause = :until(MonotonicTime.distant_past()) }
+
+// How long the service has asked to be left alone. It holds for every route.
+type Pause = until(MonotonicTime) | for_good
 
 const too_many_requests: u16 = 429
+const longest_wait = 120s
 
 pub fn at(url: Url, timeout: Duration) -> Service {
   auth: web.Auth? = if settings.has("SERVICE_TOKEN") {
@@ -18,22 +25,89 @@ pub fn at(url: Url, timeout: Duration) -> Service {
     none
   }
 
-  // Trying again after a 5xx would hide a promise that's only broken now and then.
-  retry = web.Retry { max_attempts: 3, statuses: [too_many_requests] }
   headers: List<(Text, Text)> = [("accept", "application/json")]
-  Service { api: web.Client { site: web.site(url), auth, timeout, headers, retry } }
+  Service { api: web.Client { site: web.site(url), auth, timeout, headers } }
 }
 
-pub fn Service.get(self, path: Url) -> Reply {
+// Returns none, and sends nothing, once the service has asked for too long a wait.
+pub fn Service.get(edit self, path: Url) -> Reply? {
   claim before web.Client.send(_, sent, _) { sent == path }
-  claim if result.status is none { result.body is :missing(_) }
+  claim if result is some(reply) and reply.status is none { reply.body is :missing(_) }
+  claim (result is none) == (old @pause is :for_good)
 
-  result = @api.send(path, web.Request { max_body: json.max_size, decompress: true })
+  // The client's own retries would only wait within one call, and hide all but the last try.
+  var retries = backoff.Backoff(max_attempts: 3)
+  var result = try @send(path)
+  while is_worth_retrying(result) and @pause is not :for_good and retries.wait() {
+    next = @send(path) else break
+
+    // A try that reached the service says more than a later one that didn't.
+    if next is not :not_sent(_) or result is :not_sent(_) { result = next }
+  }
+
+  reply_from(result)
+}
+
+// Makes one try, as soon as the service allows it.
+fn Service.send(edit self, path: Url) -> web.SendResult? {
+  match @pause {
+    :for_good => return none
+    :until(end) => wait_until(end)
+  }
+
+  // `truncate_body` keeps the headers of a 429 whose body breaks off.
+  call = web.Request { max_body: json.max_size, truncate_body: true, decompress: true }
+  result = @api.send(path, call)
+  if requested_wait(result, Clock.now()) is some(wait) {
+    @pause = if wait > longest_wait { :for_good } else { :until(Clock.monotonic() + wait) }
+  }
+
+  result
+}
+
+fn wait_until(end: MonotonicTime) {
+  loop {
+    now = Clock.monotonic()
+    if now >= end { return }
+    if tasks.sleep(end - now) is not :woke { panic("nothing cancels a check") }
+  }
+}
+
+// The wait that a 429 asks for. A date is on the service's clock, which may not agree with ours.
+fn requested_wait(result: web.SendResult, now: Moment) -> Duration? {
+  :response(response) = result else return none
+  if response.status != too_many_requests { return none }
+
+  sent_at = time.parse_http(response.header("date") else "", now) else now
+  response.headers.all("retry-after")
+    .filter_map(each => time.parse_retry_after(each, sent_at))
+    .max()
+}
+
+// Trying again after a 5xx would hide a promise that's only broken now and then.
+fn is_worth_retrying(result: web.SendResult) -> Bool {
+  match result {
+    :response(response) =>
+      response.status == too_many_requests and response.header("x-should-retry") != "false"
+    :truncated(status, _) => status < 400
+    :not_sent(reason) => not reason.is_lasting()
+    :lost(_) | :timed_out => true
+    :too_large(_, _) | :invalid(_) | :canceled(_) => false
+  }
+}
+
+fn reply_from(result: web.SendResult) -> Reply {
   if result.status() == too_many_requests {
     return Reply { status: none, body: :missing("the service asked for fewer requests (429)") }
   }
 
   :response(response) = result
     else return Reply { status: result.status(), body: :missing(result.describe()) }
+  if response.truncated {
+    problem: Str = if response.body.is_empty() { "broke off" } else { "is over 1 GiB" }
+    reason = "responded with {response.status}, but its body {problem}"
+    return Reply { status: response.status, body: :missing(reason) }
+  }
+
   Reply { status: response.status, body: reply.parse_body(response.body, response.maybe_truncated) }
 }

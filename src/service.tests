@@ -5,8 +5,9 @@ import ./helpers { tree }
 // Returns the reply to one call, and how many requests it took.
 fn call(take replies: List<web.SendResult>) -> (Reply, Int) {
   var http = web.FakeHttp { replies }
-  reply = with Http = edit http { at("https://shop.example", 10s).get("/books") }
-  (reply, http.sent.size)
+  var service = at("https://shop.example", 10s)
+  reply = with Http = edit http { service.get("/books") }
+  (reply else panic("a first request is always sent"), http.sent.size)
 }
 
 test "an error is an answer, and isn't tried again" {
@@ -62,8 +63,8 @@ table written(part: Part) -> Str {
 
 fn is_sent(path: Url) -> Bool {
   var http = web.FakeHttp { replies: [web.reply(200)] }
-  service = Service { api: web.Client { site: web.site("https://shop.example") } }
-  with Http = edit http { service.get(path).status == 200 }
+  var service = Service { api: web.Client { site: web.site("https://shop.example") } }
+  with Http = edit http { service.get(path)?.status == 200 }
 }
 
 test "a path can be filled just if the client sends the address" (parts: [Part; 4]) {
@@ -79,4 +80,39 @@ test "a path can be filled just if the client sends the address" (parts: [Part; 
 test "any status that a contract can promise is an answer" {
   status = Status.of(each(100..=999)) else return
   expect call(List.filled(3, web.reply(u16(status)))).0.status == u16(status)
+}
+
+test "a part of a body is never taken for all of it" {
+  body: List<u8> = each([], ['1'])
+  expect call([:response(web.Response { status: 404, body, truncated: true })])
+    is (Reply { status: some(404), body: :missing(_) }, 1)
+}
+
+test "a try that couldn't connect doesn't hide what an earlier one got" {
+  unsent = web.SendResult.not_sent(:peer_closed)
+  expect call([:truncated(200, :ended_early), unsent, unsent])
+    is (Reply { status: some(200), body: :missing(_) }, 3)
+}
+
+test "a try isn't repeated where that can't help" {
+  expect call([web.reply(429, headers: [("x-should-retry", "false")]), web.reply(200)]).1 == 1
+  expect call([:not_sent(:tls_mismatch), web.reply(200)]).1 == 1
+  expect call([:too_large(200, :headers), web.reply(200)]).1 == 1
+}
+
+// The wait that a 429 with these headers asks for, when our clock says 08:49:37.
+fn wait_for(headers: [(Str, Str)]) -> Duration? {
+  requested_wait(web.reply(429, "", headers), Moment.from_seconds(784_111_777))
+}
+
+test "a date is measured by the service's clock, or else by ours" {
+  until = ("retry-after", "Sun, 06 Nov 1994 08:50:07 GMT")
+  expect wait_for([until]) == 30s and wait_for([until, ("date", "today")]) == 30s
+  expect wait_for([until, ("date", "Sun, 06 Nov 1994 08:50:00 GMT")]) == 7s
+  expect wait_for([until, ("date", "Sun, 06 Nov 1994 09:00:00 GMT")]) == 0s
+}
+
+test "of several waits, the longest that can be read counts" {
+  expect wait_for([("retry-after", "1"), ("retry-after", "soon"), ("Retry-After", "1.5")]) == 2s
+  expect wait_for([("retry-after", each("", "-1", "soon"))]) is none
 }
