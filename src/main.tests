@@ -2,8 +2,8 @@
 import json
 import time
 import server/scenarios {
-  Behavior, CommandResult, FakeResponse, PeerRequest, Peers, peer_address, run_command, set_peer,
-  set_peer_behavior,
+  Behavior, CommandResult, FakeResponse, PeerRequest, PeerResponse, Peers, peer_address,
+  run_command, set_peer, set_peer_behavior,
 }
 
 with scenarios
@@ -510,15 +510,15 @@ fn Try.response(self) -> FakeResponse {
 test "whatever each try gets, the next goes out when the service allows, and no sooner" (
   tries: [[Try; 3]; 4],
 ) {
-  paths: List<Text> = ["/one/1", "/one/2", "/notes/1", "/notes/2"]
+  listed = paths("one", 2) + paths("notes", 2)
   serve_ids(2)
-  for at, path in paths { Peers.upset(path, tries[at].map(each => each.response())) }
+  for at, path in listed { Peers.upset(path, tries[at].map(each => each.response())) }
   with_contract(twenty, () => {
     run = check()
     requests = Peers.requests[1..]
     for at, request in requests {
       earlier_tries = requests[..at].count(each => path_of(each) == path_of(request))
-      own_tries = tries[paths.find(path_of(request)) else panic("no other path is listed")]
+      own_tries = tries[listed.find(path_of(request)) else panic("no other path is listed")]
       asked = match own_tries[earlier_tries] {
         :seconds(wait) | :date(wait) => 1s * wait.seconds
         else => 0s
@@ -532,6 +532,56 @@ test "whatever each try gets, the next goes out when the service allows, and no 
       if requests.get(at + 1) is some(next) { expect asked <= next.at - request.at < asked + 1s }
     }
 
-    expect Set.of(requests.map(path_of)) == Set.of(paths)
+    expect paths_seen()[1..] == listed
+  })
+}
+
+// The paths that the service saw, each once.
+fn paths_seen() -> List<Text> { Set.of(Peers.requests.map(path_of)).keys() }
+
+fn paths(route: Str, count: Int) -> List<Text> { List.filled_by(count, at => "/{route}/{at + 1}") }
+
+test "a route that leaves five requests in a row unanswered gets no more, and the others go on" {
+  serve_ids()
+  with_contract(twenty, () => {
+    response = each(PeerResponse.drop, :stall, :status(429))
+    set_peer_behavior("shop", Behavior { path: "/one/", response })
+    started = Clock.now()
+    run = check("--timeout 200ms")
+    expect unanswered(run) == paths("one", 5) and Clock.now() - started < 5s
+    expect run.stdout.contains(
+      "\none: GET /one/\{id\} (5 requests)\n  untested  the status is 200\n"
+    )
+    expect run.stdout.lines().last_items(3) == [
+      "one: 15 addresses left out, as five requests in a row went unanswered",
+      "",
+      "7 kept, 0 broken, 5 untested (26 requests)",
+    ]
+    expect run.exit_code == 3
+  })
+}
+
+// Enough lost connections for every try, since the client sends one again if it had been idle.
+const never_answered = List.filled(6, FakeResponse { status: 0 })
+
+test "the service sees nothing of the addresses that are left out" {
+  serve_ids()
+  for path in paths("one", 20) { Peers.upset(path, never_answered) }
+  with_contract(twenty, () => {
+    expect check().exit_code == 3
+    expect paths_seen() == [Text("/all")] + paths("one", 5) + paths("notes", 20)
+  })
+}
+
+test "any answer starts a route's count of unanswered requests again" {
+  serve_ids()
+  for path in paths("one", 9) { Peers.upset(path, never_answered) }
+  Peers.upset("/one/5", [FakeResponse { status: 500 }])
+  with_contract(twenty, () => {
+    run = check()
+    expect paths_seen().size == 41 and unanswered(run).size == 8 and run.exit_code == 1
+    expect run.stdout.contains(
+      "broken    the status is 200\n            GET /one/5: the status is 500\n"
+    )
   })
 }
