@@ -81,3 +81,46 @@ test "a route's own identifier is passed on to the routes below it" {
   expect called(contract, pages)[3..]
     == ["/shops/a%20b/books/1", "/shops/c/books/1", "/shops/c/books/2"]
 }
+
+// `books` takes its turn first, and gets more identifiers from `authors` in a second round.
+const two_rounds = `
+  route all GET /all { body list of int  link $[*] to books(id: @)  link $[*] to authors(id: @) }
+  route books GET /books/{id} { body any }
+  route authors GET /authors/{id} { body list of int  link $[*] to books(id: @) }
+  `
+
+type Fate = answered | error | not_json | lost | cut_off
+type Spell = Int where 1 <= it <= 6
+
+test "a route gets requests until five in a row go unanswered, and none after" (
+  spells: [(Fate, Spell); 8],
+) {
+  fates = spells.flat_map(((fate, size)) => List.filled(size, fate))
+  var turn = 0, misses = Map<Text, Int>(), due = Set<Text>(), sent = Set<Text>()
+  _ = run(parser.parse(two_rounds), none, path => {
+    if Str(path) == "/all" {
+      for id in 1..=8 { due.extend(["/books/{id}", "/authors/{id}"]) }
+      return Reply { status: 200, body: reply.parse_body("[1, 2, 3, 4, 5, 6, 7, 8]") }
+    }
+
+    sent.add(Str(path))
+    fate = fates[turn % fates.size]
+    turn += 1
+    edit in_a_row = misses.get_or_insert(Str(path).cut_last('/').0, 0)
+    expect in_a_row < 5
+    in_a_row = if fate is :lost | :cut_off { in_a_row + 1 } else { 0 }
+    if fate == :answered and Str(path).starts_with("/authors") { due.add("/books/{100 + turn}") }
+
+    match fate {
+      :answered => Reply { status: 200, body: reply.parse_body("[{100 + turn}]") }
+      :error => Reply { status: 500, body: :missing("cut off") }
+      :not_json => Reply { status: 200, body: reply.parse_body("<") }
+      :lost => Reply { status: none, body: :missing("lost") }
+      :cut_off => Reply { status: 200, body: :missing("cut off") }
+    }
+  })
+
+  for path in due {
+    expect sent.has(path) or misses.get(path.cut_last('/').0) == 5
+  }
+}
