@@ -10,8 +10,6 @@
 - Should an answer that breaks off be tried again? Here it is, if its status is a 2xx or a redirect,
   and only the last try is judged. So a cut-off 302 and then a good 200 keep "the status is 200",
   which is an exception to rule 2. Not retrying would fail more runs on a poor network.
-- Should a run stop when the service does? Here it goes on to every identifier. One that hangs takes
-  three timeouts each. It could stop instead, and leave the rest untested.
 - Should half of a surrogate pair, as from a title that's cut in an emoji, spoil a whole body? Here
   it does, even in a field that the contract doesn't list, since it can't be read exactly. It could
   count as unanswered instead of broken.
@@ -28,7 +26,7 @@
 3. An absent field, a null and an empty value are always told apart.
 4. Every violation names its request, and the exact place in the response.
 5. Every route that real identifiers lead to is called, and no identifier is made up. The only
-   exceptions are `--sample` and too long a wait.
+   exceptions are `--sample`, too long a wait, and a route that has stopped answering.
 6. Checking only reads, and nothing that the service sends can steer a request to another place.
 7. No request goes out while the service has asked for a wait.
 8. A run that gave up on any address never exits with 0.
@@ -68,6 +66,8 @@
   clocks may differ. Of several waits in one response, the longest counts. Only a 429 can ask for one.
 - A 429 whose headers are cut off or over 256 KiB, or whose gzip is damaged, has no usable
   `Retry-After`, since the HTTP client doesn't pass it on.
+- The requests that count toward a route's five are just those that the report lists as unanswered.
+  So a last 429 counts, and so does a body that can't be had, if the route promises one.
 - An address that's left out uses up a place in `--sample`. Those beyond it are "not sampled".
 - A character that could drive a terminal is shown as a JSON escape, such as `\u202e`.
 - A body that repeats a name in an object, or has half of a surrogate pair, breaks "the body is

@@ -27,7 +27,7 @@ Part of the report:
 
 | Option | |
 |-|-|
-| `--sample N` | Make at most N requests to each route. Without it, every identifier is followed, so use it on a large service, or one whose links never end |
+| `--sample N` | Make at most N requests to each route. Without it, every identifier is followed while the service keeps up, so use it on a large service, or one whose links never end |
 | `--timeout TIME` | How long to wait for each answer (10s by default) |
 | `--strict` | Fail if a promise is untested |
 | `--all` | List every violation, and not just each promise's first five |
@@ -35,8 +35,9 @@ Part of the report:
 If `SERVICE_TOKEN` is set, it's sent as a bearer token, over https or to this machine.
 
 After a 429 with `Retry-After`, no request goes to any route until that time has passed. If that's
-over 120 seconds, nothing more is sent. Each route's addresses that were left out get one line in
-the report, and promises pass over them as "not sent".
+over 120 seconds, nothing more is sent. A route also gets no more once five of its requests in a row
+have gone unanswered. Each route's addresses that were left out get one line in the report, and
+promises pass over them as "not sent".
 
 | Exit code | |
 |-|-|

@@ -20,13 +20,13 @@ pub fn run(contract: Contract, sample: Int?, get: fn(Url) -> Reply?) -> Crawl {
   claim result.exchanges.size == contract.routes.size
 
   // Each request is to a fixed route, or to where the answer to an earlier one leads.
-  claim before visit(target, call, _) {
-    is_fixed(target, call, contract) or any visit(source, _, _) returned earlier {
+  claim before visit(target, call, _, _) {
+    is_fixed(target, call, contract) or any visit(source, _, _, _) returned earlier {
       is_among(target, call, leads(contract, source, earlier) else [])
     }
   }
 
-  claim before visit(_, call, _) {
+  claim before visit(_, call, _, _) {
     last Queues.next returned some(taken) and taken.path == call.path
   }
 
@@ -48,6 +48,9 @@ pub fn run(contract: Contract, sample: Int?, get: fn(Url) -> Reply?) -> Crawl {
     answers.all_distinct(each => each.address)
       and (sample is none or sample is some(most) and answers.size <= max(most, 0))
   }
+
+  // A route gets no more just when five of its requests in a row have gone unanswered.
+  claim every index, route in contract.routes { gives_up_rightly(route, result.exchanges[index]) }
 
   order = plan.calling_order(contract.routes.map(route => plan.Stop {
     needs_identifiers: needs_identifiers(route),
@@ -76,7 +79,8 @@ pub fn run(contract: Contract, sample: Int?, get: fn(Url) -> Reply?) -> Crawl {
         invariant have_addresses(exchanges, pending.taken()) and were_visited(exchanges)
 
         call = pending.next(index) else break
-        exchange = visit(index, call, get)
+        is_given_up = has_stopped_answering(contract.routes[index], exchanges[index])
+        exchange = visit(index, call, is_given_up, get)
         offers = leads(contract, index, exchange) else []
         proof stays_on_track(
           contract, first_calls, pending.offered, exchanges, index, exchange, offers,
@@ -97,16 +101,28 @@ pub fn run(contract: Contract, sample: Int?, get: fn(Url) -> Reply?) -> Crawl {
 }
 
 // Every request is made here. `_target` says which route it's for, so that claims can ask.
-fn visit(_target: Size, call: Call, get: fn(Url) -> Reply?) -> Exchange {
+fn visit(_target: Size, call: Call, is_given_up: Bool, get: fn(Url) -> Reply?) -> Exchange {
   claim result.address == call.path and identical(result.arguments, call.arguments)
+  claim (result.outcome is :left_out(:no_answers)) == is_given_up
 
-  outcome: Outcome = if get(call.path) is some(reply) {
+  outcome: Outcome = if is_given_up {
+    :left_out(:no_answers)
+  } else if get(call.path) is some(reply) {
     :sent(reply)
   } else {
     :left_out(:long_wait)
   }
 
   Exchange { address: Str(call.path), arguments: call.arguments, outcome }
+}
+
+const most_unanswered = 5
+
+// `earlier` is all of the route's exchanges so far.
+fn has_stopped_answering(route: Route, earlier: [Exchange]) -> Bool {
+  earlier.last() is some(Exchange { outcome: :left_out(:no_answers), .. })
+    or earlier.size >= most_unanswered
+      and earlier.last_items(most_unanswered).all(each => each.shortfall(route) is not none)
 }
 
 fn needs_identifiers(route: Route) -> Bool { not route.path.parameters().is_empty() }
@@ -177,7 +193,15 @@ fn leads(contract: Contract, source: Size, exchange: Exchange) -> List<Offer>? {
 spec fn were_visited(exchanges: [List<Exchange>]) -> Bool {
   every index, answers in exchanges {
     every exchange in answers {
-      any visit(target, _, _) returned made { target == index and identical(made, exchange) }
+      any visit(target, _, _, _) returned made { target == index and identical(made, exchange) }
+    }
+  }
+}
+
+spec fn gives_up_rightly(route: Route, exchanges: [Exchange]) -> Bool {
+  every at, exchange in exchanges {
+    (exchange.outcome is :left_out(:no_answers)) == any end in 5..=at {
+      every earlier in end - 5..end { exchanges[earlier].shortfall(route) is not none }
     }
   }
 }

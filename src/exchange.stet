@@ -8,6 +8,7 @@ import ./reply { Reply }
 // Why the run gave up on an address.
 pub table Cause | reason: Str {
   long_wait     | "the service asked for a wait of over 120 seconds"
+  no_answers    | "five requests in a row went unanswered"
 }
 
 pub type Outcome = sent(Reply) | left_out(Cause)
