@@ -1,5 +1,5 @@
 // Calls every route that identifiers can be found for, and keeps the answers.
-import ./contract { Contract, Route }
+import ./contract { Contract, Route, Status }
 import ./exchange { Exchange, Outcome }
 import ./link { Call }
 import ./plan
@@ -14,19 +14,19 @@ pub data Crawl {
   exchanges: List<List<Exchange>>,  // for each route, as the contract lists them
 }
 
-// `sample` is the most requests that one route may get. `get` returns none, and sends nothing, once
-// the service has asked for too long a wait.
-pub fn run(contract: Contract, sample: Int?, get: fn(Url) -> Reply?) -> Crawl {
+// `sample` is the most requests that one route may get. `get` is given an address and its promised
+// status. It returns none, and sends nothing, once the service has asked for too long a wait.
+pub fn run(contract: Contract, sample: Int?, get: fn(Url, Status) -> Reply?) -> Crawl {
   claim result.exchanges.size == contract.routes.size
 
   // Each request is to a fixed route, or to where the answer to an earlier one leads.
-  claim before visit(target, call, _, _) {
-    is_fixed(target, call, contract) or any visit(source, _, _, _) returned earlier {
+  claim before visit(target, call, _, _, _) {
+    is_fixed(target, call, contract) or any visit(source, _, _, _, _) returned earlier {
       is_among(target, call, leads(contract, source, earlier) else [])
     }
   }
 
-  claim before visit(_, call, _, _) {
+  claim before visit(_, call, _, _, _) {
     last Queues.next returned some(taken) and taken.path == call.path
   }
 
@@ -79,8 +79,7 @@ pub fn run(contract: Contract, sample: Int?, get: fn(Url) -> Reply?) -> Crawl {
         invariant have_addresses(exchanges, pending.taken()) and were_visited(exchanges)
 
         call = pending.next(index) else break
-        is_given_up = has_stopped_answering(contract.routes[index], exchanges[index])
-        exchange = visit(index, call, is_given_up, get)
+        exchange = visit(index, call, contract.routes[index], exchanges[index], get)
         offers = leads(contract, index, exchange) else []
         proof stays_on_track(
           contract, first_calls, pending.offered, exchanges, index, exchange, offers,
@@ -101,13 +100,20 @@ pub fn run(contract: Contract, sample: Int?, get: fn(Url) -> Reply?) -> Crawl {
 }
 
 // Every request is made here. `_target` says which route it's for, so that claims can ask.
-fn visit(_target: Size, call: Call, is_given_up: Bool, get: fn(Url) -> Reply?) -> Exchange {
+// `earlier` is all of that route's exchanges so far.
+fn visit(
+  _target: Size,
+  call: Call,
+  route: Route,
+  earlier: [Exchange],
+  get: fn(Url, Status) -> Reply?,
+) -> Exchange {
   claim result.address == call.path and identical(result.arguments, call.arguments)
-  claim (result.outcome is :left_out(:no_answers)) == is_given_up
+  claim (result.outcome is :left_out(:no_answers)) == has_stopped_answering(route, earlier)
 
-  outcome: Outcome = if is_given_up {
+  outcome: Outcome = if has_stopped_answering(route, earlier) {
     :left_out(:no_answers)
-  } else if get(call.path) is some(reply) {
+  } else if get(call.path, route.status) is some(reply) {
     :sent(reply)
   } else {
     :left_out(:long_wait)
@@ -118,7 +124,6 @@ fn visit(_target: Size, call: Call, is_given_up: Bool, get: fn(Url) -> Reply?) -
 
 const most_unanswered = 5
 
-// `earlier` is all of the route's exchanges so far.
 fn has_stopped_answering(route: Route, earlier: [Exchange]) -> Bool {
   earlier.last() is some(Exchange { outcome: :left_out(:no_answers), .. })
     or earlier.size >= most_unanswered
@@ -193,7 +198,7 @@ fn leads(contract: Contract, source: Size, exchange: Exchange) -> List<Offer>? {
 spec fn were_visited(exchanges: [List<Exchange>]) -> Bool {
   every index, answers in exchanges {
     every exchange in answers {
-      any visit(target, _, _, _) returned made { target == index and identical(made, exchange) }
+      any visit(target, _, _, _, _) returned made { target == index and identical(made, exchange) }
     }
   }
 }

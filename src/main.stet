@@ -20,7 +20,7 @@ claim never uses web.Http except [web.Client.send]
 
 // Each request is one of the crawl's visits, and is tried at most three times, at the address that
 // the visit is for. The crawl's own claims say which addresses those are.
-claim before service.Service.get(_, _) inside crawl.visit { service.Service.get never called }
+claim before service.Service.get(_, _, _) inside crawl.visit { service.Service.get never called }
 claim before web.Client.send(_, _, _) inside service.Service.get { web.Client.send.calls.size < 3 }
 
 claim before web.Client.send(_, path, _) {
@@ -60,7 +60,7 @@ fn run(options: Options) -> u8 {
 
   // The report says which calls failed, so the client needn't log them too.
   answers = with Http = client.new_pool(quiet: true) {
-    crawl.run(contract, options.sample, path => target.get(path))
+    crawl.run(contract, options.sample, (path, promised) => target.get(path, promised))
   }
 
   result = assessment.assess(contract, answers)

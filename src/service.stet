@@ -6,6 +6,7 @@ import settings
 import tasks
 import time
 import web
+import ./contract { Status }
 import ./reply { Reply }
 
 pub type Service { api: web.Client, pause: Pause = :until(MonotonicTime.distant_past()) }
@@ -29,11 +30,21 @@ pub fn at(url: Url, timeout: Duration) -> Service {
   Service { api: web.Client { site: web.site(url), auth, timeout, headers } }
 }
 
-// Returns none, and sends nothing, once the service has asked for too long a wait.
-pub fn Service.get(edit self, path: Url) -> Reply? {
+// `promised` is the route's status. Returns none, and sends nothing, once the service has asked for
+// too long a wait.
+pub fn Service.get(edit self, path: Url, promised: Status) -> Reply? {
   claim before web.Client.send(_, sent, _) { sent == path }
   claim if result is some(reply) and reply.status is none { reply.body is :missing(_) }
   claim (result is none) == (old @pause is :for_good)
+
+  // A try that breaks the promise of a status is the answer, and is the last.
+  claim every web.Client.send(_, _, _) returned tried {
+    if breaks(tried, promised) { result is some(reply) and reply.status == tried.status() }
+  }
+
+  claim before web.Client.send(_, _, _) {
+    every web.Client.send(_, _, _) returned tried { not breaks(tried, promised) }
+  }
 
   // The client's own retries would only wait within one call, and hide all but the last try.
   var retries = backoff.Backoff(max_attempts: 3)
@@ -46,6 +57,10 @@ pub fn Service.get(edit self, path: Url) -> Reply? {
   }
 
   reply_from(result)
+}
+
+spec fn breaks(tried: web.SendResult, promised: Status) -> Bool {
+  tried.status() is some(status) and status != promised and status != 429
 }
 
 // Makes one try, as soon as the service allows it.

@@ -1,12 +1,11 @@
 import ./address
-import ./contract { Status }
 import ./helpers { tree }
 
 // Returns the reply to one call, and how many requests it took.
-fn call(take replies: List<web.SendResult>) -> (Reply, Int) {
+fn call(take replies: List<web.SendResult>, promised: Status = 200) -> (Reply, Int) {
   var http = web.FakeHttp { replies }
   var service = at("https://shop.example", 10s)
-  reply = with Http = edit http { service.get("/books") }
+  reply = with Http = edit http { service.get("/books", promised) }
   (reply else panic("a first request is always sent"), http.sent.size)
 }
 
@@ -64,7 +63,7 @@ table written(part: Part) -> Str {
 fn is_sent(path: Url) -> Bool {
   var http = web.FakeHttp { replies: [web.reply(200)] }
   var service = Service { api: web.Client { site: web.site("https://shop.example") } }
-  with Http = edit http { service.get(path)?.status == 200 }
+  with Http = edit http { service.get(path, 200)?.status == 200 }
 }
 
 test "a path can be filled just if the client sends the address" (parts: [Part; 4]) {
