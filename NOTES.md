@@ -7,9 +7,6 @@
   may have no data for an optional field.
 - Should an identifier with a slash be sent? Here it is, as `%2F`, since real ones have them. But a
   server that decodes a path before it routes it would take `1/export` for another of its routes.
-- Should an answer that breaks off be tried again? Here it is, if its status is a 2xx or a redirect,
-  and only the last try is judged. So a cut-off 302 and then a good 200 keep "the status is 200",
-  which is an exception to rule 2. Not retrying would fail more runs on a poor network.
 - Should half of a surrogate pair, as from a title that's cut in an emoji, spoil a whole body? Here
   it does, even in a field that the contract doesn't list, since it can't be read exactly. It could
   count as unanswered instead of broken.
@@ -22,7 +19,7 @@
 
 ## Rules that must always hold
 1. A promise that no response exercised is never marked as kept.
-2. A promise that any response broke is marked as broken, and the run doesn't pass.
+2. A promise that any try's response broke is marked as broken, and the run doesn't pass.
 3. An absent field, a null and an empty value are always told apart.
 4. Every violation names its request, and the exact place in the response.
 5. Every route that real identifiers lead to is called, and no identifier is made up. The only
@@ -62,6 +59,9 @@
 - A path can't have a parameter inside a percent escape, as `/a%{id}` does. Write `%25` for a `%`.
 - A timeout, a lost connection or a 429 is tried up to three times, and then counts as unanswered.
   So 429 can't be promised. Any other status is an answer, a redirect included.
+- A body that breaks off is only asked for again if its status is the promised one, and is a 2xx or
+  a redirect. The part that came is no evidence. A response whose headers break off has no status,
+  and counts as a lost connection.
 - A date in `Retry-After` is measured from the response's own `Date`, if it has one, since the two
   clocks may differ. Of several waits in one response, the longest counts. Only a 429 can ask for one.
 - A 429 whose headers are cut off or over 256 KiB, or whose gzip is damaged, has no usable

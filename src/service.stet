@@ -49,7 +49,11 @@ pub fn Service.get(edit self, path: Url, promised: Status) -> Reply? {
   // The client's own retries would only wait within one call, and hide all but the last try.
   var retries = backoff.Backoff(max_attempts: 3)
   var result = try @send(path)
-  while is_worth_retrying(result) and @pause is not :for_good and retries.wait() {
+  while is_worth_retrying(result, promised) and @pause is not :for_good and retries.wait() {
+    invariant every web.Client.send(_, _, _) returned tried {
+      not breaks(tried, promised) or tried.status() == result.status()
+    }
+
     next = @send(path) else break
 
     // A try that reached the service says more than a later one that didn't.
@@ -99,12 +103,12 @@ fn requested_wait(result: web.SendResult, now: Moment) -> Duration? {
     .max()
 }
 
-// Trying again after a 5xx would hide a promise that's only broken now and then.
-fn is_worth_retrying(result: web.SendResult) -> Bool {
+// Trying again after a wrong status would hide a promise that's only broken now and then.
+fn is_worth_retrying(result: web.SendResult, promised: Status) -> Bool {
   match result {
     :response(response) =>
       response.status == too_many_requests and response.header("x-should-retry") != "false"
-    :truncated(status, _) => status < 400
+    :truncated(status, _) => status == promised and status < 400
     :not_sent(reason) => not reason.is_lasting()
     :lost(_) | :timed_out => true
     :too_large(_, _) | :invalid(_) | :canceled(_) => false

@@ -115,3 +115,10 @@ test "of several waits, the longest that can be read counts" {
   expect wait_for([("retry-after", "1"), ("retry-after", "soon"), ("Retry-After", "1.5")]) == 2s
   expect wait_for([("retry-after", each("", "-1", "soon"))]) is none
 }
+
+test "a body that breaks off is only asked for again if it had the promised status" {
+  (promised, status) = (each(200, 302), each(200, 201, 206, 302, 307))
+  (reply, try_count) =
+    call([:truncated(u16(status), :ended_early), web.reply(u16(promised))], promised)
+  expect reply.status == u16(status) and try_count == if status == promised { 2 } else { 1 }
+}
