@@ -46,3 +46,17 @@ test "a key only repeats within its own list" {
   expect rule.check(selector.root(tree("[[1, 2], [2, 1], [1]]")))
     == [:held, :held, :passed_over("$[2]", :lone)]
 }
+
+test "a list inside an object that's null or absent can't have any total but 0" {
+  rule = CountRule { list: steps(["page", "items"]), total: steps(["total"]) }
+  (page, words) = each((`"page": null,`, "null"), ("", "absent"))
+  total = each("5", "-1", "0.5")
+  expect rule.check(selector.root(tree("\{{page} \"total\": {total}\}")))
+    == :violated("$.total", "is the number {total}, but $.page is {words}")
+  expect rule.check(selector.root(tree("\{{page} \"total\": {each("0", "-0.0", "0e3")}\}")))
+    is :passed_over("$.page", _)
+}
+
+test "a list of the wrong type is left to its type's promise" {
+  expect counted(`{"items": "none", "total": 5}`) == :passed_over("$.items", :wrong_type)
+}

@@ -585,3 +585,36 @@ test "any answer starts a route's count of unanswered requests again" {
     )
   })
 }
+
+const counted = `
+  route a GET /a {
+    body { items: optional nullable list of int, total: int }
+    count $.items = $.total
+  }
+  `
+
+test "a total with no list breaks the count" {
+  (body, words) = each((`{"items": null, "total": 5}`, "null"), (`{"total": 5}`, "absent"))
+  Peers.serve("/a", body)
+  with_contract(counted, () => {
+    run = check()
+    expect run.exit_code == 1
+      and run.stdout.contains(
+        "broken    $.total counts $.items\n"
+          + "            GET /a: $.total is the number 5, but $.items is {words}\n"
+      )
+  })
+}
+
+test "a total of 0 only bears out the count beside an empty list" {
+  (body, verdict) = each(
+    (`{"items": null, "total": 0}`, "untested  "),
+    (`{"total": 0}`, "untested  "),
+    (`{"items": [], "total": 0}`, "kept      "),
+  )
+  Peers.serve("/a", body)
+  with_contract(counted, () => {
+    run = check()
+    expect run.exit_code == 0 and run.stdout.contains("{verdict}$.total counts $.items")
+  })
+}
