@@ -105,8 +105,8 @@ pub data CountRule { list: Selector, total: Selector }
 pub fn CountRule.text(self) -> Text { "{@total.text_from("$")} counts {@list.text_from("$")}" }
 
 pub fn CountRule.check(self, body: Spot) -> Finding {
-  // A total is judged just when it's a number and its list is a list, so neither counts as 0 when
-  // it's absent or null.
+  // A total is only judged if it's a number, so it doesn't count as 0 when it's absent or null. A
+  // list that's absent or null has no items to count, but isn't an empty one either.
   claim match (@list.select_one(body), @total.select_one(body)) {
     (
       Spot { value: some(:list(items)), is_reached: true, .. },
@@ -116,6 +116,10 @@ pub fn CountRule.check(self, body: Spot) -> Finding {
     } else {
       blames(result, @total.select_one(body))
     }
+    (
+      Spot { value: none | some(:null), .. },
+      Spot { value: some(:number(number)), is_reached: true, .. },
+    ) if number.compare(json.Number.from_int(0)) != 0 => blames(result, @total.select_one(body))
     else => result is :passed_over(_, _)
   }
 
