@@ -10,8 +10,8 @@
 - Should half of a surrogate pair, as from a title that's cut in an emoji, spoil a whole body? Here
   it does, even in a field that the contract doesn't list, since it can't be read exactly. It could
   count as unanswered instead of broken.
-- Does a null or absent list break a `count` of 5, or a `=` with `[*]`? Here it's passed over, so
-  only its type can object. It does break an `in`.
+- Does a null or absent list break a `=` with `[*]`? Here it's passed over, so only its type can
+  object. It does break an `in`.
 - Is a value that's compared with itself exercised? Here it is, so if an item links to the answer
   that it's in, `@.title = book.title` is kept.
 - Should texts sort by a language's rules? Here they sort by their bytes, so a service that puts
@@ -48,6 +48,8 @@
 - With `[*]` on the right of a `=`, the first item that links to an answer is compared with every
   value there. Later items get the same verdict from at most two: the first, and the first that
   differs from it. So a report doesn't list, or count, every pair.
+- A list that's absent or null, or inside an object that is, breaks a `count` of any number but 0.
+  With 0 it's passed over, since null isn't empty.
 - A list that's absent, null or empty breaks an `in`. The line names the first place of each kind
   that had no value to compare.
 - Each answer is checked by itself, so `sorted`, `unique`, `count` and `in` don't span pages.

@@ -113,8 +113,9 @@ Those about results cover calls that return, so they don't rule out a panic or a
   reported just if it belongs before the last ranked one that it ties with. That this finds all
   disorder in a list is only tested, as is how values rank and tie, such as by instant or without
   case.
-- `unique` only holds where a list has two different keys, and reports just the repeats. `count` is
-  judged just when it has both a list and a number. `in` holds just if a real value has a match.
+- `unique` only holds where a list has two different keys, and reports just the repeats. `count`
+  holds just if its number is its list's length. It's broken just by another length, or by a number
+  other than 0 where the list is absent or null. `in` holds just if a real value has a match.
   `=` holds only for two real values that are alike all the way down, and is broken only where they
   differ. An item that differs from any value on the right is reported. That each of those values is
   named too is only tested.

@@ -125,10 +125,23 @@ pub fn CountRule.check(self, body: Spot) -> Finding {
 
   list = @list.select_one(body)
   total = @total.select_one(body)
-  Spot { value: some(:list(items)), is_reached: true, .. } = list else return values.pass_over(list)
+  size = match list {
+    Spot { value: some(:list(items)), is_reached: true, .. } => items.size
+    Spot { value: none | some(:null), .. } if is_other_than_zero(total) =>
+      return miscount(list, total)
+    else => return values.pass_over(list)
+  }
+
   Spot { value: some(:number(number)), is_reached: true, .. } =
     total else return values.pass_over(total)
+  if number.compare(json.Number.from_int(size)) == 0 { :held } else { miscount(list, total) }
+}
 
-  if number.compare(json.Number.from_int(items.size)) == 0 { return :held }
+fn is_other_than_zero(total: Spot) -> Bool {
+  total is Spot { value: some(:number(number)), is_reached: true, .. }
+    and number.compare(json.Number.from_int(0)) != 0
+}
+
+fn miscount(list: Spot, total: Spot) -> Finding {
   values.fault(total, ", but {list.place} is {values.describe(list.value)}")
 }
