@@ -303,3 +303,12 @@ test "a run that left an address out doesn't pass, though all that it sent was a
     == [(1, none), (1, some(LeftOut { count: 1, cause: :long_wait }))]
   expect result.exit_code(is_strict: false) == 3
 }
+
+test "a first item that has no value to compare doesn't hide what differs from the next" {
+  result = assess_pages(pages_of([:not_an_object, :one], [:two, :two, :two]), everything)
+  for at in 0..3 {
+    ending = "GET /shelf, $.items[{at}].x is the number 2.0"
+    expect violations(result)
+      .any(each => each.request == "GET /books" and each.problem.ends_with(ending))
+  }
+}

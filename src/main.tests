@@ -618,3 +618,23 @@ test "a total of 0 only bears out the count beside an empty list" {
     expect run.exit_code == 0 and run.stdout.contains("{verdict}$.total counts $.items")
   })
 }
+
+test "--all names every value on either side of a `=` that differs from one on the other" {
+  contract = `
+    route a GET /a { body list of { k: text } link $[*] to b { @.k = b[*].k } }
+    route b GET /b { body list of { k: text } }
+    `
+  Peers.serve("/a", `[{"k":"y"},{"k":"x"}]`)
+  Peers.serve("/b", `[{"k":"x"},{"k":"y"},{"k":"y"}]`)
+  with_contract(contract, () => {
+    run = check("--all")
+    expect run.exit_code == 1
+      and run.stdout.lines()[7..12] == [
+        "  broken    $[*].k agrees with b[*].k",
+        `            GET /a: $[0].k is the text "y", but in GET /b, $[0].k is the text "x"`,
+        `            GET /a: $[1].k is the text "x", but in GET /b, $[1].k is the text "y"`,
+        `            GET /a: $[1].k is the text "x", but in GET /b, $[2].k is the text "y"`,
+        "",
+      ]
+  })
+}
