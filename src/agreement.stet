@@ -85,6 +85,23 @@ pub spec fn Agreement.is_fair_to_all(
     }
 }
 
+// Whether the item and the holder both have something to compare, and it isn't the same.
+pub spec fn Agreement.differs(self, item: Spot, holder: Spot) -> Bool {
+  not @here.picks_many()
+    and not is_obstructed(@here.select_one(item))
+    and @is_comparable(holder)
+    and not are_equal(@here.select_one(item).value, @value_in(holder).value)
+}
+
+// Whether the finding is a violation that ends by naming the holder's value, or a place within it,
+// in the answer to `request`.
+pub spec fn Agreement.names(self, finding: Finding, request: Str, holder: Spot) -> Bool {
+  finding is :violated(_, problem) and any way: List<Turn> {
+    theirs = @value_in(holder).along(way)
+    problem.ends_with("{request}, {theirs.place} is {describe(theirs.value)}")
+  }
+}
+
 // Returns one or two holders that give any item the same verdict as all of them would: the first,
 // and the first that differs from it. No value can equal both.
 pub fn Agreement.stand_ins(self, take body: Spot) -> List<Spot> {

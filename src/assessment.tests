@@ -254,7 +254,7 @@ test "an agreement with each item of a list matches a model" (
   listed: List<Cell>,
   on_shelf: List<Cell>,
 ) {
-  var is_borne_out = false, disagreeing = Set<Text>()
+  var is_borne_out = false, disagreeing = Set<Text>(), offenders = Set<Text>()
   for id, cell in listed {
     for other_id, other in on_shelf {
       if cell == :not_an_object or other == :not_an_object { continue }
@@ -263,6 +263,7 @@ test "an agreement with each item of a list matches a model" (
       (ours, theirs) = (book.get("x"), other_book.get("x"))
       if ours.map(x => json.normalize(x.json())) != theirs.map(x => json.normalize(x.json())) {
         disagreeing.add("$.items[{id}].x")
+        offenders.add("$.items[{other_id}].x")
       } else if cell is not :absent | :null {
         is_borne_out = true
       }
@@ -272,6 +273,10 @@ test "an agreement with each item of a list matches a model" (
   promises = assess_pages(pages_of(listed, on_shelf), everything).sections[0].promises
   seen = (try promises.first_where(each => each.text.ends_with("with shelf.items[*].x"))).evidence
   expect Set.of(seen.violations.map(each => each.place)) == disagreeing
+  named = seen.violations.filter_map(
+    each => Text((try each.problem.cut_text("GET /shelf, ").1).cut(' ').0)
+  )
+  expect Set.of(named) == offenders
   expect (seen.verdict() == :kept) == (is_borne_out and disagreeing.is_empty())
 }
 

@@ -16,8 +16,8 @@ pub fn promises(contract: Contract, crawl: Crawl, index: Size) -> List<Promise> 
   claim every link in contract.routes[index].links {
     every question in questions(link) {
       result.any(
-        promise => is_about(
-          promise,
+        each => is_about(
+          each,
           Trial.of(question, link, contract, crawl, index),
           contract.routes[index],
           crawl.exchanges[index],
@@ -26,11 +26,11 @@ pub fn promises(contract: Contract, crawl: Crawl, index: Size) -> List<Promise> 
     }
   }
 
-  claim every promise in result {
+  claim every each in result {
     any link in contract.routes[index].links {
       any question in questions(link) {
         is_about(
-          promise,
+          each,
           Trial.of(question, link, contract, crawl, index),
           contract.routes[index],
           crawl.exchanges[index],
@@ -41,13 +41,76 @@ pub fn promises(contract: Contract, crawl: Crawl, index: Size) -> List<Promise> 
 
   var all = List<Promise>()
   for link in contract.routes[index].links {
-    for question in questions(link) {
-      trial = Trial.of(question, link, contract, crawl, index)
-      all.push(trial.gather(contract.routes[index], crawl.exchanges[index]))
-    }
+    for question in questions(link) { all.push(promise(question, link, contract, crawl, index)) }
   }
 
   all
+}
+
+fn promise(
+  question: Question,
+  link: Link,
+  contract: Contract,
+  crawl: Crawl,
+  index: Size,
+) -> Promise {
+  require max(index, link.target) < min(contract.routes.size, crawl.exchanges.size)
+
+  spec source = contract.routes[index]
+  spec exchanges = crawl.exchanges[index]
+  spec target = contract.routes[link.target]
+  spec answers = crawl.exchanges[link.target]
+  claim is_about(result, Trial.of(question, link, contract, crawl, index), source, exchanges)
+
+  // Every value on the right of a `=` that differs from any item that links to it is named. The
+  // crawl has one answer for each address.
+  claim if question is :agreement(agreement)
+      and agreement.relation == :equal
+      and answers.all_distinct(each => each.address) {
+    every exchange in exchanges {
+      every lead: Lead {
+        if is_lead_in(lead, exchange, source, link, target) {
+          every answer in answers {
+            answer.address != lead.call.path
+              or names_offenders(result.evidence.looks, agreement, lead.item, target, answer)
+          }
+        }
+      }
+    }
+  }
+
+  Trial.of(question, link, contract, crawl, index)
+    .gather(contract.routes[index], crawl.exchanges[index])
+}
+
+spec fn is_lead_in(
+  lead: Lead,
+  exchange: Exchange,
+  source: Route,
+  link: Link,
+  target: Route,
+) -> Bool {
+  exchange.body(source) is :usable(body)
+    and link.harvest(target.path, exchange.arguments, selector.root(body))
+      .any(harvest => harvest is :lead(found) and identical(found, lead))
+}
+
+// Whether each value in the answer that differs from the item's is named by one of the looks.
+spec fn names_offenders(
+  looks: [Look],
+  agreement: Agreement,
+  item: Spot,
+  target: Route,
+  answer: Exchange,
+) -> Bool {
+  if answer.body(target) is :usable(body) {
+    every holder in agreement.holders(selector.root(body)) {
+      not agreement.differs(item, holder)
+        or looks.any(look => agreement.names(look.finding, answer.request(), holder))
+    }
+  } else {
+    true
+  }
 }
 
 fn questions(link: Link) -> List<Question> {
