@@ -45,9 +45,10 @@
   neighbors. There a null ties with a null, and an absent key with an absent one.
 - In an agreement or a sort, a field of a null or absent object counts as null or absent. Only the
   first difference between two values is reported.
-- With `[*]` on the right of a `=`, the first item that links to an answer is compared with every
-  value there. Later items get the same verdict from at most two: the first, and the first that
-  differs from it. So a report doesn't list, or count, every pair.
+- With `[*]` on the right of a `=`, two of the items that link to an answer are compared with every
+  value there: the first that has something to compare, and the first that differs from it. The
+  others get their verdicts from two values, picked in the same way. So every offender on either
+  side is named, but a report doesn't list, or count, every pair.
 - A list that's absent or null, or inside an object that is, breaks a `count` of any number but 0.
   With 0 it's passed over, since null isn't empty.
 - A list that's absent, null or empty breaks an `in`. The line names the first place of each kind

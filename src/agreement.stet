@@ -119,6 +119,33 @@ pub fn Agreement.stand_ins(self, take body: Spot) -> List<Spot> {
   [first, other]
 }
 
+// An item of the answer to `request`, and the address that it links to.
+pub data Linked { request: Text, item: Spot, address: Text }
+
+// Returns the request and the place of at most two items for each address: the first that has
+// something to compare, and the first that differs from it. No value can equal both.
+pub fn Agreement.representatives(self, items: [Linked]) -> Set<(Text, Text)> {
+  var chosen = Set<(Text, Text)>(), firsts = Map<Text, Size>(), seconds = Map<Text, Size>()
+  for at, each in items {
+    here = @here.select_one(each.item)
+    if is_obstructed(here) or seconds.has(each.address) { continue }
+
+    if firsts.get(each.address) is some(first) {
+      if first_difference(@here.select_one(items[first].item).value, here.value) is none {
+        continue
+      }
+
+      seconds[each.address] = at
+    } else {
+      firsts[each.address] = at
+    }
+
+    chosen.add((each.request, each.item.place))
+  }
+
+  chosen
+}
+
 // Whether these are some of the holders, and a value that equals theirs equals every holder's.
 pub spec fn Agreement.can_stand_in(self, few: [Spot], all: [Spot]) -> Bool {
   (every holder in few { all.any(each => identical(each, holder)) })

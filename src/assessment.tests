@@ -244,8 +244,9 @@ test "no promise's findings outgrow the answers, sound or not" (
     List.filled_by(count, at => on_shelf[at % 3]),
   )
 
+  // At worst, two items are compared with every value, and each of the others with two.
   for section in assess_pages(pages, everything).sections {
-    for promise in section.promises { expect finding_count(promise) <= 3 * count }
+    for promise in section.promises { expect finding_count(promise) <= 2 * count + (count - 2) * 2 }
   }
 }
 

@@ -1,5 +1,5 @@
 // The promises that take two answers to check: one with an item, and the one that it links to.
-import ./agreement { Agreement, Candidates }
+import ./agreement { Agreement, Candidates, Linked }
 import ./contract { Contract, Route }
 import ./crawl { Crawl }
 import ./evidence { Evidence, Finding, Look, Promise }
@@ -134,9 +134,9 @@ type Trial {
   candidates: List<Candidates?>,
   stand_ins: List<List<Spot>>,
 
-  // The request and the place of the first item that links to each answer. So that every value that
-  // differs there is named, a `=` compares that item with all of them, and not with the stand-ins.
-  first_items: Set<(Text, Text)>,
+  // The request and the place of one or two items for each answer. So that every value that differs
+  // there is named, a `=` compares these items with all of them, and not with the stand-ins.
+  representatives: Set<(Text, Text)>,
 }
   claim every address, at in @positions { at < @answers.size and @answers[at].address == address }
   claim every answer in @answers { @positions.has(answer.address) }
@@ -163,30 +163,33 @@ fn Trial.of(
 
   candidates = answers.map(answer => question.candidates(target, answer))
   stand_ins = answers.map(answer => question.stand_ins(target, answer))
-  first_items = if question is :agreement(Agreement { relation: :equal, there, .. })
-      and there.picks_many() {
-    find_first_items(link, target, contract.routes[index], crawl.exchanges[index])
+  representatives = if question is :agreement(agreement)
+      and agreement.relation == :equal
+      and agreement.there.picks_many() {
+    agreement.representatives(
+      linked_items(link, target, contract.routes[index], crawl.exchanges[index])
+    )
   } else {
     Set<(Text, Text)>()
   }
 
-  Trial { question, link, target, answers, positions, candidates, stand_ins, first_items }
+  Trial { question, link, target, answers, positions, candidates, stand_ins, representatives }
 }
 
-fn find_first_items(
-  link: Link,
-  target: Route,
-  source: Route,
-  exchanges: [Exchange],
-) -> Set<(Text, Text)> {
-  var items = Set<(Text, Text)>(), addresses = Set<Text>()
+fn linked_items(link: Link, target: Route, source: Route, exchanges: [Exchange]) -> List<Linked> {
+  from exchanges
+
+  var items = List<Linked>()
   for exchange in exchanges {
     :usable(body) = exchange.body(source) else continue
-    for harvest in link.harvest(target.path, exchange.arguments, selector.root(body)) {
-      :lead(lead) = harvest else continue
-      if addresses.has(Str(lead.call.path)) { continue }
-      addresses.add(Str(lead.call.path))
-      items.add((exchange.request(), lead.item.place))
+    for harvest in take link.harvest(target.path, exchange.arguments, selector.root(body)) {
+      if take harvest is :lead(lead) {
+        items.push(Linked {
+          request: exchange.request(),
+          address: Str(lead.call.path),
+          item: lead.item,
+        })
+      }
     }
   }
 
@@ -311,7 +314,7 @@ fn Trial.judge(self, own_request: Str, lead: Lead, at: Size) -> List<Finding> {
   claim if @question is :agreement(agreement) {
     match (@answers[at].body(@target), agreement.relation) {
       (:unusable(_), _) => result is [:passed_over(_, _)]
-      (:usable(body), :equal) => if @first_items.has((own_request, lead.item.place)) {
+      (:usable(body), :equal) => if @representatives.has((own_request, lead.item.place)) {
         result == agreement.check_equal(
           lead.item,
           @answers[at].request(),
@@ -334,7 +337,7 @@ fn Trial.judge(self, own_request: Str, lead: Lead, at: Size) -> List<Finding> {
   }
 
   match agreement.relation {
-    :equal if @first_items.has((own_request, lead.item.place)) =>
+    :equal if @representatives.has((own_request, lead.item.place)) =>
       agreement.check_equal(lead.item, request, agreement.holders(selector.root(body)))
     :equal => agreement.check_equal(lead.item, request, @stand_ins[at])
     :among => {

@@ -34,7 +34,12 @@ pub fn Link.text(self, target_name: Str) -> Text {
 }
 
 // `arguments` are those of the request that `body` answers.
-pub fn Link.harvest(self, target: Template, arguments: Arguments, body: Spot) -> List<Harvest> {
+pub fn Link.harvest(
+  self,
+  target: Template,
+  arguments: Arguments,
+  take body: Spot,
+) -> List<Harvest> {
   from body
 
   // Each item has its own outcome, and none is left out.
