@@ -4,6 +4,8 @@ import ./evidence { Finding }
 import ./selector { Selector, Spot, Turn, inside, value_at }
 import ./values { Presence, blames, describe, has_value, identity, presence }
 
+part proofs/agreement
+
 pub table Relation | phrase: Str {
   equal            | "agrees with"
   among            | "is among"
@@ -42,6 +44,12 @@ pub fn Agreement.check_equal(self, item: Spot, request: Str, holders: [Spot]) ->
   claim every holder in holders {
     not holder.is_reached or any finding in result {
       is_fair(finding, @here.select_one(item), request, @value_in(holder))
+    }
+  }
+
+  claim every holder in holders {
+    every way: List<Turn> {
+      not @differs(item, holder, way) or result.any(finding => @names(finding, request, holder))
     }
   }
 
@@ -85,17 +93,21 @@ pub spec fn Agreement.is_fair_to_all(
     }
 }
 
-// Whether the item and the holder both have something to compare, and it isn't the same.
-pub spec fn Agreement.differs(self, item: Spot, holder: Spot) -> Bool {
+// Whether the item and the holder both have something to compare, and aren't alike down this way.
+pub spec fn Agreement.differs(self, item: Spot, holder: Spot, way: [Turn]) -> Bool {
   not @here.picks_many()
     and not is_obstructed(@here.select_one(item))
     and @is_comparable(holder)
-    and not are_equal(@here.select_one(item).value, @value_in(holder).value)
+    and not are_alike(
+      value_at(@here.select_one(item).value, way),
+      value_at(@value_in(holder).value, way),
+    )
 }
 
 // Whether the finding is a violation that ends by naming the holder's value, or a place within it,
 // in the answer to `request`.
 pub spec fn Agreement.names(self, finding: Finding, request: Str, holder: Spot) -> Bool {
+  opaque
   finding is :violated(_, problem) and any way: List<Turn> {
     theirs = @value_in(holder).along(way)
     problem.ends_with("{request}, {theirs.place} is {describe(theirs.value)}")
@@ -125,8 +137,24 @@ pub data Linked { request: Text, item: Spot, address: Text }
 // Returns the request and the place of at most two items for each address: the first that has
 // something to compare, and the first that differs from it. No value can equal both.
 pub fn Agreement.representatives(self, items: [Linked]) -> Set<(Text, Text)> {
+  claim @can_represent(result, items)
+
   var chosen = Set<(Text, Text)>(), firsts = Map<Text, Size>(), seconds = Map<Text, Size>()
   for at, each in items {
+    invariant every address, first in firsts { @is_chosen(first, address, chosen, items) }
+    invariant every address, second in seconds {
+      @is_chosen(second, address, chosen, items)
+        and firsts.get(address) is some(first)
+        and not are_equal(@value_of(items[first]), @value_of(items[second]))
+    }
+
+    invariant every i in 0..at {
+      is_obstructed(@here.select_one(items[i].item))
+        or seconds.has(items[i].address)
+        or firsts.get(items[i].address) is some(first)
+          and are_equal(@value_of(items[first]), @value_of(items[i]))
+    }
+
     here = @here.select_one(each.item)
     if is_obstructed(here) or seconds.has(each.address) { continue }
 
@@ -143,7 +171,45 @@ pub fn Agreement.representatives(self, items: [Linked]) -> Set<(Text, Text)> {
     chosen.add((each.request, each.item.place))
   }
 
+  prove every each in items {
+    every holder: Spot {
+      every way: List<Turn> {
+        if @differs(each.item, holder, way) {
+          firsts.get(each.address) is some(first) and @differs_somewhere(items[first].item, holder)
+            or seconds.get(each.address) is some(second)
+              and @differs_somewhere(items[second].item, holder)
+        }
+      }
+    }
+  } by {
+    if firsts.get(each.address) is some(first) {
+      differ_alike(self, items[first], each, holder, way)
+      if seconds.get(each.address) is some(second) {
+        one_differs(self, items[first], items[second], holder)
+      }
+    }
+  }
+
   chosen
+}
+
+// Whether a holder that differs from any item also differs from a chosen one with the same address.
+pub spec fn Agreement.can_represent(self, chosen: Set<(Text, Text)>, items: [Linked]) -> Bool {
+  every each in items {
+    every holder: Spot {
+      every way: List<Turn> {
+        not @differs(each.item, holder, way) or any other in items {
+          other.address == each.address
+            and chosen.has((other.request, other.item.place))
+            and @differs_somewhere(other.item, holder)
+        }
+      }
+    }
+  }
+}
+
+spec fn Agreement.differs_somewhere(self, item: Spot, holder: Spot) -> Bool {
+  any way: List<Turn> { @differs(item, holder, way) }
 }
 
 // Whether these are some of the holders, and a value that equals theirs equals every holder's.

@@ -67,16 +67,19 @@ pub fn run(contract: Contract, sample: Int?, get: fn(Url, Status) -> Reply?) -> 
     invariant pending.sample == sample
       and is_on_track(contract, first_calls, pending.offered, exchanges)
     invariant have_addresses(exchanges, pending.taken()) and were_visited(exchanges)
+    invariant all_give_up_rightly(contract, exchanges)
 
     for index in order {
       invariant pending.sample == sample
         and is_on_track(contract, first_calls, pending.offered, exchanges)
       invariant have_addresses(exchanges, pending.taken()) and were_visited(exchanges)
+      invariant all_give_up_rightly(contract, exchanges)
 
       loop {
         invariant pending.sample == sample
           and is_on_track(contract, first_calls, pending.offered, exchanges)
         invariant have_addresses(exchanges, pending.taken()) and were_visited(exchanges)
+        invariant all_give_up_rightly(contract, exchanges)
 
         call = pending.next(index) else break
         exchange = visit(index, call, contract.routes[index], exchanges[index], get)
@@ -84,6 +87,7 @@ pub fn run(contract: Contract, sample: Int?, get: fn(Url, Status) -> Reply?) -> 
         proof stays_on_track(
           contract, first_calls, pending.offered, exchanges, index, exchange, offers,
         )
+        proof keeps_giving_up_rightly(contract, exchanges, index, exchange)
         pending.offer_all(offers)
         exchanges[index].push(exchange)
       }
@@ -109,7 +113,9 @@ fn visit(
   get: fn(Url, Status) -> Reply?,
 ) -> Exchange {
   claim result.address == call.path and identical(result.arguments, call.arguments)
-  claim (result.outcome is :left_out(:no_answers)) == has_stopped_answering(route, earlier)
+  claim if gives_up_rightly(route, earlier) {
+    (result.outcome is :left_out(:no_answers)) == has_five_unanswered(route, earlier, earlier.size)
+  }
 
   outcome: Outcome = if has_stopped_answering(route, earlier) {
     :left_out(:no_answers)
@@ -125,6 +131,10 @@ fn visit(
 const most_unanswered = 5
 
 fn has_stopped_answering(route: Route, earlier: [Exchange]) -> Bool {
+  claim if gives_up_rightly(route, earlier) {
+    result == has_five_unanswered(route, earlier, earlier.size)
+  }
+
   earlier.last() is some(Exchange { outcome: :left_out(:no_answers), .. })
     or earlier.size >= most_unanswered
       and earlier.last_items(most_unanswered).all(each => each.shortfall(route) is not none)
@@ -205,9 +215,14 @@ spec fn were_visited(exchanges: [List<Exchange>]) -> Bool {
 
 spec fn gives_up_rightly(route: Route, exchanges: [Exchange]) -> Bool {
   every at, exchange in exchanges {
-    (exchange.outcome is :left_out(:no_answers)) == any end in 5..=at {
-      every earlier in end - 5..end { exchanges[earlier].shortfall(route) is not none }
-    }
+    (exchange.outcome is :left_out(:no_answers)) == has_five_unanswered(route, exchanges, at)
+  }
+}
+
+// Whether five in a row went unanswered, among those before `limit`.
+spec fn has_five_unanswered(route: Route, exchanges: [Exchange], limit: Int) -> Bool {
+  any end in 5..=min(limit, exchanges.size) {
+    every at in end - 5..end { exchanges[at].shortfall(route) is not none }
   }
 }
 

@@ -5,7 +5,9 @@ import ./crawl { Crawl }
 import ./evidence { Evidence, Finding, Look, Promise }
 import ./exchange { Exchange }
 import ./link { Harvest, Lead, Link }
-import ./selector { Spot }
+import ./selector { Spot, Turn }
+
+part proofs/cross_check
 
 // One of a link's promises. Its words and its findings both come from this.
 type Question = arrival | agreement(Agreement)
@@ -62,10 +64,11 @@ fn promise(
   spec answers = crawl.exchanges[link.target]
   claim is_about(result, Trial.of(question, link, contract, crawl, index), source, exchanges)
 
-  // Every value on the right of a `=` that differs from any item that links to it is named. The
-  // crawl has one answer for each address.
+  // With [*] on the right of a `=`, every value there that differs from any item that links to it
+  // is named. The crawl has one answer for each address.
   claim if question is :agreement(agreement)
       and agreement.relation == :equal
+      and agreement.there.picks_many()
       and answers.all_distinct(each => each.address) {
     every exchange in exchanges {
       every lead: Lead {
@@ -79,8 +82,31 @@ fn promise(
     }
   }
 
-  Trial.of(question, link, contract, crawl, index)
-    .gather(contract.routes[index], crawl.exchanges[index])
+  trial = Trial.of(question, link, contract, crawl, index)
+  gathered = trial.gather(contract.routes[index], crawl.exchanges[index])
+  proof if question is :agreement(agreement)
+      and agreement.relation == :equal
+      and agreement.there.picks_many()
+      and answers.all_distinct(each => each.address) {
+    prove every at, answer in answers { trial.positions.get(answer.address) == at }
+    prove every at, answer in answers {
+      every exchange in exchanges {
+        every lead: Lead {
+          not is_lead_in(lead, exchange, source, link, target)
+            or answer.address != lead.call.path
+            or names_offenders(gathered.evidence.looks, agreement, lead.item, target, answer)
+        }
+      }
+    } by {
+      named_for_chosen(trial, agreement, gathered.evidence.looks, source, exchanges, at)
+      named_for_all(
+        agreement, trial.representatives, trial.items, gathered.evidence.looks, target, answer,
+      )
+      named_for_leads(trial, agreement, gathered.evidence.looks, source, exchanges, answer)
+    }
+  }
+
+  gathered
 }
 
 spec fn is_lead_in(
@@ -105,8 +131,10 @@ spec fn names_offenders(
 ) -> Bool {
   if answer.body(target) is :usable(body) {
     every holder in agreement.holders(selector.root(body)) {
-      not agreement.differs(item, holder)
-        or looks.any(look => agreement.names(look.finding, answer.request(), holder))
+      every way: List<Turn> {
+        not agreement.differs(item, holder, way)
+          or looks.any(look => agreement.names(look.finding, answer.request(), holder))
+      }
     }
   } else {
     true
@@ -137,6 +165,7 @@ type Trial {
   // The request and the place of one or two items for each answer. So that every value that differs
   // there is named, a `=` compares these items with all of them, and not with the stand-ins.
   representatives: Set<(Text, Text)>,
+  items: ProofOnly<List<Linked>>,  // those that they were chosen from
 }
   claim every address, at in @positions { at < @answers.size and @answers[at].address == address }
   claim every answer in @answers { @positions.has(answer.address) }
@@ -157,39 +186,91 @@ fn Trial.of(
       and identical(result.stand_ins[at], question.stand_ins(result.target, answer))
   }
 
+  claim if question is :agreement(agreement)
+      and agreement.relation == :equal
+      and agreement.there.picks_many() {
+    are_all_linked(
+      result.items,
+      link,
+      result.target,
+      contract.routes[index],
+      crawl.exchanges[index],
+    ) and agreement.can_represent(result.representatives, result.items)
+  }
+
   (target, answers) = (contract.routes[link.target], crawl.exchanges[link.target])
   var positions = Map<Text, Size>()
   for at, answer in answers { positions[answer.address] = at }
 
   candidates = answers.map(answer => question.candidates(target, answer))
   stand_ins = answers.map(answer => question.stand_ins(target, answer))
-  representatives = if question is :agreement(agreement)
+  var items = List<Linked>(), representatives = Set<(Text, Text)>()
+  if question is :agreement(agreement)
       and agreement.relation == :equal
       and agreement.there.picks_many() {
-    agreement.representatives(
-      linked_items(link, target, contract.routes[index], crawl.exchanges[index])
-    )
-  } else {
-    Set<(Text, Text)>()
+    items = linked_items(link, target, contract.routes[index], crawl.exchanges[index])
+    representatives = agreement.representatives(items)
   }
 
-  Trial { question, link, target, answers, positions, candidates, stand_ins, representatives }
+  Trial {
+    question,
+    link,
+    target,
+    answers,
+    positions,
+    candidates,
+    stand_ins,
+    representatives,
+    items: proof_only(items),
+  }
 }
 
 fn linked_items(link: Link, target: Route, source: Route, exchanges: [Exchange]) -> List<Linked> {
   from exchanges
+  claim are_all_linked(result, link, target, source, exchanges)
 
   var items = List<Linked>()
-  for exchange in exchanges {
-    :usable(body) = exchange.body(source) else continue
-    for harvest in take link.harvest(target.path, exchange.arguments, selector.root(body)) {
-      if take harvest is :lead(lead) {
-        items.push(Linked {
-          request: exchange.request(),
-          address: Str(lead.call.path),
-          item: lead.item,
-        })
-      }
+  for done, exchange in exchanges {
+    invariant are_all_linked(items, link, target, source, exchanges[..done])
+
+    items.append(linked_in(link, target, source, exchange))
+  }
+
+  items
+}
+
+fn linked_in(link: Link, target: Route, source: Route, exchange: Exchange) -> List<Linked> {
+  from exchange
+  claim every lead: Lead {
+    not is_lead_in(lead, exchange, source, link, target)
+      or result.any(each => is_of(each, exchange, lead))
+  }
+
+  claim every each in result {
+    any lead: Lead {
+      is_lead_in(lead, exchange, source, link, target) and is_of(each, exchange, lead)
+    }
+  }
+
+  :usable(body) = exchange.body(source) else return []
+  var items = List<Linked>()
+  harvests = link.harvest(target.path, exchange.arguments, selector.root(body))
+  spec all = harvests
+  for at, harvest in take harvests {
+    invariant every i in 0..at {
+      if all[i] is :lead(lead) { items.any(each => is_of(each, exchange, lead)) }
+    }
+
+    invariant every each in items {
+      any i in 0..at { all[i] is :lead(lead) and is_of(each, exchange, lead) }
+    }
+
+    if take harvest is :lead(lead) {
+      items.push(Linked {
+        request: exchange.request(),
+        address: Str(lead.call.path),
+        item: lead.item,
+      })
     }
   }
 
@@ -238,10 +319,36 @@ spec fn is_about(promise: Promise, trial: Trial, source: Route, exchanges: [Exch
 
 fn Trial.gather(self, source: Route, exchanges: [Exchange]) -> Promise {
   claim is_about(result, self, source, exchanges)
+  claim every exchange in exchanges {
+    every lead: Lead {
+      not is_lead_in(lead, exchange, source, @link, @target)
+        or @is_thorough(result.evidence.looks, exchange.request(), lead)
+    }
+  }
 
   var evidence = Evidence()
-  for exchange in exchanges {
-    for look in @looks(source, exchange) { evidence.record(look.request, look.finding) }
+  for done, exchange in exchanges {
+    invariant every look: Look {
+      evidence.looks.has(look) == exchanges[..done].any(each => @looks(source, each).has(look))
+    }
+
+    invariant every each in exchanges[..done] {
+      every lead: Lead {
+        not is_lead_in(lead, each, source, @link, @target)
+          or @is_thorough(evidence.looks, each.request(), lead)
+      }
+    }
+
+    spec before = evidence.looks
+    looks = @looks(source, exchange)
+    for at, look in looks {
+      invariant evidence.looks == before + looks[..at]
+
+      evidence.record(look.request, look.finding)
+    }
+
+    proof stays_thorough(self, before, evidence.looks)
+    proof stays_thorough(self, looks, evidence.looks)
   }
 
   Promise { text: @text(), evidence }
@@ -257,10 +364,36 @@ fn Trial.looks(self, source: Route, exchange: Exchange) -> List<Look> {
     :unusable(_) => result.all(look => look.finding is :passed_over(_, _))
   }
 
+  claim every lead: Lead {
+    not is_lead_in(lead, exchange, source, @link, @target)
+      or @is_thorough(result, exchange.request(), lead)
+  }
+
   request = exchange.request()
   match exchange.body(source) {
-    :usable(body) => @link.harvest(@target.path, exchange.arguments, selector.root(body))
-      .flat_map(harvest => @follow(request, harvest))
+    :usable(body) => {
+      harvests = @link.harvest(@target.path, exchange.arguments, selector.root(body))
+      looks = harvests.flat_map(harvest => @follow(request, harvest))
+      prove every harvest in harvests {
+        if harvest is :lead(lead) { @is_thorough(looks, request, lead) }
+      } by {
+        stays_thorough(self, @follow(request, harvest), looks)
+      }
+
+      prove every lead: Lead {
+        if is_lead_in(lead, exchange, source, @link, @target) {
+          harvests.any(each => identical(each, Harvest.lead(lead)))
+        }
+      }
+
+      prove every lead: Lead {
+        if is_lead_in(lead, exchange, source, @link, @target) { @is_thorough(looks, request, lead) }
+      } by {
+        stays_thorough(self, @follow(request, :lead(lead)), looks)
+      }
+
+      looks
+    }
     :unusable(gap) => [Look { request, finding: :passed_over("the body", gap) }]
   }
 }
@@ -283,6 +416,8 @@ fn Trial.follow(self, request: Str, harvest: Harvest) -> List<Look> {
   // A violation's place is in the item's own answer, so that's the request that it names.
   claim every look in result { look.finding is :held or look.request == request }
 
+  claim if harvest is :lead(lead) { @is_thorough(result, request, lead) }
+
   lead = match harvest {
     :lead(found) => found
     :nothing(finding) => return [Look { request, finding }]
@@ -290,10 +425,14 @@ fn Trial.follow(self, request: Str, harvest: Harvest) -> List<Look> {
 
   at = @positions.get(Str(lead.call.path))
     else return [Look { request, finding: :passed_over(lead.place, :not_sampled) }]
-  @judge(request, lead, at).map(finding => Look {
+  findings = @judge(request, lead, at)
+  looks = findings.map(finding => Look {
     request: if finding is :held { "{request} and {@answers[at].request()}" } else { request },
     finding,
   })
+
+  prove every finding in findings { looks.any(look => look.finding == finding) }
+  looks
 }
 
 // Judges an item of the answer to `own_request` against the answer that it leads to.
@@ -325,6 +464,18 @@ fn Trial.judge(self, own_request: Str, lead: Lead, at: Size) -> List<Finding> {
       }
       (:usable(_), :among) => @candidates[at] is some(candidates)
         and result == [agreement.check_among(lead.item, @answers[at].request(), candidates)]
+    }
+  }
+
+  claim if @question is :agreement(agreement)
+      and agreement.relation == :equal
+      and @representatives.has((own_request, lead.item.place))
+      and @answers[at].body(@target) is :usable(body) {
+    every holder in agreement.holders(selector.root(body)) {
+      every way: List<Turn> {
+        not agreement.differs(lead.item, holder, way)
+          or result.any(finding => agreement.names(finding, @answers[at].request(), holder))
+      }
     }
   }
 

@@ -73,3 +73,28 @@ proof fn is_finished(
   claim follows_every_lead(contract, exchanges)
   claim every offer in first_calls { is_answered(offer, exchanges) }
 }
+
+spec fn all_give_up_rightly(contract: Contract, exchanges: [List<Exchange>]) -> Bool {
+  exchanges.size == contract.routes.size
+    and every index, route in contract.routes { gives_up_rightly(route, exchanges[index]) }
+}
+
+proof fn keeps_giving_up_rightly(
+  contract: Contract,
+  exchanges: [List<Exchange>],
+  index: Size,
+  next: Exchange,
+) {
+  require index < exchanges.size and all_give_up_rightly(contract, exchanges)
+  require (next.outcome is :left_out(:no_answers))
+    == has_five_unanswered(contract.routes[index], exchanges[index], exchanges[index].size)
+  claim all_give_up_rightly(contract, exchanges.with_item_at(index, exchanges[index] + [next]))
+
+  spec route = contract.routes[index]
+  spec earlier = exchanges[index]
+  prove every at in 0..=earlier.size {
+    has_five_unanswered(route, earlier + [next], at) == has_five_unanswered(route, earlier, at)
+  }
+
+  prove gives_up_rightly(route, earlier + [next])
+}
