@@ -18,6 +18,9 @@ import ./service
 claim before web.Client.send(_, _, call) { call.method == "GET" and call.max_redirects == 0 }
 claim never uses web.Http except [web.Client.send]
 
+// No request can go round the wait that the service has asked for.
+claim never uses web.Client.send except [service.Service.send]
+
 // Each request is one of the crawl's visits, and is tried at most three times, at the address that
 // the visit is for. The crawl's own claims say which addresses those are.
 claim before service.Service.get(_, _, _) inside crawl.visit { service.Service.get never called }

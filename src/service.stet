@@ -69,6 +69,21 @@ spec fn breaks(tried: web.SendResult, promised: Status) -> Bool {
 
 // Makes one try, as soon as the service allows it.
 fn Service.send(edit self, path: Url) -> web.SendResult? {
+  // Nothing goes out until the pause is over, and each try's request for a wait is the new pause.
+  claim before web.Client.send(_, _, _) {
+    old @pause is :until(end) and last wait_until(waited) returned _ and waited == end
+  }
+
+  claim every web.Client.send(_, _, _) returned tried { identical(result, some(tried)) }
+  claim if result is some(tried) {
+    any requested_wait(asked, _) returned wait {
+      identical(asked, tried) and match wait {
+        none => @pause == old @pause
+        some(length) => last pause_for(given) returned pause and given == length and @pause == pause
+      }
+    }
+  }
+
   match @pause {
     :for_good => return none
     :until(end) => wait_until(end)
@@ -77,14 +92,21 @@ fn Service.send(edit self, path: Url) -> web.SendResult? {
   // `truncate_body` keeps the headers of a 429 whose body breaks off.
   call = web.Request { max_body: json.max_size, truncate_body: true, decompress: true }
   result = @api.send(path, call)
-  if requested_wait(result, Clock.now()) is some(wait) {
-    @pause = if wait > longest_wait { :for_good } else { :until(Clock.monotonic() + wait) }
-  }
+  if requested_wait(result, Clock.now()) is some(wait) { @pause = pause_for(wait) }
 
   result
 }
 
+fn pause_for(wait: Duration) -> Pause {
+  claim (result is :for_good) == (wait > 120s)
+  claim if result is :until(end) { last Clock.monotonic() returned now and end == now + wait }
+
+  if wait > longest_wait { :for_good } else { :until(Clock.monotonic() + wait) }
+}
+
 fn wait_until(end: MonotonicTime) {
+  claim last Clock.monotonic() returned now and now >= end
+
   loop {
     now = Clock.monotonic()
     if now >= end { return }
