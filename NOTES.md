@@ -1,21 +1,10 @@
 # Notes
 
 ## Open questions
-- Is a service that doesn't answer breaking its promises? Here it isn't: with no response they are
-  untested. The run still exits with 3, so that an outage never looks like a pass.
-- Should an untested promise fail a run? Here it does only with `--strict`, since a healthy service
-  may have no data for an optional field.
-- Should an identifier with a slash be sent? Here it is, as `%2F`, since real ones have them. But a
-  server that decodes a path before it routes it would take `1/export` for another of its routes.
-- Should half of a surrogate pair, as from a title that's cut in an emoji, spoil a whole body? Here
-  it does, even in a field that the contract doesn't list, since it can't be read exactly. It could
-  count as unanswered instead of broken.
-- Does a null or absent list break a `=` with `[*]`? Here it's passed over, so only its type can
-  object. It does break an `in`.
-- Is a value that's compared with itself exercised? Here it is, so if an item links to the answer
-  that it's in, `@.title = book.title` is kept.
-- Should texts sort by a language's rules? Here they sort by their bytes, so a service that puts
-  "é" before "f" breaks `sorted`, even ignoring case.
+- Should a route count as hanging if it sends the promised status and then stalls, where no body is
+  promised? Here that's an answer, so each of its addresses can still take three timeouts.
+- Should a service that asks for a short wait again and again be given up on? Here only five
+  unanswered requests in a row end a route, so a run can take two minutes for each try.
 
 ## Rules that must always hold
 1. A promise that no response exercised is never marked as kept.
@@ -29,6 +18,10 @@
 8. A run that gave up on any address never exits with 0.
 
 ## Other rules
+- A service that doesn't answer isn't breaking its promises. They're untested, and the run exits
+  with 3, so that an outage never looks like a pass.
+- A value that's compared with itself is exercised, so if an item links to the answer that it's in,
+  `@.title = book.title` is kept.
 - Only a real value exercises a promise: a field that was always absent or null is untested, even
   where that's allowed. So is an agreement between two nulls, and a sort that only saw ties.
 - A promise that held somewhere and was broken nowhere is kept, even if other items were passed
@@ -51,12 +44,14 @@
   side is named, but a report doesn't list, or count, every pair.
 - A list that's absent or null, or inside an object that is, breaks a `count` of any number but 0.
   With 0 it's passed over, since null isn't empty.
+- A `=` with `[*]` passes over a list that's absent or null, so only its type can object.
 - A list that's absent, null or empty breaks an `in`. The line names the first place of each kind
   that had no value to compare.
 - Each answer is checked by itself, so `sorted`, `unique`, `count` and `in` don't span pages.
 - Each route is called once for each address, one request at a time. Data that changes between two
   requests shows as a broken link or agreement.
 - If two sets of identifiers spell one address, as in `/{a}-{b}`, only the first is passed on.
+- A slash in an identifier is sent as `%2F`, since real ones have them.
 - An identifier that would name another path, such as `..`, isn't sent. Nor is one that a server
   might decode into that or into a NUL, such as `%2e%2e`. Both are passed over as not safe to send.
 - A path can't have a parameter inside a percent escape, as `/a%{id}` does. Write `%25` for a `%`.
@@ -74,9 +69,11 @@
 - An address that's left out uses up a place in `--sample`. Those beyond it are "not sampled".
 - A character that could drive a terminal is shown as a JSON escape, such as `\u202e`.
 - A body that repeats a name in an object, or has half of a surrogate pair, breaks "the body is
-  JSON", and is no evidence for anything else. Its content type isn't checked.
+  JSON", and is no evidence for anything else. That goes for a field that the contract doesn't list
+  too. Its content type isn't checked.
 - If only the connection's closing ends a body, and it's the start of some JSON, it may have been
   cut off, and counts as unanswered. An empty one does too.
-- A body over 1 GiB or 10,000 levels deep can't be read, and counts as unanswered.
+- A body over 1 GiB or 10,000 levels deep can't be read, and counts as unanswered. Its first 1 GiB is
+  still fetched.
 - Every body stays in memory until the report. A list of digits takes about 75 times its size.
 - A shape can't contain itself, and a type can nest 1,000 deep. Use `any` for the rest of a tree.

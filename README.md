@@ -96,7 +96,8 @@ be present and not null, and may be empty. Three words, in this order, each chan
 | `@.field = ROUTE.field`, in a link's braces | The two are equal. With `[*]` on the right, each one there is |
 | `@.field in ROUTE.list[*]`, in a link's braces | The value is one of those |
 
-NOTES.md has the finer rules.
+Texts sort by their bytes, and not by a language's rules. So a service that puts "é" before "f"
+breaks `sorted`, even ignoring case. NOTES.md has the finer rules.
 
 ## How sure it is
 
@@ -117,8 +118,8 @@ Those about results cover calls that return, so they don't rule out a panic or a
   holds just if its number is its list's length. It's broken just by another length, or by a number
   other than 0 where the list is absent or null. `in` holds just if a real value has a match.
   `=` holds only for two real values that are alike all the way down, and is broken only where they
-  differ. An item that differs from any value on the right is reported. That each of those values is
-  named too is only tested.
+  differ. An item that differs from any value on the right is reported, and each value there that
+  differs from any item that links to it is named.
 - Whether two numbers are equal, or two whole values for `unique` and `in`, is left to the JSON
   library, and only tested. So is that a sound type, sort or `unique` is kept, and not left
   untested.
@@ -148,8 +149,16 @@ Those about results cover calls that return, so they don't rule out a panic or a
 **Requests**
 - Every request is a GET that follows no redirect. It's to a fixed route, or to an address that a
   link took from an earlier answer.
-- Without `--sample`, every fixed route is called, and so is every address that an answer leads to.
-  No route is called twice with one address, retries aside, or more often than `--sample` allows.
+- Without `--sample`, every fixed route and every address that an answer leads to is either
+  requested or left out. No route is called twice with one address, or more often than `--sample`
+  allows, and a request has at most three tries.
+- A try with any status but the promised one, 429 aside, is its request's answer and its last try.
+- A route's addresses are left out for its silence just when five requests in a row to it have gone
+  unanswered. A run that left out any address doesn't exit with 0. That the service sees nothing of
+  those addresses is only tested.
+- Each try first waits out the service's pause, and a wait that it's asked for becomes the new pause,
+  or stops all requests if it's over 120 seconds. Reading that wait from `Retry-After` is only
+  tested, as is that one pause lasts through the whole run.
 - An identifier is a number or a text that isn't empty, from the item itself or its own request. An
   item only leads nowhere if it lacks one, or the address is refused.
 - An address is the contract's path with each identifier percent-encoded, so none can add a `/`,
@@ -158,8 +167,8 @@ Those about results cover calls that return, so they don't rule out a panic or a
   identifier after a route that links to it.
 
 Also only tested: reading the contract, turning each HTTP response into the status and body that are
-judged, retries (only the last try is judged), how the command joins the steps and passes its
+judged, which other tries are repeated, how the command joins the steps and passes its
 options on, the wording of titles and promises, the report's counts, its lines on what was passed
-over or unanswered, and escaping and printing its lines.
+over, unanswered or left out, and escaping and printing its lines.
 
 Checked at run time: it reads no file but the contract, and connects only to URL's host.
