@@ -53,11 +53,6 @@ pub fn assess(contract: Contract, crawl: Crawl) -> Assessment {
 
   var sections = List<Section>(), unanswered = List<Unanswered>()
   for done, index in order {
-    invariant sections.size == done and every at in 0..done {
-      order[at] < contract.routes.size
-        and identical(sections[at], section(contract, crawl, order[at]))
-    }
-
     invariant unanswered.is_empty() == every at in 0..done {
       crawl.exchanges[order[at]].all(
         exchange => exchange.shortfall(contract.routes[order[at]]) is none

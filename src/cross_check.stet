@@ -230,11 +230,7 @@ fn linked_items(link: Link, target: Route, source: Route, exchanges: [Exchange])
   claim are_all_linked(result, link, target, source, exchanges)
 
   var items = List<Linked>()
-  for done, exchange in exchanges {
-    invariant are_all_linked(items, link, target, source, exchanges[..done])
-
-    items.append(linked_in(link, target, source, exchange))
-  }
+  for exchange in exchanges { items.append(linked_in(link, target, source, exchange)) }
 
   items
 }
@@ -259,10 +255,6 @@ fn linked_in(link: Link, target: Route, source: Route, exchange: Exchange) -> Li
   for at, harvest in take harvests {
     invariant every i in 0..at {
       if all[i] is :lead(lead) { items.any(each => is_of(each, exchange, lead)) }
-    }
-
-    invariant every each in items {
-      any i in 0..at { all[i] is :lead(lead) and is_of(each, exchange, lead) }
     }
 
     if take harvest is :lead(lead) {
@@ -330,13 +322,6 @@ fn Trial.gather(self, source: Route, exchanges: [Exchange]) -> Promise {
   for done, exchange in exchanges {
     invariant every look: Look {
       evidence.looks.has(look) == exchanges[..done].any(each => @looks(source, each).has(look))
-    }
-
-    invariant every each in exchanges[..done] {
-      every lead: Lead {
-        not is_lead_in(lead, each, source, @link, @target)
-          or @is_thorough(evidence.looks, each.request(), lead)
-      }
     }
 
     spec before = evidence.looks

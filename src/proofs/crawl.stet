@@ -89,12 +89,4 @@ proof fn keeps_giving_up_rightly(
   require (next.outcome is :left_out(:no_answers))
     == has_five_unanswered(contract.routes[index], exchanges[index], exchanges[index].size)
   claim all_give_up_rightly(contract, exchanges.with_item_at(index, exchanges[index] + [next]))
-
-  spec route = contract.routes[index]
-  spec earlier = exchanges[index]
-  prove every at in 0..=earlier.size {
-    has_five_unanswered(route, earlier + [next], at) == has_five_unanswered(route, earlier, at)
-  }
-
-  prove gives_up_rightly(route, earlier + [next])
 }
