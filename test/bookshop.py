@@ -59,3 +59,11 @@ pages = {"/books": books, "/books?author=a": books}
 check(pages, 0, "12 kept, 0 broken, 0 untested (2 requests)", by_author)
 pages["/books?author=a"] = [{"author_id": str(n)} for n in range(count)]
 check(pages, 1, "11 kept, 1 broken, 0 untested (2 requests)", by_author)
+
+# Nor is every pair compared when the books differ among themselves, and all link to one listing.
+same_ids = pathlib.Path("same_ids.contract")
+same_ids.write_text("""
+    route books GET /books { body list of { id: int } link $[*] to other { @.id = other[*].id } }
+    route other GET /other { body list of { id: int } }
+    """)
+check({"/books": books, "/other": books}, 1, "11 kept, 1 broken, 0 untested (2 requests)", same_ids)
