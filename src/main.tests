@@ -439,6 +439,18 @@ test "a wait that's asked for holds back every request, even after a third try" 
   })
 }
 
+test "a wait is kept even if the 429's body can't be unzipped" {
+  serve_ids(1)
+  headers: List<(Text, Text)> = [("retry-after", "60"), ("content-encoding", "gzip")]
+  Peers.upset("/one/1", [FakeResponse { status: 429, headers, body: "Too many requests" }])
+  with_contract(twenty, () => {
+    run = check()
+    requests = Peers.requests
+    expect requests[2].at - requests[1].at >= 60s
+    expect requests.map(path_of) == ["/all", "/one/1", "/one/1", "/notes/1"] and run.exit_code == 0
+  })
+}
+
 test "a wait of over two minutes ends the run, and the report says what was left out" {
   serve_ids()
   Peers.upset("/one/3", [slow_down(each("121", "9".repeat(30), "Fri, 31 Dec 9999 23:59:59 GMT"))])
