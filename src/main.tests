@@ -1,4 +1,5 @@
 // These tests run the real main against a fake service, on a simulated network and clock.
+import gzip
 import json
 import time
 import server/scenarios {
@@ -519,12 +520,32 @@ fn Try.response(self) -> FakeResponse {
   }
 }
 
+// What the service does to its bodies. None of it changes what the headers ask for.
+type Packing = plain | zipped | zipped_and_cut | only_called_zipped
+
+fn Packing.pack(self, take response: FakeResponse) -> FakeResponse {
+  zipped = gzip.compress(response.body)
+  binary_body: List<u8> = match self {
+    :plain => return response
+    :zipped => zipped
+    :zipped_and_cut => zipped[..zipped.size / 2]
+    :only_called_zipped => response.body.bytes
+  }
+
+  headers = response.headers + [("content-encoding", "gzip")]
+  FakeResponse { ..response, headers, binary_body }
+}
+
 test "whatever each try gets, the next goes out when the service allows, and no sooner" (
   tries: [[Try; 3]; 4],
+  packing: Packing,
 ) {
   listed = paths("one", 2) + paths("notes", 2)
   serve_ids(2)
-  for at, path in listed { Peers.upset(path, tries[at].map(each => each.response())) }
+  for at, path in listed {
+    Peers.upset(path, tries[at].map(each => packing.pack(each.response())))
+  }
+
   with_contract(twenty, () => {
     run = check()
     requests = Peers.requests[1..]
