@@ -58,12 +58,12 @@
 - A timeout, a lost connection or a 429 is tried up to three times, and then counts as unanswered.
   So 429 can't be promised. Any other status is an answer, a redirect included.
 - A body that breaks off is only asked for again if its status is the promised one, and is a 2xx or
-  a redirect. The part that came is no evidence. A response whose headers break off has no status,
-  and counts as a lost connection.
+  a redirect. The part that came is no evidence. A body whose gzip is damaged is treated alike. A
+  response whose headers break off or are malformed has no status, and counts as a lost connection.
 - A date in `Retry-After` is measured from the response's own `Date`, if it has one, since the two
   clocks may differ. Of several waits in one response, the longest counts. Only a 429 can ask for one.
-- A 429 whose headers are cut off or over 256 KiB, or whose gzip is damaged, has no usable
-  `Retry-After`, since the HTTP client doesn't pass it on.
+- A 429 whose headers are cut off, malformed or over 256 KiB has no usable `Retry-After`, since the
+  HTTP client doesn't pass it on.
 - The requests that count toward a route's five are just those that the report lists as unanswered.
   So a last 429 counts, and so does a body that can't be had, if the route promises one.
 - An address that's left out uses up a place in `--sample`. Those beyond it are "not sampled".

@@ -130,6 +130,14 @@ test "the token is sent, and never printed" {
   })
 }
 
+test "gzip is asked for, and undone" {
+  Peers.upset("/books", [Packing.zipped.pack(FakeResponse { body: `[{"id": 1}]` })])
+  with_contract(books, () => {
+    expect check().stdout.ends_with("5 kept, 0 broken, 1 untested (1 request)\n")
+    expect Peers.requests.map(request => request.header("accept-encoding")) == ["gzip"]
+  })
+}
+
 test "a check that can't start exits with 2, and calls nothing" {
   with_contract(`route a GET /a { body strng }`, () => {
     message = "shop.contract:1:23: strng isn't a type, or a shape that's defined above"

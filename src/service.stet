@@ -1,6 +1,7 @@
 // The service that's being checked. This is the only module that calls it.
 import backoff
 import error
+import gzip
 import json
 import settings
 import tasks
@@ -26,7 +27,7 @@ pub fn at(url: Url, timeout: Duration) -> Service {
     none
   }
 
-  headers: List<(Text, Text)> = [("accept", "application/json")]
+  headers: List<(Text, Text)> = [("accept", "application/json"), ("accept-encoding", "gzip")]
   Service { api: web.Client { site: web.site(url), auth, timeout, headers } }
 }
 
@@ -48,13 +49,13 @@ pub fn Service.get(edit self, path: Url, promised: Status) -> Reply? {
 
   // The client's own retries would only wait within one call, and hide all but the last try.
   var retries = backoff.Backoff(max_attempts: 3)
-  var result = try @send(path)
+  var result = unzipped(try @send(path))
   while is_worth_retrying(result, promised) and @pause is not :for_good and retries.wait() {
     invariant every web.Client.send(_, _, _) returned tried {
       not breaks(tried, promised) or tried.status() == result.status()
     }
 
-    next = @send(path) else break
+    next = unzipped(@send(path) else break)
 
     // A try that reached the service says more than a later one that didn't.
     if next is not :not_sent(_) or result is :not_sent(_) { result = next }
@@ -89,8 +90,9 @@ fn Service.send(edit self, path: Url) -> web.SendResult? {
     :until(end) => wait_until(end)
   }
 
-  // `truncate_body` keeps the headers of a 429 whose body breaks off.
-  call = web.Request { max_body: json.max_size, truncate_body: true, decompress: true }
+  // `truncate_body` keeps the headers of a 429 whose body breaks off. `decompress` would lose them
+  // if its gzip is damaged, so that's left to `unzipped`.
+  call = web.Request { max_body: json.max_size, truncate_body: true }
   result = @api.send(path, call)
   if requested_wait(result, Clock.now()) is some(wait) { @pause = pause_for(wait) }
 
@@ -123,6 +125,30 @@ fn requested_wait(result: web.SendResult, now: Moment) -> Duration? {
   response.headers.all("retry-after")
     .filter_map(each => time.parse_retry_after(each, sent_at))
     .max()
+}
+
+// Undoes a body's gzip. A 429 is left as it is, since only its headers matter.
+fn unzipped(take tried: web.SendResult) -> web.SendResult {
+  claim result.status() == (old tried).status()
+
+  if edit tried is :response(response)
+      and response.status != too_many_requests
+      and has_gzip(response) {
+    response.body = gzip.decompress(response.body, max_output: json.max_size) catch e {
+      return if e is :too_big {
+        :too_large(response.status, :decompressed)
+      } else {
+        :truncated(response.status, :bad_gzip)
+      }
+    }
+  }
+
+  tried
+}
+
+fn has_gzip(response: web.Response) -> Bool {
+  [encoding] = response.headers.all("content-encoding") else return false
+  encoding.lower_ascii() is "gzip" | "x-gzip" and not response.truncated and response.body.size > 0
 }
 
 // Trying again after a wrong status would hide a promise that's only broken now and then.

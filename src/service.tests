@@ -1,3 +1,4 @@
+import gzip
 import ./address
 import ./helpers { tree }
 
@@ -121,4 +122,24 @@ test "a body that breaks off is only asked for again if it had the promised stat
   (reply, try_count) =
     call([:truncated(u16(status), :ended_early), web.reply(u16(promised))], promised)
   expect reply.status == u16(status) and try_count == if status == promised { 2 } else { 1 }
+}
+
+fn encoded(encoding: Str, take body: List<u8>) -> web.SendResult {
+  headers = web.Headers.of([("content-encoding", encoding)])
+  :response(web.Response { status: 200, headers, body })
+}
+
+test "gzip is undone, and a body whose gzip is damaged is asked for again" {
+  zipped = gzip.compress("1")
+  whole = Reply { status: 200, body: :json(tree("1")) }
+  expect call([encoded(each("gzip", "X-GZip"), zipped)]) == (whole, 1)
+
+  damaged = encoded("gzip", each(zipped[..12], zipped + ['x'], ['1']))
+  expect call([damaged, encoded("gzip", zipped)]) == (whole, 2)
+  expect call(List.filled(3, damaged)) is (Reply { status: some(200), body: :missing(_) }, 3)
+}
+
+test "an empty body, or one in another encoding, is judged as it came" {
+  expect call([each(encoded("gzip", []), encoded("br", gzip.compress("1")))])
+    is (Reply { status: some(200), body: :malformed(_, _) }, 1)
 }
