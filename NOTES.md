@@ -1,21 +1,25 @@
 # Notes
 
 ## Open questions
-- Should a route count as hanging if it sends the promised status and then stalls, where no body is
-  promised? Here that's an answer, so each of its addresses can still take three timeouts.
-- Should a service that asks for a short wait again and again be given up on? Here only five
-  unanswered requests in a row end a route, so a run can take two minutes for each try.
+- Should a listing that's paged by number or offset be able to end if its list is `nonempty`? Here
+  the page with no items breaks that type, so the listing is always incomplete.
 
 ## Rules that must always hold
 1. A promise that no response exercised is never marked as kept.
 2. A promise that any try's response broke is marked as broken, and the run doesn't pass.
 3. An absent field, a null and an empty value are always told apart.
-4. Every violation names its request, and the exact place in the response.
+4. Every violation names its request, and the exact place in the response. In a listing, that's its
+   own page, and its place within that page.
 5. Every route that real identifiers lead to is called, and no identifier is made up. The only
-   exceptions are `--sample`, too long a wait, and a route that has stopped answering.
+   exceptions are `--sample`, too long a wait, a route that has stopped answering, and the pages
+   after the one at which an incomplete listing stops.
 6. Checking only reads, and nothing that the service sends can steer a request to another place.
 7. No request goes out while the service has asked for a wait.
 8. A run that gave up on any address never exits with 0.
+9. A page that wasn't seen never counts as the end: no promise is kept or broken on a guess about
+   what it holds.
+10. However it is split, a complete listing gets the same `sorted`, `unique`, `count` and `in`
+    verdicts as it would in one answer.
 
 ## Other rules
 - A service that doesn't answer isn't breaking its promises. They're untested, and the run exits
@@ -47,7 +51,20 @@
 - A `=` with `[*]` passes over a list that's absent or null, so only its type can object.
 - A list that's absent, null or empty breaks an `in`. The line names the first place of each kind
   that had no value to compare.
-- Each answer is checked by itself, so `sorted`, `unique`, `count` and `in` don't span pages.
+- Only the list that `pages` names spans pages. Any other, even one inside its items, is sorted,
+  unique and counted within its own answer.
+- A page's parameter goes at the end of the query, and its name is percent-encoded too. It's already
+  in the path's query if a name there decodes to it. Page numbers start from 0 or more.
+- A cursor's type can't be `any`. A cursor has been used if it would be sent as the same text, so 1.0
+  isn't 1. Two pages' items are equal as they are for `=`.
+- A cursor that has been used breaks `pages` even if its page's list breaks its type. One that breaks
+  its own type doesn't.
+- A page with no items doesn't end a listing that's paged by cursor.
+- If any page of a listing has items, no line tells of its other pages' absent, null or empty lists,
+  apart from their types. A page that has no items still counts in "5 items on 3 pages".
+- A `pages` promise is shown with its listing's last request.
+- A spanning `sorted` or `unique` passes over the rest of an incomplete listing once, beside what it
+  finds in the items that came.
 - Each route is called once for each address, one request at a time. Data that changes between two
   requests shows as a broken link or agreement.
 - If two sets of identifiers spell one address, as in `/{a}-{b}`, only the first is passed on.
@@ -66,6 +83,10 @@
   HTTP client doesn't pass it on.
 - The requests that count toward a route's five are just those that the report lists as unanswered.
   So a last 429 counts, and so does a body that can't be had, if the route promises one.
+- A route that promises no body has answered once it sends its status, even if it then stalls. So
+  each of its addresses can take three timeouts.
+- A service that asks for a short wait again and again is waited for each time, up to two minutes a
+  try. Only five unanswered requests in a row end a route.
 - An address that's left out uses up a place in `--sample`. Those beyond it are "not sampled".
 - A character that could drive a terminal is shown as a JSON escape, such as `\u202e`.
 - A body that repeats a name in an object, or has half of a surrogate pair, breaks "the body is
