@@ -52,6 +52,15 @@ pub fn Template.parameters(self) -> List<Text> {
   @pieces.filter_map(piece => if piece is :parameter(name) { name } else { none })
 }
 
+// Whether the path's query has a parameter of this name, however it's spelled there.
+pub fn Template.has_in_query(self, name: Str) -> Bool {
+  query = @text.cut('?').1 else return false
+  query.split('&').any(pair => {
+    written = pair.cut('=').0
+    written.percent_decode() == name or written.percent_decode(plus_is_space: true) == name
+  })
+}
+
 // Returns none if an identifier would make the path name something else, as "" or ".." would.
 pub fn Template.fill(self, arguments: Arguments) -> Url? {
   // The address is the contract's own text, with each identifier percent-encoded in its place.

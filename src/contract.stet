@@ -4,6 +4,7 @@ import ./counting { CountRule, UniqueRule }
 import ./expectation { Expectation }
 import ./link { Link }
 import ./ordering { SortRule }
+import ./paging { PageRule }
 import ./selector { Selector }
 
 pub data Contract { routes: List<Route> }
@@ -18,6 +19,7 @@ pub data Route {
 
   // The body's promises: one for the body itself, and one for each field and list item within it.
   shape: List<ValueRule> = [],
+  paging: PageRule? = none,
   list_rules: List<ListRule> = [],
   links: List<Link> = [],
 }

@@ -91,6 +91,11 @@ pub fn Selector.then(self, take step: Step) -> Selector { Selector { steps: @ste
 
 pub fn Selector.picks_many(self) -> Bool { @steps.has(:each_item) }
 
+// Whether `inner` picks the same place as this does, or places within it.
+pub fn Selector.holds(self, inner: Selector) -> Bool {
+  inner.steps.first_items(@steps.size) == @steps
+}
+
 // Returns the steps as far as the last [*], and the ones after it.
 pub fn Selector.split_after_lists(self) -> (Selector, Selector) {
   claim result.0.steps + result.1.steps == @steps and not result.1.picks_many()

@@ -110,5 +110,10 @@ fn DraftAgreement.resolve(self, input: Scanner, target: Route) -> Agreement {
     fail input.error_at(@there.offset, "`in` looks among a list's items, so this needs a [*]")
   }
 
+  if @relation == :equal and target.paging is some(rule) and @there.selector.holds(rule.list) {
+    list = rule.list.text_from("$")
+    fail input.error_at(@there.offset, "{list} comes in pages, so `=` can't compare it as a whole")
+  }
+
   Agreement { here: @here, relation: @relation, there: @there.selector }
 }

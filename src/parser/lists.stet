@@ -1,9 +1,10 @@
 // Reads the promises about a list as a whole.
 import scan { Scanner }
-import ../contract { ValueRule }
+import ../contract { Route, ValueRule }
 import ../counting { CountRule, UniqueRule }
 import ../expectation { Kind }
 import ../ordering { End, Scale, SortKey, SortRule }
+import ../paging { Form, PageRule }
 import ../selector { Selector }
 import ./selectors { Written }
 import ./tokens { keyword }
@@ -83,6 +84,51 @@ pub fn parse_count(edit input: Scanner, shape: [ValueRule]) -> CountRule {
   }
 
   CountRule { list, total: total.selector }
+}
+
+// Reads what follows the word `pages`.
+pub fn parse_pages(edit input: Scanner, route: Route) -> PageRule {
+  list = require_list(input, selectors.parse_single(edit input, "$"), route.shape)
+  tokens.expect_keyword(edit input, "by")
+
+  start = tokens.mark(edit input)
+  parameter = if input.peek() == '"' {
+    tokens.quoted(edit input)
+  } else {
+    tokens.name(edit input, "a parameter's name")
+  }
+
+  if parameter.is_empty() {
+    fail input.error_at(start, "a parameter's name can't be empty")
+  }
+
+  if route.path.has_in_query(parameter) {
+    fail input.error_at(start, "this parameter is already in the path's query")
+  }
+
+  PageRule { list, parameter, form: parse_form(edit input, route.shape) }
+}
+
+fn parse_form(edit input: Scanner, shape: [ValueRule]) -> Form {
+  if input.eat_token("=") {
+    cursor = selectors.parse_single(edit input, "$")
+    if cursor.look_up(input, shape).kind is :list | :object | :basic(:bool | :any) {
+      fail input.error_at(cursor.offset, "a cursor has to be a text or a number")
+    }
+
+    return :cursor(cursor.selector)
+  }
+
+  if keyword(edit input, "from") {
+    start = tokens.mark(edit input)
+    first = tokens.name(edit input, "the first page's number").to_int()
+      else fail input.error_at(start, "expected the first page's number")
+    return :number(first)
+  }
+
+  if not keyword(edit input, "as") { fail input.error("expected `=`, `from` or `as offset`") }
+  tokens.expect_keyword(edit input, "offset")
+  :offset
 }
 
 fn require_list(input: Scanner, written: Written, shape: [ValueRule]) -> Selector {

@@ -56,7 +56,11 @@ fn parse_route(edit input: Scanner, known_shapes: Shapes) -> (Route, List<Draft>
   if keyword(edit input, "status") { route.status = parse_status(edit input) }
   if keyword(edit input, "body") { route.shape = shapes.parse_type(edit input, known_shapes) }
   while not input.eat_token("\}") {
-    if keyword(edit input, "sorted") {
+    start = tokens.mark(edit input)
+    if keyword(edit input, "pages") {
+      if route.paging is not none { fail input.error_at(start, "this route already has `pages`") }
+      route.paging = lists.parse_pages(edit input, route)
+    } else if keyword(edit input, "sorted") {
       for rule in lists.parse_sorted(edit input, route.shape) {
         route.list_rules.push(:sorted(rule))
       }
@@ -67,7 +71,7 @@ fn parse_route(edit input: Scanner, known_shapes: Shapes) -> (Route, List<Draft>
     } else if keyword(edit input, "link") {
       drafts.push(links.parse(edit input, route))
     } else {
-      fail input.error("expected `sorted`, `unique`, `count`, `link` or `\}`")
+      fail input.error("expected `pages`, `sorted`, `unique`, `count`, `link` or `\}`")
     }
   }
 

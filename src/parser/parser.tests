@@ -1,4 +1,6 @@
+import ../helpers { steps }
 import ../ordering
+import ../paging
 
 fn shape_of(text: Str) -> List<Text> { parse(text).routes[0].shape.map(rule => rule.text()) }
 
@@ -170,4 +172,60 @@ test "`nulls` is allowed just where the type lets a null stand for the key" {
   body = "{list} list of {item} \{ a: optional {parent} \{ b: {key} int, c: {other} int \} \}"
   expect (mistake("route r GET /r \{ body {body} sorted $ by @.a.b nulls first \}") == "none")
     == [item, parent, key].has("nullable")
+}
+
+const paged = `route a GET /a?size=2&x%5By%5D&a+b=1 { body { n: int, page: { items: list of { tags: list of text } } }`
+
+// Returns the line, the column and the message for these lines at the end of a route, or "none".
+fn mistake_in_paged(lines: Str) -> Text { mistake("{paged}\n{lines} \}") }
+
+test "a listing is paged by a cursor, by number or by offset" {
+  (words, form) = each(
+    ("= $.n", paging.Form.cursor(steps(["n"]))),
+    ("from 0", paging.Form.number(0)),
+    ("as offset", paging.Form.offset),
+  )
+
+  (written, parameter) = each(("siz", "siz"), (`"page[at]"`, "page[at]"))
+  rule = try parse("{paged} pages $.page.items by {written} {words} \}").routes[0].paging
+  expect rule.form == form and rule.parameter == parameter
+  expect rule.text() == "$.page.items is paged by {written}"
+}
+
+test "a mistake in `pages` is reported with its line and column" {
+  start = "pages $.page.items by "
+  expect mistake_in_paged("{start}p from 1 {start}q from 1")
+    == "2:32: this route already has `pages`"
+  expect mistake_in_paged("pages $.page.items[*].tags by p from 1")
+    == "2:7: this has to be one value, so it can't have [*]"
+  expect mistake_in_paged("{start}p = $.page.items[*].tags[*]")
+    == "2:27: this has to be one value, so it can't have [*]"
+  expect mistake_in_paged("pages $.page by p from 1") == "2:7: this isn't a list"
+  expect mistake_in_paged("{start}p = $.next") == "2:27: $.next isn't in the body's type"
+  expect mistake_in_paged("{start}{each("size", `"x[y]"`, `"a b"`, `"a+b"`)} from 1")
+    == "2:23: this parameter is already in the path's query"
+  expect mistake_in_paged(start + `"" from 1`) == "2:23: a parameter's name can't be empty"
+  expect mistake_in_paged("{start}p from {each("one", "-1", "9".repeat(20))}")
+    == "2:30: expected the first page's number"
+  expect mistake_in_paged("{start}p") == "2:25: expected `=`, `from` or `as offset`"
+  expect mistake(`route a GET /a { pages $ by p from 1 }`) == "1:24: $ isn't in the body's type"
+}
+
+fn mistake_in_cursor(type_name: Str) -> Text {
+  mistake("route a GET /a \{ body \{ l: list of int, c: {type_name} \}\npages $.l by c = $.c \}")
+}
+
+test "a cursor has to be a kind of text or number" {
+  expect mistake_in_cursor(each("text", "date", "timestamp", "uuid", `one of "a"`, "int", "number"))
+    == "none"
+  expect mistake_in_cursor(each("bool", "any", "list of int", `{}`))
+    == "2:18: a cursor has to be a text or a number"
+}
+
+test "a `=` can't have a paged list on its right, or an object that holds one" {
+  start = "pages $.page.items by p from 1\nlink $ to a \{ @ = "
+  expect mistake_in_paged("{start}{each("a", "a.page", "a.page.items")} \}")
+    == "3:19: $.page.items comes in pages, so `=` can't compare it as a whole"
+  expect mistake_in_paged("{start}{each("a.n", "a.page.items[*]", "a.page.items[*].tags")} \}")
+    == "none"
 }
