@@ -61,6 +61,23 @@ pub fn Template.has_in_query(self, name: Str) -> Bool {
   })
 }
 
+// Adds a parameter to the end of the query. `text` stays as the contract has it.
+pub fn Template.with_query(self, name: Str, value: Str) -> Template {
+  // Both are percent-encoded, so whatever they hold, they make just one more parameter.
+  claim every arguments: Arguments {
+    spelled(result.pieces, arguments)
+      == spelled(@pieces, arguments)
+        + (if @text.has('?') { ['&'] } else { ['?'] })
+        + name.bytes.url_coded()
+        + ['=']
+        + value.bytes.url_coded()
+  }
+
+  separator = if @text.has('?') { "&" } else { "?" }
+  pair = "{separator}{name.percent_encode()}={value.percent_encode()}"
+  Template { text: @text, pieces: @pieces + [Piece.literal(pair)] }
+}
+
 // Returns none if an identifier would make the path name something else, as "" or ".." would.
 pub fn Template.fill(self, arguments: Arguments) -> Url? {
   // The address is the contract's own text, with each identifier percent-encoded in its place.

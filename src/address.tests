@@ -39,3 +39,12 @@ test "an identifier can't finish an escape that the template began" {
   expect parse(each(`/a%{id}`, `/a%2{id}`, `/a?like=%{id}%`)) fails :open_escape
   expect filled(`/a%25{id}`, "2F") == "/a%252F"
 }
+
+test "any name and value make just one more parameter" (name: Text, value: Text) {
+  (template, start) = each((`/a/{id}`, "/a/7?"), (`/a?b={id}`, "/a?b=7&"))
+  path = try parse(template).with_query(name, value).fill(Map.of_pairs([("id", "7")]))
+  [sent_name, sent_value] =
+    (try Str(path).strip_prefix(start)).split('=').list() else panic("there should be one `=`")
+  expect sent_name.percent_decode() == name and sent_value.percent_decode() == value
+  expect not (sent_name + sent_value).bytes.any(c => "&?#/+".has(c))
+}

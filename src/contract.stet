@@ -14,7 +14,7 @@ pub type Status = Int where 200 <= it <= 599 and it != 429
 
 pub data Route {
   name: Text,
-  path: Template,
+  path: Template,  // with `pages`, that of a listing's first page
   status: Status = 200,
 
   // The body's promises: one for the body itself, and one for each field and list item within it.

@@ -2,6 +2,7 @@
 import ./contract { Contract, Route, Status }
 import ./exchange { Exchange, Outcome }
 import ./link { Call }
+import ./listing
 import ./plan
 import ./queues { Offer, Queues, is_among }
 import ./reply { Reply }
@@ -63,7 +64,7 @@ pub fn run(contract: Contract, sample: Int?, get: fn(Url, Status) -> Reply?) -> 
   pending.offer_all(first_calls)
 
   // A link back to an earlier route can turn up new identifiers, which takes another round.
-  while not pending.are_empty() {
+  while not pending.are_done() {
     invariant pending.sample == sample
       and is_on_track(contract, first_calls, pending.offered, exchanges)
     invariant have_addresses(exchanges, pending.taken()) and were_visited(exchanges)
@@ -125,7 +126,10 @@ fn visit(
     :left_out(:long_wait)
   }
 
-  Exchange { address: Str(call.path), arguments: call.arguments, outcome }
+  var exchange = Exchange { address: Str(call.path), arguments: call.arguments, outcome }
+  earlier_pages = earlier.last_items(call.before.pages)
+  exchange.sequel = listing.sequel(route, exchange, earlier_pages, call.before.items)
+  exchange
 }
 
 const most_unanswered = 5
@@ -162,19 +166,20 @@ fn starts(contract: Contract) -> List<Offer> {
 
 // The calls that an answer from the route at `source` leads to, or none if its body isn't usable.
 fn leads(contract: Contract, source: Size, exchange: Exchange) -> List<Offer>? {
-  // They're just those that its links harvest.
+  // They're just its listing's next page, and those that its links harvest.
   claim every offer in (result else []) {
-    exchange.body(contract.routes[source]) is :usable(body)
-      and any link in contract.routes[source].links {
-        link.target == offer.target
-          and any harvest in link.harvest(
-            contract.routes[link.target].path,
-            exchange.arguments,
-            selector.root(body),
-          ) {
-            harvest is :lead(lead) and identical(lead.call, offer.call)
-          }
-      }
+    offer.target == source and identical(exchange.next_page(), some(offer.call))
+      or exchange.body(contract.routes[source]) is :usable(body)
+        and any link in contract.routes[source].links {
+          link.target == offer.target
+            and any harvest in link.harvest(
+              contract.routes[link.target].path,
+              exchange.arguments,
+              selector.root(body),
+            ) {
+              harvest is :lead(lead) and identical(lead.call, offer.call)
+            }
+        }
   }
 
   claim if exchange.body(contract.routes[source]) is :usable(body) {
@@ -189,9 +194,15 @@ fn leads(contract: Contract, source: Size, exchange: Exchange) -> List<Offer>? {
     }
   }
 
+  claim if exchange.body(contract.routes[source]) is :usable(_)
+      and exchange.next_page() is some(call) {
+    is_among(source, call, result else [])
+  }
+
   :usable(body) = exchange.body(contract.routes[source]) else return none
 
   var offers = List<Offer>()
+  if exchange.next_page() is some(call) { offers.push(Offer { target: source, call }) }
   for link in contract.routes[source].links {
     for harvest in take link.harvest(
       contract.routes[link.target].path,

@@ -124,3 +124,85 @@ test "a route gets requests until five in a row go unanswered, and none after" (
     expect sent.has(path) or misses.get(path.cut_last('/').0) == 5
   }
 }
+
+const by_cursor = `
+  route all GET /all { body list of int  link $[*] to notes(id: @) }
+  route notes GET /notes/{id} {
+    body { data: optional list of int, links: nullable { next: optional nullable text } }
+    pages $.data by "page[at]" = $.links.next
+  }
+  `
+
+fn note_pages(first_page: Str) -> Map<Text, Text> {
+  Map.of_pairs([
+    ("/all", "[1, 2]"),
+    ("/notes/1", first_page),
+    ("/notes/1?page%5Bat%5D=a%26b", `{"data": [2], "links": null}`),
+    ("/notes/2", `{"data": [], "links": {"next": ".."}}`),
+  ])
+}
+
+test "a listing is followed by its cursor, before the next one starts, and within the sample" {
+  pages = note_pages(each(`{"data": [1], `, `{"data": ["x"], `, `{`) + `"links": {"next": "a&b"}}`)
+  paths: List<Text> = [
+    "/all", "/notes/1", "/notes/1?page%5Bat%5D=a%26b", "/notes/2", "/notes/2?page%5Bat%5D=..",
+  ]
+  expect called(by_cursor, pages) == paths
+  sample = each(1..=5)
+  expect called(by_cursor, pages, sample) == paths.first_items(1 + sample)
+}
+
+test "a listing stops at no cursor, and at a list or a cursor that breaks its type" {
+  first_page = each(
+    `{"links": {}}`,
+    `{"links": null}`,
+    `{"links": {"next": null}}`,
+    `{"links": {"next": ""}}`,
+    `{"links": {"next": 1}}`,
+    `{"links": "a&b"}`,
+    `{"data": null, "links": {"next": "a&b"}}`,
+    "[]",
+    "<",
+  )
+  expect called(by_cursor, note_pages(first_page))[..3] == ["/all", "/notes/1", "/notes/2"]
+}
+
+test "a cursor isn't used twice" {
+  contract = `route a GET /a { body { l: list of int, c: int }  pages $.l by c = $.c }`
+  pages = Map<Text, Text>.of_pairs([
+    ("/a", `{"l": [], "c": 0}`),
+    ("/a?c=0", `{"l": [], "c": 1}`),
+    ("/a?c=1", "\{\"l\": [], \"c\": {each(0, 1)}\}"),
+  ])
+  expect called(contract, pages) == pages.keys()
+}
+
+test "pages are numbered or offset until one has no items, or the same as the last" {
+  (form, values) = each(
+    ("from 0", ["0", "1", "2"]),
+    (
+      "from 9223372036854775807",
+      ["9223372036854775807", "9223372036854775808", "9223372036854775809"],
+    ),
+    ("as offset", ["0", "2", "3"]),
+  )
+
+  bodies = ["[1, 2]", "[3]", each("[]", "null", "[3.0]")]
+  pages = Map<Text, Text>.of_pairs(List.filled_by(3, at => ("/a?n=2&p={values[at]}", bodies[at])))
+  expect called("route a GET /a?n=2 \{ body nullable list of number  pages $ by p {form} \}", pages)
+    == pages.keys()
+}
+
+test "every page's links are followed, with the listing's own identifier" {
+  contract = `
+    route all GET /all { body list of int  link $[*] to shop(shop: @) }
+    route shop GET /{shop} {
+      body list of int
+      pages $ by p from 1
+      link $[*] to book(shop: {shop}, id: @)
+    }
+    route book GET /{shop}/{id} {}
+    `
+  pages = Map<Text, Text>.of_pairs([("/all", "[7]"), ("/7?p=1", "[1]"), ("/7?p=2", "[2]")])
+  expect called(contract, pages) == ["/all", "/7?p=1", "/7?p=2", "/7?p=3", "/7/1", "/7/2"]
+}

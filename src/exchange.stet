@@ -3,6 +3,8 @@ import json { Tree }
 import ./address { Arguments }
 import ./contract { Route }
 import ./evidence { Finding, Gap }
+import ./link { Call }
+import ./paging { Progress }
 import ./reply { Reply }
 
 // Why the run gave up on an address.
@@ -13,9 +15,21 @@ pub table Cause | reason: Str {
 
 pub type Outcome = sent(Reply) | left_out(Cause)
 
-pub data Exchange { address: Text, arguments: Arguments, outcome: Outcome }
+// What an exchange tells of the rest of its listing. Without `pages`, a listing is one exchange.
+pub type Sequel =
+  | end
+  | next_page(Url, Progress)
+  | repeat(Finding)  // it goes round in a circle, which this violation tells of
+  | unknown
+
+pub data Exchange { address: Text, arguments: Arguments, outcome: Outcome, sequel: Sequel = :end }
 
 pub fn Exchange.request(self) -> Text { "GET {@address}" }
+
+pub fn Exchange.next_page(self) -> Call? {
+  :next_page(path, before) = @sequel else return none
+  Call { path, arguments: @arguments, before }
+}
 
 pub fn Exchange.status(self) -> u16? {
   if @outcome is :sent(reply) { reply.status } else { none }

@@ -2,6 +2,7 @@
 import ./address { Arguments, Template }
 import ./agreement { Agreement }
 import ./evidence { Finding }
+import ./paging { Progress }
 import ./selector { Selector, Spot }
 import ./values
 
@@ -16,7 +17,7 @@ pub data Link {
 // An identifier is in the item, or is one that the item's own request was made with.
 pub type Source = field(Selector) | parameter(Text)
 
-pub data Call { path: Url, arguments: Arguments }
+pub data Call { path: Url, arguments: Arguments, before: Progress = Progress {} }
 
 // `place` is where the identifier is, or the item if it has several.
 pub data Lead { item: Spot, place: Text, call: Call }
@@ -133,7 +134,7 @@ fn Link.harvest_item(self, target: Template, own_arguments: Arguments, take item
 }
 
 // A number is sent as it was written, so a long one isn't rounded.
-fn identifier(spot: Spot) -> Text? {
+pub fn identifier(spot: Spot) -> Text? {
   // Nothing is ever put in the place of an identifier that's absent, null or empty.
   claim if result is some(found) {
     spot.is_reached

@@ -10,10 +10,14 @@ type Queue {
   waiting: Deque<Call> = Deque(),
   taken: ProofOnly<List<Text>> = proof_only([]),
 }
-  // The addresses are those that were taken, and then those that are waiting.
+  // The addresses are those that were taken and those that are waiting, and none is there twice.
   claim @addresses.size == @taken.size + @waiting.size
-  claim every at, address in @taken { @addresses.items()[at].key == address }
-  claim every at, call in @waiting.items() { @addresses.items()[@taken.size + at].key == call.path }
+  claim every address: Text {
+    @addresses.has(address)
+      == (@taken.has(address) or @waiting.items().any(call => call.path == address))
+  }
+  claim @taken.all_distinct(each => each) and @waiting.items().all_distinct(call => Str(call.path))
+  claim every call in @waiting.items() { not @taken.has(Str(call.path)) }
 
 pub type Queues {
   pub readonly sample: Int?,  // the most calls that one route may get
@@ -28,7 +32,7 @@ pub type Queues {
       and (@sample is not none or @queues[offer.target].addresses.has(Str(offer.call.path)))
   }
   claim if @sample is some(most) {
-    every queue in @queues { queue.addresses.size <= max(most, 0) }
+    every queue in @queues { queue.taken.size <= max(most, 0) }
   }
 
 pub spec fn is_among(target: Int, call: Call, offers: [Offer]) -> Bool {
@@ -71,18 +75,27 @@ fn Queue.offer(edit self, call: Call, sample: Int?) {
     if (old @addresses).has(address) { @addresses.has(address) }
   }
 
-  claim match sample {
-    none => @addresses.has(Str(call.path))
-    some(most) => @addresses.size <= max(most, old @addresses.size)
-  }
-
+  claim sample is not none or @addresses.has(Str(call.path))
   claim identical(@waiting.items(), old @waiting.items())
     or identical(@waiting.items(), old @waiting.items() + [call])
+    or identical(@waiting.items(), [call] + old @waiting.items())
 
   address = Str(call.path)
-  if @addresses.has(address) or (sample is some(most) and @addresses.size >= most) { return }
-  @addresses.add(address)
-  @waiting.push_back(call)
+  if @addresses.has(address) { return }
+
+  // A listing is finished before the next one starts, so a later page goes to the front.
+  if call.before.pages > 0 {
+    @addresses.add(address)
+    @waiting.push_front(call)
+  } else if not (sample is some(most) and @addresses.size >= most) {
+    @addresses.add(address)
+    @waiting.push_back(call)
+  }
+}
+
+// Whether no call is waiting, or the sample has no room for one.
+fn Queue.is_done(self, sample: Int?) -> Bool {
+  @waiting.is_empty() or sample is some(most) and @addresses.size - @waiting.size >= most
 }
 
 // Takes the next call to the route at `target`.
@@ -96,6 +109,7 @@ pub fn Queues.next(edit self, target: Size) -> Call? {
         == (old self).taken().with_item_at(target, (old self).taken()[target] + [Str(call.path)])
   }
 
+  if @queues[target].is_done(@sample) { return none }
   @queues[target].next()
 }
 
@@ -112,13 +126,13 @@ fn Queue.next(edit self) -> Call? {
   call
 }
 
-pub fn Queues.are_empty(self) -> Bool {
+pub fn Queues.are_done(self) -> Bool {
   // Without a sample, every call that was offered has then been taken.
   claim if result and @sample is none {
     every offer in @offered { @taken()[offer.target].has(Str(offer.call.path)) }
   }
 
-  @queues.all(queue => queue.waiting.is_empty())
+  @queues.all(queue => queue.is_done(@sample))
 }
 
 // No address is taken twice, and no route gets more than the sample.

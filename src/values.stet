@@ -87,6 +87,13 @@ pub fn lack_alike(first: Spot, second: Spot) -> Bool {
   presence(first.value) is :absent | :null and presence(first.value) == presence(second.value)
 }
 
+// Anything but a list has no items.
+pub fn item_count(list: Spot) -> Size {
+  claim result == list.items().size
+
+  if list is Spot { value: some(:list(items)), is_reached: true, .. } { items.size } else { 0 }
+}
+
 // The finding for a list that doesn't have two items to compare.
 pub fn too_few_items(list: Spot) -> Finding? {
   Spot { value: some(:list(items)), is_reached: true, .. } = list else return pass_over(list)

@@ -106,7 +106,7 @@ pub fn parse_pages(edit input: Scanner, route: Route) -> PageRule {
     fail input.error_at(start, "this parameter is already in the path's query")
   }
 
-  PageRule { list, parameter, form: parse_form(edit input, route.shape) }
+  PageRule { list, path: route.path, parameter, form: parse_form(edit input, route.shape) }
 }
 
 fn parse_form(edit input: Scanner, shape: [ValueRule]) -> Form {

@@ -59,7 +59,9 @@ fn parse_route(edit input: Scanner, known_shapes: Shapes) -> (Route, List<Draft>
     start = tokens.mark(edit input)
     if keyword(edit input, "pages") {
       if route.paging is not none { fail input.error_at(start, "this route already has `pages`") }
-      route.paging = lists.parse_pages(edit input, route)
+      rule = lists.parse_pages(edit input, route)
+      route.path = rule.first_page()
+      route.paging = rule
     } else if keyword(edit input, "sorted") {
       for rule in lists.parse_sorted(edit input, route.shape) {
         route.list_rules.push(:sorted(rule))

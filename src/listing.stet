@@ -1,0 +1,110 @@
+// How a page leads to the next one, and where a listing stops.
+import ./contract { Route }
+import ./exchange { Exchange, Sequel }
+import ./link
+import ./paging { PageRule, Progress }
+import ./selector { Selector, Spot }
+import ./values { blames, presence }
+
+// What follows `page`. `earlier` is the pages before it in its listing, and `item_count` is how
+// many items they had.
+pub fn sequel(route: Route, page: Exchange, earlier: [Exchange], item_count: Size) -> Sequel {
+  // Only a page that was seen can end a listing, and it does just if it says so.
+  claim (result is :end) == (route.paging is none or is_last_page(route, page))
+
+  // Only the parameter's value differs from page to page, and it's the one that the form gives.
+  claim if result is :next_page(path, before) {
+    route.paging is some(rule)
+      and page.body(route) is :usable(tree)
+      and before.pages == earlier.size + 1
+      and before.items == item_count + values.item_count(rule.list.select_one(selector.root(tree)))
+      and next_value(rule, selector.root(tree), before) is some(value)
+      and rule.page(value).fill(page.arguments) == path
+  }
+
+  // A repeat is at the cursor's place, or else the list's.
+  claim if result is :repeat(finding) {
+    route.paging is some(rule)
+      and page.body(route) is :usable(tree)
+      and blames(finding, rule.marker().select_one(selector.root(tree)))
+  }
+
+  rule = route.paging else return :end
+  :usable(tree) = page.body(route) else return :unknown
+  body = selector.root(tree)
+  if breaks_type(route, rule.marker(), body) { return :unknown }
+
+  list = rule.list.select_one(body)
+  is_list_sound = not breaks_type(route, rule.list, body)
+  before = Progress { pages: earlier.size + 1, items: item_count + values.item_count(list) }
+  if says_end(rule, body) {
+    return if is_list_sound { :end } else { :unknown }
+  }
+
+  value = next_value(rule, body, before) else panic("a sound cursor is a text or a number")
+  path = rule.page(value).fill(page.arguments) else panic("a query can hold any value")
+  if repeated(route, rule, page, earlier, path) is some(reason) {
+    return :repeat(values.fault(rule.marker().select_one(body), reason))
+  }
+
+  if is_list_sound { :next_page(path, before) } else { :unknown }
+}
+
+// Says how, if `page` goes back to a cursor that has been used, or has the same items as the last.
+fn repeated(route: Route, rule: PageRule, page: Exchange, earlier: [Exchange], next: Url) -> Text? {
+  address = Str(next)
+  if rule.form is :cursor(_) {
+    user = if page.address == address {
+      page.request()
+    } else {
+      (try earlier.first_where(each => each.address == address)).request()
+    }
+
+    return ", which was already used in {user}"
+  }
+
+  previous = try earlier.last()
+  if items_of(route, rule, previous) != items_of(route, rule, page) { return none }
+  ", the same as in {previous.request()}"
+}
+
+fn items_of(route: Route, rule: PageRule, page: Exchange) -> Text? {
+  :usable(tree) = page.body(route) else return none
+  values.identity(rule.list.select_one(selector.root(tree)))
+}
+
+// Whether the page came, breaks no type that paging rests on, and has no cursor or no items.
+pub spec fn is_last_page(route: Route, page: Exchange) -> Bool {
+  route.paging is some(rule)
+    and page.body(route) is :usable(tree)
+    and not breaks_type(route, rule.list, selector.root(tree))
+    and match rule.form {
+      :cursor(cursor) => not breaks_type(route, cursor, selector.root(tree))
+        and presence(cursor.select_one(selector.root(tree)).value) is :absent | :null | :empty
+      :number(_) | :offset => rule.list.select_one(selector.root(tree)).items().size == 0
+    }
+}
+
+fn says_end(rule: PageRule, body: Spot) -> Bool {
+  match rule.form {
+    :cursor(cursor) => presence(cursor.select_one(body).value) != :filled
+    :number(_) | :offset => values.item_count(rule.list.select_one(body)) == 0
+  }
+}
+
+// The parameter's value for the page that comes after this much of the listing.
+fn next_value(rule: PageRule, last_body: Spot, before: Progress) -> Text? {
+  match rule.form {
+    :cursor(cursor) => link.identifier(cursor.select_one(last_body))
+    :number(first) => "{i128(first) + before.pages}"
+    :offset => "{before.items}"
+  }
+}
+
+// Whether the value at this place, or an object that holds it, breaks its own type.
+fn breaks_type(route: Route, place: Selector, body: Spot) -> Bool {
+  route.shape.any(
+    rule => rule.selector.holds(place)
+      and rule.expectation.judge(rule.selector.select_one(copy body)) is :violated(_, _)
+  )
+}
