@@ -3,7 +3,7 @@ import ./contract { Contract }
 import ./crawl { Crawl }
 import ./cross_check
 import ./evidence { Promise, Verdict }
-import ./exchange { Cause }
+import ./exchange { Cause, Exchange }
 import ./own_check
 
 pub data Section {
@@ -11,11 +11,11 @@ pub data Section {
   title: Text,
   is_reachable: Bool,
   request_count: Size,
-  left_out: LeftOut?,
+  left_out: List<LeftOut>,
   promises: List<Promise>,
 }
 
-// A route's addresses that the run gave up on. They all share the first one's cause.
+// A route's addresses that the run gave up on for one cause.
 pub data LeftOut { count: Size, cause: Cause }
 
 pub data Unanswered { request: Text, reason: Text }
@@ -41,7 +41,7 @@ pub fn assess(contract: Contract, crawl: Crawl) -> Assessment {
   }
 
   // And a section tells of addresses that were left out just if there are any.
-  claim result.sections.all(each => each.left_out is none)
+  claim result.sections.all(each => each.left_out.is_empty())
     == every answers in crawl.exchanges { answers.all(exchange => exchange.outcome is :sent(_)) }
 
   var order = crawl.order
@@ -79,30 +79,39 @@ fn section(contract: Contract, crawl: Crawl, index: Size) -> Section {
 
   // An address is counted either as a request or as left out.
   claim result.request_count == crawl.exchanges[index].count(each => each.outcome is :sent(_))
-  claim match result.left_out {
-    none => crawl.exchanges[index].all(each => each.outcome is :sent(_))
-    some(left_out) => left_out.count == crawl.exchanges[index].size - result.request_count
-      and crawl.exchanges[index].any(each => each.outcome == :left_out(left_out.cause))
-  }
+  claim result.left_out == left_out(crawl.exchanges[index])
 
   route = contract.routes[index]
   exchanges = crawl.exchanges[index]
-  request_count = exchanges.count(each => each.outcome is :sent(_))
-  left_out: LeftOut? = if exchanges.first_where(each => each.outcome is :left_out(_)) is some(first)
-      and first.outcome is :left_out(cause) {
-    LeftOut { count: exchanges.size - request_count, cause }
-  } else {
-    none
-  }
-
   Section {
     name: route.name,
     title: "{route.name}: GET {route.path.text}",
     is_reachable: crawl.order.has(index),
-    request_count,
-    left_out,
+    request_count: exchanges.count(each => each.outcome is :sent(_)),
+    left_out: left_out(exchanges),
     promises: own_check.promises(route, exchanges) + cross_check.promises(contract, crawl, index),
   }
+}
+
+fn left_out(exchanges: [Exchange]) -> List<LeftOut> {
+  // Each cause that came up is told of, with all of its addresses.
+  claim every each in result {
+    each.count > 0
+      and each.count == exchanges.count(other => other.outcome == :left_out(each.cause))
+  }
+
+  claim every exchange in exchanges {
+    if exchange.outcome is :left_out(cause) { result.any(each => each.cause == cause) }
+  }
+
+  claim result.is_empty() == exchanges.all(each => each.outcome is :sent(_))
+
+  Cause.all
+    .map(cause => LeftOut {
+      count: exchanges.count(each => each.outcome == :left_out(cause)),
+      cause,
+    })
+    .filter(each => each.count > 0)
 }
 
 pub fn Assessment.count(self, verdict: Verdict) -> Int {
@@ -117,7 +126,7 @@ pub fn Assessment.exit_code(self, is_strict: Bool) -> u8 {
   // A run passes just when no violation was seen, and every address was requested and answered.
   claim (result == 0)
     == (@unanswered.is_empty() and every section in @sections {
-      section.left_out is none and every promise in section.promises {
+      section.left_out.is_empty() and every promise in section.promises {
         promise.evidence.violations.is_empty()
           and (promise.evidence.witness is not none or not is_strict)
       }
@@ -129,6 +138,6 @@ pub fn Assessment.exit_code(self, is_strict: Bool) -> u8 {
 
   if @has(:broken) { return 1 }
 
-  is_whole = @unanswered.is_empty() and @sections.all(section => section.left_out is none)
+  is_whole = @unanswered.is_empty() and @sections.all(section => section.left_out.is_empty())
   if not is_whole or (is_strict and @has(:untested)) { 3 } else { 0 }
 }

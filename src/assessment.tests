@@ -306,7 +306,7 @@ test "a run that left an address out doesn't pass, though all that it sent was a
 
   expect result.count(:kept) == 22 and result.unanswered.is_empty()
   expect result.sections.map(each => (each.request_count, each.left_out))
-    == [(1, none), (1, some(LeftOut { count: 1, cause: :long_wait }))]
+    == [(1, []), (1, [LeftOut { count: 1, cause: :long_wait }])]
   expect result.exit_code(is_strict: false) == 3
 }
 

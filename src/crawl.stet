@@ -118,8 +118,13 @@ fn visit(
     (result.outcome is :left_out(:no_answers)) == has_five_unanswered(route, earlier, earlier.size)
   }
 
+  claim result.outcome is :left_out(:no_answers)
+    or (result.outcome is :left_out(:long_listing)) == (call.before.pages >= 10_000)
+
   outcome: Outcome = if has_stopped_answering(route, earlier) {
     :left_out(:no_answers)
+  } else if call.before.pages >= most_pages {
+    :left_out(:long_listing)
   } else if get(call.path, route.status) is some(reply) {
     :sent(reply)
   } else {
@@ -133,6 +138,7 @@ fn visit(
 }
 
 const most_unanswered = 5
+const most_pages = 10_000
 
 fn has_stopped_answering(route: Route, earlier: [Exchange]) -> Bool {
   claim if gives_up_rightly(route, earlier) {

@@ -11,6 +11,7 @@ import ./reply { Reply }
 pub table Cause | reason: Str {
   long_wait     | "the service asked for a wait of over 120 seconds"
   no_answers    | "five requests in a row went unanswered"
+  long_listing  | "a listing went on after 10,000 pages"
 }
 
 pub type Outcome = sent(Reply) | left_out(Cause)

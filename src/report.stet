@@ -1,5 +1,5 @@
 // Words an assessment for a person.
-import ./assessment { Assessment, LeftOut, Section }
+import ./assessment { Assessment, Section }
 import ./evidence { Evidence, Promise }
 
 const brief_violation_count = 5
@@ -30,7 +30,7 @@ fn all_lines(assessment: Assessment, shows_all: Bool) -> List<Text> {
     lines.push("")
   }
 
-  left_out = assessment.sections.filter_map(left_out_line)
+  left_out = assessment.sections.flat_map(left_out_lines)
   if not left_out.is_empty() { lines.append(left_out + [""]) }
 
   lines.push(summary(assessment))
@@ -59,16 +59,17 @@ fn escaped(line: Str) -> Text {
 
 fn coverage(section: Section) -> Text {
   if not section.is_reachable { return "not called, as no chain of links leads to it" }
-  if section.request_count == 0 and section.left_out is none {
+  if section.request_count == 0 and section.left_out.is_empty() {
     return "not called, as no identifier was found for it"
   }
 
   section.request_count.with_noun("request", "requests")
 }
 
-fn left_out_line(section: Section) -> Text? {
-  LeftOut { count, cause } = try section.left_out
-  "{section.name}: {count.with_noun("address", "addresses")} left out, as {cause.reason}"
+fn left_out_lines(section: Section) -> List<Text> {
+  section.left_out.map(each => {
+    "{section.name}: {each.count.with_noun("address", "addresses")} left out, as {each.cause.reason}"
+  })
 }
 
 fn promise_lines(promise: Promise, shows_all: Bool) -> List<Text> {
