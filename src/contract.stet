@@ -29,3 +29,11 @@ pub data ValueRule { selector: Selector, expectation: Expectation }
 pub fn ValueRule.text(self) -> Text { "{@selector.text_from("$")} is {@expectation.text()}" }
 
 pub type ListRule = sorted(SortRule) | unique(UniqueRule) | count(CountRule)
+
+pub fn ListRule.text(self) -> Text {
+  match self {
+    :sorted(rule) => rule.text()
+    :unique(rule) => rule.text()
+    :count(rule) => rule.text()
+  }
+}

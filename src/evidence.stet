@@ -1,21 +1,23 @@
 // What the responses showed about one promise, and the verdict that follows from it.
 
 // Why a response said nothing about a promise. `label` follows a count, and `phrase` a place.
-pub table Gap  | label: Str                | phrase: Str {
-  absent       | "absent"                  | "is absent"
-  null         | "null"                    | "is null"
-  empty        | "empty"                   | "is empty"
-  wrong_type   | "of another type"         | "is of another type"
-  lone         | "with nothing to compare" | "has fewer than two items"
-  no_tie       | "with no ties"            | "has no tie for this key to break"
-  tie          | "tied"                    | "ties with the item before it"
-  no_boundary  | "not next to a null"      | "isn't where nulls and other values meet"
-  unsendable   | "not safe to send"        | "can't be sent, since it would name another path"
-  not_sampled  | "not sampled"             | "leads to a request that --sample left out"
-  not_sent     | "not sent"                | "is missing, as the request was not sent"
-  no_answer    | "unanswered"              | "didn't arrive"
-  wrong_status | "with the wrong status"   | "came with the wrong status"
-  not_json     | "not JSON"                | "isn't JSON"
+pub table Gap  | label: Str                 | phrase: Str {
+  absent       | "absent"                   | "is absent"
+  null         | "null"                     | "is null"
+  empty        | "empty"                    | "is empty"
+  wrong_type   | "of another type"          | "is of another type"
+  lone         | "with nothing to compare"  | "has fewer than two items"
+  no_tie       | "with no ties"             | "has no tie for this key to break"
+  tie          | "tied"                     | "ties with the item before it"
+  no_boundary  | "not next to a null"       | "isn't where nulls and other values meet"
+  unsendable   | "not safe to send"         | "can't be sent, since it would name another path"
+  not_sampled  | "not sampled"              | "leads to a request that --sample left out"
+  not_sent     | "not sent"                 | "is missing, as the request was not sent"
+  no_answer    | "unanswered"               | "didn't arrive"
+  wrong_status | "with the wrong status"    | "came with the wrong status"
+  not_json     | "not JSON"                 | "isn't JSON"
+  one_page     | "with one page"            | "ends on its first page"
+  incomplete   | "in an incomplete listing" | "is in an incomplete listing"
 }
 
 // A report never has the same words for two gaps.
@@ -140,4 +142,10 @@ pub fn Evidence.record_all(edit self, request: Str, findings: [Finding]) {
   }
 
   for finding in findings { @record(request, finding) }
+}
+
+pub fn Evidence.record_looks(edit self, looks: [Look]) {
+  claim @looks == old @looks + looks
+
+  for look in looks { @record(look.request, look.finding) }
 }

@@ -1,10 +1,72 @@
-// How a page leads to the next one, and where a listing stops.
+// A listing's pages: how each leads to the next, and whether they were all seen.
 import ./contract { Route }
+import ./evidence { Look }
 import ./exchange { Exchange, Sequel }
 import ./link
 import ./paging { PageRule, Progress }
 import ./selector { Selector, Spot }
 import ./values { blames, presence }
+
+// The pages that were asked for, starting from one address. A route without `pages` has just one.
+pub type Listing { pub readonly address: Str, pub readonly pages: [Exchange] }
+  // No page is missing between the first and the last.
+  claim @pages.size > 0 and @address == @pages[0].address
+  claim every at in 1..@pages.size { leads_to(@pages[at - 1], @pages[at]) }
+
+// Divides a route's exchanges into its listings.
+pub fn split(exchanges: [Exchange]) -> List<Listing> {
+  claim identical(result.flat_map(each => each.pages), exchanges)
+
+  // A listing starts at each exchange that the one before doesn't lead to.
+  claim every at, exchange in exchanges {
+    at > 0 and leads_to(exchanges[at - 1], exchange)
+      or result.any(each => identical(each.pages[0], exchange))
+  }
+
+  claim if exchanges.all_distinct(each => each.address) {
+    result.all_distinct(each => each.address)
+  }
+
+  var listings = List<Listing>(), start = 0
+  for at, page in exchanges {
+    if at + 1 < exchanges.size and leads_to(page, exchanges[at + 1]) { continue }
+    listings.push(Listing { address: exchanges[start].address, pages: exchanges[start..at + 1] })
+    start = at + 1
+  }
+
+  listings
+}
+
+fn leads_to(page: Exchange, next: Exchange) -> Bool {
+  page.sequel is :next_page(path, _) and Str(path) == next.address
+}
+
+pub fn Listing.last(self) -> read Exchange { @pages[@pages.size - 1] }
+
+pub fn Listing.is_complete(self) -> Bool { @last().sequel is :end }
+
+pub fn Listing.judge_paging(self, rule: PageRule) -> Look {
+  claim result.request == @last().request()
+  claim match @last().sequel {
+    :end => if @pages.size >= 2 {
+      result.finding is :held
+    } else {
+      result.finding is :passed_over(_, _)
+    }
+    :repeat(violation) => result.finding == violation
+    :next_page(_, _) | :unknown => result.finding is :passed_over(_, :incomplete)
+  }
+
+  place = rule.list.text_from("$")
+  Look {
+    request: @last().request(),
+    finding: match @last().sequel {
+      :end => if @pages.size > 1 { :held } else { :passed_over(place, :one_page) }
+      :repeat(violation) => violation
+      :next_page(_, _) | :unknown => :passed_over(place, :incomplete)
+    },
+  }
+}
 
 // What follows `page`. `earlier` is the pages before it in its listing, and `item_count` is how
 // many items they had.

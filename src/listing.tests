@@ -24,6 +24,24 @@ fn check_with(contract_text: Str, sample: Int?, answer: fn(Str) -> Text?) -> Run
   }
 }
 
+// An address that isn't among the pages loses its connection.
+fn check(contract_text: Str, pages: Map<Text, Text>, sample: Int? = none) -> Run {
+  check_with(contract_text, sample, address => copy pages.get(address))
+}
+
+// The promises that have this verdict.
+fn Run.marked(self, verdict: Str) -> List<Text> {
+  @report.lines().filter_map(line => Text((try line.strip_prefix("  {verdict} ")).trim()))
+}
+
+// The lines below a promise that's broken or untested.
+fn Run.details(self, promise: Str) -> List<Text> {
+  rest = @report.cut_text("  {promise}\n").1 else panic("no such promise has details")
+  lines = rest.lines()
+  end = lines.find_where(line => not line.starts_with("     ")) else lines.size
+  lines[..end].map(line => Text(line.trim()))
+}
+
 const feed = `
   route feed GET /feed { body { data: list of int, next: nullable int } pages $.data by after = $.next }
   `
@@ -40,11 +58,19 @@ test "a listing's next page is left out after 10,000" {
   expect run.report.contains(
     "\nfeed: 1 address left out, as a listing went on after 10,000 pages\n"
   )
+  expect run.details("$.data is paged by after")
+    == ["GET /feed?after=10000: $.data is in an incomplete listing"]
 }
 
 test "a listing of just 10,000 pages is complete" {
   run = check_with(feed, none, address => feed_page(address, 10_000))
   expect run.requests.size == 10_000 and run.exit_code == 0
+}
+
+test "a listing that ends on its first page doesn't show that it's paged" {
+  run = check(feed, Map.of_pairs([("/feed", `{"data": [1], "next": null}`)]))
+  expect run.requests.size == 1 and run.exit_code == 0
+  expect run.details("$.data is paged by after") == ["GET /feed: $.data ends on its first page"]
 }
 
 test "pages count toward giving up, and each cause for leaving an address out has its line" {
@@ -62,4 +88,51 @@ test "pages count toward giving up, and each cause for leaving an address out ha
     "feed: 2 addresses left out, as five requests in a row went unanswered",
     "feed: 1 address left out, as a listing went on after 10,000 pages",
   ]
+}
+
+fn tags(form: Str) -> Text {
+  "route tags GET /tags?size=2 \{ body list of text pages $ by {form} \}"
+}
+
+test "a listing that's numbered or offset ends at a page with no items" {
+  (form, name, values) = each(("from 1", "page", [1, 2, 3]), ("as offset", "skip", [0, 2, 3]))
+  addresses = values.map(value => "/tags?size=2&{name}={value}")
+  bodies = [`["a","b"]`, `["c"]`, "[]"]
+  run = check(
+    tags("{name} {form}"),
+    Map.of_pairs(List.filled_by(3, at => (addresses[at], bodies[at]))),
+  )
+  expect run.requests == addresses and run.exit_code == 0
+  expect run.report.starts_with("tags: GET /tags?size=2 (3 requests)\n")
+  expect run.marked("kept").last() == "$ is paged by {name}  (GET {addresses[2]}; 1 checked)"
+}
+
+test "a service that ignores the page's number breaks `pages`" {
+  run = check_with(tags("page from 1"), none, _ => `["a","b"]`)
+  expect run.requests.size == 2 and run.exit_code == 1
+  expect run.details("$ is paged by page")
+    == ["GET /tags?size=2&page=2: $ is a list of 2 items, the same as in GET /tags?size=2&page=1"]
+}
+
+test "a used cursor breaks `pages`, even beside a list of the wrong type" {
+  second = "\{\"data\": {each("[2]", "2")}, \"next\": 1\}"
+  run = check(feed, Map.of_pairs([("/feed", feed_page("", 0)), ("/feed?after=1", second)]))
+  expect run.details("$.data is paged by after")
+    == ["GET /feed?after=1: $.next is the number 1, which was already used in GET /feed?after=1"]
+}
+
+test "a page that can't be trusted doesn't end its listing" {
+  second = each(
+    `{"data": [2]}`,
+    `{"data": [2], "next": ""}`,
+    `{"data": [2], "next": "1"}`,
+    `{"data": null, "next": null}`,
+    "null",
+    "<",
+  )
+
+  run = check(feed, Map.of_pairs([("/feed", feed_page("", 0)), ("/feed?after=1", second)]))
+  expect run.requests.size == 2 and run.exit_code == 1
+  expect run.details("$.data is paged by after")
+    == ["GET /feed?after=1: $.data is in an incomplete listing"]
 }

@@ -1,11 +1,18 @@
-// The promises that each answer keeps or breaks by itself.
+// The promises that each answer, or each listing, keeps or breaks by itself.
 import ./contract { ListRule, Route, ValueRule }
 import ./evidence { Evidence, Finding, Look, Promise }
 import ./exchange { Exchange }
+import ./listing { Listing }
+import ./paging { PageRule }
 import ./selector
 
 // One such promise. Its words and its findings both come from this, so they can't be mismatched.
-type Question = status | syntax | value(ValueRule) | list(ListRule)
+type Question = answer(AnswerQuestion) | listing(ListingQuestion)
+
+type AnswerQuestion = status | syntax | value(ValueRule) | list(ListRule)
+
+// One that takes all of a listing's pages together.
+type ListingQuestion = pages(PageRule)
 
 pub fn promises(route: Route, exchanges: [Exchange]) -> List<Promise> {
   claim result.size == questions(route).size
@@ -18,18 +25,20 @@ fn questions(route: Route) -> List<Question> {
   // They're just the promises that the contract makes of this route.
   claim every question: Question {
     result.has(question) == match question {
-      :status => true
-      :syntax => route.shape.size > 0
-      :value(rule) => route.shape.has(rule)
-      :list(rule) => route.shape.size > 0 and route.list_rules.has(rule)
+      :answer(:status) => true
+      :answer(:syntax) => route.shape.size > 0
+      :answer(:value(rule)) => route.shape.has(rule)
+      :answer(:list(rule)) => route.shape.size > 0 and route.list_rules.has(rule)
+      :listing(:pages(rule)) => route.shape.size > 0 and route.paging == rule
     }
   }
 
-  if route.shape.is_empty() { return [:status] }
+  if route.shape.is_empty() { return [:answer(:status)] }
 
-  var all: List<Question> = [:status, :syntax]
-  for rule in route.shape { all.push(:value(rule)) }
-  for rule in route.list_rules { all.push(:list(rule)) }
+  var all: List<Question> = [:answer(:status), :answer(:syntax)]
+  for rule in route.shape { all.push(:answer(:value(rule))) }
+  if route.paging is some(rule) { all.push(:listing(:pages(rule))) }
+  for rule in route.list_rules { all.push(:answer(:list(rule))) }
   all
 }
 
@@ -41,10 +50,13 @@ spec fn is_about(
   exchanges: [Exchange],
 ) -> Bool {
   promise.text == question.text(route) and every look: Look {
-    promise.evidence.looks.has(look) == exchanges.any(
-      exchange => look.request == exchange.request()
-        and question.findings(route, exchange).has(look.finding)
-    )
+    promise.evidence.looks.has(look) == match question {
+      :answer(asked) => exchanges.any(
+        exchange => look.request == exchange.request()
+          and asked.findings(route, exchange).has(look.finding)
+      )
+      :listing(asked) => listing.split(exchanges).any(each => asked.looks(each).has(look))
+    }
   }
 }
 
@@ -52,8 +64,13 @@ fn gather(question: Question, route: Route, exchanges: [Exchange]) -> Promise {
   claim is_about(result, question, route, exchanges)
 
   var evidence = Evidence()
-  for exchange in exchanges {
-    evidence.record_all(exchange.request(), question.findings(route, exchange))
+  match question {
+    :answer(asked) => for exchange in exchanges {
+      evidence.record_all(exchange.request(), asked.findings(route, exchange))
+    }
+    :listing(asked) => for each in listing.split(exchanges) {
+      evidence.record_looks(asked.looks(each))
+    }
   }
 
   Promise { text: question.text(route), evidence }
@@ -61,16 +78,15 @@ fn gather(question: Question, route: Route, exchanges: [Exchange]) -> Promise {
 
 fn Question.text(self, route: Route) -> Text {
   match self {
-    :status => "the status is {route.status}"
-    :syntax => "the body is JSON"
-    :value(rule) => rule.text()
-    :list(:sorted(rule)) => rule.text()
-    :list(:unique(rule)) => rule.text()
-    :list(:count(rule)) => rule.text()
+    :answer(:status) => "the status is {route.status}"
+    :answer(:syntax) => "the body is JSON"
+    :answer(:value(rule)) => rule.text()
+    :answer(:list(rule)) => rule.text()
+    :listing(:pages(rule)) => rule.text()
   }
 }
 
-fn Question.findings(self, route: Route, exchange: Exchange) -> List<Finding> {
+fn AnswerQuestion.findings(self, route: Route, exchange: Exchange) -> List<Finding> {
   // Every answer's status and syntax are judged, but the rest takes a usable body.
   claim match self {
     :status => result == [exchange.judge_status(route)]
@@ -99,5 +115,11 @@ fn Question.findings(self, route: Route, exchange: Exchange) -> List<Finding> {
     (:list(:sorted(rule)), :usable(tree)) => rule.check(selector.root(tree))
     (:list(:unique(rule)), :usable(tree)) => rule.check(selector.root(tree))
     (:list(:count(rule)), :usable(tree)) => [rule.check(selector.root(tree))]
+  }
+}
+
+fn ListingQuestion.looks(self, whole: Listing) -> List<Look> {
+  match self {
+    :pages(rule) => [whole.judge_paging(rule)]
   }
 }
