@@ -37,33 +37,31 @@ fn Agreement.is_comparable(self, holder: Spot) -> Bool {
   holder.is_reached and not is_obstructed(@value_in(holder))
 }
 
-// Checks that the item's value equals the one in each of the holders, which are in the answer to
-// `request`.
-pub fn Agreement.check_equal(self, item: Spot, request: Str, holders: [Spot]) -> List<Finding> {
+// Checks that the item's value equals the one in each of the holders.
+pub fn Agreement.check_equal(self, item: Spot, holders: [Spot]) -> List<Finding> {
   // None of the holders is left out.
   claim every holder in holders {
-    not holder.is_reached or any finding in result {
-      is_fair(finding, @here.select_one(item), request, @value_in(holder))
-    }
+    not holder.is_reached
+      or any finding in result { is_fair(finding, @here.select_one(item), @value_in(holder)) }
   }
 
   claim every holder in holders {
     every way: List<Turn> {
-      not @differs(item, holder, way) or result.any(finding => @names(finding, request, holder))
+      not @differs(item, holder, way) or result.any(finding => @names(finding, holder))
     }
   }
 
-  claim @is_fair_to_all(result, item, request, holders)
+  claim @is_fair_to_all(result, item, holders)
   claim every all: List<Spot> {
-    if @can_stand_in(holders, all) { @is_fair_to_all(result, item, request, all) }
+    if @can_stand_in(holders, all) { @is_fair_to_all(result, item, all) }
   }
 
   here = @here.select_one(item)
   if is_obstructed(here) { return [values.pass_over(here)] }
 
   holders.map(holder => {
-    if not holder.is_reached { return pass_over_in(request, holder) }
-    compare(here, request, @value_in(holder))
+    if not holder.is_reached { return pass_over_in(holder) }
+    compare(here, @value_in(holder))
   })
 }
 
@@ -73,13 +71,12 @@ pub spec fn Agreement.is_fair_to_all(
   self,
   findings: [Finding],
   item: Spot,
-  request: Str,
   holders: [Spot],
 ) -> Bool {
   here = @here.select_one(item)
   (every finding in findings {
     finding is :passed_over(_, _) or any holder in holders {
-      holder.is_reached and is_fair(finding, here, request, @value_in(holder))
+      holder.is_reached and is_fair(finding, here, @value_in(holder))
     }
   })
     and every holder in holders {
@@ -105,12 +102,12 @@ pub spec fn Agreement.differs(self, item: Spot, holder: Spot, way: [Turn]) -> Bo
 }
 
 // Whether the finding is a violation that ends by naming the holder's value, or a place within it,
-// in the answer to `request`.
-pub spec fn Agreement.names(self, finding: Finding, request: Str, holder: Spot) -> Bool {
+// and the request whose answer that's in.
+pub spec fn Agreement.names(self, finding: Finding, holder: Spot) -> Bool {
   opaque
   finding is :violated(_, problem) and any way: List<Turn> {
     theirs = @value_in(holder).along(way)
-    problem.ends_with("{request}, {theirs.place} is {describe(theirs.value)}")
+    problem.ends_with("{theirs.request()}, {theirs.place} is {describe(theirs.value)}")
   }
 }
 
@@ -228,16 +225,15 @@ spec fn Agreement.all_equal(self, holders: [Spot], value: Tree?) -> Bool {
 }
 
 // Whether the finding is the right one for two places that should agree.
-pub spec fn is_fair(finding: Finding, here: Spot, request: Str, there: Spot) -> Bool {
+pub spec fn is_fair(finding: Finding, here: Spot, there: Spot) -> Bool {
   is_in_the_way = not here.is_reached and here.value is some(ours) and ours is not :null
     or not there.is_reached and there.value is some(theirs) and theirs is not :null
   both_lack = (here.value, there.value) is (none, none) | (some(:null), some(:null))
   match finding {
     :held => has_value(here) and has_value(there) and are_equal(here.value, there.value)
     :passed_over(_, _) => is_in_the_way or both_lack
-    :violated(_, _) => not is_in_the_way and any way: List<Turn> {
-      names_difference(finding, here.along(way), request, there.along(way))
-    }
+    :violated(_, _) => not is_in_the_way
+      and any way: List<Turn> { names_difference(finding, here.along(way), there.along(way)) }
   }
 }
 
@@ -260,18 +256,18 @@ spec fn are_alike(ours: Tree?, theirs: Tree?) -> Bool {
 }
 
 // Whether the two places differ, and the finding names both and says what each has.
-spec fn names_difference(finding: Finding, ours: Spot, request: Str, theirs: Spot) -> Bool {
+spec fn names_difference(finding: Finding, ours: Spot, theirs: Spot) -> Bool {
   not are_alike(ours.value, theirs.value)
     and blames(finding, ours)
     and finding is :violated(_, problem)
-    and problem.ends_with("{request}, {theirs.place} is {describe(theirs.value)}")
+    and problem.ends_with("{theirs.request()}, {theirs.place} is {describe(theirs.value)}")
 }
 
-fn compare(here: Spot, request: Str, there: Spot) -> Finding {
+fn compare(here: Spot, there: Spot) -> Finding {
   proved require not is_obstructed(here)
-  claim is_fair(result, here, request, there)
+  claim is_fair(result, here, there)
 
-  if is_obstructed(there) { return pass_over_in(request, there) }
+  if is_obstructed(there) { return pass_over_in(there) }
   if values.lack_alike(here, there) { return values.pass_over(here) }
 
   way = first_difference(here.value, there.value) else {
@@ -280,7 +276,10 @@ fn compare(here: Spot, request: Str, there: Spot) -> Finding {
   }
 
   theirs = there.along(way)
-  values.fault(here.along(way), ", but in {request}, {theirs.place} is {describe(theirs.value)}")
+  values.fault(
+    here.along(way),
+    ", but in {theirs.request()}, {theirs.place} is {describe(theirs.value)}",
+  )
 }
 
 // Whether a value of the wrong type is in the way. The body's type reports that.
@@ -288,8 +287,8 @@ fn is_obstructed(spot: Spot) -> Bool {
   not spot.is_reached and presence(spot.value) is :empty | :filled
 }
 
-fn pass_over_in(request: Str, spot: Spot) -> Finding {
-  :passed_over("{spot.place} in {request}", values.gap(spot))
+fn pass_over_in(spot: Spot) -> Finding {
+  :passed_over("{spot.place} in {spot.request()}", values.gap(spot))
 }
 
 // Returns the way down to the first place where two values differ.

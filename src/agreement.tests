@@ -3,18 +3,17 @@ import ./helpers { steps, tree }
 fn equal(here: [Str], item: Str, there: [Str], body: Str) -> List<Finding> {
   agreement = Agreement { here: steps(here), relation: :equal, there: steps(there) }
   agreement.check_equal(
-    selector.root(tree(item)),
-    "GET /b",
-    agreement.holders(selector.root(tree(body))),
+    selector.root(tree(item), "/a"),
+    agreement.holders(selector.root(tree(body), "/b")),
   )
 }
 
 fn among(item: Str, body: Str, there: [Str] = ["*", "id"]) -> Finding {
   agreement = Agreement { here: steps([]), relation: :among, there: steps(there) }
   agreement.check_among(
-    selector.root(tree(item)),
+    selector.root(tree(item), "/a"),
     "GET /b",
-    agreement.candidates(selector.root(tree(body))),
+    agreement.candidates(selector.root(tree(body), "/b")),
   )
 }
 

@@ -1,11 +1,13 @@
 import ./helpers { steps, tree }
 
 fn unique_ids(body: Str) -> List<Finding> {
-  UniqueRule { list: steps([]), key: steps(["id"]) }.check(selector.root(tree(body)))
+  UniqueRule { list: steps([]), key: steps(["id"]) }.check(selector.root(tree(body), "/a"))
 }
 
 fn counted(body: Str) -> Finding {
-  CountRule { list: steps(["items"]), total: steps(["total"]) }.check(selector.root(tree(body)))
+  CountRule { list: steps(["items"]), total: steps(["total"]) }.check(
+    selector.root(tree(body), "/a")
+  )
 }
 
 test "a duplicate names both places, however it's spelled" {
@@ -43,7 +45,7 @@ test "keys that differ only by an absent, null or empty part aren't duplicates" 
 
 test "a key only repeats within its own list" {
   rule = UniqueRule { list: steps(["*"]), key: steps([]) }
-  expect rule.check(selector.root(tree("[[1, 2], [2, 1], [1]]")))
+  expect rule.check(selector.root(tree("[[1, 2], [2, 1], [1]]"), "/a"))
     == [:held, :held, :passed_over("$[2]", :lone)]
 }
 
@@ -51,9 +53,9 @@ test "a list inside an object that's null or absent can't have any total but 0" 
   rule = CountRule { list: steps(["page", "items"]), total: steps(["total"]) }
   (page, words) = each((`"page": null,`, "null"), ("", "absent"))
   total = each("5", "-1", "0.5")
-  expect rule.check(selector.root(tree("\{{page} \"total\": {total}\}")))
+  expect rule.check(selector.root(tree("\{{page} \"total\": {total}\}"), "/a"))
     == :violated("$.total", "is the number {total}, but $.page is {words}")
-  expect rule.check(selector.root(tree("\{{page} \"total\": {each("0", "-0.0", "0e3")}\}")))
+  expect rule.check(selector.root(tree("\{{page} \"total\": {each("0", "-0.0", "0e3")}\}"), "/a"))
     is :passed_over("$.page", _)
 }
 

@@ -181,7 +181,7 @@ fn leads(contract: Contract, source: Size, exchange: Exchange) -> List<Offer>? {
             and any harvest in link.harvest(
               contract.routes[link.target].path,
               exchange.arguments,
-              selector.root(body),
+              selector.root(body, exchange.address),
             ) {
               harvest is :lead(lead) and identical(lead.call, offer.call)
             }
@@ -193,7 +193,7 @@ fn leads(contract: Contract, source: Size, exchange: Exchange) -> List<Offer>? {
       every harvest in link.harvest(
         contract.routes[link.target].path,
         exchange.arguments,
-        selector.root(body),
+        selector.root(body, exchange.address),
       ) {
         if harvest is :lead(lead) { is_among(link.target, lead.call, result else []) }
       }
@@ -213,7 +213,7 @@ fn leads(contract: Contract, source: Size, exchange: Exchange) -> List<Offer>? {
     for harvest in take link.harvest(
       contract.routes[link.target].path,
       exchange.arguments,
-      selector.root(body),
+      selector.root(body, exchange.address),
     ) {
       if take harvest is :lead(lead) { offers.push(Offer { target: link.target, call: lead.call }) }
     }

@@ -117,7 +117,7 @@ spec fn is_lead_in(
   target: Route,
 ) -> Bool {
   exchange.body(source) is :usable(body)
-    and link.harvest(target.path, exchange.arguments, selector.root(body))
+    and link.harvest(target.path, exchange.arguments, selector.root(body, exchange.address))
       .any(harvest => harvest is :lead(found) and identical(found, lead))
 }
 
@@ -130,10 +130,10 @@ spec fn names_offenders(
   answer: Exchange,
 ) -> Bool {
   if answer.body(target) is :usable(body) {
-    every holder in agreement.holders(selector.root(body)) {
+    every holder in agreement.holders(selector.root(body, answer.address)) {
       every way: List<Turn> {
         not agreement.differs(item, holder, way)
-          or looks.any(look => agreement.names(look.finding, answer.request(), holder))
+          or looks.any(look => agreement.names(look.finding, holder))
       }
     }
   } else {
@@ -250,7 +250,7 @@ fn linked_in(link: Link, target: Route, source: Route, exchange: Exchange) -> Li
 
   :usable(body) = exchange.body(source) else return []
   var items = List<Linked>()
-  harvests = link.harvest(target.path, exchange.arguments, selector.root(body))
+  harvests = link.harvest(target.path, exchange.arguments, selector.root(body, exchange.address))
   spec all = harvests
   for at, harvest in take harvests {
     invariant every i in 0..at {
@@ -274,24 +274,33 @@ fn Question.stand_ins(self, target: Route, answer: Exchange) -> List<Spot> {
   claim if self is :agreement(agreement)
       and agreement.relation == :equal
       and answer.body(target) is :usable(body) {
-    agreement.can_stand_in(result, agreement.holders(selector.root(body)))
+    agreement.can_stand_in(result, agreement.holders(selector.root(body, answer.address)))
   }
 
   :agreement(agreement) = self else return []
   :usable(body) = answer.body(target) else return []
-  if agreement.relation == :equal { agreement.stand_ins(selector.root(body)) } else { [] }
+  if agreement.relation == :equal {
+    agreement.stand_ins(selector.root(body, answer.address))
+  } else {
+    []
+  }
 }
 
 fn Question.candidates(self, target: Route, answer: Exchange) -> Candidates? {
   claim if self is :agreement(agreement)
       and agreement.relation == :among
       and answer.body(target) is :usable(body) {
-    result is some(found) and found.are_from(agreement.there.select(selector.root(body)))
+    result is some(found)
+      and found.are_from(agreement.there.select(selector.root(body, answer.address)))
   }
 
   :agreement(agreement) = self else return none
   :usable(body) = answer.body(target) else return none
-  if agreement.relation == :among { agreement.candidates(selector.root(body)) } else { none }
+  if agreement.relation == :among {
+    agreement.candidates(selector.root(body, answer.address))
+  } else {
+    none
+  }
 }
 
 fn Trial.text(self) -> Text {
@@ -343,8 +352,9 @@ fn Trial.gather(self, source: Route, exchanges: [Exchange]) -> Promise {
 fn Trial.looks(self, source: Route, exchange: Exchange) -> List<Look> {
   claim match exchange.body(source) {
     :usable(body) => every look: Look {
-      result.has(look) == @link.harvest(@target.path, exchange.arguments, selector.root(body))
-        .any(harvest => @follow(exchange.request(), harvest).has(look))
+      result.has(look)
+        == @link.harvest(@target.path, exchange.arguments, selector.root(body, exchange.address))
+          .any(harvest => @follow(exchange.request(), harvest).has(look))
     }
     :unusable(_) => result.all(look => look.finding is :passed_over(_, _))
   }
@@ -357,7 +367,8 @@ fn Trial.looks(self, source: Route, exchange: Exchange) -> List<Look> {
   request = exchange.request()
   match exchange.body(source) {
     :usable(body) => {
-      harvests = @link.harvest(@target.path, exchange.arguments, selector.root(body))
+      harvests =
+        @link.harvest(@target.path, exchange.arguments, selector.root(body, exchange.address))
       looks = harvests.flat_map(harvest => @follow(request, harvest))
       prove every harvest in harvests {
         if harvest is :lead(lead) { @is_thorough(looks, request, lead) }
@@ -441,11 +452,10 @@ fn Trial.judge(self, own_request: Str, lead: Lead, at: Size) -> List<Finding> {
       (:usable(body), :equal) => if @representatives.has((own_request, lead.item.place)) {
         result == agreement.check_equal(
           lead.item,
-          @answers[at].request(),
-          agreement.holders(selector.root(body)),
+          agreement.holders(selector.root(body, @answers[at].address)),
         )
       } else {
-        result == agreement.check_equal(lead.item, @answers[at].request(), @stand_ins[at])
+        result == agreement.check_equal(lead.item, @stand_ins[at])
       }
       (:usable(_), :among) => @candidates[at] is some(candidates)
         and result == [agreement.check_among(lead.item, @answers[at].request(), candidates)]
@@ -456,10 +466,10 @@ fn Trial.judge(self, own_request: Str, lead: Lead, at: Size) -> List<Finding> {
       and agreement.relation == :equal
       and @representatives.has((own_request, lead.item.place))
       and @answers[at].body(@target) is :usable(body) {
-    every holder in agreement.holders(selector.root(body)) {
+    every holder in agreement.holders(selector.root(body, @answers[at].address)) {
       every way: List<Turn> {
         not agreement.differs(lead.item, holder, way)
-          or result.any(finding => agreement.names(finding, @answers[at].request(), holder))
+          or result.any(finding => agreement.names(finding, holder))
       }
     }
   }
@@ -474,8 +484,8 @@ fn Trial.judge(self, own_request: Str, lead: Lead, at: Size) -> List<Finding> {
 
   match agreement.relation {
     :equal if @representatives.has((own_request, lead.item.place)) =>
-      agreement.check_equal(lead.item, request, agreement.holders(selector.root(body)))
-    :equal => agreement.check_equal(lead.item, request, @stand_ins[at])
+      agreement.check_equal(lead.item, agreement.holders(selector.root(body, answer.address)))
+    :equal => agreement.check_equal(lead.item, @stand_ins[at])
     :among => {
       candidates = @candidates[at] else panic("each usable answer has its candidates")
       [agreement.check_among(lead.item, request, candidates)]

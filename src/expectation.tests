@@ -2,7 +2,7 @@ import ./helpers { steps, tree }
 
 // Judges the field x of this object.
 fn judge_x(expectation: Expectation, object: Str) -> Finding {
-  expectation.judge(steps(["x"]).select_one(selector.root(tree(object))))
+  expectation.judge(steps(["x"]).select_one(selector.root(tree(object), "/a")))
 }
 
 fn is_a(basic: Basic, value: Str) -> Bool {

@@ -4,7 +4,11 @@ import ./helpers { steps, tree }
 fn harvested(template: Str, take sources: List<(Text, Source)>, body_text: Str) -> List<Text> {
   link = Link { items: steps(["*"]), target: 0, sources: Map.of_pairs(sources) }
   body = tree(body_text)
-  link.harvest(address.parse(template), Map.of_pairs([("shop", "north")]), selector.root(body))
+  link.harvest(
+    address.parse(template),
+    Map.of_pairs([("shop", "north")]),
+    selector.root(body, "/a"),
+  )
     .map(harvest => match harvest {
       :lead(lead) => "{lead.place} -> {Str(lead.call.path)}"
       :nothing(:passed_over(place, gap)) => "{place} {gap.name}"

@@ -79,8 +79,9 @@ pub fn sequel(route: Route, page: Exchange, earlier: [Exchange], item_count: Siz
     route.paging is some(rule)
       and page.body(route) is :usable(tree)
       and before.pages == earlier.size + 1
-      and before.items == item_count + values.item_count(rule.list.select_one(selector.root(tree)))
-      and next_value(rule, selector.root(tree), before) is some(value)
+      and before.items
+        == item_count + values.item_count(rule.list.select_one(selector.root(tree, page.address)))
+      and next_value(rule, selector.root(tree, page.address), before) is some(value)
       and rule.page(value).fill(page.arguments) == path
   }
 
@@ -88,12 +89,12 @@ pub fn sequel(route: Route, page: Exchange, earlier: [Exchange], item_count: Siz
   claim if result is :repeat(finding) {
     route.paging is some(rule)
       and page.body(route) is :usable(tree)
-      and blames(finding, rule.marker().select_one(selector.root(tree)))
+      and blames(finding, rule.marker().select_one(selector.root(tree, page.address)))
   }
 
   rule = route.paging else return :end
   :usable(tree) = page.body(route) else return :unknown
-  body = selector.root(tree)
+  body = selector.root(tree, page.address)
   if breaks_type(route, rule.marker(), body) { return :unknown }
 
   list = rule.list.select_one(body)
@@ -132,18 +133,20 @@ fn repeated(route: Route, rule: PageRule, page: Exchange, earlier: [Exchange], n
 
 fn items_of(route: Route, rule: PageRule, page: Exchange) -> Text? {
   :usable(tree) = page.body(route) else return none
-  values.identity(rule.list.select_one(selector.root(tree)))
+  values.identity(rule.list.select_one(selector.root(tree, page.address)))
 }
 
 // Whether the page came, breaks no type that paging rests on, and has no cursor or no items.
 pub spec fn is_last_page(route: Route, page: Exchange) -> Bool {
   route.paging is some(rule)
     and page.body(route) is :usable(tree)
-    and not breaks_type(route, rule.list, selector.root(tree))
+    and not breaks_type(route, rule.list, selector.root(tree, page.address))
     and match rule.form {
-      :cursor(cursor) => not breaks_type(route, cursor, selector.root(tree))
-        and presence(cursor.select_one(selector.root(tree)).value) is :absent | :null | :empty
-      :number(_) | :offset => rule.list.select_one(selector.root(tree)).items().size == 0
+      :cursor(cursor) => not breaks_type(route, cursor, selector.root(tree, page.address))
+        and presence(cursor.select_one(selector.root(tree, page.address)).value) is :absent | :null
+          | :empty
+      :number(_) | :offset =>
+        rule.list.select_one(selector.root(tree, page.address)).items().size == 0
     }
 }
 

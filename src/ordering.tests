@@ -3,7 +3,9 @@ import ./helpers { steps, tree }
 
 fn key(name: Str, scale: Scale) -> SortKey { SortKey { selector: steps([name]), scale } }
 
-fn findings(rule: SortRule, body: Str) -> List<Finding> { rule.check(selector.root(tree(body))) }
+fn findings(rule: SortRule, body: Str) -> List<Finding> {
+  rule.check(selector.root(tree(body), "/a"))
+}
 
 fn verdict(rule: SortRule, body: Str) -> evidence.Verdict {
   var seen = evidence.Evidence()

@@ -98,11 +98,11 @@ fn AnswerQuestion.findings(self, route: Route, exchange: Exchange) -> List<Findi
   claim if exchange.body(route) is :usable(tree) {
     match self {
       :status | :syntax => result == [:held]
-      :value(rule) => result
-        == rule.selector.select(selector.root(tree)).map(spot => rule.expectation.judge(spot))
-      :list(:sorted(rule)) => result == rule.check(selector.root(tree))
-      :list(:unique(rule)) => result == rule.check(selector.root(tree))
-      :list(:count(rule)) => result == [rule.check(selector.root(tree))]
+      :value(rule) => result == rule.selector.select(selector.root(tree, exchange.address))
+        .map(spot => rule.expectation.judge(spot))
+      :list(:sorted(rule)) => result == rule.check(selector.root(tree, exchange.address))
+      :list(:unique(rule)) => result == rule.check(selector.root(tree, exchange.address))
+      :list(:count(rule)) => result == [rule.check(selector.root(tree, exchange.address))]
     }
   }
 
@@ -110,11 +110,11 @@ fn AnswerQuestion.findings(self, route: Route, exchange: Exchange) -> List<Findi
     (:status, _) => [exchange.judge_status(route)]
     (:syntax, _) => [exchange.judge_syntax(route)]
     (_, :unusable(gap)) => [:passed_over("the body", gap)]
-    (:value(rule), :usable(tree)) =>
-      rule.selector.select(selector.root(tree)).map(spot => rule.expectation.judge(spot))
-    (:list(:sorted(rule)), :usable(tree)) => rule.check(selector.root(tree))
-    (:list(:unique(rule)), :usable(tree)) => rule.check(selector.root(tree))
-    (:list(:count(rule)), :usable(tree)) => [rule.check(selector.root(tree))]
+    (:value(rule), :usable(tree)) => rule.selector.select(selector.root(tree, exchange.address))
+      .map(spot => rule.expectation.judge(spot))
+    (:list(:sorted(rule)), :usable(tree)) => rule.check(selector.root(tree, exchange.address))
+    (:list(:unique(rule)), :usable(tree)) => rule.check(selector.root(tree, exchange.address))
+    (:list(:count(rule)), :usable(tree)) => [rule.check(selector.root(tree, exchange.address))]
   }
 }
 

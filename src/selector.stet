@@ -12,6 +12,7 @@ pub type Turn = field(Text) | item(Size)
 
 // One place in a body, such as `$.items[2].id`. Its value is none if the field is absent.
 pub type Spot {
+  pub readonly address: Str,  // of the request that the body answers
   pub readonly place: Text,
   pub readonly value: read Tree?,
   // False if the selector couldn't go on from here, as from a null or from a list with no items.
@@ -81,10 +82,18 @@ pub fn item_place(parent: Str, index: Size) -> Text {
   "{parent}[{index}]"
 }
 
-pub fn root(body: Tree) -> Spot {
+pub fn Spot.request(self) -> Text { "GET {@address}" }
+
+// Whether two places are in the same answer.
+pub spec fn Spot.is_beside(self, other: Spot) -> Bool {
+  @address == other.address and identical(@body, other.body)
+}
+
+pub fn root(body: Tree, address: Str) -> Spot {
+  claim result.address == address
   claim identical(result.body, body) and result.way.size == 0 and result.is_reached
 
-  Spot { place: "$", value: body, body: proof_only(body), way: proof_only([]) }
+  Spot { address, place: "$", value: body, body: proof_only(body), way: proof_only([]) }
 }
 
 pub fn Selector.then(self, take step: Step) -> Selector { Selector { steps: @steps + [step] } }
@@ -136,7 +145,7 @@ spec fn allows(step: Step, parent: Tree?, turn: Turn) -> Bool {
 pub fn Selector.select(self, take start: Spot) -> List<Spot> {
   from start
   claim result.size > 0 and (@picks_many() or result.size == 1)
-  claim every spot in result { identical(spot.body, start.body) }
+  claim every spot in result { spot.is_beside(start) }
 
   // The places that are reached are just those that the selector describes.
   claim every spot in result { not spot.is_reached or picks(@steps, start, spot.way) }
@@ -153,7 +162,7 @@ pub fn Selector.select(self, take start: Spot) -> List<Spot> {
 pub fn Selector.select_one(self, take start: Spot) -> Spot {
   from start
   require not @picks_many()
-  claim identical(result.body, start.body)
+  claim result.is_beside(start)
   claim every way: List<Turn> {
     picks(@steps, start, way) == (result.is_reached and result.way == way)
   }
@@ -184,8 +193,7 @@ fn follow_all(take spots: List<Spot>, step: Step) -> List<Spot> {
   claim result.size >= spots.size and (step is :each_item or result.size == spots.size)
   claim every next in result {
     spots.any(
-      spot => identical(next.body, spot.body)
-        and (not next.is_reached or leads_on(spot, step, next.way))
+      spot => next.is_beside(spot) and (not next.is_reached or leads_on(spot, step, next.way))
     )
   }
 
@@ -204,7 +212,7 @@ fn Spot.follow(take self, step: Step) -> List<Spot> {
   from self
   claim result.size > 0 and (step is :each_item or result.size == 1)
   claim every next in result {
-    identical(next.body, @body) and (not next.is_reached or leads_on(self, step, next.way))
+    next.is_beside(self) and (not next.is_reached or leads_on(self, step, next.way))
   }
 
   claim every way: List<Turn> {
@@ -216,6 +224,7 @@ fn Spot.follow(take self, step: Step) -> List<Spot> {
       :field(name) => if value is :object(_) {
         return [
           Spot {
+            address: @address,
             place: field_place(@place, name),
             value: value.get(name),
             body: @body,
@@ -248,11 +257,12 @@ pub fn Spot.items(take self) -> List<Spot> {
   from self
   claim result.size == if @is_reached and @value is some(:list(items)) { items.size } else { 0 }
   claim every at, item in result {
-    item.is_reached and identical(item.body, @body) and item.way == @way + [:item(at)]
+    item.is_reached and item.is_beside(self) and item.way == @way + [:item(at)]
   }
 
   (true, some(:list(items))) = (@is_reached, @value) else return []
   List.filled_by(items.size, at => Spot {
+    address: @address,
     place: item_place(@place, at),
     value: items[at],
     body: @body,
@@ -263,7 +273,7 @@ pub fn Spot.items(take self) -> List<Spot> {
 // Returns the place that's further down by this way, which may be absent.
 pub fn Spot.along(take self, way: [Turn]) -> Spot {
   from self
-  claim identical(result.body, @body) and result.way == @way + way
+  claim result.is_beside(self) and result.way == @way + way
   claim identical(result.value, value_at(@value, way))
 
   var spot = self
@@ -279,7 +289,13 @@ pub fn Spot.along(take self, way: [Turn]) -> Spot {
       else => none
     }
 
-    spot = Spot { place, value, body: spot.body, way: proof_only(spot.way + [turn]) }
+    spot = Spot {
+      address: spot.address,
+      place,
+      value,
+      body: spot.body,
+      way: proof_only(spot.way + [turn]),
+    }
   }
 
   spot

@@ -2,7 +2,7 @@ import ./helpers { steps, tree }
 
 fn selected(names: [Str], body_text: Str) -> List<Text> {
   body = tree(body_text)
-  steps(names).select(root(body)).map(spot => {
+  steps(names).select(root(body, "/a")).map(spot => {
     value = spot.value.map(found => found.json()) else "absent"
     "{spot.place} {if spot.is_reached { "is" } else { "stops at" }} {value}"
   })
