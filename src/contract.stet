@@ -37,3 +37,13 @@ pub fn ListRule.text(self) -> Text {
     :count(rule) => rule.text()
   }
 }
+
+// Whether the rule is about the paged list, with all of its pages together.
+pub fn Route.spans_pages(self, rule: ListRule) -> Bool {
+  paging = @paging else return false
+  match rule {
+    :sorted(sort) => sort.list == paging.list
+    :unique(unique) => unique.list == paging.list
+    :count(_) => false
+  }
+}

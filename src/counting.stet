@@ -1,8 +1,8 @@
 // The promises that a list has no duplicates, and that a total matches it.
 import json
-import ./evidence { Finding }
+import ./evidence { Finding, Look }
 import ./selector { Selector, Spot }
-import ./values { blames, has_value, identity }
+import ./values { blames, has_value, identity, pins }
 
 pub data UniqueRule { list: Selector, key: Selector }
 
@@ -30,8 +30,29 @@ pub fn UniqueRule.check(self, body: Spot) -> List<Finding> {
   }
 
   @list.select(body).flat_map(list => {
-    if values.too_few_items(list) is some(finding) { [finding] } else { find_repeats(@keys(list)) }
+    if values.too_few_items(list) is some(finding) { return [finding] }
+    find_repeats(@keys(list)).filter_map(each => each)
   })
+}
+
+// Checks the items of a listing's pages as one list.
+pub fn UniqueRule.check_joined(self, items: [Spot]) -> List<Look> {
+  spec keys = @key.select_each(items)
+  claim if result.any(look => look.finding is :held) { has_two_different(keys) }
+
+  // Every repeat is reported on its own page, and nothing else is.
+  claim every at, key in keys {
+    if is_repeat(keys, at) { result.any(look => pins(look, key)) }
+  }
+
+  claim every look in result {
+    if look.finding is :violated(_, _) {
+      any at, key in keys { is_repeat(keys, at) and pins(look, key) }
+    }
+  }
+
+  found = @key.select_each(items)
+  values.looks_at(found, find_repeats(found))
 }
 
 fn UniqueRule.keys(self, list: Spot) -> List<Spot> {
@@ -54,35 +75,29 @@ spec fn has_two_different(keys: [Spot]) -> Bool {
   }
 }
 
-fn find_repeats(keys: [Spot]) -> List<Finding> {
-  claim if result.has(:held) { has_two_different(keys) }
-  claim every at, key in keys {
-    if is_repeat(keys, at) { result.any(finding => blames(finding, key)) }
+// Whether the finding is the right one for the key at this position.
+spec fn is_fair(finding: Finding?, keys: [Spot], at: Int) -> Bool {
+  0 <= at < keys.size and match finding {
+    some(:held) => has_two_different(keys) and not is_repeat(keys, at)
+    some(:violated(place, problem)) =>
+      is_repeat(keys, at) and blames(:violated(place, problem), keys[at])
+    some(:passed_over(_, _)) | none => not is_repeat(keys, at)
   }
+}
 
-  claim every finding in result {
-    if finding is :violated(_, _) {
-      any at, key in keys { is_repeat(keys, at) and blames(finding, key) }
-    }
-  }
+// Returns each key's finding, if it has one.
+fn find_repeats(keys: [Spot]) -> List<Finding?> {
+  claim result.size == keys.size
+  claim every at, each in result { is_fair(each, keys, at) }
 
-  var findings = List<Finding>(), first_with = Map<Text, Size>()
+  var findings = List<Finding?>(), first_with = Map<Text, Size>()
   for at, key in keys {
     invariant every text, first in first_with { first < at and identity(keys[first]) == text }
     invariant every i in 0..at {
       if identity(keys[i]) is some(text) { first_with.has(text) }
     }
 
-    invariant if findings.has(:held) { has_two_different(keys) }
-    invariant every i in 0..at {
-      if is_repeat(keys, i) { findings.any(finding => blames(finding, keys[i])) }
-    }
-
-    invariant every finding in findings {
-      if finding is :violated(_, _) {
-        any i in 0..at { is_repeat(keys, i) and blames(finding, keys[i]) }
-      }
-    }
+    invariant findings.size == at and every i in 0..at { is_fair(findings[i], keys, i) }
 
     text = identity(key) else {
       findings.push(values.pass_over(key))
@@ -90,9 +105,9 @@ fn find_repeats(keys: [Spot]) -> List<Finding> {
     }
 
     if first_with.get(text) is some(first) {
-      findings.push(values.fault(key, ", and so is {keys[first].place}"))
+      findings.push(values.fault(key, ", and so is {keys[first].place_from(key.address)}"))
     } else {
-      if not first_with.is_empty() { findings.push(:held) }
+      findings.push(if first_with.is_empty() { none } else { :held })
       first_with[text] = at
     }
   }

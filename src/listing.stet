@@ -1,6 +1,6 @@
 // A listing's pages: how each leads to the next, and whether they were all seen.
 import ./contract { Route }
-import ./evidence { Look }
+import ./evidence { Finding, Look }
 import ./exchange { Exchange, Sequel }
 import ./link
 import ./paging { PageRule, Progress }
@@ -45,6 +45,34 @@ pub fn Listing.last(self) -> read Exchange { @pages[@pages.size - 1] }
 
 pub fn Listing.is_complete(self) -> Bool { @last().sequel is :end }
 
+// The bodies of the pages that came.
+pub fn Listing.bodies(self, route: Route) -> List<Spot> {
+  from self
+  claim every body in result {
+    any page in @pages { is_body_of(body, page, route) }
+  }
+
+  claim every page in @pages {
+    page.body(route) is :unusable(_) or result.any(body => is_body_of(body, page, route))
+  }
+
+  var bodies = List<Spot>()
+  for page in @pages {
+    if page.body(route) is :usable(tree) { bodies.push(selector.root(tree, page.address)) }
+  }
+
+  bodies
+}
+
+spec fn is_body_of(body: Spot, page: Exchange, route: Route) -> Bool {
+  page.body(route) is :usable(tree) and identical(body, selector.root(tree, page.address))
+}
+
+// Passes over what an incomplete listing would have gone on with.
+pub fn Listing.pass_over_rest(self, list: Selector) -> Look {
+  Look { request: @last().request(), finding: :passed_over(list.text_from("$"), :incomplete) }
+}
+
 pub fn Listing.judge_paging(self, rule: PageRule) -> Look {
   claim result.request == @last().request()
   claim match @last().sequel {
@@ -57,15 +85,13 @@ pub fn Listing.judge_paging(self, rule: PageRule) -> Look {
     :next_page(_, _) | :unknown => result.finding is :passed_over(_, :incomplete)
   }
 
-  place = rule.list.text_from("$")
-  Look {
-    request: @last().request(),
-    finding: match @last().sequel {
-      :end => if @pages.size > 1 { :held } else { :passed_over(place, :one_page) }
-      :repeat(violation) => violation
-      :next_page(_, _) | :unknown => :passed_over(place, :incomplete)
-    },
+  finding: Finding = match @last().sequel {
+    :end => if @pages.size > 1 { :held } else { :passed_over(rule.list.text_from("$"), :one_page) }
+    :repeat(violation) => violation
+    :next_page(_, _) | :unknown => return @pass_over_rest(rule.list)
   }
+
+  Look { request: @last().request(), finding }
 }
 
 // What follows `page`. `earlier` is the pages before it in its listing, and `item_count` is how

@@ -1,4 +1,5 @@
 // Tries the whole check, apart from HTTP, on services whose listings come in pages.
+import json
 import ./assessment
 import ./crawl
 import ./parser/parser
@@ -135,4 +136,84 @@ test "a page that can't be trusted doesn't end its listing" {
   expect run.requests.size == 2 and run.exit_code == 1
   expect run.details("$.data is paged by after")
     == ["GET /feed?after=1: $.data is in an incomplete listing"]
+}
+
+const shop = `
+  shape Order = { id: int }
+  route orders GET /orders {
+    body { data: list of Order, total: int, next: nullable text }
+    pages $.data by cursor = $.next
+    sorted $.data by @.id
+    unique $.data by @.id
+    count $.data = $.total
+    link $.data[*] to order(id: @.id)
+  }
+  route order GET /orders/{id} {
+    body Order
+    link $ to orders { @.id in orders.data[*].id }
+  }
+  route newest GET /newest {
+    body Order
+    link $ to orders { @.id in orders.data[*].id }
+  }
+  `
+
+const page_b = "/orders?cursor=b%26c"
+const page_c = "/orders?cursor=d"
+
+fn order_page(ids: [Int], next: Text?, total: Int = 5) -> Text {
+  data = ids.map(id => "\{\"id\": {id}\}").join(", ")
+  cursor = if next is some(text) { json.quote(text) } else { "null" }
+  "\{\"data\": [{data}], \"total\": {total}, \"next\": {cursor}\}"
+}
+
+fn shop_pages(totals: [Int] = [5, 5, 5]) -> Map<Text, Text> {
+  var pages = Map<Text, Text>()
+  pages["/orders"] = order_page([1, 2], "b&c", totals[0])
+  pages[page_b] = order_page([3, 4], "d", totals[1])
+  pages[page_c] = order_page([5], none, totals[2])
+  pages["/newest"] = `{"id": 5}`
+  for id in 0..=5 { pages["/orders/{id}"] = "\{\"id\": {id}\}" }
+  pages
+}
+
+test "a repeat or disorder across two pages names both" {
+  var pages = shop_pages()
+  pages[page_b] = order_page([2, 4], "d")
+  expect check(shop, pages).details("$.data is unique by @.id") == [
+    "GET /orders?cursor=b%26c: $.data[0].id is the number 2, and so is $.data[1].id in GET /orders",
+  ]
+
+  pages[page_b] = order_page([0, 4], "d")
+  expect check(shop, pages).details("$.data is sorted by @.id") == [
+    "GET /orders?cursor=b%26c: $.data[0].id is the number 0, after the number 2 at $.data[1].id "
+      + "in GET /orders",
+  ]
+}
+
+test "a repeat within one page names no other, even in an incomplete listing" {
+  var pages = shop_pages()
+  pages[page_b] = order_page([3, 3], "d")
+  expect check(shop, pages, sample: each(2, 3)).details("$.data is unique by @.id")
+    == ["GET /orders?cursor=b%26c: $.data[1].id is the number 3, and so is $.data[0].id"]
+}
+
+test "a listing with too few items says why, and doesn't guess at the pages that it lacks" {
+  contract = `
+    route a GET /a {
+      body { data: optional nullable list of int, next: optional int }
+      pages $.data by p = $.next
+      sorted $.data by @
+      unique $.data by @
+    }
+    `
+  promise = each("$.data is sorted by @", "$.data is unique by @")
+  var pages = Map<Text, Text>.of_pairs([("/a", `{"next": 1}`), ("/a?p=1", `{"data": [7]}`)])
+  expect check(contract, pages).details(promise) == ["GET /a: $.data has fewer than two items"]
+  expect check(contract, pages, sample: 1).details(promise)
+    == ["GET /a: $.data is in an incomplete listing"]
+
+  pages["/a?p=1"] = `{"data": null}`
+  expect check(contract, pages).details(promise)
+    == ["GET /a: $.data is absent", "GET /a?p=1: $.data is null"]
 }

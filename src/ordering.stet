@@ -1,10 +1,10 @@
 // The promise that a list is in order.
 import json
 import unicode
-import ./evidence { Finding }
+import ./evidence { Finding, Look }
 import ./selector { Selector, Spot }
 import ./timestamp { Instant }
-import ./values { blames, describe }
+import ./values { blames, describe, pins }
 
 pub type Scale = text | text_ignoring_case | number | instant | truth
 
@@ -70,9 +70,29 @@ pub fn SortRule.check(self, body: Spot) -> List<Finding> {
 
   @list.select(body).flat_map(list => {
     if values.too_few_items(list) is some(finding) { return [finding] }
-    findings = @check_items(list.items(), @keys(list))
+    findings = @check_items(list.items(), @keys(list)).filter_map(each => each)
     if findings.is_empty() { [:passed_over(list.place, :no_tie)] } else { findings }
   })
+}
+
+// Checks the items of a listing's pages as one list.
+pub fn SortRule.check_joined(self, items: [Spot]) -> List<Look> {
+  spec keys = @key.selector.select_each(items)
+  claim if result.any(look => look.finding is :held) { @is_borne_out(items, keys) }
+
+  // Every item that belongs before its neighbor is reported on its own page, and nothing else is.
+  claim every at, key in keys {
+    if @is_misplaced(items, keys, at) { result.any(look => pins(look, key)) }
+  }
+
+  claim every look in result {
+    if look.finding is :violated(_, _) {
+      any at, key in keys { @is_misplaced(items, keys, at) and pins(look, key) }
+    }
+  }
+
+  found = @key.selector.select_each(items)
+  values.looks_at(found, @check_items(items, found))
 }
 
 fn SortRule.keys(self, list: Spot) -> List<Spot> {
@@ -130,24 +150,18 @@ spec fn SortRule.fit(self, first: Spot, second: Spot) -> Fit {
   if is_rising == should_rise { :in_order } else { :out_of_order }
 }
 
-fn SortRule.check_items(self, items: [Spot], keys: [Spot]) -> List<Finding> {
+// Returns each key's finding, if it has one.
+fn SortRule.check_items(self, items: [Spot], keys: [Spot]) -> List<Finding?> {
   require items.size == keys.size
-  claim if result.has(:held) { @is_borne_out(items, keys) }
-  claim every at, key in keys {
-    if @is_misplaced(items, keys, at) { result.any(finding => blames(finding, key)) }
-  }
-
-  claim every finding in result {
-    if finding is :violated(_, _) {
-      any at, key in keys { @is_misplaced(items, keys, at) and blames(finding, key) }
-    }
-  }
+  claim result.size == keys.size
+  claim every at, each in result { @is_fair(each, items, keys, at) }
 
   ranks = keys.map(key => @rank(key))
 
   // Each item is compared with the latest one that it ties with on the earlier keys. Those between
   // them are stepped over, so that one with a null or absent key doesn't hide disorder around it.
-  var findings = List<Finding>(), latest = Map<List<Tie>, Size>()
+  var findings: List<Finding?> = List.filled(keys.size, none)
+  var latest = Map<List<Tie>, Size>()
   for at, key in keys {
     invariant every ties, i in latest {
       i < at and ranks[i] is not none and @ties(items[i]) == ties
@@ -159,19 +173,12 @@ fn SortRule.check_items(self, items: [Spot], keys: [Spot]) -> List<Finding> {
       }
     }
 
-    invariant if findings.has(:held) { @is_borne_out(items, keys) }
-    invariant every i in 0..at {
-      if @is_misplaced(items, keys, i) { findings.any(finding => blames(finding, keys[i])) }
-    }
-
-    invariant every finding in findings {
-      if finding is :violated(_, _) {
-        any i in 0..at { @is_misplaced(items, keys, i) and blames(finding, keys[i]) }
-      }
-    }
+    invariant findings.size == keys.size
+    invariant every i in 0..at { @is_fair(findings[i], items, keys, i) }
+    invariant every i in at..keys.size { findings[i] is none }
 
     rank = ranks[at] else {
-      findings.push(values.pass_over(key))
+      findings[at] = values.pass_over(key)
       continue
     }
 
@@ -179,10 +186,20 @@ fn SortRule.check_items(self, items: [Spot], keys: [Spot]) -> List<Finding> {
     before = latest.put(ties, at) else continue
     prove @are_neighbors(items, keys, before, at)
     before_rank = ranks[before] else panic("only a ranked item is remembered")
-    findings.push(@judge_pair(keys[before], before_rank, key, rank))
+    findings[at] = @judge_pair(keys[before], before_rank, key, rank)
   }
 
   findings
+}
+
+// Whether the finding is the right one for the key at this position.
+spec fn SortRule.is_fair(self, finding: Finding?, items: [Spot], keys: [Spot], at: Int) -> Bool {
+  0 <= at < keys.size and match finding {
+    some(:held) => @is_borne_out(items, keys) and not @is_misplaced(items, keys, at)
+    some(:violated(place, problem)) =>
+      @is_misplaced(items, keys, at) and blames(:violated(place, problem), keys[at])
+    some(:passed_over(_, _)) | none => not @is_misplaced(items, keys, at)
+  }
 }
 
 fn SortRule.judge_pair(
@@ -202,7 +219,8 @@ fn SortRule.judge_pair(
   match compare(first_rank, second_rank).sign() * @direction() {
     -1 => :held
     0 => :passed_over(second.place, if @aspect is :values { :tie } else { :no_boundary })
-    else => values.fault(second, ", after {describe(first.value)} at {first.place}")
+    else =>
+      values.fault(second, ", after {describe(first.value)} at {first.place_from(second.address)}")
   }
 }
 

@@ -1,10 +1,11 @@
 // The promises that each answer, or each listing, keeps or breaks by itself.
 import ./contract { ListRule, Route, ValueRule }
-import ./evidence { Evidence, Finding, Look, Promise }
+import ./evidence { Evidence, Finding, Gap, Look, Promise }
 import ./exchange { Exchange }
 import ./listing { Listing }
 import ./paging { PageRule }
-import ./selector
+import ./selector { Selector, Spot }
+import ./values
 
 // One such promise. Its words and its findings both come from this, so they can't be mismatched.
 type Question = answer(AnswerQuestion) | listing(ListingQuestion)
@@ -12,7 +13,7 @@ type Question = answer(AnswerQuestion) | listing(ListingQuestion)
 type AnswerQuestion = status | syntax | value(ValueRule) | list(ListRule)
 
 // One that takes all of a listing's pages together.
-type ListingQuestion = pages(PageRule)
+type ListingQuestion = pages(PageRule) | list(ListRule)
 
 pub fn promises(route: Route, exchanges: [Exchange]) -> List<Promise> {
   claim result.size == questions(route).size
@@ -28,7 +29,10 @@ fn questions(route: Route) -> List<Question> {
       :answer(:status) => true
       :answer(:syntax) => route.shape.size > 0
       :answer(:value(rule)) => route.shape.has(rule)
-      :answer(:list(rule)) => route.shape.size > 0 and route.list_rules.has(rule)
+      :answer(:list(rule)) =>
+        route.shape.size > 0 and route.list_rules.has(rule) and not route.spans_pages(rule)
+      :listing(:list(rule)) =>
+        route.shape.size > 0 and route.list_rules.has(rule) and route.spans_pages(rule)
       :listing(:pages(rule)) => route.shape.size > 0 and route.paging == rule
     }
   }
@@ -38,7 +42,10 @@ fn questions(route: Route) -> List<Question> {
   var all: List<Question> = [:answer(:status), :answer(:syntax)]
   for rule in route.shape { all.push(:answer(:value(rule))) }
   if route.paging is some(rule) { all.push(:listing(:pages(rule))) }
-  for rule in route.list_rules { all.push(:answer(:list(rule))) }
+  for rule in route.list_rules {
+    all.push(if route.spans_pages(rule) { :listing(:list(rule)) } else { :answer(:list(rule)) })
+  }
+
   all
 }
 
@@ -55,7 +62,7 @@ spec fn is_about(
         exchange => look.request == exchange.request()
           and asked.findings(route, exchange).has(look.finding)
       )
-      :listing(asked) => listing.split(exchanges).any(each => asked.looks(each).has(look))
+      :listing(asked) => listing.split(exchanges).any(each => asked.looks(route, each).has(look))
     }
   }
 }
@@ -69,7 +76,7 @@ fn gather(question: Question, route: Route, exchanges: [Exchange]) -> Promise {
       evidence.record_all(exchange.request(), asked.findings(route, exchange))
     }
     :listing(asked) => for each in listing.split(exchanges) {
-      evidence.record_looks(asked.looks(each))
+      evidence.record_looks(asked.looks(route, each))
     }
   }
 
@@ -81,7 +88,7 @@ fn Question.text(self, route: Route) -> Text {
     :answer(:status) => "the status is {route.status}"
     :answer(:syntax) => "the body is JSON"
     :answer(:value(rule)) => rule.text()
-    :answer(:list(rule)) => rule.text()
+    :answer(:list(rule)) | :listing(:list(rule)) => rule.text()
     :listing(:pages(rule)) => rule.text()
   }
 }
@@ -118,8 +125,42 @@ fn AnswerQuestion.findings(self, route: Route, exchange: Exchange) -> List<Findi
   }
 }
 
-fn ListingQuestion.looks(self, whole: Listing) -> List<Look> {
+fn ListingQuestion.looks(self, route: Route, whole: Listing) -> List<Look> {
   match self {
     :pages(rule) => [whole.judge_paging(rule)]
+    :list(:sorted(rule)) => {
+      lists = rule.list.select_each(whole.bodies(route))
+      with_gaps(rule.check_joined(joined(lists)), whole, rule.list, lists)
+    }
+    :list(:unique(rule)) => {
+      lists = rule.list.select_each(whole.bodies(route))
+      with_gaps(rule.check_joined(joined(lists)), whole, rule.list, lists)
+    }
+    :list(:count(_)) => []
   }
+}
+
+fn joined(lists: [Spot]) -> List<Spot> {
+  from lists
+
+  lists.flat_map(list => list.items())
+}
+
+// Adds why a listing's items showed nothing, or may not have shown all. `lists` has each page's.
+fn with_gaps(take looks: List<Look>, whole: Listing, list: Selector, lists: [Spot]) -> List<Look> {
+  claim every look in old looks { result.has(look) }
+  claim every look in result { look.finding is :passed_over(_, _) or (old looks).has(look) }
+
+  if not whole.is_complete() { return looks + [whole.pass_over_rest(list)] }
+
+  size = lists.sum(values.item_count)
+  if size == 0 {
+    return looks
+      + lists.map(each => Look { request: each.request(), finding: values.pass_over(each) })
+  }
+
+  if not looks.is_empty() { return looks }
+
+  gap: Gap = if size == 1 { :lone } else { :no_tie }
+  [Look { request: whole.pages[0].request(), finding: :passed_over(list.text_from("$"), gap) }]
 }

@@ -84,6 +84,11 @@ pub fn item_place(parent: Str, index: Size) -> Text {
 
 pub fn Spot.request(self) -> Text { "GET {@address}" }
 
+// Words that name this place, in a line about the answer at `address`.
+pub fn Spot.place_from(self, address: Str) -> Text {
+  if @address == address { @place } else { "{@place} in {@request()}" }
+}
+
 // Whether two places are in the same answer.
 pub spec fn Spot.is_beside(self, other: Spot) -> Bool {
   @address == other.address and identical(@body, other.body)

@@ -1,6 +1,6 @@
 // What stands at a place in a body, and how a report words it.
 import json { Tree }
-import ./evidence { Finding, Gap }
+import ./evidence { Finding, Gap, Look }
 import ./selector { Spot }
 
 pub type Presence = absent | null | empty | filled
@@ -56,6 +56,32 @@ pub spec fn blames(finding: Finding, spot: Spot) -> Bool {
   finding is :violated(place, problem)
     and place == spot.place
     and ("is ".bytes + describe(spot.value).bytes).is_prefix_of(problem.bytes)
+}
+
+// Gives each place's finding, where it has one, the request that the place came in.
+pub fn looks_at(spots: [Spot], findings: [Finding?]) -> List<Look> {
+  require spots.size == findings.size
+  claim every look in result {
+    any at, spot in spots {
+      look.request == spot.request() and findings[at] == look.finding
+    }
+  }
+
+  claim every at, spot in spots {
+    if findings[at] is some(finding) { result.has(Look { request: spot.request(), finding }) }
+  }
+
+  var looks = List<Look>()
+  for at, spot in spots {
+    if findings[at] is some(finding) { looks.push(Look { request: spot.request(), finding }) }
+  }
+
+  looks
+}
+
+// Whether the look is a violation at this place, and names the request that the place came in.
+pub spec fn pins(look: Look, spot: Spot) -> Bool {
+  look.request == spot.request() and blames(look.finding, spot)
 }
 
 // Returns a text that two values share just when they're equal, however their numbers are spelled
