@@ -44,6 +44,6 @@ pub fn Route.spans_pages(self, rule: ListRule) -> Bool {
   match rule {
     :sorted(sort) => sort.list == paging.list
     :unique(unique) => unique.list == paging.list
-    :count(_) => false
+    :count(count) => count.list == paging.list and not count.is_per_page
   }
 }

@@ -115,9 +115,11 @@ fn find_repeats(keys: [Spot]) -> List<Finding?> {
   findings
 }
 
-pub data CountRule { list: Selector, total: Selector }
+pub data CountRule { list: Selector, total: Selector, is_per_page: Bool = false }
 
-pub fn CountRule.text(self) -> Text { "{@total.text_from("$")} counts {@list.text_from("$")}" }
+pub fn CountRule.text(self) -> Text {
+  "{@total.text_from("$")} counts {@list.text_from("$")}{if @is_per_page { " per page" } else { "" }}"
+}
 
 pub fn CountRule.check(self, body: Spot) -> Finding {
   // A total is only judged if it's a number, so it doesn't count as 0 when it's absent or null. A
@@ -151,6 +153,73 @@ pub fn CountRule.check(self, body: Spot) -> Finding {
     total else return values.pass_over(total)
   if number.compare(json.Number.from_int(size)) == 0 { :held } else { miscount(list, total) }
 }
+
+// Compares each page's total with the length of the whole listing, or of as much as came.
+pub fn CountRule.check_joined(self, bodies: [Spot], is_complete: Bool) -> List<Look> {
+  spec length = bodies.sum(body => values.item_count(@list.select_one(body)))
+  claim result.size == bodies.size
+  claim every at, look in result { look.request == bodies[at].request() }
+
+  // If no page of a complete listing has the list, each is judged as a lone answer would be.
+  claim every at, look in result {
+    if is_complete and not bodies.any(body => is_list(@list.select_one(body))) {
+      look.finding == @check(bodies[at])
+    } else {
+      is_fair_total(look.finding, @total.select_one(bodies[at]), length, is_complete)
+    }
+  }
+
+  is_missing = is_complete and not bodies.any(body => is_list(@list.select_one(body)))
+  size = bodies.sum(body => values.item_count(@list.select_one(body)))
+  bodies.map(body => Look {
+    request: body.request(),
+    finding: if is_missing {
+      @check(body)
+    } else {
+      @judge_total(@total.select_one(body), size, bodies.size, is_complete)
+    },
+  })
+}
+
+// Pages that weren't seen could have any number of items, so they can only make a length greater.
+spec fn is_fair_total(finding: Finding, total: Spot, length: Int, is_complete: Bool) -> Bool {
+  if total is Spot { value: some(:number(number)), is_reached: true, .. } {
+    sign = number.compare(json.Number.from_int(length))
+    if is_complete {
+      if sign == 0 { finding is :held } else { blames(finding, total) }
+    } else if sign is some(order) and order < 0 {
+      blames(finding, total)
+    } else {
+      finding is :passed_over(_, :incomplete)
+    }
+  } else {
+    finding is :passed_over(_, _)
+  }
+}
+
+fn CountRule.judge_total(
+  self,
+  total: Spot,
+  size: Int,
+  page_count: Size,
+  is_complete: Bool,
+) -> Finding {
+  claim is_fair_total(result, total, size, is_complete)
+
+  Spot { value: some(:number(number)), is_reached: true, .. } =
+    total else return values.pass_over(total)
+  sign = number.compare(json.Number.from_int(size))
+  list = @list.text_from("$")
+  if is_complete and sign == 0 { return :held }
+  if not is_complete and not (sign is some(order) and order < 0) {
+    return :passed_over(list, :incomplete)
+  }
+
+  items = size.with_noun("item", "items")
+  values.fault(total, ", but {list} has {items} on {page_count.with_noun("page", "pages")}")
+}
+
+fn is_list(spot: Spot) -> Bool { spot.is_reached and spot.value is some(:list(_)) }
 
 fn is_other_than_zero(total: Spot) -> Bool {
   total is Spot { value: some(:number(number)), is_reached: true, .. }

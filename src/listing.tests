@@ -217,3 +217,57 @@ test "a listing with too few items says why, and doesn't guess at the pages that
   expect check(contract, pages).details(promise)
     == ["GET /a: $.data is absent", "GET /a?p=1: $.data is null"]
 }
+
+const counts = "$.total counts $.data"
+
+test "each page's total is compared with the whole listing" {
+  expect check(shop, shop_pages([6, 6, 6])).details(counts) == ["/orders", page_b, page_c].map(
+    page => "GET {page}: $.total is the number 6, but $.data has 5 items on 3 pages"
+  )
+  expect check(shop, shop_pages([5, 2, 5])).details(counts)
+    == ["GET {page_b}: $.total is the number 2, but $.data has 5 items on 3 pages"]
+}
+
+test "a count per page is compared with its own page" {
+  contract = shop.replace("$.total", "$.total per page")
+  expect check(contract, shop_pages([2, 2, 1]), sample: 2)
+    .marked("kept")
+    .has("{counts} per page  (GET /orders; 2 checked)")
+  expect check(contract, shop_pages([2, 2, 5])).details("{counts} per page")
+    == ["GET {page_c}: $.total is the number 5, but $.data is a list of 1 item"]
+}
+
+test "an incomplete listing only breaks a count by having too many items" {
+  total = each(4, 5)
+  expect check(shop, shop_pages([total, total, total]), sample: 2).details(counts)
+    == ["GET /orders: $.data is in an incomplete listing (and 1 more like it)"]
+  expect check(shop, shop_pages([3, 3, 3]), sample: 2).details(counts)[0]
+    == "GET /orders: $.total is the number 3, but $.data has 4 items on 2 pages"
+  expect check(shop, Map()).details(counts) == ["GET /orders: $.data is in an incomplete listing"]
+}
+
+test "a list that no page has is counted as a missing one" {
+  contract = `
+    route a GET /a {
+      body { data: optional nullable list of int, total: int, next: optional int }
+      pages $.data by p = $.next
+      count $.data = $.total
+    }
+    `
+  var pages = Map<Text, Text>.of_pairs([
+    ("/a", `{"total": 0, "next": 1}`),
+    ("/a?p=1", `{"total": 0, "data": null}`),
+  ])
+  expect check(contract, pages).details(counts)
+    == ["GET /a: $.data is absent", "GET /a?p=1: $.data is null"]
+
+  pages["/a?p=1"] = `{"total": 0, "data": []}`
+  expect check(contract, pages).marked("kept").last() == "{counts}  (GET /a; 2 checked)"
+
+  pages["/a"] = `{"total": 3, "next": 1}`
+  pages["/a?p=1"] = `{"total": 0}`
+  expect check(contract, pages).details(counts)
+    == ["GET /a: $.total is the number 3, but $.data is absent"]
+  expect check(contract, pages, sample: 1).details(counts)
+    == ["GET /a: $.data is in an incomplete listing"]
+}

@@ -136,7 +136,11 @@ fn ListingQuestion.looks(self, route: Route, whole: Listing) -> List<Look> {
       lists = rule.list.select_each(whole.bodies(route))
       with_gaps(rule.check_joined(joined(lists)), whole, rule.list, lists)
     }
-    :list(:count(_)) => []
+    :list(:count(rule)) => {
+      looks = rule.check_joined(whole.bodies(route), whole.is_complete())
+      is_last_seen = whole.last().body(route) is :usable(_)
+      if is_last_seen { looks } else { looks + [whole.pass_over_rest(rule.list)] }
+    }
   }
 }
 

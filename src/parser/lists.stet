@@ -74,8 +74,13 @@ pub fn parse_unique(edit input: Scanner, shape: [ValueRule]) -> UniqueRule {
   UniqueRule { list, key: key.selector }
 }
 
-// Reads what follows the word `count`.
-pub fn parse_count(edit input: Scanner, shape: [ValueRule]) -> CountRule {
+// Reads what follows the word `count`. `pages` may come later in the route, so the list of a count
+// that's per page is added to `per_page`, with the position of those words.
+pub fn parse_count(
+  edit input: Scanner,
+  shape: [ValueRule],
+  edit per_page: List<Written>,
+) -> CountRule {
   list = require_list(input, selectors.parse_single(edit input, "$"), shape)
   input.expect_token("=")
   total = selectors.parse_single(edit input, "$")
@@ -83,7 +88,14 @@ pub fn parse_count(edit input: Scanner, shape: [ValueRule]) -> CountRule {
     fail input.error_at(total.offset, "this isn't a number")
   }
 
-  CountRule { list, total: total.selector }
+  offset = tokens.mark(edit input)
+  is_per_page = keyword(edit input, "per")
+  if is_per_page {
+    tokens.expect_keyword(edit input, "page")
+    per_page.push(Written { selector: list, offset })
+  }
+
+  CountRule { list, total: total.selector, is_per_page }
 }
 
 // Reads what follows the word `pages`.

@@ -4,6 +4,7 @@ import ../address { Template }
 import ../contract { Contract, Route, Status }
 import ./links { Draft }
 import ./lists
+import ./selectors { Written }
 import ./shapes { Shapes }
 import ./tokens { keyword }
 
@@ -55,6 +56,8 @@ fn parse_route(edit input: Scanner, known_shapes: Shapes) -> (Route, List<Draft>
   input.expect_token("\{")
   if keyword(edit input, "status") { route.status = parse_status(edit input) }
   if keyword(edit input, "body") { route.shape = shapes.parse_type(edit input, known_shapes) }
+
+  var per_page = List<Written>()
   while not input.eat_token("\}") {
     start = tokens.mark(edit input)
     if keyword(edit input, "pages") {
@@ -69,11 +72,17 @@ fn parse_route(edit input: Scanner, known_shapes: Shapes) -> (Route, List<Draft>
     } else if keyword(edit input, "unique") {
       route.list_rules.push(:unique(lists.parse_unique(edit input, route.shape)))
     } else if keyword(edit input, "count") {
-      route.list_rules.push(:count(lists.parse_count(edit input, route.shape)))
+      route.list_rules.push(:count(lists.parse_count(edit input, route.shape, edit per_page)))
     } else if keyword(edit input, "link") {
       drafts.push(links.parse(edit input, route))
     } else {
       fail input.error("expected `pages`, `sorted`, `unique`, `count`, `link` or `\}`")
+    }
+  }
+
+  for list in per_page {
+    if route.paging?.list != list.selector {
+      fail input.error_at(list.offset, "{list.selector.text_from("$")} isn't paged")
     }
   }
 

@@ -229,3 +229,10 @@ test "a `=` can't have a paged list on its right, or an object that holds one" {
   expect mistake_in_paged("{start}{each("a.n", "a.page.items[*]", "a.page.items[*].tags")} \}")
     == "none"
 }
+
+test "only the paged list can be counted per page, whichever promise comes first" {
+  (count, pages) = ("count $.l = $.n per page", "pages $.l by p from 1")
+  start = "route a GET /a \{ body \{ l: list of int, m: list of int, n: int \}\n"
+  expect mistake("{start}{each("{count} {pages}", "{pages} {count}")} \}") == "none"
+  expect mistake("{start}{count} {each("", "pages $.m by p from 1")} \}") == "2:17: $.l isn't paged"
+}
