@@ -18,12 +18,12 @@ pub fn Agreement.text(self, items: Selector, target_name: Str) -> Text {
   "{@here.text_from(items.text_from("$"))} {@relation.phrase} {@there.text_from(target_name)}"
 }
 
-// The places in `body` that each hold a value for `=`: the items of the last list on its right, or
-// else the body itself.
-pub fn Agreement.holders(self, take body: Spot) -> List<Spot> {
-  from body
+// The places in the bodies that each hold a value for `=`: the items of the last list on its right,
+// or else the body itself.
+pub fn Agreement.holders(self, take bodies: List<Spot>) -> List<Spot> {
+  from bodies
 
-  @there.split_after_lists().0.select(body)
+  @there.split_after_lists().0.select_all(bodies)
 }
 
 fn Agreement.value_in(self, take holder: Spot) -> Spot {
@@ -113,11 +113,11 @@ pub spec fn Agreement.names(self, finding: Finding, holder: Spot) -> Bool {
 
 // Returns one or two holders that give any item the same verdict as all of them would: the first,
 // and the first that differs from it. No value can equal both.
-pub fn Agreement.stand_ins(self, take body: Spot) -> List<Spot> {
-  from body
-  claim 1 <= result.size <= 2 and @can_stand_in(result, @holders(body))
+pub fn Agreement.stand_ins(self, take bodies: List<Spot>) -> List<Spot> {
+  from bodies
+  claim 1 <= result.size <= 2 and @can_stand_in(result, @holders(bodies))
 
-  all = @holders(body)
+  all = @holders(bodies)
   first = all.first_where(holder => @is_comparable(holder)) else return [all[0]]
   first_value = @value_in(first).value
   other = all.first_where(
@@ -365,7 +365,9 @@ proof fn equal_by_parts(ours: Tree?, theirs: Tree?) {
 
 // What `check_among` looks in. Many items may link to one answer, so it's made once.
 pub type Candidates {
-  identities: Set<Text> = Set(),
+  pub readonly address: Str,           // of the answer, or of its listing's first page
+  pub readonly is_whole: Bool,         // false if they're from an incomplete listing
+  identities: Map<Text, Str> = Map(),  // with the address of the first page that has each
   lacks: Map<Presence, Text> = Map(),  // of the places with no value, the first of each kind
 }
 
@@ -375,53 +377,84 @@ pub spec fn Candidates.are_from(self, spots: [Spot]) -> Bool {
     @identities.has(text) == spots.any(spot => identity(spot) == text)
   })
     and (every spot in spots { has_value(spot) or @lacks.has(presence(spot.value)) })
-    and (every kind, words in @lacks { spots.any(spot => tells_of_lack(words, kind, spot)) })
+    and (every kind, words in @lacks {
+      spots.any(spot => tells_of_lack(words, kind, spot, @address))
+    })
 }
 
 // Whether the words name a place that has no value, of this kind, and say what it has instead.
-spec fn tells_of_lack(words: Str, kind: Presence, spot: Spot) -> Bool {
+spec fn tells_of_lack(words: Str, kind: Presence, spot: Spot, address: Str) -> Bool {
   not has_value(spot)
     and presence(spot.value) == kind
-    and words == "{spot.place} is {describe(spot.value)}"
+    and words == "{spot.place_from(address)} is {describe(spot.value)}"
 }
 
-pub fn Agreement.candidates(self, body: Spot) -> Candidates {
-  claim result.are_from(@there.select(body))
+pub fn Agreement.candidates(
+  self,
+  address: Str,
+  take bodies: List<Spot>,
+  is_whole: Bool,
+) -> Candidates {
+  from address, bodies
+  claim result.are_from(@there.select_all(bodies))
+  claim result.address == address and result.is_whole == is_whole
 
-  var found = Candidates {}
-  spots = @there.select(body)
+  var found = Candidates { address, is_whole }
+  spots = @there.select_all(bodies)
   for done, spot in spots {
     invariant found.are_from(spots[..done])
+    invariant found.address == address and found.is_whole == is_whole
 
     if identity(spot) is some(text) {
-      found.identities.add(text)
+      _ = found.identities.get_or_insert(text, spot.address)
     } else if not found.lacks.has(presence(spot.value)) {
-      found.lacks[presence(spot.value)] = "{spot.place} is {describe(spot.value)}"
+      found.lacks[presence(spot.value)] = "{spot.place_from(address)} is {describe(spot.value)}"
     }
   }
 
   found
 }
 
-pub fn Agreement.check_among(self, item: Spot, request: Str, candidates: Candidates) -> Finding {
+// The address of a page that has a match for the item.
+pub fn Agreement.page_with_match(self, item: Spot, candidates: Candidates) -> Text? {
+  Text(try candidates.identities.get(try identity(@here.select_one(item))))
+}
+
+pub fn Agreement.check_among(self, item: Spot, candidates: Candidates) -> Finding {
   claim every spots: List<Spot> {
-    if candidates.are_from(spots) { is_fair_among(result, @here.select_one(item), spots) }
+    if candidates.are_from(spots) {
+      is_fair_among(result, @here.select_one(item), spots, candidates.address, candidates.is_whole)
+    }
   }
+
+  // The match could be on a page that wasn't seen.
+  claim candidates.is_whole or result is not :violated(_, _)
 
   here = @here.select_one(item)
   if candidates.identities.has(identity(here) else return values.pass_over(here)) { return :held }
 
-  var reason = ", but in {request}, no {@there.text_from("$")} is"
+  there = @there.text_from("$")
+  if not candidates.is_whole {
+    return :passed_over("{there} in GET {candidates.address}", :incomplete)
+  }
+
+  var reason = ", but in GET {candidates.address}, no {there} is"
   if not candidates.lacks.is_empty() { reason.add(" ({candidates.lacks.values().join(", ")})") }
   values.fault(here, reason)
 }
 
 // Whether the finding is the right one for a value that should be at one of these places.
-pub spec fn is_fair_among(finding: Finding, here: Spot, spots: [Spot]) -> Bool {
+pub spec fn is_fair_among(
+  finding: Finding,
+  here: Spot,
+  spots: [Spot],
+  address: Str,
+  is_whole: Bool,
+) -> Bool {
   is_matched = spots.any(spot => has_value(spot) and identity(spot) == identity(here))
   match finding {
     :held => has_value(here) and is_matched
-    :passed_over(_, _) => not has_value(here)
+    :passed_over(_, _) => not has_value(here) or not is_whole and not is_matched
     :violated(_, problem) => has_value(here)
       and not is_matched
       and blames(finding, here)
@@ -430,7 +463,7 @@ pub spec fn is_fair_among(finding: Finding, here: Spot, spots: [Spot]) -> Bool {
       and every spot in spots {
         has_value(spot) or any words: Text {
           problem.contains(words)
-            and spots.any(first => tells_of_lack(words, presence(spot.value), first))
+            and spots.any(first => tells_of_lack(words, presence(spot.value), first, address))
         }
       }
   }

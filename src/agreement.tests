@@ -4,7 +4,7 @@ fn equal(here: [Str], item: Str, there: [Str], body: Str) -> List<Finding> {
   agreement = Agreement { here: steps(here), relation: :equal, there: steps(there) }
   agreement.check_equal(
     selector.root(tree(item), "/a"),
-    agreement.holders(selector.root(tree(body), "/b")),
+    agreement.holders([selector.root(tree(body), "/b")]),
   )
 }
 
@@ -12,8 +12,7 @@ fn among(item: Str, body: Str, there: [Str] = ["*", "id"]) -> Finding {
   agreement = Agreement { here: steps([]), relation: :among, there: steps(there) }
   agreement.check_among(
     selector.root(tree(item), "/a"),
-    "GET /b",
-    agreement.candidates(selector.root(tree(body), "/b")),
+    agreement.candidates("/b", [selector.root(tree(body), "/b")], is_whole: true),
   )
 }
 

@@ -47,3 +47,9 @@ pub fn Route.spans_pages(self, rule: ListRule) -> Bool {
     :count(count) => count.list == paging.list and not count.is_per_page
   }
 }
+
+// Returns the paged list, if the selector picks its items or places within them.
+pub fn Route.paged_list_of(self, selector: Selector) -> Selector? {
+  list = (try @paging).list
+  if list.then(:each_item).holds(selector) { list } else { none }
+}

@@ -5,7 +5,8 @@ import ./crawl { Crawl }
 import ./evidence { Evidence, Finding, Look, Promise }
 import ./exchange { Exchange }
 import ./link { Harvest, Lead, Link }
-import ./selector { Spot, Turn }
+import ./listing { Listing, Reading }
+import ./selector { Selector, Spot, Turn }
 
 part proofs/cross_check
 
@@ -61,7 +62,7 @@ fn promise(
   spec source = contract.routes[index]
   spec exchanges = crawl.exchanges[index]
   spec target = contract.routes[link.target]
-  spec answers = crawl.exchanges[link.target]
+  spec answers = listing.split(crawl.exchanges[link.target])
   claim is_about(result, Trial.of(question, link, contract, crawl, index), source, exchanges)
 
   // With [*] on the right of a `=`, every value there that differs from any item that links to it
@@ -127,10 +128,10 @@ spec fn names_offenders(
   agreement: Agreement,
   item: Spot,
   target: Route,
-  answer: Exchange,
+  answer: Listing,
 ) -> Bool {
-  if answer.body(target) is :usable(body) {
-    every holder in agreement.holders(selector.root(body, answer.address)) {
+  if answer.reading(target, agreement.there) is :usable(bodies, _) {
+    every holder in agreement.holders(bodies) {
       every way: List<Turn> {
         not agreement.differs(item, holder, way)
           or looks.any(look => agreement.names(look.finding, holder))
@@ -150,15 +151,16 @@ fn questions(link: Link) -> List<Question> {
   [Question.arrival] + link.agreements.map(each => Question.agreement(each))
 }
 
-// A question, and the answers of the route that its link leads to.
+// A question, and the answers of the route that its link leads to. Each is a whole listing.
 type Trial {
   question: Question,
   link: read Link,
   target: read Route,
-  answers: [Exchange],
+  answers: List<Listing>,
   positions: Map<Text, Size>,  // of the answers, by their addresses
 
   // Many items may link to one answer, so what they're compared with is found once for each.
+  readings: List<Reading>,
   candidates: List<Candidates?>,
   stand_ins: List<List<Spot>>,
 
@@ -170,6 +172,10 @@ type Trial {
   claim every address, at in @positions { at < @answers.size and @answers[at].address == address }
   claim every answer in @answers { @positions.has(answer.address) }
   claim @candidates.size == @answers.size and @stand_ins.size == @answers.size
+  claim @readings.size == @answers.size
+  claim every at, answer in @answers {
+    identical(@readings[at], answer.reading(@target, @question.there()))
+  }
 
 fn Trial.of(
   take question: Question,
@@ -180,10 +186,10 @@ fn Trial.of(
 ) -> Trial {
   claim result.question == question and identical(result.link, link)
   claim identical(result.target, contract.routes[link.target])
-    and identical(result.answers, crawl.exchanges[link.target])
+    and identical(result.answers, listing.split(crawl.exchanges[link.target]))
   claim every at, answer in result.answers {
-    identical(result.candidates[at], question.candidates(result.target, answer))
-      and identical(result.stand_ins[at], question.stand_ins(result.target, answer))
+    identical(result.candidates[at], question.candidates(answer.address, result.readings[at]))
+      and identical(result.stand_ins[at], question.stand_ins(result.readings[at]))
   }
 
   claim if question is :agreement(agreement)
@@ -198,12 +204,16 @@ fn Trial.of(
     ) and agreement.can_represent(result.representatives, result.items)
   }
 
-  (target, answers) = (contract.routes[link.target], crawl.exchanges[link.target])
+  target = contract.routes[link.target]
+  answers = listing.split(crawl.exchanges[link.target])
   var positions = Map<Text, Size>()
   for at, answer in answers { positions[answer.address] = at }
 
-  candidates = answers.map(answer => question.candidates(target, answer))
-  stand_ins = answers.map(answer => question.stand_ins(target, answer))
+  there = question.there()
+  readings = answers.map(answer => answer.reading(target, there))
+  candidates =
+    List.filled_by(answers.size, at => question.candidates(answers[at].address, readings[at]))
+  stand_ins = readings.map(reading => question.stand_ins(reading))
   var items = List<Linked>(), representatives = Set<(Text, Text)>()
   if question is :agreement(agreement)
       and agreement.relation == :equal
@@ -218,6 +228,7 @@ fn Trial.of(
     target,
     answers,
     positions,
+    readings,
     candidates,
     stand_ins,
     representatives,
@@ -269,38 +280,38 @@ fn linked_in(link: Link, target: Route, source: Route, exchange: Exchange) -> Li
   items
 }
 
-fn Question.stand_ins(self, target: Route, answer: Exchange) -> List<Spot> {
-  from answer
+// What the question reads in the answer that its link leads to.
+fn Question.there(self) -> Selector {
+  if self is :agreement(agreement) { agreement.there } else { Selector {} }
+}
+
+fn Question.stand_ins(self, take reading: Reading) -> List<Spot> {
+  from reading
   claim if self is :agreement(agreement)
       and agreement.relation == :equal
-      and answer.body(target) is :usable(body) {
-    agreement.can_stand_in(result, agreement.holders(selector.root(body, answer.address)))
+      and reading is :usable(bodies, _) {
+    agreement.can_stand_in(result, agreement.holders(bodies))
   }
 
   :agreement(agreement) = self else return []
-  :usable(body) = answer.body(target) else return []
-  if agreement.relation == :equal {
-    agreement.stand_ins(selector.root(body, answer.address))
-  } else {
-    []
-  }
+  :usable(bodies, _) = take reading else return []
+  if agreement.relation == :equal { agreement.stand_ins(bodies) } else { [] }
 }
 
-fn Question.candidates(self, target: Route, answer: Exchange) -> Candidates? {
+fn Question.candidates(self, address: Str, take reading: Reading) -> Candidates? {
+  from address, reading
   claim if self is :agreement(agreement)
       and agreement.relation == :among
-      and answer.body(target) is :usable(body) {
+      and reading is :usable(bodies, is_whole) {
     result is some(found)
-      and found.are_from(agreement.there.select(selector.root(body, answer.address)))
+      and found.are_from(agreement.there.select_all(bodies))
+      and found.address == address
+      and found.is_whole == is_whole
   }
 
   :agreement(agreement) = self else return none
-  :usable(body) = answer.body(target) else return none
-  if agreement.relation == :among {
-    agreement.candidates(selector.root(body, answer.address))
-  } else {
-    none
-  }
+  :usable(bodies, is_whole) = take reading else return none
+  if agreement.relation == :among { agreement.candidates(address, bodies, is_whole) } else { none }
 }
 
 fn Trial.text(self) -> Text {
@@ -423,7 +434,7 @@ fn Trial.follow(self, request: Str, harvest: Harvest) -> List<Look> {
     else return [Look { request, finding: :passed_over(lead.place, :not_sampled) }]
   findings = @judge(request, lead, at)
   looks = findings.map(finding => Look {
-    request: if finding is :held { "{request} and {@answers[at].request()}" } else { request },
+    request: if finding is :held { "{request} and GET {@witness(lead, at)}" } else { request },
     finding,
   })
 
@@ -431,11 +442,22 @@ fn Trial.follow(self, request: Str, harvest: Harvest) -> List<Look> {
   looks
 }
 
+// The address of the page that shows what an item agrees with.
+fn Trial.witness(self, lead: Lead, at: Size) -> Text {
+  answer = @answers[at]
+  :agreement(agreement) = @question else return answer.address
+  if answer.pages.size == 1 { return answer.address }
+
+  // A `=` is only kept if every value agrees, and so if the first does.
+  candidates = @candidates[at] else return @stand_ins[at][0].address
+  agreement.page_with_match(lead.item, candidates) else panic("an `in` only holds on a match")
+}
+
 // Judges an item of the answer to `own_request` against the answer that it leads to.
 fn Trial.judge(self, own_request: Str, lead: Lead, at: Size) -> List<Finding> {
   // A link holds just if the answer has its route's status, and breaks just if it has another.
   claim if @question is :arrival {
-    result is [finding] and match @answers[at].status() {
+    result is [finding] and match @answers[at].first().status() {
       none => finding is :passed_over(_, _)
       some(status) => if status == @target.status {
         finding is :held
@@ -445,28 +467,25 @@ fn Trial.judge(self, own_request: Str, lead: Lead, at: Size) -> List<Finding> {
     }
   }
 
-  // An agreement compares the item with that answer's body, and only if that's usable.
+  // An agreement compares the item with what it reads of that answer, and only if that's usable.
   claim if @question is :agreement(agreement) {
-    match (@answers[at].body(@target), agreement.relation) {
+    match (@readings[at], agreement.relation) {
       (:unusable(_), _) => result is [:passed_over(_, _)]
-      (:usable(body), :equal) => if @representatives.has((own_request, lead.item.place)) {
-        result == agreement.check_equal(
-          lead.item,
-          agreement.holders(selector.root(body, @answers[at].address)),
-        )
+      (:usable(bodies, _), :equal) => if @representatives.has((own_request, lead.item.place)) {
+        result == agreement.check_equal(lead.item, agreement.holders(bodies))
       } else {
         result == agreement.check_equal(lead.item, @stand_ins[at])
       }
-      (:usable(_), :among) => @candidates[at] is some(candidates)
-        and result == [agreement.check_among(lead.item, @answers[at].request(), candidates)]
+      (:usable(_, _), :among) => @candidates[at] is some(candidates)
+        and result == [agreement.check_among(lead.item, candidates)]
     }
   }
 
   claim if @question is :agreement(agreement)
       and agreement.relation == :equal
       and @representatives.has((own_request, lead.item.place))
-      and @answers[at].body(@target) is :usable(body) {
-    every holder in agreement.holders(selector.root(body, @answers[at].address)) {
+      and @answers[at].reading(@target, agreement.there) is :usable(bodies, _) {
+    every holder in agreement.holders(bodies) {
       every way: List<Turn> {
         not agreement.differs(lead.item, holder, way)
           or result.any(finding => agreement.names(finding, holder))
@@ -474,21 +493,16 @@ fn Trial.judge(self, own_request: Str, lead: Lead, at: Size) -> List<Finding> {
     }
   }
 
-  answer = @answers[at]
-  :agreement(agreement) = @question else return [judge_arrival(lead, @target, answer)]
-  request = answer.request()
-  body = match answer.body(@target) {
-    :usable(tree) => tree
-    :unusable(gap) => return [:passed_over("the body of {request}", gap)]
-  }
-
-  match agreement.relation {
-    :equal if @representatives.has((own_request, lead.item.place)) =>
-      agreement.check_equal(lead.item, agreement.holders(selector.root(body, answer.address)))
-    :equal => agreement.check_equal(lead.item, @stand_ins[at])
-    :among => {
+  first_page = @answers[at].first()
+  :agreement(agreement) = @question else return [judge_arrival(lead, @target, first_page)]
+  match (@readings[at], agreement.relation) {
+    (:unusable(gap), _) => [:passed_over("the body of {first_page.request()}", gap)]
+    (:usable(bodies, _), :equal) if @representatives.has((own_request, lead.item.place)) =>
+      agreement.check_equal(lead.item, agreement.holders(bodies))
+    (:usable(_, _), :equal) => agreement.check_equal(lead.item, @stand_ins[at])
+    (:usable(_, _), :among) => {
       candidates = @candidates[at] else panic("each usable answer has its candidates")
-      [agreement.check_among(lead.item, request, candidates)]
+      [agreement.check_among(lead.item, candidates)]
     }
   }
 }

@@ -1,6 +1,6 @@
 // A listing's pages: how each leads to the next, and whether they were all seen.
 import ./contract { Route }
-import ./evidence { Finding, Look }
+import ./evidence { Finding, Gap, Look }
 import ./exchange { Exchange, Sequel }
 import ./link
 import ./paging { PageRule, Progress }
@@ -41,6 +41,8 @@ fn leads_to(page: Exchange, next: Exchange) -> Bool {
   page.sequel is :next_page(path, _) and Str(path) == next.address
 }
 
+pub fn Listing.first(self) -> read Exchange { @pages[0] }
+
 pub fn Listing.last(self) -> read Exchange { @pages[@pages.size - 1] }
 
 pub fn Listing.is_complete(self) -> Bool { @last().sequel is :end }
@@ -67,6 +69,51 @@ pub fn Listing.bodies(self, route: Route) -> List<Spot> {
 spec fn is_body_of(body: Spot, page: Exchange, route: Route) -> Bool {
   page.body(route) is :usable(tree) and identical(body, selector.root(tree, page.address))
 }
+
+// The bodies that a link looks in. `is_whole` is false if pages that it would look in are missing.
+pub type Reading = usable(bodies: List<Spot>, is_whole: Bool) | unusable(Gap)
+
+// What a link to this listing can see of the places that `there` picks.
+pub fn Listing.reading(self, route: Route, there: Selector) -> Reading {
+  from self
+
+  // Only the paged list's items are read on every page.
+  claim if route.paged_list_of(there) is none {
+    match @first().body(route) {
+      :usable(_) => result is :usable([body], true) and is_body_of(body, @first(), route)
+      :unusable(gap) => result is :unusable(why) and why == gap
+    }
+  }
+
+  // Then no page that has items is left out, and they're only all that there are if it's complete.
+  claim if route.paged_list_of(there) is some(list) {
+    match result {
+      :usable(bodies, is_whole) => is_whole == @is_complete()
+        and (every body in bodies { @bodies(route).any(each => identical(each, body)) })
+        and every body in @bodies(route) {
+          not has_items(list, body) or bodies.any(each => identical(each, body))
+        }
+      :unusable(gap) => gap == :incomplete
+        and not @is_complete()
+        and not @bodies(route).any(body => has_items(list, body))
+    }
+  }
+
+  list = route.paged_list_of(there) else {
+    return match @first().body(route) {
+      :usable(tree) => :usable([selector.root(tree, @address)], true)
+      :unusable(gap) => :unusable(gap)
+    }
+  }
+
+  // A page adds only its items, so its lack of them is only worth telling if no page has any.
+  bodies = @bodies(route)
+  filled = bodies.filter(body => has_items(list, body))
+  if not filled.is_empty() { return :usable(filled, @is_complete()) }
+  if @is_complete() { :usable(bodies, true) } else { :unusable(:incomplete) }
+}
+
+fn has_items(list: Selector, body: Spot) -> Bool { values.item_count(list.select_one(body)) > 0 }
 
 // Passes over what an incomplete listing would have gone on with.
 pub fn Listing.pass_over_rest(self, list: Selector) -> Look {

@@ -271,3 +271,93 @@ test "a list that no page has is counted as a missing one" {
   expect check(contract, pages, sample: 1).details(counts)
     == ["GET /a: $.data is in an incomplete listing"]
 }
+
+const among = "$.id is among orders.data[*].id"
+
+test "an `in` looks on every page, and is shown with the one that has the match" {
+  run = check(shop, shop_pages())
+  expect run.marked("kept").has("{among}  (GET /newest and GET {page_c}; 1 checked)")
+  expect run.marked("kept").has("{among}  (GET /orders/1 and GET /orders; 5 checked)")
+}
+
+test "an `in` is only broken by a complete listing, and names the page of a value that it lacks" {
+  var pages = shop_pages()
+  pages[page_b] = `{"data": [], "total": 5, "next": "d"}`
+  pages[page_c] = `{"data": [{"id": null}], "total": 5, "next": null}`
+  expect check(shop, pages).details(among) == [
+    "GET /newest: $.id is the number 5, but in GET /orders, no $.data[*].id is "
+      + "($.data[0].id in GET {page_c} is null)",
+  ]
+
+  expect check(shop, pages, sample: 2).details(among)
+    == ["GET /newest: $.data[*].id in GET /orders is in an incomplete listing"]
+}
+
+const lookup = `
+  route a GET /a { body int  link $ to b { @ in b.data[*]  @ = b.data[*]  @ in b.tags[*]  @ = b.n } }
+  route b GET /b {
+    body { data: optional list of int, tags: list of int, n: int }
+    pages $.data by p from 1
+  }
+  `
+
+test "a link reads its status, and any place but the paged list's items, on the first page" {
+  var pages = Map<Text, Text>.of_pairs([
+    ("/a", "7"),
+    ("/b?p=1", `{"data": [7], "tags": [1], "n": 7}`),
+    ("/b?p=2", `{"data": [7, 7], "tags": [7], "n": 2}`),
+  ])
+
+  run = check(lookup, pages)
+  shown = "  (GET /a and GET /b?p=1; "
+  expect run.marked("kept")[3..7] == [
+    "$ links to b{shown}1 checked)",
+    "$ is among b.data[*]{shown}1 checked)",
+    "$ agrees with b.data[*]{shown}3 checked)",
+    "$ agrees with b.n{shown}1 checked)",
+  ]
+  expect run.details("$ is among b.tags[*]")
+    == ["GET /a: $ is the number 7, but in GET /b?p=1, no $.tags[*] is"]
+}
+
+test "a listing with no items only breaks an `in` if it's known to have none" {
+  var pages = Map<Text, Text>.of_pairs([("/a", "7"), ("/b?p=1", `{"tags": [], "n": 7}`)])
+  expect check(lookup, pages).details("$ is among b.data[*]")
+    == ["GET /a: $ is the number 7, but in GET /b?p=1, no $.data[*] is ($.data is absent)"]
+
+  pages["/b?p=1"] = each("<", `{"data": null}`)
+  expect check(lookup, pages).details(each("$ is among b.data[*]", "$ agrees with b.data[*]"))
+    == ["GET /a: the body of GET /b?p=1 is in an incomplete listing"]
+}
+
+test "each address has its own listing, and a `=` names the page that differs" {
+  contract = `
+    route users GET /users {
+      body list of { id: int }
+      link $[*] to notes(id: @.id) { @.id = notes.data[*].user }
+    }
+    route notes GET /users/{id}/notes {
+      body { data: list of { n: int, user: int }, next: optional int }
+      pages $.data by after = $.next
+      unique $.data by @.n
+    }
+    `
+  pages = Map<Text, Text>.of_pairs([
+    ("/users", `[{"id":1},{"id":2}]`),
+    ("/users/1/notes", `{"data": [{"n": 1, "user": 1}], "next": 1}`),
+    ("/users/1/notes?after=1", `{"data": [{"n": 2, "user": 1}]}`),
+    ("/users/2/notes", `{"data": [{"n": 1, "user": 2}], "next": 1}`),
+    ("/users/2/notes?after=1", `{"data": [{"n": 2, "user": 9}]}`),
+  ])
+
+  run = check(contract, pages)
+  expect run.requests == pages.keys() and run.exit_code == 1
+  expect run.marked("kept").last_items(2) == [
+    "$.data is paged by after  (GET /users/1/notes?after=1; 2 checked)",
+    "$.data is unique by @.n  (GET /users/1/notes?after=1; 2 checked)",
+  ]
+  expect run.details("$[*].id agrees with notes.data[*].user") == [
+    "GET /users: $[1].id is the number 2, but in GET /users/2/notes?after=1, $.data[0].user is "
+      + "the number 9",
+  ]
+}

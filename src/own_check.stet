@@ -166,5 +166,5 @@ fn with_gaps(take looks: List<Look>, whole: Listing, list: Selector, lists: [Spo
   if not looks.is_empty() { return looks }
 
   gap: Gap = if size == 1 { :lone } else { :no_tie }
-  [Look { request: whole.pages[0].request(), finding: :passed_over(list.text_from("$"), gap) }]
+  [Look { request: whole.first().request(), finding: :passed_over(list.text_from("$"), gap) }]
 }

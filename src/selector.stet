@@ -164,6 +164,15 @@ pub fn Selector.select(self, take start: Spot) -> List<Spot> {
   spots
 }
 
+pub fn Selector.select_all(self, take starts: List<Spot>) -> List<Spot> {
+  from starts
+  claim identical(result, starts.flat_map(start => @select(start)))
+
+  var spots = List<Spot>()
+  for start in take starts { spots.append(@select(start)) }
+  spots
+}
+
 pub fn Selector.select_one(self, take start: Spot) -> Spot {
   from start
   require not @picks_many()

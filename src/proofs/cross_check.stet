@@ -60,7 +60,7 @@ proof fn named_for_all(
   items: [Linked],
   looks: [Look],
   target: Route,
-  answer: Exchange,
+  answer: Listing,
 ) {
   claim if agreement.can_represent(chosen, items)
       and (every other in items {
@@ -108,7 +108,7 @@ proof fn named_for_leads(
   looks: [Look],
   source: Route,
   exchanges: [Exchange],
-  answer: Exchange,
+  answer: Listing,
 ) {
   claim if are_all_linked(trial.items, trial.link, trial.target, source, exchanges)
       and (every each in trial.items {
