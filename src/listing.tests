@@ -6,7 +6,7 @@ import ./parser/parser
 import ./reply { Reply }
 import ./report
 
-data Run { requests: List<Text>, report: Text, exit_code: u8 }
+data Run { requests: List<Text>, report: Text, exit_code: u8, strict_exit_code: u8 }
 
 // `answer` gives the body at an address, or none to lose the connection.
 fn check_with(contract_text: Str, sample: Int?, answer: fn(Str) -> Text?) -> Run {
@@ -22,6 +22,7 @@ fn check_with(contract_text: Str, sample: Int?, answer: fn(Str) -> Text?) -> Run
     requests,
     report: report.text(result, shows_all: true),
     exit_code: result.exit_code(is_strict: false),
+    strict_exit_code: result.exit_code(is_strict: true),
   }
 }
 
@@ -175,6 +176,59 @@ fn shop_pages(totals: [Int] = [5, 5, 5]) -> Map<Text, Text> {
   pages["/newest"] = `{"id": 5}`
   for id in 0..=5 { pages["/orders/{id}"] = "\{\"id\": {id}\}" }
   pages
+}
+
+const paged = "$.data is paged by cursor"
+
+test "a sound listing keeps every promise" {
+  run = check(shop, shop_pages())
+  expect run.requests.size == 9 and run.requests[..3] == ["/orders", page_b, page_c]
+  expect run.strict_exit_code == 0
+  expect check(shop.replace("$.total", "$.total per page"), shop_pages([2, 2, 1])).strict_exit_code
+    == 0
+}
+
+test "a fault in a listing breaks just its own promise" {
+  (ids, total, promise) = each(
+    ([2, 4], 5, "$.data is unique by @.id"),
+    ([0, 4], 5, "$.data is sorted by @.id"),
+    ([3, 4], 6, counts),
+  )
+
+  var pages = shop_pages([total, total, total])
+  pages[page_b] = order_page(ids, "d", total)
+  run = check(shop, pages)
+  expect run.marked("broken") == [promise] and run.exit_code == 1
+}
+
+test "a page that's lost or not sampled leaves untested what needs the whole listing" {
+  var pages = shop_pages()
+  is_lost = each(true, false)
+  if is_lost { _ = pages.swap_remove(page_b) }
+
+  run = check(shop, pages, sample: if is_lost { none } else { 2 })
+  expect run.requests == ["/orders", page_b, "/newest", "/orders/1", "/orders/2"]
+  expect run.report.ends_with("(5 requests)\n") and run.exit_code == if is_lost { 3 } else { 0 }
+  expect run.marked("untested") == [paged, counts, among]
+  expect run.marked("kept")
+    .any(line => line.starts_with("{among}  (GET /orders/1 and GET /orders; 2 checked)"))
+
+  expect check(shop, shop_pages([3, 3, 3]), sample: 2).marked("broken") == [counts]
+}
+
+test "a listing that goes round in a circle, or loses its cursor, isn't counted" {
+  var pages = shop_pages()
+  pages[page_c] = order_page([5], "b&c")
+  circle = check(shop, pages)
+  expect circle.requests.count(address => address == page_b) == 1 and circle.exit_code == 1
+  expect circle.marked("broken") == [paged] and circle.marked("untested") == [counts]
+  expect circle.details(paged)
+    == ["GET {page_c}: $.next is the text \"b&c\", which was already used in GET {page_b}"]
+
+  pages[page_c] = `{"data": [{"id": 5}], "total": 5}`
+  lost = check(shop, pages)
+  expect lost.details("$.next is nullable text") == ["GET {page_c}: $.next is absent"]
+  expect lost.marked("untested") == [paged, counts] and lost.exit_code == 1
 }
 
 test "a repeat or disorder across two pages names both" {

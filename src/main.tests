@@ -10,14 +10,17 @@ import server/scenarios {
 with scenarios
 
 // Answers each path in `pages` with its body, and any other with 404. A path's first tries get its
-// `upsets` instead.
+// `upsets` instead. A page of a listing is told apart by its `cursor`, as in "/a at b".
 shared type FakeService {
   pages: Map<Text, Text> = Map(),
   upsets: Map<Text, List<FakeResponse>> = Map(),
   requests: List<PeerRequest> = [],
 }
 
-fn path_of(request: PeerRequest) -> Text { "/" + request.route[1..].join("/") }
+fn path_of(request: PeerRequest) -> Text {
+  path = "/" + request.route[1..].join("/")
+  if request.query.get("cursor") is some(cursor) { "{path} at {cursor}" } else { path }
+}
 
 FakeService is Peers {
   fn respond(edit self, request: PeerRequest) -> FakeResponse {
@@ -677,5 +680,60 @@ test "--all names every value on either side of a `=` that differs from one on t
         `            GET /a: $[1].k is the text "x", but in GET /b, $[2].k is the text "y"`,
         "",
       ]
+  })
+}
+
+const paged = `
+  route a GET /a?size=1 {
+    body { data: list of int, next: nullable text }
+    pages $.data by cursor = $.next
+    sorted $.data by @
+  }
+  `
+
+fn serve_two_pages(cursor: Str) {
+  Peers.serve("/a", "\{\"data\": [1], \"next\": {json.quote(cursor)}\}")
+  Peers.serve("/a at {cursor}", `{"data": [2], "next": null}`)
+}
+
+test "a cursor that looks like more of an address arrives as itself" {
+  cursor =
+    each("b&size=9", "http://other.example/a?b#c", "../..", "%2e%2e", "a+b c", "\u{0}\r\n", "é")
+  serve_two_pages(cursor)
+  with_contract(paged, () => {
+    expect run_command("shop.contract '{peer_address("shop")}?key=k' --strict").exit_code == 0
+    expect Peers.requests.map(path_of) == ["/a", "/a at {cursor}"]
+    expect Peers.requests[1].query
+      == Map<Text, Text>.of_pairs([("key", "k"), ("size", "1"), ("cursor", cursor)])
+  })
+}
+
+test "a later page is waited for and tried again like any request" {
+  serve_two_pages("b")
+  Peers.upset("/a at b", [slow_down("60")])
+  with_contract(paged, () => {
+    expect check("--strict").exit_code == 0
+    expect Peers.requests[2].at - Peers.requests[1].at >= 60s
+  })
+}
+
+test "a later page with the wrong status isn't taken for the end, whatever its body says" {
+  serve_two_pages("b")
+  Peers.upset("/a at b", [FakeResponse { status: 404, body: `{"data": [], "next": null}` }])
+  with_contract(paged, () => {
+    run = check()
+    expect run.exit_code == 1
+      and run.stdout.contains(
+        "  untested  $.data is paged by cursor\n"
+          + "            GET /a?size=1&cursor=b: $.data is in an incomplete listing\n"
+      )
+  })
+}
+
+test "a page's parameter that's already in the query is refused, and nothing is sent" {
+  with_contract(`route tags GET /tags?size=2 { body list of text pages $ by size from 1 }`, () => {
+    message = "shop.contract:1:60: this parameter is already in the path's query"
+    expect check() == CommandResult { exit_code: 2, stderr: "contract-check: {message}\n" }
+    expect Peers.requests.is_empty()
   })
 }
