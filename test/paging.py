@@ -1,0 +1,69 @@
+#!/usr/bin/env python3
+# Runs the built program, $PROGRAM, against the longest listings, over a real socket.
+import http.server
+import json
+import os
+import pathlib
+import subprocess
+import threading
+import time
+import urllib.parse
+
+page_size = int(os.environ.get("PAGE_SIZE", 10))
+listing = {}
+seen = []
+
+
+class Handler(http.server.BaseHTTPRequestHandler):
+    protocol_version = "HTTP/1.1"
+    disable_nagle_algorithm = True
+
+    def do_GET(self):
+        seen.append(self.path)
+        query = urllib.parse.parse_qs(urllib.parse.urlsplit(self.path).query)
+        start, total = int(query.get("at", ["0"])[0]), listing["pages"] * page_size
+        end = min(start + page_size, total)
+        data = [{"id": n, "shop": "a"} for n in range(start, end)]
+        body = json.dumps({"data": data, "total": total, "next": end if end < total else None}).encode()
+        self.send_response(200)
+        self.send_header("Content-Length", str(len(body)))
+        self.end_headers()
+        self.wfile.write(body)
+
+    def log_message(self, *_):
+        pass
+
+
+server = http.server.ThreadingHTTPServer(("127.0.0.1", int(os.environ["PORT"])), Handler)
+threading.Thread(target=server.serve_forever, daemon=True).start()
+
+
+def check(form, pages, exit_code, summary):
+    # Every item links back to the whole listing, which mustn't be gone through for each.
+    contract = pathlib.Path("feed.contract")
+    contract.write_text("""
+        route feed GET /feed {
+          body { data: list of { id: int, shop: text }, total: int, next: nullable int }
+          pages $.data by at %s
+          sorted $.data by @.id
+          unique $.data by @.id
+          count $.data = $.total
+          link $.data[*] to feed { @.id in feed.data[*].id  @.shop = feed.data[*].shop }
+        }
+        """ % form)
+    listing["pages"] = pages
+    seen.clear()
+    started = time.monotonic()
+    command = [os.environ["PROGRAM"], contract, os.environ["URL"]]
+    run = subprocess.run(command, capture_output=True, text=True, timeout=300)
+    print(f"{summary} took {time.monotonic() - started:.1f} s")
+    assert (run.returncode, run.stderr) == (exit_code, ""), run
+    assert run.stdout.endswith(summary + " (10,000 requests)\n"), run.stdout
+    assert len(seen) == len(set(seen)) == 10_000
+    return run.stdout
+
+
+check("as offset", 9_999, 0, "16 kept, 0 broken, 0 untested")
+
+report = check("= $.next", 10**9, 3, "14 kept, 0 broken, 2 untested")
+assert "\nfeed: 1 address left out, as a listing went on after 10,000 pages\n" in report
