@@ -23,7 +23,7 @@ pub fn run(contract: Contract, sample: Int?, get: fn(Url, Status) -> Reply?) -> 
   // Each request is to a fixed route, or to where the answer to an earlier one leads.
   claim before visit(target, call, _, _, _) {
     is_fixed(target, call, contract) or any visit(source, _, _, _, _) returned earlier {
-      is_among(target, call, leads(contract, source, earlier) else [])
+      is_among(target, call, leads(contract, source, earlier))
     }
   }
 
@@ -84,7 +84,7 @@ pub fn run(contract: Contract, sample: Int?, get: fn(Url, Status) -> Reply?) -> 
 
         call = pending.next(index) else break
         exchange = visit(index, call, contract.routes[index], exchanges[index], get)
-        offers = leads(contract, index, exchange) else []
+        offers = leads(contract, index, exchange)
         proof stays_on_track(
           contract, first_calls, pending.offered, exchanges, index, exchange, offers,
         )
@@ -117,6 +117,14 @@ fn visit(
   claim if gives_up_rightly(route, earlier) {
     (result.outcome is :left_out(:no_answers)) == has_five_unanswered(route, earlier, earlier.size)
   }
+
+  // What follows it in its listing is worked out from this very answer.
+  claim result.sequel == listing.sequel(
+    route,
+    Exchange { ..result, sequel: :unknown },
+    earlier.last_items(call.before.pages),
+    call.before.items,
+  )
 
   claim result.outcome is :left_out(:no_answers)
     or (result.outcome is :left_out(:long_listing)) == (call.before.pages >= 10_000)
@@ -170,22 +178,37 @@ fn starts(contract: Contract) -> List<Offer> {
   offers
 }
 
-// The calls that an answer from the route at `source` leads to, or none if its body isn't usable.
-fn leads(contract: Contract, source: Size, exchange: Exchange) -> List<Offer>? {
-  // They're just its listing's next page, and those that its links harvest.
+// The calls that an answer from the route at `source` leads to.
+fn leads(contract: Contract, source: Size, exchange: Exchange) -> List<Offer> {
+  // They're just those that its links harvest, and its listing's next page.
+  claim identical(
+    result,
+    (harvested(contract, source, exchange) else []) + match exchange.next_page() {
+      some(call) => [Offer { target: source, call }]
+      none => []
+    },
+  )
+
+  var offers = harvested(contract, source, exchange) else []
+  if exchange.next_page() is some(call) { offers.push(Offer { target: source, call }) }
+  offers
+}
+
+// The calls that an answer's links lead to, or none if its body isn't usable.
+fn harvested(contract: Contract, source: Size, exchange: Exchange) -> List<Offer>? {
+  // They're just those that its links harvest.
   claim every offer in (result else []) {
-    offer.target == source and identical(exchange.next_page(), some(offer.call))
-      or exchange.body(contract.routes[source]) is :usable(body)
-        and any link in contract.routes[source].links {
-          link.target == offer.target
-            and any harvest in link.harvest(
-              contract.routes[link.target].path,
-              exchange.arguments,
-              selector.root(body, exchange.address),
-            ) {
-              harvest is :lead(lead) and identical(lead.call, offer.call)
-            }
-        }
+    exchange.body(contract.routes[source]) is :usable(body)
+      and any link in contract.routes[source].links {
+        link.target == offer.target
+          and any harvest in link.harvest(
+            contract.routes[link.target].path,
+            exchange.arguments,
+            selector.root(body, exchange.address),
+          ) {
+            harvest is :lead(lead) and identical(lead.call, offer.call)
+          }
+      }
   }
 
   claim if exchange.body(contract.routes[source]) is :usable(body) {
@@ -200,15 +223,9 @@ fn leads(contract: Contract, source: Size, exchange: Exchange) -> List<Offer>? {
     }
   }
 
-  claim if exchange.body(contract.routes[source]) is :usable(_)
-      and exchange.next_page() is some(call) {
-    is_among(source, call, result else [])
-  }
-
   :usable(body) = exchange.body(contract.routes[source]) else return none
 
   var offers = List<Offer>()
-  if exchange.next_page() is some(call) { offers.push(Offer { target: source, call }) }
   for link in contract.routes[source].links {
     for harvest in take link.harvest(
       contract.routes[link.target].path,
@@ -257,7 +274,7 @@ spec fn is_fixed(target: Size, call: Call, contract: Contract) -> Bool {
 spec fn follows_every_lead(contract: Contract, exchanges: [List<Exchange>]) -> Bool {
   every source, answers in exchanges {
     every exchange in answers {
-      every offer in (leads(contract, source, exchange) else []) { is_answered(offer, exchanges) }
+      every offer in leads(contract, source, exchange) { is_answered(offer, exchanges) }
     }
   }
 }

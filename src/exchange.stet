@@ -20,10 +20,15 @@ pub type Outcome = sent(Reply) | left_out(Cause)
 pub type Sequel =
   | end
   | next_page(Url, Progress)
-  | repeat(Finding)  // it goes round in a circle, which this violation tells of
+  | repeat(place: Text, problem: Text)  // it goes round in a circle
   | unknown
 
-pub data Exchange { address: Text, arguments: Arguments, outcome: Outcome, sequel: Sequel = :end }
+pub data Exchange {
+  address: Text,
+  arguments: Arguments,
+  outcome: Outcome,
+  sequel: Sequel = :unknown,
+}
 
 pub fn Exchange.request(self) -> Text { "GET {@address}" }
 

@@ -29,6 +29,25 @@ pub fn split(exchanges: [Exchange]) -> List<Listing> {
 
   var listings = List<Listing>(), start = 0
   for at, page in exchanges {
+    invariant start <= at and (at < exchanges.size or start == at)
+    invariant identical(listings.flat_map(each => each.pages), exchanges[..start])
+    invariant every i in start + 1..min(at + 1, exchanges.size) {
+      leads_to(exchanges[i - 1], exchanges[i])
+    }
+
+    invariant every i in 0..start {
+      i > 0 and leads_to(exchanges[i - 1], exchanges[i])
+        or listings.any(each => identical(each.pages[0], exchanges[i]))
+    }
+
+    invariant every each in listings {
+      any i in 0..start { each.address == exchanges[i].address }
+    }
+
+    invariant if exchanges.all_distinct(each => each.address) {
+      listings.all_distinct(each => each.address)
+    }
+
     if at + 1 < exchanges.size and leads_to(page, exchanges[at + 1]) { continue }
     listings.push(Listing { address: exchanges[start].address, pages: exchanges[start..at + 1] })
     start = at + 1
@@ -50,13 +69,10 @@ pub fn Listing.is_complete(self) -> Bool { @last().sequel is :end }
 // The bodies of the pages that came.
 pub fn Listing.bodies(self, route: Route) -> List<Spot> {
   from self
-  claim every body in result {
-    any page in @pages { is_body_of(body, page, route) }
-  }
-
-  claim every page in @pages {
-    page.body(route) is :unusable(_) or result.any(body => is_body_of(body, page, route))
-  }
+  claim identical(result, @pages.filter_map(page => match page.body(route) {
+    :usable(tree) => some(selector.root(tree, page.address))
+    :unusable(_) => none
+  }))
 
   var bodies = List<Spot>()
   for page in @pages {
@@ -128,13 +144,13 @@ pub fn Listing.judge_paging(self, rule: PageRule) -> Look {
     } else {
       result.finding is :passed_over(_, _)
     }
-    :repeat(violation) => result.finding == violation
+    :repeat(place, problem) => result.finding == :violated(place, problem)
     :next_page(_, _) | :unknown => result.finding is :passed_over(_, :incomplete)
   }
 
   finding: Finding = match @last().sequel {
     :end => if @pages.size > 1 { :held } else { :passed_over(rule.list.text_from("$"), :one_page) }
-    :repeat(violation) => violation
+    :repeat(place, problem) => :violated(place, problem)
     :next_page(_, _) | :unknown => return @pass_over_rest(rule.list)
   }
 
@@ -144,8 +160,18 @@ pub fn Listing.judge_paging(self, rule: PageRule) -> Look {
 // What follows `page`. `earlier` is the pages before it in its listing, and `item_count` is how
 // many items they had.
 pub fn sequel(route: Route, page: Exchange, earlier: [Exchange], item_count: Size) -> Sequel {
-  // Only a page that was seen can end a listing, and it does just if it says so.
-  claim (result is :end) == (route.paging is none or is_last_page(route, page))
+  // A page that wasn't seen says nothing of the rest.
+  claim route.paging is none or page.body(route) is :usable(_) or result is :unknown
+
+  // One that was is the last just if it has no cursor, or else no items, and breaks neither's type.
+  // The listing only stops without a reason at a page that does break one.
+  claim if route.paging is some(rule) and page.body(route) is :usable(tree) {
+    body = selector.root(tree, page.address)
+    is_sound =
+      not breaks_type(route, rule.marker(), body) and not breaks_type(route, rule.list, body)
+    (result is :end) == (is_sound and says_end(rule, body))
+      and if is_sound { result is not :unknown } else { result is not :next_page(_, _) }
+  }
 
   // Only the parameter's value differs from page to page, and it's the one that the form gives.
   claim if result is :next_page(path, before) {
@@ -159,10 +185,13 @@ pub fn sequel(route: Route, page: Exchange, earlier: [Exchange], item_count: Siz
   }
 
   // A repeat is at the cursor's place, or else the list's.
-  claim if result is :repeat(finding) {
+  claim if result is :repeat(place, problem) {
     route.paging is some(rule)
       and page.body(route) is :usable(tree)
-      and blames(finding, rule.marker().select_one(selector.root(tree, page.address)))
+      and blames(
+        :violated(place, problem),
+        rule.marker().select_one(selector.root(tree, page.address)),
+      )
   }
 
   rule = route.paging else return :end
@@ -180,7 +209,8 @@ pub fn sequel(route: Route, page: Exchange, earlier: [Exchange], item_count: Siz
   value = next_value(rule, body, before) else panic("a sound cursor is a text or a number")
   path = rule.page(value).fill(page.arguments) else panic("a query can hold any value")
   if repeated(route, rule, page, earlier, path) is some(reason) {
-    return :repeat(values.fault(rule.marker().select_one(body), reason))
+    marker = rule.marker().select_one(body)
+    return :repeat(marker.place, "is {values.describe(marker.value)}{reason}")
   }
 
   if is_list_sound { :next_page(path, before) } else { :unknown }
@@ -209,21 +239,14 @@ fn items_of(route: Route, rule: PageRule, page: Exchange) -> Text? {
   values.identity(rule.list.select_one(selector.root(tree, page.address)))
 }
 
-// Whether the page came, breaks no type that paging rests on, and has no cursor or no items.
-pub spec fn is_last_page(route: Route, page: Exchange) -> Bool {
-  route.paging is some(rule)
-    and page.body(route) is :usable(tree)
-    and not breaks_type(route, rule.list, selector.root(tree, page.address))
-    and match rule.form {
-      :cursor(cursor) => not breaks_type(route, cursor, selector.root(tree, page.address))
-        and presence(cursor.select_one(selector.root(tree, page.address)).value) is :absent | :null
-          | :empty
-      :number(_) | :offset =>
-        rule.list.select_one(selector.root(tree, page.address)).items().size == 0
-    }
-}
-
 fn says_end(rule: PageRule, body: Spot) -> Bool {
+  claim result == match rule.form {
+    :cursor(cursor) => presence(cursor.select_one(body).value) is :absent | :null | :empty
+    :number(_) | :offset => not (rule.list.select_one(body)
+        is Spot { value: some(:list(items)), is_reached: true, .. }
+      and items.size > 0)
+  }
+
   match rule.form {
     :cursor(cursor) => presence(cursor.select_one(body).value) != :filled
     :number(_) | :offset => values.item_count(rule.list.select_one(body)) == 0

@@ -70,7 +70,7 @@ pub fn SortRule.check(self, body: Spot) -> List<Finding> {
 
   @list.select(body).flat_map(list => {
     if values.too_few_items(list) is some(finding) { return [finding] }
-    findings = @check_items(list.items(), @keys(list)).filter_map(each => each)
+    findings = @findings(list.items(), @keys(list))
     if findings.is_empty() { [:passed_over(list.place, :no_tie)] } else { findings }
   })
 }
@@ -148,6 +148,22 @@ spec fn SortRule.fit(self, first: Spot, second: Spot) -> Fit {
   should_rise = if @aspect is :nulls(end) { end == :last } else { not @key.is_descending }
   if not is_rising and not is_falling { return :neither }
   if is_rising == should_rise { :in_order } else { :out_of_order }
+}
+
+fn SortRule.findings(self, items: [Spot], keys: [Spot]) -> List<Finding> {
+  require items.size == keys.size
+  claim if result.has(:held) { @is_borne_out(items, keys) }
+  claim every at, key in keys {
+    if @is_misplaced(items, keys, at) { result.any(finding => blames(finding, key)) }
+  }
+
+  claim every finding in result {
+    if finding is :violated(_, _) {
+      any at, key in keys { @is_misplaced(items, keys, at) and blames(finding, key) }
+    }
+  }
+
+  @check_items(items, keys).filter_map(each => each)
 }
 
 // Returns each key's finding, if it has one.

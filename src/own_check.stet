@@ -75,8 +75,15 @@ fn gather(question: Question, route: Route, exchanges: [Exchange]) -> Promise {
     :answer(asked) => for exchange in exchanges {
       evidence.record_all(exchange.request(), asked.findings(route, exchange))
     }
-    :listing(asked) => for each in listing.split(exchanges) {
-      evidence.record_looks(asked.looks(route, each))
+    :listing(asked) => {
+      listings = listing.split(exchanges)
+      for done, each in listings {
+        invariant every look: Look {
+          evidence.looks.has(look) == listings[..done].any(one => asked.looks(route, one).has(look))
+        }
+
+        evidence.record_looks(asked.looks(route, each))
+      }
     }
   }
 
@@ -126,6 +133,22 @@ fn AnswerQuestion.findings(self, route: Route, exchange: Exchange) -> List<Findi
 }
 
 fn ListingQuestion.looks(self, route: Route, whole: Listing) -> List<Look> {
+  // Neither `pages` nor a count holds until the last page has been seen.
+  claim if self is :pages(_) | :list(:count(_)) and not whole.is_complete() {
+    result.all(look => look.finding is not :held)
+  }
+
+  // Each rule is tried on all of the pages that came, and nothing else holds or breaks it.
+  claim match self {
+    :pages(rule) => result == [whole.judge_paging(rule)]
+    :list(:sorted(rule)) =>
+      only_adds_gaps(result, rule.check_joined(joined(rule.list.select_each(whole.bodies(route)))))
+    :list(:unique(rule)) =>
+      only_adds_gaps(result, rule.check_joined(joined(rule.list.select_each(whole.bodies(route)))))
+    :list(:count(rule)) =>
+      only_adds_gaps(result, rule.check_joined(whole.bodies(route), whole.is_complete()))
+  }
+
   match self {
     :pages(rule) => [whole.judge_paging(rule)]
     :list(:sorted(rule)) => {
@@ -144,6 +167,11 @@ fn ListingQuestion.looks(self, route: Route, whole: Listing) -> List<Look> {
   }
 }
 
+spec fn only_adds_gaps(all: [Look], found: [Look]) -> Bool {
+  (every look in found { all.has(look) })
+    and every look in all { look.finding is :passed_over(_, _) or found.has(look) }
+}
+
 fn joined(lists: [Spot]) -> List<Spot> {
   from lists
 
@@ -152,8 +180,7 @@ fn joined(lists: [Spot]) -> List<Spot> {
 
 // Adds why a listing's items showed nothing, or may not have shown all. `lists` has each page's.
 fn with_gaps(take looks: List<Look>, whole: Listing, list: Selector, lists: [Spot]) -> List<Look> {
-  claim every look in old looks { result.has(look) }
-  claim every look in result { look.finding is :passed_over(_, _) or (old looks).has(look) }
+  claim only_adds_gaps(result, old looks)
 
   if not whole.is_complete() { return looks + [whole.pass_over_rest(list)] }
 

@@ -3,11 +3,13 @@ import json
 import ./address { Template }
 import ./selector { Selector, name_chars }
 
+pub type OnePlace = Selector where not it.picks_many()
+
 // What a page's parameter holds.
-pub type Form = cursor(Selector) | number(first: Int) | offset
+pub type Form = cursor(OnePlace) | number(first: Int) | offset
 
 // `path` is the route's own, without the parameter.
-pub data PageRule { list: Selector, path: Template, parameter: Text, form: Form }
+pub data PageRule { list: OnePlace, path: Template, parameter: Text, form: Form }
 
 // How much of a listing came before one of its pages.
 pub data Progress { pages: Size = 0, items: Size = 0 }

@@ -8,9 +8,7 @@ spec fn is_led_to(
   exchanges: [List<Exchange>],
 ) -> Bool {
   any source, answers in exchanges {
-    any exchange in answers {
-      is_among(target, call, leads(contract, source, exchange) else [])
-    }
+    any exchange in answers { is_among(target, call, leads(contract, source, exchange)) }
   }
 }
 
@@ -29,7 +27,7 @@ spec fn is_on_track(
     and (every offer in first_calls { is_among(offer.target, offer.call, offered) })
     and every source, answers in exchanges {
       every exchange in answers {
-        every offer in (leads(contract, source, exchange) else []) {
+        every offer in leads(contract, source, exchange) {
           is_among(offer.target, offer.call, offered)
         }
       }
@@ -53,7 +51,7 @@ proof fn stays_on_track(
   offers: [Offer],
 ) {
   require index < exchanges.size and is_on_track(contract, first_calls, offered, exchanges)
-  require identical(offers, leads(contract, index, exchange) else [])
+  require identical(offers, leads(contract, index, exchange))
   claim is_on_track(
     contract,
     first_calls,
