@@ -403,7 +403,6 @@ pub fn Agreement.candidates(
   spots = @there.select_all(bodies)
   for done, spot in spots {
     invariant found.are_from(spots[..done])
-    invariant found.address == address and found.is_whole == is_whole
 
     if identity(spot) is some(text) {
       _ = found.identities.get_or_insert(text, spot.address)

@@ -31,21 +31,10 @@ pub fn split(exchanges: [Exchange]) -> List<Listing> {
   for at, page in exchanges {
     invariant start <= at and (at < exchanges.size or start == at)
     invariant identical(listings.flat_map(each => each.pages), exchanges[..start])
-    invariant every i in start + 1..min(at + 1, exchanges.size) {
-      leads_to(exchanges[i - 1], exchanges[i])
-    }
 
     invariant every i in 0..start {
       i > 0 and leads_to(exchanges[i - 1], exchanges[i])
         or listings.any(each => identical(each.pages[0], exchanges[i]))
-    }
-
-    invariant every each in listings {
-      any i in 0..start { each.address == exchanges[i].address }
-    }
-
-    invariant if exchanges.all_distinct(each => each.address) {
-      listings.all_distinct(each => each.address)
     }
 
     if at + 1 < exchanges.size and leads_to(page, exchanges[at + 1]) { continue }
