@@ -90,13 +90,15 @@ pub fn Listing.reading(self, route: Route, there: Selector) -> Reading {
     }
   }
 
-  // Then no page that has items is left out, and they're only all that there are if it's complete.
+  // There a page is only left out if it has no items and another has some. The pages are only taken
+  // for all that there are if the listing is complete.
   claim if route.paged_list_of(there) is some(list) {
     match result {
       :usable(bodies, is_whole) => is_whole == @is_complete()
         and (every body in bodies { @bodies(route).any(each => identical(each, body)) })
         and every body in @bodies(route) {
-          not has_items(list, body) or bodies.any(each => identical(each, body))
+          bodies.any(each => identical(each, body))
+            or not has_items(list, body) and bodies.any(each => has_items(list, each))
         }
       :unusable(gap) => gap == :incomplete
         and not @is_complete()

@@ -118,6 +118,7 @@ pub fn parse_pages(edit input: Scanner, route: Route) -> PageRule {
     fail input.error_at(start, "this parameter is already in the path's query")
   }
 
+  // allow(slow-guard): it's a selector's few steps, once for each route.
   PageRule { list, path: route.path, parameter, form: parse_form(edit input, route.shape) }
 }
 
@@ -128,6 +129,7 @@ fn parse_form(edit input: Scanner, shape: [ValueRule]) -> Form {
       fail input.error_at(cursor.offset, "a cursor has to be a text or a number")
     }
 
+    // allow(slow-guard): it's a selector's few steps, once for each route.
     return :cursor(cursor.selector)
   }
 
