@@ -55,10 +55,10 @@
   unique and counted within its own answer.
 - A page's parameter goes at the end of the query, and its name is percent-encoded too. It's already
   in the path's query if a name there decodes to it. Page numbers start from 0 or more.
-- A cursor's type can't be `any`. A cursor has been used if it would be sent as the same text, so 1.0
-  isn't 1. Two pages' items are equal as they are for `=`.
-- A cursor that has been used breaks `pages` even if its page's list breaks its type. One that breaks
-  its own type doesn't.
+- A cursor's type can't be `any`. A cursor has been used if it would be sent as the same text, so
+  1.0 isn't 1. Two pages' items are equal as they are for `=`.
+- A cursor that has been used breaks `pages` even if its page's list breaks its type. One that
+  breaks its own type doesn't.
 - A page with no items doesn't end a listing that's paged by cursor.
 - If any page of a listing has items, no line tells of its other pages' absent, null or empty lists,
   apart from their types. A page that has no items still counts in "5 items on 3 pages".
@@ -78,7 +78,8 @@
   a redirect. The part that came is no evidence. A body whose gzip is damaged is treated alike. A
   response whose headers break off or are malformed has no status, and counts as a lost connection.
 - A date in `Retry-After` is measured from the response's own `Date`, if it has one, since the two
-  clocks may differ. Of several waits in one response, the longest counts. Only a 429 can ask for one.
+  clocks may differ. Of several waits in one response, the longest counts. Only a 429 can ask for
+  one.
 - A 429 whose headers are cut off, malformed or over 256 KiB has no usable `Retry-After`, since the
   HTTP client doesn't pass it on.
 - The requests that count toward a route's five are just those that the report lists as unanswered.
@@ -94,7 +95,7 @@
   too. Its content type isn't checked.
 - If only the connection's closing ends a body, and it's the start of some JSON, it may have been
   cut off, and counts as unanswered. An empty one does too.
-- A body over 1 GiB or 10,000 levels deep can't be read, and counts as unanswered. Its first 1 GiB is
-  still fetched.
+- A body over 1 GiB or 10,000 levels deep can't be read, and counts as unanswered. Its first 1 GiB
+  is still fetched.
 - Every body stays in memory until the report. A list of digits takes about 75 times its size.
 - A shape can't contain itself, and a type can nest 1,000 deep. Use `any` for the rest of a tree.

@@ -27,7 +27,7 @@ Part of the report:
 
 | Option | |
 |-|-|
-| `--sample N` | Make at most N requests to each route. Without it, every identifier is followed while the service keeps up, so use it on a large service, or one whose links never end |
+| `--sample N` | Make at most N requests to each route, pages included. Without it, every identifier is followed while the service keeps up, so use it on a large service, or one whose links never end |
 | `--timeout TIME` | How long to wait for each answer (10s by default) |
 | `--strict` | Fail if a promise is untested |
 | `--all` | List every violation, and not just each promise's first five |
@@ -36,8 +36,8 @@ If `SERVICE_TOKEN` is set, it's sent as a bearer token, over https or to this ma
 
 After a 429 with `Retry-After`, no request goes to any route until that time has passed. If that's
 over 120 seconds, nothing more is sent. A route also gets no more once five of its requests in a row
-have gone unanswered. Each route's addresses that were left out get one line in the report, and
-promises pass over them as "not sent".
+have gone unanswered, and a listing gets no more after 10,000 pages. Each route's addresses that
+were left out get one line in the report for each cause, and promises pass over them as "not sent".
 
 | Exit code | |
 |-|-|
@@ -89,15 +89,43 @@ be present and not null, and may be empty. Three words, in this order, each chan
 
 | Promise | Meaning |
 |-|-|
+| `pages LIST by …` | The list comes in pages, as below |
 | `sorted LIST by KEY, …` | After a key can come `descending`, `ignoring case`, and `nulls first` or `nulls last`, in that order |
 | `unique LIST by KEY` | No two items have the same key |
-| `count LIST = PLACE` | The number there is the list's length |
+| `count LIST = PLACE` | The number there is the list's length. After it can come `per page` |
 | `link ITEMS to ROUTE(name: @.field, other: {parameter})` | Each item's identifiers lead to an answer with that route's status. `{parameter}` passes on one of this route's own |
 | `@.field = ROUTE.field`, in a link's braces | The two are equal. With `[*]` on the right, each one there is |
 | `@.field in ROUTE.list[*]`, in a link's braces | The value is one of those |
 
 Texts sort by their bytes, and not by a language's rules. So a service that puts "é" before "f"
 breaks `sorted`, even ignoring case. NOTES.md has the finer rules.
+
+### Listings in pages
+
+A route can have one `pages`. It names the list, and a query parameter, which may be quoted.
+
+| Promise | The parameter | The last page has |
+|-|-|-|
+| `pages $.data by cursor = $.next` | Is left off at first, and is then the previous page's `$.next` | An absent, null or empty cursor |
+| `pages $.data by page from 1` | Is the page's number | No items |
+| `pages $.data by skip as offset` | Is the number of items so far | No items |
+
+Each address of the route starts its own listing, and each page's status, types and links are
+checked. A listing is one list: `sorted`, `unique` and `count` on it span its pages, and so does its
+`[*]` on the right of `in` or `=`. Each page's total is compared with the whole length, unless the
+`count` ends with `per page`. A link reads its status, and any other place, on the first page. A `=`
+can't have the paged list itself on its right, or an object that holds it.
+
+`pages` is kept by a listing that ends after two or more pages. It's broken by a cursor that was
+already used, or in the other two forms by a page with the same items as the one before. That has a
+limit: a sound listing with two equal pages in a row, such as `[0, 0]` and `[0, 0]`, breaks it too,
+and a service that goes round a longer circle is followed for all 10,000 pages.
+
+A listing is **incomplete** if it stops like that, or at a page that's unanswered, left out, not
+sampled, of the wrong status or not JSON, or whose list or cursor, or an object that holds them,
+breaks its type. Then `sorted`, `unique` and `=` judge the items that came. A spanning `count` can
+only be broken, by too many items, and `in` can only hold. The rest is passed over as "in an
+incomplete listing".
 
 ## How sure it is
 
@@ -114,12 +142,12 @@ Those about results cover calls that return, so they don't rule out a panic or a
   reported just if it belongs before the last ranked one that it ties with. That this finds all
   disorder in a list is only tested, as is how values rank and tie, such as by instant or without
   case.
-- `unique` only holds where a list has two different keys, and reports just the repeats. `count`
-  holds just if its number is its list's length. It's broken just by another length, or by a number
-  other than 0 where the list is absent or null. `in` holds just if a real value has a match.
-  `=` holds only for two real values that are alike all the way down, and is broken only where they
-  differ. An item that differs from any value on the right is reported, and each value there that
-  differs from any item that links to it is named.
+- `unique` only holds where a list has two different keys, and reports just the repeats. `count` on
+  one answer holds just if its number is its list's length. It's broken just by another length, or
+  by a number other than 0 where the list is absent or null. `in` holds just if a real value has a
+  match. `=` holds only for two real values that are alike all the way down, and is broken only
+  where they differ. An item that differs from any value on the right is reported, and each value
+  there that differs from any item that links to it is named.
 - Whether two numbers are equal, or two whole values for `unique` and `in`, is left to the JSON
   library, and only tested. So is that a sound type, sort or `unique` is kept, and not left
   untested.
@@ -127,12 +155,30 @@ Those about results cover calls that return, so they don't rule out a panic or a
   agreements are judged against that answer.
 - Given the verdicts, the exit code is 0 just when the table says, and likewise 1.
 
+**Listings**
+- A listing is complete just if its last page came, has no cursor (or in the other forms no items),
+  and was found to break no type that paging rests on. Finding those types is only tested.
+- Each page of a listing is at the address that the one before leads to. That a listing is finished
+  before the next starts is only tested, as is that its offset and its number of pages are carried
+  from page to page.
+- `pages` holds just for a complete listing of two or more pages, and is broken just where a repeat
+  was found. Finding repeats is only tested.
+- `sorted` and `unique` judge the items of all the pages that came as one list, by the rules above.
+  Each violation names its own page and its place there. Naming the other item's page is only
+  tested, as is that every split gives the same verdicts as one answer.
+- A spanning `count` holds just if the listing is complete, some page has the list, and the total is
+  its length. An incomplete listing breaks it just by having more items.
+- `in` and `=` look on every page that has items. An incomplete listing never breaks such an `in`.
+  Which page is shown for one that's kept is only tested.
+- Which promises span pages, and which places are read on the first page alone, is only tested.
+
 **Absent, null and empty**
 - Absent is allowed by `optional` alone and null by `nullable` alone, and `nonempty` refuses every
   empty value.
 - `=` never takes one of the three for another, at any depth. `count` doesn't take an absent or
-  null list for an empty one. A broken `in` names a place for each of the three that left it
-  without a value to compare.
+  null list for an empty one, though such a page adds no items to a listing that has the list on
+  another. A broken `in` names a place for each of the three that left it without a value to
+  compare, apart from pages with no items beside ones that have some.
 - A violation has different words for absent, null, `""`, `[]` and `{}`, and no other value gets
   them. Where a place is passed over, absent, null and empty have different words too.
 
@@ -147,8 +193,8 @@ Those about results cover calls that return, so they don't rule out a panic or a
   the JSON itself is only tested.
 
 **Requests**
-- Every request is a GET that follows no redirect. It's to a fixed route, or to an address that a
-  link took from an earlier answer.
+- Every request is a GET that follows no redirect. It's to a fixed route, to an address that a
+  link took from an earlier answer, or to an earlier answer's next page.
 - Without `--sample`, every fixed route and every address that an answer leads to is either
   requested or left out. No route is called twice with one address, or more often than `--sample`
   allows, and a request has at most three tries.
@@ -156,13 +202,14 @@ Those about results cover calls that return, so they don't rule out a panic or a
 - A route's addresses are left out for its silence just when five requests in a row to it have gone
   unanswered. A run that left out any address doesn't exit with 0. That the service sees nothing of
   those addresses is only tested.
-- Each try first waits out the service's pause, and a wait that it's asked for becomes the new pause,
-  or stops all requests if it's over 120 seconds. Reading that wait from `Retry-After` is only
-  tested, as is that one pause lasts through the whole run.
+- Each try first waits out the service's pause, and a wait that it's asked for becomes the new
+  pause, or stops all requests if it's over 120 seconds. Reading that wait from `Retry-After` is
+  only tested, as is that one pause lasts through the whole run.
 - An identifier is a number or a text that isn't empty, from the item itself or its own request. An
   item only leads nowhere if it lacks one, or the address is refused.
 - An address is the contract's path with each identifier percent-encoded, so none can add a `/`,
-  `?`, `#`, `&` or `=`. Which addresses are refused, such as one with `..`, is only tested.
+  `?`, `#`, `&` or `=`. A page's address has one more parameter, encoded in the same way. Which
+  addresses are refused, such as one with `..`, is only tested.
 - The calling order leaves out no route that links can reach, and puts each one that needs an
   identifier after a route that links to it.
 
