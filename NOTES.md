@@ -1,8 +1,10 @@
 # Notes
 
 ## Open questions
-- Should a listing that's paged by number or offset be able to end if its list is `nonempty`? Here
-  the page with no items breaks that type, so the listing is always incomplete.
+- May a next page's address have another path than its listing, as `/orders/page/2` has? The ticket
+  on `through` would follow any address, but rule 6 outranks it, and nothing tells that path from
+  `/orders/2/cancel`. So here it can't be followed, and breaks `pages`. Allowing it would take an
+  exception to rule 6, or a way for the contract to name the later pages' path.
 
 ## Rules that must always hold
 1. A promise that no response exercised is never marked as kept.
@@ -19,7 +21,8 @@
 9. A page that wasn't seen never counts as the end: no promise is kept or broken on a guess about
    what it holds.
 10. However it is split, a complete listing gets the same `sorted`, `unique`, `count` and `in`
-    verdicts as it would in one answer.
+    verdicts as it would in one answer, whether its pages are reached by cursor or by address.
+11. No listing requests one address twice, retries aside, whether it's given whole or relative.
 
 ## Other rules
 - A service that doesn't answer isn't breaking its promises. They're untested, and the run exits
@@ -57,16 +60,25 @@
   in the path's query if a name there decodes to it. Page numbers start from 0 or more.
 - A cursor's type can't be `any`. A cursor has been used if it would be sent as the same text, so
   1.0 isn't 1. Two pages' items are equal as they are for `=`.
-- A cursor that has been used breaks `pages` even if its page's list breaks its type. One that
-  breaks its own type doesn't.
-- A page with no items doesn't end a listing that's paged by cursor.
+- A cursor or an address that has been used, or an address that can't be followed, breaks `pages`
+  even if its page's list breaks its type. One that breaks its own type doesn't.
+- A page with no items doesn't end a listing that's paged by cursor or by address.
+- A next page's address has to have the scheme, host, port and path of its listing's first page, and
+  no user name. The host's case, a default port, `.` and `..`, and escapes in the path may differ,
+  and the path is sent as it was for the first page. A fragment or an empty query is dropped.
+- An address can't be followed if it can't be sent as it's written: if it has a space, a control
+  character, a backslash, `"`, `<`, `>` or anything but ASCII. Nor can one like `orders?page=2`.
+- An address has been requested if its query is spelled the same, so `?a=%62` isn't `?a=b`.
+- The query of the command's URL goes with every page. An address that repeats one of its parameters
+  doesn't send it twice, and one that gives it another value can't be followed.
 - If any page of a listing has items, no line tells of its other pages' absent, null or empty lists,
   apart from their types. A page that has no items still counts in "5 items on 3 pages".
 - A `pages` promise is shown with its listing's last request.
 - A spanning `sorted` or `unique` passes over the rest of an incomplete listing once, beside what it
   finds in the items that came.
-- Each route is called once for each address, one request at a time. Data that changes between two
-  requests shows as a broken link or agreement.
+- Each route is called once for each address, one request at a time. But a page that's reached by
+  address is requested by each listing that leads to it, and once more if a link does. Data that
+  changes between two requests shows as a broken link or agreement.
 - If two sets of identifiers spell one address, as in `/{a}-{b}`, only the first is passed on.
 - A slash in an identifier is sent as `%2F`, since real ones have them.
 - An identifier that would name another path, such as `..`, isn't sent. Nor is one that a server
