@@ -110,6 +110,9 @@ A route can have one `pages`. It names the list, and a query parameter, which ma
 | `pages $.data by page from 1` | Is the page's number | No items |
 | `pages $.data by skip as offset` | Is the number of items so far | No items |
 
+A list that's paged by number or offset can't be `nonempty`, unless it, or an object that holds it,
+is `optional` or `nullable`. No page could end it.
+
 Each address of the route starts its own listing, and each page's status, types and links are
 checked. A listing is one list: `sorted`, `unique` and `count` on it span its pages, and so does its
 `[*]` on the right of `in` or `=`. Each page's total is compared with the whole length, unless the

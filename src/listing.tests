@@ -110,6 +110,13 @@ test "a listing that's numbered or offset ends at a page with no items" {
   expect run.marked("kept").last() == "$ is paged by {name}  (GET {addresses[2]}; 1 checked)"
 }
 
+test "a nonempty list that may be null ends at a null" {
+  contract = `route a GET /a { body nullable nonempty list of int pages $ by page from 1 }`
+  run = check(contract, Map.of_pairs([("/a?page=1", "[1]"), ("/a?page=2", "null")]))
+  expect run.requests.size == 2 and run.exit_code == 0
+  expect run.verdict("$ is paged by page") == "kept"
+}
+
 test "a service that ignores the page's number breaks `pages`" {
   run = check_with(tags("page from 1"), none, _ => `["a","b"]`)
   expect run.requests.size == 2 and run.exit_code == 1

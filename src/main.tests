@@ -730,10 +730,24 @@ test "a later page with the wrong status isn't taken for the end, whatever its b
   })
 }
 
-test "a page's parameter that's already in the query is refused, and nothing is sent" {
-  with_contract(`route tags GET /tags?size=2 { body list of text pages $ by size from 1 }`, () => {
-    message = "shop.contract:1:60: this parameter is already in the path's query"
-    expect check() == CommandResult { exit_code: 2, stderr: "contract-check: {message}\n" }
+fn expect_refusal(contract: Str, message: Str) {
+  with_contract(contract, () => {
+    stderr = "contract-check: shop.contract:{message}\n"
+    expect check() == CommandResult { exit_code: 2, stderr }
     expect Peers.requests.is_empty()
   })
+}
+
+test "a page's parameter that's already in the query is refused, and nothing is sent" {
+  expect_refusal(
+    `route tags GET /tags?size=2 { body list of text pages $ by size from 1 }`,
+    "1:60: this parameter is already in the path's query",
+  )
+}
+
+test "a listing that could never end is refused, and nothing is sent" {
+  expect_refusal(
+    `route a GET /a { body nonempty list of int pages $ by page from 1 }`,
+    "1:50: this list is nonempty, so no page could end it",
+  )
 }

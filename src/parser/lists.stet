@@ -100,7 +100,8 @@ pub fn parse_count(
 
 // Reads what follows the word `pages`.
 pub fn parse_pages(edit input: Scanner, route: Route) -> PageRule {
-  list = require_list(input, selectors.parse_single(edit input, "$"), route.shape)
+  written = selectors.parse_single(edit input, "$")
+  list = require_list(input, written, route.shape)
   tokens.expect_keyword(edit input, "by")
 
   start = tokens.mark(edit input)
@@ -118,8 +119,23 @@ pub fn parse_pages(edit input: Scanner, route: Route) -> PageRule {
     fail input.error_at(start, "this parameter is already in the path's query")
   }
 
+  form = parse_form(edit input, route.shape)
+  if form is :number(_) | :offset
+      and written.look_up(input, route.shape).is_nonempty
+      and not can_be_missing(list, route.shape) {
+    fail input.error_at(written.offset, "this list is nonempty, so no page could end it")
+  }
+
   // allow(slow-guard): it's a selector's few steps, once for each route.
-  PageRule { list, path: route.path, parameter, form: parse_form(edit input, route.shape) }
+  PageRule { list, path: route.path, parameter, form }
+}
+
+// Whether the value at this place, or an object that holds it, may be absent or null.
+fn can_be_missing(place: Selector, shape: [ValueRule]) -> Bool {
+  shape.any(
+    rule => rule.selector.holds(place)
+      and (rule.expectation.is_optional or rule.expectation.is_nullable)
+  )
 }
 
 fn parse_form(edit input: Scanner, shape: [ValueRule]) -> Form {

@@ -222,6 +222,16 @@ test "a cursor has to be a kind of text or number" {
     == "2:18: a cursor has to be a text or a number"
 }
 
+test "a list that's paged by number or offset has to be able to end" {
+  (body, page, list) =
+    (each("", "nullable"), each("", "optional"), each("", "optional", "nullable"))
+  (size, form) = (each("", "nonempty"), each("from 1", "as offset", "= $.next"))
+  fields = "page: {page} \{ l: {list} {size} list of nullable int \}, next: optional int"
+  can_end = size == "" or form == "= $.next" or [body, page, list].any(word => word != "")
+  expect mistake("route a GET /a \{ body {body} \{ {fields} \}\npages $.page.l by p {form} \}")
+    == if can_end { "none" } else { "2:7: this list is nonempty, so no page could end it" }
+}
+
 test "a `=` can't have a paged list on its right, or an object that holds one" {
   start = "pages $.page.items by p from 1\nlink $ to a \{ @ = "
   expect mistake_in_paged("{start}{each("a", "a.page", "a.page.items")} \}")
