@@ -1,0 +1,48 @@
+// Reads the address that a page gives for the next. The service only gets to choose its query.
+import url
+import web
+
+// Returns the request that `given` stands for, in the listing at `site` that starts at `first`.
+// That's none if it can't be sent as it's written, or is at another host or path.
+pub fn resolve(site: web.Site, first: Url, given: Str) -> Url? {
+  claim if result is some(next) { has_path_of(Str(next), Str(first)) }
+
+  // Every page has the first one's path, so reading from that is reading from the page itself.
+  own = site.address_of(first) else panic("the first page was sent")
+  own_path = (Url.raw_parts(own) else panic("a request's address is a URL")).path
+  query = try query_at(site, own, own_path, given)
+
+  // The path / adds nothing to the site's own, so a slash mustn't come before the query either.
+  if Str(first) == "/" and not own_path.ends_with("/") and not query.is_empty() {
+    return Url.of_query("?{query}")
+  }
+
+  path = Str(first).cut('?').0
+  Url.inside("/", if query.is_empty() { path } else { "{path}?{query}" })
+}
+
+// Whether two requests differ only in their queries. Both "" and "/" are the site's own path.
+pub spec fn has_path_of(next: Str, first: Str) -> Bool {
+  next.cut('?').0 == first.cut('?').0 or first == "/" and next.starts_with("?")
+}
+
+// The query that `given` adds to the site's own, if it has the host and the path of `own`.
+fn query_at(site: web.Site, own: Str, own_path: Str, given: Str) -> Text? {
+  has_scheme = (try Url.raw_parts(given)).scheme is not none
+  if not (has_scheme or given.starts_with("/") or given.starts_with("?")) { return none }
+  if not given.is_ascii() { return none }
+
+  whole = try url.resolve_as_written(own, given)
+  parts = try Url.raw_parts(whole)
+  if parts.userinfo is not none or names(parts.path) != names(own_path) { return none }
+
+  // This compares the scheme, the host and the port.
+  below =
+    try site.path_to("{try parts.scheme}://{parts.host_and_port}{own_path}?{parts.query else ""}")
+  Str(below).cut('?').1 else ""
+}
+
+// A path's parts. They're decoded, since a service may write as `@` what it was sent as `%40`.
+fn names(path: Str) -> List<Text> {
+  path.trim_prefix("/").split('/').map(part => part.percent_decode() else part)
+}
