@@ -29,7 +29,7 @@ fn sound_pages() -> Map<Text, Tree> {
 
 fn assess_pages(pages: Map<Text, Tree>, text: Str = contract_text) -> Assessment {
   parsed = parser.parse(text)
-  assess(parsed, crawl.run(parsed, none, (path, _) => {
+  assess(parsed, crawl.run(parsed, helpers.site(), none, (path, _) => {
     body = pages.get(Str(path)) else return Reply { status: 404, body: :json(:null) }
     Reply { status: 200, body: :json(body) }
   }))
@@ -108,7 +108,7 @@ test "a damaged contract is refused, or else can be checked" (position: u16, byt
 
   parsed = parser.parse(damaged.utf8_lossy()) catch _ { return }
   pages = sound_pages()
-  _ = assess(parsed, crawl.run(parsed, none, (path, _) => {
+  _ = assess(parsed, crawl.run(parsed, helpers.site(), none, (path, _) => {
     Reply { status: 200, body: :json(pages.get(Str(path)) else :null) }
   }))
 }
@@ -299,7 +299,7 @@ test "every book that disagrees is named, on either side of the link" {
 
 test "a run that left an address out doesn't pass, though all that it sent was answered" {
   (parsed, pages) = (parser.parse(contract_text), sound_pages())
-  result = assess(parsed, crawl.run(parsed, none, (path, _) => {
+  result = assess(parsed, crawl.run(parsed, helpers.site(), none, (path, _) => {
     if Str(path) == "/books/2" { return none }
     Reply { status: 200, body: :json(try pages.get(Str(path))) }
   }))

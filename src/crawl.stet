@@ -1,4 +1,5 @@
 // Calls every route that identifiers can be found for, and keeps the answers.
+import web
 import ./contract { Contract, Route, Status }
 import ./exchange { Exchange, Outcome }
 import ./link { Call }
@@ -15,19 +16,25 @@ pub data Crawl {
   exchanges: List<List<Exchange>>,  // for each route, as the contract lists them
 }
 
-// `sample` is the most requests that one route may get. `get` is given an address and its promised
-// status. It returns none, and sends nothing, once the service has asked for too long a wait.
-pub fn run(contract: Contract, sample: Int?, get: fn(Url, Status) -> Reply?) -> Crawl {
+// `sample` is the most requests that one route may get. `get` is given an address at `site` and its
+// promised status. It returns none, and sends nothing, once the service has asked for too long a
+// wait.
+pub fn run(
+  contract: Contract,
+  site: web.Site,
+  sample: Int?,
+  get: fn(Url, Status) -> Reply?,
+) -> Crawl {
   claim result.exchanges.size == contract.routes.size
 
   // Each request is to a fixed route, or to where the answer to an earlier one leads.
-  claim before visit(target, call, _, _, _) {
-    is_fixed(target, call, contract) or any visit(source, _, _, _, _) returned earlier {
+  claim before visit(target, call, _, _, _, _) {
+    is_fixed(target, call, contract) or any visit(source, _, _, _, _, _) returned earlier {
       is_among(target, call, leads(contract, source, earlier))
     }
   }
 
-  claim before visit(_, call, _, _, _) {
+  claim before visit(_, call, _, _, _, _) {
     last Queues.next returned some(taken) and taken.path == call.path
   }
 
@@ -83,7 +90,7 @@ pub fn run(contract: Contract, sample: Int?, get: fn(Url, Status) -> Reply?) -> 
         invariant all_give_up_rightly(contract, exchanges)
 
         call = pending.next(index) else break
-        exchange = visit(index, call, contract.routes[index], exchanges[index], get)
+        exchange = visit(index, call, contract.routes[index], exchanges[index], site, get)
         offers = leads(contract, index, exchange)
         proof stays_on_track(
           contract, first_calls, pending.offered, exchanges, index, exchange, offers,
@@ -111,6 +118,7 @@ fn visit(
   call: Call,
   route: Route,
   earlier: [Exchange],
+  site: web.Site,
   get: fn(Url, Status) -> Reply?,
 ) -> Exchange {
   claim result.address == call.path and identical(result.arguments, call.arguments)
@@ -120,6 +128,7 @@ fn visit(
 
   // What follows it in its listing is worked out from this very answer.
   claim result.sequel == listing.sequel(
+    site,
     route,
     Exchange { ..result, sequel: :unknown },
     earlier.last_items(call.before.pages),
@@ -141,7 +150,7 @@ fn visit(
 
   var exchange = Exchange { address: Str(call.path), arguments: call.arguments, outcome }
   earlier_pages = earlier.last_items(call.before.pages)
-  exchange.sequel = listing.sequel(route, exchange, earlier_pages, call.before.items)
+  exchange.sequel = listing.sequel(site, route, exchange, earlier_pages, call.before.items)
   exchange
 }
 
@@ -242,7 +251,9 @@ fn harvested(contract: Contract, source: Size, exchange: Exchange) -> List<Offer
 spec fn were_visited(exchanges: [List<Exchange>]) -> Bool {
   every index, answers in exchanges {
     every exchange in answers {
-      any visit(target, _, _, _, _) returned made { target == index and identical(made, exchange) }
+      any visit(target, _, _, _, _, _) returned made {
+        target == index and identical(made, exchange)
+      }
     }
   }
 }

@@ -1,10 +1,11 @@
+import ./helpers
 import ./parser/parser
 
 // Returns the paths that are called, in order. One that isn't in `pages` gets a 404 with a body
 // that would lead further, if it were believed.
 fn called(contract: Str, pages: Map<Text, Text>, sample: Int? = none) -> List<Text> {
   var paths = List<Text>()
-  _ = run(parser.parse(contract), sample, (path, _) => {
+  _ = run(parser.parse(contract), helpers.site(), sample, (path, _) => {
     paths.push(Str(path))
     body = pages.get(Str(path)) else return Reply { status: 404, body: reply.parse_body("[99]") }
     Reply { status: 200, body: reply.parse_body(body) }
@@ -97,7 +98,7 @@ test "a route gets requests until five in a row go unanswered, and none after" (
 ) {
   fates = spells.flat_map(((fate, size)) => List.filled(size, fate))
   var turn = 0, misses = Map<Text, Int>(), due = Set<Text>(), sent = Set<Text>()
-  _ = run(parser.parse(two_rounds), none, (path, _) => {
+  _ = run(parser.parse(two_rounds), helpers.site(), none, (path, _) => {
     if Str(path) == "/all" {
       for id in 1..=8 { due.extend(["/books/{id}", "/authors/{id}"]) }
       return Reply { status: 200, body: reply.parse_body("[1, 2, 3, 4, 5, 6, 7, 8]") }

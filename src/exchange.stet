@@ -20,7 +20,7 @@ pub type Outcome = sent(Reply) | left_out(Cause)
 pub type Sequel =
   | end
   | next_page(Url, Progress)
-  | repeat(place: Text, problem: Text)  // it goes round in a circle
+  | dead_end(place: Text, problem: Text)  // it goes round in a circle, or can't be followed
   | unknown
 
 pub data Exchange {

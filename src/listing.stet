@@ -1,9 +1,11 @@
 // A listing's pages: how each leads to the next, and whether they were all seen.
+import web
 import ./contract { Route }
 import ./evidence { Finding, Gap, Look }
 import ./exchange { Exchange, Sequel }
 import ./link
-import ./paging { PageRule, Progress }
+import ./next_page
+import ./paging { PageRule, Progress, Value }
 import ./selector { Selector, Spot }
 import ./values { blames, presence }
 
@@ -135,13 +137,13 @@ pub fn Listing.judge_paging(self, rule: PageRule) -> Look {
     } else {
       result.finding is :passed_over(_, _)
     }
-    :repeat(place, problem) => result.finding == :violated(place, problem)
+    :dead_end(place, problem) => result.finding == :violated(place, problem)
     :next_page(_, _) | :unknown => result.finding is :passed_over(_, :incomplete)
   }
 
   finding: Finding = match @last().sequel {
     :end => if @pages.size > 1 { :held } else { :passed_over(rule.list.text_from("$"), :one_page) }
-    :repeat(place, problem) => :violated(place, problem)
+    :dead_end(place, problem) => :violated(place, problem)
     :next_page(_, _) | :unknown => return @pass_over_rest(rule.list)
   }
 
@@ -150,12 +152,18 @@ pub fn Listing.judge_paging(self, rule: PageRule) -> Look {
 
 // What follows `page`. `earlier` is the pages before it in its listing, and `item_count` is how
 // many items they had.
-pub fn sequel(route: Route, page: Exchange, earlier: [Exchange], item_count: Size) -> Sequel {
+pub fn sequel(
+  site: web.Site,
+  route: Route,
+  page: Exchange,
+  earlier: [Exchange],
+  item_count: Size,
+) -> Sequel {
   // A page that wasn't seen says nothing of the rest.
   claim route.paging is none or page.body(route) is :usable(_) or result is :unknown
 
-  // One that was is the last just if it has no cursor, or else no items, and breaks neither's type.
-  // The listing only stops without a reason at a page that does break one.
+  // One that was is the last just if it has no cursor or address, or else no items, and breaks
+  // neither's type. The listing only stops without a reason at a page that does break one.
   claim if route.paging is some(rule) and page.body(route) is :usable(tree) {
     body = selector.root(tree, page.address)
     is_sound =
@@ -164,19 +172,34 @@ pub fn sequel(route: Route, page: Exchange, earlier: [Exchange], item_count: Siz
       and if is_sound { result is not :unknown } else { result is not :next_page(_, _) }
   }
 
-  // Only the parameter's value differs from page to page, and it's the one that the form gives.
+  // Only the parameter's value differs from page to page, and it's the one that the form gives. Or
+  // the next page is at the address that this one gives, and has the first one's path.
   claim if result is :next_page(path, before) {
     route.paging is some(rule)
       and page.body(route) is :usable(tree)
       and before.pages == earlier.size + 1
       and before.items
         == item_count + values.item_count(rule.list.select_one(selector.root(tree, page.address)))
-      and next_value(rule, selector.root(tree, page.address), before) is some(value)
-      and rule.page(value).fill(page.arguments) == path
+      and match rule.form {
+        :by(parameter, value) => next_value(value, selector.root(tree, page.address), before)
+            is some(text)
+          and rule.path.with_query(parameter, text).fill(page.arguments) == path
+        :through(place) => place.select_one(selector.root(tree, page.address)).value
+            is some(:text(given))
+          and rule.path.fill(page.arguments) is some(first)
+          and next_page.resolve(site, first, given) == path
+          and next_page.has_path_of(Str(path), Str(first))
+      }
   }
 
-  // A repeat is at the cursor's place, or else the list's.
-  claim if result is :repeat(place, problem) {
+  // No cursor or address leads back to a page that the listing has requested.
+  claim if result is :next_page(path, _) and route.paging is some(rule) {
+    rule.form is :by(_, :number(_) | :offset)
+      or page.address != path and earlier.all(each => each.address != path)
+  }
+
+  // A dead end is at the place of the cursor or the address, or else the list's.
+  claim if result is :dead_end(place, problem) {
     route.paging is some(rule)
       and page.body(route) is :usable(tree)
       and blames(
@@ -197,27 +220,54 @@ pub fn sequel(route: Route, page: Exchange, earlier: [Exchange], item_count: Siz
     return if is_list_sound { :end } else { :unknown }
   }
 
-  value = next_value(rule, body, before) else panic("a sound cursor is a text or a number")
-  path = rule.page(value).fill(page.arguments) else panic("a query can hold any value")
+  path = next_path(site, rule, page, body, before) else {
+    reason =
+      ", which can't be followed: it has to be a valid address at the listing's host and path"
+    return dead_end(rule, body, reason)
+  }
+
   if repeated(route, rule, page, earlier, path) is some(reason) {
-    marker = rule.marker().select_one(body)
-    return :repeat(marker.place, "is {values.describe(marker.value)}{reason}")
+    return dead_end(rule, body, reason)
   }
 
   if is_list_sound { :next_page(path, before) } else { :unknown }
 }
 
-// Says how, if `page` goes back to a cursor that has been used, or has the same items as the last.
+fn dead_end(rule: PageRule, body: Spot, reason: Str) -> Sequel {
+  marker = rule.marker().select_one(body)
+  :dead_end(marker.place, "is {values.describe(marker.value)}{reason}")
+}
+
+// The request for the page after `page`, or none if that gives an address that can't be followed.
+fn next_path(site: web.Site, rule: PageRule, page: Exchange, body: Spot, before: Progress) -> Url? {
+  match rule.form {
+    :by(parameter, value) => {
+      text = next_value(value, body, before) else panic("a sound cursor is a text or a number")
+      path = rule.path.with_query(parameter, text).fill(page.arguments)
+        else panic("a query can hold any value")
+      some(path)
+    }
+    :through(place) => {
+      some(:text(given)) = place.select_one(body).value else panic("a sound address is a text")
+      first = rule.path.fill(page.arguments) else panic("the listing has a first page")
+      next_page.resolve(site, first, given)
+    }
+  }
+}
+
+// Says how, if `page` goes back to a cursor or an address that has been used, or has the same items
+// as the last.
 fn repeated(route: Route, rule: PageRule, page: Exchange, earlier: [Exchange], next: Url) -> Text? {
   address = Str(next)
-  if rule.form is :cursor(_) {
+  if rule.form is :by(_, :cursor(_)) | :through(_) {
     user = if page.address == address {
       page.request()
     } else {
       (try earlier.first_where(each => each.address == address)).request()
     }
 
-    return ", which was already used in {user}"
+    how: Str = if rule.form is :through(_) { "requested as" } else { "used in" }
+    return ", which was already {how} {user}"
   }
 
   previous = try earlier.last()
@@ -232,21 +282,22 @@ fn items_of(route: Route, rule: PageRule, page: Exchange) -> Text? {
 
 fn says_end(rule: PageRule, body: Spot) -> Bool {
   claim result == match rule.form {
-    :cursor(cursor) => presence(cursor.select_one(body).value) is :absent | :null | :empty
-    :number(_) | :offset => not (rule.list.select_one(body)
+    :by(_, :cursor(place)) | :through(place) =>
+      presence(place.select_one(body).value) is :absent | :null | :empty
+    :by(_, :number(_) | :offset) => not (rule.list.select_one(body)
         is Spot { value: some(:list(items)), is_reached: true, .. }
       and items.size > 0)
   }
 
   match rule.form {
-    :cursor(cursor) => presence(cursor.select_one(body).value) != :filled
-    :number(_) | :offset => values.item_count(rule.list.select_one(body)) == 0
+    :by(_, :cursor(place)) | :through(place) => presence(place.select_one(body).value) != :filled
+    :by(_, :number(_) | :offset) => values.item_count(rule.list.select_one(body)) == 0
   }
 }
 
 // The parameter's value for the page that comes after this much of the listing.
-fn next_value(rule: PageRule, last_body: Spot, before: Progress) -> Text? {
-  match rule.form {
+fn next_value(value: Value, last_body: Spot, before: Progress) -> Text? {
+  match value {
     :cursor(cursor) => link.identifier(cursor.select_one(last_body))
     :number(first) => "{i128(first) + before.pages}"
     :offset => "{before.items}"

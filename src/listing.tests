@@ -13,7 +13,7 @@ data Run { requests: List<Text>, report: Text, exit_code: u8, strict_exit_code: 
 fn check_with(contract_text: Str, sample: Int?, answer: fn(Str) -> Text?) -> Run {
   parsed = parser.parse(contract_text)
   var requests = List<Text>()
-  result = assessment.assess(parsed, crawl.run(parsed, sample, (path, _) => {
+  result = assessment.assess(parsed, crawl.run(parsed, helpers.site(), sample, (path, _) => {
     requests.push(Str(path))
     body = answer(Str(path)) else return Reply { status: none, body: :missing("lost") }
     Reply { status: 200, body: reply.parse_body(body) }
@@ -422,6 +422,122 @@ test "each address has its own listing, and a `=` names the page that differs" {
     "GET /users: $[1].id is the number 2, but in GET /users/2/notes?after=1, $.data[0].user is "
       + "the number 9",
   ]
+}
+
+const addressed = `
+  route orders GET /orders?size=2 {
+    body { data: list of { id: int }, total: int, next: nullable text }
+    pages $.data through $.next
+    unique $.data by @.id
+    count $.data = $.total
+  }
+  `
+
+const origin = "https://shop.example"
+const address_a = "/orders?size=2"
+const address_b = "/orders?after=b%26c&size=2"
+const address_c = "/orders?page=3"
+const through = "$.data is paged through $.next"
+
+fn addressed_pages() -> Map<Text, Text> {
+  var pages = Map<Text, Text>()
+  pages[address_a] = order_page([1, 2], "{origin}/v1{address_b}")
+  pages[address_b] = order_page([3, 4], "/v1{address_c}")
+  pages[address_c] = order_page([5], none)
+  pages
+}
+
+test "a listing is followed through whole and relative addresses" {
+  var pages = addressed_pages()
+  pages[address_b] = order_page([3, 4], each("/v1/orders?page=3", "?page=3"))
+  run = check(addressed, pages)
+  expect run.requests == [address_a, address_b, address_c] and run.strict_exit_code == 0
+  expect run.marked("kept").has("{through}  (GET {address_c}; 1 checked)")
+}
+
+test "a page that's reached by address is named by what follows the command's URL" {
+  var pages = addressed_pages()
+  pages[address_b] = order_page([2, 4], "?page=3")
+  run = check(addressed, pages)
+  expect run.marked("broken") == ["$.data is unique by @.id"] and run.exit_code == 1
+  expect run.details("$.data is unique by @.id") == [
+    "GET /orders?after=b%26c&size=2: $.data[0].id is the number 2, and so is $.data[1].id in "
+      + "GET /orders?size=2",
+  ]
+}
+
+test "an address that the listing has requested breaks `pages`" {
+  (next, earlier) = each(
+    ("{origin}/v1/orders?size=2", address_a),
+    ("?after=b%26c&size=2#top", address_b),
+    ("?page=3", address_c),
+  )
+
+  var pages = addressed_pages()
+  pages[address_c] = order_page([5], next)
+  run = check(addressed, pages)
+  expect run.requests.size == 3 and run.exit_code == 1
+  expect run.marked("broken") == [through] and run.marked("untested") == [counts]
+  expect run.details(through) == [
+    "GET {address_c}: $.next is the text \"{next}\", which was already requested as GET {earlier}",
+  ]
+}
+
+test "an address that can't be followed breaks `pages`, and its page is still judged" {
+  next = each("http://[", "https://other.example/v1/orders?page=3", "/v1/admin")
+  run = check_with(addressed, none, _ => order_page([1, 2], next))
+  expect run.requests == [address_a] and run.exit_code == 1
+  expect run.marked("broken") == [through] and run.marked("untested") == [counts]
+  expect run.verdict("$.data is unique by @.id") == "kept"
+  expect run.details(through) == [
+    "GET {address_a}: $.next is the text \"{next}\", which can't be followed: "
+      + "it has to be a valid address at the listing's host and path",
+  ]
+}
+
+test "an empty address ends the listing" {
+  run = check_with(addressed, none, _ => order_page([1, 2], ""))
+  expect run.requests == [address_a] and run.exit_code == 1
+  expect run.marked("broken") == [counts] and run.marked("untested") == [through]
+}
+
+test "an address that breaks its own type is neither followed nor the end" {
+  next = each("", `, "next": 2`, `, "next": []`, `, "next": ["?page=3"]`)
+  run = check_with(addressed, none, _ => "\{\"data\": [\{\"id\": 1\}], \"total\": 1{next}\}")
+  expect run.requests == [address_a] and run.marked("broken") == ["$.next is nullable text"]
+  expect run.verdict(through) == "untested" and run.verdict(counts) == "untested"
+}
+
+test "pages that are reached by address count toward the sample" {
+  run = check(addressed, addressed_pages(), sample: 2)
+  expect run.requests == [address_a, address_b] and run.exit_code == 0
+  expect run.marked("untested") == [through, counts]
+}
+
+test "a page that's reached by address passes on its listing's parameters" {
+  contract = `
+    route users GET /users {
+      body list of { id: int }
+      link $[*] to notes(id: @.id)
+    }
+    route notes GET /users/{id}/notes {
+      body { data: list of { n: int }, links: { next: optional text } }
+      pages $.data through $.links.next
+      link $.data[*] to note(id: {id}, n: @.n)
+    }
+    route note GET /users/{id}/notes/{n} { }
+    `
+  first = `{"data":[{"n":1}],"links":{"next":"https://shop.example/v1/users/7/notes?page=2"}}`
+  pages = Map<Text, Text>.of_pairs([
+    ("/users", `[{"id":7}]`),
+    ("/users/7/notes", first),
+    ("/users/7/notes?page=2", `{"data":[{"n":2}],"links":{}}`),
+    ("/users/7/notes/1", ""),
+    ("/users/7/notes/2", ""),
+  ])
+
+  run = check(contract, pages)
+  expect run.requests == pages.keys() and run.strict_exit_code == 0
 }
 
 table Scheme | words: Str {

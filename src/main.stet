@@ -63,7 +63,12 @@ fn run(options: Options) -> u8 {
 
   // The report says which calls failed, so the client needn't log them too.
   answers = with Http = client.new_pool(quiet: true) {
-    crawl.run(contract, options.sample, (path, promised) => target.get(path, promised))
+    crawl.run(
+      contract,
+      target.site(),
+      options.sample,
+      (path, promised) => target.get(path, promised),
+    )
   }
 
   result = assessment.assess(contract, answers)

@@ -751,3 +751,10 @@ test "a listing that could never end is refused, and nothing is sent" {
     "1:50: this list is nonempty, so no page could end it",
   )
 }
+
+test "an address that isn't a text is refused, and nothing is sent" {
+  expect_refusal(
+    `route a GET /a { body { data: list of int, next: nullable int } pages $.data through $.next }`,
+    "1:86: an address has to be of type `text`",
+  )
+}

@@ -10,15 +10,16 @@ pub fn resolve(site: web.Site, first: Url, given: Str) -> Url? {
   // Every page has the first one's path, so reading from that is reading from the page itself.
   own = site.address_of(first) else panic("the first page was sent")
   own_path = (Url.raw_parts(own) else panic("a request's address is a URL")).path
-  query = try query_at(site, own, own_path, given)
+  request = try request_at(site, own, own_path, given)
+  (path, query) = (Str(first).cut('?').0, Str(request).cut('?').1 else "")
+  if query.is_empty() { return Url.inside("/", path) }
 
   // The path / adds nothing to the site's own, so a slash mustn't come before the query either.
-  if Str(first) == "/" and not own_path.ends_with("/") and not query.is_empty() {
-    return Url.of_query("?{query}")
+  if Str(first) == "/" and not own_path.ends_with("/") and Str(request).starts_with("?") {
+    return request
   }
 
-  path = Str(first).cut('?').0
-  Url.inside("/", if query.is_empty() { path } else { "{path}?{query}" })
+  Url.inside("/", "{path}?{query}")
 }
 
 // Whether two requests differ only in their queries. Both "" and "/" are the site's own path.
@@ -26,8 +27,8 @@ pub spec fn has_path_of(next: Str, first: Str) -> Bool {
   next.cut('?').0 == first.cut('?').0 or first == "/" and next.starts_with("?")
 }
 
-// The query that `given` adds to the site's own, if it has the host and the path of `own`.
-fn query_at(site: web.Site, own: Str, own_path: Str, given: Str) -> Text? {
+// Returns what follows the site's URL in `given`, if that has the host and the path of `own`.
+fn request_at(site: web.Site, own: Str, own_path: Str, given: Str) -> Url? {
   has_scheme = (try Url.raw_parts(given)).scheme is not none
   if not (has_scheme or given.starts_with("/") or given.starts_with("?")) { return none }
   if not given.is_ascii() { return none }
@@ -36,10 +37,8 @@ fn query_at(site: web.Site, own: Str, own_path: Str, given: Str) -> Text? {
   parts = try Url.raw_parts(whole)
   if parts.userinfo is not none or names(parts.path) != names(own_path) { return none }
 
-  // This compares the scheme, the host and the port.
-  below =
-    try site.path_to("{try parts.scheme}://{parts.host_and_port}{own_path}?{parts.query else ""}")
-  Str(below).cut('?').1 else ""
+  // This compares the scheme, the host and the port, and leaves out the site's own query.
+  site.path_to("{try parts.scheme}://{parts.host_and_port}{own_path}?{parts.query else ""}")
 }
 
 // A path's parts. They're decoded, since a service may write as `@` what it was sent as `%40`.

@@ -31,6 +31,8 @@ pub fn at(url: Url, timeout: Duration) -> Service {
   Service { api: web.Client { site: web.site(url), auth, timeout, headers } }
 }
 
+pub fn Service.site(self) -> web.Site { @api.site }
+
 // `promised` is the route's status. Returns none, and sends nothing, once the service has asked for
 // too long a wait.
 pub fn Service.get(edit self, path: Url, promised: Status) -> Reply? {

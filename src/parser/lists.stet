@@ -4,7 +4,7 @@ import ../contract { Route, ValueRule }
 import ../counting { CountRule, UniqueRule }
 import ../expectation { Kind }
 import ../ordering { End, Scale, SortKey, SortRule }
-import ../paging { Form, PageRule }
+import ../paging { Form, PageRule, Value }
 import ../selector { Selector }
 import ./selectors { Written }
 import ./tokens { keyword }
@@ -102,7 +102,37 @@ pub fn parse_count(
 pub fn parse_pages(edit input: Scanner, route: Route) -> PageRule {
   written = selectors.parse_single(edit input, "$")
   list = require_list(input, written, route.shape)
-  tokens.expect_keyword(edit input, "by")
+  form = parse_form(edit input, route)
+  if form is :by(_, :number(_) | :offset)
+      and written.look_up(input, route.shape).is_nonempty
+      and not can_be_missing(list, route.shape) {
+    fail input.error_at(written.offset, "this list is nonempty, so no page could end it")
+  }
+
+  // allow(slow-guard): it's a selector's few steps, once for each route.
+  PageRule { list, path: route.path, form }
+}
+
+// Whether the value at this place, or an object that holds it, may be absent or null.
+fn can_be_missing(place: Selector, shape: [ValueRule]) -> Bool {
+  shape.any(
+    rule => rule.selector.holds(place)
+      and (rule.expectation.is_optional or rule.expectation.is_nullable)
+  )
+}
+
+fn parse_form(edit input: Scanner, route: Route) -> Form {
+  if keyword(edit input, "through") {
+    next = selectors.parse_single(edit input, "$")
+    if next.look_up(input, route.shape).kind is not :basic(:text) {
+      fail input.error_at(next.offset, "an address has to be of type `text`")
+    }
+
+    // allow(slow-guard): it's a selector's few steps, once for each route.
+    return :through(next.selector)
+  }
+
+  if not keyword(edit input, "by") { fail input.error("expected `by` or `through`") }
 
   start = tokens.mark(edit input)
   parameter = if input.peek() == '"' {
@@ -119,26 +149,10 @@ pub fn parse_pages(edit input: Scanner, route: Route) -> PageRule {
     fail input.error_at(start, "this parameter is already in the path's query")
   }
 
-  form = parse_form(edit input, route.shape)
-  if form is :number(_) | :offset
-      and written.look_up(input, route.shape).is_nonempty
-      and not can_be_missing(list, route.shape) {
-    fail input.error_at(written.offset, "this list is nonempty, so no page could end it")
-  }
-
-  // allow(slow-guard): it's a selector's few steps, once for each route.
-  PageRule { list, path: route.path, parameter, form }
+  :by(parameter, parse_value(edit input, route.shape))
 }
 
-// Whether the value at this place, or an object that holds it, may be absent or null.
-fn can_be_missing(place: Selector, shape: [ValueRule]) -> Bool {
-  shape.any(
-    rule => rule.selector.holds(place)
-      and (rule.expectation.is_optional or rule.expectation.is_nullable)
-  )
-}
-
-fn parse_form(edit input: Scanner, shape: [ValueRule]) -> Form {
+fn parse_value(edit input: Scanner, shape: [ValueRule]) -> Value {
   if input.eat_token("=") {
     cursor = selectors.parse_single(edit input, "$")
     if cursor.look_up(input, shape).kind is :list | :object | :basic(:bool | :any) {

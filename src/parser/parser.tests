@@ -180,15 +180,15 @@ const paged = `route a GET /a?size=2&x%5By%5D&a+b=1 { body { n: int, page: { ite
 fn mistake_in_paged(lines: Str) -> Text { mistake("{paged}\n{lines} \}") }
 
 test "a listing is paged by a cursor, by number or by offset" {
-  (words, form) = each(
-    ("= $.n", paging.Form.cursor(steps(["n"]))),
-    ("from 0", paging.Form.number(0)),
-    ("as offset", paging.Form.offset),
+  (words, value) = each(
+    ("= $.n", paging.Value.cursor(steps(["n"]))),
+    ("from 0", paging.Value.number(0)),
+    ("as offset", paging.Value.offset),
   )
 
   (written, parameter) = each(("siz", "siz"), (`"page[at]"`, "page[at]"))
   rule = try parse("{paged} pages $.page.items by {written} {words} \}").routes[0].paging
-  expect rule.form == form and rule.parameter == parameter
+  expect rule.form == :by(parameter, value)
   expect rule.text() == "$.page.items is paged by {written}"
 }
 
@@ -222,13 +222,30 @@ test "a cursor has to be a kind of text or number" {
     == "2:18: a cursor has to be a text or a number"
 }
 
+fn mistake_in_address(type_name: Str, place: Str = "$.c") -> Text {
+  mistake(
+    "route a GET /a \{ body \{ l: list of int, c: {type_name} \}\npages $.l through {place} \}"
+  )
+}
+
+test "an address has to be one text" {
+  expect mistake_in_address(each("text", "optional nullable nonempty text")) == "none"
+  expect mistake_in_address(each("int", "any", "date", "uuid", `one of "?a"`, "list of text", `{}`))
+    == "2:19: an address has to be of type `text`"
+  expect mistake_in_address("list of text", "$.c[*]")
+    == "2:19: this has to be one value, so it can't have [*]"
+  expect mistake_in_address("text", "$.d") == "2:19: $.d isn't in the body's type"
+  expect mistake_in_paged("pages $.page.items $.n") == "2:20: expected `by` or `through`"
+}
+
 test "a list that's paged by number or offset has to be able to end" {
   (body, page, list) =
     (each("", "nullable"), each("", "optional"), each("", "optional", "nullable"))
-  (size, form) = (each("", "nonempty"), each("from 1", "as offset", "= $.next"))
-  fields = "page: {page} \{ l: {list} {size} list of nullable int \}, next: optional int"
-  can_end = size == "" or form == "= $.next" or [body, page, list].any(word => word != "")
-  expect mistake("route a GET /a \{ body {body} \{ {fields} \}\npages $.page.l by p {form} \}")
+  (size, form) =
+    (each("", "nonempty"), each("by p from 1", "by p as offset", "by p = $.next", "through $.next"))
+  fields = "page: {page} \{ l: {list} {size} list of nullable int \}, next: optional text"
+  can_end = size == "" or form.ends_with("$.next") or [body, page, list].any(word => word != "")
+  expect mistake("route a GET /a \{ body {body} \{ {fields} \}\npages $.page.l {form} \}")
     == if can_end { "none" } else { "2:7: this list is nonempty, so no page could end it" }
 }
 
