@@ -48,6 +48,10 @@ pub fn Route.spans_pages(self, rule: ListRule) -> Bool {
   }
 }
 
+pub spec fn Route.is_paged_by_address(self) -> Bool {
+  @paging is some(rule) and rule.form is :through(_)
+}
+
 // Returns the paged list, if the selector picks its items or places within them.
 pub fn Route.paged_list_of(self, selector: Selector) -> Selector? {
   list = (try @paging).list

@@ -2,7 +2,7 @@
 import web
 import ./contract { Contract, Route, Status }
 import ./exchange { Exchange, Outcome }
-import ./link { Call }
+import ./link { Call, CallKey }
 import ./listing
 import ./plan
 import ./queues { Offer, Queues, is_among }
@@ -51,10 +51,15 @@ pub fn run(
 
   claim if sample is none { follows_every_lead(contract, result.exchanges) }
 
-  // No route is called twice with one address, or more often than the sample allows.
+  // No route is called twice with one key, or more often than the sample allows.
   claim every answers in result.exchanges {
-    answers.all_distinct(each => each.address)
+    answers.all_distinct(each => each.key())
       and (sample is none or sample is some(most) and answers.size <= max(most, 0))
+  }
+
+  // So only a route whose pages give addresses can be called twice with one address.
+  claim every index, route in contract.routes {
+    route.is_paged_by_address() or result.exchanges[index].all_distinct(each => each.address)
   }
 
   // A route gets no more just when five of its requests in a row have gone unanswered.
@@ -74,19 +79,19 @@ pub fn run(
   while not pending.are_done() {
     invariant pending.sample == sample
       and is_on_track(contract, first_calls, pending.offered, exchanges)
-    invariant have_addresses(exchanges, pending.taken()) and were_visited(exchanges)
+    invariant have_keys(exchanges, pending.taken()) and were_visited(exchanges)
     invariant all_give_up_rightly(contract, exchanges)
 
     for index in order {
       invariant pending.sample == sample
         and is_on_track(contract, first_calls, pending.offered, exchanges)
-      invariant have_addresses(exchanges, pending.taken()) and were_visited(exchanges)
+      invariant have_keys(exchanges, pending.taken()) and were_visited(exchanges)
       invariant all_give_up_rightly(contract, exchanges)
 
       loop {
         invariant pending.sample == sample
           and is_on_track(contract, first_calls, pending.offered, exchanges)
-        invariant have_addresses(exchanges, pending.taken()) and were_visited(exchanges)
+        invariant have_keys(exchanges, pending.taken()) and were_visited(exchanges)
         invariant all_give_up_rightly(contract, exchanges)
 
         call = pending.next(index) else break
@@ -121,7 +126,7 @@ fn visit(
   site: web.Site,
   get: fn(Url, Status) -> Reply?,
 ) -> Exchange {
-  claim result.address == call.path and identical(result.arguments, call.arguments)
+  claim result.key() == call.key() and identical(result.arguments, call.arguments)
   claim if gives_up_rightly(route, earlier) {
     (result.outcome is :left_out(:no_answers)) == has_five_unanswered(route, earlier, earlier.size)
   }
@@ -148,7 +153,13 @@ fn visit(
     :left_out(:long_wait)
   }
 
-  var exchange = Exchange { address: Str(call.path), arguments: call.arguments, outcome }
+  var exchange = Exchange {
+    address: Str(call.path),
+    start: call.before.start,
+    arguments: call.arguments,
+    outcome,
+  }
+
   earlier_pages = earlier.last_items(call.before.pages)
   exchange.sequel = listing.sequel(site, route, exchange, earlier_pages, call.before.items)
   exchange
@@ -273,7 +284,7 @@ spec fn has_five_unanswered(route: Route, exchanges: [Exchange], limit: Int) -> 
 
 spec fn is_answered(offer: Offer, exchanges: [List<Exchange>]) -> Bool {
   offer.target < exchanges.size
-    and exchanges[offer.target].any(each => each.address == offer.call.path)
+    and exchanges[offer.target].any(each => each.key() == offer.call.key())
 }
 
 spec fn is_fixed(target: Size, call: Call, contract: Contract) -> Bool {

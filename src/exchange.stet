@@ -3,7 +3,7 @@ import json { Tree }
 import ./address { Arguments }
 import ./contract { Route }
 import ./evidence { Finding, Gap }
-import ./link { Call }
+import ./link { Call, CallKey }
 import ./paging { Progress }
 import ./reply { Reply }
 
@@ -25,12 +25,15 @@ pub type Sequel =
 
 pub data Exchange {
   address: Text,
+  start: Text?,  // as in Progress
   arguments: Arguments,
   outcome: Outcome,
   sequel: Sequel = :unknown,
 }
 
 pub fn Exchange.request(self) -> Text { "GET {@address}" }
+
+pub spec fn Exchange.key(self) -> CallKey { CallKey { address: @address, start: @start } }
 
 pub fn Exchange.next_page(self) -> Call? {
   :next_page(path, before) = @sequel else return none

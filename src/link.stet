@@ -19,6 +19,11 @@ pub type Source = field(Selector) | parameter(Text)
 
 pub data Call { path: Url, arguments: Arguments, before: Progress = Progress {} }
 
+// A route gets one call for each of these. `start` is as in Progress.
+pub data CallKey { address: Text, start: Text? }
+
+pub fn Call.key(self) -> CallKey { CallKey { address: Str(@path), start: @before.start } }
+
 // `place` is where the identifier is, or the item if it has several.
 pub data Lead { item: Spot, place: Text, call: Call }
 

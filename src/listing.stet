@@ -180,6 +180,8 @@ pub fn sequel(
       and before.pages == earlier.size + 1
       and before.items
         == item_count + values.item_count(rule.list.select_one(selector.root(tree, page.address)))
+      and before.start
+        == (if rule.form is :through(_) { some(page.start else page.address) } else { none })
       and match rule.form {
         :by(parameter, value) => next_value(value, selector.root(tree, page.address), before)
             is some(text)
@@ -215,7 +217,12 @@ pub fn sequel(
 
   list = rule.list.select_one(body)
   is_list_sound = not breaks_type(route, rule.list, body)
-  before = Progress { pages: earlier.size + 1, items: item_count + values.item_count(list) }
+  before = Progress {
+    pages: earlier.size + 1,
+    items: item_count + values.item_count(list),
+    start: if rule.form is :through(_) { page.start else page.address } else { none },
+  }
+
   if says_end(rule, body) {
     return if is_list_sound { :end } else { :unknown }
   }

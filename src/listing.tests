@@ -540,6 +540,48 @@ test "a page that's reached by address passes on its listing's parameters" {
   expect run.requests == pages.keys() and run.strict_exit_code == 0
 }
 
+const shared_pages = `
+  route users GET /users {
+    body list of int
+    link $[*] to notes(id: @) { @ in notes.data[*] }
+  }
+  route notes GET /notes?from={id} {
+    body { data: list of int, total: int, next: optional text }
+    pages $.data through $.next
+    count $.data = $.total per page
+    link $.data[*] to note(id: {id}, n: @)
+  }
+  route note GET /notes/{id}/{n} { }
+  `
+
+// The notes from 1 to 3, one on each page. `users` has the notes that listings start from.
+fn check_shared(users: Str, sample: Int? = none) -> Run {
+  check_with(shared_pages, sample, address => {
+    if address == "/users" { return users }
+    from =
+      (address.strip_prefix("/notes?from=") else return "").to_int() else panic("it's a number")
+    next = if from < 3 { ", \"next\": \"?from={from + 1}\"" } else { "" }
+    "\{\"data\": [{from}], \"total\": 1{next}\}"
+  })
+}
+
+test "each listing is followed to its end, even through pages that another has or starts at" {
+  (users, pages) = each(("[1, 2]", [1, 2, 3, 2, 3]), ("[2, 1]", [2, 3, 1, 2, 3]))
+  run = check_shared(users)
+  expect run.requests[1..6] == pages.map(from => "/notes?from={from}")
+  expect run.requests[6..].sorted() == ["1/1", "1/2", "1/3", "2/2", "2/3"].map(id => "/notes/{id}")
+  expect run.marked("kept").has("{through}  (GET /notes?from=3; 2 checked)")
+  expect run.strict_exit_code == 0 and not run.report.contains("not sampled")
+}
+
+test "a listing's later page doesn't stand in for a listing that the sample left out" {
+  run = check_shared("[1, 2]", sample: 3)
+  expect run.requests[1..4] == [1, 2, 3].map(from => "/notes?from={from}")
+  expect run.marked("kept").has("{through}  (GET /notes?from=3; 1 checked)")
+  expect run.marked("kept")
+    .has("$[*] links to notes(id: @)  (GET /users and GET /notes?from=1; 1 checked, 1 not sampled)")
+}
+
 table Scheme | words: Str {
   one_answer | ""
   by_cursor  | "pages $.data by p = $.next"

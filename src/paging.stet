@@ -14,8 +14,9 @@ pub type Value = cursor(OnePlace) | number(first: Int) | offset
 // `path` is the route's own, without the parameter.
 pub data PageRule { list: OnePlace, path: Template, form: Form }
 
-// How much of a listing came before one of its pages.
-pub data Progress { pages: Size = 0, items: Size = 0 }
+// How much of a listing came before one of its pages. A page that's reached by address may be in
+// several listings, so it also has the address at which this one started.
+pub data Progress { pages: Size = 0, items: Size = 0, start: Text? = none }
 
 pub fn PageRule.text(self) -> Text {
   means = match @form {

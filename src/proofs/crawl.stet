@@ -34,10 +34,10 @@ spec fn is_on_track(
     }
 }
 
-spec fn have_addresses(exchanges: [List<Exchange>], addresses: [List<Text>]) -> Bool {
-  exchanges.size == addresses.size and every index, answers in exchanges {
-    answers.size == addresses[index].size
-      and every at, exchange in answers { exchange.address == addresses[index][at] }
+spec fn have_keys(exchanges: [List<Exchange>], keys: [List<CallKey>]) -> Bool {
+  exchanges.size == keys.size and every index, answers in exchanges {
+    answers.size == keys[index].size
+      and every at, exchange in answers { exchange.key() == keys[index][at] }
   }
 }
 
