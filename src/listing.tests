@@ -587,6 +587,7 @@ table Scheme | words: Str {
   by_cursor  | "pages $.data by p = $.next"
   by_number  | "pages $.data by p from 0"
   by_offset  | "pages $.data by p as offset"
+  by_address | "pages $.data through $.link"
 }
 
 fn Scheme.contract(self) -> Text {
@@ -596,6 +597,7 @@ fn Scheme.contract(self) -> Text {
         data: optional nullable list of \{ n: int, x: optional nullable int \}
         total: int
         next: optional int
+        link: optional text
       \}
       sorted $.data by @.x nulls last, @.n descending
       unique $.data by @.x
@@ -604,6 +606,10 @@ fn Scheme.contract(self) -> Text {
     \}
     route one GET /one \{ body int  link $ to list \{ @ in list.data[*].x  @ = list.data[*].x \} \}
     """
+}
+
+fn Scheme.promise(self) -> Str {
+  if self == :by_address { "$.data is paged through $.link" } else { "$.data is paged by p" }
 }
 
 type Small = Int where 0 <= it <= 3
@@ -624,7 +630,12 @@ fn page_of(cells: [Cell], start: Int, blank: Blank, total: Int, next: Int?) -> T
   )
 
   var fields: List<Text> = ["\"total\": {total}"]
-  if next is some(cursor) { fields.push("\"next\": {cursor}") }
+  if next is some(cursor) {
+    spellings: List<Text> = ["", "/v1/list", "{origin}/v1/list"]
+    fields.push("\"next\": {cursor}")
+    fields.push("\"link\": \"{spellings[(start + cursor) % 3]}?p={cursor}\"")
+  }
+
   if not cells.is_empty() or blank == :empty {
     fields.push("\"data\": [{items.join(", ")}]")
   } else if blank == :null {
@@ -641,14 +652,14 @@ fn Split.pages(self, scheme: Scheme) -> Map<Text, Text> {
   all = @parts.flat_map(part => part)
   parts: List<List<Cell>> = match scheme {
     :one_answer => [all]
-    :by_cursor => @parts
+    :by_cursor | :by_address => @parts
     :by_number | :by_offset => @parts.filter(part => not part.is_empty()) + [List<Cell>()]
   }
 
   var pages = Map<Text, Text>(), start = 0
   for at, part in parts {
     address = match scheme {
-      :one_answer | :by_cursor if at == 0 => "/list"
+      :one_answer | :by_cursor | :by_address if at == 0 => "/list"
       :by_offset => "/list?p={start}"
       else => "/list?p={at}"
     }
@@ -679,7 +690,7 @@ fn Run.verdict(self, promise: Str) -> Text {
 }
 
 test "however it is split, a complete listing gets the verdicts of one answer" (split: Split) {
-  scheme = each(Scheme.by_cursor, :by_number, :by_offset)
+  scheme = each(Scheme.by_cursor, :by_number, :by_offset, :by_address)
   whole = check(Scheme.one_answer.contract(), split.pages(:one_answer))
   run = check(scheme.contract(), split.pages(scheme))
   expect run.requests == split.pages(scheme).keys()
@@ -687,13 +698,13 @@ test "however it is split, a complete listing gets the verdicts of one answer" (
 }
 
 test "whichever page is lost, nothing is kept or broken on a guess" (split: Split, lost: Small) {
-  scheme = each(Scheme.by_cursor, :by_number, :by_offset)
+  scheme = each(Scheme.by_cursor, :by_number, :by_offset, :by_address)
   var pages = split.pages(scheme)
   whole = check(scheme.contract(), pages)
   _ = pages.swap_remove(whole.requests[lost % (pages.size - 1)])
   run = check(scheme.contract(), pages)
 
-  expect run.exit_code != 0 and run.verdict("$.data is paged by p") == "untested"
+  expect run.exit_code != 0 and run.verdict(scheme.promise()) == "untested"
   expect run.verdict("$.total counts $.data") != "kept"
   expect run.verdict("$ is among list.data[*].x")
     == if pages.any(
@@ -707,6 +718,40 @@ test "whichever page is lost, nothing is kept or broken on a guess" (split: Spli
   for promise in spanning {
     expect run.verdict(promise) != "broken" or whole.verdict(promise) == "broken"
   }
+}
+
+test "the same pages get the same report by address as by cursor" (split: Split, lost: Small) {
+  var pages = split.pages(:by_cursor)
+  if lost < 3 { _ = pages.swap_remove(pages.keys()[lost]) }
+
+  sample: Int? = each(none, 2)
+  expect check(Scheme.by_address.contract(), pages, sample).report
+    == check(Scheme.by_cursor.contract(), pages, sample).report.replace("by p", "through $.link")
+}
+
+type Spelling = query | path | whole
+
+test "wherever its pages lead, a listing requests no address twice" (
+  nexts: [(Small, Spelling); 4],
+) {
+  contract = addressed.replace("size=2", "p=0")
+  run = check_with(contract, none, address => {
+    (next, spelling) = nexts[(address.cut('=').1 else "").to_int() else panic("it's a number")]
+    order_page([], match spelling {
+      :query => "?p={next}"
+      :path => "/v1/orders?p={next}"
+      :whole => "{origin}/v1/orders?p={next}"
+    })
+  })
+
+  var visited = List<Int>(), page = 0
+  while not visited.has(page) {
+    visited.push(page)
+    page = nexts[page].0
+  }
+
+  expect run.requests == visited.map(each => "/orders?p={each}")
+  expect run.marked("broken") == [through]
 }
 
 test "a listing's violations are those of one answer, each at its own page and place" (
@@ -735,8 +780,8 @@ test "a listing's violations are those of one answer, each at its own page and p
 test "whatever the pages hold, a listing comes to a stop and is reported" (
   bodies: [json.Sample; 3],
 ) {
-  scheme = each(Scheme.by_cursor, :by_number, :by_offset)
-  field = each("data", "next", "total")
+  scheme = each(Scheme.by_cursor, :by_number, :by_offset, :by_address)
+  field = each("data", "next", "link", "total")
   var turn = 0
   run = check_with(scheme.contract(), 5, address => {
     if address == "/one" { return "1" }
@@ -746,5 +791,5 @@ test "whatever the pages hold, a listing comes to a stop and is reported" (
     page.json()
   })
 
-  expect run.verdict("$.data is paged by p") != "kept" or run.requests.size > 2
+  expect run.verdict(scheme.promise()) != "kept" or run.requests.size > 2
 }

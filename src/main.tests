@@ -758,3 +758,49 @@ test "an address that isn't a text is refused, and nothing is sent" {
     "1:86: an address has to be of type `text`",
   )
 }
+
+const addressed = `
+  route a GET /a {
+    body { data: list of int, total: int, next: nullable text }
+    pages $.data through $.next
+    count $.data = $.total
+  }
+  `
+
+fn serve_first_page(next: Str) {
+  Peers.serve("/v1/a", "\{\"data\": [1], \"total\": 2, \"next\": {json.quote(next)}\}")
+}
+
+test "a page that's reached by address gets the token and the command's query, once" {
+  with_contract(addressed, () => {
+    shop = peer_address("shop")
+    serve_first_page(each("?cursor=b%26c", "{shop}/v1/a?cursor=b%26c&key=k"))
+    Peers.serve("/v1/a at b&c", `{"data": [2], "total": 2, "next": null}`)
+    run = run_command("SERVICE_TOKEN=placeholder shop.contract '{shop}/v1?key=k' --strict")
+    expect run.exit_code == 0 and run.stdout.contains("$.next  (GET /a?cursor=b%26c; 1 checked)")
+    expect Peers.requests[1].query == Map<Text, Text>.of_pairs([("key", "k"), ("cursor", "b&c")])
+    expect Peers.requests[1].header("authorization") == "Bearer placeholder"
+  })
+}
+
+test "an address can't lead a request, or the token, to another host or path" {
+  with_contract(addressed, () => {
+    shop = peer_address("shop")
+    serve_first_page(each("{peer_address("other")}/v1/a?cursor=b", "{shop}/a", "/v1/admin"))
+    run = run_command("SERVICE_TOKEN=placeholder shop.contract {shop}/v1")
+    expect run.exit_code == 1 and run.stdout.contains(", which can't be followed")
+    expect Peers.requests.size == 1
+  })
+}
+
+test "an error at a next page's address leaves the listing incomplete" {
+  serve_first_page("/v1/a?cursor=b")
+  Peers.upset("/v1/a at b", [FakeResponse { status: 500 }])
+  with_contract(addressed, () => {
+    run = run_command("shop.contract {peer_address("shop")}/v1")
+    expect run.exit_code == 1 and Peers.requests.size == 2
+    expect run.stdout.contains("GET /a?cursor=b: the status is 500\n")
+    expect run.stdout.contains("untested  $.data is paged through $.next\n")
+    expect run.stdout.contains("untested  $.total counts $.data\n")
+  })
+}

@@ -10,6 +10,7 @@ import time
 import urllib.parse
 
 page_size = int(os.environ.get("PAGE_SIZE", 10))
+spellings = ["", "/v1/feed", os.environ["URL"] + "/v1/feed"]
 listing = {}
 seen = []
 
@@ -24,7 +25,9 @@ class Handler(http.server.BaseHTTPRequestHandler):
         start, total = int(query.get("at", ["0"])[0]), listing["pages"] * page_size
         end = min(start + page_size, total)
         data = [{"id": n, "shop": "a"} for n in range(start, end)]
-        body = json.dumps({"data": data, "total": total, "next": end if end < total else None}).encode()
+        page = {"data": data, "total": total, "next": end if end < total else None}
+        page["link"] = spellings[len(seen) % 3] + f"?from=b%26c+[d]&at={end}" if end < total else None
+        body = json.dumps(page).encode()
         self.send_response(200)
         self.send_header("Content-Length", str(len(body)))
         self.end_headers()
@@ -38,23 +41,23 @@ server = http.server.ThreadingHTTPServer(("127.0.0.1", int(os.environ["PORT"])),
 threading.Thread(target=server.serve_forever, daemon=True).start()
 
 
-def check(form, pages, exit_code, summary):
+def check(field, form, pages, exit_code, summary):
     # Every item links back to the whole listing, which mustn't be gone through for each.
     contract = pathlib.Path("feed.contract")
     contract.write_text("""
         route feed GET /feed {
-          body { data: list of { id: int, shop: text }, total: int, next: nullable int }
-          pages $.data by at %s
+          body { data: list of { id: int, shop: text }, total: int, %s }
+          pages $.data %s
           sorted $.data by @.id
           unique $.data by @.id
           count $.data = $.total
           link $.data[*] to feed { @.id in feed.data[*].id  @.shop = feed.data[*].shop }
         }
-        """ % form)
+        """ % (field, form))
     listing["pages"] = pages
     seen.clear()
     started = time.monotonic()
-    command = [os.environ["PROGRAM"], contract, os.environ["URL"]]
+    command = [os.environ["PROGRAM"], contract, os.environ["URL"] + "/v1"]
     run = subprocess.run(command, capture_output=True, text=True, timeout=300)
     print(f"{summary} took {time.monotonic() - started:.1f} s")
     assert (run.returncode, run.stderr) == (exit_code, ""), run
@@ -63,7 +66,12 @@ def check(form, pages, exit_code, summary):
     return run.stdout
 
 
-check("as offset", 9_999, 0, "16 kept, 0 broken, 0 untested")
+cursor, link = "next: nullable int", "link: nullable text"
+check(cursor, "by at as offset", 9_999, 0, "16 kept, 0 broken, 0 untested")
 
-report = check("= $.next", 10**9, 3, "14 kept, 0 broken, 2 untested")
-assert "\nfeed: 1 address left out, as a listing went on after 10,000 pages\n" in report
+check(link, "through $.link", 10_000, 0, "16 kept, 0 broken, 0 untested")
+assert seen == ["/v1/feed"] + [f"/v1/feed?from=b%26c+[d]&at={n * page_size}" for n in range(1, 10_000)]
+
+for field, form in [(cursor, "by at = $.next"), (link, "through $.link")]:
+    report = check(field, form, 10**9, 3, "14 kept, 0 broken, 2 untested")
+    assert "\nfeed: 1 address left out, as a listing went on after 10,000 pages\n" in report
