@@ -81,18 +81,21 @@ pub fn run(
       and is_on_track(contract, first_calls, pending.offered, exchanges)
     invariant have_keys(exchanges, pending.taken()) and were_visited(exchanges)
     invariant all_give_up_rightly(contract, exchanges)
+    invariant all_may_start(contract, pending.offered, exchanges)
 
     for index in order {
       invariant pending.sample == sample
         and is_on_track(contract, first_calls, pending.offered, exchanges)
       invariant have_keys(exchanges, pending.taken()) and were_visited(exchanges)
       invariant all_give_up_rightly(contract, exchanges)
+      invariant all_may_start(contract, pending.offered, exchanges)
 
       loop {
         invariant pending.sample == sample
           and is_on_track(contract, first_calls, pending.offered, exchanges)
         invariant have_keys(exchanges, pending.taken()) and were_visited(exchanges)
         invariant all_give_up_rightly(contract, exchanges)
+        invariant all_may_start(contract, pending.offered, exchanges)
 
         call = pending.next(index) else break
         exchange = visit(index, call, contract.routes[index], exchanges[index], site, get)
@@ -101,6 +104,7 @@ pub fn run(
           contract, first_calls, pending.offered, exchanges, index, exchange, offers,
         )
         proof keeps_giving_up_rightly(contract, exchanges, index, exchange)
+        proof keeps_starts(contract, pending.offered, exchanges, index, call, exchange, offers)
         pending.offer_all(offers)
         exchanges[index].push(exchange)
       }
@@ -231,6 +235,8 @@ fn harvested(contract: Contract, source: Size, exchange: Exchange) -> List<Offer
       }
   }
 
+  claim every offer in (result else []) { offer.call.before.start is none }
+
   claim if exchange.body(contract.routes[source]) is :usable(body) {
     every link in contract.routes[source].links {
       every harvest in link.harvest(
@@ -247,11 +253,15 @@ fn harvested(contract: Contract, source: Size, exchange: Exchange) -> List<Offer
 
   var offers = List<Offer>()
   for link in contract.routes[source].links {
+    invariant every offer in offers { offer.call.before.start is none }
+
     for harvest in take link.harvest(
       contract.routes[link.target].path,
       exchange.arguments,
       selector.root(body, exchange.address),
     ) {
+      invariant every offer in offers { offer.call.before.start is none }
+
       if take harvest is :lead(lead) { offers.push(Offer { target: link.target, call: lead.call }) }
     }
   }
@@ -290,6 +300,7 @@ spec fn is_answered(offer: Offer, exchanges: [List<Exchange>]) -> Bool {
 spec fn is_fixed(target: Size, call: Call, contract: Contract) -> Bool {
   target < contract.routes.size
     and call.arguments.is_empty()
+    and call.before.start is none
     and contract.routes[target].path.is_just(Str(call.path))
 }
 

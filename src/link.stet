@@ -54,6 +54,11 @@ pub fn Link.harvest(
     identical(harvest, @harvest_item(target, arguments, @items.select(body)[at]))
   }
 
+  // A lead is to a listing's first page.
+  claim every harvest in result {
+    if harvest is :lead(lead) { lead.call.before.start is none }
+  }
+
   var harvests = List<Harvest>()
   for item in take @items.select(body) { harvests.push(@harvest_item(target, arguments, item)) }
   harvests
@@ -91,6 +96,7 @@ fn Link.harvest_item(self, target: Template, own_arguments: Arguments, take item
       and identical(lead.item, item)
       and @are_supplied(lead.call.arguments, own_arguments, item)
       and target.fill(lead.call.arguments) == lead.call.path
+      and lead.call.before.start is none
   }
 
   claim if result is :lead(lead) {

@@ -88,3 +88,35 @@ proof fn keeps_giving_up_rightly(
     == has_five_unanswered(contract.routes[index], exchanges[index], exchanges[index].size)
   claim all_give_up_rightly(contract, exchanges.with_item_at(index, exchanges[index] + [next]))
 }
+
+// Only a call to a route that's paged by address tells where its listing started.
+spec fn may_start(contract: Contract, target: Int, start: Text?) -> Bool {
+  start is none
+    or 0 <= target < contract.routes.size and contract.routes[target].is_paged_by_address()
+}
+
+spec fn all_may_start(contract: Contract, offered: [Offer], exchanges: [List<Exchange>]) -> Bool {
+  (every offer in offered { may_start(contract, offer.target, offer.call.before.start) })
+    and every index, answers in exchanges {
+      every exchange in answers { may_start(contract, index, exchange.start) }
+    }
+}
+
+proof fn keeps_starts(
+  contract: Contract,
+  offered: [Offer],
+  exchanges: [List<Exchange>],
+  index: Size,
+  call: Call,
+  exchange: Exchange,
+  offers: [Offer],
+) {
+  require index < exchanges.size and all_may_start(contract, offered, exchanges)
+  require is_among(index, call, offered) and exchange.start == call.before.start
+  require every offer in offers { may_start(contract, offer.target, offer.call.before.start) }
+  claim all_may_start(
+    contract,
+    offered + offers,
+    exchanges.with_item_at(index, exchanges[index] + [exchange]),
+  )
+}
