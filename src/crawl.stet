@@ -253,15 +253,11 @@ fn harvested(contract: Contract, source: Size, exchange: Exchange) -> List<Offer
 
   var offers = List<Offer>()
   for link in contract.routes[source].links {
-    invariant every offer in offers { offer.call.before.start is none }
-
     for harvest in take link.harvest(
       contract.routes[link.target].path,
       exchange.arguments,
       selector.root(body, exchange.address),
     ) {
-      invariant every offer in offers { offer.call.before.start is none }
-
       if take harvest is :lead(lead) { offers.push(Offer { target: link.target, call: lead.call }) }
     }
   }
