@@ -89,7 +89,7 @@ be present and not null, and may be empty. Three words, in this order, each chan
 
 | Promise | Meaning |
 |-|-|
-| `pages LIST by …` | The list comes in pages, as below |
+| `pages LIST by …`, `pages LIST through PLACE` | The list comes in pages, as below |
 | `sorted LIST by KEY, …` | After a key can come `descending`, `ignoring case`, and `nulls first` or `nulls last`, in that order |
 | `unique LIST by KEY` | No two items have the same key |
 | `count LIST = PLACE` | The number there is the list's length. After it can come `per page` |
@@ -102,13 +102,21 @@ breaks `sorted`, even ignoring case. NOTES.md has the finer rules.
 
 ### Listings in pages
 
-A route can have one `pages`. It names the list, and a query parameter, which may be quoted.
+A route can have one `pages`. It names the list, and either a query parameter, which may be quoted,
+or the place of the next page's address.
 
 | Promise | The parameter | The last page has |
 |-|-|-|
 | `pages $.data by cursor = $.next` | Is left off at first, and is then the previous page's `$.next` | An absent, null or empty cursor |
 | `pages $.data by page from 1` | Is the page's number | No items |
 | `pages $.data by skip as offset` | Is the number of items so far | No items |
+| `pages $.data through $.next` | There's none. Each later request is to the address at the previous page's `$.next` | An absent, null or empty address |
+
+An address has the type `text`. It may be a whole URL, a path from `/` or a query from `?`, and a
+relative one is read as a browser would. Its query replaces the previous page's, and is sent as it's
+written. **It's only followed if it has the host and the path of the listing's first page,** so that
+a service can't send the check, or its token, anywhere else. If URL is `https://shop.example/v1`,
+then `/orders` can go on to `/v1/orders?page=2`, but not to `/v1/orders/page/2`.
 
 A list that's paged by number or offset can't be `nonempty`, unless it, or an object that holds it,
 is `optional` or `nullable`. No page could end it.
@@ -119,15 +127,16 @@ checked. A listing is one list: `sorted`, `unique` and `count` on it span its pa
 `count` ends with `per page`. A link reads its status, and any other place, on the first page. A `=`
 can't have the paged list itself on its right, or an object that holds it.
 
-`pages` is kept by a listing that ends after two or more pages. It's broken by a cursor that was
-already used, or in the other two forms by a page with the same items as the one before. That has a
-limit: a sound listing with two equal pages in a row, such as `[0, 0]` and `[0, 0]`, breaks it too,
-and a service that goes round a longer circle is followed for all 10,000 pages.
+`pages` is kept by a listing that ends after two or more pages. It's broken by a cursor or an
+address that the listing has already used, or by an address that can't be followed. By number or
+offset, it's broken by a page with the same items as the one before. That has a limit: a sound
+listing with two equal pages in a row, such as `[0, 0]` and `[0, 0]`, breaks it too, and a service
+that goes round a longer circle is followed for all 10,000 pages.
 
 A listing is **incomplete** if it stops like that, or at a page that's unanswered, left out, not
-sampled, of the wrong status or not JSON, or whose list or cursor, or an object that holds them,
-breaks its type. Then `sorted`, `unique` and `=` judge the items that came. A spanning `count` can
-only be broken, by too many items, and `in` can only hold. The rest is passed over as "in an
+sampled, of the wrong status or not JSON, or whose list, cursor or address, or an object that holds
+them, breaks its type. Then `sorted`, `unique` and `=` judge the items that came. A spanning `count`
+can only be broken, by too many items, and `in` can only hold. The rest is passed over as "in an
 incomplete listing".
 
 ## How sure it is
@@ -159,16 +168,19 @@ Those about results cover calls that return, so they don't rule out a panic or a
 - Given the verdicts, the exit code is 0 just when the table says, and likewise 1.
 
 **Listings**
-- A listing is complete just if its last page came, has no cursor (or in the other forms no items),
-  and was found to break no type that paging rests on. Finding those types is only tested.
+- A listing is complete just if its last page came, has no cursor or address (or in the other forms
+  no items), and was found to break no type that paging rests on. Finding those types is only
+  tested.
 - Each page of a listing is at the address that the one before leads to. That a listing is finished
   before the next starts is only tested, as is that its offset and its number of pages are carried
   from page to page.
-- `pages` holds just for a complete listing of two or more pages, and is broken just where a repeat
-  was found. Finding repeats is only tested.
+- A cursor or an address never leads back to one of the listing's pages so far. Handing those on
+  from page to page is only tested, as is that a whole and a relative address come out the same.
+- `pages` holds just for a complete listing of two or more pages, and is broken just where a repeat,
+  or an address that can't be followed, was found. That those are real is only tested.
 - `sorted` and `unique` judge the items of all the pages that came as one list, by the rules above.
   Each violation names its own page and its place there. Naming the other item's page is only
-  tested, as is that every split gives the same verdicts as one answer.
+  tested, as is that every split gives the same verdicts as one answer, by address as by cursor.
 - A spanning `count` holds just if the listing is complete, some page has the list, and the total is
   its length. An incomplete listing breaks it just by having more items.
 - `in` and `=` look on every page that has items. An incomplete listing never breaks such an `in`.
@@ -199,8 +211,10 @@ Those about results cover calls that return, so they don't rule out a panic or a
 - Every request is a GET that follows no redirect. It's to a fixed route, to an address that a
   link took from an earlier answer, or to an earlier answer's next page.
 - Without `--sample`, every fixed route and every address that an answer leads to is either
-  requested or left out. No route is called twice with one address, or more often than `--sample`
-  allows, and a request has at most three tries.
+  requested or left out. No route is called more often than `--sample` allows, and a request has at
+  most three tries. No route is called twice with one address, unless it's paged by address, where
+  each listing requests its own pages. For such a route, two things are only tested: that no two
+  listings start at one address, and that a `=` names every value there that differs.
 - A try with any status but the promised one, 429 aside, is its request's answer and its last try.
 - A route's addresses are left out for its silence just when five requests in a row to it have gone
   unanswered. A run that left out any address doesn't exit with 0. That the service sees nothing of
@@ -213,6 +227,8 @@ Those about results cover calls that return, so they don't rule out a panic or a
 - An address is the contract's path with each identifier percent-encoded, so none can add a `/`,
   `?`, `#`, `&` or `=`. A page's address has one more parameter, encoded in the same way. Which
   addresses are refused, such as one with `..`, is only tested.
+- An address that a page gives can only change the query: the request has the first page's path.
+  That its query is sent as written, and which addresses can't be followed, is only tested.
 - The calling order leaves out no route that links can reach, and puts each one that needs an
   identifier after a route that links to it.
 
