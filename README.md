@@ -41,10 +41,13 @@ were left out get one line in the report for each cause, and promises pass over 
 
 | Exit code | |
 |-|-|
-| 0 | Nothing is broken, and every address was requested and answered |
+| 0 | Nothing is broken, every request was answered, and no address was left out |
 | 1 | A promise is broken |
 | 2 | The contract or the command line is wrong, or the report couldn't be written |
 | 3 | Nothing is broken, but a request wasn't answered, an address was left out, or with `--strict` a promise is untested |
+
+An address that's beyond `--sample`, or whose identifier isn't safe to send, isn't requested, but
+doesn't count as left out. So the run can still exit with 0.
 
 ## Writing a contract
 
@@ -141,25 +144,27 @@ incomplete listing".
 
 ## How sure it is
 
-The proofs start from a contract and bodies that have been read, and end at the report's lines.
-Those about results cover calls that return, so they don't rule out a panic or an endless crawl.
+What follows is proved, unless it says "only tested". The proofs start from a contract and bodies
+that have been read, and end at the report's lines. They don't rule out a panic or an endless crawl.
+A *real* value is one that's present and not null.
 
 **Kept, broken or untested**
 - A promise is marked broken just if it had a violation, and untested just if nothing bore it out
   or broke it. Each promise rests on its own findings, on all of them, and on no other's.
 - A body is only evidence if it's JSON and came with the promised status.
-- A value only bears out its type if it's present and not null. Which values fit a type, such as
-  `date`, is only tested.
-- A sort only holds where two items tie on the earlier keys and differ the right way. An item is
-  reported just if it belongs before the last ranked one that it ties with. That this finds all
-  disorder in a list is only tested, as is how values rank and tie, such as by instant or without
-  case.
-- `unique` only holds where a list has two different keys, and reports just the repeats. `count` on
-  one answer holds just if its number is its list's length. It's broken just by another length, or
-  by a number other than 0 where the list is absent or null. `in` holds just if a real value has a
-  match. `=` holds only for two real values that are alike all the way down, and is broken only
-  where they differ. An item that differs from any value on the right is reported, and each value
-  there that differs from any item that links to it is named.
+- Only a real value bears out its type. Which values fit a type, such as `date`, is only tested.
+- A sort key only holds where two items differ the right way on it, and tie on any earlier keys. An
+  item is reported just if it's out of order with the nearest one before it that has a value for the
+  key, and ties on the earlier keys. That this finds all disorder in a list is only tested, as is
+  how values compare, such as by instant or without case.
+- `unique` only holds where a list has two different keys, and reports just the repeats.
+- `count` on one answer holds just if its number is its list's length. It's broken just by another
+  length, or by a number other than 0 where the list is absent or null.
+- `in` holds just if a real value has a match.
+- `=` only holds for two real values that are alike all the way down, and is only broken where they
+  differ. Every item that differs from a value on the right is reported. With `--all`, every value
+  on the right that differs is named too. Where the linked route is paged by address, that last part
+  is only tested.
 - Whether two numbers are equal, or two whole values for `unique` and `in`, is left to the JSON
   library, and only tested. So is that a sound type, sort or `unique` is kept, and not left
   untested.
@@ -168,21 +173,21 @@ Those about results cover calls that return, so they don't rule out a panic or a
 - Given the verdicts, the exit code is 0 just when the table says, and likewise 1.
 
 **Listings**
-- A listing is complete just if its last page came, has no cursor or address (or in the other forms
-  no items), and was found to break no type that paging rests on. Finding those types is only
-  tested.
+- A listing is complete just if it reaches a last page, as the table of forms describes one, whose
+  list, cursor or address doesn't break its type. Noticing such a broken type is only tested.
 - Each page of a listing is at the address that the one before leads to. That a listing is finished
   before the next starts is only tested, as is that its offset and its number of pages are carried
   from page to page.
-- A cursor or an address never leads back to one of the listing's pages so far. Handing those on
-  from page to page is only tested, as is that a whole and a relative address come out the same.
+- A cursor or an address is never followed to a page that the listing has already requested with the
+  same spelling. Keeping track of those pages is only tested, as is that a whole and a relative
+  address come out the same.
 - `pages` holds just for a complete listing of two or more pages, and is broken just where a repeat,
-  or an address that can't be followed, was found. That those are real is only tested.
+  or an address that can't be followed, was found. Finding those rightly is only tested.
 - `sorted` and `unique` judge the items of all the pages that came as one list, by the rules above.
   Each violation names its own page and its place there. Naming the other item's page is only
   tested, as is that every split gives the same verdicts as one answer, by address as by cursor.
-- A spanning `count` holds just if the listing is complete, some page has the list, and the total is
-  its length. An incomplete listing breaks it just by having more items.
+- A `count` over all pages holds just if the listing is complete, some page has the list, and the
+  total is its length. An incomplete listing breaks it just by having more items.
 - `in` and `=` look on every page that has items. An incomplete listing never breaks such an `in`.
   Which page is shown for one that's kept is only tested.
 - Which promises span pages, and which places are read on the first page alone, is only tested.
@@ -192,8 +197,9 @@ Those about results cover calls that return, so they don't rule out a panic or a
   empty value.
 - `=` never takes one of the three for another, at any depth. `count` doesn't take an absent or
   null list for an empty one, though such a page adds no items to a listing that has the list on
-  another. A broken `in` names a place for each of the three that left it without a value to
-  compare, apart from pages with no items beside ones that have some.
+  another.
+- A broken `in` says whether it met an absent, a null or an empty value where it looked for a match,
+  and names a place for each. It skips a page with no items if another page has some.
 - A violation has different words for absent, null, `""`, `[]` and `{}`, and no other value gets
   them. Where a place is passed over, absent, null and empty have different words too.
 
@@ -208,25 +214,30 @@ Those about results cover calls that return, so they don't rule out a panic or a
   the JSON itself is only tested.
 
 **Requests**
+
+Here an address is the part after URL. Joining the two is only tested, and goes wrong for a paged
+route at `/`, whose pages can gain or lose a slash (see REVIEWS.md).
+
 - Every request is a GET that follows no redirect. It's to a fixed route, to an address that a
   link took from an earlier answer, or to an earlier answer's next page.
 - Without `--sample`, every fixed route and every address that an answer leads to is either
-  requested or left out. No route is called more often than `--sample` allows, and a request has at
-  most three tries. No route is called twice with one address, unless it's paged by address, where
-  each listing requests its own pages. For such a route, two things are only tested: that no two
-  listings start at one address, and that a `=` names every value there that differs.
+  requested or left out. With it, no route gets more requests than it allows.
+- A request has at most three tries. The service may see more, since the HTTP client resends a try
+  by itself if a connection that it had kept open is closed.
+- Retries aside, no route is called twice with one address, unless it's paged by address. There each
+  listing requests its own pages, and that no two listings start at one address is only tested.
 - A try with any status but the promised one, 429 aside, is its request's answer and its last try.
 - A route's addresses are left out for its silence just when five requests in a row to it have gone
   unanswered. A run that left out any address doesn't exit with 0. That the service sees nothing of
   those addresses is only tested.
-- Each try first waits out the service's pause, and a wait that it's asked for becomes the new
-  pause, or stops all requests if it's over 120 seconds. Reading that wait from `Retry-After` is
-  only tested, as is that one pause lasts through the whole run.
+- No try starts until the last wait that the service asked for is over, and a wait of over 120
+  seconds stops all requests. Reading the wait from `Retry-After` is only tested, as is that all
+  routes share it.
 - An identifier is a number or a text that isn't empty, from the item itself or its own request. An
-  item only leads nowhere if it lacks one, or the address is refused.
+  item always leads to an address, unless it lacks one, or has one that's not safe to send. Which
+  are unsafe, such as `..`, is only tested.
 - An address is the contract's path with each identifier percent-encoded, so none can add a `/`,
-  `?`, `#`, `&` or `=`. A page's address has one more parameter, encoded in the same way. Which
-  addresses are refused, such as one with `..`, is only tested.
+  `?`, `#`, `&` or `=`. A page's address has one more parameter, encoded in the same way.
 - An address that a page gives can only change the query: the request has the first page's path.
   That its query is sent as written, and which addresses can't be followed, is only tested.
 - The calling order leaves out no route that links can reach, and puts each one that needs an
