@@ -67,3 +67,56 @@ Load:
   itself. So the service saw one request four times, and not three.
 - 20,000 items that are each compared by `=` with one object of 20,000 fields take 18 s, though each
   differs at its second field.
+
+## 2027-01-07, at e75c8d8
+
+A second review of the same code, so the two bugs above still stand. Tried what the first didn't:
+https; some 50 odd HTTP responses (1xx, stray bytes, chunks, encodings, `Retry-After` values); command
+URLs with queries, tokens, signals and a full disk; odd timestamps, dates and UUIDs; 1,500 sorts of up
+to three keys and 800 cyclic link graphs with `=` and `in`, against separate models; 12,000 random
+identifiers in six paths; 5,000 damaged contracts; and 30,000 linked requests, 2,000 routes and
+500,000 sorted items. Nothing panicked, and the models agreed.
+
+### Bugs
+
+**1. Over https, a whole body that ends with its connection can be thrown away, so the service can't
+be checked.** The contract is `route a GET /a { body { x: int } }`. The service is Python's
+`http.server` on a socket wrapped by `ssl`, and `SSL_CERT_FILE` names its authority. It answers 200
+and `{"x":"bad"}` with no `Content-Length`, and closes without TLS's `close_notify`, as it does by
+default. curl and Python's `urllib` both read that body.
+- Right: one request, `$.x is int` is broken, and exit 1. With `{"x":1}`, exit 0. The same service
+  gets those over http. NOTES.md only counts such a body as unanswered if it's empty or "the start of
+  some JSON", and its rule 2 says that a promise which a response broke is marked as broken.
+- Seen: three requests, every promise about the body is untested, and it exits with 3, for either
+  body. The report says `responded with 200, but its body only ended because the connection closed,
+  … (to accept that, set Request.allow_close_delimited)`, which no user can set.
+- HTTP/1.1 with `Connection: close` does the same, and a promised 404 is said to have "broke off".
+  If the service sends `close_notify`, the body is judged.
+
+### For the owner to decide
+
+Each was seen.
+
+A run can pass although something is wrong:
+- An empty `SERVICE_TOKEN`, as a CI job gets for a missing secret, sends no token and gives no
+  warning. A service that shows strangers an empty listing then exits with 0, without `--strict`.
+- An item whose `id: text` is `""` leads nowhere. If another item's link holds, the run exits with 0,
+  even with `--strict`. The line does count it, as "1 empty".
+
+Requests:
+- An identifier that breaks its type is still sent, though such a cursor isn't. With `id: int`,
+  `{"id":"export"}` calls `/orders/export`, and the link is kept. Is that steering, under rule 6?
+- Over http, a body that's cut off by the connection's closing isn't asked for again, so one such
+  fault exits with 3. With a `Content-Length`, the same cut gets up to three tries.
+- `http_proxy` and `HTTP_PROXY` are ignored, so a service that's only reached by a proxy is
+  unanswered.
+
+The report:
+- A key in the command's URL is printed if a broken `pages` quotes an address that repeats it, as
+  with `ORIGIN?key=SECRET` and a `next` of `"http://internal/o?key=SECRET&p=2"`.
+- A broken `=` shows the first 100 bytes of each text, so two that differ later can read the same.
+- A route is "not called, as no identifier was found for it" when one was found, but wasn't safe.
+
+Load:
+- A shape is copied wherever it's used. With 20 shapes that each have two optional fields of the one
+  before, the body `{}` takes 31 s and 7.6 GiB, and gives 3 million untested promises.
