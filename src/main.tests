@@ -793,6 +793,44 @@ test "an address can't lead a request, or the token, to another host or path" {
   })
 }
 
+test "a next page at another place is left out, and breaks nothing" {
+  serve_first_page(each("/v1/a/page/2", "/v1/a/?page=2", "a?page=2", "?q=é"))
+  with_contract(addressed, () => {
+    run = run_command("shop.contract {peer_address("shop")}/v1 {each("", "--sample 1")}")
+    expect run.exit_code == 3 and Peers.requests.size == 1
+    expect run.stdout.lines().last_items(8) == [
+      "  untested  $.data is paged through $.next",
+      "            GET /a: $.next is an address that can't be followed",
+      "  untested  $.total counts $.data",
+      "            GET /a: $.data is in an incomplete listing",
+      "",
+      "a: 1 address left out, as a page gave one that can't be followed",
+      "",
+      "7 kept, 0 broken, 2 untested (1 request)",
+    ]
+  })
+}
+
+test "the query of an address that can't be followed isn't printed" {
+  serve_first_page("https://shop.example/v1/a?key=SECRET&page=2")
+  with_contract(addressed, () => {
+    run = run_command("shop.contract '{peer_address("shop")}/v1?key=SECRET' --all")
+    expect not (run.stdout + run.stderr).contains("SECRET")
+    expect run.exit_code == 3 and Peers.requests.map(each => each.query["key"]) == ["SECRET"]
+  })
+}
+
+test "a malformed address breaks `pages`, and isn't counted as left out" {
+  serve_first_page(each("http://[", "?q=a b"))
+  with_contract(addressed, () => {
+    run = run_command("shop.contract {peer_address("shop")}/v1")
+    expect run.exit_code == 1 and Peers.requests.size == 1 and not run.stdout.contains("left out")
+    expect run.stdout.contains(
+      "broken    $.data is paged through $.next\n            GET /a: $.next is the text "
+    )
+  })
+}
+
 test "an error at a next page's address leaves the listing incomplete" {
   serve_first_page("/v1/a?cursor=b")
   Peers.upset("/v1/a at b", [FakeResponse { status: 500 }])
