@@ -754,6 +754,58 @@ test "wherever its pages lead, a listing requests no address twice" (
   expect run.marked("broken") == [through]
 }
 
+// The parts of addresses that are well formed, wherever they lead.
+const origins: List<Str> = [
+  "",
+  origin,
+  "HTTPS://Shop.Example:443",
+  "//shop.example",
+  "http://shop.example",
+  "https://shop.example:8443",
+  "https://shop.example.",
+  "https://%73hop.example",
+  "https://ann:pw@shop.example",
+  "https://bücher.example",
+  "http://api_1",
+  "http://10.0.0.7:",
+  "http://[::1]:80",
+  "ftp://other.example",
+  "file://",
+]
+
+const paths: List<Str> = [
+  "",
+  "/v1/orders",
+  "/v1/orders/",
+  "/v1/orders/page/2",
+  "/v1/a/../orders",
+  "/é",
+  `/v1\orders`,
+  "/a//b:c",
+  "/%",
+  "/[",
+]
+
+const page_names: List<Str> = ["2", "é", `{"a":1}`, "<b>", `a\b`, "100%", "http://[", "1#top"]
+
+fn pick(choices: [Str], at: u8) -> Text { choices[Int(at) % choices.size] }
+
+test "a well-formed address is either followed or left out, and never blamed" (picks: [u8; 3]) {
+  start = each(pick(origins, picks[0]) + pick(paths, picks[1]), "orders", "../orders", "12:30")
+  next = "{start}?key=SECRET&page={pick(page_names, picks[2])}"
+  run = check_with(addressed, each(none, 2), address => {
+    if address == address_a { order_page([1], next, 2) } else { order_page([2], none, 2) }
+  })
+
+  expect run.marked("broken").is_empty()
+  if run.requests.size == 2 {
+    expect run.strict_exit_code == 0
+  } else {
+    expect run.exit_code == 3 and run.report.contains("\norders: 1 address left out, ")
+    expect run.marked("untested").has(through) and not run.report.contains("SECRET")
+  }
+}
+
 test "a listing's violations are those of one answer, each at its own page and place" (
   split: Split,
 ) {
