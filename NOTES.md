@@ -1,10 +1,7 @@
 # Notes
 
 ## Open questions
-- May a next page's address have another path than its listing, as `/orders/page/2` has? The ticket
-  on `through` would follow any address, but rule 6 outranks it, and nothing tells that path from
-  `/orders/2/cancel`. So here it can't be followed, and breaks `pages`. Allowing it would take an
-  exception to rule 6, or a way for the contract to name the later pages' path.
+None.
 
 ## Rules that must always hold
 1. A promise that no response exercised is never marked as kept.
@@ -23,6 +20,8 @@
 10. However it is split, a complete listing gets the same `sorted`, `unique`, `count` and `in`
     verdicts as it would in one answer, whether its pages are reached by cursor or by address.
 11. No listing requests one address twice, retries aside, whether it's given whole or relative.
+12. An address that's well formed and not a repeat never breaks `pages`, and a run that couldn't
+    follow one never exits with 0.
 
 ## Other rules
 - A service that doesn't answer isn't breaking its promises. They're untested, and the run exits
@@ -60,14 +59,20 @@
   in the path's query if a name there decodes to it. Page numbers start from 0 or more.
 - A cursor's type can't be `any`. A cursor has been used if it would be sent as the same text, so
   1.0 isn't 1. Two pages' items are equal as they are for `=`.
-- A cursor or an address that has been used, or an address that can't be followed, breaks `pages`
-  even if its page's list breaks its type. One that breaks its own type doesn't.
+- A cursor or an address that has been used, or a malformed address, breaks `pages` even if its
+  page's list breaks its type. One that breaks its own type doesn't. The same goes for leaving out
+  an address that can't be followed.
 - A page with no items doesn't end a listing that's paged by cursor or by address.
 - A next page's address has to have the scheme, host, port and path of its listing's first page, and
   no user name. The host's case, a default port, `.` and `..`, and escapes in the path may differ,
   and the path is sent as it was for the first page. A fragment or an empty query is dropped.
 - An address can't be followed if it can't be sent as it's written: if it has a space, a control
   character, a backslash, `"`, `<`, `>` or anything but ASCII. Nor can one like `orders?page=2`.
+- A host is malformed unless, with its escapes decoded, it's a name or an IP address that all
+  programs read alike. So `a..b` and `127.1` are, and so is the empty host of `http:///a`. A text
+  with no `//` before its path has no host. U+0080 to U+009F are control characters too.
+- The lines about an address that's left out don't quote it. But a broken `pages` quotes a malformed
+  or repeated one, and a link or an agreement on its field treats it like any text.
 - An address has been requested if its query is spelled the same, so `?a=%62` isn't `?a=b`.
 - The query of the command's URL goes with every page. An address that repeats one of its parameters
   doesn't send it twice, and one that gives it another value can't be followed.
@@ -100,7 +105,8 @@
   each of its addresses can take three timeouts.
 - A service that asks for a short wait again and again is waited for each time, up to two minutes a
   try. Only five unanswered requests in a row end a route.
-- An address that's left out uses up a place in `--sample`. Those beyond it are "not sampled".
+- An address that's left out uses up a place in `--sample`. Those beyond it are "not sampled". One
+  that can't be followed uses up none, and is counted once for each listing that gives it.
 - A character that could drive a terminal is shown as a JSON escape, such as `\u202e`.
 - A body that repeats a name in an object, or has half of a surrogate pair, breaks "the body is
   JSON", and is no evidence for anything else. That goes for a field that the contract doesn't list

@@ -38,6 +38,7 @@ After a 429 with `Retry-After`, no request goes to any route until that time has
 over 120 seconds, nothing more is sent. A route also gets no more once five of its requests in a row
 have gone unanswered, and a listing gets no more after 10,000 pages. Each route's addresses that
 were left out get one line in the report for each cause, and promises pass over them as "not sent".
+A next page's address that can't be followed is left out too, as below.
 
 | Exit code | |
 |-|-|
@@ -121,6 +122,10 @@ written. **It's only followed if it has the host and the path of the listing's f
 a service can't send the check, or its token, anywhere else. If URL is `https://shop.example/v1`,
 then `/orders` can go on to `/v1/orders?page=2`, but not to `/v1/orders/page/2`.
 
+An address that can't be followed is the checker's limit, and breaks no promise. It counts as left
+out, even under `--sample`, and `pages` passes over its listing without quoting it. But one that has
+a space, a control character, or a malformed host or port is *malformed*, and breaks `pages`.
+
 A list that's paged by number or offset can't be `nonempty`, unless it, or an object that holds it,
 is `optional` or `nullable`. No page could end it.
 
@@ -131,16 +136,16 @@ checked. A listing is one list: `sorted`, `unique` and `count` on it span its pa
 can't have the paged list itself on its right, or an object that holds it.
 
 `pages` is kept by a listing that ends after two or more pages. It's broken by a cursor or an
-address that the listing has already used, or by an address that can't be followed. By number or
+address that the listing has already used, or by a malformed address. By number or
 offset, it's broken by a page with the same items as the one before. That has a limit: a sound
 listing with two equal pages in a row, such as `[0, 0]` and `[0, 0]`, breaks it too, and a service
 that goes round a longer circle is followed for all 10,000 pages.
 
-A listing is **incomplete** if it stops like that, or at a page that's unanswered, left out, not
-sampled, of the wrong status or not JSON, or whose list, cursor or address, or an object that holds
-them, breaks its type. Then `sorted`, `unique` and `=` judge the items that came. A spanning `count`
-can only be broken, by too many items, and `in` can only hold. The rest is passed over as "in an
-incomplete listing".
+A listing is **incomplete** if it stops like that, at an address that can't be followed, or at a
+page that's unanswered, left out, not sampled, of the wrong status or not JSON, or whose list,
+cursor or address, or an object that holds them, breaks its type. Then `sorted`, `unique` and `=`
+judge the items that came. A spanning `count` can only be broken, by too many items, and `in` can
+only hold. The rest is passed over as "in an incomplete listing".
 
 ## How sure it is
 
@@ -181,8 +186,10 @@ A *real* value is one that's present and not null.
 - A cursor or an address is never followed to a page that the listing has already requested with the
   same spelling. Keeping track of those pages is only tested, as is that a whole and a relative
   address come out the same.
-- `pages` holds just for a complete listing of two or more pages, and is broken just where a repeat,
-  or an address that can't be followed, was found. Finding those rightly is only tested.
+- `pages` holds just for a complete listing of two or more pages, and is broken just where a repeat
+  or a malformed address was found. Finding a repeated cursor or page rightly is only tested.
+- An address only breaks `pages` if it's malformed, or its listing has requested it. Any other that
+  can't be followed counts as left out. Which addresses are malformed is only tested.
 - `sorted` and `unique` judge the items of all the pages that came as one list, by the rules above.
   Each violation names its own page and its place there. Naming the other item's page is only
   tested, as is that every split gives the same verdicts as one answer, by address as by cursor.

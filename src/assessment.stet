@@ -42,7 +42,7 @@ pub fn assess(contract: Contract, crawl: Crawl) -> Assessment {
 
   // And a section tells of addresses that were left out just if there are any.
   claim result.sections.all(each => each.left_out.is_empty())
-    == every answers in crawl.exchanges { answers.all(exchange => exchange.outcome is :sent(_)) }
+    == every answers in crawl.exchanges { leave_nothing_out(answers) }
 
   var order = crawl.order
   for index, _ in contract.routes {
@@ -96,22 +96,26 @@ fn section(contract: Contract, crawl: Crawl, index: Size) -> Section {
 fn left_out(exchanges: [Exchange]) -> List<LeftOut> {
   // Each cause that came up is told of, with all of its addresses.
   claim every each in result {
-    each.count > 0
-      and each.count == exchanges.count(other => other.outcome == :left_out(each.cause))
+    each.count > 0 and each.count == exchanges.count(other => other.leaves_out(each.cause))
   }
 
   claim every exchange in exchanges {
     if exchange.outcome is :left_out(cause) { result.any(each => each.cause == cause) }
   }
 
-  claim result.is_empty() == exchanges.all(each => each.outcome is :sent(_))
+  claim every exchange in exchanges {
+    if exchange.sequel is :out_of_reach(_) { result.any(each => each.cause == :out_of_reach) }
+  }
+
+  claim result.is_empty() == leave_nothing_out(exchanges)
 
   Cause.all
-    .map(cause => LeftOut {
-      count: exchanges.count(each => each.outcome == :left_out(cause)),
-      cause,
-    })
+    .map(cause => LeftOut { count: exchanges.count(each => each.leaves_out(cause)), cause })
     .filter(each => each.count > 0)
+}
+
+spec fn leave_nothing_out(exchanges: [Exchange]) -> Bool {
+  exchanges.all(each => each.outcome is :sent(_) and each.sequel is not :out_of_reach(_))
 }
 
 pub fn Assessment.count(self, verdict: Verdict) -> Int {

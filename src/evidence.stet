@@ -18,6 +18,7 @@ pub table Gap  | label: Str                 | phrase: Str {
   not_json     | "not JSON"                 | "isn't JSON"
   one_page     | "with one page"            | "ends on its first page"
   incomplete   | "in an incomplete listing" | "is in an incomplete listing"
+  out_of_reach | "that can't be followed"   | "is an address that can't be followed"
 }
 
 // A report never has the same words for two gaps.

@@ -12,6 +12,7 @@ pub table Cause | reason: Str {
   long_wait     | "the service asked for a wait of over 120 seconds"
   no_answers    | "five requests in a row went unanswered"
   long_listing  | "a listing went on after 10,000 pages"
+  out_of_reach  | "a page gave one that can't be followed"
 }
 
 pub type Outcome = sent(Reply) | left_out(Cause)
@@ -20,7 +21,8 @@ pub type Outcome = sent(Reply) | left_out(Cause)
 pub type Sequel =
   | end
   | next_page(Url, Progress)
-  | dead_end(place: Text, problem: Text)  // it goes round in a circle, or can't be followed
+  | dead_end(place: Text, problem: Text)  // it goes round in a circle, or its address is malformed
+  | out_of_reach(place: Text)             // its address is well formed, but can't be followed
   | unknown
 
 pub data Exchange {
@@ -38,6 +40,12 @@ pub spec fn Exchange.key(self) -> CallKey { CallKey { address: @address, start: 
 pub fn Exchange.next_page(self) -> Call? {
   :next_page(path, before) = @sequel else return none
   Call { path, arguments: @arguments, before }
+}
+
+// Whether the run gave up, for this cause, on its address or on the one that it gives for the next
+// page.
+pub fn Exchange.leaves_out(self, cause: Cause) -> Bool {
+  @outcome == :left_out(cause) or cause == :out_of_reach and @sequel is :out_of_reach(_)
 }
 
 pub fn Exchange.status(self) -> u16? {

@@ -138,12 +138,14 @@ pub fn Listing.judge_paging(self, rule: PageRule) -> Look {
       result.finding is :passed_over(_, _)
     }
     :dead_end(place, problem) => result.finding == :violated(place, problem)
+    :out_of_reach(place) => result.finding == :passed_over(place, :out_of_reach)
     :next_page(_, _) | :unknown => result.finding is :passed_over(_, :incomplete)
   }
 
   finding: Finding = match @last().sequel {
     :end => if @pages.size > 1 { :held } else { :passed_over(rule.list.text_from("$"), :one_page) }
     :dead_end(place, problem) => :violated(place, problem)
+    :out_of_reach(place) => :passed_over(place, :out_of_reach)
     :next_page(_, _) | :unknown => return @pass_over_rest(rule.list)
   }
 
@@ -200,6 +202,29 @@ pub fn sequel(
       or page.address != path and earlier.all(each => each.address != path)
   }
 
+  // An address is only a dead end if it's malformed, or leads back to such a page. Any other that
+  // can't be followed is out of reach, and nothing else is.
+  claim if route.paging is some(rule)
+      and rule.form is :through(place)
+      and page.body(route) is :usable(tree)
+      and result is not :end | :unknown {
+    marker = place.select_one(selector.root(tree, page.address))
+    marker.value is some(:text(given))
+      and rule.path.fill(page.arguments) is some(first)
+      and match next_page.resolve(site, first, given) {
+        some(path) => result is :next_page(_, _)
+          or result is :dead_end(_, _)
+            and (page.address == path or earlier.any(each => each.address == path))
+        none => if next_page.is_malformed(given) {
+          result is :dead_end(_, _)
+        } else {
+          result == :out_of_reach(marker.place)
+        }
+      }
+  }
+
+  claim route.is_paged_by_address() or result is not :out_of_reach(_)
+
   // A dead end is at the place of the cursor or the address, or else the list's.
   claim if result is :dead_end(place, problem) {
     route.paging is some(rule)
@@ -227,11 +252,7 @@ pub fn sequel(
     return if is_list_sound { :end } else { :unknown }
   }
 
-  path = next_path(site, rule, page, body, before) else {
-    reason =
-      ", which can't be followed: it has to be a valid address at the listing's host and path"
-    return dead_end(rule, body, reason)
-  }
+  path = next_path(site, rule, page, body, before) else return not_followed(rule, body)
 
   if repeated(route, rule, page, earlier, path) is some(reason) {
     return dead_end(rule, body, reason)
@@ -243,6 +264,16 @@ pub fn sequel(
 fn dead_end(rule: PageRule, body: Spot, reason: Str) -> Sequel {
   marker = rule.marker().select_one(body)
   :dead_end(marker.place, "is {values.describe(marker.value)}{reason}")
+}
+
+// What follows a page whose address can't be followed. Only a malformed one is the service's fault.
+fn not_followed(rule: PageRule, body: Spot) -> Sequel {
+  marker = rule.marker().select_one(body)
+  if marker.value is some(:text(given)) and next_page.is_malformed(given) {
+    return dead_end(rule, body, ", which can't be followed: it isn't a well-formed address")
+  }
+
+  :out_of_reach(marker.place)
 }
 
 // The request for the page after `page`, or none if that gives an address that can't be followed.

@@ -483,16 +483,38 @@ test "an address that the listing has requested breaks `pages`" {
   ]
 }
 
-test "an address that can't be followed breaks `pages`, and its page is still judged" {
-  next = each("http://[", "https://other.example/v1/orders?page=3", "/v1/admin")
+test "a malformed address breaks `pages`, and its page is still judged" {
+  next = each("http://[", "https://shop.example:x/v1/orders?page=3", "/v1/orders?q=a b")
   run = check_with(addressed, none, _ => order_page([1, 2], next))
   expect run.requests == [address_a] and run.exit_code == 1
   expect run.marked("broken") == [through] and run.marked("untested") == [counts]
   expect run.verdict("$.data is unique by @.id") == "kept"
   expect run.details(through) == [
     "GET {address_a}: $.next is the text \"{next}\", which can't be followed: "
-      + "it has to be a valid address at the listing's host and path",
+      + "it isn't a well-formed address",
   ]
+}
+
+test "an address at another place leaves `pages` untested, and its page is still judged" {
+  next = each("https://other.example/v1/orders?page=3", "/v1/admin")
+  run = check_with(addressed, none, _ => order_page([1, 2], next))
+  expect run.requests == [address_a] and run.exit_code == 3
+  expect run.marked("untested") == [through, counts]
+  expect run.verdict("$.data is unique by @.id") == "kept"
+  expect run.details(through) == ["GET {address_a}: $.next is an address that can't be followed"]
+}
+
+test "a listing that can't be followed takes nothing from the others, or from the sample" {
+  run = check_with(shared_pages, each(none, 3), address => match address {
+    "/users" => "[1, 2]"
+    "/notes?from=1" => `{"data": [1], "total": 1, "next": "/v1/notes/page/2"}`
+    "/notes?from=2" => `{"data": [2], "total": 1, "next": "?from=3"}`
+    else => `{"data": [3], "total": 1}`
+  })
+
+  expect run.marked("kept")
+    .has("{through}  (GET /notes?from=3; 1 checked, 1 that can't be followed)")
+  expect run.report.contains("\nnotes: 1 address left out, ") and run.exit_code == 3
 }
 
 test "an empty address ends the listing" {

@@ -788,7 +788,7 @@ test "an address can't lead a request, or the token, to another host or path" {
     shop = peer_address("shop")
     serve_first_page(each("{peer_address("other")}/v1/a?cursor=b", "{shop}/a", "/v1/admin"))
     run = run_command("SERVICE_TOKEN=placeholder shop.contract {shop}/v1")
-    expect run.exit_code == 1 and run.stdout.contains(", which can't be followed")
+    expect run.exit_code == 3 and run.stdout.contains(" is an address that can't be followed")
     expect Peers.requests.size == 1
   })
 }

@@ -27,6 +27,19 @@ pub spec fn has_path_of(next: Str, first: Str) -> Bool {
   next.cut('?').0 == first.cut('?').0 or first == "/" and next.starts_with("?")
 }
 
+// Whether the address has a space, a control character, or a malformed host or port.
+pub fn is_malformed(given: Str) -> Bool {
+  if given.chars.any(c => c is '\u{0}'..=' ' | '\u{7f}'..='\u{9f}') { return true }
+
+  // `raw_parts` also refuses a backslash or an odd scheme, so it only gets a start that has a host.
+  start = given.cut('\\').0
+  (scheme, some(_)) = start.cut_text("//") else return false
+  if Url.raw_parts("{scheme}//host")?.host is none { return false }
+
+  host = Url.raw_parts(start)?.host else return true
+  not host.is_empty() and Url.host_kind(host.percent_decode() else host) is none
+}
+
 // Returns what follows the site's URL in `given`, if that has the host and the path of `own`.
 fn request_at(site: web.Site, own: Str, own_path: Str, given: Str) -> Url? {
   has_scheme = (try Url.raw_parts(given)).scheme is not none

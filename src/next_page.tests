@@ -61,6 +61,18 @@ test "a text that isn't an address, or can't be sent as it's written, isn't foll
   expect read("?a={each(" ", "\r\n", "\u{0}", "\u{7f}", "é", `\`, `"`, "<", ">")}") is none
 }
 
+test "a space, a control character, or a bad host or port is malformed" {
+  expect is_malformed("/orders?a={each(" ", "\t", "\r\n", "\u{0}", "\u{7f}", "\u{85}")}")
+  host = each("", "[", "[zz]", "a<b", "a..b", "a%zz", "999.1.1.1", "a:b", "a:65536", ":80")
+  expect is_malformed("{each("http:", "")}//{host}{each("", "/orders?p=2", `/a\b`)}")
+}
+
+test "a text with no host isn't malformed, however odd it is" {
+  expect not is_malformed(
+    each("abc", "#a", "https:?a", "12:30", "/a//[", "?a=//[", `\\[`, "\u{a0}")
+  )
+}
+
 test "an identifier in the path may come back with other escapes, but not as another" {
   first: Url = "/users/a%40b%2Fc/notes"
   expect read("/v1/users/{each("a@b%2Fc", "a%40b%2fc")}/notes?p=2", first) == "{Str(first)}?p=2"
