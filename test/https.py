@@ -1,0 +1,75 @@
+#!/usr/bin/env python3
+# Runs the built program, $PROGRAM, against bodies that end with their connection. The https service
+# closes without TLS's close_notify.
+import http.server
+import os
+import pathlib
+import shutil
+import ssl
+import subprocess
+import sys
+import threading
+
+if not shutil.which("openssl"):
+    pathlib.Path(os.environ["SKIP_FILE"]).write_text("it needs openssl to make a certificate")
+    sys.exit()
+
+answer = {}
+seen = []
+
+
+class Handler(http.server.BaseHTTPRequestHandler):
+    def do_GET(self):
+        seen.append(self.path)
+        self.wfile.write(answer["head"].encode() + b"\r\n\r\n" + answer["body"])
+
+    def log_message(self, *_):
+        pass
+
+
+def make_certificate(name, *options):
+    command = ["openssl", "req", "-x509", "-newkey", "rsa:2048", "-nodes", "-subj", f"/CN={name}"]
+    command += ["-keyout", f"{name}.key", "-out", f"{name}.pem", *options]
+    subprocess.run(command, check=True, capture_output=True)
+
+
+make_certificate("authority")
+make_certificate(
+    "service", "-CA", "authority.pem", "-CAkey", "authority.key",
+    "-addext", "basicConstraints=CA:FALSE", "-addext", "subjectAltName=IP:127.0.0.1",
+)
+context = ssl.SSLContext(ssl.PROTOCOL_TLS_SERVER)
+context.load_cert_chain("service.pem", "service.key")
+
+ports = {"http": int(os.environ["PORT"]), "https": int(os.environ["PORT"]) + 1}
+for scheme, port in ports.items():
+    server = http.server.HTTPServer(("127.0.0.1", port), Handler)
+    if scheme == "https":
+        server.socket = context.wrap_socket(server.socket, server_side=True)
+    threading.Thread(target=server.serve_forever, daemon=True).start()
+
+
+# Returns the exit code, the number of tries and the report.
+def check(scheme, body, status=200, head="HTTP/1.0 {} X"):
+    answer.update(head=head.format(status), body=body)
+    seen.clear()
+    contract = pathlib.Path("a.contract")
+    contract.write_text("route a GET /a { status %d body { x: int } }" % status)
+    command = [os.environ["PROGRAM"], contract, f"{scheme}://127.0.0.1:{ports[scheme]}"]
+    env = {**os.environ, "SSL_CERT_FILE": os.path.abspath("authority.pem")}
+    run = subprocess.run(command, capture_output=True, text=True, timeout=60, env=env)
+    assert run.stderr == "", run
+    return run.returncode, len(seen), run.stdout
+
+
+for status in [200, 404]:
+    code, tries, report = check("https", b'{"x":"bad"}', status)
+    assert (code, tries) == (1, 1) and "broken    $.x is int\n" in report, report
+
+    code, tries, report = check("https", b'{"x":1}', status)
+    assert (code, tries) == (0, 1) and "\n4 kept, 0 broken, 0 untested" in report, report
+
+    for body in [b'{"x":', b""]:
+        code, tries, report = check("https", body, status)
+        assert code == 3 and f"kept      the status is {status}" in report, report
+        assert "No whole answer came for:\n  GET /a: " in report, report
