@@ -73,3 +73,10 @@ for status in [200, 404]:
         code, tries, report = check("https", body, status)
         assert code == 3 and f"kept      the status is {status}" in report, report
         assert "No whole answer came for:\n  GET /a: " in report, report
+
+# Wherever a body stops, and whatever its status is, the scheme makes no difference.
+for head in ["HTTP/1.0 {} X", "HTTP/1.1 {} X\r\nConnection: close"]:
+    for status in [200, 302, 404]:
+        for body in [b'{"x":1}}'[:size] for size in range(9)] + [b"12", b"<p>"]:
+            plain, secure = (check(scheme, body, status, head) for scheme in ports)
+            assert plain == secure, (head, status, body, plain, secure)
