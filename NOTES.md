@@ -112,7 +112,8 @@ None.
   JSON", and is no evidence for anything else. That goes for a field that the contract doesn't list
   too. Its content type isn't checked.
 - If only the connection's closing ends a body, and it's the start of some JSON, it may have been
-  cut off, and counts as unanswered. An empty one does too.
+  cut off, and counts as unanswered. An empty one does too. That's the same over https, with or
+  without TLS's `close_notify`.
 - A body over 1 GiB or 10,000 levels deep can't be read, and counts as unanswered. Its first 1 GiB
   is still fetched.
 - Every body stays in memory until the report. A list of digits takes about 75 times its size.

@@ -93,8 +93,9 @@ fn Service.send(edit self, path: Url) -> web.SendResult? {
   }
 
   // `truncate_body` keeps the headers of a 429 whose body breaks off. `decompress` would lose them
-  // if its gzip is damaged, so that's left to `unzipped`.
-  call = web.Request { max_body: json.max_size, truncate_body: true }
+  // if its gzip is damaged, so that's left to `unzipped`. If only the connection's closing ends a
+  // body, its JSON tells whether it's whole, over https as over http.
+  call = web.Request { max_body: json.max_size, truncate_body: true, allow_close_delimited: true }
   result = @api.send(path, call)
   if requested_wait(result, Clock.now()) is some(wait) { @pause = pause_for(wait) }
 
