@@ -133,6 +133,27 @@ test "the token is sent, and never printed" {
   })
 }
 
+test "an empty token is refused, and nothing is sent" {
+  Peers.serve("/books", "[]")
+  with_contract(books, () => {
+    url = each(peer_address("shop"), "https://shop.example", "http://shop.example")
+    stderr = "contract-check: SERVICE_TOKEN is set, but empty\n"
+    expect run_command("SERVICE_TOKEN= shop.contract {url}")
+      == CommandResult { exit_code: 2, stderr }
+    expect Peers.requests.is_empty()
+  })
+}
+
+test "with no token, none is sent, and URL may be any http address" {
+  Peers.serve("/books", "[]")
+  with_contract(books, () => {
+    expect check() is CommandResult { exit_code: 0, stderr: "", .. }
+    expect Peers.requests[0].header("authorization") is none
+    expect run_command("shop.contract http://shop.example")
+      is CommandResult { exit_code: 3, stderr: "", .. }
+  })
+}
+
 test "gzip is asked for, and undone" {
   Peers.upset("/books", [Packing.zipped.pack(FakeResponse { body: `[{"id": 1}]` })])
   with_contract(books, () => {
