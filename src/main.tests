@@ -144,6 +144,18 @@ test "an empty token is refused, and nothing is sent" {
   })
 }
 
+test "whatever the token is set to, it's either sent or refused" {
+  token = each("", " ", "a") + each("", "\t", "é", "Bearer ") + each("", " ", "b")
+  with_contract(books, () => {
+    run = run_command("SERVICE_TOKEN='{token}' shop.contract {peer_address("shop")}")
+    if run.exit_code == 2 {
+      expect run.stderr.contains("SERVICE_TOKEN") and Peers.requests.is_empty()
+    } else {
+      expect Peers.requests[0].header("authorization") == "Bearer {token}"
+    }
+  })
+}
+
 test "with no token, none is sent, and URL may be any http address" {
   Peers.serve("/books", "[]")
   with_contract(books, () => {
