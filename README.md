@@ -32,7 +32,8 @@ Part of the report:
 | `--strict` | Fail if a promise is untested |
 | `--all` | List every violation, and not just each promise's first five |
 
-If `SERVICE_TOKEN` is set, it's sent as a bearer token, over https or to this machine.
+If `SERVICE_TOKEN` is set, it's sent as a bearer token, over https or to this machine. If it's set
+but empty, nothing is sent, and the run exits with 2.
 
 After a 429 with `Retry-After`, no request goes to any route until that time has passed. If that's
 over 120 seconds, nothing more is sent. A route also gets no more once five of its requests in a row
@@ -44,7 +45,7 @@ A next page's address that can't be followed is left out too, as below.
 |-|-|
 | 0 | Nothing is broken, every request was answered, and no address was left out |
 | 1 | A promise is broken |
-| 2 | The contract or the command line is wrong, or the report couldn't be written |
+| 2 | The contract, the command line or the token is wrong, or the report couldn't be written |
 | 3 | Nothing is broken, but a request wasn't answered, an address was left out, or with `--strict` a promise is untested |
 
 An address that's beyond `--sample`, or whose identifier isn't safe to send, isn't requested, but

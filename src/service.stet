@@ -1,14 +1,13 @@
 // The service that's being checked. This is the only module that calls it.
 import backoff
-import error
 import gzip
 import json
-import settings
 import tasks
 import time
 import web
 import ./contract { Status }
 import ./reply { Reply }
+import ./token
 
 pub type Service { api: web.Client, pause: Pause = :until(MonotonicTime.distant_past()) }
 
@@ -19,14 +18,7 @@ const too_many_requests: u16 = 429
 const longest_wait = 120s
 
 pub fn at(url: Url, timeout: Duration) -> Service {
-  auth: web.Auth? = if settings.has("SERVICE_TOKEN") {
-    web.bearer_from_env("SERVICE_TOKEN", url) catch _ {
-      fail error.other("SERVICE_TOKEN has to be the token alone, and URL https or on this machine")
-    }
-  } else {
-    none
-  }
-
+  auth = token.from_env(url)
   headers: List<(Text, Text)> = [("accept", "application/json"), ("accept-encoding", "gzip")]
   Service { api: web.Client { site: web.site(url), auth, timeout, headers } }
 }
