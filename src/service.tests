@@ -1,6 +1,9 @@
 import gzip
 import ./address
+import ./assessment
+import ./crawl
 import ./helpers { tree }
+import ./parser/parser
 
 // Returns the reply to one call, and how many requests it took.
 fn call(take replies: List<web.SendResult>, promised: Status = 200) -> (Reply, Int) {
@@ -142,4 +145,40 @@ test "gzip is undone, and a body whose gzip is damaged is asked for again" {
 test "an empty body, or one in another encoding, is judged as it came" {
   expect call([each(encoded("gzip", []), encoded("br", gzip.compress("1")))])
     is (Reply { status: some(200), body: :malformed(_, _) }, 1)
+}
+
+const origin = "https://shop.example"
+
+// Checks the service at `url`, which answers with these bodies in turn. Returns what follows the
+// origin in each request, and the exit code with --strict. A scene's fake can't see a path's last
+// slash.
+fn check_at(url: Url, contract_text: Str, bodies: [Text]) -> (List<Text>, u8) {
+  parsed = parser.parse(contract_text)
+  var http = web.FakeHttp { replies: bodies.map(body => web.reply(200, body)) }
+  var service = at(url, 10s)
+  answers = with Http = edit http {
+    crawl.run(parsed, service.site(), none, (path, promised) => service.get(path, promised))
+  }
+
+  seen = http.sent.map(request => Text(Str(request.url).trim_prefix(origin)))
+  (seen, assessment.assess(parsed, answers).exit_code(is_strict: true))
+}
+
+fn paged_at(path: Str, form: Str) -> Text {
+  "route o GET {path} \{ body \{ data: list of int, next: nullable text \} pages $.data {form} \}"
+}
+
+fn two_pages(next: Str) -> List<Text> {
+  ["\{\"data\": [1], \"next\": \"{next}\"\}", `{"data": [], "next": null}`]
+}
+
+test "a route at / adds no slash to the URL's path, with or without a query" {
+  url: Url = "https://shop.example/v1/orders"
+  expect check_at(url, paged_at("/", "by cursor = $.next"), two_pages("b"))
+    == (["/v1/orders", "/v1/orders?cursor=b"], 0)
+  expect check_at(url, paged_at("/", "by page from 1"), two_pages("b"))
+    == (["/v1/orders?page=1", "/v1/orders?page=2"], 0)
+  expect check_at(url, `route o GET /?x=1 {}`, [""]) == (["/v1/orders?x=1"], 0)
+  expect check_at("https://shop.example/v1/orders/", `route o GET /?x=1 {}`, [""])
+    == (["/v1/orders/?x=1"], 0)
 }
