@@ -182,3 +182,34 @@ test "a route at / adds no slash to the URL's path, with or without a query" {
   expect check_at("https://shop.example/v1/orders/", `route o GET /?x=1 {}`, [""])
     == (["/v1/orders/?x=1"], 0)
 }
+
+test "every page of a listing goes to the URL's path, and then the route's" {
+  url: Url = each(
+    "https://shop.example",
+    "https://shop.example/?k=1",
+    "https://shop.example/v1",
+    "https://shop.example/v1/",
+    "https://shop.example/v%31?k=1",
+    "https://shop.example/v1/?k=1",
+  )
+
+  (own, path) = (Str(url).trim_prefix(origin).cut('?').0, each("/", "/a", "/a/"))
+  expected: Text = if path == "/" and own != "" { own } else { own.trim_suffix("/") + path }
+  (form, next) = each(
+    ("by p = $.next", "b"),
+    ("by p from 1", "b"),
+    ("by p as offset", "b"),
+    ("through $.next", "?p=2"),
+    ("through $.next", "{origin}{expected}?p=2"),
+  )
+
+  (seen, exit_code) = check_at(url, paged_at(path + each("", "?", "?x=1"), form), two_pages(next))
+  expect seen.map(each => Text(each.cut('?').0)) == [expected, expected] and exit_code == 0
+}
+
+test "a listing at / can't be led to its path with one slash more or less" {
+  (url, next): (Url, Str) =
+    each(("https://shop.example/v1", "/v1/"), ("https://shop.example/v1/", "/v1"))
+  contract = paged_at(each("/", "/?p=0"), "through $.next")
+  expect check_at(url, contract, two_pages(next + each("", "?p=1"))) is ([_], 3)
+}
