@@ -22,6 +22,7 @@ None.
 11. No listing requests one address twice, retries aside, whether it's given whole or relative.
 12. An address that's well formed and not a repeat never breaks `pages`, and a run that couldn't
     follow one never exits with 0.
+13. Every page of a listing reaches the service at the same path.
 
 ## Other rules
 - A service that doesn't answer isn't breaking its promises. They're untested, and the run exits
@@ -74,6 +75,8 @@ None.
 - The lines about an address that's left out don't quote it. But a broken `pages` quotes a malformed
   or repeated one, and a link or an agreement on its field treats it like any text.
 - An address has been requested if its query is spelled the same, so `?a=%62` isn't `?a=b`.
+- A route at `/` has the URL's path just as it's written, with or without a query. The report names
+  its requests from `/` all the same, as in `GET /?page=2`.
 - The query of the command's URL goes with every page. An address that repeats one of its parameters
   doesn't send it twice, and one that gives it another value can't be followed.
 - If any page of a listing has items, no line tells of its other pages' absent, null or empty lists,

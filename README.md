@@ -223,8 +223,8 @@ A *real* value is one that's present and not null.
 
 **Requests**
 
-Here an address is the part after URL. Joining the two is only tested, and goes wrong for a paged
-route at `/`, whose pages can gain or lose a slash (see REVIEWS.md).
+Here an address is the part after URL. Joining the two is only tested, as is that a route at `/` has
+URL's own path.
 
 - Every request is a GET that follows no redirect. It's to a fixed route, to an address that a
   link took from an earlier answer, or to an earlier answer's next page.

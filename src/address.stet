@@ -130,6 +130,15 @@ fn is_unsafe_part(part: Str) -> Bool {
   plain.split('/').any(name => not name.is_empty() and web.path_safe(name) != name)
 }
 
+// The address as the HTTP client has to be given it. That adds nothing to the URL's path for "/",
+// but would add a slash for "/?a".
+pub fn for_client(address: Url) -> Url {
+  claim if Str(address).starts_with("/?") { result == Str(address)[1..] } else { result == address }
+
+  if not Str(address).starts_with("/?") { return address }
+  Url.of_query(Str(address)[1..]) else panic("an address's query can be sent")
+}
+
 // Whether the template has no parameters, and is this address.
 pub spec fn Template.is_just(self, address: Str) -> Bool {
   @pieces.all(piece => piece is :literal(_)) and address == spelled(@pieces, Map())

@@ -1,6 +1,7 @@
 // Reads the address that a page gives for the next. The service only gets to choose its query.
 import url
 import web
+import ./address
 
 // Returns the request that `given` stands for, in the listing at `site` that starts at `first`.
 // That's none if it can't be sent as it's written, or is at another host or path.
@@ -8,24 +9,15 @@ pub fn resolve(site: web.Site, first: Url, given: Str) -> Url? {
   claim if result is some(next) { has_path_of(Str(next), Str(first)) }
 
   // Every page has the first one's path, so reading from that is reading from the page itself.
-  own = site.address_of(first) else panic("the first page was sent")
+  own = site.address_of(address.for_client(first)) else panic("the first page was sent")
   own_path = (Url.raw_parts(own) else panic("a request's address is a URL")).path
   request = try request_at(site, own, own_path, given)
   (path, query) = (Str(first).cut('?').0, Str(request).cut('?').1 else "")
-  if query.is_empty() { return Url.inside("/", path) }
-
-  // The path / adds nothing to the site's own, so a slash mustn't come before the query either.
-  if Str(first) == "/" and not own_path.ends_with("/") and Str(request).starts_with("?") {
-    return request
-  }
-
-  Url.inside("/", "{path}?{query}")
+  if query.is_empty() { Url.inside("/", path) } else { Url.inside("/", "{path}?{query}") }
 }
 
-// Whether two requests differ only in their queries. Both "" and "/" are the site's own path.
-pub spec fn has_path_of(next: Str, first: Str) -> Bool {
-  next.cut('?').0 == first.cut('?').0 or first == "/" and next.starts_with("?")
-}
+// Whether two requests differ only in their queries.
+pub spec fn has_path_of(next: Str, first: Str) -> Bool { next.cut('?').0 == first.cut('?').0 }
 
 // Whether the address has a space, a control character, or a malformed host or port.
 pub fn is_malformed(given: Str) -> Bool {

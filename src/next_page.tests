@@ -1,5 +1,3 @@
-import ./address
-
 const shop: Url = "https://shop.example/v1"
 
 // The request that an address leads to, in a listing that starts at `first`.
@@ -11,7 +9,7 @@ fn read(given: Str, first: Url = "/orders?size=2", base: Url = shop) -> Text? {
 fn sent(path: Url, base: Url = shop) -> Text? {
   var http = web.FakeHttp { replies: [web.reply(200)] }
   api = web.Client { site: web.site(base) }
-  status = with Http = edit http { api.send(path, web.Request {}).status() }
+  status = with Http = edit http { api.send(address.for_client(path), web.Request {}).status() }
   if status == 200 { Str(http.sent[0].url) } else { none }
 }
 

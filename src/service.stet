@@ -5,6 +5,7 @@ import json
 import tasks
 import time
 import web
+import ./address
 import ./contract { Status }
 import ./reply { Reply }
 import ./token
@@ -28,7 +29,7 @@ pub fn Service.site(self) -> web.Site { @api.site }
 // `promised` is the route's status. Returns none, and sends nothing, once the service has asked for
 // too long a wait.
 pub fn Service.get(edit self, path: Url, promised: Status) -> Reply? {
-  claim before web.Client.send(_, sent, _) { sent == path }
+  claim before web.Client.send(_, sent, _) { sent == address.for_client(path) }
   claim if result is some(reply) and reply.status is none { reply.body is :missing(_) }
   claim (result is none) == (old @pause is :for_good)
 
@@ -88,7 +89,7 @@ fn Service.send(edit self, path: Url) -> web.SendResult? {
   // if its gzip is damaged, so that's left to `unzipped`. If only the connection's closing ends a
   // body, its JSON tells whether it's whole, over https as over http.
   call = web.Request { max_body: json.max_size, truncate_body: true, allow_close_delimited: true }
-  result = @api.send(path, call)
+  result = @api.send(address.for_client(path), call)
   if requested_wait(result, Clock.now()) is some(wait) { @pause = pause_for(wait) }
 
   result

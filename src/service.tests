@@ -1,5 +1,4 @@
 import gzip
-import ./address
 import ./assessment
 import ./crawl
 import ./helpers { tree }
