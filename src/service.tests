@@ -96,6 +96,13 @@ test "a try that couldn't connect doesn't hide what an earlier one got" {
     is (Reply { status: some(200), body: :missing(_) }, 3)
 }
 
+test "a status that came is kept if the later tries get nothing, or a 429" {
+  later = each(web.SendResult.timed_out, :lost(:no_response), web.reply(429))
+  expect call([:truncated(200, :timed_out), later, later])
+    is (Reply { status: some(200), body: :missing(_) }, 3)
+  expect call([:truncated(200, :timed_out), later, web.reply(500)]).0.status == 500
+}
+
 test "a try isn't repeated where that can't help" {
   expect call([web.reply(429, headers: [("x-should-retry", "false")]), web.reply(200)]).1 == 1
   expect call([:not_sent(:tls_mismatch), web.reply(200)]).1 == 1
