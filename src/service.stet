@@ -42,6 +42,17 @@ pub fn Service.get(edit self, path: Url, promised: Status) -> Reply? {
     every web.Client.send(_, _, _) returned tried { not breaks(tried, promised) }
   }
 
+  // The reply has a status just if some try brought one, and it's one that a try brought.
+  claim every web.Client.send(_, _, _) returned tried {
+    if brings_status(tried) { result is some(reply) and reply.status is not none }
+  }
+
+  claim if result is some(reply) and reply.status is not none {
+    any web.Client.send(_, _, _) returned tried {
+      brings_status(tried) and tried.status() == reply.status
+    }
+  }
+
   // The client's own retries would only wait within one call, and hide all but the last try.
   var retries = backoff.Backoff(max_attempts: 3)
   var result = unzipped(try @send(path))
@@ -61,6 +72,10 @@ pub fn Service.get(edit self, path: Url, promised: Status) -> Reply? {
 
 spec fn breaks(tried: web.SendResult, promised: Status) -> Bool {
   tried.status() is some(status) and status != promised and status != 429
+}
+
+spec fn brings_status(tried: web.SendResult) -> Bool {
+  tried.status() is some(status) and status != 429
 }
 
 // Makes one try, as soon as the service allows it.
