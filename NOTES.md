@@ -23,6 +23,7 @@ None.
 12. An address that's well formed and not a repeat never breaks `pages`, and a run that couldn't
     follow one never exits with 0.
 13. Every page of a listing reaches the service at the same path.
+14. A later try that brings nothing never takes away what an earlier one showed.
 
 ## Other rules
 - A service that doesn't answer isn't breaking its promises. They're untested, and the run exits
@@ -92,8 +93,9 @@ None.
 - An identifier that would name another path, such as `..`, isn't sent. Nor is one that a server
   might decode into that or into a NUL, such as `%2e%2e`. Both are passed over as not safe to send.
 - A path can't have a parameter inside a percent escape, as `/a%{id}` does. Write `%25` for a `%`.
-- A timeout, a lost connection or a 429 is tried up to three times, and then counts as unanswered.
-  So 429 can't be promised. Any other status is an answer, a redirect included.
+- A timeout, a lost connection or a 429 is tried up to three times, and then counts as unanswered,
+  though a status that an earlier try brought still stands. So 429 can't be promised. Any other
+  status is an answer, a redirect included.
 - A body that breaks off is only asked for again if its status is the promised one, and is a 2xx or
   a redirect. The part that came is no evidence. A body whose gzip is damaged is treated alike. A
   response whose headers break off or are malformed has no status, and counts as a lost connection.
@@ -103,7 +105,8 @@ None.
 - A 429 whose headers are cut off, malformed or over 256 KiB has no usable `Retry-After`, since the
   HTTP client doesn't pass it on.
 - The requests that count toward a route's five are just those that the report lists as unanswered.
-  So a last 429 counts, and so does a body that can't be had, if the route promises one.
+  So a 429 counts if no try got another status, and so does a body that can't be had, if the route
+  promises one.
 - A route that promises no body has answered once it sends its status, even if it then stalls. So
   each of its addresses can take three timeouts.
 - A service that asks for a short wait again and again is waited for each time, up to two minutes a

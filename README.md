@@ -235,6 +235,7 @@ URL's own path.
 - Retries aside, no route is called twice with one address, unless it's paged by address. There each
   listing requests its own pages, and that no two listings start at one address is only tested.
 - A try with any status but the promised one, 429 aside, is its request's answer and its last try.
+  A request has a status just if one of its tries brought one, other than 429.
 - A route's addresses are left out for its silence just when five requests in a row to it have gone
   unanswered. A run that left out any address doesn't exit with 0. That the service sees nothing of
   those addresses is only tested.

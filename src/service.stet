@@ -55,19 +55,30 @@ pub fn Service.get(edit self, path: Url, promised: Status) -> Reply? {
 
   // The client's own retries would only wait within one call, and hide all but the last try.
   var retries = backoff.Backoff(max_attempts: 3)
-  var result = unzipped(try @send(path))
-  while is_worth_retrying(result, promised) and @pause is not :for_good and retries.wait() {
+  var latest = unzipped(try @send(path))
+  var answer = reply_from(latest)
+  while is_worth_retrying(latest, promised) and @pause is not :for_good and retries.wait() {
     invariant every web.Client.send(_, _, _) returned tried {
-      not breaks(tried, promised) or tried.status() == result.status()
+      (not breaks(tried, promised) or tried.status() == latest.status())
+        and (not brings_status(tried) or answer.status is not none)
+    }
+
+    invariant not brings_status(latest) or answer.status == latest.status()
+    invariant answer.status is none or any web.Client.send(_, _, _) returned tried {
+      brings_status(tried) and tried.status() == answer.status
     }
 
     next = unzipped(@send(path) else break)
 
-    // A try that reached the service says more than a later one that didn't.
-    if next is not :not_sent(_) or result is :not_sent(_) { result = next }
+    // A try that reached the service says more than a later one that didn't, and one that brought a
+    // status says more than a later one that brought none.
+    if next is :not_sent(_) and latest is not :not_sent(_) { continue }
+    latest = next
+    later = reply_from(latest)
+    if later.status is not none or answer.status is none { answer = later }
   }
 
-  reply_from(result)
+  answer
 }
 
 spec fn breaks(tried: web.SendResult, promised: Status) -> Bool {

@@ -32,7 +32,7 @@ class Handler(http.server.BaseHTTPRequestHandler):
             self.send_header("Content-Length", "10" if is_first else "2")
             self.end_headers()
             self.wfile.write(b"{}")
-        time.sleep(1)
+        time.sleep(2)
 
     def log_message(self, *_):
         pass
@@ -65,12 +65,12 @@ for status in [302, 201, 206, 500]:
 # The first try gets a 200 and stalls, and the later ones get nothing or a 429.
 for later_tries["status"] in [None, 429]:
     contract.write_text("route h GET /h {}")
-    assert "No whole answer" not in check(200, 0, 3, "--timeout", "500ms")
+    assert "No whole answer" not in check(200, 0, 3, "--timeout", "1s")
 
     contract.write_text("route h GET /h { body any }")
-    report = check(200, 3, 3, "--timeout", "500ms")
+    report = check(200, 3, 3, "--timeout", "1s")
     assert "kept      the status is 200" in report and "1 kept, 0 broken, 2 untested" in report
     assert "No whole answer came for:\n  GET /h: responded with 200" in report
 
 later_tries["status"] = 500
-assert "GET /h: the status is 500\n" in check(200, 1, 2, "--timeout", "500ms")
+assert "GET /h: the status is 500\n" in check(200, 1, 2, "--timeout", "1s")
