@@ -785,6 +785,34 @@ test "a listing that could never end is refused, and nothing is sent" {
   )
 }
 
+fn linking(link: Str) -> Text {
+  """
+    route a GET /a \{
+      body \{ d: list of int, n: optional int \}
+      pages $.d by cursor = $.n
+      link {link}
+    \}
+    route b GET /b \{ body \{ d: list of int, all: list of list of int \} \}
+    """
+}
+
+test "a paged list on the left of an agreement is refused, and nothing is sent" {
+  (agreement, relation) = each(("@.d = b.d", "="), ("@ = b", "="), ("@.d in b.all[*]", "in"))
+  expect_refusal(
+    linking("$ to b \{ {agreement} \}"),
+    "4:17: $.d comes in pages, so `{relation}` can't compare it as a whole",
+  )
+}
+
+test "a paged list's items can be on the left of an agreement" {
+  Peers.serve("/a", `{"d": [1], "n": 2}`)
+  Peers.serve("/a at 2", `{"d": [2]}`)
+  Peers.serve("/b", `{"d": [1, 2], "all": [[1, 2]]}`)
+  with_contract(linking(`$.d[*] to b { @ in b.d[*] }`), () => {
+    expect check("--strict").exit_code == 0
+  })
+}
+
 test "an address that isn't a text is refused, and nothing is sent" {
   expect_refusal(
     `route a GET /a { body { data: list of int, next: nullable int } pages $.data through $.next }`,
