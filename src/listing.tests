@@ -719,6 +719,49 @@ test "however it is split, a complete listing gets the verdicts of one answer" (
   for promise in spanning { expect run.verdict(promise) == whole.verdict(promise) }
 }
 
+// Each place in `sides`' body, as a link's items and a place within each.
+const left_sides: List<(Str, Str)> = [
+  ("", ""),
+  ("", ".in"),
+  ("", ".in.d"),
+  ("", ".in.n"),
+  (".in", ""),
+  (".in", ".d"),
+  (".in", ".n"),
+  (".in.d", ""),
+  (".in.d[*]", ""),
+  (".in.n", ""),
+]
+
+fn sides(items: Str, agreement: Str, pages: Str) -> Text {
+  """
+    shape Page = \{ in: \{ d: list of int, n: int \} \}
+    route a GET /a \{ body Page  link ${items} to b \{ {agreement} \}  {pages} \}
+    route b GET /b \{ body list of Page \}
+    """
+}
+
+test "an agreement that's accepted is broken by a listing just if it is by one answer" (
+  parts: [List<Small>; 2],
+) {
+  (items, here) = left_sides[each(0..left_sides.size)]
+  agreement = "@{here} {each("=", "in")} b[*]{items}{here}"
+  contract = sides(items, agreement, "pages $.in.d by p from 0")
+  _ = parser.parse(contract) catch e {
+    expect e.message.contains(" comes in pages")
+    return
+  }
+
+  lists = [parts[0] + parts[1], parts[0], parts[1], []]
+  bodies = lists.map(list => "\{\"in\": \{\"d\": {list}, \"n\": 1\}\}")
+  if parts[0].is_empty() or parts[0] == parts[1] { return }  // That would stop the listing early.
+
+  var pages = Map<Text, Text>.of_pairs([("/a", bodies[0]), ("/b", "[{bodies[0]}]")])
+  for at in 0..3 { pages["/a?p={at}"] = bodies[at + 1] }
+  expect check(contract, pages).marked("broken")
+    == check(sides(items, agreement, ""), pages).marked("broken")
+}
+
 test "whichever page is lost, nothing is kept or broken on a guess" (split: Split, lost: Small) {
   scheme = each(Scheme.by_cursor, :by_number, :by_offset, :by_address)
   var pages = split.pages(scheme)
