@@ -134,7 +134,7 @@ Each address of the route starts its own listing, and each page's status, types 
 checked. A listing is one list: `sorted`, `unique` and `count` on it span its pages, and so does its
 `[*]` on the right of `in` or `=`. Each page's total is compared with the whole length, unless the
 `count` ends with `per page`. A link reads its status, and any other place, on the first page. A `=`
-can't have the paged list itself on its right, or an object that holds it.
+or an `in` can't have the paged list itself on either side, or an object that holds it.
 
 `pages` is kept by a listing that ends after two or more pages. It's broken by a cursor or an
 address that the listing has already used, or by a malformed address. By number or

@@ -16,7 +16,7 @@ pub type Draft {
   agreements: List<DraftAgreement>,
 }
 
-type DraftAgreement { here: Selector, relation: Relation, there: Written }
+type DraftAgreement { here: Written, relation: Relation, there: Written }
 
 // Reads what follows the word `link` in `route`.
 pub fn parse(edit input: Scanner, route: Route) -> Draft {
@@ -34,7 +34,7 @@ pub fn parse(edit input: Scanner, route: Route) -> Draft {
       _ = here.look_up(input, route.shape, items.selector)
       relation = parse_relation(edit input)
       there = selectors.parse(edit input, target)
-      agreements.push(DraftAgreement { here: here.selector, relation, there })
+      agreements.push(DraftAgreement { here, relation, there })
     }
   }
 
@@ -85,7 +85,8 @@ fn parse_source(edit input: Scanner, route: Route, items: Selector) -> Source {
   :field(field.selector)
 }
 
-pub fn Draft.resolve(self, input: Scanner, routes: [Route]) -> Link {
+// `source` is the route that has the link.
+pub fn Draft.resolve(self, input: Scanner, source: Route, routes: [Route]) -> Link {
   target = routes.find_where(route => route.name == @target)
     else fail input.error_at(@target_offset, "there's no route called {@target}")
 
@@ -100,20 +101,36 @@ pub fn Draft.resolve(self, input: Scanner, routes: [Route]) -> Link {
     }
   }
 
-  agreements = @agreements.map(draft => draft.resolve(input, routes[target]))
+  agreements = @agreements.map(draft => draft.resolve(input, source, @items, routes[target]))
   Link { items: @items, target, sources: @sources, agreements }
 }
 
-fn DraftAgreement.resolve(self, input: Scanner, target: Route) -> Agreement {
+fn DraftAgreement.resolve(
+  self,
+  input: Scanner,
+  source: Route,
+  items: Selector,
+  target: Route,
+) -> Agreement {
   _ = @there.look_up(input, target.shape)
   if @relation == :among and not @there.selector.picks_many() {
     fail input.error_at(@there.offset, "`in` looks among a list's items, so this needs a [*]")
   }
 
-  if @relation == :equal and target.paging is some(rule) and @there.selector.holds(rule.list) {
-    list = rule.list.text_from("$")
-    fail input.error_at(@there.offset, "{list} comes in pages, so `=` can't compare it as a whole")
-  }
+  @require_one_page(input, target, @there)
+  left = Selector { steps: items.steps + @here.selector.steps }
+  @require_one_page(input, source, Written { ..@here, selector: left })
+  Agreement { here: @here.selector, relation: @relation, there: @there.selector }
+}
 
-  Agreement { here: @here, relation: @relation, there: @there.selector }
+// Refuses a side that's the route's paged list, or holds it, since no one page has all of that.
+fn DraftAgreement.require_one_page(self, input: Scanner, route: Route, side: Written) {
+  if route.paging is some(rule) and side.selector.holds(rule.list) {
+    list = rule.list.text_from("$")
+    word: Str = if @relation == :equal { "=" } else { "in" }
+    fail input.error_at(
+      side.offset,
+      "{list} comes in pages, so `{word}` can't compare it as a whole",
+    )
+  }
 }

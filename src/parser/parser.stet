@@ -39,7 +39,7 @@ fn parse_contract(edit input: Scanner) -> Contract {
   if routes.is_empty() { fail input.error("the contract has no routes") }
 
   for index, its_drafts in drafts {
-    resolved = its_drafts.map(draft => draft.resolve(input, routes))
+    resolved = its_drafts.map(draft => draft.resolve(input, routes[index], routes))
     routes[index].links = resolved
   }
 

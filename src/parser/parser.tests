@@ -250,11 +250,18 @@ test "a list that's paged by number or offset has to be able to end" {
 }
 
 test "a `=` can't have a paged list on its right, or an object that holds one" {
-  start = "pages $.page.items by p from 1\nlink $ to a \{ @ = "
+  start = "pages $.page.items by p from 1\nlink $ to a \{ @.n = "
   expect mistake_in_paged("{start}{each("a", "a.page", "a.page.items")} \}")
-    == "3:19: $.page.items comes in pages, so `=` can't compare it as a whole"
+    == "3:21: $.page.items comes in pages, so `=` can't compare it as a whole"
   expect mistake_in_paged("{start}{each("a.n", "a.page.items[*]", "a.page.items[*].tags")} \}")
     == "none"
+}
+
+test "a paged list can't be on the left either, even if `pages` comes later" {
+  (link, pages) = (`link $.page to a { @.items = a.n }`, "pages $.page.items by p from 1")
+  expect mistake_in_paged("{link} {pages}")
+    == "2:20: $.page.items comes in pages, so `=` can't compare it as a whole"
+  expect mistake_in_paged(link) == "none"
 }
 
 test "only the paged list can be counted per page, whichever promise comes first" {
