@@ -903,3 +903,35 @@ test "an error at a next page's address leaves the listing incomplete" {
     expect run.stdout.contains("untested  $.total counts $.data\n")
   })
 }
+
+const two_spellings = `
+  route l GET /l { body list of { a: text, b: text } link $[*] to x(a: @.a, b: @.b) }
+  route x GET /x/{a}-{b} { body {} link $ to y(a: {a}) }
+  route y GET /y/{a} {}
+  `
+
+fn serve_two_spellings() {
+  Peers.serve("/l", `[{"a":"p-q","b":"r"},{"a":"p","b":"q-r"}]`)
+  Peers.serve("/x/p-q-r", `{}`)
+  Peers.serve("/y/p-q", `{}`)
+}
+
+test "two sets of identifiers that spell one address are both passed on" {
+  serve_two_spellings()
+  with_contract(two_spellings, () => {
+    run = check()
+    expect Peers.requests.map(path_of) == ["/l", "/x/p-q-r", "/y/p-q", "/y/p"]
+    expect run.exit_code == 1
+      and run.stdout.lines().last_items(9) == [
+        "  kept      $ is object  (GET /x/p-q-r; 1 checked)",
+        `  broken    $ links to y(a: {a})`,
+        "            GET /x/p-q-r: $ leads to GET /y/p, whose status is 404",
+        "",
+        `y: GET /y/{a} (2 requests)`,
+        "  broken    the status is 200",
+        "            GET /y/p: the status is 404",
+        "",
+        "10 kept, 2 broken, 0 untested (4 requests)",
+      ]
+  })
+}
