@@ -207,3 +207,58 @@ test "every page's links are followed, with the listing's own identifier" {
   pages = Map<Text, Text>.of_pairs([("/all", "[7]"), ("/7?p=1", "[1]"), ("/7?p=2", "[2]")])
   expect called(contract, pages) == ["/all", "/7?p=1", "/7?p=2", "/7?p=3", "/7/1", "/7/2"]
 }
+
+// An identifier is this many p's, joined by dashes. So all pairs with one sum spell one address.
+type Length = Int where 1 <= it <= 3
+type Pair = (Length, Length)
+
+fn ps(length: Int) -> Text { List.filled(length, "p").join("-") }
+
+fn pair_list(pairs: [Pair]) -> Text {
+  items = pairs.map(((a, b)) => "\{\"a\": \"{ps(a)}\", \"b\": \"{ps(b)}\"\}")
+  "[{items.join(", ")}]"
+}
+
+test "every set of identifiers is passed on by every page, however late it's found" (
+  listed: [Pair; 2],
+  on_last_pages: [List<Pair>; 5],
+  by_way_of_y: [Pair?; 3],
+) {
+  (form, next) = each(("by c = $.next", "2"), ("through $.next", "?c=2"))
+  contract = `
+    shape Pairs = list of { a: text, b: text }
+    route l GET /l { body Pairs  link $[*] to x(a: @.a, b: @.b) }
+    route y GET /y/{a} { body Pairs  link $[*] to x(a: @.a, b: @.b) }
+    route z GET /z/{b}/{n} {}
+    route x GET /x/{a}-{b} {
+      body { pairs: Pairs, n: int, next: optional text }
+      link $.pairs[*] to x(b: @.b, a: @.a)
+      link $ to y(a: {a})
+      link $ to z(b: {b}, n: @.n)
+    `
+    + "pages $.pairs {form} \}"
+
+  from_y = by_way_of_y.map(pair => if pair is some(found) { List.filled(1, found) } else { [] })
+  var pages = Map<Text, Text>.of_pairs([("/l", pair_list(listed))])
+  for at, pairs in from_y { pages["/y/{ps(at + 1)}"] = pair_list(pairs) }
+  for at, pairs in on_last_pages {
+    pages["/x/{ps(at + 2)}"] = "\{\"pairs\": [], \"n\": 1, \"next\": \"{next}\"\}"
+    pages["/x/{ps(at + 2)}?c=2"] = "\{\"pairs\": {pair_list(pairs)}, \"n\": 2\}"
+  }
+
+  var reached = Set.of(listed), expected = Set<Text>.of(["/l"])
+  for _ in 0..9 {
+    for (a, b) in reached.keys() {
+      reached.extend(on_last_pages[a + b - 2] + from_y[a - 1])
+      expected.extend(["/x/{ps(a + b)}", "/x/{ps(a + b)}?c=2", "/y/{ps(a)}"])
+      expected.extend(["/z/{ps(b)}/1", "/z/{ps(b)}/2"])
+    }
+  }
+
+  expect called(contract, pages).sorted() == expected.keys().sorted()
+
+  sample = each(1..=3)
+  sampled = called(contract, pages, sample)
+  expect Set.of(sampled).size == sampled.size and sampled.all(path => expected.has(path))
+  expect sampled.count(path => path.starts_with("/x/")) <= sample
+}
