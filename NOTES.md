@@ -88,7 +88,9 @@ None.
 - Each route is called once for each address, one request at a time. But a page that's reached by
   address is requested by each listing that leads to it, and once more if a link does. Data that
   changes between two requests shows as a broken link or agreement.
-- If two sets of identifiers spell one address, as in `/{a}-{b}`, only the first is passed on.
+- If several sets of identifiers spell one address, as in `/{a}-{b}`, it's requested once, and each
+  page of its listing passes on every set. A link judges an item once for each address that they
+  take it to.
 - A slash in an identifier is sent as `%2F`, since real ones have them.
 - An identifier that would name another path, such as `..`, isn't sent. Nor is one that a server
   might decode into that or into a NUL, such as `%2e%2e`. Both are passed over as not safe to send.

@@ -175,7 +175,8 @@ A *real* value is one that's present and not null.
   library, and only tested. So is that a sound type, sort or `unique` is kept, and not left
   untested.
 - A link holds just if the answer at the item's own address has its route's status, and its
-  agreements are judged against that answer.
+  agreements are judged against that answer. An item is judged at each address that its request's
+  identifiers take it to. That it's only judged once at each is only tested.
 - Given the verdicts, the exit code is 0 just when the table says, and likewise 1.
 
 **Listings**
@@ -229,7 +230,8 @@ URL's own path.
 - Every request is a GET that follows no redirect. It's to a fixed route, to an address that a
   link took from an earlier answer, or to an earlier answer's next page.
 - Without `--sample`, every fixed route and every address that an answer leads to is either
-  requested or left out. With it, no route gets more requests than it allows.
+  requested or left out. That goes for every set of identifiers that led to the answer, and no other
+  set is passed on. With `--sample`, no route gets more requests than it allows.
 - A request has at most three tries. The service may see more, since the HTTP client resends a try
   by itself if a connection that it had kept open is closed.
 - Retries aside, no route is called twice with one address, unless it's paged by address. There each

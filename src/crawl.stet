@@ -1,8 +1,9 @@
 // Calls every route that identifiers can be found for, and keeps the answers.
 import web
+import ./address { Arguments }
 import ./contract { Contract, Route, Status }
 import ./exchange { Exchange, Outcome }
-import ./link { Call, CallKey }
+import ./link { Call, CallKey, Identifiers }
 import ./listing
 import ./plan
 import ./queues { Offer, Queues, is_among }
@@ -14,6 +15,7 @@ part proofs/crawl
 pub data Crawl {
   order: List<Size>,                // the routes that links can reach, in their calling order
   exchanges: List<List<Exchange>>,  // for each route, as the contract lists them
+  identifiers: List<Identifiers>,   // likewise
 }
 
 // `sample` is the most requests that one route may get. `get` is given an address at `site` and its
@@ -26,12 +28,18 @@ pub fn run(
   get: fn(Url, Status) -> Reply?,
 ) -> Crawl {
   claim result.exchanges.size == contract.routes.size
+  claim result.identifiers.size == contract.routes.size
 
   // Each request is to a fixed route, or to where the answer to an earlier one leads.
-  claim before visit(target, call, _, _, _, _) {
-    is_fixed(target, call, contract) or any visit(source, _, _, _, _, _) returned earlier {
-      is_among(target, call, leads(contract, source, earlier))
-    }
+  claim before visit(target, call, _, _, _, _) { is_due(target, call, contract) }
+
+  // And an answer only leads on with identifiers that led to it.
+  claim before leads(_, source, exchange, arguments) {
+    was_visited(source, exchange)
+      and last Queues.next returned some(call)
+      and is_due(source, call, contract)
+      and call.key() == exchange.key()
+      and identical(call.arguments, arguments)
   }
 
   claim before visit(_, call, _, _, _, _) {
@@ -42,14 +50,16 @@ pub fn run(
   claim were_visited(result.exchanges)
 
   // Without a sample, every fixed route is visited, and so is every address that an answer leads
-  // to.
+  // to, with any of the identifiers that led to it.
   claim if sample is none {
     every index, route in contract.routes {
       not route.path.parameters().is_empty() or result.exchanges[index].size > 0
     }
   }
 
-  claim if sample is none { follows_every_lead(contract, result.exchanges) }
+  claim if sample is none {
+    follows_every_lead(contract, result.exchanges, result.identifiers)
+  }
 
   // No route is called twice with one key, or more often than the sample allows.
   claim every answers in result.exchanges {
@@ -77,47 +87,63 @@ pub fn run(
 
   // A link back to an earlier route can turn up new identifiers, which takes another round.
   while not pending.are_done() {
-    invariant pending.sample == sample
-      and is_on_track(contract, first_calls, pending.offered, exchanges)
-    invariant have_keys(exchanges, pending.taken()) and were_visited(exchanges)
-    invariant all_give_up_rightly(contract, exchanges)
+    invariant pending.sample == sample and have_keys(exchanges, pending.taken())
+    invariant were_visited(exchanges) and all_give_up_rightly(contract, exchanges)
+    invariant every offer in pending.offered { is_due(offer.target, offer.call, contract) }
+    invariant are_among(first_calls, pending.offered)
+    invariant sample is not none
+      or were_followed(contract, pending.given, pending.offered, exchanges)
     invariant all_may_start(contract, pending.offered, exchanges)
 
     for index in order {
-      invariant pending.sample == sample
-        and is_on_track(contract, first_calls, pending.offered, exchanges)
-      invariant have_keys(exchanges, pending.taken()) and were_visited(exchanges)
-      invariant all_give_up_rightly(contract, exchanges)
+      invariant pending.sample == sample and have_keys(exchanges, pending.taken())
+      invariant were_visited(exchanges) and all_give_up_rightly(contract, exchanges)
+      invariant every offer in pending.offered { is_due(offer.target, offer.call, contract) }
+      invariant are_among(first_calls, pending.offered)
+      invariant sample is not none
+        or were_followed(contract, pending.given, pending.offered, exchanges)
       invariant all_may_start(contract, pending.offered, exchanges)
 
       loop {
-        invariant pending.sample == sample
-          and is_on_track(contract, first_calls, pending.offered, exchanges)
-        invariant have_keys(exchanges, pending.taken()) and were_visited(exchanges)
-        invariant all_give_up_rightly(contract, exchanges)
+        invariant pending.sample == sample and have_keys(exchanges, pending.taken())
+        invariant were_visited(exchanges) and all_give_up_rightly(contract, exchanges)
+        invariant every offer in pending.offered { is_due(offer.target, offer.call, contract) }
+        invariant are_among(first_calls, pending.offered)
+        invariant sample is not none
+          or were_followed(contract, pending.given, pending.offered, exchanges)
         invariant all_may_start(contract, pending.offered, exchanges)
 
+        spec given = pending.given
         call = pending.next(index) else break
-        exchange = visit(index, call, contract.routes[index], exchanges[index], site, get)
-        offers = leads(contract, index, exchange)
-        proof stays_on_track(
-          contract, first_calls, pending.offered, exchanges, index, exchange, offers,
+        at = pending.position(index, call) else continue  // Its address is beyond the sample.
+        spec before = exchanges
+        if at == exchanges[index].size {
+          exchange = visit(index, call, contract.routes[index], exchanges[index], site, get)
+          proof keeps_giving_up_rightly(contract, exchanges, index, exchange)
+          proof keeps_starts(contract, pending.offered, exchanges, index, exchange)
+          exchanges[index].push(exchange)
+        }
+
+        offers = leads(contract, index, exchanges[index][at], call.arguments)
+        proof stays_followed(
+          contract, given, pending.offered, before, exchanges, index, call, at, offers,
         )
-        proof keeps_giving_up_rightly(contract, exchanges, index, exchange)
-        proof keeps_starts(contract, pending.offered, exchanges, index, call, exchange, offers)
+        proof offers_may_start(contract, pending.offered, exchanges, offers)
         pending.offer_all(offers)
-        exchanges[index].push(exchange)
       }
     }
   }
 
+  identifiers = pending.identifiers()
   proof queues.each_is_taken_once(pending)
+  prove every answers in exchanges { answers.all_distinct(each => each.key()) }
   proof if sample is none {
-    prove every offer in pending.offered { is_answered(offer, exchanges) }
-    is_finished(contract, first_calls, pending.offered, exchanges)
+    prove every offer in pending.offered { is_answered(offer, exchanges, identifiers) }
+    is_finished(contract, pending.given, pending.offered, exchanges, identifiers)
   }
 
-  Crawl { order, exchanges }
+  proof keys_are_addresses(contract, pending.offered, exchanges)
+  Crawl { order, exchanges, identifiers }
 }
 
 // Every request is made here. `_target` says which route it's for, so that claims can ask.
@@ -202,24 +228,35 @@ fn starts(contract: Contract) -> List<Offer> {
   offers
 }
 
-// The calls that an answer from the route at `source` leads to.
-fn leads(contract: Contract, source: Size, exchange: Exchange) -> List<Offer> {
+// The calls that an answer from the route at `source` leads to, with one set of its identifiers.
+fn leads(
+  contract: Contract,
+  source: Size,
+  exchange: Exchange,
+  arguments: Arguments,
+) -> List<Offer> {
   // They're just those that its links harvest, and its listing's next page.
   claim identical(
     result,
-    (harvested(contract, source, exchange) else []) + match exchange.next_page() {
-      some(call) => [Offer { target: source, call }]
-      none => []
-    },
+    (harvested(contract, source, exchange, arguments) else [])
+      + match exchange.next_page(arguments) {
+        some(call) => [Offer { target: source, call }]
+        none => []
+      },
   )
 
-  var offers = harvested(contract, source, exchange) else []
-  if exchange.next_page() is some(call) { offers.push(Offer { target: source, call }) }
+  var offers = harvested(contract, source, exchange, arguments) else []
+  if exchange.next_page(arguments) is some(call) { offers.push(Offer { target: source, call }) }
   offers
 }
 
 // The calls that an answer's links lead to, or none if its body isn't usable.
-fn harvested(contract: Contract, source: Size, exchange: Exchange) -> List<Offer>? {
+fn harvested(
+  contract: Contract,
+  source: Size,
+  exchange: Exchange,
+  arguments: Arguments,
+) -> List<Offer>? {
   // They're just those that its links harvest.
   claim every offer in (result else []) {
     exchange.body(contract.routes[source]) is :usable(body)
@@ -227,7 +264,7 @@ fn harvested(contract: Contract, source: Size, exchange: Exchange) -> List<Offer
         link.target == offer.target
           and any harvest in link.harvest(
             contract.routes[link.target].path,
-            exchange.arguments,
+            arguments,
             selector.root(body, exchange.address),
           ) {
             harvest is :lead(lead) and identical(lead.call, offer.call)
@@ -241,7 +278,7 @@ fn harvested(contract: Contract, source: Size, exchange: Exchange) -> List<Offer
     every link in contract.routes[source].links {
       every harvest in link.harvest(
         contract.routes[link.target].path,
-        exchange.arguments,
+        arguments,
         selector.root(body, exchange.address),
       ) {
         if harvest is :lead(lead) { is_among(link.target, lead.call, result else []) }
@@ -255,7 +292,7 @@ fn harvested(contract: Contract, source: Size, exchange: Exchange) -> List<Offer
   for link in contract.routes[source].links {
     for harvest in take link.harvest(
       contract.routes[link.target].path,
-      exchange.arguments,
+      arguments,
       selector.root(body, exchange.address),
     ) {
       if take harvest is :lead(lead) { offers.push(Offer { target: link.target, call: lead.call }) }
@@ -267,12 +304,17 @@ fn harvested(contract: Contract, source: Size, exchange: Exchange) -> List<Offer
 
 spec fn were_visited(exchanges: [List<Exchange>]) -> Bool {
   every index, answers in exchanges {
-    every exchange in answers {
-      any visit(target, _, _, _, _, _) returned made {
-        target == index and identical(made, exchange)
-      }
-    }
+    every exchange in answers { was_visited(index, exchange) }
   }
+}
+
+spec fn was_visited(index: Int, exchange: Exchange) -> Bool {
+  any visit(target, _, _, _, _, _) returned made { target == index and identical(made, exchange) }
+}
+
+spec fn is_due(target: Size, call: Call, contract: Contract) -> Bool {
+  is_fixed(target, call, contract)
+    or any leads(_, _, _, _) returned offers { is_among(target, call, offers) }
 }
 
 spec fn gives_up_rightly(route: Route, exchanges: [Exchange]) -> Bool {
@@ -288,8 +330,9 @@ spec fn has_five_unanswered(route: Route, exchanges: [Exchange], limit: Int) -> 
   }
 }
 
-spec fn is_answered(offer: Offer, exchanges: [List<Exchange>]) -> Bool {
-  offer.target < exchanges.size
+spec fn is_answered(offer: Offer, exchanges: [List<Exchange>], known: [Identifiers]) -> Bool {
+  offer.target < min(exchanges.size, known.size)
+    and offer.call.is_in(known[offer.target])
     and exchanges[offer.target].any(each => each.key() == offer.call.key())
 }
 
@@ -300,10 +343,21 @@ spec fn is_fixed(target: Size, call: Call, contract: Contract) -> Bool {
     and contract.routes[target].path.is_just(Str(call.path))
 }
 
-spec fn follows_every_lead(contract: Contract, exchanges: [List<Exchange>]) -> Bool {
+spec fn follows_every_lead(
+  contract: Contract,
+  exchanges: [List<Exchange>],
+  known: [Identifiers],
+) -> Bool {
   every source, answers in exchanges {
     every exchange in answers {
-      every offer in leads(contract, source, exchange) { is_answered(offer, exchanges) }
+      source < known.size
+        and known[source].get(exchange.key()) is some(sets)
+        and sets.size > 0
+        and every arguments in sets {
+          every offer in leads(contract, source, exchange, arguments) {
+            is_answered(offer, exchanges, known)
+          }
+        }
     }
   }
 }

@@ -4,7 +4,7 @@ import ./contract { Contract, Route }
 import ./crawl { Crawl }
 import ./evidence { Evidence, Finding, Look, Promise }
 import ./exchange { Exchange }
-import ./link { Harvest, Lead, Link }
+import ./link { Harvest, Identifiers, Lead, Link }
 import ./listing { Listing, Reading }
 import ./selector { Selector, Spot, Turn }
 
@@ -58,9 +58,11 @@ fn promise(
   index: Size,
 ) -> Promise {
   require max(index, link.target) < min(contract.routes.size, crawl.exchanges.size)
+  require index < crawl.identifiers.size
 
   spec source = contract.routes[index]
   spec exchanges = crawl.exchanges[index]
+  spec known = crawl.identifiers[index]
   spec target = contract.routes[link.target]
   spec answers = listing.split(crawl.exchanges[link.target])
   claim is_about(result, Trial.of(question, link, contract, crawl, index), source, exchanges)
@@ -71,16 +73,9 @@ fn promise(
       and agreement.relation == :equal
       and agreement.there.picks_many()
       and answers.all_distinct(each => each.address) {
-    every exchange in exchanges {
-      every lead: Lead {
-        if is_lead_in(lead, exchange, source, link, target) {
-          every answer in answers {
-            answer.address != lead.call.path
-              or names_offenders(result.evidence.looks, agreement, lead.item, target, answer)
-          }
-        }
-      }
-    }
+    names_every_offender(
+      result.evidence.looks, agreement, link, source, known, exchanges, target, answers,
+    )
   }
 
   trial = Trial.of(question, link, contract, crawl, index)
@@ -89,37 +84,48 @@ fn promise(
       and agreement.relation == :equal
       and agreement.there.picks_many()
       and answers.all_distinct(each => each.address) {
-    prove every at, answer in answers { trial.positions.get(answer.address) == at }
-    prove every at, answer in answers {
-      every exchange in exchanges {
-        every lead: Lead {
-          not is_lead_in(lead, exchange, source, link, target)
-            or answer.address != lead.call.path
-            or names_offenders(gathered.evidence.looks, agreement, lead.item, target, answer)
-        }
-      }
-    } by {
-      named_for_chosen(trial, agreement, gathered.evidence.looks, source, exchanges, at)
-      named_for_all(
-        agreement, trial.representatives, trial.items, gathered.evidence.looks, target, answer,
-      )
-      named_for_leads(trial, agreement, gathered.evidence.looks, source, exchanges, answer)
-    }
+    named_for_every_answer(trial, agreement, gathered.evidence.looks, source, exchanges)
   }
 
   gathered
+}
+
+spec fn names_every_offender(
+  looks: [Look],
+  agreement: Agreement,
+  link: Link,
+  source: Route,
+  known: Identifiers,
+  exchanges: [Exchange],
+  target: Route,
+  answers: [Listing],
+) -> Bool {
+  opaque
+  every answer in answers {
+    every exchange in exchanges {
+      every lead: Lead {
+        not is_lead_in(lead, exchange, source, known, link, target)
+          or answer.address != lead.call.path
+          or names_offenders(looks, agreement, lead.item, target, answer)
+      }
+    }
+  }
 }
 
 spec fn is_lead_in(
   lead: Lead,
   exchange: Exchange,
   source: Route,
+  known: Identifiers,
   link: Link,
   target: Route,
 ) -> Bool {
   exchange.body(source) is :usable(body)
-    and link.harvest(target.path, exchange.arguments, selector.root(body, exchange.address))
-      .any(harvest => harvest is :lead(found) and identical(found, lead))
+    and link.harvest_all(
+      target.path,
+      exchange.argument_sets(known),
+      selector.root(body, exchange.address),
+    ).any(harvest => harvest is :lead(found) and identical(found, lead))
 }
 
 // Whether each value in the answer that differs from the item's is named by one of the looks.
@@ -155,6 +161,7 @@ fn questions(link: Link) -> List<Question> {
 type Trial {
   question: Question,
   link: read Link,
+  known: read Identifiers,  // of the link's own route
   target: read Route,
   answers: List<Listing>,
   positions: Map<Text, Size>,  // of the answers, by their addresses
@@ -185,6 +192,7 @@ fn Trial.of(
   index: Size,
 ) -> Trial {
   claim result.question == question and identical(result.link, link)
+  claim identical(result.known, crawl.identifiers[index])
   claim identical(result.target, contract.routes[link.target])
     and identical(result.answers, listing.split(crawl.exchanges[link.target]))
   claim every at, answer in result.answers {
@@ -200,11 +208,13 @@ fn Trial.of(
       link,
       result.target,
       contract.routes[index],
+      result.known,
       crawl.exchanges[index],
     ) and agreement.can_represent(result.representatives, result.items)
   }
 
   target = contract.routes[link.target]
+  known = crawl.identifiers[index]
   answers = listing.split(crawl.exchanges[link.target])
   var positions = Map<Text, Size>()
   for at, answer in answers { positions[answer.address] = at }
@@ -218,13 +228,14 @@ fn Trial.of(
   if question is :agreement(agreement)
       and agreement.relation == :equal
       and agreement.there.picks_many() {
-    items = linked_items(link, target, contract.routes[index], crawl.exchanges[index])
+    items = linked_items(link, target, contract.routes[index], known, crawl.exchanges[index])
     representatives = agreement.representatives(items)
   }
 
   Trial {
     question,
     link,
+    known,
     target,
     answers,
     positions,
@@ -236,32 +247,50 @@ fn Trial.of(
   }
 }
 
-fn linked_items(link: Link, target: Route, source: Route, exchanges: [Exchange]) -> List<Linked> {
+fn linked_items(
+  link: Link,
+  target: Route,
+  source: Route,
+  known: Identifiers,
+  exchanges: [Exchange],
+) -> List<Linked> {
   from exchanges
-  claim are_all_linked(result, link, target, source, exchanges)
+  claim are_all_linked(result, link, target, source, known, exchanges)
 
   var items = List<Linked>()
-  for exchange in exchanges { items.append(linked_in(link, target, source, exchange)) }
+  for exchange in exchanges {
+    items.append(linked_in(link, target, source, known, exchange))
+  }
 
   items
 }
 
-fn linked_in(link: Link, target: Route, source: Route, exchange: Exchange) -> List<Linked> {
+fn linked_in(
+  link: Link,
+  target: Route,
+  source: Route,
+  known: Identifiers,
+  exchange: Exchange,
+) -> List<Linked> {
   from exchange
   claim every lead: Lead {
-    not is_lead_in(lead, exchange, source, link, target)
+    not is_lead_in(lead, exchange, source, known, link, target)
       or result.any(each => is_of(each, exchange, lead))
   }
 
   claim every each in result {
     any lead: Lead {
-      is_lead_in(lead, exchange, source, link, target) and is_of(each, exchange, lead)
+      is_lead_in(lead, exchange, source, known, link, target) and is_of(each, exchange, lead)
     }
   }
 
   :usable(body) = exchange.body(source) else return []
   var items = List<Linked>()
-  harvests = link.harvest(target.path, exchange.arguments, selector.root(body, exchange.address))
+  harvests = link.harvest_all(
+    target.path,
+    exchange.argument_sets(known),
+    selector.root(body, exchange.address),
+  )
   spec all = harvests
   for at, harvest in take harvests {
     invariant every i in 0..at {
@@ -333,7 +362,7 @@ fn Trial.gather(self, source: Route, exchanges: [Exchange]) -> Promise {
   claim is_about(result, self, source, exchanges)
   claim every exchange in exchanges {
     every lead: Lead {
-      not is_lead_in(lead, exchange, source, @link, @target)
+      not is_lead_in(lead, exchange, source, @known, @link, @target)
         or @is_thorough(result.evidence.looks, exchange.request(), lead)
     }
   }
@@ -364,22 +393,28 @@ fn Trial.looks(self, source: Route, exchange: Exchange) -> List<Look> {
   claim match exchange.body(source) {
     :usable(body) => every look: Look {
       result.has(look)
-        == @link.harvest(@target.path, exchange.arguments, selector.root(body, exchange.address))
-          .any(harvest => @follow(exchange.request(), harvest).has(look))
+        == @link.harvest_all(
+          @target.path,
+          exchange.argument_sets(@known),
+          selector.root(body, exchange.address),
+        ).any(harvest => @follow(exchange.request(), harvest).has(look))
     }
     :unusable(_) => result.all(look => look.finding is :passed_over(_, _))
   }
 
   claim every lead: Lead {
-    not is_lead_in(lead, exchange, source, @link, @target)
+    not is_lead_in(lead, exchange, source, @known, @link, @target)
       or @is_thorough(result, exchange.request(), lead)
   }
 
   request = exchange.request()
   match exchange.body(source) {
     :usable(body) => {
-      harvests =
-        @link.harvest(@target.path, exchange.arguments, selector.root(body, exchange.address))
+      harvests = @link.harvest_all(
+        @target.path,
+        exchange.argument_sets(@known),
+        selector.root(body, exchange.address),
+      )
       looks = harvests.flat_map(harvest => @follow(request, harvest))
       prove every harvest in harvests {
         if harvest is :lead(lead) { @is_thorough(looks, request, lead) }
@@ -388,13 +423,15 @@ fn Trial.looks(self, source: Route, exchange: Exchange) -> List<Look> {
       }
 
       prove every lead: Lead {
-        if is_lead_in(lead, exchange, source, @link, @target) {
+        if is_lead_in(lead, exchange, source, @known, @link, @target) {
           harvests.any(each => identical(each, Harvest.lead(lead)))
         }
       }
 
       prove every lead: Lead {
-        if is_lead_in(lead, exchange, source, @link, @target) { @is_thorough(looks, request, lead) }
+        if is_lead_in(lead, exchange, source, @known, @link, @target) {
+          @is_thorough(looks, request, lead)
+        }
       } by {
         stays_thorough(self, @follow(request, :lead(lead)), looks)
       }

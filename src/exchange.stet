@@ -3,7 +3,7 @@ import json { Tree }
 import ./address { Arguments }
 import ./contract { Route }
 import ./evidence { Finding, Gap }
-import ./link { Call, CallKey }
+import ./link { Call, CallKey, Identifiers }
 import ./paging { Progress }
 import ./reply { Reply }
 
@@ -27,19 +27,26 @@ pub type Sequel =
 
 pub data Exchange {
   address: Text,
-  start: Text?,  // as in Progress
-  arguments: Arguments,
+  start: Text?,          // as in Progress
+  arguments: Arguments,  // the first identifiers that led here
   outcome: Outcome,
   sequel: Sequel = :unknown,
 }
 
 pub fn Exchange.request(self) -> Text { "GET {@address}" }
 
-pub spec fn Exchange.key(self) -> CallKey { CallKey { address: @address, start: @start } }
+pub fn Exchange.key(self) -> CallKey { CallKey { address: @address, start: @start } }
 
-pub fn Exchange.next_page(self) -> Call? {
+// Every set of identifiers that led here. `known` is its route's.
+pub fn Exchange.argument_sets(self, known: Identifiers) -> [Arguments] {
+  from known
+
+  known.get(@key()) else panic("each request was offered with its identifiers")
+}
+
+pub fn Exchange.next_page(self, arguments: Arguments) -> Call? {
   :next_page(path, before) = @sequel else return none
-  Call { path, arguments: @arguments, before }
+  Call { path, arguments, before }
 }
 
 // Whether the run gave up, for this cause, on its address or on the one that it gives for the next

@@ -19,10 +19,18 @@ pub type Source = field(Selector) | parameter(Text)
 
 pub data Call { path: Url, arguments: Arguments, before: Progress = Progress {} }
 
-// A route gets one call for each of these. `start` is as in Progress.
+// A route gets one request for each of these. `start` is as in Progress.
 pub data CallKey { address: Text, start: Text? }
 
 pub fn Call.key(self) -> CallKey { CallKey { address: Str(@path), start: @before.start } }
+
+// The sets of identifiers that lead to each of a route's requests. There can be several, since p-q
+// with r, and p with q-r, spell one address in /{a}-{b}.
+pub type Identifiers = Map<CallKey, List<Arguments>>
+
+pub spec fn Call.is_in(self, known: Identifiers) -> Bool {
+  known.get(@key()) is some(sets) and sets.has(@arguments)
+}
 
 // `place` is where the identifier is, or the item if it has several.
 pub data Lead { item: Spot, place: Text, call: Call }
@@ -62,6 +70,68 @@ pub fn Link.harvest(
   var harvests = List<Harvest>()
   for item in take @items.select(body) { harvests.push(@harvest_item(target, arguments, item)) }
   harvests
+}
+
+// The same for every set of identifiers that leads to the request. An item that several of them
+// take to one address is only there once.
+pub fn Link.harvest_all(
+  self,
+  target: Template,
+  sets: [Arguments],
+  take body: Spot,
+) -> List<Harvest> {
+  from body
+  claim every item in @items.select(body) { @covers(result, target, sets, item) }
+  claim every each in result {
+    any item in @items.select(body) {
+      any arguments in sets { identical(each, @harvest_item(target, arguments, item)) }
+    }
+  }
+
+  var harvests = List<Harvest>()
+  items = @items.select(body)
+  for done, item in items {
+    invariant every i in 0..done { @covers(harvests, target, sets, items[i]) }
+
+    start = harvests.size
+    for at, arguments in sets {
+      invariant every i in 0..done { @covers(harvests, target, sets, items[i]) }
+      invariant @covers(harvests, target, sets[..at], item) and start <= harvests.size
+      invariant every i in start..harvests.size {
+        if harvests[i] is :lead(lead) { identical(lead.item, item) }
+      }
+
+      harvest = @harvest_item(target, arguments, item)
+      if not harvests[start..].any(each => each.ends_like(harvest)) { harvests.push(harvest) }
+    }
+  }
+
+  harvests
+}
+
+// Whether both lead to one address, or nowhere for one reason.
+fn Harvest.ends_like(self, other: Harvest) -> Bool {
+  match (self, other) {
+    (:lead(ours), :lead(theirs)) => Str(ours.call.path) == Str(theirs.call.path)
+    (:nothing(ours), :nothing(theirs)) => ours == theirs
+    else => false
+  }
+}
+
+// Whether the harvests have this item's outcome for each of the sets.
+spec fn Link.covers(
+  self,
+  harvests: [Harvest],
+  target: Template,
+  sets: [Arguments],
+  item: Spot,
+) -> Bool {
+  every arguments in sets {
+    any each in harvests {
+      each.ends_like(@harvest_item(target, arguments, item))
+        and if each is :lead(lead) { identical(lead.item, item) } else { true }
+    }
+  }
 }
 
 // The identifier that a source has for this item.

@@ -935,3 +935,30 @@ test "two sets of identifiers that spell one address are both passed on" {
       ]
   })
 }
+
+test "an item that two sets of identifiers take to one address is judged once" {
+  serve_two_spellings()
+  Peers.serve("/y/p", `{}`)
+  contract = two_spellings.replace(
+    `link $ to y(a: {a})`,
+    `link $ to y(a: {a})  link $ to x(a: {a}, b: {b})  link $ to l`,
+  )
+  with_contract(contract, () => {
+    run = check()
+    expect run.exit_code == 0
+      and run.stdout.lines()[13..16] == [
+        `  kept      $ links to y(a: {a})  (GET /x/p-q-r and GET /y/p-q; 2 checked)`,
+        `  kept      $ links to x(a: {a}, b: {b})  (GET /x/p-q-r and GET /x/p-q-r; 1 checked)`,
+        "  kept      $ links to l  (GET /x/p-q-r and GET /l; 1 checked)",
+      ]
+  })
+}
+
+test "a second set of identifiers is passed on even once the sample is full" {
+  Peers.serve("/l", `[{"a":"p-q","b":"r"},{"a":"s","b":"t"},{"a":"u","b":"v"},{"a":"p","b":"q-r"}]`)
+  Peers.serve("/x/p-q-r", `{}`)
+  with_contract(two_spellings, () => {
+    _ = check("--sample 2")
+    expect Peers.requests.map(path_of) == ["/l", "/x/p-q-r", "/x/s-t", "/y/p-q", "/y/p"]
+  })
+}

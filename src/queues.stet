@@ -1,34 +1,59 @@
 // The calls that each route still has to get.
-import ./link { Call, CallKey }
+import ./address { Arguments }
+import ./link { Call, CallKey, Identifiers }
 
 // A call that's due to the route at `target`.
 pub data Offer { target: Size, call: Call }
 
-// One route's calls. Each key is only queued once, which is what ends a cycle of links.
+// One route's calls. Each key is only queued once with each set of identifiers, which is what ends
+// a cycle of links. With the first set it's a request, and with any other a repeat, whose answer is
+// that request's.
 type Queue {
-  keys: Set<CallKey> = Set(),
+  known: Identifiers = Map(),
   waiting: Deque<Call> = Deque(),
+  repeats: Deque<Call> = Deque(),
+  positions: Map<CallKey, Size> = Map(),  // of the requests that were taken
   taken: ProofOnly<List<CallKey>> = proof_only([]),
+  given: ProofOnly<List<Call>> = proof_only([]),  // requests and repeats
 }
   // The keys are those that were taken and those that are waiting, and none is there twice.
-  claim @keys.size == @taken.size + @waiting.size
+  claim @known.size == @taken.size + @waiting.size
   claim every key: CallKey {
-    @keys.has(key) == (@taken.has(key) or @waiting.items().any(call => call.key() == key))
+    @known.has(key) == (@taken.has(key) or @waiting.items().any(call => call.key() == key))
   }
   claim @taken.all_distinct(each => each) and @waiting.items().all_distinct(call => call.key())
   claim every call in @waiting.items() { not @taken.has(call.key()) }
+  claim every call in @repeats.items() { @known.has(call.key()) }
+  claim every at, key in @taken { @positions.get(key) == at }
+  claim every key, _ in @positions { @taken.has(key) }
+
+  // Each set of identifiers has a call.
+  claim every key, sets in @known {
+    sets.size > 0 and every arguments in sets {
+      has_call(@given, key, arguments)
+        or has_call(@waiting.items(), key, arguments)
+        or has_call(@repeats.items(), key, arguments)
+    }
+  }
+
+pub spec fn has_call(calls: [Call], key: CallKey, arguments: Arguments) -> Bool {
+  calls.any(call => call.key() == key and identical(call.arguments, arguments))
+}
 
 pub type Queues {
-  pub readonly sample: Int?,  // the most calls that one route may get
+  pub readonly sample: Int?,  // the most requests that one route may get
   queues: List<Queue>,
   pub readonly offered: ProofOnly<List<Offer>> = proof_only([]),
+  pub readonly given: ProofOnly<List<Offer>> = proof_only([]),  // all that `next` has returned
 }
   claim every target, queue in @queues {
-    every call in queue.waiting.items() { is_among(target, call, @offered) }
+    (every call in queue.waiting.items() { is_among(target, call, @offered) })
+      and (every call in queue.repeats.items() { is_among(target, call, @offered) })
+      and every call in queue.given { is_among(target, call, @given) }
   }
   claim every offer in @offered {
     offer.target < @queues.size
-      and (@sample is not none or @queues[offer.target].keys.has(offer.call.key()))
+      and (@sample is not none or offer.call.is_in(@queues[offer.target].known))
   }
   claim if @sample is some(most) {
     every queue in @queues { queue.taken.size <= max(most, 0) }
@@ -38,7 +63,7 @@ pub spec fn is_among(target: Int, call: Call, offers: [Offer]) -> Bool {
   offers.any(offer => offer.target == target and identical(offer.call, call))
 }
 
-// For each route, the keys of the calls that `next` has returned.
+// For each route, the keys of the requests that `next` has returned.
 pub spec fn Queues.taken(self) -> [List<CallKey>] {
   claim result.size == @queues.size
   claim every at, queue in @queues { result[at] == queue.taken }
@@ -47,21 +72,21 @@ pub spec fn Queues.taken(self) -> [List<CallKey>] {
 }
 
 pub fn Queues.new(route_count: Size, sample: Int?) -> Queues {
-  claim result.sample == sample and result.offered.size == 0
+  claim result.sample == sample and result.offered.size == 0 and result.given.size == 0
   claim result.taken().size == route_count and result.taken().all(each => each.size == 0)
 
   Queues { sample, queues: List.filled(route_count, Queue {}) }
 }
 
 pub fn Queues.offer_all(edit self, offers: [Offer]) {
-  claim identical(@offered, old @offered + offers)
+  claim identical(@offered, old @offered + offers) and identical(@given, old @given)
   claim @sample == old @sample and @taken() == (old self).taken()
 
   for offer in offers { @offer(offer) }
 }
 
 fn Queues.offer(edit self, offer: Offer) {
-  claim identical(@offered, old @offered + [offer])
+  claim identical(@offered, old @offered + [offer]) and identical(@given, old @given)
   claim @sample == old @sample and @taken() == (old self).taken()
 
   @queues[offer.target].offer(offer.call, @sample)
@@ -69,69 +94,140 @@ fn Queues.offer(edit self, offer: Offer) {
 }
 
 fn Queue.offer(edit self, call: Call, sample: Int?) {
-  claim @taken == old @taken
-  claim every key: CallKey {
-    if (old @keys).has(key) { @keys.has(key) }
+  claim @taken == old @taken and identical(@given, old @given)
+  claim every other: Call {
+    if other.is_in(old @known) { other.is_in(@known) }
   }
 
-  claim sample is not none or @keys.has(call.key())
+  claim sample is not none or call.is_in(@known)
   claim identical(@waiting.items(), old @waiting.items())
     or identical(@waiting.items(), old @waiting.items() + [call])
     or identical(@waiting.items(), [call] + old @waiting.items())
+  claim identical(@repeats.items(), old @repeats.items())
+    or identical(@repeats.items(), old @repeats.items() + [call])
 
   key = call.key()
-  if @keys.has(key) { return }
+  if edit @known.get(key) is some(sets) {
+    if not sets.has(call.arguments) {
+      sets.push(call.arguments)
+      @repeats.push_back(call)
+    }
+
+    return
+  }
 
   // A listing is finished before the next one starts, so a later page goes to the front.
   if call.before.pages > 0 {
-    @keys.add(key)
+    @known[key] = [call.arguments]
     @waiting.push_front(call)
-  } else if not (sample is some(most) and @keys.size >= most) {
-    @keys.add(key)
+  } else if not (sample is some(most) and @known.size >= most) {
+    @known[key] = [call.arguments]
     @waiting.push_back(call)
   }
 }
 
-// Whether no call is waiting, or the sample has no room for one.
-fn Queue.is_done(self, sample: Int?) -> Bool {
-  @waiting.is_empty() or sample is some(most) and @keys.size - @waiting.size >= most
+// Whether a request is waiting, and the sample has room for it.
+fn Queue.has_request(self, sample: Int?) -> Bool {
+  not (@waiting.is_empty() or sample is some(most) and @known.size - @waiting.size >= most)
 }
 
-// Takes the next call to the route at `target`.
+// Takes the next call to the route at `target`. A repeat only comes when no request can.
 pub fn Queues.next(edit self, target: Size) -> Call? {
   claim identical(@offered, old @offered) and @sample == old @sample
   claim match result {
-    none => @taken() == (old self).taken()
+    none => @taken() == (old self).taken() and identical(@given, old @given)
     some(call) => is_among(target, call, @offered)
+      and identical(@given, old @given + [Offer { target, call }])
       and target < @taken().size
-      and @taken()
-        == (old self).taken().with_item_at(target, (old self).taken()[target] + [call.key()])
+      and (@sample is not none or @taken()[target].has(call.key()))
+      and (@taken() == (old self).taken()
+        or not (old self).taken()[target].has(call.key())
+          and @taken()
+            == (old self).taken().with_item_at(target, (old self).taken()[target] + [call.key()]))
   }
 
-  if @queues[target].is_done(@sample) { return none }
-  @queues[target].next()
-}
-
-fn Queue.next(edit self) -> Call? {
-  claim identical(@keys, old @keys)
-  claim match result {
-    none => @taken == old @taken and @waiting.size == 0
-    some(call) => @taken == old @taken + [call.key()]
-      and identical([call] + @waiting.items(), old @waiting.items())
+  call = try if @queues[target].has_request(@sample) {
+    @queues[target].next_request()
+  } else {
+    @queues[target].next_repeat()
   }
 
-  call = try @waiting.pop_front()
-  @taken = proof_only(@taken + [call.key()])
+  @given = proof_only(@given + [Offer { target, call }])
   call
 }
 
-pub fn Queues.are_done(self) -> Bool {
-  // Without a sample, every call that was offered has then been taken.
-  claim if result and @sample is none {
-    every offer in @offered { @taken()[offer.target].has(offer.call.key()) }
+fn Queue.next_request(edit self) -> Call? {
+  claim identical(@known, old @known) and identical(@repeats, old @repeats)
+  claim match result {
+    none => identical(self, old self) and @waiting.size == 0
+    some(call) => @taken == old @taken + [call.key()]
+      and identical(@given, old @given + [call])
+      and identical([call] + @waiting.items(), old @waiting.items())
   }
 
-  @queues.all(queue => queue.is_done(@sample))
+  position = @known.size - @waiting.size
+  call = try @waiting.pop_front()
+  @positions[call.key()] = position
+  @taken = proof_only(@taken + [call.key()])
+  @given = proof_only(@given + [call])
+  call
+}
+
+fn Queue.next_repeat(edit self) -> Call? {
+  claim identical(@known, old @known) and identical(@waiting, old @waiting) and @taken == old @taken
+  claim match result {
+    none => identical(self, old self)
+    some(call) => identical(@given, old @given + [call])
+      and identical([call] + @repeats.items(), old @repeats.items())
+  }
+
+  call = try @repeats.pop_front()
+  @given = proof_only(@given + [call])
+  call
+}
+
+// Which of its route's requests is for this call, or none if none has been taken.
+pub fn Queues.position(self, target: Size, call: Call) -> Size? {
+  claim target < @taken().size and match result {
+    some(at) => @taken()[target].get(at) == call.key()
+    none => not @taken()[target].has(call.key())
+  }
+
+  @queues[target].positions.get(call.key())
+}
+
+pub fn Queues.are_done(self) -> Bool {
+  @queues.all(queue => not queue.has_request(@sample) and queue.repeats.is_empty())
+}
+
+// For each route, the identifiers that were offered with each key.
+pub fn Queues.identifiers(self) -> List<Identifiers> {
+  claim result.size == @taken().size
+  claim every target, keys in @taken() {
+    every key in keys { result[target].get(key) is some(sets) and sets.size > 0 }
+  }
+
+  // Without a sample, each call that was offered has been requested by the end, and `next` has
+  // returned each set.
+  claim if @are_done() and @sample is none {
+    (every offer in @offered {
+      @taken()[offer.target].has(offer.call.key()) and offer.call.is_in(result[offer.target])
+    }) and every target, known in result { were_given(target, known, @given) }
+  }
+
+  @queues.map(queue => queue.known)
+}
+
+pub spec fn were_given(target: Int, known: Identifiers, given: [Offer]) -> Bool {
+  every key, sets in known {
+    every arguments in sets {
+      given.any(
+        each => each.target == target
+          and each.call.key() == key
+          and identical(each.call.arguments, arguments)
+      )
+    }
+  }
 }
 
 // No key is taken twice, and no route gets more than the sample.

@@ -1,37 +1,24 @@
 // What stays true while the crawl goes on, and why it has followed every lead when it ends.
 part of crawl
 
-spec fn is_led_to(
-  target: Int,
-  call: Call,
-  contract: Contract,
-  exchanges: [List<Exchange>],
-) -> Bool {
-  any source, answers in exchanges {
-    any exchange in answers { is_among(target, call, leads(contract, source, exchange)) }
-  }
+spec fn are_among(offers: [Offer], all: [Offer]) -> Bool {
+  every offer in offers { is_among(offer.target, offer.call, all) }
 }
 
-// Whether the calls that were offered are just the first ones, and those that the answers lead to.
-spec fn is_on_track(
+// Whether each call that was given out has an answer, and all that they lead to has been offered.
+spec fn were_followed(
   contract: Contract,
-  first_calls: [Offer],
+  given: [Offer],
   offered: [Offer],
   exchanges: [List<Exchange>],
 ) -> Bool {
   opaque
-  (every offer in offered {
-    is_among(offer.target, offer.call, first_calls)
-      or is_led_to(offer.target, offer.call, contract, exchanges)
-  })
-    and (every offer in first_calls { is_among(offer.target, offer.call, offered) })
-    and every source, answers in exchanges {
-      every exchange in answers {
-        every offer in leads(contract, source, exchange) {
-          is_among(offer.target, offer.call, offered)
-        }
-      }
+  every each in given {
+    each.target < exchanges.size and any exchange in exchanges[each.target] {
+      exchange.key() == each.call.key()
+        and are_among(leads(contract, each.target, exchange, each.call.arguments), offered)
     }
+  }
 }
 
 spec fn have_keys(exchanges: [List<Exchange>], keys: [List<CallKey>]) -> Bool {
@@ -41,35 +28,43 @@ spec fn have_keys(exchanges: [List<Exchange>], keys: [List<CallKey>]) -> Bool {
   }
 }
 
-proof fn stays_on_track(
+proof fn stays_followed(
   contract: Contract,
-  first_calls: [Offer],
+  given: [Offer],
   offered: [Offer],
+  before: [List<Exchange>],
   exchanges: [List<Exchange>],
   index: Size,
-  exchange: Exchange,
+  call: Call,
+  at: Size,
   offers: [Offer],
 ) {
-  require index < exchanges.size and is_on_track(contract, first_calls, offered, exchanges)
-  require identical(offers, leads(contract, index, exchange))
-  claim is_on_track(
-    contract,
-    first_calls,
-    offered + offers,
-    exchanges.with_item_at(index, exchanges[index] + [exchange]),
-  )
+  require index < before.size and before.size == exchanges.size and at < exchanges[index].size
+  require identical(exchanges, before)
+    or identical(exchanges, before.with_item_at(index, before[index] + [exchanges[index][at]]))
+  require exchanges[index][at].key() == call.key()
+  require identical(offers, leads(contract, index, exchanges[index][at], call.arguments))
+  claim if were_followed(contract, given, offered, before) {
+    were_followed(contract, given + [Offer { target: index, call }], offered + offers, exchanges)
+  }
 }
 
 proof fn is_finished(
   contract: Contract,
-  first_calls: [Offer],
+  given: [Offer],
   offered: [Offer],
   exchanges: [List<Exchange>],
+  known: [Identifiers],
 ) {
-  require is_on_track(contract, first_calls, offered, exchanges)
-  require every offer in offered { is_answered(offer, exchanges) }
-  claim follows_every_lead(contract, exchanges)
-  claim every offer in first_calls { is_answered(offer, exchanges) }
+  require were_followed(contract, given, offered, exchanges) and known.size == exchanges.size
+  require every offer in offered { is_answered(offer, exchanges, known) }
+  require every index, answers in exchanges {
+    answers.all_distinct(each => each.key())
+      and queues.were_given(index, known[index], given)
+      and every each in answers { known[index].get(each.key()) is some(sets) and sets.size > 0 }
+  }
+
+  claim follows_every_lead(contract, exchanges, known)
 }
 
 spec fn all_give_up_rightly(contract: Contract, exchanges: [List<Exchange>]) -> Bool {
@@ -95,10 +90,19 @@ spec fn may_start(contract: Contract, target: Int, start: Text?) -> Bool {
     or 0 <= target < contract.routes.size and contract.routes[target].is_paged_by_address()
 }
 
+spec fn has_fit_starts(contract: Contract, index: Int, exchange: Exchange) -> Bool {
+  may_start(contract, index, exchange.start)
+    and if exchange.sequel is :next_page(_, before) {
+      may_start(contract, index, before.start)
+    } else {
+      true
+    }
+}
+
 spec fn all_may_start(contract: Contract, offered: [Offer], exchanges: [List<Exchange>]) -> Bool {
   (every offer in offered { may_start(contract, offer.target, offer.call.before.start) })
     and every index, answers in exchanges {
-      every exchange in answers { may_start(contract, index, exchange.start) }
+      every exchange in answers { has_fit_starts(contract, index, exchange) }
     }
 }
 
@@ -107,16 +111,32 @@ proof fn keeps_starts(
   offered: [Offer],
   exchanges: [List<Exchange>],
   index: Size,
-  call: Call,
   exchange: Exchange,
-  offers: [Offer],
 ) {
   require index < exchanges.size and all_may_start(contract, offered, exchanges)
-  require is_among(index, call, offered) and exchange.start == call.before.start
-  require every offer in offers { may_start(contract, offer.target, offer.call.before.start) }
+  require has_fit_starts(contract, index, exchange)
   claim all_may_start(
     contract,
-    offered + offers,
+    offered,
     exchanges.with_item_at(index, exchanges[index] + [exchange]),
   )
+}
+
+proof fn offers_may_start(
+  contract: Contract,
+  offered: [Offer],
+  exchanges: [List<Exchange>],
+  offers: [Offer],
+) {
+  require all_may_start(contract, offered, exchanges)
+  require every offer in offers { may_start(contract, offer.target, offer.call.before.start) }
+  claim all_may_start(contract, offered + offers, exchanges)
+}
+
+proof fn keys_are_addresses(contract: Contract, offered: [Offer], exchanges: [List<Exchange>]) {
+  require all_may_start(contract, offered, exchanges) and exchanges.size == contract.routes.size
+  require every answers in exchanges { answers.all_distinct(each => each.key()) }
+  claim every index, route in contract.routes {
+    route.is_paged_by_address() or exchanges[index].all_distinct(each => each.address)
+  }
 }
