@@ -169,8 +169,7 @@ A *real* value is one that's present and not null.
 - `in` holds just if a real value has a match.
 - `=` only holds for two real values that are alike all the way down, and is only broken where they
   differ. Every item that differs from a value on the right is reported. With `--all`, every value
-  on the right that differs is named too. Where the linked route is paged by address, that last part
-  is only tested.
+  on the right that differs is named too.
 - Whether two numbers are equal, or two whole values for `unique` and `in`, is left to the JSON
   library, and only tested. So is that a sound type, sort or `unique` is kept, and not left
   untested.
@@ -235,7 +234,7 @@ URL's own path.
 - A request has at most three tries. The service may see more, since the HTTP client resends a try
   by itself if a connection that it had kept open is closed.
 - Retries aside, no route is called twice with one address, unless it's paged by address. There each
-  listing requests its own pages, and that no two listings start at one address is only tested.
+  listing requests its own pages. However a route is paged, no two listings start at one address.
 - A try with any status but the promised one, 429 aside, is its request's answer and its last try.
   A request has a status just if one of its tries brought one, other than 429.
 - A route's addresses are left out for its silence just when five requests in a row to it have gone

@@ -12,11 +12,13 @@ import ./selector
 
 part proofs/crawl
 
-pub data Crawl {
-  order: List<Size>,                // the routes that links can reach, in their calling order
-  exchanges: List<List<Exchange>>,  // for each route, as the contract lists them
-  identifiers: List<Identifiers>,   // likewise
+pub type Crawl {
+  pub readonly order: List<Size>,  // the routes that links can reach, in their calling order
+  pub readonly exchanges: List<List<Exchange>>,  // for each route, as the contract lists them
+  pub readonly identifiers: List<Identifiers>,  // likewise
 }
+  // No two of a route's listings start at one address, however it's paged.
+  claim every answers in @exchanges { listing.split(answers).all_distinct(each => each.address) }
 
 // `sample` is the most requests that one route may get. `get` is given an address at `site` and its
 // promised status. It returns none, and sends nothing, once the service has asked for too long a
@@ -83,7 +85,15 @@ pub fn run(
   first_calls = starts(contract)
   var pending = Queues(contract.routes.size, sample)
   var exchanges = List.filled(contract.routes.size, List<Exchange>())
+  spec none_waiting = pending.waiting()
   pending.offer_all(first_calls)
+  proof pages_start_together(
+    none_waiting,
+    pending.waiting(),
+    pending.taken(),
+    exchanges,
+    first_calls,
+  )
 
   // A link back to an earlier route can turn up new identifiers, which takes another round.
   while not pending.are_done() {
@@ -94,6 +104,7 @@ pub fn run(
     invariant sample is not none
       or were_followed(contract, pending.given, pending.offered, exchanges)
     invariant all_may_start(contract, pending.offered, exchanges)
+    invariant all_keep_pages_together(pending.waiting(), exchanges)
 
     for index in order {
       invariant pending.sample == sample and have_keys(exchanges, pending.taken())
@@ -103,6 +114,7 @@ pub fn run(
       invariant sample is not none
         or were_followed(contract, pending.given, pending.offered, exchanges)
       invariant all_may_start(contract, pending.offered, exchanges)
+      invariant all_keep_pages_together(pending.waiting(), exchanges)
 
       loop {
         invariant pending.sample == sample and have_keys(exchanges, pending.taken())
@@ -112,11 +124,14 @@ pub fn run(
         invariant sample is not none
           or were_followed(contract, pending.given, pending.offered, exchanges)
         invariant all_may_start(contract, pending.offered, exchanges)
+        invariant all_keep_pages_together(pending.waiting(), exchanges)
 
         spec given = pending.given
+        spec waited = pending.waiting()
         call = pending.next(index) else break
         at = pending.position(index, call) else continue  // Its address is beyond the sample.
         spec before = exchanges
+        spec left = pending.waiting()
         if at == exchanges[index].size {
           exchange = visit(index, call, contract.routes[index], exchanges[index], site, get)
           proof keeps_giving_up_rightly(contract, exchanges, index, exchange)
@@ -130,6 +145,18 @@ pub fn run(
         )
         proof offers_may_start(contract, pending.offered, exchanges, offers)
         pending.offer_all(offers)
+        proof pages_stay_together(
+          waited,
+          left,
+          pending.waiting(),
+          pending.taken(),
+          before,
+          exchanges,
+          index,
+          call,
+          at,
+          offers,
+        )
       }
     }
   }
@@ -143,6 +170,7 @@ pub fn run(
   }
 
   proof keys_are_addresses(contract, pending.offered, exchanges)
+  proof listings_start_apart(pending.waiting(), exchanges)
   Crawl { order, exchanges, identifiers }
 }
 
@@ -245,6 +273,8 @@ fn leads(
       },
   )
 
+  claim are_from(result, source, exchange)
+
   var offers = harvested(contract, source, exchange, arguments) else []
   if exchange.next_page(arguments) is some(call) { offers.push(Offer { target: source, call }) }
   offers
@@ -272,7 +302,7 @@ fn harvested(
       }
   }
 
-  claim every offer in (result else []) { offer.call.before.start is none }
+  claim every offer in (result else []) { offer.call.before.pages == 0 }
 
   claim if exchange.body(contract.routes[source]) is :usable(body) {
     every link in contract.routes[source].links {
@@ -339,7 +369,7 @@ spec fn is_answered(offer: Offer, exchanges: [List<Exchange>], known: [Identifie
 spec fn is_fixed(target: Size, call: Call, contract: Contract) -> Bool {
   target < contract.routes.size
     and call.arguments.is_empty()
-    and call.before.start is none
+    and call.before.pages == 0
     and contract.routes[target].path.is_just(Str(call.path))
 }
 

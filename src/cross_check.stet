@@ -68,11 +68,10 @@ fn promise(
   claim is_about(result, Trial.of(question, link, contract, crawl, index), source, exchanges)
 
   // With [*] on the right of a `=`, every value there that differs from any item that links to it
-  // is named. The crawl has one answer for each address.
+  // is named.
   claim if question is :agreement(agreement)
       and agreement.relation == :equal
-      and agreement.there.picks_many()
-      and answers.all_distinct(each => each.address) {
+      and agreement.there.picks_many() {
     names_every_offender(
       result.evidence.looks, agreement, link, source, known, exchanges, target, answers,
     )
@@ -82,8 +81,7 @@ fn promise(
   gathered = trial.gather(contract.routes[index], crawl.exchanges[index])
   proof if question is :agreement(agreement)
       and agreement.relation == :equal
-      and agreement.there.picks_many()
-      and answers.all_distinct(each => each.address) {
+      and agreement.there.picks_many() {
     named_for_every_answer(trial, agreement, gathered.evidence.looks, source, exchanges)
   }
 

@@ -17,10 +17,12 @@ pub table Cause | reason: Str {
 
 pub type Outcome = sent(Reply) | left_out(Cause)
 
+pub type SomeProgress = Progress where it.pages > 0
+
 // What an exchange tells of the rest of its listing. Without `pages`, a listing is one exchange.
 pub type Sequel =
   | end
-  | next_page(Url, Progress)
+  | next_page(Url, SomeProgress)
   | dead_end(place: Text, problem: Text)  // it goes round in a circle, or its address is malformed
   | out_of_reach(place: Text)             // its address is well formed, but can't be followed
   | unknown
@@ -47,6 +49,11 @@ pub fn Exchange.argument_sets(self, known: Identifiers) -> [Arguments] {
 pub fn Exchange.next_page(self, arguments: Arguments) -> Call? {
   :next_page(path, before) = @sequel else return none
   Call { path, arguments, before }
+}
+
+pub spec fn Exchange.next_key(self) -> CallKey? {
+  :next_page(path, before) = @sequel else return none
+  CallKey { address: Str(path), start: before.start }
 }
 
 // Whether the run gave up, for this cause, on its address or on the one that it gives for the next

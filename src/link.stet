@@ -64,7 +64,7 @@ pub fn Link.harvest(
 
   // A lead is to a listing's first page.
   claim every harvest in result {
-    if harvest is :lead(lead) { lead.call.before.start is none }
+    if harvest is :lead(lead) { lead.call.before == Progress {} }
   }
 
   var harvests = List<Harvest>()
@@ -166,7 +166,7 @@ fn Link.harvest_item(self, target: Template, own_arguments: Arguments, take item
       and identical(lead.item, item)
       and @are_supplied(lead.call.arguments, own_arguments, item)
       and target.fill(lead.call.arguments) == lead.call.path
-      and lead.call.before.start is none
+      and lead.call.before == Progress {}
   }
 
   claim if result is :lead(lead) {

@@ -25,9 +25,7 @@ pub fn split(exchanges: [Exchange]) -> List<Listing> {
       or result.any(each => identical(each.pages[0], exchange))
   }
 
-  claim if exchanges.all_distinct(each => each.address) {
-    result.all_distinct(each => each.address)
-  }
+  claim if start_apart(exchanges) { result.all_distinct(each => each.address) }
 
   var listings = List<Listing>(), start = 0
   for at, page in exchanges {
@@ -39,12 +37,36 @@ pub fn split(exchanges: [Exchange]) -> List<Listing> {
         or listings.any(each => identical(each.pages[0], exchanges[i]))
     }
 
+    invariant start == exchanges.size or not is_led_to(exchanges, start)
+    invariant every each in listings {
+      any i in 0..start {
+        not is_led_to(exchanges, i) and exchanges[i].address == each.address
+      }
+    }
+
+    invariant if start_apart(exchanges) { listings.all_distinct(each => each.address) }
+
     if at + 1 < exchanges.size and leads_to(page, exchanges[at + 1]) { continue }
     listings.push(Listing { address: exchanges[start].address, pages: exchanges[start..at + 1] })
     start = at + 1
   }
 
   listings
+}
+
+pub spec fn is_led_to(exchanges: [Exchange], at: Int) -> Bool {
+  0 < at < exchanges.size and leads_to(exchanges[at - 1], exchanges[at])
+}
+
+// Whether the exchanges that start listings all have different addresses.
+pub spec fn start_apart(exchanges: [Exchange]) -> Bool {
+  every j in 0..exchanges.size {
+    every i in 0..j {
+      is_led_to(exchanges, i)
+        or is_led_to(exchanges, j)
+        or exchanges[i].address != exchanges[j].address
+    }
+  }
 }
 
 fn leads_to(page: Exchange, next: Exchange) -> Bool {

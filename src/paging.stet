@@ -17,6 +17,7 @@ pub data PageRule { list: OnePlace, path: Template, form: Form }
 // How much of a listing came before one of its pages. A page that's reached by address may be in
 // several listings, so it also has the address at which this one started.
 pub data Progress { pages: Size = 0, items: Size = 0, start: Text? = none }
+  where @start is none or @pages > 0
 
 pub fn PageRule.text(self) -> Text {
   means = match @form {

@@ -27,6 +27,11 @@ type Queue {
   claim every at, key in @taken { @positions.get(key) == at }
   claim every key, _ in @positions { @taken.has(key) }
 
+  // Later pages are ahead of first ones.
+  claim every at, call in @waiting.items() {
+    call.before.pages == 0 or every ahead in 0..at { @waiting.items()[ahead].before.pages > 0 }
+  }
+
   // Each set of identifiers has a call.
   claim every key, sets in @known {
     sets.size > 0 and every arguments in sets {
@@ -71,9 +76,60 @@ pub spec fn Queues.taken(self) -> [List<CallKey>] {
   @queues.map(queue => queue.taken)
 }
 
+// For each route, the requests that are waiting.
+pub spec fn Queues.waiting(self) -> [List<Call>] {
+  claim result.size == @queues.size
+  claim every at, queue in @queues { identical(result[at], queue.waiting.items()) }
+
+  @queues.map(queue => queue.waiting.items())
+}
+
+// Whether `call` has left the front of its queue, where it's a later page if any was waiting.
+pub spec fn is_first_taken(
+  before: [List<Call>],
+  after: [List<Call>],
+  target: Int,
+  call: Call,
+) -> Bool {
+  0 <= target < before.size
+    and before.size == after.size
+    and identical(before, after.with_item_at(target, [call] + after[target]))
+    and every other in after[target] {
+      other.key() != call.key() and (other.before.pages == 0 or call.before.pages > 0)
+    }
+}
+
+// Whether nothing has stopped waiting, and just those later pages that were new have started to.
+pub spec fn are_queued(
+  before: [List<Call>],
+  after: [List<Call>],
+  taken: [List<CallKey>],
+  offers: [Offer],
+) -> Bool {
+  before.size == after.size
+    and taken.size == after.size
+    and (every target, calls in after {
+      (every call in before[target] { has_key(calls, call.key()) }) and every call in calls {
+        before[target].any(each => identical(each, call))
+          or is_among(target, call, offers)
+            and not taken[target].has(call.key())
+            and not has_key(before[target], call.key())
+      }
+    })
+    and every offer in offers {
+      offer.call.before.pages == 0
+        or offer.target < after.size
+          and (taken[offer.target].has(offer.call.key())
+            or has_key(after[offer.target], offer.call.key()))
+    }
+}
+
+spec fn has_key(calls: [Call], key: CallKey) -> Bool { calls.any(call => call.key() == key) }
+
 pub fn Queues.new(route_count: Size, sample: Int?) -> Queues {
   claim result.sample == sample and result.offered.size == 0 and result.given.size == 0
   claim result.taken().size == route_count and result.taken().all(each => each.size == 0)
+  claim result.waiting().size == route_count and result.waiting().all(each => each.size == 0)
 
   Queues { sample, queues: List.filled(route_count, Queue {}) }
 }
@@ -81,13 +137,19 @@ pub fn Queues.new(route_count: Size, sample: Int?) -> Queues {
 pub fn Queues.offer_all(edit self, offers: [Offer]) {
   claim identical(@offered, old @offered + offers) and identical(@given, old @given)
   claim @sample == old @sample and @taken() == (old self).taken()
+  claim are_queued((old self).waiting(), @waiting(), @taken(), offers)
 
-  for offer in offers { @offer(offer) }
+  for done, offer in offers {
+    invariant are_queued((old self).waiting(), @waiting(), @taken(), offers[..done])
+
+    @offer(offer)
+  }
 }
 
 fn Queues.offer(edit self, offer: Offer) {
   claim identical(@offered, old @offered + [offer]) and identical(@given, old @given)
   claim @sample == old @sample and @taken() == (old self).taken()
+  claim are_queued((old self).waiting(), @waiting(), @taken(), [offer])
 
   @queues[offer.target].offer(offer.call, @sample)
   @offered = proof_only(@offered + [offer])
@@ -103,6 +165,8 @@ fn Queue.offer(edit self, call: Call, sample: Int?) {
   claim identical(@waiting.items(), old @waiting.items())
     or identical(@waiting.items(), old @waiting.items() + [call])
     or identical(@waiting.items(), [call] + old @waiting.items())
+  claim call.before.pages == 0 or @known.has(call.key())
+  claim not (old @known).has(call.key()) or identical(@waiting.items(), old @waiting.items())
   claim identical(@repeats.items(), old @repeats.items())
     or identical(@repeats.items(), old @repeats.items() + [call])
 
@@ -144,6 +208,12 @@ pub fn Queues.next(edit self, target: Size) -> Call? {
         or not (old self).taken()[target].has(call.key())
           and @taken()
             == (old self).taken().with_item_at(target, (old self).taken()[target] + [call.key()]))
+  }
+
+  claim if result is some(call) and @taken() != (old self).taken() {
+    is_first_taken((old self).waiting(), @waiting(), target, call)
+  } else {
+    identical(@waiting(), (old self).waiting())
   }
 
   call = try if @queues[target].has_request(@sample) {

@@ -30,6 +30,7 @@ pub fn Service.site(self) -> web.Site { @api.site }
 // too long a wait.
 pub fn Service.get(edit self, path: Url, promised: Status) -> Reply? {
   claim before web.Client.send(_, sent, _) { sent == address.for_client(path) }
+  claim before web.Client.send(_, _, call) { call.method == "GET" and call.max_redirects == 0 }
   claim if result is some(reply) and reply.status is none { reply.body is :missing(_) }
   claim (result is none) == (old @pause is :for_good)
 

@@ -140,3 +140,77 @@ proof fn keys_are_addresses(contract: Contract, offered: [Offer], exchanges: [Li
     route.is_paged_by_address() or exchanges[index].all_distinct(each => each.address)
   }
 }
+
+// Whether the only later page among these offers is the exchange's next, and that's among them.
+spec fn are_from(offers: [Offer], source: Int, exchange: Exchange) -> Bool {
+  (every offer in offers {
+    offer.call.before.pages == 0
+      or offer.target == source and exchange.next_key() == offer.call.key()
+  })
+    and (exchange.next_key() is none
+      or offers.any(offer => offer.target == source and offer.call.before.pages > 0))
+}
+
+spec fn keeps_pages_together(waiting: [Call], exchanges: [Exchange]) -> Bool {
+  // A page that's reached by address comes straight after the one that gave the address,
+  (every at, exchange in exchanges { exchange.start is none or listing.is_led_to(exchanges, at) })
+    // since the only later page that can be waiting is the last exchange's,
+    and (every call in waiting {
+      call.before.pages == 0 or exchanges.last() is some(last) and last.next_key() == call.key()
+    })
+    // and passing on an earlier exchange again doesn't make its next page wait again.
+    and every exchange in exchanges {
+      if exchange.next_key() is some(key) {
+        exchanges.any(each => each.key() == key) or waiting.any(each => each.key() == key)
+      }
+    }
+}
+
+spec fn all_keep_pages_together(waiting: [List<Call>], exchanges: [List<Exchange>]) -> Bool {
+  opaque
+  waiting.size == exchanges.size
+    and every index, answers in exchanges { keeps_pages_together(waiting[index], answers) }
+}
+
+proof fn pages_start_together(
+  waited: [List<Call>],
+  waiting: [List<Call>],
+  taken: [List<CallKey>],
+  exchanges: [List<Exchange>],
+  offers: [Offer],
+) {
+  require waited.size == exchanges.size and waited.all(each => each.size == 0)
+  require exchanges.all(each => each.size == 0) and offers.all(each => each.call.before.pages == 0)
+  require queues.are_queued(waited, waiting, taken, offers)
+  claim all_keep_pages_together(waiting, exchanges)
+}
+
+// One turn. The requests that wait go from `waited` to `left` as `call` is taken, and then to
+// `waiting` as its leads are offered.
+proof fn pages_stay_together(
+  waited: [List<Call>],
+  left: [List<Call>],
+  waiting: [List<Call>],
+  taken: [List<CallKey>],
+  before: [List<Exchange>],
+  exchanges: [List<Exchange>],
+  index: Size,
+  call: Call,
+  at: Size,
+  offers: [Offer],
+) {
+  require all_keep_pages_together(waited, before) and have_keys(exchanges, taken)
+  require index < before.size and before.size == exchanges.size and at < exchanges[index].size
+  require exchanges[index][at].key() == call.key() and are_from(offers, index, exchanges[index][at])
+  require identical(exchanges, before) and identical(left, waited)
+    or identical(exchanges, before.with_item_at(index, before[index] + [exchanges[index][at]]))
+      and queues.is_first_taken(waited, left, index, call)
+  require queues.are_queued(left, waiting, taken, offers)
+  claim all_keep_pages_together(waiting, exchanges)
+}
+
+proof fn listings_start_apart(waiting: [List<Call>], exchanges: [List<Exchange>]) {
+  require all_keep_pages_together(waiting, exchanges)
+  require every answers in exchanges { answers.all_distinct(each => each.key()) }
+  claim every answers in exchanges { listing.start_apart(answers) }
+}
