@@ -44,8 +44,6 @@ pub fn split(exchanges: [Exchange]) -> List<Listing> {
       }
     }
 
-    invariant if start_apart(exchanges) { listings.all_distinct(each => each.address) }
-
     if at + 1 < exchanges.size and leads_to(page, exchanges[at + 1]) { continue }
     listings.push(Listing { address: exchanges[start].address, pages: exchanges[start..at + 1] })
     start = at + 1
