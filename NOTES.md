@@ -1,7 +1,9 @@
 # Notes
 
 ## Open questions
-None.
+- Should a query be hidden in other lines too? No line about a next page that's left out quotes its
+  address. But a broken `pages` quotes one that's malformed or repeated, and a link or an agreement
+  that names the address's field treats it like any text. So those lines can still show a key.
 
 ## Rules that must always hold
 1. A promise that no response exercised is never marked as kept.
@@ -73,8 +75,6 @@ None.
 - A host is malformed unless, with its escapes decoded, it's a name or an IP address that all
   programs read alike. So `a..b` and `127.1` are, and so is the empty host of `http:///a`. A text
   with no `//` before its path has no host. U+0080 to U+009F are control characters too.
-- The lines about an address that's left out don't quote it. But a broken `pages` quotes a malformed
-  or repeated one, and a link or an agreement on its field treats it like any text.
 - An address has been requested if its query is spelled the same, so `?a=%62` isn't `?a=b`.
 - A route at `/` has the URL's path just as it's written, with or without a query. The report names
   its requests from `/` all the same, as in `GET /?page=2`.

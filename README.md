@@ -137,10 +137,10 @@ checked. A listing is one list: `sorted`, `unique` and `count` on it span its pa
 or an `in` can't have the paged list itself on either side, or an object that holds it.
 
 `pages` is kept by a listing that ends after two or more pages. It's broken by a cursor or an
-address that the listing has already used, or by a malformed address. By number or
-offset, it's broken by a page with the same items as the one before. That has a limit: a sound
-listing with two equal pages in a row, such as `[0, 0]` and `[0, 0]`, breaks it too, and a service
-that goes round a longer circle is followed for all 10,000 pages.
+address that the listing has already used, or by a malformed address. By number or offset, it's
+broken by a page with the same items as the one before. That has a limit: a sound listing with two
+equal pages in a row, such as `[0, 0]` and `[0, 0]`, breaks it too, and a service that goes round a
+longer circle is followed for all 10,000 pages.
 
 A listing is **incomplete** if it stops like that, at an address that can't be followed, or at a
 page that's unanswered, left out, not sampled, of the wrong status or not JSON, or whose list,
@@ -175,7 +175,8 @@ A *real* value is one that's present and not null.
   untested.
 - A link holds just if the answer at the item's own address has its route's status, and its
   agreements are judged against that answer. An item is judged at each address that its request's
-  identifiers take it to. That it's only judged once at each is only tested.
+  identifiers take it to. That it's only judged once at each is only tested, as is that every set of
+  identifiers is kept under `--sample`.
 - Given the verdicts, the exit code is 0 just when the table says, and likewise 1.
 
 **Listings**
@@ -253,8 +254,8 @@ URL's own path.
 - The calling order leaves out no route that links can reach, and puts each one that needs an
   identifier after a route that links to it.
 
-Also only tested: reading the contract, turning each HTTP response into the status and body that are
-judged, which other tries are repeated, how the command joins the steps and passes its
+Also only tested: reading the contract and the token, turning each HTTP response into the status and
+body that are judged, which other tries are repeated, how the command joins the steps and passes its
 options on, the wording of titles and promises, the report's counts, its lines on what was passed
 over, unanswered or left out, and escaping and printing its lines.
 

@@ -132,6 +132,8 @@ pub fn run(
         at = pending.position(index, call) else continue  // Its address is beyond the sample.
         spec before = exchanges
         spec left = pending.waiting()
+
+        // A repeat makes no request, and only passes its identifiers on from the earlier answer.
         if at == exchanges[index].size {
           exchange = visit(index, call, contract.routes[index], exchanges[index], site, get)
           proof keeps_giving_up_rightly(contract, exchanges, index, exchange)

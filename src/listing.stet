@@ -227,12 +227,13 @@ pub fn sequel(
   claim if route.paging is some(rule)
       and rule.form is :through(place)
       and page.body(route) is :usable(tree)
-      and result is not :end | :unknown {
+      and not breaks_type(route, place, selector.root(tree, page.address))
+      and not says_end(rule, selector.root(tree, page.address)) {
     marker = place.select_one(selector.root(tree, page.address))
     marker.value is some(:text(given))
       and rule.path.fill(page.arguments) is some(first)
       and match next_page.resolve(site, first, given) {
-        some(path) => result is :next_page(_, _)
+        some(path) => result is :next_page(_, _) | :unknown
           or result is :dead_end(_, _)
             and (page.address == path or earlier.any(each => each.address == path))
         none => if next_page.is_malformed(given) {
@@ -241,6 +242,13 @@ pub fn sequel(
           result == :out_of_reach(marker.place)
         }
       }
+  }
+
+  claim if result is :dead_end(_, _) | :out_of_reach(_)
+      and route.paging is some(rule)
+      and page.body(route) is :usable(tree) {
+    body = selector.root(tree, page.address)
+    not breaks_type(route, rule.marker(), body) and not says_end(rule, body)
   }
 
   claim route.is_paged_by_address() or result is not :out_of_reach(_)
