@@ -127,6 +127,9 @@ An address that can't be followed is the checker's limit, and breaks no promise.
 out, even under `--sample`, and `pages` passes over its listing without quoting it. But one that has
 a space, a control character, or a malformed host or port is *malformed*, and breaks `pages`.
 
+**A report can show a key that's in an address.** A broken `pages` quotes an address that's
+malformed or repeated, query and all. So does a link or an agreement that names the address's field.
+
 A list that's paged by number or offset can't be `nonempty`, unless it, or an object that holds it,
 is `optional` or `nullable`. No page could end it.
 
