@@ -3,6 +3,7 @@ import json { Tree }
 import ./helpers { tree }
 import ./parser/parser
 import ./reply { Reply }
+import ./tests/harness { check_replies }
 import ./values
 
 const contract_text = `
@@ -28,11 +29,10 @@ fn sound_pages() -> Map<Text, Tree> {
 }
 
 fn assess_pages(pages: Map<Text, Tree>, text: Str = contract_text) -> Assessment {
-  parsed = parser.parse(text)
-  assess(parsed, crawl.run(parsed, helpers.site(), none, (path, _) => {
-    body = pages.get(Str(path)) else return Reply { status: 404, body: :json(:null) }
+  check_replies(text, none, address => {
+    body = pages.get(address) else return Reply { status: 404, body: :json(:null) }
     Reply { status: 200, body: :json(body) }
-  }))
+  }).assessment
 }
 
 fn violations(result: Assessment) -> List<evidence.Violation> {
@@ -106,11 +106,12 @@ test "a damaged contract is refused, or else can be checked" (position: u16, byt
   at = Int(position) % damaged.size
   if byte is some(other) { damaged[at] = other } else { _ = damaged.remove(at) }
 
-  parsed = parser.parse(damaged.utf8_lossy()) catch _ { return }
+  text = damaged.utf8_lossy()
+  _ = parser.parse(text) catch _ { return }
   pages = sound_pages()
-  _ = assess(parsed, crawl.run(parsed, helpers.site(), none, (path, _) => {
-    Reply { status: 200, body: :json(pages.get(Str(path)) else :null) }
-  }))
+  _ = check_replies(text, none, address => {
+    Reply { status: 200, body: :json(pages.get(address) else :null) }
+  })
 }
 
 // Follows a place as a reader of the report would, without the selector module's help.
@@ -298,11 +299,11 @@ test "every book that disagrees is named, on either side of the link" {
 }
 
 test "a run that left an address out doesn't pass, though all that it sent was answered" {
-  (parsed, pages) = (parser.parse(contract_text), sound_pages())
-  result = assess(parsed, crawl.run(parsed, helpers.site(), none, (path, _) => {
-    if Str(path) == "/books/2" { return none }
-    Reply { status: 200, body: :json(try pages.get(Str(path))) }
-  }))
+  pages = sound_pages()
+  result = check_replies(contract_text, none, address => {
+    if address == "/books/2" { return none }
+    Reply { status: 200, body: :json(try pages.get(address)) }
+  }).assessment
 
   expect result.count(:kept) == 22 and result.unanswered.is_empty()
   expect result.sections.map(each => (each.request_count, each.left_out))

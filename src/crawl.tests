@@ -1,18 +1,4 @@
-import ./helpers
-import ./parser/parser
-
-// Returns the paths that are called, in order. One that isn't in `pages` gets a 404 with a body
-// that would lead further, if it were believed.
-fn called(contract: Str, pages: Map<Text, Text>, sample: Int? = none) -> List<Text> {
-  var paths = List<Text>()
-  _ = run(parser.parse(contract), helpers.site(), sample, (path, _) => {
-    paths.push(Str(path))
-    body = pages.get(Str(path)) else return Reply { status: 404, body: reply.parse_body("[99]") }
-    Reply { status: 200, body: reply.parse_body(body) }
-  })
-
-  paths
-}
+import ./tests/harness { check_or_404, check_replies, no_reply, reply_with }
 
 const friends = `
   route friends GET /people/{id} {
@@ -37,12 +23,12 @@ test "a link back to an earlier route is followed too" {
     ("/authors/ann", "[1, 2]"),
     ("/books/2", `{"by": "bo"}`),
   ])
-  expect called(contract, pages)
+  expect check_or_404(contract, pages).requests
     == ["/books", "/books/1", "/authors/ann", "/books/2", "/authors/bo"]
 }
 
 test "a sample counts different addresses" {
-  expect called(friends, Map.of_pairs([("/people", "[1, 1, 2, 3]")]), sample: 2)
+  expect check_or_404(friends, Map.of_pairs([("/people", "[1, 1, 2, 3]")]), sample: 2).requests
     == ["/people", "/people/1", "/people/2"]
 }
 
@@ -63,7 +49,7 @@ test "just the addresses that answers lead to are called, each once" (
     }
   }
 
-  paths = called(friends, pages)
+  paths = check_or_404(friends, pages).requests
   expect paths[0] == "/people"
   expect paths[1..].sorted() == reached.map(person => "/people/{person}").sorted()
 }
@@ -79,7 +65,7 @@ test "a route's own identifier is passed on to the routes below it" {
     ("/shops/a%20b", "[1]"),
     ("/shops/c", "[1, 2]"),
   ])
-  expect called(contract, pages)[3..]
+  expect check_or_404(contract, pages).requests[3..]
     == ["/shops/a%20b/books/1", "/shops/c/books/1", "/shops/c/books/2"]
 }
 
@@ -98,25 +84,25 @@ test "a route gets requests until five in a row go unanswered, and none after" (
 ) {
   fates = spells.flat_map(((fate, size)) => List.filled(size, fate))
   var turn = 0, misses = Map<Text, Int>(), due = Set<Text>(), sent = Set<Text>()
-  _ = run(parser.parse(two_rounds), helpers.site(), none, (path, _) => {
-    if Str(path) == "/all" {
+  _ = check_replies(two_rounds, none, path => {
+    if path == "/all" {
       for id in 1..=8 { due.extend(["/books/{id}", "/authors/{id}"]) }
-      return Reply { status: 200, body: reply.parse_body("[1, 2, 3, 4, 5, 6, 7, 8]") }
+      return reply_with(200, "[1, 2, 3, 4, 5, 6, 7, 8]")
     }
 
-    sent.add(Str(path))
+    sent.add(path)
     fate = fates[turn % fates.size]
     turn += 1
-    edit in_a_row = misses.get_or_insert(Str(path).cut_last('/').0, 0)
+    edit in_a_row = misses.get_or_insert(path.cut_last('/').0, 0)
     expect in_a_row < 5
     in_a_row = if fate is :lost | :cut_off { in_a_row + 1 } else { 0 }
-    if fate == :answered and Str(path).starts_with("/authors") { due.add("/books/{100 + turn}") }
+    if fate == :answered and path.starts_with("/authors") { due.add("/books/{100 + turn}") }
 
     match fate {
-      :answered => Reply { status: 200, body: reply.parse_body("[{100 + turn}]") }
+      :answered => reply_with(200, "[{100 + turn}]")
       :error => Reply { status: 500, body: :missing("cut off") }
-      :not_json => Reply { status: 200, body: reply.parse_body("<") }
-      :lost => Reply { status: none, body: :missing("lost") }
+      :not_json => reply_with(200, "<")
+      :lost => no_reply()
       :cut_off => Reply { status: 200, body: :missing("cut off") }
     }
   })
@@ -148,9 +134,9 @@ test "a listing is followed by its cursor, before the next one starts, and withi
   paths: List<Text> = [
     "/all", "/notes/1", "/notes/1?page%5Bat%5D=a%26b", "/notes/2", "/notes/2?page%5Bat%5D=..",
   ]
-  expect called(by_cursor, pages) == paths
+  expect check_or_404(by_cursor, pages).requests == paths
   sample = each(1..=5)
-  expect called(by_cursor, pages, sample) == paths.first_items(1 + sample)
+  expect check_or_404(by_cursor, pages, sample).requests == paths.first_items(1 + sample)
 }
 
 test "a listing stops at no cursor, and at a list or a cursor that breaks its type" {
@@ -165,7 +151,8 @@ test "a listing stops at no cursor, and at a list or a cursor that breaks its ty
     "[]",
     "<",
   )
-  expect called(by_cursor, note_pages(first_page))[..3] == ["/all", "/notes/1", "/notes/2"]
+  expect check_or_404(by_cursor, note_pages(first_page)).requests[..3]
+    == ["/all", "/notes/1", "/notes/2"]
 }
 
 test "a cursor isn't used twice" {
@@ -175,7 +162,7 @@ test "a cursor isn't used twice" {
     ("/a?c=0", `{"l": [], "c": 1}`),
     ("/a?c=1", "\{\"l\": [], \"c\": {each(0, 1)}\}"),
   ])
-  expect called(contract, pages) == pages.keys()
+  expect check_or_404(contract, pages).requests == pages.keys()
 }
 
 test "pages are numbered or offset until one has no items, or the same as the last" {
@@ -190,8 +177,10 @@ test "pages are numbered or offset until one has no items, or the same as the la
 
   bodies = ["[1, 2]", "[3]", each("[]", "null", "[3.0]")]
   pages = Map<Text, Text>.of_pairs(List.filled_by(3, at => ("/a?n=2&p={values[at]}", bodies[at])))
-  expect called("route a GET /a?n=2 \{ body nullable list of number  pages $ by p {form} \}", pages)
-    == pages.keys()
+  expect check_or_404(
+    "route a GET /a?n=2 \{ body nullable list of number  pages $ by p {form} \}",
+    pages,
+  ).requests == pages.keys()
 }
 
 test "every page's links are followed, with the listing's own identifier" {
@@ -205,7 +194,8 @@ test "every page's links are followed, with the listing's own identifier" {
     route book GET /{shop}/{id} {}
     `
   pages = Map<Text, Text>.of_pairs([("/all", "[7]"), ("/7?p=1", "[1]"), ("/7?p=2", "[2]")])
-  expect called(contract, pages) == ["/all", "/7?p=1", "/7?p=2", "/7?p=3", "/7/1", "/7/2"]
+  expect check_or_404(contract, pages).requests
+    == ["/all", "/7?p=1", "/7?p=2", "/7?p=3", "/7/1", "/7/2"]
 }
 
 // An identifier is this many p's, joined by dashes. So all pairs with one sum spell one address.
@@ -255,10 +245,10 @@ test "every set of identifiers is passed on by every page, however late it's fou
     }
   }
 
-  expect called(contract, pages).sorted() == expected.keys().sorted()
+  expect check_or_404(contract, pages).requests.sorted() == expected.keys().sorted()
 
   sample = each(1..=3)
-  sampled = called(contract, pages, sample)
+  sampled = check_or_404(contract, pages, sample).requests
   expect Set.of(sampled).size == sampled.size and sampled.all(path => expected.has(path))
   expect sampled.count(path => path.starts_with("/x/")) <= sample
 }

@@ -1,5 +1,4 @@
 import json { Tree }
-import web
 import ./selector { Selector }
 
 pub fn tree(text: Str) -> Tree {
@@ -10,6 +9,3 @@ pub fn tree(text: Str) -> Tree {
 pub fn steps(names: [Str]) -> Selector {
   Selector { steps: names.map(name => if name == "*" { :each_item } else { :field(name) }) }
 }
-
-// Where a crawl's service is, in the tests that leave out HTTP.
-pub fn site() -> web.Site { web.site("https://shop.example/v1") }

@@ -1,49 +1,8 @@
 // Tries the whole check, apart from HTTP, on services whose listings come in pages.
 import json
-import ./assessment
-import ./crawl
 import ./helpers
 import ./parser/parser
-import ./reply { Reply }
-import ./report
-
-data Run { requests: List<Text>, report: Text, exit_code: u8, strict_exit_code: u8 }
-
-// `answer` gives the body at an address, or none to lose the connection.
-fn check_with(contract_text: Str, sample: Int?, answer: fn(Str) -> Text?) -> Run {
-  parsed = parser.parse(contract_text)
-  var requests = List<Text>()
-  result = assessment.assess(parsed, crawl.run(parsed, helpers.site(), sample, (path, _) => {
-    requests.push(Str(path))
-    body = answer(Str(path)) else return Reply { status: none, body: :missing("lost") }
-    Reply { status: 200, body: reply.parse_body(body) }
-  }))
-
-  Run {
-    requests,
-    report: report.text(result, shows_all: true),
-    exit_code: result.exit_code(is_strict: false),
-    strict_exit_code: result.exit_code(is_strict: true),
-  }
-}
-
-// An address that isn't among the pages loses its connection.
-fn check(contract_text: Str, pages: Map<Text, Text>, sample: Int? = none) -> Run {
-  check_with(contract_text, sample, address => copy pages.get(address))
-}
-
-// The promises that have this verdict.
-fn Run.marked(self, verdict: Str) -> List<Text> {
-  @report.lines().filter_map(line => Text((try line.strip_prefix("  {verdict} ")).trim()))
-}
-
-// The lines below a promise that's broken or untested.
-fn Run.details(self, promise: Str) -> List<Text> {
-  rest = @report.cut_text("  {promise}\n").1 else panic("no such promise has details")
-  lines = rest.lines()
-  end = lines.find_where(line => not line.starts_with("     ")) else lines.size
-  lines[..end].map(line => Text(line.trim()))
-}
+import ./tests/harness { Run, check, check_with, origin }
 
 const feed = `
   route feed GET /feed { body { data: list of int, next: nullable int } pages $.data by after = $.next }
@@ -433,7 +392,6 @@ const addressed = `
   }
   `
 
-const origin = "https://shop.example"
 const address_a = "/orders?size=2"
 const address_b = "/orders?after=b%26c&size=2"
 const address_c = "/orders?page=3"
@@ -704,12 +662,6 @@ const spanning: List<Text> = [
   "$ is among list.data[*].x",
   "$ agrees with list.data[*].x",
 ]
-
-fn Run.verdict(self, promise: Str) -> Text {
-  ["kept", "broken", "untested"].first_where(
-    verdict => @marked(verdict).any(line => line.cut_text("  (").0 == promise)
-  ) else panic("every promise is reported")
-}
 
 test "however it is split, a complete listing gets the verdicts of one answer" (split: Split) {
   scheme = each(Scheme.by_cursor, :by_number, :by_offset, :by_address)

@@ -1,8 +1,6 @@
 import gzip
-import ./assessment
-import ./crawl
 import ./helpers { tree }
-import ./parser/parser
+import ./tests/harness { Run, check_site, origin }
 
 // Returns the reply to one call, and how many requests it took.
 fn call(take replies: List<web.SendResult>, promised: Status = 200) -> (Reply, Int) {
@@ -153,21 +151,22 @@ test "an empty body, or one in another encoding, is judged as it came" {
     is (Reply { status: some(200), body: :malformed(_, _) }, 1)
 }
 
-const origin = "https://shop.example"
-
-// Checks the service at `url`, which answers with these bodies in turn. Returns what follows the
-// origin in each request, and the exit code with --strict. A scene's fake can't see a path's last
-// slash.
-fn check_at(url: Url, contract_text: Str, bodies: [Text]) -> (List<Text>, u8) {
-  parsed = parser.parse(contract_text)
-  var http = web.FakeHttp { replies: bodies.map(body => web.reply(200, body)) }
+// Checks the service at `url`, which gives these replies in turn. The run's requests are what
+// follows the origin in each one that was sent, since a scene's fake can't see a path's last slash.
+fn check_at(url: Url, contract_text: Str, take replies: List<web.SendResult>) -> Run {
+  var http = web.FakeHttp { replies }
   var service = at(url, 10s)
-  answers = with Http = edit http {
-    crawl.run(parsed, service.site(), none, (path, promised) => service.get(path, promised))
+  run = with Http = edit http {
+    check_site(service.site(), contract_text, none, (path, promised) => service.get(path, promised))
   }
 
-  seen = http.sent.map(request => Text(Str(request.url).trim_prefix(origin)))
-  (seen, assessment.assess(parsed, answers).exit_code(is_strict: true))
+  Run { ..run, requests: http.sent.map(request => Text(Str(request.url).trim_prefix(origin))) }
+}
+
+// The requests that were sent, and the exit code with --strict, if these bodies come in turn.
+fn outcome_at(url: Url, contract_text: Str, bodies: [Text]) -> (List<Text>, u8) {
+  run = check_at(url, contract_text, bodies.map(body => web.reply(200, body)))
+  (run.requests, run.strict_exit_code)
 }
 
 fn paged_at(path: Str, form: Str) -> Text {
@@ -180,12 +179,12 @@ fn two_pages(next: Str) -> List<Text> {
 
 test "a route at / adds no slash to the URL's path, with or without a query" {
   url: Url = "https://shop.example/v1/orders"
-  expect check_at(url, paged_at("/", "by cursor = $.next"), two_pages("b"))
+  expect outcome_at(url, paged_at("/", "by cursor = $.next"), two_pages("b"))
     == (["/v1/orders", "/v1/orders?cursor=b"], 0)
-  expect check_at(url, paged_at("/", "by page from 1"), two_pages("b"))
+  expect outcome_at(url, paged_at("/", "by page from 1"), two_pages("b"))
     == (["/v1/orders?page=1", "/v1/orders?page=2"], 0)
-  expect check_at(url, `route o GET /?x=1 {}`, [""]) == (["/v1/orders?x=1"], 0)
-  expect check_at("https://shop.example/v1/orders/", `route o GET /?x=1 {}`, [""])
+  expect outcome_at(url, `route o GET /?x=1 {}`, [""]) == (["/v1/orders?x=1"], 0)
+  expect outcome_at("https://shop.example/v1/orders/", `route o GET /?x=1 {}`, [""])
     == (["/v1/orders/?x=1"], 0)
 }
 
@@ -209,7 +208,7 @@ test "every page of a listing goes to the URL's path, and then the route's" {
     ("through $.next", "{origin}{expected}?p=2"),
   )
 
-  (seen, exit_code) = check_at(url, paged_at(path + each("", "?", "?x=1"), form), two_pages(next))
+  (seen, exit_code) = outcome_at(url, paged_at(path + each("", "?", "?x=1"), form), two_pages(next))
   expect seen.map(each => Text(each.cut('?').0)) == [expected, expected] and exit_code == 0
 }
 
@@ -217,5 +216,5 @@ test "a listing at / can't be led to its path with one slash more or less" {
   (url, next): (Url, Str) =
     each(("https://shop.example/v1", "/v1/"), ("https://shop.example/v1/", "/v1"))
   contract = paged_at(each("/", "/?p=0"), "through $.next")
-  expect check_at(url, contract, two_pages(next + each("", "?p=1"))) is ([_], 3)
+  expect outcome_at(url, contract, two_pages(next + each("", "?p=1"))) is ([_], 3)
 }
