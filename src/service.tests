@@ -218,3 +218,51 @@ test "a listing at / can't be led to its path with one slash more or less" {
   contract = paged_at(each("/", "/?p=0"), "through $.next")
   expect outcome_at(url, contract, two_pages(next + each("", "?p=1"))) is ([_], 3)
 }
+
+test "a later page of a listing at / is named from /" {
+  contract = `
+    route o GET / {
+      body { d: list of int, next: nullable text }
+      pages $.d through $.next
+      unique $.d by @
+    }
+    `
+  run = check_at("https://shop.example/v1", contract, [
+    web.reply(200, `{"d":[1],"next":"/v1?p=2"}`),
+    web.reply(200, `{"d":[1],"next":null}`),
+  ])
+
+  expect run.requests == ["/v1", "/v1?p=2"]
+  expect run.marked("broken") == ["$.d is unique by @"] and run.exit_code == 1
+  expect run.details("$.d is unique by @")
+    == ["GET /?p=2: $.d[0] is the number 1, and so is $.d[0] in GET /"]
+}
+
+test "a page that asks for too long a wait is unanswered, and only later addresses are left out" {
+  contract = `
+    route a GET /a {
+      body { d: list of int, total: int, next: nullable text }
+      pages $.d by c = $.next
+      sorted $.d by @
+      count $.d = $.total
+    }
+    route b GET /b {}
+    `
+  run = check_at("https://shop.example", contract, [
+    web.reply(200, `{"d":[2,1],"total":3,"next":"b"}`),
+    web.reply(429, headers: [("retry-after", "121")]),
+  ])
+
+  expect run.requests == ["/a", "/a?c=b"] and run.exit_code == 1
+  expect run.details("$.d is sorted by @")
+    == ["GET /a: $.d[1] is the number 1, after the number 2 at $.d[0]"]
+  expect run.verdict("$.d is paged by c") == "untested"
+  expect run.verdict("$.total counts $.d") == "untested"
+  expect run.report.lines().last_items(6)[..5] == [
+    "No whole answer came for:",
+    "  GET /a?c=b: the service asked for fewer requests (429)",
+    "",
+    "b: 1 address left out, as the service asked for a wait of over 120 seconds",
+    "",
+  ]
+}

@@ -1,6 +1,6 @@
 // `=` and `in` between two answers.
 import server/scenarios { Peers }
-import /src/main { FakeService, check, with_contract }
+import /src/main { FakeService, check, path_of, with_contract }
 
 with scenarios
 with Peers = FakeService {}
@@ -84,5 +84,29 @@ test "--all names every value on either side of a `=` that differs from one on t
         `            GET /a: $[1].k is the text "x", but in GET /b, $[2].k is the text "y"`,
         "",
       ]
+  })
+}
+
+test "an item that two sets of identifiers take to two answers is compared with all of each" {
+  contract = `
+    route l GET /l { body list of { a: text, b: text } link $[*] to x(a: @.a, b: @.b) }
+    route x GET /x/{a}-{b} { body { k: int } link $ to y(a: {a}) { @.k = y[*] } }
+    route y GET /y/{a} { body list of int }
+    `
+  Peers.serve("/l", `[{"a":"p-q","b":"r"},{"a":"p","b":"q-r"}]`)
+  Peers.serve("/x/p-q-r", `{"k":1}`)
+  Peers.serve("/y/p-q", "[1,1]")
+  Peers.serve("/y/p", "[1,2,3,3]")
+  with_contract(contract, () => {
+    run = check()
+    expect Peers.requests.map(path_of) == ["/l", "/x/p-q-r", "/y/p-q", "/y/p"]
+    expect run.exit_code == 1 and run.stdout.contains(", 1 broken, ")
+    expect run.stdout.lines()[15..20] == [
+      "  broken    $.k agrees with y[*]",
+      "            GET /x/p-q-r: $.k is the number 1, but in GET /y/p, $[1] is the number 2",
+      "            GET /x/p-q-r: $.k is the number 1, but in GET /y/p, $[2] is the number 3",
+      "            GET /x/p-q-r: $.k is the number 1, but in GET /y/p, $[3] is the number 3",
+      "",
+    ]
   })
 }

@@ -1,5 +1,5 @@
 // Listings whose pages each give the address of the next.
-import ../harness { Run, check, check_with, origin }
+import ../harness { Run, check, check_or_404, check_with, origin }
 import ./orders { counts, order_page }
 
 const addressed = `
@@ -92,6 +92,36 @@ test "a listing that can't be followed takes nothing from the others, or from th
   expect run.marked("kept")
     .has("{through}  (GET /notes?from=3; 1 checked, 1 that can't be followed)")
   expect run.report.contains("\nnotes: 1 address left out, ") and run.exit_code == 3
+}
+
+test "a listing that can't be followed can bear out an `in`, but not break it" {
+  contract = `
+    route a GET /a { body list of int link $[*] to b { @ in b.d[*] } }
+    route b GET /b { body { d: list of int, next: nullable text } pages $.d through $.next }
+    `
+  pages = Map<Text, Text>.of_pairs([("/a", "[1,9]"), ("/b", `{"d":[1,2],"next":"/b/page/2"}`)])
+  run = check_or_404(contract, pages)
+  expect run.requests.size == 2 and run.marked("broken").is_empty()
+  expect run.marked("kept")
+    .has("$[*] is among b.d[*]  (GET /a and GET /b; 1 checked, 1 in an incomplete listing)")
+  expect run.report.contains("\nb: 1 address left out, ") and run.exit_code == 3
+}
+
+test "an address that can't be followed is left out for each listing, even one of the wrong type" {
+  contract = `
+    route u GET /u { body list of int link $[*] to n(id: @) }
+    route n GET /u/{id}/n { body { d: list of int, next: nullable text } pages $.d through $.next }
+    `
+  page = `{"d":[1],"next":"/more?x=1"}`
+  var pages = Map<Text, Text>.of_pairs([("/u", "[1,2]"), ("/u/1/n", page), ("/u/2/n", page)])
+  sound = check_or_404(contract, pages)
+  expect sound.requests.size == 3 and sound.verdict("$.d is paged through $.next") == "untested"
+  expect sound.report.contains("\nn: 2 addresses left out, ") and sound.exit_code == 3
+
+  pages["/u/2/n"] = `{"d":"x","next":"/more?x=1"}`
+  mistyped = check_or_404(contract, pages)
+  expect mistyped.marked("broken") == ["$.d is list"]
+  expect mistyped.report.contains("\nn: 2 addresses left out, ") and mistyped.exit_code == 1
 }
 
 test "an empty address ends the listing" {

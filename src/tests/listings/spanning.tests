@@ -1,5 +1,5 @@
 // The promises that span a listing's pages: `sorted`, `unique`, `count`, `in` and `=`.
-import ../harness { check }
+import ../harness { check, check_or_404 }
 import ./orders { counts, order_page }
 
 const shop = `
@@ -110,6 +110,27 @@ test "a repeat within one page names no other, even in an incomplete listing" {
     == ["GET /orders?cursor=b%26c: $.data[1].id is the number 3, and so is $.data[0].id"]
 }
 
+test "a list inside the paged list's items is judged within its own page" {
+  contract = `
+    route a GET /a {
+      body list of { tags: list of int }
+      pages $ by p from 1
+      sorted $[*].tags by @
+      unique $[*].tags by @
+    }
+    `
+  run = check_or_404(contract, Map.of_pairs([
+    ("/a?p=1", `[{"tags":[1,2]}]`),
+    ("/a?p=2", `[{"tags":[2,1]}]`),
+    ("/a?p=3", "[]"),
+  ]))
+
+  expect run.requests.size == 3 and run.verdict("$[*].tags is unique by @") == "kept"
+  expect run.marked("broken") == ["$[*].tags is sorted by @"] and run.exit_code == 1
+  expect run.details("$[*].tags is sorted by @")
+    == ["GET /a?p=2: $[0].tags[1] is the number 1, after the number 2 at $[0].tags[0]"]
+}
+
 test "a listing with too few items says why, and doesn't guess at the pages that it lacks" {
   contract = `
     route a GET /a {
@@ -136,6 +157,24 @@ test "each page's total is compared with the whole listing" {
   )
   expect check(shop, shop_pages([5, 2, 5])).details(counts)
     == ["GET {page_b}: $.total is the number 2, but $.data has 5 items on 3 pages"]
+}
+
+test "one page's total bears out a count, though the others' are null or absent" {
+  contract = `
+    route a GET /a {
+      body { d: list of int, total: optional nullable int }
+      pages $.d by p from 1
+      count $.d = $.total
+    }
+    `
+  run = check_or_404(contract, Map.of_pairs([
+    ("/a?p=1", `{"d":[1,2],"total":3}`),
+    ("/a?p=2", `{"d":[3],"total":null}`),
+    ("/a?p=3", `{"d":[]}`),
+  ]))
+
+  expect run.marked("kept").has("$.total counts $.d  (GET /a?p=1; 1 checked, 1 null, 1 absent)")
+  expect run.exit_code == 0 and run.strict_exit_code == 0
 }
 
 test "a count per page is compared with its own page" {
