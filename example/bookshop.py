@@ -25,7 +25,7 @@ def pages(drifted=False):
     return result
 
 
-def server(port, answers):
+def handler(answers):
     class Handler(http.server.BaseHTTPRequestHandler):
         protocol_version = "HTTP/1.1"
         disable_nagle_algorithm = True
@@ -41,8 +41,9 @@ def server(port, answers):
         def log_message(self, *_):
             pass
 
-    return http.server.ThreadingHTTPServer(("127.0.0.1", port), Handler)
+    return Handler
 
 
 if __name__ == "__main__":
-    server(int(sys.argv[1]), pages("--drifted" in sys.argv)).serve_forever()
+    address = ("127.0.0.1", int(sys.argv[1]))
+    http.server.ThreadingHTTPServer(address, handler(pages("--drifted" in sys.argv))).serve_forever()

@@ -2,30 +2,23 @@
 # Runs the built program, $PROGRAM, against the example's service over a real socket.
 import os
 import pathlib
-import subprocess
 import sys
-import threading
-import time
+
+import harness
 
 example = pathlib.Path(__file__).resolve().parent.parent / "example"
 sys.path.insert(0, str(example))
 import bookshop
 
 answers = {}
-server = bookshop.server(int(os.environ["PORT"]), answers)
-threading.Thread(target=server.serve_forever, daemon=True).start()
+harness.serve(bookshop.handler(answers))
+shop = (example / "bookshop.contract").read_text()
 
 
-def check(pages, exit_code, summary, contract=example / "bookshop.contract"):
+def check(pages, exit_code, summary, contract=shop):
     answers.clear()
     answers.update(pages)
-    started = time.monotonic()
-    command = [os.environ["PROGRAM"], contract, os.environ["URL"]]
-    run = subprocess.run(command, capture_output=True, text=True, timeout=300)
-    print(f"{summary} took {time.monotonic() - started:.1f} s")
-    assert (run.returncode, run.stderr) == (exit_code, ""), run
-    assert run.stdout.endswith(summary + "\n"), run.stdout
-    return run.stdout
+    return harness.run_timed(contract, exit_code, summary)
 
 
 check(bookshop.pages(), 0, "31 kept, 0 broken, 3 untested (7 requests)")
@@ -47,23 +40,21 @@ report = check(pages, 1, f"33 kept, 1 broken, 0 untested ({count + 3:,} requests
 assert f"$.items[{count - 1}].subtitle is an empty text, but in GET /books/{count}, " in report
 
 # Each of those books has to agree with each one in its author's listing, sound or not.
-by_author = pathlib.Path("by_author.contract")
-by_author.write_text("""
+by_author = """
     route books GET /books {
       body list of { author_id: text }
       link $[*] to by_author(id: @.author_id) { @.author_id = by_author[*].author_id }
     }
     route by_author GET /books?author={id} { body list of { author_id: text } }
-    """)
+    """
 pages = {"/books": books, "/books?author=a": books}
 check(pages, 0, "12 kept, 0 broken, 0 untested (2 requests)", by_author)
 pages["/books?author=a"] = [{"author_id": str(n)} for n in range(count)]
 check(pages, 1, "11 kept, 1 broken, 0 untested (2 requests)", by_author)
 
 # Nor is every pair compared when the books differ among themselves, and all link to one listing.
-same_ids = pathlib.Path("same_ids.contract")
-same_ids.write_text("""
+same_ids = """
     route books GET /books { body list of { id: int } link $[*] to other { @.id = other[*].id } }
     route other GET /other { body list of { id: int } }
-    """)
+    """
 check({"/books": books, "/other": books}, 1, "11 kept, 1 broken, 0 untested (2 requests)", same_ids)

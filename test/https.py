@@ -1,14 +1,14 @@
 #!/usr/bin/env python3
 # Runs the built program, $PROGRAM, against bodies that end with their connection. The https service
 # closes without TLS's close_notify.
-import http.server
 import os
 import pathlib
 import shutil
 import ssl
 import subprocess
 import sys
-import threading
+
+import harness
 
 if not shutil.which("openssl"):
     pathlib.Path(os.environ["SKIP_FILE"]).write_text("it needs openssl to make a certificate")
@@ -18,13 +18,10 @@ answer = {}
 seen = []
 
 
-class Handler(http.server.BaseHTTPRequestHandler):
+class Handler(harness.Handler):
     def do_GET(self):
         seen.append(self.path)
         self.wfile.write(answer["head"].encode() + b"\r\n\r\n" + answer["body"])
-
-    def log_message(self, *_):
-        pass
 
 
 def make_certificate(name, *options):
@@ -40,26 +37,20 @@ make_certificate(
 )
 context = ssl.SSLContext(ssl.PROTOCOL_TLS_SERVER)
 context.load_cert_chain("service.pem", "service.key")
+os.environ["SSL_CERT_FILE"] = os.path.abspath("authority.pem")
 
-ports = {"http": int(os.environ["PORT"]), "https": int(os.environ["PORT"]) + 1}
-for scheme, port in ports.items():
-    server = http.server.HTTPServer(("127.0.0.1", port), Handler)
-    if scheme == "https":
-        server.socket = context.wrap_socket(server.socket, server_side=True)
-    threading.Thread(target=server.serve_forever, daemon=True).start()
+ports = {"http": harness.PORT, "https": harness.PORT + 1}
+harness.serve(Handler, ports["http"])
+harness.serve(Handler, ports["https"], tls=context)
 
 
 # Returns the exit code, the number of tries and the report.
 def check(scheme, body, status=200, head="HTTP/1.0 {} X"):
     answer.update(head=head.format(status), body=body)
     seen.clear()
-    contract = pathlib.Path("a.contract")
-    contract.write_text("route a GET /a { status %d body { x: int } }" % status)
-    command = [os.environ["PROGRAM"], contract, f"{scheme}://127.0.0.1:{ports[scheme]}"]
-    env = {**os.environ, "SSL_CERT_FILE": os.path.abspath("authority.pem")}
-    run = subprocess.run(command, capture_output=True, text=True, timeout=60, env=env)
-    assert run.stderr == "", run
-    return run.returncode, len(seen), run.stdout
+    contract = "route a GET /a { status %d body { x: int } }" % status
+    code, report = harness.run(contract, url=f"{scheme}://127.0.0.1:{ports[scheme]}")
+    return code, len(seen), report
 
 
 for status in [200, 404]:

@@ -1,21 +1,18 @@
 #!/usr/bin/env python3
 # Runs the built program, $PROGRAM, against the longest listings, over a real socket.
-import http.server
 import json
 import os
-import pathlib
-import subprocess
-import threading
-import time
 import urllib.parse
 
+import harness
+
 page_size = int(os.environ.get("PAGE_SIZE", 10))
-spellings = ["", "/v1/feed", os.environ["URL"] + "/v1/feed"]
+spellings = ["", "/v1/feed", harness.URL + "/v1/feed"]
 listing = {}
 seen = []
 
 
-class Handler(http.server.BaseHTTPRequestHandler):
+class Handler(harness.Handler):
     protocol_version = "HTTP/1.1"
     disable_nagle_algorithm = True
 
@@ -27,24 +24,15 @@ class Handler(http.server.BaseHTTPRequestHandler):
         data = [{"id": n, "shop": "a"} for n in range(start, end)]
         page = {"data": data, "total": total, "next": end if end < total else None}
         page["link"] = spellings[len(seen) % 3] + f"?from=b%26c+[d]&at={end}" if end < total else None
-        body = json.dumps(page).encode()
-        self.send_response(200)
-        self.send_header("Content-Length", str(len(body)))
-        self.end_headers()
-        self.wfile.write(body)
-
-    def log_message(self, *_):
-        pass
+        self.send(200, json.dumps(page).encode())
 
 
-server = http.server.ThreadingHTTPServer(("127.0.0.1", int(os.environ["PORT"])), Handler)
-threading.Thread(target=server.serve_forever, daemon=True).start()
+harness.serve(Handler)
 
 
 def check(field, form, pages, exit_code, summary):
     # Every item links back to the whole listing, which mustn't be gone through for each.
-    contract = pathlib.Path("feed.contract")
-    contract.write_text("""
+    contract = """
         route feed GET /feed {
           body { data: list of { id: int, shop: text }, total: int, %s }
           pages $.data %s
@@ -53,17 +41,13 @@ def check(field, form, pages, exit_code, summary):
           count $.data = $.total
           link $.data[*] to feed { @.id in feed.data[*].id  @.shop = feed.data[*].shop }
         }
-        """ % (field, form))
+        """ % (field, form)
     listing["pages"] = pages
     seen.clear()
-    started = time.monotonic()
-    command = [os.environ["PROGRAM"], contract, os.environ["URL"] + "/v1"]
-    run = subprocess.run(command, capture_output=True, text=True, timeout=300)
-    print(f"{summary} took {time.monotonic() - started:.1f} s")
-    assert (run.returncode, run.stderr) == (exit_code, ""), run
-    assert run.stdout.endswith(summary + " (10,000 requests)\n"), run.stdout
+    summary += " (10,000 requests)"
+    report = harness.run_timed(contract, exit_code, summary, harness.URL + "/v1")
     assert len(seen) == len(set(seen)) == 10_000
-    return run.stdout
+    return report
 
 
 cursor, link = "next: nullable int", "link: nullable text"
