@@ -8,7 +8,6 @@ import ./listing
 import ./plan
 import ./queues { Offer, Queues, is_among }
 import ./reply { Reply }
-import ./selector
 
 part proofs/crawl
 
@@ -294,11 +293,7 @@ fn harvested(
     exchange.body(contract.routes[source]) is :usable(body)
       and any link in contract.routes[source].links {
         link.target == offer.target
-          and any harvest in link.harvest(
-            contract.routes[link.target].path,
-            arguments,
-            selector.root(body, exchange.address),
-          ) {
+          and any harvest in link.harvest(contract.routes[link.target].path, arguments, body) {
             harvest is :lead(lead) and identical(lead.call, offer.call)
           }
       }
@@ -308,11 +303,7 @@ fn harvested(
 
   claim if exchange.body(contract.routes[source]) is :usable(body) {
     every link in contract.routes[source].links {
-      every harvest in link.harvest(
-        contract.routes[link.target].path,
-        arguments,
-        selector.root(body, exchange.address),
-      ) {
+      every harvest in link.harvest(contract.routes[link.target].path, arguments, body) {
         if harvest is :lead(lead) { is_among(link.target, lead.call, result else []) }
       }
     }
@@ -322,11 +313,7 @@ fn harvested(
 
   var offers = List<Offer>()
   for link in contract.routes[source].links {
-    for harvest in take link.harvest(
-      contract.routes[link.target].path,
-      arguments,
-      selector.root(body, exchange.address),
-    ) {
+    for harvest in take link.harvest(contract.routes[link.target].path, arguments, copy body) {
       if take harvest is :lead(lead) { offers.push(Offer { target: link.target, call: lead.call }) }
     }
   }

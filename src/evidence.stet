@@ -28,6 +28,9 @@ claim every first: Gap {
   }
 }
 
+// A part of a response that a promise can be tried on, or why there's none.
+pub type Usable<T> = usable(T) | unusable(Gap)
+
 // What one look at one place in a response showed.
 pub type Finding = held | violated(place: Text, problem: Text) | passed_over(place: Text, gap: Gap)
 

@@ -1,11 +1,11 @@
 // One address and what came of it, and the two promises that come before any look inside the body.
-import json { Tree }
 import ./address { Arguments }
 import ./contract { Route }
-import ./evidence { Finding, Gap }
+import ./evidence { Finding, Usable }
 import ./link { Call, CallKey, Identifiers }
 import ./paging { Progress }
 import ./reply { Reply }
+import ./selector { Spot }
 
 // Why the run gave up on an address.
 pub table Cause | reason: Str {
@@ -102,18 +102,18 @@ pub fn Exchange.judge_syntax(self, route: Route) -> Finding {
   }
 }
 
-pub type Usable = usable(read Tree) | unusable(Gap)
-
 // An error's body isn't the one that the contract describes, so it's no evidence either way.
-pub fn Exchange.body(self, route: Route) -> Usable {
+pub fn Exchange.body(self, route: Route) -> Usable<Spot> {
   from self
   claim (result is :usable(_))
     == (@outcome is :sent(reply)
       and reply.status is some(status)
       and status == route.status
       and reply.body is :json(_))
-  claim if result is :usable(tree) {
-    @outcome is :sent(reply) and reply.body is :json(sent) and identical(tree, sent)
+  claim if result is :usable(body) {
+    @outcome is :sent(reply)
+      and reply.body is :json(sent)
+      and identical(body, selector.root(sent, @address))
   }
 
   claim (result is :unusable(:not_sent)) == (@outcome is :left_out(_))
@@ -122,7 +122,7 @@ pub fn Exchange.body(self, route: Route) -> Usable {
   if reply.status is none { return :unusable(:no_answer) }
   if not @has_promised_status(route) { return :unusable(:wrong_status) }
   match reply.body {
-    :json(tree) => :usable(tree)
+    :json(tree) => :usable(selector.root(tree, @address))
     :malformed(_, _) => :unusable(:not_json)
     :missing(_) => :unusable(:no_answer)
   }

@@ -81,20 +81,16 @@ pub fn Listing.is_complete(self) -> Bool { @last().sequel is :end }
 pub fn Listing.bodies(self, route: Route) -> List<Spot> {
   from self
   claim identical(result, @pages.filter_map(page => match page.body(route) {
-    :usable(tree) => some(selector.root(tree, page.address))
+    :usable(body) => some(body)
     :unusable(_) => none
   }))
 
   var bodies = List<Spot>()
   for page in @pages {
-    if page.body(route) is :usable(tree) { bodies.push(selector.root(tree, page.address)) }
+    if page.body(route) is :usable(body) { bodies.push(body) }
   }
 
   bodies
-}
-
-spec fn is_body_of(body: Spot, page: Exchange, route: Route) -> Bool {
-  page.body(route) is :usable(tree) and identical(body, selector.root(tree, page.address))
 }
 
 // The bodies that a link looks in. `is_whole` is false if pages that it would look in are missing.
@@ -107,7 +103,7 @@ pub fn Listing.reading(self, route: Route, there: Selector) -> Reading {
   // Only the paged list's items are read on every page.
   claim if route.paged_list_of(there) is none {
     match @first().body(route) {
-      :usable(_) => result is :usable([body], true) and is_body_of(body, @first(), route)
+      :usable(first) => result is :usable([body], true) and identical(body, first)
       :unusable(gap) => result is :unusable(why) and why == gap
     }
   }
@@ -130,7 +126,7 @@ pub fn Listing.reading(self, route: Route, there: Selector) -> Reading {
 
   list = route.paged_list_of(there) else {
     return match @first().body(route) {
-      :usable(tree) => :usable([selector.root(tree, @address)], true)
+      :usable(body) => :usable([body], true)
       :unusable(gap) => :unusable(gap)
     }
   }
@@ -186,8 +182,7 @@ pub fn sequel(
 
   // One that was is the last just if it has no cursor or address, or else no items, and breaks
   // neither's type. The listing only stops without a reason at a page that does break one.
-  claim if route.paging is some(rule) and page.body(route) is :usable(tree) {
-    body = selector.root(tree, page.address)
+  claim if route.paging is some(rule) and page.body(route) is :usable(body) {
     is_sound =
       not breaks_type(route, rule.marker(), body) and not breaks_type(route, rule.list, body)
     (result is :end) == (is_sound and says_end(rule, body))
@@ -198,18 +193,15 @@ pub fn sequel(
   // the next page is at the address that this one gives, and has the first one's path.
   claim if result is :next_page(path, before) {
     route.paging is some(rule)
-      and page.body(route) is :usable(tree)
+      and page.body(route) is :usable(body)
       and before.pages == earlier.size + 1
-      and before.items
-        == item_count + values.item_count(rule.list.select_one(selector.root(tree, page.address)))
+      and before.items == item_count + values.item_count(rule.list.select_one(body))
       and before.start
         == (if rule.form is :through(_) { some(page.start else page.address) } else { none })
       and match rule.form {
-        :by(parameter, value) => next_value(value, selector.root(tree, page.address), before)
-            is some(text)
+        :by(parameter, value) => next_value(value, body, before) is some(text)
           and rule.path.with_query(parameter, text).fill(page.arguments) == path
-        :through(place) => place.select_one(selector.root(tree, page.address)).value
-            is some(:text(given))
+        :through(place) => place.select_one(body).value is some(:text(given))
           and rule.path.fill(page.arguments) is some(first)
           and next_page.resolve(site, first, given) == path
           and next_page.has_path_of(Str(path), Str(first))
@@ -226,10 +218,10 @@ pub fn sequel(
   // can't be followed is out of reach, and nothing else is.
   claim if route.paging is some(rule)
       and rule.form is :through(place)
-      and page.body(route) is :usable(tree)
-      and not breaks_type(route, place, selector.root(tree, page.address))
-      and not says_end(rule, selector.root(tree, page.address)) {
-    marker = place.select_one(selector.root(tree, page.address))
+      and page.body(route) is :usable(body)
+      and not breaks_type(route, place, body)
+      and not says_end(rule, body) {
+    marker = place.select_one(body)
     marker.value is some(:text(given))
       and rule.path.fill(page.arguments) is some(first)
       and match next_page.resolve(site, first, given) {
@@ -246,8 +238,7 @@ pub fn sequel(
 
   claim if result is :dead_end(_, _) | :out_of_reach(_)
       and route.paging is some(rule)
-      and page.body(route) is :usable(tree) {
-    body = selector.root(tree, page.address)
+      and page.body(route) is :usable(body) {
     not breaks_type(route, rule.marker(), body) and not says_end(rule, body)
   }
 
@@ -256,16 +247,12 @@ pub fn sequel(
   // A dead end is at the place of the cursor or the address, or else the list's.
   claim if result is :dead_end(place, problem) {
     route.paging is some(rule)
-      and page.body(route) is :usable(tree)
-      and blames(
-        :violated(place, problem),
-        rule.marker().select_one(selector.root(tree, page.address)),
-      )
+      and page.body(route) is :usable(body)
+      and blames(:violated(place, problem), rule.marker().select_one(body))
   }
 
   rule = route.paging else return :end
-  :usable(tree) = page.body(route) else return :unknown
-  body = selector.root(tree, page.address)
+  :usable(body) = page.body(route) else return :unknown
   if breaks_type(route, rule.marker(), body) { return :unknown }
 
   list = rule.list.select_one(body)
@@ -342,8 +329,8 @@ fn repeated(route: Route, rule: PageRule, page: Exchange, earlier: [Exchange], n
 }
 
 fn items_of(route: Route, rule: PageRule, page: Exchange) -> Text? {
-  :usable(tree) = page.body(route) else return none
-  values.identity(rule.list.select_one(selector.root(tree, page.address)))
+  :usable(body) = page.body(route) else return none
+  values.identity(rule.list.select_one(body))
 }
 
 fn says_end(rule: PageRule, body: Spot) -> Bool {

@@ -109,14 +109,13 @@ fn AnswerQuestion.findings(self, route: Route, exchange: Exchange) -> List<Findi
   }
 
   // Each rule is tried on this answer's own body, and a type at every place that it describes.
-  claim if exchange.body(route) is :usable(tree) {
+  claim if exchange.body(route) is :usable(body) {
     match self {
       :status | :syntax => result == [:held]
-      :value(rule) => result == rule.selector.select(selector.root(tree, exchange.address))
-        .map(spot => rule.expectation.judge(spot))
-      :list(:sorted(rule)) => result == rule.check(selector.root(tree, exchange.address))
-      :list(:unique(rule)) => result == rule.check(selector.root(tree, exchange.address))
-      :list(:count(rule)) => result == [rule.check(selector.root(tree, exchange.address))]
+      :value(rule) => result == rule.selector.select(body).map(spot => rule.expectation.judge(spot))
+      :list(:sorted(rule)) => result == rule.check(body)
+      :list(:unique(rule)) => result == rule.check(body)
+      :list(:count(rule)) => result == [rule.check(body)]
     }
   }
 
@@ -124,11 +123,11 @@ fn AnswerQuestion.findings(self, route: Route, exchange: Exchange) -> List<Findi
     (:status, _) => [exchange.judge_status(route)]
     (:syntax, _) => [exchange.judge_syntax(route)]
     (_, :unusable(gap)) => [:passed_over("the body", gap)]
-    (:value(rule), :usable(tree)) => rule.selector.select(selector.root(tree, exchange.address))
-      .map(spot => rule.expectation.judge(spot))
-    (:list(:sorted(rule)), :usable(tree)) => rule.check(selector.root(tree, exchange.address))
-    (:list(:unique(rule)), :usable(tree)) => rule.check(selector.root(tree, exchange.address))
-    (:list(:count(rule)), :usable(tree)) => [rule.check(selector.root(tree, exchange.address))]
+    (:value(rule), :usable(body)) =>
+      rule.selector.select(body).map(spot => rule.expectation.judge(spot))
+    (:list(:sorted(rule)), :usable(body)) => rule.check(body)
+    (:list(:unique(rule)), :usable(body)) => rule.check(body)
+    (:list(:count(rule)), :usable(body)) => [rule.check(body)]
   }
 }
 
