@@ -5,6 +5,7 @@ import ./contract { Contract, Route, Status }
 import ./exchange { Exchange, Outcome }
 import ./link { Call, CallKey, Identifiers }
 import ./listing
+import ./next_page
 import ./plan
 import ./queues { Offer, Queues, is_among }
 import ./reply { Reply }
@@ -191,7 +192,7 @@ fn visit(
   }
 
   // What follows it in its listing is worked out from this very answer.
-  claim result.sequel == listing.sequel(
+  claim result.sequel == next_page.sequel(
     site,
     route,
     Exchange { ..result, sequel: :unknown },
@@ -220,7 +221,7 @@ fn visit(
   }
 
   earlier_pages = earlier.last_items(call.before.pages)
-  exchange.sequel = listing.sequel(site, route, exchange, earlier_pages, call.before.items)
+  exchange.sequel = next_page.sequel(site, route, exchange, earlier_pages, call.before.items)
   exchange
 }
 

@@ -2,7 +2,7 @@ const shop: Url = "https://shop.example/v1"
 
 // The request that an address leads to, in a listing that starts at `first`.
 fn read(given: Str, first: Url = "/orders?size=2", base: Url = shop) -> Text? {
-  resolve(web.site(base), first, given).map(next => Str(next))
+  if resolve(web.site(base), first, given) is :request(next) { Str(next) } else { none }
 }
 
 // The address that the client calls for a request, or none if it refuses to.
@@ -87,7 +87,8 @@ test "a listing at / stays at the path that its first page was sent to" {
   base: Url = each("https://shop.example", "https://shop.example/v1/", shop)
   first: Url = each("/", "/?p=1")
   start = (try sent(first, base)).cut('?').0
-  next = try resolve(web.site(base), first, each("?p=2", "{start}?p=2"))
+  :request(next) =
+    resolve(web.site(base), first, each("?p=2", "{start}?p=2")) else panic("it should be followed")
   expect sent(next, base) == "{start}?p=2"
   expect read(try sent(first, base), first, base) == Str(first)
 }
@@ -109,7 +110,7 @@ table Piece | text: Str {
 
 test "whatever a page gives, only the query is its choice" (pieces: [Piece; 5], rest: Text) {
   given = pieces[..each(0..=5)].map(piece => piece.text).join("") + each("", rest)
-  next = resolve(web.site(shop), "/orders?size=2", given) else return
+  :request(next) = resolve(web.site(shop), "/orders?size=2", given) else return
   query = given.cut('#').0.cut('?').1 else ""
   expect sent(next) == "https://shop.example/v1/orders{if query == "" { "" } else { "?" }}{query}"
 }
