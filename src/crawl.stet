@@ -294,7 +294,7 @@ fn harvested(
     exchange.body(contract.routes[source]) is :usable(body)
       and any link in contract.routes[source].links {
         link.target == offer.target
-          and any harvest in link.harvest(contract.routes[link.target].path, arguments, body) {
+          and any harvest in link.harvest(contract.routes[link.target].path, [arguments], body) {
             harvest is :lead(lead) and identical(lead.call, offer.call)
           }
       }
@@ -304,7 +304,7 @@ fn harvested(
 
   claim if exchange.body(contract.routes[source]) is :usable(body) {
     every link in contract.routes[source].links {
-      every harvest in link.harvest(contract.routes[link.target].path, arguments, body) {
+      every harvest in link.harvest(contract.routes[link.target].path, [arguments], body) {
         if harvest is :lead(lead) { is_among(link.target, lead.call, result else []) }
       }
     }
@@ -312,9 +312,10 @@ fn harvested(
 
   :usable(body) = exchange.body(contract.routes[source]) else return none
 
+  sets: List<Arguments> = [arguments]
   var offers = List<Offer>()
   for link in contract.routes[source].links {
-    for harvest in take link.harvest(contract.routes[link.target].path, arguments, copy body) {
+    for harvest in take link.harvest(contract.routes[link.target].path, sets, copy body) {
       if take harvest is :lead(lead) { offers.push(Offer { target: link.target, call: lead.call }) }
     }
   }

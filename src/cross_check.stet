@@ -119,7 +119,7 @@ spec fn is_lead_in(
   target: Route,
 ) -> Bool {
   exchange.body(source) is :usable(body)
-    and link.harvest_all(target.path, exchange.argument_sets(known), body)
+    and link.harvest(target.path, exchange.argument_sets(known), body)
       .any(harvest => harvest is :lead(found) and identical(found, lead))
 }
 
@@ -281,7 +281,7 @@ fn linked_in(
 
   :usable(body) = exchange.body(source) else return []
   var items = List<Linked>()
-  harvests = link.harvest_all(target.path, exchange.argument_sets(known), body)
+  harvests = link.harvest(target.path, exchange.argument_sets(known), body)
   spec all = harvests
   for at, harvest in take harvests {
     invariant every i in 0..at {
@@ -383,7 +383,7 @@ fn Trial.gather(self, source: Route, exchanges: [Exchange]) -> Promise {
 fn Trial.looks(self, source: Route, exchange: Exchange) -> List<Look> {
   claim match exchange.body(source) {
     :usable(body) => every look: Look {
-      result.has(look) == @link.harvest_all(@target.path, exchange.argument_sets(@known), body)
+      result.has(look) == @link.harvest(@target.path, exchange.argument_sets(@known), body)
         .any(harvest => @follow(exchange.request(), harvest).has(look))
     }
     :unusable(_) => result.all(look => look.finding is :passed_over(_, _))
@@ -397,7 +397,7 @@ fn Trial.looks(self, source: Route, exchange: Exchange) -> List<Look> {
   request = exchange.request()
   match exchange.body(source) {
     :usable(body) => {
-      harvests = @link.harvest_all(@target.path, exchange.argument_sets(@known), body)
+      harvests = @link.harvest(@target.path, exchange.argument_sets(@known), body)
       looks = harvests.flat_map(harvest => @follow(request, harvest))
       prove every harvest in harvests {
         if harvest is :lead(lead) { @is_thorough(looks, request, lead) }

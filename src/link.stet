@@ -47,19 +47,24 @@ pub fn Link.text(self, target_name: Str) -> Text {
   "{@items.text_from("$")} links to {target_name}{list}"
 }
 
-// `arguments` are those of the request that `body` answers.
-pub fn Link.harvest(
-  self,
-  target: Template,
-  arguments: Arguments,
-  take body: Spot,
-) -> List<Harvest> {
+// Where each item of `body` leads, with each of these sets of its request's identifiers. An item
+// that several of them take to one address is only there once.
+pub fn Link.harvest(self, target: Template, sets: [Arguments], take body: Spot) -> List<Harvest> {
   from body
 
-  // Each item has its own outcome, and none is left out.
-  claim result.size == @items.select(body).size
-  claim every at, harvest in result {
-    identical(harvest, @harvest_item(target, arguments, @items.select(body)[at]))
+  // Each item has an outcome for each set, and there are no others.
+  claim every item in @items.select(body) { @covers(result, target, sets, item) }
+  claim every each in result {
+    any item in @items.select(body) {
+      any arguments in sets { identical(each, @harvest_item(target, arguments, item)) }
+    }
+  }
+
+  // So with one set, there's just one for each item, in their order.
+  claim if sets is [arguments] {
+    result.size == @items.select(body).size and every at, harvest in result {
+      identical(harvest, @harvest_item(target, arguments, @items.select(body)[at]))
+    }
   }
 
   // A lead is to a listing's first page.
@@ -68,35 +73,23 @@ pub fn Link.harvest(
   }
 
   var harvests = List<Harvest>()
-  for item in take @items.select(body) { harvests.push(@harvest_item(target, arguments, item)) }
-  harvests
-}
-
-// The same for every set of identifiers that leads to the request. An item that several of them
-// take to one address is only there once.
-pub fn Link.harvest_all(
-  self,
-  target: Template,
-  sets: [Arguments],
-  take body: Spot,
-) -> List<Harvest> {
-  from body
-  claim every item in @items.select(body) { @covers(result, target, sets, item) }
-  claim every each in result {
-    any item in @items.select(body) {
-      any arguments in sets { identical(each, @harvest_item(target, arguments, item)) }
-    }
-  }
-
-  var harvests = List<Harvest>()
   items = @items.select(body)
   for done, item in items {
     invariant every i in 0..done { @covers(harvests, target, sets, items[i]) }
+    invariant sets.size != 1
+      or harvests.size == done and every i in 0..done {
+        identical(harvests[i], @harvest_item(target, sets[0], items[i]))
+      }
 
     start = harvests.size
     for at, arguments in sets {
       invariant every i in 0..done { @covers(harvests, target, sets, items[i]) }
       invariant @covers(harvests, target, sets[..at], item) and start <= harvests.size
+      invariant sets.size != 1
+        or harvests.size == done + at and every i, each in harvests {
+          identical(each, @harvest_item(target, sets[0], items[i]))
+        }
+
       invariant every i in start..harvests.size {
         if harvests[i] is :lead(lead) { identical(lead.item, item) }
       }

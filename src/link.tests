@@ -4,11 +4,8 @@ import ./helpers { steps, tree }
 fn harvested(template: Str, take sources: List<(Text, Source)>, body_text: Str) -> List<Text> {
   link = Link { items: steps(["*"]), target: 0, sources: Map.of_pairs(sources) }
   body = tree(body_text)
-  link.harvest(
-    address.parse(template),
-    Map.of_pairs([("shop", "north")]),
-    selector.root(body, "/a"),
-  )
+  sets: List<Arguments> = [Map.of_pairs([("shop", "north")])]
+  link.harvest(address.parse(template), sets, selector.root(body, "/a"))
     .map(harvest => match harvest {
       :lead(lead) => "{lead.place} -> {Str(lead.call.path)}"
       :nothing(:passed_over(place, gap)) => "{place} {gap.name}"
