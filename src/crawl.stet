@@ -3,7 +3,7 @@ import web
 import ./address { Arguments }
 import ./contract { Contract, Route, Status }
 import ./exchange { Exchange, Outcome }
-import ./link { Call, CallKey, Identifiers }
+import ./link { Call, CallKey }
 import ./listing
 import ./next_page
 import ./plan
@@ -15,7 +15,6 @@ part proofs/crawl
 pub type Crawl {
   pub readonly order: List<Size>,  // the routes that links can reach, in their calling order
   pub readonly exchanges: List<List<Exchange>>,  // for each route, as the contract lists them
-  pub readonly identifiers: List<Identifiers>,  // likewise
 }
   // No two of a route's listings start at one address, however it's paged.
   claim every answers in @exchanges { listing.split(answers).all_distinct(each => each.address) }
@@ -30,7 +29,6 @@ pub fn run(
   get: fn(Url, Status) -> Reply?,
 ) -> Crawl {
   claim result.exchanges.size == contract.routes.size
-  claim result.identifiers.size == contract.routes.size
 
   // Each request is to a fixed route, or to where the answer to an earlier one leads.
   claim before visit(target, call, _, _, _, _) { is_due(target, call, contract) }
@@ -59,9 +57,7 @@ pub fn run(
     }
   }
 
-  claim if sample is none {
-    follows_every_lead(contract, result.exchanges, result.identifiers)
-  }
+  claim if sample is none { follows_every_lead(contract, result.exchanges) }
 
   // No route is called twice with one key, or more often than the sample allows.
   claim every answers in result.exchanges {
@@ -139,6 +135,8 @@ pub fn run(
           proof keeps_giving_up_rightly(contract, exchanges, index, exchange)
           proof keeps_starts(contract, pending.offered, exchanges, index, exchange)
           exchanges[index].push(exchange)
+        } else {
+          exchanges[index][at].argument_sets.push(call.arguments)
         }
 
         offers = leads(contract, index, exchanges[index][at], call.arguments)
@@ -163,17 +161,16 @@ pub fn run(
     }
   }
 
-  identifiers = pending.identifiers()
   proof queues.each_is_taken_once(pending)
   prove every answers in exchanges { answers.all_distinct(each => each.key()) }
   proof if sample is none {
-    prove every offer in pending.offered { is_answered(offer, exchanges, identifiers) }
-    is_finished(contract, pending.given, pending.offered, exchanges, identifiers)
+    prove every offer in pending.offered { is_answered(offer, exchanges) }
+    is_finished(contract, pending.given, pending.offered, exchanges)
   }
 
   proof keys_are_addresses(contract, pending.offered, exchanges)
   proof listings_start_apart(pending.waiting(), exchanges)
-  Crawl { order, exchanges, identifiers }
+  Crawl { order, exchanges }
 }
 
 // Every request is made here. `_target` says which route it's for, so that claims can ask.
@@ -186,7 +183,7 @@ fn visit(
   site: web.Site,
   get: fn(Url, Status) -> Reply?,
 ) -> Exchange {
-  claim result.key() == call.key() and identical(result.arguments, call.arguments)
+  claim result.key() == call.key() and identical(result.argument_sets, [call.arguments])
   claim if gives_up_rightly(route, earlier) {
     (result.outcome is :left_out(:no_answers)) == has_five_unanswered(route, earlier, earlier.size)
   }
@@ -195,9 +192,9 @@ fn visit(
   claim result.sequel == next_page.sequel(
     site,
     route,
+    call,
     Exchange { ..result, sequel: :unknown },
     earlier.last_items(call.before.pages),
-    call.before.items,
   )
 
   claim result.outcome is :left_out(:no_answers)
@@ -216,12 +213,12 @@ fn visit(
   var exchange = Exchange {
     address: Str(call.path),
     start: call.before.start,
-    arguments: call.arguments,
+    argument_sets: [call.arguments],
     outcome,
   }
 
-  earlier_pages = earlier.last_items(call.before.pages)
-  exchange.sequel = next_page.sequel(site, route, exchange, earlier_pages, call.before.items)
+  exchange.sequel =
+    next_page.sequel(site, route, call, exchange, earlier.last_items(call.before.pages))
   exchange
 }
 
@@ -329,8 +326,14 @@ spec fn were_visited(exchanges: [List<Exchange>]) -> Bool {
   }
 }
 
+// Whether a visit to this route made the exchange, apart from any further sets of identifiers.
 spec fn was_visited(index: Int, exchange: Exchange) -> Bool {
-  any visit(target, _, _, _, _, _) returned made { target == index and identical(made, exchange) }
+  any visit(target, _, _, _, _, _) returned made {
+    target == index and identical(made, Exchange {
+      ..exchange,
+      argument_sets: exchange.argument_sets.first_items(1),
+    })
+  }
 }
 
 spec fn is_due(target: Size, call: Call, contract: Contract) -> Bool {
@@ -351,10 +354,10 @@ spec fn has_five_unanswered(route: Route, exchanges: [Exchange], limit: Int) -> 
   }
 }
 
-spec fn is_answered(offer: Offer, exchanges: [List<Exchange>], known: [Identifiers]) -> Bool {
-  offer.target < min(exchanges.size, known.size)
-    and offer.call.is_in(known[offer.target])
-    and exchanges[offer.target].any(each => each.key() == offer.call.key())
+spec fn is_answered(offer: Offer, exchanges: [List<Exchange>]) -> Bool {
+  offer.target < exchanges.size and any each in exchanges[offer.target] {
+    each.key() == offer.call.key() and each.argument_sets.has(offer.call.arguments)
+  }
 }
 
 spec fn is_fixed(target: Size, call: Call, contract: Contract) -> Bool {
@@ -364,21 +367,14 @@ spec fn is_fixed(target: Size, call: Call, contract: Contract) -> Bool {
     and contract.routes[target].path.is_just(Str(call.path))
 }
 
-spec fn follows_every_lead(
-  contract: Contract,
-  exchanges: [List<Exchange>],
-  known: [Identifiers],
-) -> Bool {
+spec fn follows_every_lead(contract: Contract, exchanges: [List<Exchange>]) -> Bool {
   every source, answers in exchanges {
     every exchange in answers {
-      source < known.size
-        and known[source].get(exchange.key()) is some(sets)
-        and sets.size > 0
-        and every arguments in sets {
-          every offer in leads(contract, source, exchange, arguments) {
-            is_answered(offer, exchanges, known)
-          }
+      exchange.argument_sets.size > 0 and every arguments in exchange.argument_sets {
+        every offer in leads(contract, source, exchange, arguments) {
+          is_answered(offer, exchanges)
         }
+      }
     }
   }
 }

@@ -4,7 +4,7 @@ import ./contract { Contract, Route }
 import ./crawl { Crawl }
 import ./evidence { Evidence, Finding, Look, Promise }
 import ./exchange { Exchange }
-import ./link { Harvest, Identifiers, Lead, Link }
+import ./link { Harvest, Lead, Link }
 import ./listing { Listing, Reading }
 import ./selector { Selector, Spot, Turn }
 
@@ -58,11 +58,9 @@ fn promise(
   index: Size,
 ) -> Promise {
   require max(index, link.target) < min(contract.routes.size, crawl.exchanges.size)
-  require index < crawl.identifiers.size
 
   spec source = contract.routes[index]
   spec exchanges = crawl.exchanges[index]
-  spec known = crawl.identifiers[index]
   spec target = contract.routes[link.target]
   spec answers = listing.split(crawl.exchanges[link.target])
   claim is_about(result, Trial.of(question, link, contract, crawl, index), source, exchanges)
@@ -72,9 +70,7 @@ fn promise(
   claim if question is :agreement(agreement)
       and agreement.relation == :equal
       and agreement.there.picks_many() {
-    names_every_offender(
-      result.evidence.looks, agreement, link, source, known, exchanges, target, answers,
-    )
+    names_every_offender(result.evidence.looks, agreement, link, source, exchanges, target, answers)
   }
 
   trial = Trial.of(question, link, contract, crawl, index)
@@ -93,7 +89,6 @@ spec fn names_every_offender(
   agreement: Agreement,
   link: Link,
   source: Route,
-  known: Identifiers,
   exchanges: [Exchange],
   target: Route,
   answers: [Listing],
@@ -102,7 +97,7 @@ spec fn names_every_offender(
   every answer in answers {
     every exchange in exchanges {
       every lead: Lead {
-        not is_lead_in(lead, exchange, source, known, link, target)
+        not is_lead_in(lead, exchange, source, link, target)
           or answer.address != lead.call.path
           or names_offenders(looks, agreement, lead.item, target, answer)
       }
@@ -114,12 +109,11 @@ spec fn is_lead_in(
   lead: Lead,
   exchange: Exchange,
   source: Route,
-  known: Identifiers,
   link: Link,
   target: Route,
 ) -> Bool {
   exchange.body(source) is :usable(body)
-    and link.harvest(target.path, exchange.argument_sets(known), body)
+    and link.harvest(target.path, exchange.argument_sets, body)
       .any(harvest => harvest is :lead(found) and identical(found, lead))
 }
 
@@ -156,7 +150,6 @@ fn questions(link: Link) -> List<Question> {
 type Trial {
   question: Question,
   link: read Link,
-  known: read Identifiers,  // of the link's own route
   target: read Route,
   answers: List<Listing>,
   positions: Map<Text, Size>,  // of the answers, by their addresses
@@ -187,7 +180,6 @@ fn Trial.of(
   index: Size,
 ) -> Trial {
   claim result.question == question and identical(result.link, link)
-  claim identical(result.known, crawl.identifiers[index])
   claim identical(result.target, contract.routes[link.target])
     and identical(result.answers, listing.split(crawl.exchanges[link.target]))
   claim every at, answer in result.answers {
@@ -203,13 +195,11 @@ fn Trial.of(
       link,
       result.target,
       contract.routes[index],
-      result.known,
       crawl.exchanges[index],
     ) and agreement.can_represent(result.representatives, result.items)
   }
 
   target = contract.routes[link.target]
-  known = crawl.identifiers[index]
   answers = listing.split(crawl.exchanges[link.target])
   var positions = Map<Text, Size>()
   for at, answer in answers { positions[answer.address] = at }
@@ -223,14 +213,13 @@ fn Trial.of(
   if question is :agreement(agreement)
       and agreement.relation == :equal
       and agreement.there.picks_many() {
-    items = linked_items(link, target, contract.routes[index], known, crawl.exchanges[index])
+    items = linked_items(link, target, contract.routes[index], crawl.exchanges[index])
     representatives = agreement.representatives(items)
   }
 
   Trial {
     question,
     link,
-    known,
     target,
     answers,
     positions,
@@ -242,46 +231,32 @@ fn Trial.of(
   }
 }
 
-fn linked_items(
-  link: Link,
-  target: Route,
-  source: Route,
-  known: Identifiers,
-  exchanges: [Exchange],
-) -> List<Linked> {
+fn linked_items(link: Link, target: Route, source: Route, exchanges: [Exchange]) -> List<Linked> {
   from exchanges
-  claim are_all_linked(result, link, target, source, known, exchanges)
+  claim are_all_linked(result, link, target, source, exchanges)
 
   var items = List<Linked>()
-  for exchange in exchanges {
-    items.append(linked_in(link, target, source, known, exchange))
-  }
+  for exchange in exchanges { items.append(linked_in(link, target, source, exchange)) }
 
   items
 }
 
-fn linked_in(
-  link: Link,
-  target: Route,
-  source: Route,
-  known: Identifiers,
-  exchange: Exchange,
-) -> List<Linked> {
+fn linked_in(link: Link, target: Route, source: Route, exchange: Exchange) -> List<Linked> {
   from exchange
   claim every lead: Lead {
-    not is_lead_in(lead, exchange, source, known, link, target)
+    not is_lead_in(lead, exchange, source, link, target)
       or result.any(each => is_of(each, exchange, lead))
   }
 
   claim every each in result {
     any lead: Lead {
-      is_lead_in(lead, exchange, source, known, link, target) and is_of(each, exchange, lead)
+      is_lead_in(lead, exchange, source, link, target) and is_of(each, exchange, lead)
     }
   }
 
   :usable(body) = exchange.body(source) else return []
   var items = List<Linked>()
-  harvests = link.harvest(target.path, exchange.argument_sets(known), body)
+  harvests = link.harvest(target.path, exchange.argument_sets, body)
   spec all = harvests
   for at, harvest in take harvests {
     invariant every i in 0..at {
@@ -353,7 +328,7 @@ fn Trial.gather(self, source: Route, exchanges: [Exchange]) -> Promise {
   claim is_about(result, self, source, exchanges)
   claim every exchange in exchanges {
     every lead: Lead {
-      not is_lead_in(lead, exchange, source, @known, @link, @target)
+      not is_lead_in(lead, exchange, source, @link, @target)
         or @is_thorough(result.evidence.looks, exchange.request(), lead)
     }
   }
@@ -383,21 +358,21 @@ fn Trial.gather(self, source: Route, exchanges: [Exchange]) -> Promise {
 fn Trial.looks(self, source: Route, exchange: Exchange) -> List<Look> {
   claim match exchange.body(source) {
     :usable(body) => every look: Look {
-      result.has(look) == @link.harvest(@target.path, exchange.argument_sets(@known), body)
+      result.has(look) == @link.harvest(@target.path, exchange.argument_sets, body)
         .any(harvest => @follow(exchange.request(), harvest).has(look))
     }
     :unusable(_) => result.all(look => look.finding is :passed_over(_, _))
   }
 
   claim every lead: Lead {
-    not is_lead_in(lead, exchange, source, @known, @link, @target)
+    not is_lead_in(lead, exchange, source, @link, @target)
       or @is_thorough(result, exchange.request(), lead)
   }
 
   request = exchange.request()
   match exchange.body(source) {
     :usable(body) => {
-      harvests = @link.harvest(@target.path, exchange.argument_sets(@known), body)
+      harvests = @link.harvest(@target.path, exchange.argument_sets, body)
       looks = harvests.flat_map(harvest => @follow(request, harvest))
       prove every harvest in harvests {
         if harvest is :lead(lead) { @is_thorough(looks, request, lead) }
@@ -406,15 +381,13 @@ fn Trial.looks(self, source: Route, exchange: Exchange) -> List<Look> {
       }
 
       prove every lead: Lead {
-        if is_lead_in(lead, exchange, source, @known, @link, @target) {
+        if is_lead_in(lead, exchange, source, @link, @target) {
           harvests.any(each => identical(each, Harvest.lead(lead)))
         }
       }
 
       prove every lead: Lead {
-        if is_lead_in(lead, exchange, source, @known, @link, @target) {
-          @is_thorough(looks, request, lead)
-        }
+        if is_lead_in(lead, exchange, source, @link, @target) { @is_thorough(looks, request, lead) }
       } by {
         stays_thorough(self, @follow(request, :lead(lead)), looks)
       }

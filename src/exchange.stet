@@ -2,7 +2,7 @@
 import ./address { Arguments }
 import ./contract { Route }
 import ./evidence { Finding, Usable }
-import ./link { Call, CallKey, Identifiers }
+import ./link { Call, CallKey }
 import ./paging { Progress }
 import ./reply { Reply }
 import ./selector { Spot }
@@ -29,8 +29,11 @@ pub type Sequel =
 
 pub data Exchange {
   address: Text,
-  start: Text?,          // as in Progress
-  arguments: Arguments,  // the first identifiers that led here
+  start: Text?,  // as in Progress
+
+  // Every set of identifiers that led here. There can be several, since p-q with r, and p with q-r,
+  // spell one address in /{a}-{b}.
+  argument_sets: List<Arguments>,
   outcome: Outcome,
   sequel: Sequel = :unknown,
 }
@@ -38,13 +41,6 @@ pub data Exchange {
 pub fn Exchange.request(self) -> Text { "GET {@address}" }
 
 pub fn Exchange.key(self) -> CallKey { CallKey { address: @address, start: @start } }
-
-// Every set of identifiers that led here. `known` is its route's.
-pub fn Exchange.argument_sets(self, known: Identifiers) -> [Arguments] {
-  from known
-
-  known.get(@key()) else panic("each request was offered with its identifiers")
-}
 
 pub fn Exchange.next_page(self, arguments: Arguments) -> Call? {
   :next_page(path, before) = @sequel else return none

@@ -24,14 +24,6 @@ pub data CallKey { address: Text, start: Text? }
 
 pub fn Call.key(self) -> CallKey { CallKey { address: Str(@path), start: @before.start } }
 
-// The sets of identifiers that lead to each of a route's requests. There can be several, since p-q
-// with r, and p with q-r, spell one address in /{a}-{b}.
-pub type Identifiers = Map<CallKey, List<Arguments>>
-
-pub spec fn Call.is_in(self, known: Identifiers) -> Bool {
-  known.get(@key()) is some(sets) and sets.has(@arguments)
-}
-
 // `place` is where the identifier is, or the item if it has several.
 pub data Lead { item: Spot, place: Text, call: Call }
 

@@ -2,22 +2,21 @@
 // choose its query.
 import url
 import web
-import ./address
+import ./address { Arguments }
 import ./contract { Route }
 import ./exchange { Exchange, Sequel }
-import ./link
+import ./link { Call }
 import ./paging { PageRule, Progress, Value }
 import ./selector { Selector, Spot }
 import ./values { blames, presence }
 
-// What follows `page`. `earlier` is the pages before it in its listing, and `item_count` is how
-// many items they had.
+// What follows `page`, which answers `call`. `earlier` is the pages before it in its listing.
 pub fn sequel(
   site: web.Site,
   route: Route,
+  call: Call,
   page: Exchange,
   earlier: [Exchange],
-  item_count: Size,
 ) -> Sequel {
   // A page that wasn't seen says nothing of the rest.
   claim route.paging is none or page.body(route) is :usable(_) or result is :unknown
@@ -37,14 +36,14 @@ pub fn sequel(
     route.paging is some(rule)
       and page.body(route) is :usable(body)
       and before.pages == earlier.size + 1
-      and before.items == item_count + values.item_count(rule.list.select_one(body))
+      and before.items == call.before.items + values.item_count(rule.list.select_one(body))
       and before.start
         == (if rule.form is :through(_) { some(page.start else page.address) } else { none })
       and match rule.form {
         :by(parameter, value) => next_value(value, body, before) is some(text)
-          and rule.path.with_query(parameter, text).fill(page.arguments) == path
+          and rule.path.with_query(parameter, text).fill(call.arguments) == path
         :through(place) => place.select_one(body).value is some(:text(given))
-          and rule.path.fill(page.arguments) is some(first)
+          and rule.path.fill(call.arguments) is some(first)
           and resolve(site, first, given) == :request(path)
           and has_path_of(Str(path), Str(first))
       }
@@ -65,7 +64,7 @@ pub fn sequel(
       and not says_end(rule, body) {
     marker = place.select_one(body)
     marker.value is some(:text(given))
-      and rule.path.fill(page.arguments) is some(first)
+      and rule.path.fill(call.arguments) is some(first)
       and match resolve(site, first, given) {
         :request(path) => result is :next_page(_, _) | :unknown
           or result is :dead_end(_, _)
@@ -98,7 +97,7 @@ pub fn sequel(
   is_list_sound = not breaks_type(route, rule.list, body)
   before = Progress {
     pages: earlier.size + 1,
-    items: item_count + values.item_count(list),
+    items: call.before.items + values.item_count(list),
     start: if rule.form is :through(_) { page.start else page.address } else { none },
   }
 
@@ -106,7 +105,7 @@ pub fn sequel(
     return if is_list_sound { :end } else { :unknown }
   }
 
-  path = match destination(site, rule, page, body, before) {
+  path = match destination(site, rule, call.arguments, body, before) {
     :request(found) => found
     :malformed =>
       return dead_end(rule, body, ", which can't be followed: it isn't a well-formed address")
@@ -128,24 +127,24 @@ fn dead_end(rule: PageRule, body: Spot, reason: Str) -> Sequel {
 // Of the addresses that can't be followed, only a malformed one is the service's fault.
 type Destination = request(Url) | malformed | out_of_reach
 
-// Where `page` leads, if it isn't the last.
+// Where a page with this body leads, if it isn't the last.
 fn destination(
   site: web.Site,
   rule: PageRule,
-  page: Exchange,
+  arguments: Arguments,
   body: Spot,
   before: Progress,
 ) -> Destination {
   match rule.form {
     :by(parameter, value) => {
       text = next_value(value, body, before) else panic("a sound cursor is a text or a number")
-      path = rule.path.with_query(parameter, text).fill(page.arguments)
+      path = rule.path.with_query(parameter, text).fill(arguments)
         else panic("a query can hold any value")
       :request(path)
     }
     :through(place) => {
       some(:text(given)) = place.select_one(body).value else panic("a sound address is a text")
-      first = rule.path.fill(page.arguments) else panic("the listing has a first page")
+      first = rule.path.fill(arguments) else panic("the listing has a first page")
       resolve(site, first, given)
     }
   }

@@ -1,15 +1,22 @@
 // The calls that each route still has to get.
 import ./address { Arguments }
-import ./link { Call, CallKey, Identifiers }
+import ./link { Call, CallKey }
 
 // A call that's due to the route at `target`.
 pub data Offer { target: Size, call: Call }
+
+// The sets of identifiers that have been queued with each key.
+type Known = Map<CallKey, List<Arguments>>
+
+spec fn is_known(call: Call, known: Known) -> Bool {
+  known.get(call.key()) is some(sets) and sets.has(call.arguments)
+}
 
 // One route's calls. Each key is only queued once with each set of identifiers, which is what ends
 // a cycle of links. With the first set it's a request, and with any other a repeat, whose answer is
 // that request's.
 type Queue {
-  known: Identifiers = Map(),
+  known: Known = Map(),
   waiting: Deque<Call> = Deque(),
   repeats: Deque<Call> = Deque(),
   positions: Map<CallKey, Size> = Map(),  // of the requests that were taken
@@ -58,7 +65,7 @@ pub type Queues {
   }
   claim every offer in @offered {
     offer.target < @queues.size
-      and (@sample is not none or offer.call.is_in(@queues[offer.target].known))
+      and (@sample is not none or is_known(offer.call, @queues[offer.target].known))
   }
   claim if @sample is some(most) {
     every queue in @queues { queue.taken.size <= max(most, 0) }
@@ -158,10 +165,10 @@ fn Queues.offer(edit self, offer: Offer) {
 fn Queue.offer(edit self, call: Call, sample: Int?) {
   claim @taken == old @taken and identical(@given, old @given)
   claim every other: Call {
-    if other.is_in(old @known) { other.is_in(@known) }
+    if is_known(other, old @known) { is_known(other, @known) }
   }
 
-  claim sample is not none or call.is_in(@known)
+  claim sample is not none or is_known(call, @known)
   claim identical(@waiting.items(), old @waiting.items())
     or identical(@waiting.items(), old @waiting.items() + [call])
     or identical(@waiting.items(), [call] + old @waiting.items())
@@ -267,37 +274,18 @@ pub fn Queues.position(self, target: Size, call: Call) -> Size? {
 }
 
 pub fn Queues.are_done(self) -> Bool {
-  @queues.all(queue => not queue.has_request(@sample) and queue.repeats.is_empty())
-}
-
-// For each route, the identifiers that were offered with each key.
-pub fn Queues.identifiers(self) -> List<Identifiers> {
-  claim result.size == @taken().size
-  claim every target, keys in @taken() {
-    every key in keys { result[target].get(key) is some(sets) and sets.size > 0 }
-  }
-
-  // Without a sample, each call that was offered has been requested by the end, and `next` has
-  // returned each set.
-  claim if @are_done() and @sample is none {
-    (every offer in @offered {
-      @taken()[offer.target].has(offer.call.key()) and offer.call.is_in(result[offer.target])
-    }) and every target, known in result { were_given(target, known, @given) }
-  }
-
-  @queues.map(queue => queue.known)
-}
-
-pub spec fn were_given(target: Int, known: Identifiers, given: [Offer]) -> Bool {
-  every key, sets in known {
-    every arguments in sets {
-      given.any(
-        each => each.target == target
-          and each.call.key() == key
-          and identical(each.call.arguments, arguments)
+  // Without a sample, `next` has by then returned each call that was offered.
+  claim if result and @sample is none {
+    every offer in @offered {
+      @given.any(
+        each => each.target == offer.target
+          and each.call.key() == offer.call.key()
+          and each.call.arguments == offer.call.arguments
       )
     }
   }
+
+  @queues.all(queue => not queue.has_request(@sample) and queue.repeats.is_empty())
 }
 
 // No key is taken twice, and no route gets more than the sample.

@@ -54,17 +54,12 @@ proof fn is_finished(
   given: [Offer],
   offered: [Offer],
   exchanges: [List<Exchange>],
-  known: [Identifiers],
 ) {
-  require were_followed(contract, given, offered, exchanges) and known.size == exchanges.size
-  require every offer in offered { is_answered(offer, exchanges, known) }
-  require every index, answers in exchanges {
-    answers.all_distinct(each => each.key())
-      and queues.were_given(index, known[index], given)
-      and every each in answers { known[index].get(each.key()) is some(sets) and sets.size > 0 }
-  }
+  require were_followed(contract, given, offered, exchanges)
+  require every offer in offered { is_answered(offer, exchanges) }
+  require every answers in exchanges { answers.all_distinct(each => each.key()) }
 
-  claim follows_every_lead(contract, exchanges, known)
+  claim follows_every_lead(contract, exchanges)
 }
 
 spec fn all_give_up_rightly(contract: Contract, exchanges: [List<Exchange>]) -> Bool {

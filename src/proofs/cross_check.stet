@@ -7,19 +7,18 @@ spec fn are_all_linked(
   link: Link,
   target: Route,
   source: Route,
-  known: Identifiers,
   exchanges: [Exchange],
 ) -> Bool {
   (every exchange in exchanges {
     every lead: Lead {
-      not is_lead_in(lead, exchange, source, known, link, target)
+      not is_lead_in(lead, exchange, source, link, target)
         or items.any(each => is_of(each, exchange, lead))
     }
   })
     and every each in items {
       any exchange in exchanges {
         any lead: Lead {
-          is_lead_in(lead, exchange, source, known, link, target) and is_of(each, exchange, lead)
+          is_lead_in(lead, exchange, source, link, target) and is_of(each, exchange, lead)
         }
       }
     }
@@ -65,23 +64,23 @@ proof fn named_for_every_answer(
   require identical(trial.question, :agreement(agreement)) and agreement.relation == :equal
   require trial.answers.all_distinct(each => each.address)
   require agreement.can_represent(trial.representatives, trial.items)
-  require are_all_linked(trial.items, trial.link, trial.target, source, trial.known, exchanges)
+  require are_all_linked(trial.items, trial.link, trial.target, source, exchanges)
   require every exchange in exchanges {
     every lead: Lead {
-      not is_lead_in(lead, exchange, source, trial.known, trial.link, trial.target)
+      not is_lead_in(lead, exchange, source, trial.link, trial.target)
         or trial.is_thorough(looks, exchange.request(), lead)
     }
   }
 
   claim names_every_offender(
-    looks, agreement, trial.link, source, trial.known, exchanges, trial.target, trial.answers,
+    looks, agreement, trial.link, source, exchanges, trial.target, trial.answers,
   )
 
   prove every at, answer in trial.answers { trial.positions.get(answer.address) == at }
   prove every at, answer in trial.answers {
     every exchange in exchanges {
       every lead: Lead {
-        not is_lead_in(lead, exchange, source, trial.known, trial.link, trial.target)
+        not is_lead_in(lead, exchange, source, trial.link, trial.target)
           or answer.address != lead.call.path
           or names_offenders(looks, agreement, lead.item, trial.target, answer)
       }
@@ -125,10 +124,10 @@ proof fn named_for_chosen(
 ) {
   require at < trial.answers.size and trial.positions.get(trial.answers[at].address) == at
   require identical(trial.question, :agreement(agreement)) and agreement.relation == :equal
-  claim if are_all_linked(trial.items, trial.link, trial.target, source, trial.known, exchanges)
+  claim if are_all_linked(trial.items, trial.link, trial.target, source, exchanges)
       and (every exchange in exchanges {
         every lead: Lead {
-          not is_lead_in(lead, exchange, source, trial.known, trial.link, trial.target)
+          not is_lead_in(lead, exchange, source, trial.link, trial.target)
             or trial.is_thorough(looks, exchange.request(), lead)
         }
       }) {
@@ -150,14 +149,14 @@ proof fn named_for_leads(
   exchanges: [Exchange],
   answer: Listing,
 ) {
-  claim if are_all_linked(trial.items, trial.link, trial.target, source, trial.known, exchanges)
+  claim if are_all_linked(trial.items, trial.link, trial.target, source, exchanges)
       and (every each in trial.items {
         each.address != answer.address
           or names_offenders(looks, agreement, each.item, trial.target, answer)
       }) {
     every exchange in exchanges {
       every lead: Lead {
-        not is_lead_in(lead, exchange, source, trial.known, trial.link, trial.target)
+        not is_lead_in(lead, exchange, source, trial.link, trial.target)
           or answer.address != lead.call.path
           or names_offenders(looks, agreement, lead.item, trial.target, answer)
       }
