@@ -2,13 +2,16 @@
 import web
 import ./address { Arguments }
 import ./contract { Contract, Route, Status }
+import ./evidence { Usable }
 import ./exchange { Exchange, Outcome }
-import ./link { Call, CallKey }
+import ./link { Call }
 import ./listing
 import ./next_page
 import ./plan
-import ./queues { Offer, Queues, is_among }
+import ./queue
+import ./queues { Offer, Queues, Task, is_among, is_answered }
 import ./reply { Reply }
+import ./selector { Spot }
 
 part proofs/crawl
 
@@ -36,14 +39,14 @@ pub fn run(
   // And an answer only leads on with identifiers that led to it.
   claim before leads(_, source, exchange, arguments) {
     was_visited(source, exchange)
-      and last Queues.next returned some(call)
-      and is_due(source, call, contract)
-      and call.key() == exchange.key()
-      and identical(call.arguments, arguments)
+      and last Queues.next returned some(task)
+      and is_due(source, task.call, contract)
+      and exchange.answers(task.call)
+      and identical(task.call.arguments, arguments)
   }
 
   claim before visit(_, call, _, _, _, _) {
-    last Queues.next returned some(taken) and taken.path == call.path
+    last Queues.next returned some(task) and task.call.path == call.path
   }
 
   // No answer is made up, or filed under another route.
@@ -79,97 +82,31 @@ pub fn run(
   }))
 
   first_calls = starts(contract)
-  var pending = Queues(contract.routes.size, sample)
-  var exchanges = List.filled(contract.routes.size, List<Exchange>())
-  spec none_waiting = pending.waiting()
+  var pending = Queues(contract.routes.size, order, sample)
   pending.offer_all(first_calls)
-  proof pages_start_together(
-    none_waiting,
-    pending.waiting(),
-    pending.taken(),
-    exchanges,
-    first_calls,
-  )
-
-  // A link back to an earlier route can turn up new identifiers, which takes another round.
-  while not pending.are_done() {
-    invariant pending.sample == sample and have_keys(exchanges, pending.taken())
-    invariant were_visited(exchanges) and all_give_up_rightly(contract, exchanges)
+  while pending.next() is some(task) {
+    invariant pending.sample == sample and are_among(first_calls, pending.offered)
     invariant every offer in pending.offered { is_due(offer.target, offer.call, contract) }
-    invariant are_among(first_calls, pending.offered)
-    invariant sample is not none
-      or were_followed(contract, pending.given, pending.offered, exchanges)
-    invariant all_may_start(contract, pending.offered, exchanges)
-    invariant all_keep_pages_together(pending.waiting(), exchanges)
+    invariant were_visited(pending.exchanges()) and is_on_course(contract, pending)
 
-    for index in order {
-      invariant pending.sample == sample and have_keys(exchanges, pending.taken())
-      invariant were_visited(exchanges) and all_give_up_rightly(contract, exchanges)
-      invariant every offer in pending.offered { is_due(offer.target, offer.call, contract) }
-      invariant are_among(first_calls, pending.offered)
-      invariant sample is not none
-        or were_followed(contract, pending.given, pending.offered, exchanges)
-      invariant all_may_start(contract, pending.offered, exchanges)
-      invariant all_keep_pages_together(pending.waiting(), exchanges)
-
-      loop {
-        invariant pending.sample == sample and have_keys(exchanges, pending.taken())
-        invariant were_visited(exchanges) and all_give_up_rightly(contract, exchanges)
-        invariant every offer in pending.offered { is_due(offer.target, offer.call, contract) }
-        invariant are_among(first_calls, pending.offered)
-        invariant sample is not none
-          or were_followed(contract, pending.given, pending.offered, exchanges)
-        invariant all_may_start(contract, pending.offered, exchanges)
-        invariant all_keep_pages_together(pending.waiting(), exchanges)
-
-        spec given = pending.given
-        spec waited = pending.waiting()
-        call = pending.next(index) else break
-        at = pending.position(index, call) else continue  // Its address is beyond the sample.
-        spec before = exchanges
-        spec left = pending.waiting()
-
-        // A repeat makes no request, and only passes its identifiers on from the earlier answer.
-        if at == exchanges[index].size {
-          exchange = visit(index, call, contract.routes[index], exchanges[index], site, get)
-          proof keeps_giving_up_rightly(contract, exchanges, index, exchange)
-          proof keeps_starts(contract, pending.offered, exchanges, index, exchange)
-          exchanges[index].push(exchange)
-        } else {
-          exchanges[index][at].argument_sets.push(call.arguments)
-        }
-
-        offers = leads(contract, index, exchanges[index][at], call.arguments)
-        proof stays_followed(
-          contract, given, pending.offered, before, exchanges, index, call, at, offers,
-        )
-        proof offers_may_start(contract, pending.offered, exchanges, offers)
-        pending.offer_all(offers)
-        proof pages_stay_together(
-          waited,
-          left,
-          pending.waiting(),
-          pending.taken(),
-          before,
-          exchanges,
-          index,
-          call,
-          at,
-          offers,
-        )
+    spec before = pending
+    Task { errand, target, call } = task
+    at = match errand {
+      :request => {
+        earlier = pending.exchanges_of(target)
+        pending.record(task, visit(target, call, contract.routes[target], earlier, site, get))
       }
+      :pass_on => pending.add_identifiers(task) else continue
     }
+
+    offers = leads(contract, target, pending.exchanges_of(target)[at], call.arguments)
+    pending.offer_all(offers)
+    proof stays_on_course(contract, before, pending, task, at)
   }
 
-  proof queues.each_is_taken_once(pending)
-  prove every answers in exchanges { answers.all_distinct(each => each.key()) }
-  proof if sample is none {
-    prove every offer in pending.offered { is_answered(offer, exchanges) }
-    is_finished(contract, pending.given, pending.offered, exchanges)
-  }
-
-  proof keys_are_addresses(contract, pending.offered, exchanges)
-  proof listings_start_apart(pending.waiting(), exchanges)
+  spec offered = pending.offered
+  exchanges = pending.into_exchanges()
+  proof if sample is none { follows_all(contract, offered, exchanges) }
   Crawl { order, exchanges }
 }
 
@@ -183,7 +120,8 @@ fn visit(
   site: web.Site,
   get: fn(Url, Status) -> Reply?,
 ) -> Exchange {
-  claim result.key() == call.key() and identical(result.argument_sets, [call.arguments])
+  claim result.is_new_for(call)
+  claim has_fit_start(route, result)
   claim if gives_up_rightly(route, earlier) {
     (result.outcome is :left_out(:no_answers)) == has_five_unanswered(route, earlier, earlier.size)
   }
@@ -265,7 +203,7 @@ fn leads(
   // They're just those that its links harvest, and its listing's next page.
   claim identical(
     result,
-    (harvested(contract, source, exchange, arguments) else [])
+    (harvested(contract, source, exchange.body(contract.routes[source]), arguments) else [])
       + match exchange.next_page(arguments) {
         some(call) => [Offer { target: source, call }]
         none => []
@@ -274,7 +212,8 @@ fn leads(
 
   claim are_from(result, source, exchange)
 
-  var offers = harvested(contract, source, exchange, arguments) else []
+  var offers =
+    harvested(contract, source, exchange.body(contract.routes[source]), arguments) else []
   if exchange.next_page(arguments) is some(call) { offers.push(Offer { target: source, call }) }
   offers
 }
@@ -283,23 +222,22 @@ fn leads(
 fn harvested(
   contract: Contract,
   source: Size,
-  exchange: Exchange,
+  answer: Usable<Spot>,
   arguments: Arguments,
 ) -> List<Offer>? {
   // They're just those that its links harvest.
   claim every offer in (result else []) {
-    exchange.body(contract.routes[source]) is :usable(body)
-      and any link in contract.routes[source].links {
-        link.target == offer.target
-          and any harvest in link.harvest(contract.routes[link.target].path, [arguments], body) {
-            harvest is :lead(lead) and identical(lead.call, offer.call)
-          }
-      }
+    answer is :usable(body) and any link in contract.routes[source].links {
+      link.target == offer.target
+        and any harvest in link.harvest(contract.routes[link.target].path, [arguments], body) {
+          harvest is :lead(lead) and identical(lead.call, offer.call)
+        }
+    }
   }
 
   claim every offer in (result else []) { offer.call.before.pages == 0 }
 
-  claim if exchange.body(contract.routes[source]) is :usable(body) {
+  claim if answer is :usable(body) {
     every link in contract.routes[source].links {
       every harvest in link.harvest(contract.routes[link.target].path, [arguments], body) {
         if harvest is :lead(lead) { is_among(link.target, lead.call, result else []) }
@@ -307,7 +245,7 @@ fn harvested(
     }
   }
 
-  :usable(body) = exchange.body(contract.routes[source]) else return none
+  :usable(body) = answer else return none
 
   sets: List<Arguments> = [arguments]
   var offers = List<Offer>()
@@ -329,10 +267,10 @@ spec fn were_visited(exchanges: [List<Exchange>]) -> Bool {
 // Whether a visit to this route made the exchange, apart from any further sets of identifiers.
 spec fn was_visited(index: Int, exchange: Exchange) -> Bool {
   any visit(target, _, _, _, _, _) returned made {
-    target == index and identical(made, Exchange {
-      ..exchange,
-      argument_sets: exchange.argument_sets.first_items(1),
-    })
+    target == index
+      and exchange.has_answer_of(made)
+      and exchange.argument_sets.size > 0
+      and identical([exchange.argument_sets[0]], made.argument_sets)
   }
 }
 
@@ -351,12 +289,6 @@ spec fn gives_up_rightly(route: Route, exchanges: [Exchange]) -> Bool {
 spec fn has_five_unanswered(route: Route, exchanges: [Exchange], limit: Int) -> Bool {
   any end in 5..=min(limit, exchanges.size) {
     every at in end - 5..end { exchanges[at].shortfall(route) is not none }
-  }
-}
-
-spec fn is_answered(offer: Offer, exchanges: [List<Exchange>]) -> Bool {
-  offer.target < exchanges.size and any each in exchanges[offer.target] {
-    each.key() == offer.call.key() and each.argument_sets.has(offer.call.arguments)
   }
 }
 

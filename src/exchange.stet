@@ -42,6 +42,21 @@ pub fn Exchange.request(self) -> Text { "GET {@address}" }
 
 pub fn Exchange.key(self) -> CallKey { CallKey { address: @address, start: @start } }
 
+// Whether it's for the call's key, and has its identifiers.
+pub spec fn Exchange.answers(self, call: Call) -> Bool {
+  @key() == call.key() and @argument_sets.has(call.arguments)
+}
+
+// The same, where it has no others yet.
+pub spec fn Exchange.is_new_for(self, call: Call) -> Bool {
+  @key() == call.key() and identical(@argument_sets, [call.arguments])
+}
+
+// Whether the two are the same, apart from their identifiers.
+pub spec fn Exchange.has_answer_of(self, other: Exchange) -> Bool {
+  @key() == other.key() and identical(@outcome, other.outcome) and identical(@sequel, other.sequel)
+}
+
 pub fn Exchange.next_page(self, arguments: Arguments) -> Call? {
   :next_page(path, before) = @sequel else return none
   Call { path, arguments, before }

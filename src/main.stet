@@ -28,7 +28,7 @@ claim before service.Service.get(_, _, _) inside crawl.visit { service.Service.g
 claim before web.Client.send(_, _, _) inside service.Service.get { web.Client.send.calls.size < 3 }
 
 claim before web.Client.send(_, path, _) {
-  last queues.Queues.next returned some(call) and address.for_client(call.path) == path
+  last queues.Queues.next returned some(task) and address.for_client(task.call.path) == path
 }
 
 // Checks a running service against a contract. If SERVICE_TOKEN is set, it's sent as a bearer

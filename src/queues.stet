@@ -1,297 +1,176 @@
-// The calls that each route still has to get.
-import ./address { Arguments }
+// Every route's queue, and whose turn it is.
+import ./exchange { Exchange }
 import ./link { Call, CallKey }
+import ./listing
+import ./queue { Errand, Queue }
 
 // A call that's due to the route at `target`.
 pub data Offer { target: Size, call: Call }
 
-// The sets of identifiers that have been queued with each key.
-type Known = Map<CallKey, List<Arguments>>
-
-spec fn is_known(call: Call, known: Known) -> Bool {
-  known.get(call.key()) is some(sets) and sets.has(call.arguments)
-}
-
-// One route's calls. Each key is only queued once with each set of identifiers, which is what ends
-// a cycle of links. With the first set it's a request, and with any other a repeat, whose answer is
-// that request's.
-type Queue {
-  known: Known = Map(),
-  waiting: Deque<Call> = Deque(),
-  repeats: Deque<Call> = Deque(),
-  positions: Map<CallKey, Size> = Map(),  // of the requests that were taken
-  taken: ProofOnly<List<CallKey>> = proof_only([]),
-  given: ProofOnly<List<Call>> = proof_only([]),  // requests and repeats
-}
-  // The keys are those that were taken and those that are waiting, and none is there twice.
-  claim @known.size == @taken.size + @waiting.size
-  claim every key: CallKey {
-    @known.has(key) == (@taken.has(key) or @waiting.items().any(call => call.key() == key))
-  }
-  claim @taken.all_distinct(each => each) and @waiting.items().all_distinct(call => call.key())
-  claim every call in @waiting.items() { not @taken.has(call.key()) }
-  claim every call in @repeats.items() { @known.has(call.key()) }
-  claim every at, key in @taken { @positions.get(key) == at }
-  claim every key, _ in @positions { @taken.has(key) }
-
-  // Later pages are ahead of first ones.
-  claim every at, call in @waiting.items() {
-    call.before.pages == 0 or every ahead in 0..at { @waiting.items()[ahead].before.pages > 0 }
-  }
-
-  // Each set of identifiers has a call.
-  claim every key, sets in @known {
-    sets.size > 0 and every arguments in sets {
-      has_call(@given, key, arguments)
-        or has_call(@waiting.items(), key, arguments)
-        or has_call(@repeats.items(), key, arguments)
-    }
-  }
-
-pub spec fn has_call(calls: [Call], key: CallKey, arguments: Arguments) -> Bool {
-  calls.any(call => call.key() == key and identical(call.arguments, arguments))
-}
+pub data Task { errand: Errand, target: Size, call: Call }
 
 pub type Queues {
   pub readonly sample: Int?,  // the most requests that one route may get
   queues: List<Queue>,
+  order: [Size],
+  turn: Size = 0,  // a position in `order`
   pub readonly offered: ProofOnly<List<Offer>> = proof_only([]),
-  pub readonly given: ProofOnly<List<Offer>> = proof_only([]),  // all that `next` has returned
 }
+  claim every queue in @queues { queue.sample == @sample }
+
+  // Only what was offered is waiting, and only a sample can keep a first page from being queued.
   claim every target, queue in @queues {
-    (every call in queue.waiting.items() { is_among(target, call, @offered) })
-      and (every call in queue.repeats.items() { is_among(target, call, @offered) })
-      and every call in queue.given { is_among(target, call, @given) }
+    every call: Call {
+      if queue.is_waiting(call) { is_among(target, call, @offered) }
+    }
   }
   claim every offer in @offered {
     offer.target < @queues.size
-      and (@sample is not none or is_known(offer.call, @queues[offer.target].known))
-  }
-  claim if @sample is some(most) {
-    every queue in @queues { queue.taken.size <= max(most, 0) }
+      and (@queues[offer.target].has_queued(offer.call)
+        or @sample is not none and offer.call.before.pages == 0)
   }
 
 pub spec fn is_among(target: Int, call: Call, offers: [Offer]) -> Bool {
   offers.any(offer => offer.target == target and identical(offer.call, call))
 }
 
-// For each route, the keys of the requests that `next` has returned.
-pub spec fn Queues.taken(self) -> [List<CallKey>] {
+// For each route, its exchanges so far.
+pub spec fn Queues.exchanges(self) -> [List<Exchange>] {
   claim result.size == @queues.size
-  claim every at, queue in @queues { result[at] == queue.taken }
+  claim every at, queue in @queues { identical(result[at], queue.exchanges) }
 
-  @queues.map(queue => queue.taken)
+  @queues.map(queue => queue.exchanges)
 }
 
-// For each route, the requests that are waiting.
-pub spec fn Queues.waiting(self) -> [List<Call>] {
-  claim result.size == @queues.size
-  claim every at, queue in @queues { identical(result[at], queue.waiting.items()) }
+pub fn Queues.exchanges_of(self, target: Size) -> [Exchange] {
+  claim target < @exchanges().size and identical(result, @exchanges()[target])
 
-  @queues.map(queue => queue.waiting.items())
+  @queues[target].exchanges
 }
 
-// Whether `call` has left the front of its queue, where it's a later page if any was waiting.
-pub spec fn is_first_taken(
-  before: [List<Call>],
-  after: [List<Call>],
-  target: Int,
-  call: Call,
-) -> Bool {
-  0 <= target < before.size
-    and before.size == after.size
-    and identical(before, after.with_item_at(target, [call] + after[target]))
-    and every other in after[target] {
-      other.key() != call.key() and (other.before.pages == 0 or call.before.pages > 0)
-    }
+pub fn Queues.new(route_count: Size, order: [Size], sample: Int?) -> Queues {
+  claim result.sample == sample and result.offered.size == 0
+  claim result.exchanges().size == route_count and result.exchanges().all(each => each.size == 0)
+
+  Queues { sample, queues: List.filled(route_count, Queue(sample)), order }
 }
 
-// Whether nothing has stopped waiting, and just those later pages that were new have started to.
-pub spec fn are_queued(
-  before: [List<Call>],
-  after: [List<Call>],
-  taken: [List<CallKey>],
-  offers: [Offer],
-) -> Bool {
-  before.size == after.size
-    and taken.size == after.size
-    and (every target, calls in after {
-      (every call in before[target] { has_key(calls, call.key()) }) and every call in calls {
-        before[target].any(each => identical(each, call))
-          or is_among(target, call, offers)
-            and not taken[target].has(call.key())
-            and not has_key(before[target], call.key())
-      }
-    })
-    and every offer in offers {
-      offer.call.before.pages == 0
-        or offer.target < after.size
-          and (taken[offer.target].has(offer.call.key())
-            or has_key(after[offer.target], offer.call.key()))
-    }
+// Whether the offer is of a first page, or of a later one that's due now or has been before.
+pub spec fn is_in_turn(offer: Offer, offered: [Offer], exchanges: [List<Exchange>]) -> Bool {
+  offer.call.before.pages == 0
+    or offer.target < exchanges.size
+      and queue.leads_on_to(exchanges[offer.target], offer.call.key())
+    or has_later_page(offered, offer.target, offer.call.key())
 }
 
-spec fn has_key(calls: [Call], key: CallKey) -> Bool { calls.any(call => call.key() == key) }
-
-pub fn Queues.new(route_count: Size, sample: Int?) -> Queues {
-  claim result.sample == sample and result.offered.size == 0 and result.given.size == 0
-  claim result.taken().size == route_count and result.taken().all(each => each.size == 0)
-  claim result.waiting().size == route_count and result.waiting().all(each => each.size == 0)
-
-  Queues { sample, queues: List.filled(route_count, Queue {}) }
+pub spec fn has_later_page(offers: [Offer], target: Int, key: CallKey) -> Bool {
+  offers.any(
+    each => each.target == target and each.call.key() == key and each.call.before.pages > 0
+  )
 }
 
 pub fn Queues.offer_all(edit self, offers: [Offer]) {
-  claim identical(@offered, old @offered + offers) and identical(@given, old @given)
-  claim @sample == old @sample and @taken() == (old self).taken()
-  claim are_queued((old self).waiting(), @waiting(), @taken(), offers)
+  proved require every offer in offers { is_in_turn(offer, @offered, @exchanges()) }
+  claim identical(@offered, old @offered + offers)
+  claim @sample == old @sample and identical(@exchanges(), (old self).exchanges())
 
-  for done, offer in offers {
-    invariant are_queued((old self).waiting(), @waiting(), @taken(), offers[..done])
-
-    @offer(offer)
-  }
+  for offer in offers { @offer(offer) }
 }
 
 fn Queues.offer(edit self, offer: Offer) {
-  claim identical(@offered, old @offered + [offer]) and identical(@given, old @given)
-  claim @sample == old @sample and @taken() == (old self).taken()
-  claim are_queued((old self).waiting(), @waiting(), @taken(), [offer])
+  proved require is_in_turn(offer, @offered, @exchanges())
+  claim identical(@offered, old @offered + [offer])
+  claim @sample == old @sample and identical(@exchanges(), (old self).exchanges())
 
-  @queues[offer.target].offer(offer.call, @sample)
+  @queues[offer.target].offer(offer.call)
   @offered = proof_only(@offered + [offer])
 }
 
-fn Queue.offer(edit self, call: Call, sample: Int?) {
-  claim @taken == old @taken and identical(@given, old @given)
-  claim every other: Call {
-    if is_known(other, old @known) { is_known(other, @known) }
+// Returns what's to be done next, or none if nothing is left. A route keeps its turn for as long as
+// it has something to do.
+pub fn Queues.next(edit self) -> Task? {
+  claim identical(@offered, old @offered)
+  claim @sample == old @sample and identical(@exchanges(), (old self).exchanges())
+  claim match result {
+    some(task) => @is_next(task) and is_among(task.target, task.call, @offered)
+    none => @are_done()
   }
 
-  claim sample is not none or is_known(call, @known)
-  claim identical(@waiting.items(), old @waiting.items())
-    or identical(@waiting.items(), old @waiting.items() + [call])
-    or identical(@waiting.items(), [call] + old @waiting.items())
-  claim call.before.pages == 0 or @known.has(call.key())
-  claim not (old @known).has(call.key()) or identical(@waiting.items(), old @waiting.items())
-  claim identical(@repeats.items(), old @repeats.items())
-    or identical(@repeats.items(), old @repeats.items() + [call])
+  loop {
+    while @order.get(@turn) is some(target) {
+      if @queues[target].errand() is some(errand) {
+        return Task { errand, target, call: @queues[target].call_for(errand) }
+      }
 
-  key = call.key()
-  if edit @known.get(key) is some(sets) {
-    if not sets.has(call.arguments) {
-      sets.push(call.arguments)
-      @repeats.push_back(call)
+      @turn += 1
     }
 
-    return
-  }
-
-  // A listing is finished before the next one starts, so a later page goes to the front.
-  if call.before.pages > 0 {
-    @known[key] = [call.arguments]
-    @waiting.push_front(call)
-  } else if not (sample is some(most) and @known.size >= most) {
-    @known[key] = [call.arguments]
-    @waiting.push_back(call)
+    // A link back to an earlier route can turn up new identifiers, which takes another round.
+    if @are_done() { return none }
+    @turn = 0
   }
 }
 
-// Whether a request is waiting, and the sample has room for it.
-fn Queue.has_request(self, sample: Int?) -> Bool {
-  not (@waiting.is_empty() or sample is some(most) and @known.size - @waiting.size >= most)
+pub spec fn Queues.is_next(self, task: Task) -> Bool {
+  task.target < @queues.size
+    and @queues[task.target].errand() == task.errand
+    and identical(@queues[task.target].call_for(task.errand), task.call)
 }
 
-// Takes the next call to the route at `target`. A repeat only comes when no request can.
-pub fn Queues.next(edit self, target: Size) -> Call? {
+pub fn Queues.are_done(self) -> Bool { @queues.all(queue => queue.errand() is none) }
+
+// Finishes a request with what came of it. Returns the exchange's position among its route's.
+pub fn Queues.record(edit self, task: Task, take exchange: Exchange) -> Size {
+  proved require @is_next(task) and task.errand == :request and exchange.is_new_for(task.call)
   claim identical(@offered, old @offered) and @sample == old @sample
+  spec before = (old self).exchanges()
+  claim task.target < before.size
+    and result == before[task.target].size
+    and identical(
+      @exchanges(),
+      before.with_item_at(task.target, before[task.target] + [old exchange]),
+    )
+
+  @queues[task.target].record(exchange)
+}
+
+// Finishes a task to pass identifiers on, by adding them to the exchange with its key. Returns that
+// exchange's position, or none if its address is beyond the sample.
+pub fn Queues.add_identifiers(edit self, task: Task) -> Size? {
+  proved require @is_next(task) and task.errand == :pass_on
+  claim identical(@offered, old @offered) and @sample == old @sample
+  spec before = (old self).exchanges()
   claim match result {
-    none => @taken() == (old self).taken() and identical(@given, old @given)
-    some(call) => is_among(target, call, @offered)
-      and identical(@given, old @given + [Offer { target, call }])
-      and target < @taken().size
-      and (@sample is not none or @taken()[target].has(call.key()))
-      and (@taken() == (old self).taken()
-        or not (old self).taken()[target].has(call.key())
-          and @taken()
-            == (old self).taken().with_item_at(target, (old self).taken()[target] + [call.key()]))
+    some(at) => task.target < before.size
+      and identical(@exchanges(), before.with_item_at(task.target, @exchanges()[task.target]))
+      and queue.gains_identifiers(before[task.target], @exchanges()[task.target], at, task.call)
+    none => identical(@exchanges(), before)
   }
 
-  claim if result is some(call) and @taken() != (old self).taken() {
-    is_first_taken((old self).waiting(), @waiting(), target, call)
-  } else {
-    identical(@waiting(), (old self).waiting())
-  }
-
-  call = try if @queues[target].has_request(@sample) {
-    @queues[target].next_request()
-  } else {
-    @queues[target].next_repeat()
-  }
-
-  @given = proof_only(@given + [Offer { target, call }])
-  call
+  @queues[task.target].add_identifiers()
 }
 
-fn Queue.next_request(edit self) -> Call? {
-  claim identical(@known, old @known) and identical(@repeats, old @repeats)
-  claim match result {
-    none => identical(self, old self) and @waiting.size == 0
-    some(call) => @taken == old @taken + [call.key()]
-      and identical(@given, old @given + [call])
-      and identical([call] + @waiting.items(), old @waiting.items())
+pub fn Queues.into_exchanges(take self) -> List<List<Exchange>> {
+  claim identical(result, (old self).exchanges())
+  claim every answers in result {
+    answers.all_distinct(each => each.key())
+      and listing.start_apart(answers)
+      and (old @sample is none or old @sample is some(most) and answers.size <= max(most, 0))
+      and every at, exchange in answers {
+        exchange.start is none or at > 0 and answers[at - 1].next_key() == exchange.key()
+      }
   }
 
-  position = @known.size - @waiting.size
-  call = try @waiting.pop_front()
-  @positions[call.key()] = position
-  @taken = proof_only(@taken + [call.key()])
-  @given = proof_only(@given + [call])
-  call
+  // Without a sample, each call that was offered has its exchange by the end.
+  claim if (old self).are_done() and old @sample is none {
+    every offer in old @offered { is_answered(offer, result) }
+  }
+
+  var all = List<List<Exchange>>()
+  for queue in take @queues { all.push(queue.into_exchanges()) }
+  all
 }
 
-fn Queue.next_repeat(edit self) -> Call? {
-  claim identical(@known, old @known) and identical(@waiting, old @waiting) and @taken == old @taken
-  claim match result {
-    none => identical(self, old self)
-    some(call) => identical(@given, old @given + [call])
-      and identical([call] + @repeats.items(), old @repeats.items())
-  }
-
-  call = try @repeats.pop_front()
-  @given = proof_only(@given + [call])
-  call
-}
-
-// Which of its route's requests is for this call, or none if none has been taken.
-pub fn Queues.position(self, target: Size, call: Call) -> Size? {
-  claim target < @taken().size and match result {
-    some(at) => @taken()[target].get(at) == call.key()
-    none => not @taken()[target].has(call.key())
-  }
-
-  @queues[target].positions.get(call.key())
-}
-
-pub fn Queues.are_done(self) -> Bool {
-  // Without a sample, `next` has by then returned each call that was offered.
-  claim if result and @sample is none {
-    every offer in @offered {
-      @given.any(
-        each => each.target == offer.target
-          and each.call.key() == offer.call.key()
-          and each.call.arguments == offer.call.arguments
-      )
-    }
-  }
-
-  @queues.all(queue => not queue.has_request(@sample) and queue.repeats.is_empty())
-}
-
-// No key is taken twice, and no route gets more than the sample.
-pub proof fn each_is_taken_once(queues: Queues) {
-  claim every keys in queues.taken() {
-    keys.all_distinct(each => each)
-      and (if queues.sample is some(most) { keys.size <= max(most, 0) } else { true })
-  }
+pub spec fn is_answered(offer: Offer, exchanges: [List<Exchange>]) -> Bool {
+  offer.target < exchanges.size and exchanges[offer.target].any(each => each.answers(offer.call))
 }

@@ -1,139 +1,51 @@
-// What stays true while the crawl goes on, and why it has followed every lead when it ends.
+// What stays true while the crawl goes on.
 part of crawl
 
 spec fn are_among(offers: [Offer], all: [Offer]) -> Bool {
   every offer in offers { is_among(offer.target, offer.call, all) }
 }
 
-// Whether each call that was given out has an answer, and all that they lead to has been offered.
-spec fn were_followed(
-  contract: Contract,
-  given: [Offer],
-  offered: [Offer],
-  exchanges: [List<Exchange>],
-) -> Bool {
+spec fn is_on_course(contract: Contract, pending: Queues) -> Bool {
+  all_keep_rules(contract, pending.exchanges())
+    and were_followed(contract, pending.offered, pending.exchanges())
+}
+
+// Whether all that the exchanges lead to has been offered.
+spec fn were_followed(contract: Contract, offered: [Offer], exchanges: [List<Exchange>]) -> Bool {
   opaque
-  every each in given {
-    each.target < exchanges.size and any exchange in exchanges[each.target] {
-      exchange.key() == each.call.key()
-        and are_among(leads(contract, each.target, exchange, each.call.arguments), offered)
-    }
+  every source, answers in exchanges {
+    every exchange in answers { was_followed(contract, offered, source, exchange) }
   }
 }
 
-spec fn have_keys(exchanges: [List<Exchange>], keys: [List<CallKey>]) -> Bool {
-  exchanges.size == keys.size and every index, answers in exchanges {
-    answers.size == keys[index].size
-      and every at, exchange in answers { exchange.key() == keys[index][at] }
-  }
-}
-
-proof fn stays_followed(
-  contract: Contract,
-  given: [Offer],
-  offered: [Offer],
-  before: [List<Exchange>],
-  exchanges: [List<Exchange>],
-  index: Size,
-  call: Call,
-  at: Size,
-  offers: [Offer],
-) {
-  require index < before.size and before.size == exchanges.size and at < exchanges[index].size
-  require identical(exchanges, before)
-    or identical(exchanges, before.with_item_at(index, before[index] + [exchanges[index][at]]))
-  require exchanges[index][at].key() == call.key()
-  require identical(offers, leads(contract, index, exchanges[index][at], call.arguments))
-  claim if were_followed(contract, given, offered, before) {
-    were_followed(contract, given + [Offer { target: index, call }], offered + offers, exchanges)
-  }
-}
-
-proof fn is_finished(
-  contract: Contract,
-  given: [Offer],
-  offered: [Offer],
-  exchanges: [List<Exchange>],
-) {
-  require were_followed(contract, given, offered, exchanges)
-  require every offer in offered { is_answered(offer, exchanges) }
-  require every answers in exchanges { answers.all_distinct(each => each.key()) }
-
-  claim follows_every_lead(contract, exchanges)
-}
-
-spec fn all_give_up_rightly(contract: Contract, exchanges: [List<Exchange>]) -> Bool {
-  exchanges.size == contract.routes.size
-    and every index, route in contract.routes { gives_up_rightly(route, exchanges[index]) }
-}
-
-proof fn keeps_giving_up_rightly(
-  contract: Contract,
-  exchanges: [List<Exchange>],
-  index: Size,
-  next: Exchange,
-) {
-  require index < exchanges.size and all_give_up_rightly(contract, exchanges)
-  require (next.outcome is :left_out(:no_answers))
-    == has_five_unanswered(contract.routes[index], exchanges[index], exchanges[index].size)
-  claim all_give_up_rightly(contract, exchanges.with_item_at(index, exchanges[index] + [next]))
-}
-
-// Only a call to a route that's paged by address tells where its listing started.
-spec fn may_start(contract: Contract, target: Int, start: Text?) -> Bool {
-  start is none
-    or 0 <= target < contract.routes.size and contract.routes[target].is_paged_by_address()
-}
-
-spec fn has_fit_starts(contract: Contract, index: Int, exchange: Exchange) -> Bool {
-  may_start(contract, index, exchange.start)
-    and if exchange.sequel is :next_page(_, before) {
-      may_start(contract, index, before.start)
-    } else {
-      true
-    }
-}
-
-spec fn all_may_start(contract: Contract, offered: [Offer], exchanges: [List<Exchange>]) -> Bool {
-  (every offer in offered { may_start(contract, offer.target, offer.call.before.start) })
-    and every index, answers in exchanges {
-      every exchange in answers { has_fit_starts(contract, index, exchange) }
-    }
-}
-
-proof fn keeps_starts(
+spec fn was_followed(
   contract: Contract,
   offered: [Offer],
-  exchanges: [List<Exchange>],
-  index: Size,
+  source: Size,
   exchange: Exchange,
-) {
-  require index < exchanges.size and all_may_start(contract, offered, exchanges)
-  require has_fit_starts(contract, index, exchange)
-  claim all_may_start(
-    contract,
-    offered,
-    exchanges.with_item_at(index, exchanges[index] + [exchange]),
-  )
+) -> Bool {
+  exchange.argument_sets.size > 0
+    and (exchange.next_key() is none
+      or exchange.next_key() is some(key) and queues.has_later_page(offered, source, key))
+    and every arguments in exchange.argument_sets {
+      are_among(leads(contract, source, exchange, arguments), offered)
+    }
 }
 
-proof fn offers_may_start(
-  contract: Contract,
-  offered: [Offer],
-  exchanges: [List<Exchange>],
-  offers: [Offer],
-) {
-  require all_may_start(contract, offered, exchanges)
-  require every offer in offers { may_start(contract, offer.target, offer.call.before.start) }
-  claim all_may_start(contract, offered + offers, exchanges)
+spec fn all_keep_rules(contract: Contract, exchanges: [List<Exchange>]) -> Bool {
+  exchanges.size == contract.routes.size
+    and every index, route in contract.routes { keep_rules(route, exchanges[index]) }
 }
 
-proof fn keys_are_addresses(contract: Contract, offered: [Offer], exchanges: [List<Exchange>]) {
-  require all_may_start(contract, offered, exchanges) and exchanges.size == contract.routes.size
-  require every answers in exchanges { answers.all_distinct(each => each.key()) }
-  claim every index, route in contract.routes {
-    route.is_paged_by_address() or exchanges[index].all_distinct(each => each.address)
-  }
+// What one route's exchanges have to meet, wherever they lead.
+spec fn keep_rules(route: Route, exchanges: [Exchange]) -> Bool {
+  gives_up_rightly(route, exchanges)
+    and every exchange in exchanges { has_fit_start(route, exchange) }
+}
+
+// Only on a route that's paged by address does a next page tell where its listing started.
+spec fn has_fit_start(route: Route, exchange: Exchange) -> Bool {
+  route.is_paged_by_address() or exchange.next_key()?.start is none
 }
 
 // Whether the only later page among these offers is the exchange's next, and that's among them.
@@ -146,66 +58,115 @@ spec fn are_from(offers: [Offer], source: Int, exchange: Exchange) -> Bool {
       or offers.any(offer => offer.target == source and offer.call.before.pages > 0))
 }
 
-spec fn keeps_pages_together(waiting: [Call], exchanges: [Exchange]) -> Bool {
-  // A page that's reached by address comes straight after the one that gave the address,
-  (every at, exchange in exchanges { exchange.start is none or listing.is_led_to(exchanges, at) })
-    // since the only later page that can be waiting is the last exchange's,
-    and (every call in waiting {
-      call.before.pages == 0 or exchanges.last() is some(last) and last.next_key() == call.key()
-    })
-    // and passing on an earlier exchange again doesn't make its next page wait again.
-    and every exchange in exchanges {
-      if exchange.next_key() is some(key) {
-        exchanges.any(each => each.key() == key) or waiting.any(each => each.key() == key)
-      }
-    }
-}
-
-spec fn all_keep_pages_together(waiting: [List<Call>], exchanges: [List<Exchange>]) -> Bool {
-  opaque
-  waiting.size == exchanges.size
-    and every index, answers in exchanges { keeps_pages_together(waiting[index], answers) }
-}
-
-proof fn pages_start_together(
-  waited: [List<Call>],
-  waiting: [List<Call>],
-  taken: [List<CallKey>],
-  exchanges: [List<Exchange>],
-  offers: [Offer],
-) {
-  require waited.size == exchanges.size and waited.all(each => each.size == 0)
-  require exchanges.all(each => each.size == 0) and offers.all(each => each.call.before.pages == 0)
-  require queues.are_queued(waited, waiting, taken, offers)
-  claim all_keep_pages_together(waiting, exchanges)
-}
-
-// One turn. The requests that wait go from `waited` to `left` as `call` is taken, and then to
-// `waiting` as its leads are offered.
-proof fn pages_stay_together(
-  waited: [List<Call>],
-  left: [List<Call>],
-  waiting: [List<Call>],
-  taken: [List<CallKey>],
-  before: [List<Exchange>],
-  exchanges: [List<Exchange>],
-  index: Size,
-  call: Call,
+// Whether the task has added the exchange at `at` to its route's, or else added to that exchange.
+spec fn has_done(
+  route: Route,
+  task: Task,
   at: Size,
-  offers: [Offer],
-) {
-  require all_keep_pages_together(waited, before) and have_keys(exchanges, taken)
-  require index < before.size and before.size == exchanges.size and at < exchanges[index].size
-  require exchanges[index][at].key() == call.key() and are_from(offers, index, exchanges[index][at])
-  require identical(exchanges, before) and identical(left, waited)
-    or identical(exchanges, before.with_item_at(index, before[index] + [exchanges[index][at]]))
-      and queues.is_first_taken(waited, left, index, call)
-  require queues.are_queued(left, waiting, taken, offers)
-  claim all_keep_pages_together(waiting, exchanges)
+  before: [Exchange],
+  after: [Exchange],
+) -> Bool {
+  queue.gains_identifiers(before, after, at, task.call)
+    or at == before.size
+      and at < after.size
+      and identical(after, before + [after[at]])
+      and after[at].is_new_for(task.call)
+      and has_fit_start(route, after[at])
+      and (after[at].outcome is :left_out(:no_answers)) == has_five_unanswered(route, before, at)
 }
 
-proof fn listings_start_apart(waiting: [List<Call>], exchanges: [List<Exchange>]) {
-  require all_keep_pages_together(waiting, exchanges)
-  require every answers in exchanges { answers.all_distinct(each => each.key()) }
-  claim every answers in exchanges { listing.start_apart(answers) }
+// Doing a task, and offering what its exchange then leads to, keeps the crawl on course.
+proof fn stays_on_course(contract: Contract, before: Queues, after: Queues, task: Task, at: Size) {
+  spec (target, was, now) = (task.target, before.exchanges(), after.exchanges())
+
+  require is_on_course(contract, before) and target < was.size and was.size == now.size
+  require identical(now, was.with_item_at(target, now[target]))
+  require has_done(contract.routes[target], task, at, was[target], now[target])
+
+  spec offers = leads(contract, target, now[target][at], task.call.arguments)
+
+  require identical(after.offered, before.offered + offers)
+    and are_from(offers, target, now[target][at])
+
+  claim is_on_course(contract, after)
+
+  rules_stay_kept(contract.routes[target], task, at, was[target], now[target])
+  stays_followed(contract, before.offered, was, now, task, at)
+}
+
+proof fn rules_stay_kept(
+  route: Route,
+  task: Task,
+  at: Size,
+  before: [Exchange],
+  after: [Exchange],
+) {
+  require keep_rules(route, before) and has_done(route, task, at, before, after)
+  claim keep_rules(route, after)
+
+  prove every i, each in before { after[i].shortfall(route) == each.shortfall(route) }
+  prove every limit in 0..=before.size {
+    has_five_unanswered(route, after, limit) == has_five_unanswered(route, before, limit)
+  }
+}
+
+proof fn stays_followed(
+  contract: Contract,
+  offered: [Offer],
+  was: [List<Exchange>],
+  now: [List<Exchange>],
+  task: Task,
+  at: Size,
+) {
+  spec target = task.target
+
+  require were_followed(contract, offered, was)
+    and target < was.size
+    and was.size == now.size
+    and was.size == contract.routes.size
+  require identical(now, was.with_item_at(target, now[target]))
+  require has_done(contract.routes[target], task, at, was[target], now[target])
+
+  spec offers = leads(contract, target, now[target][at], task.call.arguments)
+
+  require are_from(offers, target, now[target][at])
+
+  claim were_followed(contract, offered + offers, now)
+
+  prove every source, answers in was {
+    every exchange in answers { was_followed(contract, offered + offers, source, exchange) }
+  }
+
+  if at < was[target].size {
+    prove every arguments in was[target][at].argument_sets {
+      are_among(leads(contract, target, now[target][at], arguments), offered + offers)
+    } by {
+      lead_alike(contract, target, was[target][at], now[target][at], arguments)
+    }
+  }
+
+  prove was_followed(contract, offered + offers, target, now[target][at])
+}
+
+// An exchange's other identifiers make no difference to where one set leads.
+proof fn lead_alike(
+  contract: Contract,
+  source: Size,
+  before: Exchange,
+  after: Exchange,
+  arguments: Arguments,
+) {
+  require source < contract.routes.size and after.has_answer_of(before)
+  claim identical(
+    leads(contract, source, after, arguments),
+    leads(contract, source, before, arguments),
+  )
+
+  prove identical(after.body(contract.routes[source]), before.body(contract.routes[source]))
+}
+
+proof fn follows_all(contract: Contract, offered: [Offer], exchanges: [List<Exchange>]) {
+  require were_followed(contract, offered, exchanges)
+  require every offer in offered { is_answered(offer, exchanges) }
+  claim follows_every_lead(contract, exchanges)
 }
