@@ -415,8 +415,10 @@ pub fn Agreement.candidates(
 }
 
 // The address of a page that has a match for the item.
-pub fn Agreement.page_with_match(self, item: Spot, candidates: Candidates) -> Text? {
-  Text(try candidates.identities.get(try identity(@here.select_one(item))))
+pub fn Agreement.page_with_match(self, item: Spot, candidates: Candidates) -> Str? {
+  from candidates
+
+  candidates.identities.get(try identity(@here.select_one(item)))
 }
 
 pub fn Agreement.check_among(self, item: Spot, candidates: Candidates) -> Finding {

@@ -1,12 +1,14 @@
 // The promises that take two answers to check: one with an item, and the one that it links to.
-import ./agreement { Agreement, Candidates, Linked }
+import ./agreement { Agreement, Linked }
 import ./contract { Contract, Route }
 import ./crawl { Crawl }
-import ./evidence { Evidence, Finding, Look, Promise }
+import ./equality { Equality, are_all_linked, is_lead_in }
+import ./evidence { Evidence, Finding, Judgment, Look, Promise }
 import ./exchange { Exchange }
 import ./link { Harvest, Lead, Link }
-import ./listing { Listing, Reading }
-import ./selector { Selector, Spot, Turn }
+import ./listing { Listing }
+import ./membership { Membership }
+import ./selector { Spot, Turn }
 
 part proofs/cross_check
 
@@ -75,11 +77,7 @@ fn promise(
 
   trial = Trial.of(question, link, contract, crawl, index)
   gathered = trial.gather(contract.routes[index], crawl.exchanges[index])
-  proof if question is :agreement(agreement)
-      and agreement.relation == :equal
-      and agreement.there.picks_many() {
-    named_for_every_answer(trial, agreement, gathered.evidence.looks, source, exchanges)
-  }
+  proof named_if_chosen(trial, gathered.evidence.looks, source, exchanges)
 
   gathered
 }
@@ -103,18 +101,6 @@ spec fn names_every_offender(
       }
     }
   }
-}
-
-spec fn is_lead_in(
-  lead: Lead,
-  exchange: Exchange,
-  source: Route,
-  link: Link,
-  target: Route,
-) -> Bool {
-  exchange.body(source) is :usable(body)
-    and link.harvest(target.path, exchange.argument_sets, body)
-      .any(harvest => harvest is :lead(found) and identical(found, lead))
 }
 
 // Whether each value in the answer that differs from the item's is named by one of the looks.
@@ -153,24 +139,24 @@ type Trial {
   target: read Route,
   answers: List<Listing>,
   positions: Map<Text, Size>,  // of the answers, by their addresses
-
-  // Many items may link to one answer, so what they're compared with is found once for each.
-  readings: List<Reading>,
-  candidates: List<Candidates?>,
-  stand_ins: List<List<Spot>>,
-
-  // The request and the place of one or two items for each answer. So that every value that differs
-  // there is named, a `=` compares these items with all of them, and not with the stand-ins.
-  representatives: Set<(Text, Text)>,
-  items: ProofOnly<List<Linked>>,  // those that they were chosen from
+  method: Method,
 }
   claim every address, at in @positions { at < @answers.size and @answers[at].address == address }
   claim every answer in @answers { @positions.has(answer.address) }
-  claim @candidates.size == @answers.size and @stand_ins.size == @answers.size
-  claim @readings.size == @answers.size
-  claim every at, answer in @answers {
-    identical(@readings[at], answer.reading(@target, @question.there()))
+  claim match @question {
+    :arrival => @method is :arrival
+    :agreement(agreement) => match agreement.relation {
+      :equal => @method is :equal(equal)
+        and identical(equal.agreement, agreement)
+        and equal.is_for(@target, @answers)
+      :among => @method is :among(among)
+        and identical(among.agreement, agreement)
+        and among.is_for(@target, @answers)
+    }
   }
+
+// How an item is judged, with what that takes of the answers.
+type Method = arrival | equal(Equality) | among(Membership)
 
 fn Trial.of(
   take question: Question,
@@ -182,21 +168,8 @@ fn Trial.of(
   claim result.question == question and identical(result.link, link)
   claim identical(result.target, contract.routes[link.target])
     and identical(result.answers, listing.split(crawl.exchanges[link.target]))
-  claim every at, answer in result.answers {
-    identical(result.candidates[at], question.candidates(answer.address, result.readings[at]))
-      and identical(result.stand_ins[at], question.stand_ins(result.readings[at]))
-  }
-
-  claim if question is :agreement(agreement)
-      and agreement.relation == :equal
-      and agreement.there.picks_many() {
-    are_all_linked(
-      result.items,
-      link,
-      result.target,
-      contract.routes[index],
-      crawl.exchanges[index],
-    ) and agreement.can_represent(result.representatives, result.items)
+  claim if result.method is :equal(equal) {
+    equal.has_items_of(link, result.target, contract.routes[index], crawl.exchanges[index])
   }
 
   target = contract.routes[link.target]
@@ -204,109 +177,24 @@ fn Trial.of(
   var positions = Map<Text, Size>()
   for at, answer in answers { positions[answer.address] = at }
 
-  there = question.there()
-  readings = answers.map(answer => answer.reading(target, there))
-  candidates =
-    List.filled_by(answers.size, at => question.candidates(answers[at].address, readings[at]))
-  stand_ins = readings.map(reading => question.stand_ins(reading))
-  var items = List<Linked>(), representatives = Set<(Text, Text)>()
-  if question is :agreement(agreement)
-      and agreement.relation == :equal
-      and agreement.there.picks_many() {
-    items = linked_items(link, target, contract.routes[index], crawl.exchanges[index])
-    representatives = agreement.representatives(items)
-  }
-
-  Trial {
-    question,
-    link,
-    target,
-    answers,
-    positions,
-    readings,
-    candidates,
-    stand_ins,
-    representatives,
-    items: proof_only(items),
-  }
-}
-
-fn linked_items(link: Link, target: Route, source: Route, exchanges: [Exchange]) -> List<Linked> {
-  from exchanges
-  claim are_all_linked(result, link, target, source, exchanges)
-
-  var items = List<Linked>()
-  for exchange in exchanges { items.append(linked_in(link, target, source, exchange)) }
-
-  items
-}
-
-fn linked_in(link: Link, target: Route, source: Route, exchange: Exchange) -> List<Linked> {
-  from exchange
-  claim every lead: Lead {
-    not is_lead_in(lead, exchange, source, link, target)
-      or result.any(each => is_of(each, exchange, lead))
-  }
-
-  claim every each in result {
-    any lead: Lead {
-      is_lead_in(lead, exchange, source, link, target) and is_of(each, exchange, lead)
+  method: Method = match question {
+    :arrival => :arrival
+    :agreement(agreement) => match agreement.relation {
+      :equal => :equal(
+        Equality.of(
+          agreement,
+          link,
+          target,
+          contract.routes[index],
+          crawl.exchanges[index],
+          answers,
+        )
+      )
+      :among => :among(Membership.of(agreement, target, answers))
     }
   }
 
-  :usable(body) = exchange.body(source) else return []
-  var items = List<Linked>()
-  harvests = link.harvest(target.path, exchange.argument_sets, body)
-  spec all = harvests
-  for at, harvest in take harvests {
-    invariant every i in 0..at {
-      if all[i] is :lead(lead) { items.any(each => is_of(each, exchange, lead)) }
-    }
-
-    if take harvest is :lead(lead) {
-      items.push(Linked {
-        request: exchange.request(),
-        address: Str(lead.call.path),
-        item: lead.item,
-      })
-    }
-  }
-
-  items
-}
-
-// What the question reads in the answer that its link leads to.
-fn Question.there(self) -> Selector {
-  if self is :agreement(agreement) { agreement.there } else { Selector {} }
-}
-
-fn Question.stand_ins(self, take reading: Reading) -> List<Spot> {
-  from reading
-  claim if self is :agreement(agreement)
-      and agreement.relation == :equal
-      and reading is :usable(bodies, _) {
-    agreement.can_stand_in(result, agreement.holders(bodies))
-  }
-
-  :agreement(agreement) = self else return []
-  :usable(bodies, _) = take reading else return []
-  if agreement.relation == :equal { agreement.stand_ins(bodies) } else { [] }
-}
-
-fn Question.candidates(self, address: Str, take reading: Reading) -> Candidates? {
-  from address, reading
-  claim if self is :agreement(agreement)
-      and agreement.relation == :among
-      and reading is :usable(bodies, is_whole) {
-    result is some(found)
-      and found.are_from(agreement.there.select_all(bodies))
-      and found.address == address
-      and found.is_whole == is_whole
-  }
-
-  :agreement(agreement) = self else return none
-  :usable(bodies, is_whole) = take reading else return none
-  if agreement.relation == :among { agreement.candidates(address, bodies, is_whole) } else { none }
+  Trial { question, link, target, answers, positions, method }
 }
 
 fn Trial.text(self) -> Text {
@@ -380,18 +268,7 @@ fn Trial.looks(self, source: Route, exchange: Exchange) -> List<Look> {
         stays_thorough(self, @follow(request, harvest), looks)
       }
 
-      prove every lead: Lead {
-        if is_lead_in(lead, exchange, source, @link, @target) {
-          harvests.any(each => identical(each, Harvest.lead(lead)))
-        }
-      }
-
-      prove every lead: Lead {
-        if is_lead_in(lead, exchange, source, @link, @target) { @is_thorough(looks, request, lead) }
-      } by {
-        stays_thorough(self, @follow(request, :lead(lead)), looks)
-      }
-
+      proof thorough_for_harvests(self, request, harvests, looks)
       looks
     }
     :unusable(gap) => [Look { request, finding: :passed_over("the body", gap) }]
@@ -406,7 +283,7 @@ fn Trial.follow(self, request: Str, harvest: Harvest) -> List<Look> {
     :lead(lead) => if @answers.any(answer => answer.address == lead.call.path) {
       any at, answer in @answers {
         answer.address == lead.call.path
-          and result.map(look => look.finding) == @judge(request, lead, at)
+          and result.map(look => look.finding) == @judge(request, lead, at).findings
       }
     } else {
       result.all(look => look.finding is :passed_over(_, :not_sampled))
@@ -425,9 +302,9 @@ fn Trial.follow(self, request: Str, harvest: Harvest) -> List<Look> {
 
   at = @positions.get(Str(lead.call.path))
     else return [Look { request, finding: :passed_over(lead.place, :not_sampled) }]
-  findings = @judge(request, lead, at)
+  Judgment { findings, witness } = @judge(request, lead, at)
   looks = findings.map(finding => Look {
-    request: if finding is :held { "{request} and GET {@witness(lead, at)}" } else { request },
+    request: if finding is :held { "{request} and GET {witness}" } else { request },
     finding,
   })
 
@@ -435,22 +312,11 @@ fn Trial.follow(self, request: Str, harvest: Harvest) -> List<Look> {
   looks
 }
 
-// The address of the page that shows what an item agrees with.
-fn Trial.witness(self, lead: Lead, at: Size) -> Text {
-  answer = @answers[at]
-  :agreement(agreement) = @question else return answer.address
-  if answer.pages.size == 1 { return answer.address }
-
-  // A `=` is only kept if every value agrees, and so if the first does.
-  candidates = @candidates[at] else return @stand_ins[at][0].address
-  agreement.page_with_match(lead.item, candidates) else panic("an `in` only holds on a match")
-}
-
 // Judges an item of the answer to `own_request` against the answer that it leads to.
-fn Trial.judge(self, own_request: Str, lead: Lead, at: Size) -> List<Finding> {
+fn Trial.judge(self, own_request: Str, lead: Lead, at: Size) -> Judgment {
   // A link holds just if the answer has its route's status, and breaks just if it has another.
   claim if @question is :arrival {
-    result is [finding] and match @answers[at].first().status() {
+    result.findings is [finding] and match @answers[at].first().status() {
       none => finding is :passed_over(_, _)
       some(status) => if status == @target.status {
         finding is :held
@@ -460,43 +326,31 @@ fn Trial.judge(self, own_request: Str, lead: Lead, at: Size) -> List<Finding> {
     }
   }
 
-  // An agreement compares the item with what it reads of that answer, and only if that's usable.
-  claim if @question is :agreement(agreement) {
-    match (@readings[at], agreement.relation) {
-      (:unusable(_), _) => result is [:passed_over(_, _)]
-      (:usable(bodies, _), :equal) => if @representatives.has((own_request, lead.item.place)) {
-        result == agreement.check_equal(lead.item, agreement.holders(bodies))
-      } else {
-        result == agreement.check_equal(lead.item, @stand_ins[at])
-      }
-      (:usable(_, _), :among) => @candidates[at] is some(candidates)
-        and result == [agreement.check_among(lead.item, candidates)]
-    }
+  claim match @method {
+    :arrival => true
+    :equal(equal) => identical(result, equal.judge(own_request, lead.item, @answers[at], at))
+    :among(among) => identical(result, among.judge(lead.item, @answers[at], at))
   }
 
-  claim if @question is :agreement(agreement)
-      and agreement.relation == :equal
-      and @representatives.has((own_request, lead.item.place))
-      and @answers[at].reading(@target, agreement.there) is :usable(bodies, _) {
-    every holder in agreement.holders(bodies) {
+  claim if @method is :equal(equal)
+      and equal.representatives.has((own_request, lead.item.place))
+      and @answers[at].reading(@target, equal.agreement.there) is :usable(bodies, _) {
+    every holder in equal.agreement.holders(bodies) {
       every way: List<Turn> {
-        not agreement.differs(lead.item, holder, way)
-          or result.any(finding => agreement.names(finding, holder))
+        not equal.agreement.differs(lead.item, holder, way)
+          or result.findings.any(finding => equal.agreement.names(finding, holder))
       }
     }
   }
 
-  first_page = @answers[at].first()
-  :agreement(agreement) = @question else return [judge_arrival(lead, @target, first_page)]
-  match (@readings[at], agreement.relation) {
-    (:unusable(gap), _) => [:passed_over("the body of {first_page.request()}", gap)]
-    (:usable(bodies, _), :equal) if @representatives.has((own_request, lead.item.place)) =>
-      agreement.check_equal(lead.item, agreement.holders(bodies))
-    (:usable(_, _), :equal) => agreement.check_equal(lead.item, @stand_ins[at])
-    (:usable(_, _), :among) => {
-      candidates = @candidates[at] else panic("each usable answer has its candidates")
-      [agreement.check_among(lead.item, candidates)]
+  answer = @answers[at]
+  match @method {
+    :arrival => Judgment {
+      findings: [judge_arrival(lead, @target, answer.first())],
+      witness: answer.address,
     }
+    :equal(equal) => equal.judge(own_request, lead.item, answer, at)
+    :among(among) => among.judge(lead.item, answer, at)
   }
 }
 

@@ -37,6 +37,10 @@ pub type Finding = held | violated(place: Text, problem: Text) | passed_over(pla
 // A finding, and the request whose response it's about.
 pub data Look { request: Text, finding: Finding }
 
+// What came of judging an item against the answer that it links to. `witness` is the address of the
+// page there that shows any finding that held.
+pub data Judgment { findings: List<Finding>, witness: Str }
+
 pub data Violation { request: Text, place: Text, problem: Text }
 
 // How often a gap came up, and where it first did.

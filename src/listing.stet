@@ -1,6 +1,6 @@
 // The listings of a finished crawl: which pages came, and whether they were all seen.
 import ./contract { Route }
-import ./evidence { Finding, Gap, Look }
+import ./evidence { Finding, Gap, Judgment, Look }
 import ./exchange { Exchange }
 import ./paging { PageRule }
 import ./selector { Selector, Spot }
@@ -136,6 +136,11 @@ pub fn Listing.reading(self, route: Route, there: Selector) -> Reading {
 }
 
 fn has_items(list: Selector, body: Spot) -> Bool { values.item_count(list.select_one(body)) > 0 }
+
+// Passes over an item that links here, when there's nothing to read.
+pub fn Listing.pass_over_body(self, gap: Gap) -> Judgment {
+  Judgment { findings: [:passed_over("the body of {@first().request()}", gap)], witness: @address }
+}
 
 // Passes over what an incomplete listing would have gone on with.
 pub fn Listing.pass_over_rest(self, list: Selector) -> Look {

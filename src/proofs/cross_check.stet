@@ -1,43 +1,13 @@
 // Why comparing the representatives with every value names all that differ from any item.
 part of cross_check
 
-// Whether these are just the items that the link finds a lead for.
-spec fn are_all_linked(
-  items: [Linked],
-  link: Link,
-  target: Route,
-  source: Route,
-  exchanges: [Exchange],
-) -> Bool {
-  (every exchange in exchanges {
-    every lead: Lead {
-      not is_lead_in(lead, exchange, source, link, target)
-        or items.any(each => is_of(each, exchange, lead))
-    }
-  })
-    and every each in items {
-      any exchange in exchanges {
-        any lead: Lead {
-          is_lead_in(lead, exchange, source, link, target) and is_of(each, exchange, lead)
-        }
-      }
-    }
-}
-
-spec fn is_of(linked: Linked, exchange: Exchange, lead: Lead) -> Bool {
-  linked.request == exchange.request()
-    and linked.address == lead.call.path
-    and identical(linked.item, lead.item)
-}
-
 // Whether the looks name each value that differs from this item, if it's one of the
 // representatives.
 spec fn Trial.is_thorough(self, looks: [Look], request: Str, lead: Lead) -> Bool {
-  if @question is :agreement(agreement)
-      and agreement.relation == :equal
-      and @representatives.has((request, lead.item.place))
+  if @method is :equal(equal)
+      and equal.representatives.has((request, lead.item.place))
       and @positions.get(Str(lead.call.path)) is some(at) {
-    names_offenders(looks, agreement, lead.item, @target, @answers[at])
+    names_offenders(looks, equal.agreement, lead.item, @target, @answers[at])
   } else {
     true
   }
@@ -53,18 +23,53 @@ proof fn stays_thorough(trial: Trial, few: [Look], all: [Look]) {
   }
 }
 
+// This only restates a fact about harvests as one about their leads.
+proof fn thorough_for_harvests(trial: Trial, request: Str, harvests: [Harvest], looks: [Look]) {
+  require every harvest in harvests {
+    if harvest is :lead(lead) { trial.is_thorough(looks, request, lead) }
+  }
+
+  claim every lead: Lead {
+    if harvests.any(harvest => harvest is :lead(found) and identical(found, lead)) {
+      trial.is_thorough(looks, request, lead)
+    }
+  }
+}
+
+// A `=` that has chosen from all of its link's items names every offender.
+proof fn named_if_chosen(trial: Trial, looks: [Look], source: Route, exchanges: [Exchange]) {
+  require trial.answers.all_distinct(each => each.address)
+  require every exchange in exchanges {
+    every lead: Lead {
+      not is_lead_in(lead, exchange, source, trial.link, trial.target)
+        or trial.is_thorough(looks, exchange.request(), lead)
+    }
+  }
+
+  claim if trial.method is :equal(equal)
+      and are_all_linked(equal.items, trial.link, trial.target, source, exchanges) {
+    names_every_offender(
+      looks, equal.agreement, trial.link, source, exchanges, trial.target, trial.answers,
+    )
+  }
+
+  if trial.method is :equal(equal)
+      and are_all_linked(equal.items, trial.link, trial.target, source, exchanges) {
+    named_for_every_answer(trial, equal, looks, source, exchanges)
+  }
+}
+
 // If no two answers have one address, then comparing the representatives is enough for every item.
 proof fn named_for_every_answer(
   trial: Trial,
-  agreement: Agreement,
+  equal: Equality,
   looks: [Look],
   source: Route,
   exchanges: [Exchange],
 ) {
-  require identical(trial.question, :agreement(agreement)) and agreement.relation == :equal
+  require identical(trial.method, :equal(equal))
   require trial.answers.all_distinct(each => each.address)
-  require agreement.can_represent(trial.representatives, trial.items)
-  require are_all_linked(trial.items, trial.link, trial.target, source, exchanges)
+  require are_all_linked(equal.items, trial.link, trial.target, source, exchanges)
   require every exchange in exchanges {
     every lead: Lead {
       not is_lead_in(lead, exchange, source, trial.link, trial.target)
@@ -73,7 +78,7 @@ proof fn named_for_every_answer(
   }
 
   claim names_every_offender(
-    looks, agreement, trial.link, source, exchanges, trial.target, trial.answers,
+    looks, equal.agreement, trial.link, source, exchanges, trial.target, trial.answers,
   )
 
   prove every at, answer in trial.answers { trial.positions.get(answer.address) == at }
@@ -82,13 +87,13 @@ proof fn named_for_every_answer(
       every lead: Lead {
         not is_lead_in(lead, exchange, source, trial.link, trial.target)
           or answer.address != lead.call.path
-          or names_offenders(looks, agreement, lead.item, trial.target, answer)
+          or names_offenders(looks, equal.agreement, lead.item, trial.target, answer)
       }
     }
   } by {
-    named_for_chosen(trial, agreement, looks, source, exchanges, at)
-    named_for_all(agreement, trial.representatives, trial.items, looks, trial.target, answer)
-    named_for_leads(trial, agreement, looks, source, exchanges, answer)
+    named_for_chosen(trial, equal, looks, source, exchanges, at)
+    named_for_all(equal.agreement, equal.representatives, equal.items, looks, trial.target, answer)
+    named_for_leads(trial, equal, looks, source, exchanges, answer)
   }
 }
 
@@ -116,63 +121,63 @@ proof fn named_for_all(
 // The rest only restate a fact about leads as one about the trial's items, or the other way round.
 proof fn named_for_chosen(
   trial: Trial,
-  agreement: Agreement,
+  equal: Equality,
   looks: [Look],
   source: Route,
   exchanges: [Exchange],
   at: Size,
 ) {
   require at < trial.answers.size and trial.positions.get(trial.answers[at].address) == at
-  require identical(trial.question, :agreement(agreement)) and agreement.relation == :equal
-  claim if are_all_linked(trial.items, trial.link, trial.target, source, exchanges)
+  require identical(trial.method, :equal(equal))
+  claim if are_all_linked(equal.items, trial.link, trial.target, source, exchanges)
       and (every exchange in exchanges {
         every lead: Lead {
           not is_lead_in(lead, exchange, source, trial.link, trial.target)
             or trial.is_thorough(looks, exchange.request(), lead)
         }
       }) {
-    every other in trial.items {
+    every other in equal.items {
       other.address != trial.answers[at].address
-        or not trial.representatives.has((other.request, other.item.place))
-        or names_offenders(looks, agreement, other.item, trial.target, trial.answers[at])
+        or not equal.representatives.has((other.request, other.item.place))
+        or names_offenders(looks, equal.agreement, other.item, trial.target, trial.answers[at])
     }
   }
 
-  named_for_one(trial, agreement, looks, at)
+  named_for_one(trial, equal, looks, at)
 }
 
 proof fn named_for_leads(
   trial: Trial,
-  agreement: Agreement,
+  equal: Equality,
   looks: [Look],
   source: Route,
   exchanges: [Exchange],
   answer: Listing,
 ) {
-  claim if are_all_linked(trial.items, trial.link, trial.target, source, exchanges)
-      and (every each in trial.items {
+  claim if are_all_linked(equal.items, trial.link, trial.target, source, exchanges)
+      and (every each in equal.items {
         each.address != answer.address
-          or names_offenders(looks, agreement, each.item, trial.target, answer)
+          or names_offenders(looks, equal.agreement, each.item, trial.target, answer)
       }) {
     every exchange in exchanges {
       every lead: Lead {
         not is_lead_in(lead, exchange, source, trial.link, trial.target)
           or answer.address != lead.call.path
-          or names_offenders(looks, agreement, lead.item, trial.target, answer)
+          or names_offenders(looks, equal.agreement, lead.item, trial.target, answer)
       }
     }
   }
 }
 
-proof fn named_for_one(trial: Trial, agreement: Agreement, looks: [Look], at: Size) {
+proof fn named_for_one(trial: Trial, equal: Equality, looks: [Look], at: Size) {
   require at < trial.answers.size and trial.positions.get(trial.answers[at].address) == at
-  require identical(trial.question, :agreement(agreement)) and agreement.relation == :equal
+  require identical(trial.method, :equal(equal))
   claim every request: Text {
     every lead: Lead {
       if trial.is_thorough(looks, request, lead)
           and trial.answers[at].address == lead.call.path
-          and trial.representatives.has((request, lead.item.place)) {
-        names_offenders(looks, agreement, lead.item, trial.target, trial.answers[at])
+          and equal.representatives.has((request, lead.item.place)) {
+        names_offenders(looks, equal.agreement, lead.item, trial.target, trial.answers[at])
       }
     }
   }
