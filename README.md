@@ -262,4 +262,12 @@ body that are judged, which other tries are repeated, how the command joins the 
 options on, the wording of titles and promises, the report's counts, its lines on what was passed
 over, unanswered or left out, and escaping and printing its lines.
 
-Checked at run time: it reads no file but the contract, and connects only to URL's host.
+### What it can reach
+
+The limits in package.stet are enforced as the program is built and as it runs. It reads no file but
+the contract, and connects only to URL's host.
+
+They allow one exception to Stet's safe defaults, `web.any_plaintext_address`. The library takes an
+empty `SERVICE_TOKEN` for an unset one, and can only be made to tell them apart for a plain http URL
+by that call. Only src/empty_token.stet may make it, and that module returns just a yes or a no. The
+code that makes the real credential can't, so the token never goes to another machine in the clear.

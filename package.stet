@@ -6,4 +6,5 @@ stet 55 sha384:26ddffcae810c9e652173bd82c143449b901fbec22662ef3d37be99e9c436ea6b
 limits src/main.stet
   may read $1
   may connect to $2 with SERVICE_TOKEN
-  only src/token may use web.any_plaintext_address
+  only src/empty_token may use web.any_plaintext_address
+  only src/token may use src/empty_token.stet
