@@ -126,6 +126,7 @@ pub fn Equality.judge(self, request: Str, item: Spot, answer: Listing, at: Size)
   Judgment { findings, witness: side.stand_ins[0].address }
 }
 
+// Each item that the link finds a lead for.
 fn linked_items(link: Link, target: Route, source: Route, exchanges: [Exchange]) -> List<Linked> {
   from exchanges
   claim are_all_linked(result, link, target, source, exchanges)
@@ -170,6 +171,7 @@ fn linked_in(link: Link, target: Route, source: Route, exchange: Exchange) -> Li
   items
 }
 
+// Whether the link finds this lead in the exchange's body.
 pub spec fn is_lead_in(
   lead: Lead,
   exchange: Exchange,

@@ -73,11 +73,15 @@ pub spec fn Queue.has_queued(self, call: Call) -> Bool {
 
 pub fn Queue.new(sample: Int?) -> Queue { Queue { sample } }
 
+// A later page has to be the last exchange's next, unless it has been offered before.
 pub fn Queue.offer(edit self, call: Call) {
   proved require call.before.pages == 0
     or @has_key(call.key())
     or leads_on_to(@exchanges, call.key())
   claim @sample == old @sample and identical(@exchanges, old @exchanges)
+
+  // Only a sample can keep a call from being queued, and then only a first page's. Nothing else is
+  // queued, and nothing is forgotten.
   claim @has_queued(call) or @sample is not none and call.before.pages == 0
   claim every key: CallKey {
     if (old self).has_key(key) { @has_key(key) }

@@ -7,6 +7,7 @@ import ./queue { Errand, Queue }
 // A call that's due to the route at `target`.
 pub data Offer { target: Size, call: Call }
 
+// What the crawl is to do next, with a call to the route at `target`.
 pub data Task { errand: Errand, target: Size, call: Call }
 
 pub type Queues {
