@@ -1,10 +1,16 @@
 # Live Contract Checker
 
-`contract-check` holds a running JSON service to a written contract. It calls the listings, takes
-real identifiers from them to reach the other routes, and checks that the answers agree. Each
-promise is reported as **kept**, **broken** or **untested**, with the request that shows it.
+`contract-check` is for a team that depends on another team's JSON service, and wants a warning when
+that service stops keeping its promises. You write the promises down in a small file, the contract:
+which routes there are, what their fields hold, how their lists are sorted, and how they link to
+each other. The command calls the running service, takes real identifiers from its listings to reach
+the other routes, and checks that the answers agree. It only sends GET requests.
 
 ## Try it
+
+You need Stet and Python 3. From the top of this project, these commands build the program, start a
+small bookshop service that has drifted from [its contract](example/bookshop.contract), check it,
+and stop it again.
 
     stet build
     python3 example/bookshop.py 8123 --drifted &
@@ -12,7 +18,8 @@ promise is reported as **kept**, **broken** or **untested**, with the request th
     tmp/main example/bookshop.contract http://127.0.0.1:8123
     kill $!
 
-Part of the report:
+Here are some lines of the report. In them, `$` is the body of an answer, `[*]` is each item of a
+list, and `@` is one item.
 
     books: GET /books (1 request)
       kept      $.items[*].published is nullable date  (GET /books; 2 checked, 1 null)
@@ -21,9 +28,19 @@ Part of the report:
       broken    $.items[*] agrees with book
                 GET /books: $.items[1].published is null, but in GET /books/3, $.published is absent
 
+    28 kept, 3 broken, 3 untested (7 requests)
+
+A promise is **broken** if any answer went against it, and each such violation is shown with its
+request and its place in the answer. It's **kept** if some answer bore it out and none broke it.
+Otherwise it's **untested**, and the report says why. This run exits with 1, since something is
+broken. Without `--drifted`, the bookshop breaks nothing, and the run exits with 0.
+
 ## Running it
 
     contract-check [options] CONTRACT URL
+
+The program is tmp/main after `stet build`, and calls itself `contract-check`. CONTRACT is the
+contract's file, and URL is the address that the service's routes are below.
 
 | Option | |
 |-|-|
@@ -32,18 +49,18 @@ Part of the report:
 | `--strict` | Fail if a promise is untested |
 | `--all` | List every violation, and not just each promise's first five |
 
-If `SERVICE_TOKEN` is set, it's sent as a bearer token, over https or to this machine. If it's set
-but empty, nothing is sent, and the run exits with 2.
+If the environment variable `SERVICE_TOKEN` is set, it's sent as a bearer token, over https or to
+this machine. If it's set but empty, nothing is sent, and the run exits with 2.
 
 After a 429 with `Retry-After`, no request goes to any route until that time has passed. If that's
 over 120 seconds, nothing more is sent. A route also gets no more once five of its requests in a row
-have gone unanswered, and a listing gets no more after 10,000 pages. Each route's addresses that
-were left out get one line in the report for each cause, and promises pass over them as "not sent".
-A next page's address that can't be followed is left out too, as below.
+have gone unanswered, and a listing gets no more after 10,000 pages. The addresses that the run
+gives up on are **left out**. Each route's get one line in the report for each cause, and promises
+count them as "not sent". A next page's address that can't be followed is left out too, as below.
 
 | Exit code | |
 |-|-|
-| 0 | Nothing is broken, every request was answered, and no address was left out |
+| 0 | Nothing is broken, every request was answered, no address was left out, and with `--strict` no promise is untested |
 | 1 | A promise is broken |
 | 2 | The contract, the command line or the token is wrong, or the report couldn't be written |
 | 3 | Nothing is broken, but a request wasn't answered, an address was left out, or with `--strict` a promise is untested |
@@ -153,114 +170,46 @@ only hold. The rest is passed over as "in an incomplete listing".
 
 ## How sure it is
 
-What follows is proved, unless it says "only tested". The proofs start from a contract and bodies
-that have been read, and end at the report's lines. They don't rule out a panic or an endless crawl.
-A *real* value is one that's present and not null.
+`stet prove` checks the proofs, and `stet test --scripts` runs the tests.
 
-**Kept, broken or untested**
-- A promise is marked broken just if it had a violation, and untested just if nothing bore it out
-  or broke it. Each promise rests on its own findings, on all of them, and on no other's.
-- A body is only evidence if it's JSON and came with the promised status.
-- Only a real value bears out its type. Which values fit a type, such as `date`, is only tested.
-- A sort key only holds where two items differ the right way on it, and tie on any earlier keys. An
-  item is reported just if it's out of order with the nearest one before it that has a value for the
-  key, and ties on the earlier keys. That this finds all disorder in a list is only tested, as is
-  how values compare, such as by instant or without case.
-- `unique` only holds where a list has two different keys, and reports just the repeats.
-- `count` on one answer holds just if its number is its list's length. It's broken just by another
-  length, or by a number other than 0 where the list is absent or null.
-- `in` holds just if a real value has a match.
-- `=` only holds for two real values that are alike all the way down, and is only broken where they
-  differ. Every item that differs from a value on the right is reported. With `--all`, every value
-  on the right that differs is named too.
-- Whether two numbers are equal, or two whole values for `unique` and `in`, is left to the JSON
-  library, and only tested. So is that a sound type, sort or `unique` is kept, and not left
-  untested.
-- A link holds just if the answer at the item's own address has its route's status, and its
-  agreements are judged against that answer. An item is judged at each address that its request's
-  identifiers take it to. That it's only judged once at each is only tested, as is that every set of
-  identifiers is kept under `--sample`.
-- Given the verdicts, the exit code is 0 just when the table says, and likewise 1.
+### What is proved
 
-**Listings**
-- A listing is complete just if it reaches a last page, as the table of forms describes one, whose
-  list, cursor or address doesn't break its type. Noticing such a broken type is only tested.
-- Each page of a listing is at the address that the one before leads to. That a listing is finished
-  before the next starts is only tested, as is that its offset and its number of pages are carried
-  from page to page.
-- A cursor or an address is never followed to a page that the listing has already requested with the
-  same spelling. Keeping track of those pages is only tested, as is that a whole and a relative
-  address come out the same.
-- `pages` holds just for a complete listing of two or more pages, and is broken just where a repeat
-  or a malformed address was found. Finding a repeated cursor or page rightly is only tested.
-- An address only breaks `pages` if it's malformed, or its listing has requested it. Any other that
-  can't be followed counts as left out. Which addresses are malformed is only tested.
-- `sorted` and `unique` judge the items of all the pages that came as one list, by the rules above.
-  Each violation names its own page and its place there. Naming the other item's page is only
-  tested, as is that every split gives the same verdicts as one answer, by address as by cursor.
-- A `count` over all pages holds just if the listing is complete, some page has the list, and the
-  total is its length. An incomplete listing breaks it just by having more items.
-- `in` and `=` look on every page that has items. An incomplete listing never breaks such an `in`.
-  Which page is shown for one that's kept is only tested.
-- Which promises span pages, and which places are read on the first page alone, is only tested.
+The proofs start from a contract and answers that have already been read, and end at the lines of
+the report. They don't rule out a crash, or a run that never ends.
 
-**Absent, null and empty**
-- Absent is allowed by `optional` alone and null by `nullable` alone, and `nonempty` refuses every
-  empty value.
-- `=` never takes one of the three for another, at any depth. `count` doesn't take an absent or
-  null list for an empty one, though such a page adds no items to a listing that has the list on
-  another.
-- A broken `in` says whether it met an absent, a null or an empty value where it looked for a match,
-  and names a place for each. It skips a page with no items if another page has some.
-- A violation has different words for absent, null, `""`, `[]` and `{}`, and no other value gets
-  them. Where a place is passed over, absent, null and empty have different words too.
+- A promise is marked broken exactly when a violation of it was found. It's never marked kept unless
+  an answer bore it out.
+- A body only counts if it's JSON and came with the promised status.
+- Types, `count`, `=` and the wording of a violation never take an absent field, a null and an empty
+  value for one another.
+- A violation of a type, a sort, a `unique`, a `count`, a `=` or an `in` names its request and the
+  place of the value at fault.
+- `unique` reports every repeated key, and nothing else. `sorted` reports each item that's out of
+  order with its neighbor. With `--all`, a `=` names every value on its right that differs.
+- A listing that stops before its last page never keeps `pages` or a `count` across its pages, and
+  never breaks an `in` on its items.
+- Every request is a GET that follows no redirect. It goes to a route that needs no identifier, or
+  to where an earlier answer leads. An identifier can't add a `/`, `?`, `#`, `&` or `=` to its
+  address, and a next page's address can only change the query.
+- Without `--sample`, every address that an answer leads to is requested or left out. With it, no
+  route gets more requests than it allows.
+- A request gets at most three tries, and none starts during a wait that was read from the service's
+  last 429.
+- Given the report, the exit code is 0 exactly when the table above says so, and likewise 1.
 
-**Places**
-- Following a place in its body leads to the value that was judged, and a written place can only be
-  read in one way. A selector reaches just the places that it describes. Where it stops short, as at
-  a null, is only tested.
-- A violation of a type, a sort, a `unique`, a `count` or an agreement is at the offending value's
-  place, and says what's there. A broken `=` does so for both answers. A broken link is at its item
-  or one of the item's identifiers.
-- Each violation that's shown has a line with its request and its place. The place of a fault in
-  the JSON itself is only tested.
+### What is only tested
 
-**Requests**
-
-Here an address is the part after URL. Joining the two is only tested, as is that a route at `/` has
-URL's own path.
-
-- Every request is a GET that follows no redirect. It's to a fixed route, to an address that a
-  link took from an earlier answer, or to an earlier answer's next page.
-- Without `--sample`, every fixed route and every address that an answer leads to is either
-  requested or left out. That goes for every set of identifiers that led to the answer, and no other
-  set is passed on. With `--sample`, no route gets more requests than it allows.
-- A request has at most three tries. The service may see more, since the HTTP client resends a try
-  by itself if a connection that it had kept open is closed.
-- Retries aside, no route is called twice with one address, unless it's paged by address. There each
-  listing requests its own pages. However a route is paged, no two listings start at one address.
-- A try with any status but the promised one, 429 aside, is its request's answer and its last try.
-  A request has a status just if one of its tries brought one, other than 429.
-- A route's addresses are left out for its silence just when five requests in a row to it have gone
-  unanswered. A run that left out any address doesn't exit with 0. That the service sees nothing of
-  those addresses is only tested.
-- No try starts until the last wait that the service asked for is over, and a wait of over 120
-  seconds stops all requests. Reading the wait from `Retry-After` is only tested, as is that all
-  routes share it.
-- An identifier is a number or a text that isn't empty, from the item itself or its own request. An
-  item always leads to an address, unless it lacks one, or has one that's not safe to send. Which
-  are unsafe, such as `..`, is only tested.
-- An address is the contract's path with each identifier percent-encoded, so none can add a `/`,
-  `?`, `#`, `&` or `=`. A page's address has one more parameter, encoded in the same way.
-- An address that a page gives can only change the query: the request has the first page's path.
-  That its query is sent as written, and which addresses can't be followed, is only tested.
-- The calling order leaves out no route that links can reach, and puts each one that needs an
-  identifier after a route that links to it.
-
-Also only tested: reading the contract and the token, turning each HTTP response into the status and
-body that are judged, which other tries are repeated, how the command joins the steps and passes its
-options on, the wording of titles and promises, the report's counts, its lines on what was passed
-over, unanswered or left out, and escaping and printing its lines.
+- Reading the contract, the options, the token, and each HTTP response with its JSON and its
+  `Retry-After`.
+- Which values fit a type such as `date`, and how two values compare.
+- That a sound service has its promises kept, and not left untested.
+- That comparing neighbors finds all disorder in a list.
+- Which promises span pages, that a listing gets the same verdicts however it's split, and noticing
+  a cursor or a page that comes twice.
+- Which identifiers are unsafe to send, which addresses are malformed or can't be followed, and
+  joining an address to URL.
+- That all routes share one wait, and which tries are repeated.
+- How the command joins these steps, and the rest of the report's wording and counts.
 
 ### What it can reach
 
