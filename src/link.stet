@@ -67,15 +67,8 @@ pub fn Link.harvest(self, target: Template, sets: [Arguments], take body: Spot) 
   var harvests = List<Harvest>()
   items = @items.select(body)
   for done, item in items {
-    invariant every i in 0..done { @covers(harvests, target, sets, items[i]) }
-    invariant sets.size != 1
-      or harvests.size == done and every i in 0..done {
-        identical(harvests[i], @harvest_item(target, sets[0], items[i]))
-      }
-
     start = harvests.size
     for at, arguments in sets {
-      invariant every i in 0..done { @covers(harvests, target, sets, items[i]) }
       invariant @covers(harvests, target, sets[..at], item) and start <= harvests.size
       invariant sets.size != 1
         or harvests.size == done + at and every i, each in harvests {

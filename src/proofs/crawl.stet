@@ -103,11 +103,6 @@ proof fn rules_stay_kept(
 ) {
   require keep_rules(route, before) and has_done(route, task, at, before, after)
   claim keep_rules(route, after)
-
-  prove every i, each in before { after[i].shortfall(route) == each.shortfall(route) }
-  prove every limit in 0..=before.size {
-    has_five_unanswered(route, after, limit) == has_five_unanswered(route, before, limit)
-  }
 }
 
 proof fn stays_followed(
@@ -161,8 +156,6 @@ proof fn lead_alike(
     leads(contract, source, after, arguments),
     leads(contract, source, before, arguments),
   )
-
-  prove identical(after.body(contract.routes[source]), before.body(contract.routes[source]))
 }
 
 proof fn follows_all(contract: Contract, offered: [Offer], exchanges: [List<Exchange>]) {
