@@ -55,8 +55,9 @@ this machine. If it's set but empty, nothing is sent, and the run exits with 2.
 After a 429 with `Retry-After`, no request goes to any route until that time has passed. If that's
 over 120 seconds, nothing more is sent. A route also gets no more once five of its requests in a row
 have gone unanswered, and a listing gets no more after 10,000 pages. The addresses that the run
-gives up on are **left out**. Each route's get one line in the report for each cause, and promises
-count them as "not sent". A next page's address that can't be followed is left out too, as below.
+gives up on are **left out**. The report has a line about them for each route and cause, and
+promises count them as "not sent". A next page's address that can't be followed is left out too, as
+below.
 
 | Exit code | |
 |-|-|
@@ -180,12 +181,13 @@ the report. They don't rule out a crash, or a run that never ends.
 - A promise is marked broken exactly when a violation of it was found. It's never marked kept unless
   an answer bore it out.
 - A body only counts if it's JSON and came with the promised status.
-- Types, `count`, `=` and the wording of a violation never take an absent field, a null and an empty
-  value for one another.
+- A type, a `=` and the wording of a violation never take an absent field, a null and an empty value
+  for one another.
 - A violation of a type, a sort, a `unique`, a `count`, a `=` or an `in` names its request and the
   place of the value at fault.
 - `unique` reports every repeated key, and nothing else. `sorted` reports each item that's out of
-  order with its neighbor. With `--all`, a `=` names every value on its right that differs.
+  order with the last one that it can be compared with. With `--all`, a `=` that has `[*]` on its
+  right names every value there that differs.
 - A listing that stops before its last page never keeps `pages` or a `count` across its pages, and
   never breaks an `in` on its items.
 - Every request is a GET that follows no redirect. It goes to a route that needs no identifier, or
@@ -193,8 +195,8 @@ the report. They don't rule out a crash, or a run that never ends.
   address, and a next page's address can only change the query.
 - Without `--sample`, every address that an answer leads to is requested or left out. With it, no
   route gets more requests than it allows.
-- A request gets at most three tries, and none starts during a wait that was read from the service's
-  last 429.
+- A request gets at most three tries, and none starts until the last wait that the service asked for
+  is over.
 - Given the report, the exit code is 0 exactly when the table above says so, and likewise 1.
 
 ### What is only tested
@@ -203,9 +205,9 @@ the report. They don't rule out a crash, or a run that never ends.
   `Retry-After`.
 - Which values fit a type such as `date`, and how two values compare.
 - That a sound service has its promises kept, and not left untested.
-- That comparing neighbors finds all disorder in a list.
+- That those comparisons find all disorder in a list.
 - Which promises span pages, that a listing gets the same verdicts however it's split, and noticing
-  a cursor or a page that comes twice.
+  a cursor or a page that comes twice, or a page that breaks its type.
 - Which identifiers are unsafe to send, which addresses are malformed or can't be followed, and
   joining an address to URL.
 - That all routes share one wait, and which tries are repeated.
