@@ -30,6 +30,20 @@ pub type Queues {
       and (@queues[offer.target].has_queued(offer.call)
         or @sample is not none and offer.call.before.pages == 0)
   }
+  claim every target, queue in @queues {
+    every exchange in queue.exchanges { were_offered(target, exchange, @offered) }
+  }
+
+// Whether each of the exchange's sets of identifiers came with an offer for its key.
+spec fn were_offered(target: Int, exchange: Exchange, offers: [Offer]) -> Bool {
+  every arguments in exchange.argument_sets {
+    any offer in offers {
+      offer.target == target
+        and offer.call.key() == exchange.key()
+        and identical(offer.call.arguments, arguments)
+    }
+  }
+}
 
 pub spec fn is_among(target: Int, call: Call, offers: [Offer]) -> Bool {
   offers.any(offer => offer.target == target and identical(offer.call, call))
@@ -160,6 +174,11 @@ pub fn Queues.into_exchanges(take self) -> List<List<Exchange>> {
       and every at, exchange in answers {
         exchange.start is none or at > 0 and answers[at - 1].next_key() == exchange.key()
       }
+  }
+
+  // No set of identifiers is made up.
+  claim every target, answers in result {
+    every exchange in answers { were_offered(target, exchange, old @offered) }
   }
 
   // Without a sample, each call that was offered has its exchange by the end.
